@@ -1,0 +1,57 @@
+// Who may do what. The operator gives each machine, proofreader and manager a token.
+
+import error
+import settings
+import server/auth
+import server/config
+import server/http { SignedIn }
+import server/verbs
+
+// These are separate jobs and not ranks: a manager can't report a machine's work.
+pub const machine_role = 1
+pub const proofreader_role = 2
+pub const manager_role = 3
+
+pub type Tokens { machines: config.Tokens, proofreaders: config.Tokens, managers: config.Tokens }
+
+pub fn tokens_from_env() -> Tokens {
+  machines = config.tokens_from_env("MACHINE_TOKENS")
+  proofreaders = config.tokens_from_env("PROOFREADER_TOKENS")
+  managers = config.tokens_from_env("MANAGER_TOKENS")
+  if overlap(machines, proofreaders)
+      or overlap(machines, managers)
+      or overlap(proofreaders, managers) {
+    fail settings.invalid(
+      "MACHINE_TOKENS, PROOFREADER_TOKENS and MANAGER_TOKENS",
+      "can't share a name or a token",
+    )
+  }
+
+  Tokens { machines, proofreaders, managers }
+}
+
+fn overlap(a: config.Tokens, b: config.Tokens) -> Bool {
+  a.overlaps(b) or a.names().any(name => b.has(name))
+}
+
+pub fn sign_in(tokens: Tokens, request: http.SignInRequest) -> auth.SignIn<Text> {
+  if auth.verify_token(request.bearer(), tokens.machines) is some(proof) {
+    return auth.by_proof(proof, machine_role)
+  }
+
+  if auth.verify_token(request.bearer(), tokens.proofreaders) is some(proof) {
+    return auth.by_proof(proof, proofreader_role)
+  }
+
+  auth.by_proof(auth.verify_token(request.bearer(), tokens.managers), manager_role)
+}
+
+pub check Machine { pub caller: SignedIn<Text> }
+
+pub Machine is verbs.Caller<Text> {
+  checks = ["machine"]
+  fn admit(take by: SignedIn<Text>, _given: (), edit _tx: verbs.NoDatabase) -> Machine {
+    if by.role != machine_role { fail error.forbidden("only a machine may do this") }
+    Machine { caller: by }
+  }
+}

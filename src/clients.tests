@@ -1,0 +1,38 @@
+// The callers that the scenes share, and the requests that they send.
+
+import json
+import server/scenarios { Reply, TestClient, as_user }
+
+fn token_of(name: Str) -> Text { "token-of-{name}-for-tests" }
+
+fn token_list(names: [Str]) -> Text { names.map(name => "{name}:{token_of(name)}").join(",") }
+
+// The machines are east and west, the proofreaders pia and paul, and the manager is meg.
+pub fn token_settings() -> List<Text> {
+  [
+    "MACHINE_TOKENS={token_list(["east", "west"])}",
+    "PROOFREADER_TOKENS={token_list(["pia", "paul"])}",
+    "MANAGER_TOKENS={token_list(["meg"])}",
+  ]
+}
+
+pub fn client(name: Str) -> TestClient {
+  as_user(name).with_header("authorization", "Bearer {token_of(name)}")
+}
+
+// A day of the month before the scenes begin.
+pub fn february(day: Int) -> Text { "2027-02-{day.zero_pad(2)}T08:00:00Z" }
+
+pub fn run_body(volume: Str, source: Str, pages: (Int, Int), at: Str) -> Text {
+  json.object()
+    .put("volume", volume)
+    .put("source", source)
+    .put("first_page", pages.0)
+    .put("last_page", pages.1)
+    .put("embossed_at", at)
+    .finish()
+}
+
+pub fn post_run(machine: Str, volume: Str, source: Str, pages: (Int, Int), day: Int) -> Reply {
+  client(machine).post("/runs", run_body(volume, source, pages, february(day)))
+}

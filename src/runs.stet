@@ -1,0 +1,61 @@
+// The routes by which machines say what they embossed.
+
+import error
+import json { Json }
+import server/http { Request, Response }
+import server/verbs { Verbs }
+import ./access { Machine }
+import ./state { database }
+import ./volume { Name, PageNumber, Run }
+
+pub fn add_routes(edit router: http.Router<Text>) { router.write("POST /runs", add_run) }
+
+const max_runs_per_volume = 4_000
+
+// A run that was dated later than this would hide the reprints that really follow it.
+const max_clock_lead = 5m
+
+data NewRun is Json {
+  volume: Name,
+  source: Name,
+  first_page: PageNumber,
+  last_page: PageNumber,
+  embossed_at: Moment,
+}
+
+data SavedRun is Json { volume: Text, run: Text }
+
+fn add_run(machine: Machine, request: Request, new: NewRun) -> Response {
+  NewRun { volume, source, first_page, last_page, embossed_at } = new
+  if last_page < first_page { fail error.bad_request("last_page is before first_page") }
+
+  database.write(request, machine.caller, (state, tx) => {
+    if embossed_at > tx.now + max_clock_lead {
+      fail error.bad_request("embossed_at is in the future")
+    }
+
+    run = Run { machine: tx.user_id, source, first_page, last_page, embossed_at }
+    for ((_, id), saved) in state.runs.all().under(volume).to_list() {
+      if saved == run { return http.json_of(200, SavedRun { volume, run: id }) }
+      refuse_conflict(saved, run)
+    }
+
+    if state.runs.count_under(volume) >= max_runs_per_volume {
+      fail error.conflict("a volume has at most {max_runs_per_volume} runs", code: "too_many_runs")
+    }
+
+    id = tx.new_id()
+    state.runs.insert((volume, id), run)
+    http.json_of(201, SavedRun { volume, run: id })
+  })
+}
+
+fn refuse_conflict(saved: Run, run: Run) {
+  if saved.source != run.source {
+    fail error.conflict("this volume is a copy of another source", code: "other_source")
+  }
+
+  if saved.clashes_with(run) {
+    fail error.conflict("another run has one of these pages at the same time", code: "run_clash")
+  }
+}
