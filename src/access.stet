@@ -55,3 +55,13 @@ pub Machine is verbs.Caller<Text> {
     Machine { caller: by }
   }
 }
+
+pub check Proofreader { pub caller: SignedIn<Text> }
+
+pub Proofreader is verbs.Caller<Text> {
+  checks = ["proofreader"]
+  fn admit(take by: SignedIn<Text>, _given: (), edit _tx: verbs.NoDatabase) -> Proofreader {
+    if by.role != proofreader_role { fail error.forbidden("only a proofreader may do this") }
+    Proofreader { caller: by }
+  }
+}

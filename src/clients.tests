@@ -1,6 +1,6 @@
 // The callers that the scenes share, and the requests that they send.
 
-import json
+import json { Json }
 import server/scenarios { Reply, TestClient, as_user }
 
 fn token_of(name: Str) -> Text { "token-of-{name}-for-tests" }
@@ -35,4 +35,16 @@ pub fn run_body(volume: Str, source: Str, pages: (Int, Int), at: Str) -> Text {
 
 pub fn post_run(machine: Str, volume: Str, source: Str, pages: (Int, Int), day: Int) -> Reply {
   client(machine).post("/runs", run_body(volume, source, pages, february(day)))
+}
+
+pub data Page is Json { page: Int, run: Text? = none, expected: List<Text>, found: List<Text> }
+
+// A page of one line.
+pub fn page(number: Int, expected: Text, found: Text, run: Text? = none) -> Page {
+  Page { page: number, run, expected: [expected], found: [found] }
+}
+
+pub fn post_checks(proofreader: Str, volume: Str, pages: List<Page>) -> Reply {
+  client(proofreader)
+    .post("/checks", json.object().put("volume", volume).put("pages", pages).finish())
 }

@@ -1,7 +1,8 @@
 // These scenes run the real server on a simulated network, disk and clock.
 
+import tasks
 import server/scenarios { anonymous, kill, start }
-import ./clients { client, february, post_run, run_body }
+import ./clients { client, february, page, post_checks, post_run, run_body }
 
 with scenarios
 
@@ -54,5 +55,55 @@ test "only a machine posts runs" {
     expect anonymous().post("/runs", body).status() == 401
     expect client("stranger").post("/runs", body).status() == 401
     for name in ["pia", "meg"] { expect client(name).post("/runs", body).status() == 403 }
+  })
+}
+
+test "a check that's posted again is saved once, and one that differs is refused" {
+  with_server(() => {
+    _ = post_run("east", "v1", "tale", (1, 10), 1)
+    first = post_checks("pia", "v1", [page(1, "⠇⠇", "⠃⠇")])
+    expect first.status() == 201 and first.int_at("pages.0.wrong_cells") == 1
+    expect post_checks("pia", "v1", [page(1, "⠇⠇", "⠃⠇")]).status() == 200
+    for name in ["pia", "paul"] {
+      expect post_checks(name, "v1", [page(1, "⠇⠇", "⠇⠇")]).text_at("error") == "already_checked"
+    }
+  })
+}
+
+test "if one page of a post is refused, none is saved" {
+  with_server(() => {
+    _ = post_run("east", "v1", "tale", (1, 10), 1)
+    good = page(1, "⠁", "⠁")
+    expect post_checks("pia", "v1", [good, page(11, "⠁", "⠁")]).text_at("error") == "not_embossed"
+    expect post_checks("pia", "v1", [good, page(1, "⠁", "⠃")]).text_at("error") == "already_checked"
+    expect post_checks("pia", "v1", [good, page(2, "⠁", "a")]).text_at("message")
+      == "page 2: line 1, column 1 isn't six-dot braille"
+    expect post_checks("pia", "v2", [good]).text_at("error") == "not_embossed"
+    expect post_checks("pia", "v1", []).status() == 400
+    for name in ["east", "meg"] { expect post_checks(name, "v1", [good]).status() == 403 }
+    expect post_checks("pia", "v1", [good]).status() == 201
+  })
+}
+
+test "a check of a reprinted page has to name its run" {
+  with_server(() => {
+    original = post_run("east", "v1", "tale", (1, 10), 1).text_at("run")
+    reprint = post_run("west", "v1", "tale", (3, 3), 2).text_at("run")
+    expect post_checks("pia", "v1", [page(3, "⠁", "⠁")]).text_at("error") == "run_needed"
+    expect post_checks("pia", "v1", [page(4, "⠁", "⠁", reprint)]).text_at("error") == "not_embossed"
+    for run in [original, reprint] {
+      expect post_checks("pia", "v1", [page(3, "⠁", "⠁", run)]).text_at("pages.0.run") == run
+    }
+  })
+}
+
+test "of two proofreaders who post the same sheet at once, one is refused" {
+  with_server(() => {
+    _ = post_run("east", "v1", "tale", (1, 10), 1)
+    statuses = simulate(only: [], () => tasks.map_index(2, i => {
+      post_checks(["pia", "paul"][i], "v1", [page(1, "⠇", ["⠇", "⠃"][i])]).status()
+    }))
+
+    expect statuses.sorted() == [201, 409]
   })
 }

@@ -3,10 +3,11 @@
 import server/saved_state { Tx }
 import server/store
 import ./access
-import ./volume { Run }
+import ./volume { Check, Run }
 
 pub type State {
-  pub runs: store.Table<(Text, Text), Run> = store.Table(),  // by volume and run id
+  pub runs: store.Table<(Text, Text), Run> = store.Table(),           // by volume and run id
+  pub checks: store.Table<(Text, Text, Int), Check> = store.Table(),  // by volume, run id and page
 }
 
 pub State is store.Tables
@@ -15,7 +16,7 @@ pub const database = saved_state.Database<State>.new()
 
 pub State is saved_state.Stored {
   fn rules(before: State, after: State, edit tx: Tx) {
-    State { runs } = after
+    State { runs, checks } = after
 
     own_work = runs.all_changes(before.runs, (_, old_run, new_run) => match (old_run, new_run) {
       (none, some(run)) => tx.role == access.machine_role and run.machine == tx.user_id
@@ -26,5 +27,21 @@ pub State is saved_state.Stored {
 
     runs_are_fixed = runs.all_old_rows(before.runs, _ => false)
     tx.guard_rule("a run is never edited", runs_are_fixed)
+
+    own_findings = checks.all_changes(before.checks, (_, _, new_check) => match new_check {
+      some(added) => tx.role == access.proofreader_role and added.proofreader == tx.user_id
+      none => true
+    })
+
+    tx.guard_rule("a proofreader posts only their own findings", own_findings)
+
+    checks_are_fixed = checks.all_old_rows(before.checks, _ => false)
+    tx.guard_rule("a check is never overwritten", checks_are_fixed)
+
+    was_embossed = checks.all_changes(before.checks, ((name, id, page), _, new_check) => {
+      new_check is none or (runs.get((name, id)) is some(run) and run.has_page(page))
+    })
+
+    tx.guard_rule("a check is of a page that was embossed", was_embossed)
   }
 }

@@ -1,15 +1,26 @@
 // These tests break each rule in `State.rules` on purpose, which the routes never do.
 
-import ./access { machine_role, manager_role }
+import ./access { machine_role, manager_role, proofreader_role }
+import ./braille
 
 fn run_by(machine: Str) -> Run {
   Run { machine, source: "tale", first_page: 1, last_page: 5, embossed_at: Moment.epoch() }
 }
 
-// Whether the rules let this caller make this edit to a State in which east has one run.
+fn check_by(proofreader: Str, found: Text = "⠁") -> Check {
+  Check {
+    proofreader,
+    posted_at: Moment.epoch(),
+    cells: Frozen.of(braille.read_page(["⠁"], [found])),
+  }
+}
+
+// Whether the rules let this caller make this edit to a State in which east has one run, and pia
+// has checked its first page.
 fn is_allowed(name: Str, role: Int, make_edit: fn(edit State)) -> Bool {
   var before = State {}
   before.runs.insert(("v1", "r1"), run_by("east"))
+  before.checks.insert(("v1", "r1", 1), check_by("pia"))
   var after = copy before, tx = saved_state.fake_tx(name, Moment.epoch(), role)
   make_edit(edit after)
   saved_state.run_rules(before, after, edit tx)
@@ -24,4 +35,23 @@ test "a machine reports only its own work" {
 
 test "a run is never edited" {
   expect not is_allowed("west", machine_role, state => state.runs.put(("v1", "r1"), run_by("west")))
+}
+
+fn may_put(name: Str, role: Int, key: (Text, Text, Int), saved: Check) -> Bool {
+  is_allowed(name, role, state => state.checks.put(key, saved))
+}
+
+test "a proofreader posts only their own findings" {
+  expect may_put("paul", proofreader_role, ("v1", "r1", 2), check_by("paul"))
+  expect not may_put("paul", proofreader_role, ("v1", "r1", 2), check_by("pia"))
+  expect not may_put("east", machine_role, ("v1", "r1", 2), check_by("east"))
+}
+
+test "a check is never overwritten" {
+  expect not may_put("pia", proofreader_role, ("v1", "r1", 1), check_by("pia", "⠃"))
+}
+
+test "a check is of a page that was embossed" {
+  expect not may_put("pia", proofreader_role, ("v1", "r1", 6), check_by("pia"))
+  expect not may_put("pia", proofreader_role, ("v1", "r2", 1), check_by("pia"))
 }

@@ -1,0 +1,90 @@
+// The routes by which proofreaders say what they found.
+
+import error
+import json { Json }
+import server/http { Request, Response }
+import server/verbs { Verbs }
+import ./access { Proofreader }
+import ./braille { Cell, PageError }
+import ./state { database }
+import ./volume { Check, Name, PageNumber, Run }
+
+pub fn add_routes(edit router: http.Router<Text>) {
+  // This fits some 300 pages of 25 lines of 40 cells.
+  router.with(
+    http.Options { max_body: 2_000_000 },
+    group => group.write("POST /checks", add_checks),
+  )
+}
+
+data NewPage is Json {
+  page: PageNumber,
+  run: Text? = none,
+  expected: List<Text>,
+  found: List<Text>,
+}
+
+data NewChecks is Json { volume: Name, pages: List<NewPage> }
+
+data SavedPage is Json { page: Int, run: Text, cells: Int, wrong_cells: Int }
+data SavedChecks is Json { volume: Text, pages: List<SavedPage> }
+
+fn add_checks(proofreader: Proofreader, request: Request, new: NewChecks) -> Response {
+  if new.pages.is_empty() { fail error.bad_request("pages is empty") }
+  var cells_by_page = List<Frozen<List<Cell>>>()
+  for posted in new.pages { cells_by_page.push(Frozen.of(read_cells(posted))) }
+
+  database.write(request, proofreader.caller, (state, tx) => {
+    runs = state.runs.all().under(new.volume).to_list()
+    var pages = List<SavedPage>(), status: u16 = 200
+    for index, posted in new.pages {
+      (page, run, cells) = (posted.page, run_of(posted, runs), cells_by_page[index])
+      if state.checks.get((new.volume, run, page)) is some(saved) {
+        if saved.cells != cells {
+          fail error.conflict("page {page} already has other findings", code: "already_checked")
+        }
+      } else {
+        added = Check { proofreader: tx.user_id, posted_at: tx.now, cells }
+        state.checks.insert((new.volume, run, page), added)
+        status = 201
+      }
+
+      wrong_cells = cells.value.count(cell => cell.is_wrong())
+      pages.push(SavedPage { page, run, cells: cells.value.size, wrong_cells })
+    }
+
+    http.json_of(status, SavedChecks { volume: new.volume, pages })
+  })
+}
+
+// Returns the id of the run that made the sheet in the proofreader's hands. For a reprinted page we
+// don't guess the newest, which could pass a sheet that nobody has seen.
+fn run_of(posted: NewPage, runs: [((Text, Text), Run)]) -> Text {
+  var ids = List<Text>()
+  for ((_, id), run) in runs {
+    if run.has_page(posted.page) and (posted.run is none or posted.run == id) { ids.push(id) }
+  }
+
+  if ids.size > 1 {
+    fail error.conflict("page {posted.page} was reprinted, so name its run", code: "run_needed")
+  }
+
+  ids.pop() else fail error.conflict("no such run has page {posted.page}", code: "not_embossed")
+}
+
+fn read_cells(posted: NewPage) -> List<Cell> {
+  braille.read_page(posted.expected, posted.found) catch e {
+    fail error.bad_request("page {posted.page}: {explain(e)}")
+  }
+}
+
+fn explain(problem: PageError) -> error.Sentence {
+  match problem {
+    :no_cells => "it has no cells"
+    :too_many_lines => "it has over {braille.max_lines} lines"
+    :line_counts_differ => "expected and found have different numbers of lines"
+    :too_long(line) => "line {line} has over {braille.max_columns} cells"
+    :lengths_differ(line) => "line {line} has different lengths in expected and found"
+    :not_braille(line, column) => "line {line}, column {column} isn't six-dot braille"
+  }
+}
