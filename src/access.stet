@@ -65,3 +65,17 @@ pub Proofreader is verbs.Caller<Text> {
     Proofreader { caller: by }
   }
 }
+
+// A proofreader or a manager.
+pub check Person { pub caller: SignedIn<Text> }
+
+pub Person is verbs.Caller<Text> {
+  checks = ["person"]
+  fn admit(take by: SignedIn<Text>, _given: (), edit _tx: verbs.NoDatabase) -> Person {
+    if by.role != proofreader_role and by.role != manager_role {
+      fail error.forbidden("only a proofreader or a manager may do this")
+    }
+
+    Person { caller: by }
+  }
+}

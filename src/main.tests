@@ -1,7 +1,8 @@
 // These scenes run the real server on a simulated network, disk and clock.
 
+import json
 import tasks
-import server/scenarios { anonymous, kill, start }
+import server/scenarios { Reply, anonymous, kill, start }
 import ./clients { client, february, page, post_checks, post_run, run_body }
 
 with scenarios
@@ -105,5 +106,63 @@ test "of two proofreaders who post the same sheet at once, one is refused" {
     }))
 
     expect statuses.sorted() == [201, 409]
+  })
+}
+
+// How many of a volume's pages are clean, faulty and unchecked.
+fn page_counts(volume: Str) -> (Int, Int, Int) {
+  shown = client("pia").get("/volumes/{volume}")
+  (shown.int_at("clean_pages"), shown.int_at("faulty_pages"), shown.int_at("unchecked_pages"))
+}
+
+test "a page is clean only once its newest sheet has been checked" {
+  with_server(() => {
+    _ = post_run("east", "v1", "tale", (1, 10), 5)
+    expect page_counts("v1") == (0, 0, 10)
+    _ = post_checks("pia", "v1", [page(1, "⠇", "⠇"), page(2, "⠇", "⠇"), page(3, "⠇", "⠃")])
+    expect page_counts("v1") == (2, 1, 7)
+
+    // A run that's reported late doesn't replace a newer one.
+    _ = post_run("west", "v1", "tale", (1, 3), 4)
+    expect page_counts("v1") == (2, 1, 7)
+
+    reprint = post_run("west", "v1", "tale", (2, 3), 6).text_at("run")
+    expect page_counts("v1") == (1, 0, 9)
+    _ = post_checks("pia", "v1", [page(3, "⠇", "⠇", reprint)])
+    expect page_counts("v1") == (2, 0, 8)
+  })
+}
+
+test "a volume shows its runs, and only the pages that were embossed" {
+  with_server(() => {
+    late = post_run("east", "v1", "tale", (2000, 2000), 2).text_at("run")
+    _ = post_run("west", "v1", "tale", (1, 2), 1)
+    _ = post_run("west", "v10", "tale", (3, 4), 1)
+    shown = client("meg").get("/volumes/v1")
+    expect shown.text_at("runs.0.machine") == "west" and shown.int_at("pages.size") == 3
+    expect shown.json_at("pages.2")
+      == json.object().put("page", 2000).put("run", late).put("status", "unchecked").finish()
+    expect client("meg").get("/volumes/v2").status() == 404
+    expect client("east").get("/volumes/v1").status() == 403
+  })
+}
+
+fn post_two_pages(i: Int) -> Reply {
+  post_checks("pia", "v1", [page(2 * i + 1, "⠇", "⠃"), page(2 * i + 2, "⠇", "⠃")])
+}
+
+test "whatever fails, an accepted check is kept, and a retry doesn't count it twice" {
+  with_server(() => {
+    _ = post_run("east", "v1", "tale", (1, 10), 1)
+    replies = simulate(() => tasks.map_index(2, i => post_two_pages(i)))
+    shown = client("pia").get("/volumes/v1")
+    for i, reply in replies {
+      status = shown.text_at("pages.{2 * i}.status")
+      expect shown.text_at("pages.{2 * i + 1}.status") == status
+      if reply.end is :status(201) { expect status == "faulty" }
+    }
+
+    for i in 0..2 { expect post_two_pages(i).status() is 200 | 201 }
+    expect page_counts("v1") == (0, 4, 6)
   })
 }

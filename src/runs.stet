@@ -1,14 +1,17 @@
-// The routes by which machines say what they embossed.
+// The routes by which machines say what they embossed, and people look that up.
 
 import error
 import json { Json }
 import server/http { Request, Response }
 import server/verbs { Verbs }
-import ./access { Machine }
+import ./access { Machine, Person }
 import ./state { database }
-import ./volume { Name, PageNumber, Run }
+import ./volume { Name, PageNumber, PageStatus, Run }
 
-pub fn add_routes(edit router: http.Router<Text>) { router.write("POST /runs", add_run) }
+pub fn add_routes(edit router: http.Router<Text>) {
+  router.write("POST /runs", add_run)
+  router.read("GET /volumes/:volume", show_volume)
+}
 
 const max_runs_per_volume = 4_000
 
@@ -58,4 +61,35 @@ fn refuse_conflict(saved: Run, run: Run) {
   if saved.clashes_with(run) {
     fail error.conflict("another run has one of these pages at the same time", code: "run_clash")
   }
+}
+
+data RunView { run: Text, machine: Text, first_page: Int, last_page: Int, embossed_at: Moment }
+
+data VolumeView is Json {
+  volume: Text,
+  source: Text,
+  clean_pages: Int,
+  faulty_pages: Int,
+  unchecked_pages: Int,
+  runs: List<RunView>,
+  pages: List<PageStatus>,
+}
+
+fn show_volume(_: Person, request: Request, volume: Name) -> VolumeView {
+  database.read(request, state => {
+    found = error.found(state.volume(volume))
+    pages = found.page_statuses()
+    VolumeView {
+      volume,
+      source: found.printings[0].run.source,
+      clean_pages: pages.count(page => page.status == :clean),
+      faulty_pages: pages.count(page => page.status == :faulty),
+      unchecked_pages: pages.count(page => page.status == :unchecked),
+      runs: found.printings.map(printing => {
+        Run { machine, first_page, last_page, embossed_at, .. } = printing.run
+        RunView { run: printing.id, machine, first_page, last_page, embossed_at }
+      }),
+      pages,
+    }
+  })
 }

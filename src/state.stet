@@ -3,7 +3,8 @@
 import server/saved_state { Tx }
 import server/store
 import ./access
-import ./volume { Check, Run }
+import ./braille { Cell }
+import ./volume { Check, Printing, Run, Volume }
 
 pub type State {
   pub runs: store.Table<(Text, Text), Run> = store.Table(),           // by volume and run id
@@ -13,6 +14,20 @@ pub type State {
 pub State is store.Tables
 
 pub const database = saved_state.Database<State>.new()
+
+// Returns none if no run has been posted for this volume.
+pub fn State.volume(self, name: Str) -> Volume? {
+  var printings = List<Printing>()
+  for ((_, id), run) in @runs.all().under(name).to_list() {
+    var checked = Map<Int, Frozen<List<Cell>>>()
+    for row in @checks.all().under((name, id)) { checked[row.key().2] = row.value().cells }
+    printings.push(Printing { id, run, checked })
+  }
+
+  if printings.is_empty() { return none }
+  printings.sort_by(printing => (printing.run.embossed_at, printing.run.first_page))
+  Volume { name, printings }
+}
 
 pub State is saved_state.Stored {
   fn rules(before: State, after: State, edit tx: Tx) {

@@ -1,5 +1,6 @@
 // A volume is one physical copy of a source text. Machines emboss it in runs of pages.
 
+import json { Json }
 import ./braille { Cell }
 
 // The name of a volume or a source. It can go in a path as it is.
@@ -32,3 +33,84 @@ pub fn Run.clashes_with(self, other: Run) -> Bool {
 // What a proofreader found on one sheet, which is one page of one run. The cells are Frozen so that
 // a report can hold every check without copying them.
 pub data Check { proofreader: Text, posted_at: Moment, cells: Frozen<List<Cell>> }
+
+// A run, with the cells of each of its pages that has been checked.
+pub data Printing { id: Text, run: Run, checked: Map<Int, Frozen<List<Cell>>> }
+
+// A volume has at least one run, and they all have the same source.
+pub data Volume { name: Text, printings: List<Printing> }
+
+// Whether this run's sheet for the page is the one in the volume, and hasn't been replaced.
+pub spec fn is_current(printings: [Printing], at: Int, page: Int) -> Bool {
+  0 <= at < printings.size and printings[at].run.has_page(page) and every other in printings {
+    if other.run.has_page(page) { other.run.embossed_at <= printings[at].run.embossed_at }
+  }
+}
+
+// Returns the position of the newest run that has this page, whatever order they were posted in.
+pub fn current_printing(printings: [Printing], page: Int) -> Size? {
+  claim if result is some(at) { is_current(printings, at, page) }
+  claim (result is none) == every printing in printings { not printing.run.has_page(page) }
+
+  var newest: Size? = none
+  for at, printing in printings {
+    invariant if newest is some(best) { is_current(printings[..at], best, page) }
+    invariant (newest is none)
+      == every earlier in printings[..at] { not earlier.run.has_page(page) }
+
+    if not printing.run.has_page(page) { continue }
+    if newest is some(best) and printings[best].run.embossed_at > printing.run.embossed_at {
+      continue
+    }
+
+    newest = at
+  }
+
+  newest
+}
+
+pub type Status = unchecked | clean | faulty
+
+pub data PageStatus { page: Int, run: Text, status: Status }
+pub PageStatus is Json
+
+// Returns none if the page hasn't been embossed.
+pub fn page_status(printings: [Printing], page: Int) -> PageStatus? {
+  claim (result is none) == every printing in printings { not printing.run.has_page(page) }
+
+  // The status is that of the newest sheet, and only a check of that sheet can make it clean.
+  claim if result is some(shown) {
+    shown.page == page and any at in 0..printings.size {
+      is_current(printings, at, page)
+        and shown.run == printings[at].id
+        and match printings[at].checked.get(page) {
+          none => shown.status == :unchecked
+          some(cells) => shown.status != :unchecked
+            and (shown.status == :clean)
+              == every cell in cells.value { cell.found == cell.expected }
+        }
+    }
+  }
+
+  printing = printings[try current_printing(printings, page)]
+  status: Status = match printing.checked.get(page) {
+    none => :unchecked
+    some(cells) => if cells.value.any(cell => cell.is_wrong()) { :faulty } else { :clean }
+  }
+
+  PageStatus { page, run: printing.id, status }
+}
+
+pub fn Volume.last_page(self) -> Int {
+  @printings.map(printing => Int(printing.run.last_page)).max() else panic("a volume has a run")
+}
+
+// The status of each page that has been embossed, in order.
+pub fn Volume.page_statuses(self) -> List<PageStatus> {
+  var statuses = List<PageStatus>()
+  for page in 1..=@last_page() {
+    if page_status(@printings, page) is some(status) { statuses.push(status) }
+  }
+
+  statuses
+}
