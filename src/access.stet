@@ -79,3 +79,17 @@ pub Person is verbs.Caller<Text> {
     Person { caller: by }
   }
 }
+
+pub check Manager { pub caller: SignedIn<Text> }
+
+pub Manager is verbs.Caller<Text> {
+  checks = ["manager"]
+  fn admit(take by: SignedIn<Text>, _given: (), edit _tx: verbs.NoDatabase) -> Manager {
+    if by.role != manager_role { fail error.forbidden("only a manager may do this") }
+    Manager { caller: by }
+  }
+}
+
+pub fn may_withdraw_check(name: Str, role: Int, author: Str) -> Bool {
+  role == manager_role or (role == proofreader_role and name == author)
+}

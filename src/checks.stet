@@ -4,12 +4,15 @@ import error
 import json { Json }
 import server/http { Request, Response }
 import server/verbs { Verbs }
-import ./access { Proofreader }
+import ./access { Person, Proofreader }
 import ./braille { Cell, PageError }
 import ./state { database }
 import ./volume { Check, Name, PageNumber, Run }
 
 pub fn add_routes(edit router: http.Router<Text>) {
+  router.read("GET /volumes/:volume/runs/:run/checks/:page", show_check)
+  router.write("DELETE /volumes/:volume/runs/:run/checks/:page", withdraw_check)
+
   // This fits some 300 pages of 25 lines of 40 cells.
   router.with(
     http.Options { max_body: 2_000_000 },
@@ -87,4 +90,42 @@ fn explain(problem: PageError) -> error.Sentence {
     :lengths_differ(line) => "line {line} has different lengths in expected and found"
     :not_braille(line, column) => "line {line}, column {column} isn't six-dot braille"
   }
+}
+
+data WrongCell { line: u8, column: u8, expected: Text, found: Text }
+data CheckView is Json { proofreader: Text, posted_at: Moment, cells: Int, wrong: List<WrongCell> }
+
+fn show_check(_: Person, volume: Name, run: Str, page: PageNumber) -> CheckView {
+  saved = error.found(database.state().checks.get((volume, run, page)))
+  wrong = saved.cells.value.filter(cell => cell.is_wrong()).map(cell => WrongCell {
+    line: cell.line,
+    column: cell.column,
+    expected: braille.character(cell.expected),
+    found: braille.character(cell.found),
+  })
+
+  CheckView {
+    proofreader: saved.proofreader,
+    posted_at: saved.posted_at,
+    cells: saved.cells.value.size,
+    wrong,
+  }
+}
+
+fn withdraw_check(
+  person: Person,
+  request: Request,
+  volume: Name,
+  run: Str,
+  page: PageNumber,
+) -> Response {
+  database.write(request, person.caller, (state, tx) => {
+    saved = error.found(state.checks.get((volume, run, page)))
+    if not access.may_withdraw_check(tx.user_id, tx.role, saved.proofreader) {
+      fail error.forbidden("this check is another proofreader's")
+    }
+
+    state.checks.remove((volume, run, page))
+    http.empty(204)
+  })
 }

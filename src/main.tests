@@ -166,3 +166,46 @@ test "whatever fails, an accepted check is kept, and a retry doesn't count it tw
     expect page_counts("v1") == (0, 4, 6)
   })
 }
+
+test "a mistaken check is withdrawn by its author or a manager, and can then be posted again" {
+  with_server(() => {
+    run = post_run("east", "v1", "tale", (1, 2), 1).text_at("run")
+    path = "/volumes/v1/runs/{run}/checks/2"
+    for withdrawer in ["pia", "meg"] {
+      expect post_checks("pia", "v1", [page(2, "⠁⠇", "⠁⠃")]).status() == 201
+      shown = client("paul").get(path)
+      expect shown.text_at("proofreader") == "pia" and shown.int_at("wrong.size") == 1
+      expect shown.json_at("wrong.0") == `{"line":1,"column":2,"expected":"⠇","found":"⠃"}`
+
+      for name in ["paul", "east"] { expect client(name).delete(path).status() == 403 }
+      expect client(withdrawer).delete(path).status() == 204
+      expect client(withdrawer).delete(path).status() == 404
+      expect page_counts("v1") == (0, 0, 2)
+    }
+  })
+}
+
+test "a manager withdraws a mistaken run, unless it has checks" {
+  with_server(() => {
+    path = "/volumes/v1/runs/{post_run("east", "v1", "tale", (1, 2), 1).text_at("run")}"
+    _ = post_checks("pia", "v1", [page(1, "⠁", "⠁")])
+    expect client("meg").delete(path).text_at("error") == "run_has_checks"
+    expect client("meg").delete("{path}/checks/1").status() == 204
+    for name in ["east", "pia"] { expect client(name).delete(path).status() == 403 }
+    expect client("meg").delete(path).status() == 204
+    expect client("meg").get("/volumes/v1").status() == 404
+    expect post_run("east", "v1", "poem", (1, 2), 1).status() == 201
+  })
+}
+
+test "a run can't be withdrawn and checked at the same time" {
+  with_server(() => {
+    path = "/volumes/v1/runs/{post_run("east", "v1", "tale", (1, 2), 1).text_at("run")}"
+    statuses = simulate(only: [], () => tasks.map_index(2, i => {
+      if i == 0 { return client("meg").delete(path).status() }
+      post_checks("pia", "v1", [page(1, "⠁", "⠁")]).status()
+    }))
+
+    expect statuses == [204, 409] or statuses == [409, 201]
+  })
+}

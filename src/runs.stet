@@ -4,13 +4,14 @@ import error
 import json { Json }
 import server/http { Request, Response }
 import server/verbs { Verbs }
-import ./access { Machine, Person }
+import ./access { Machine, Manager, Person }
 import ./state { database }
 import ./volume { Name, PageNumber, PageStatus, Run }
 
 pub fn add_routes(edit router: http.Router<Text>) {
   router.write("POST /runs", add_run)
   router.read("GET /volumes/:volume", show_volume)
+  router.write("DELETE /volumes/:volume/runs/:run", withdraw_run)
 }
 
 const max_runs_per_volume = 4_000
@@ -61,6 +62,18 @@ fn refuse_conflict(saved: Run, run: Run) {
   if saved.clashes_with(run) {
     fail error.conflict("another run has one of these pages at the same time", code: "run_clash")
   }
+}
+
+fn withdraw_run(manager: Manager, request: Request, volume: Name, run: Str) -> Response {
+  database.write(request, manager.caller, (state, _) => {
+    if not state.runs.has((volume, run)) { fail error.not_found() }
+    if state.checks.count_under((volume, run)) > 0 {
+      fail error.conflict("withdraw this run's checks first", code: "run_has_checks")
+    }
+
+    state.runs.remove((volume, run))
+    http.empty(204)
+  })
 }
 
 data RunView { run: Text, machine: Text, first_page: Int, last_page: Int, embossed_at: Moment }

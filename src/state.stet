@@ -40,8 +40,17 @@ pub State is saved_state.Stored {
 
     tx.guard_rule("a machine reports only its own work", own_work)
 
-    runs_are_fixed = runs.all_old_rows(before.runs, _ => false)
-    tx.guard_rule("a run is never edited", runs_are_fixed)
+    runs_are_fixed = runs.all_changes(before.runs, (_, old_run, new_run) => {
+      old_run is none or (new_run is none and tx.role == access.manager_role)
+    })
+
+    tx.guard_rule("a run is never edited, and only a manager withdraws one", runs_are_fixed)
+
+    checked_runs_stay = runs.all_changes(before.runs, ((name, id), _, new_run) => {
+      new_run is not none or checks.count_under((name, id)) == 0
+    })
+
+    tx.guard_rule("a run stays as long as it has checks", checked_runs_stay)
 
     own_findings = checks.all_changes(before.checks, (_, _, new_check) => match new_check {
       some(added) => tx.role == access.proofreader_role and added.proofreader == tx.user_id
@@ -50,8 +59,15 @@ pub State is saved_state.Stored {
 
     tx.guard_rule("a proofreader posts only their own findings", own_findings)
 
-    checks_are_fixed = checks.all_old_rows(before.checks, _ => false)
-    tx.guard_rule("a check is never overwritten", checks_are_fixed)
+    checks_are_fixed = checks.all_changes(before.checks, (_, old_check, new_check) => {
+      saved = old_check else return true
+      new_check is none and access.may_withdraw_check(tx.user_id, tx.role, saved.proofreader)
+    })
+
+    tx.guard_rule(
+      "a check is never edited, and only its author or a manager withdraws it",
+      checks_are_fixed,
+    )
 
     was_embossed = checks.all_changes(before.checks, ((name, id, page), _, new_check) => {
       new_check is none or (runs.get((name, id)) is some(run) and run.has_page(page))

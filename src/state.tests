@@ -55,3 +55,25 @@ test "a check is of a page that was embossed" {
   expect not may_put("pia", proofreader_role, ("v1", "r1", 6), check_by("pia"))
   expect not may_put("pia", proofreader_role, ("v1", "r2", 1), check_by("pia"))
 }
+
+test "only its author or a manager withdraws a check" {
+  for (name, role, allowed) in [
+    ("pia", proofreader_role, true),
+    ("meg", manager_role, true),
+    ("paul", proofreader_role, false),
+    ("east", machine_role, false),
+  ] {
+    expect is_allowed(name, role, state => state.checks.remove(("v1", "r1", 1))) == allowed
+  }
+}
+
+fn remove_check_and_run(edit state: State) {
+  state.checks.remove(("v1", "r1", 1))
+  state.runs.remove(("v1", "r1"))
+}
+
+test "only a manager withdraws a run, and not while it has checks" {
+  expect is_allowed("meg", manager_role, remove_check_and_run)
+  expect not is_allowed("pia", proofreader_role, remove_check_and_run)
+  expect not is_allowed("meg", manager_role, state => state.runs.remove(("v1", "r1")))
+}
