@@ -9,12 +9,14 @@ import server/http
 import server/saved_state
 import ./access
 import ./checks
+import ./reports
 import ./runs
 import ./state { database }
 
 fn add_routes(edit router: http.Router<Text>) {
   runs.add_routes(edit router)
   checks.add_routes(edit router)
+  reports.add_routes(edit router)
   router.health("/healthz", () => true)
 }
 

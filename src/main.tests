@@ -209,3 +209,45 @@ test "a run can't be withdrawn and checked at the same time" {
     expect statuses == [204, 409] or statuses == [409, 201]
   })
 }
+
+test "a dot's missing rate counts only checked cells that should have had it" {
+  with_server(() => {
+    _ = post_run("east", "v1", "tale", (1, 100), 1)
+    expect client("meg").get("/dots").json_at("dots.2.missing_rate") == "null"
+
+    // Four cells should have dot 3, and one lacks it. One of the four others has it.
+    _ = post_checks("pia", "v1", [page(1, "⠇⠇⠁⠁", "⠃⠇⠁⠅"), page(2, "⠅⠄ ⠃", "⠅⠄ ⠃")])
+    totals = client("meg").get("/dots")
+    expect totals.json_at("dots.2")
+      == `{"dot":3,"should_have":4,"missing":1,"missing_rate":0.25,"should_lack":4,"extra":1,"extra_rate":0.25}`
+    expect totals.int_at("dots.0.should_have") == 6 and totals.int_at("dots.0.missing") == 0
+    expect totals.json_at("dots.5.missing_rate") == "null"
+    expect totals.int_at("checked_pages") == 2 and totals.int_at("checked_cells") == 8
+    expect totals.int_at("wrong_cells") == 2
+    for name in ["east", "pia"] { expect client(name).get("/dots").status() == 403 }
+  })
+}
+
+test "the totals can be narrowed by machine, source, volume and time of embossing" {
+  with_server(() => {
+    for (machine, volume, source, day, cells) in [
+      ("east", "v1", "tale", 1, "⠁"),
+      ("west", "v2", "tale", 2, "⠁⠁"),
+      ("west", "v3", "poem", 3, "⠁⠁⠁⠁"),
+    ] {
+      _ = post_run(machine, volume, source, (1, 1), day)
+      _ = post_checks("pia", volume, [page(1, cells, cells)])
+    }
+
+    for (query, cells) in [
+      ("machine=west", 6),
+      ("source=tale", 3),
+      ("volume=v3", 4),
+      ("from=2027-02-02T08:00:00Z", 6),
+      ("before=2027-02-02T08:00:00Z", 1),
+      ("machine=east&source=poem", 0),
+    ] {
+      expect client("meg").get("/dots?{query}").int_at("checked_cells") == cells
+    }
+  })
+}

@@ -4,6 +4,7 @@ import server/saved_state { Tx }
 import server/store
 import ./access
 import ./braille { Cell }
+import ./sheet { Sheet, SheetId }
 import ./volume { Check, Printing, Run, Volume }
 
 pub type State {
@@ -27,6 +28,20 @@ pub fn State.volume(self, name: Str) -> Volume? {
   if printings.is_empty() { return none }
   printings.sort_by(printing => (printing.run.embossed_at, printing.run.first_page))
   Volume { name, printings }
+}
+
+pub fn State.checked_sheets(self) -> List<Sheet> {
+  @checks.all().map(row => {
+    (name, run, page) = row.key()
+    Run { machine, source, embossed_at, .. } =
+      @runs.get((name, run)) else panic("a run stays as long as it has checks")
+    Sheet {
+      id: SheetId { embossed_at, volume: name, run, page },
+      machine,
+      source,
+      cells: row.value().cells,
+    }
+  })
 }
 
 pub State is saved_state.Stored {

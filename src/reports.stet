@@ -1,0 +1,74 @@
+// The routes that managers read. Each report is worked out afresh from the stored runs and checks,
+// so a late or withdrawn one changes it at once.
+
+import json { Json }
+import server/http { Request }
+import server/verbs { Verbs }
+import ./access { Manager }
+import ./sheet { Sheet }
+import ./state { database }
+import ./tally
+
+pub fn add_routes(edit router: http.Router<Text>) { router.read("GET /dots", show_dots) }
+
+// The times are those of embossing. `from` is included, and `before` isn't.
+data Selection is http.Query {
+  machine: Text? = none,
+  source: Text? = none,
+  volume: Text? = none,
+  from: Moment? = none,
+  before: Moment? = none,
+}
+
+fn Selection.has(self, sheet: Sheet) -> Bool {
+  (@machine is none or @machine == sheet.machine)
+    and (@source is none or @source == sheet.source)
+    and (@volume is none or @volume == sheet.id.volume)
+    and not (@from is some(start) and sheet.id.embossed_at < start)
+    and not (@before is some(end) and sheet.id.embossed_at >= end)
+}
+
+data DotView {
+  dot: Int,
+  should_have: Int,
+  missing: Int,
+  missing_rate: F64?,
+  should_lack: Int,
+  extra: Int,
+  extra_rate: F64?,
+}
+
+DotView is Json { writes_null = true }
+
+data DotsView is Json {
+  checked_pages: Int,
+  checked_cells: Int,
+  wrong_cells: Int,
+  dots: List<DotView>,
+}
+
+fn show_dots(_: Manager, request: Request, selection: Selection) -> DotsView {
+  database.read(request, state => {
+    sheets = state.checked_sheets().filter(sheet => selection.has(sheet))
+    var dots = List<DotView>()
+    for dot in 1..=6 {
+      tally.DotCount { should_have, missing, should_lack, extra } = tally.total_dot(sheets, dot)
+      dots.push(DotView {
+        dot,
+        should_have,
+        missing,
+        missing_rate: tally.rate(missing, should_have),
+        should_lack,
+        extra,
+        extra_rate: tally.rate(extra, should_lack),
+      })
+    }
+
+    DotsView {
+      checked_pages: sheets.size,
+      checked_cells: sheets.sum(sheet => sheet.cells.value.size),
+      wrong_cells: sheets.sum(sheet => sheet.cells.value.count(cell => cell.is_wrong())),
+      dots,
+    }
+  })
+}
