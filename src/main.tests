@@ -219,7 +219,8 @@ test "a dot's missing rate counts only checked cells that should have had it" {
     _ = post_checks("pia", "v1", [page(1, "⠇⠇⠁⠁", "⠃⠇⠁⠅"), page(2, "⠅⠄ ⠃", "⠅⠄ ⠃")])
     totals = client("meg").get("/dots")
     expect totals.json_at("dots.2")
-      == `{"dot":3,"should_have":4,"missing":1,"missing_rate":0.25,"should_lack":4,"extra":1,"extra_rate":0.25}`
+      == `{"dot":3,"should_have":4,"missing":1,"missing_rate":0.25,"missing_in_source":0,`
+        + `"should_lack":4,"extra":1,"extra_rate":0.25,"extra_in_source":0}`
     expect totals.int_at("dots.0.should_have") == 6 and totals.int_at("dots.0.missing") == 0
     expect totals.json_at("dots.5.missing_rate") == "null"
     expect totals.int_at("checked_pages") == 2 and totals.int_at("checked_cells") == 8
@@ -249,5 +250,20 @@ test "the totals can be narrowed by machine, source, volume and time of embossin
     ] {
       expect client("meg").get("/dots?{query}").int_at("checked_cells") == cells
     }
+  })
+}
+
+test "a machine's totals say which of its wrong cells are the source's" {
+  with_server(() => {
+    _ = post_run("east", "v1", "tale", (1, 1), 1)
+    _ = post_run("west", "v2", "tale", (1, 1), 2)
+    _ = post_checks("pia", "v1", [page(1, "⠇⠇", "⠋⠃")])
+    expect client("meg").get("/dots?machine=east").int_at("wrong_in_source") == 0
+
+    _ = post_checks("paul", "v2", [page(1, "⠇⠇", "⠋⠇")])
+    totals = client("meg").get("/dots?machine=east")
+    expect totals.int_at("wrong_cells") == 2 and totals.int_at("wrong_in_source") == 1
+    expect totals.int_at("dots.2.missing") == 2 and totals.int_at("dots.2.missing_in_source") == 1
+    expect totals.int_at("dots.3.extra_in_source") == 1
   })
 }

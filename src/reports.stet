@@ -6,6 +6,7 @@ import server/http { Request }
 import server/verbs { Verbs }
 import ./access { Manager }
 import ./sheet { Sheet }
+import ./source
 import ./state { database }
 import ./tally
 
@@ -33,9 +34,11 @@ data DotView {
   should_have: Int,
   missing: Int,
   missing_rate: F64?,
+  missing_in_source: Int,
   should_lack: Int,
   extra: Int,
   extra_rate: F64?,
+  extra_in_source: Int,
 }
 
 DotView is Json { writes_null = true }
@@ -44,23 +47,30 @@ data DotsView is Json {
   checked_pages: Int,
   checked_cells: Int,
   wrong_cells: Int,
+  wrong_in_source: Int,
   dots: List<DotView>,
 }
 
 fn show_dots(_: Manager, request: Request, selection: Selection) -> DotsView {
   database.read(request, state => {
-    sheets = state.checked_sheets().filter(sheet => selection.has(sheet))
+    all_sheets = state.checked_sheets()
+    mistakes = source.find_mistakes(all_sheets)
+    sheets = all_sheets.filter(sheet => selection.has(sheet))
+    source_cells = sheets.flat_map(sheet => mistakes.source_cells(sheet))
     var dots = List<DotView>()
     for dot in 1..=6 {
       tally.DotCount { should_have, missing, should_lack, extra } = tally.total_dot(sheets, dot)
+      in_source = tally.count_dot(source_cells, dot)
       dots.push(DotView {
         dot,
         should_have,
         missing,
         missing_rate: tally.rate(missing, should_have),
+        missing_in_source: in_source.missing,
         should_lack,
         extra,
         extra_rate: tally.rate(extra, should_lack),
+        extra_in_source: in_source.extra,
       })
     }
 
@@ -68,6 +78,7 @@ fn show_dots(_: Manager, request: Request, selection: Selection) -> DotsView {
       checked_pages: sheets.size,
       checked_cells: sheets.sum(sheet => sheet.cells.value.size),
       wrong_cells: sheets.sum(sheet => sheet.cells.value.count(cell => cell.is_wrong())),
+      wrong_in_source: source_cells.size,
       dots,
     }
   })
