@@ -6,6 +6,13 @@ import ./sheet { Sheet }
 // Of the cells that should have had a dot, how many lacked it, and of the rest, how many had it.
 pub data DotCount { should_have: Int = 0, missing: Int = 0, should_lack: Int = 0, extra: Int = 0 }
 
+pub fn DotCount.add(edit self, other: DotCount) {
+  @should_have += other.should_have
+  @missing += other.missing
+  @should_lack += other.should_lack
+  @extra += other.extra
+}
+
 spec fn should_have(cells: [Cell], dot: Dot) -> Int {
   cells.count(cell => has_dot(cell.expected, dot))
 }
@@ -48,14 +55,7 @@ pub fn total_dot(sheets: [Sheet], dot: Dot) -> DotCount {
   claim result.extra == sheets.sum(sheet => extra(sheet.cells.value, dot))
 
   var total = DotCount {}
-  for sheet in sheets {
-    count = count_dot(sheet.cells.value, dot)
-    total.should_have += count.should_have
-    total.missing += count.missing
-    total.should_lack += count.should_lack
-    total.extra += count.extra
-  }
-
+  for sheet in sheets { total.add(count_dot(sheet.cells.value, dot)) }
   total
 }
 

@@ -1,0 +1,134 @@
+// The patterns that a machine's errors can follow, and how strongly some pages show one.
+
+import ./braille { Cell, Dot, has_dot }
+import ./sheet { SheetId }
+import ./tally { DotCount }
+
+pub type Pattern =
+  | line(u8)
+  | column(u8)
+  | spot(line: u8, column: u8)
+  | missing_dot(Dot)
+  | extra_dot(Dot)
+  | anywhere
+
+// Whether a fault of this pattern had a chance to show in this cell.
+pub fn Pattern.covers(self, cell: Cell) -> Bool {
+  match self {
+    :line(line) => cell.line == line
+    :column(column) => cell.column == column
+    :spot(line, column) => cell.line == line and cell.column == column
+    :missing_dot(dot) => has_dot(cell.expected, dot)
+    :extra_dot(dot) => not has_dot(cell.expected, dot)
+    :anywhere => true
+  }
+}
+
+pub fn Pattern.shows_in(self, cell: Cell) -> Bool {
+  match self {
+    :missing_dot(dot) | :extra_dot(dot) =>
+      @covers(cell) and has_dot(cell.expected, dot) != has_dot(cell.found, dot)
+    :line(_) | :column(_) | :spot(_, _) | :anywhere => @covers(cell) and cell.is_wrong()
+  }
+}
+
+// A count of cells. `dots[0]` is for dot 1.
+data Counts { cells: Int = 0, wrong: Int = 0, dots: [DotCount; 6] = [DotCount {}; 6] }
+
+fn counts_of(cells: [Cell]) -> Counts {
+  var counts = Counts { cells: cells.size, wrong: cells.count(cell => cell.is_wrong()) }
+  for dot in 1..=6 { counts.dots[dot - 1] = tally.count_dot(cells, dot) }
+  counts
+}
+
+fn Counts.add(edit self, other: Counts) {
+  @cells += other.cells
+  @wrong += other.wrong
+  for at in 0..6 { @dots[at].add(other.dots[at]) }
+}
+
+// The cells of a checked sheet that nothing has explained yet, in reading order.
+pub type Evidence {
+  pub readonly id: SheetId,
+  pub readonly source: Text,
+  pub readonly cells: Frozen<List<Cell>>,
+  counts: Counts,
+}
+
+pub fn Evidence.new(id: SheetId, source: Text, cells: Frozen<List<Cell>>) -> Evidence {
+  Evidence { id, source, cells, counts: counts_of(cells.value) }
+}
+
+pub fn Evidence.has_errors(self) -> Bool { @counts.wrong > 0 }
+
+// The cells from one line and column through another.
+fn Evidence.between(self, first: (u8, u8), last: (u8, u8)) -> [Cell] {
+  start = @cells.value.partition_point(cell => (cell.line, cell.column) < first)
+  end = @cells.value.partition_point(cell => (cell.line, cell.column) <= last)
+  @cells.value[start..end]
+}
+
+// The counts at the pattern's place. That's the whole page for a pin.
+fn Evidence.counts_at(self, pattern: Pattern) -> Counts {
+  match pattern {
+    :line(line) => counts_of(@between((line, 1), (line, braille.max_columns)))
+    :column(_) => counts_of(@cells.value.filter(cell => pattern.covers(cell)))
+    :spot(line, column) => counts_of(@between((line, column), (line, column)))
+    :missing_dot(_) | :extra_dot(_) | :anywhere => @counts
+  }
+}
+
+// Of the cells that a pattern covers (`chances`), how many show it (`wrong`), and how many would
+// have anyway, to judge by the other errors on the same pages (`usual`).
+pub data Reading { chances: Int, wrong: Int, usual: F64 }
+
+pub fn Pattern.read(self, pages: [Evidence]) -> Reading {
+  var here = Counts {}, whole = Counts {}
+  for page in pages {
+    here.add(page.counts_at(self))
+    whole.add(page.counts)
+  }
+
+  match self {
+    :line(_) | :column(_) | :spot(_, _) => read_place(here, whole)
+    :missing_dot(dot) => read_pin(whole.dots.map(count => (count.missing, count.should_have)), dot)
+    :extra_dot(dot) => read_pin(whole.dots.map(count => (count.extra, count.should_lack)), dot)
+    :anywhere => Reading { chances: whole.cells, wrong: whole.wrong, usual: 0.0 }
+  }
+}
+
+// A place is compared with the rest of the page dot by dot, so that a failing pin doesn't make a
+// line that's full of its dot look like feed trouble.
+fn read_place(here: Counts, whole: Counts) -> Reading {
+  var usual_dots = 0.0, wrong_dots = 0
+  for at in 0..6 {
+    (mine, all) = (here.dots[at], whole.dots[at])
+    usual_dots += at_rate_elsewhere(mine.missing, mine.should_have, all.missing, all.should_have)
+    usual_dots += at_rate_elsewhere(mine.extra, mine.should_lack, all.extra, all.should_lack)
+    wrong_dots += mine.missing + mine.extra
+  }
+
+  cells_per_dot = tally.rate(here.wrong, wrong_dots) else 1.0
+  Reading { chances: here.cells, wrong: here.wrong, usual: usual_dots * cells_per_dot }
+}
+
+fn at_rate_elsewhere(wrong: Int, chances: Int, all_wrong: Int, all_chances: Int) -> F64 {
+  match tally.rate(all_wrong - wrong, all_chances - chances) {
+    some(elsewhere) => elsewhere * F64(chances)
+    none => F64(wrong)  // With nothing to compare them to, these errors don't single out the place.
+  }
+}
+
+// A pin is compared with the median of the others, so that up to three can fail at once. `pins` has
+// each one's wrong cells and chances.
+fn read_pin(pins: [(Int, Int)], dot: Dot) -> Reading {
+  var others = List<F64>()
+  for at, (wrong, chances) in pins {
+    if at != dot - 1 and tally.rate(wrong, chances) is some(rate) { others.push(rate) }
+  }
+
+  others.sort_by(rate => rate)
+  median = if others.is_empty() { 0.0 } else { others[(others.size - 1) / 2] }
+  (wrong, chances) = pins[dot - 1]
+  Reading { chances, wrong, usual: median * F64(chances) }
+}
