@@ -1,0 +1,117 @@
+// Finding the stretches of one machine's checked pages whose errors follow a pattern. README.md
+// gives the same thresholds in a user's words.
+
+import ./pattern { Evidence, Pattern, Reading }
+
+// The kinds of pattern, in the order that they get to explain an error. Places come first, because
+// they're judged in a way that allows for failing pins, and pins aren't judged so for places.
+pub table Search | least_rate: F64 | least_pages: Int {
+  lines          | 0.05            | 3
+  columns        | 0.05            | 3
+  spots          | 0.05            | 3
+  pins           | 0.005           | 1
+  leftovers      | 0.01            | 3
+}
+
+const least_wrong_cells = 6
+const times_usual = 4.0
+
+// A pattern's episode ends after this many checked pages that could have shown it and didn't.
+const quiet_pages = 10
+
+// The log of the odds against luck. It's high because every page is searched at every place.
+const least_surprise = 20.0
+
+// The positions of the first and last pages that show the pattern.
+pub data Episode { pattern: Pattern, first: Size, last: Size } where first <= last
+
+// `pages` are in the order that they were embossed. So are the episodes of any one pattern.
+pub fn find_episodes(pages: [Evidence], search: Search) -> List<Episode> {
+  var open = Map<Pattern, Streak>(), ended = List<Episode>()
+  for at, page in pages {
+    for pattern in search.suspects(page) { _ = open.get_or_insert(pattern, Streak { first: at }) }
+    for pattern in open.keys() {
+      edit streak = open.get(pattern) else panic("that's one of its keys")
+      if streak.goes_on(at, pattern.read(pages[at..at + 1]), search) { continue }
+      if streak.episode(pattern, pages, search) is some(episode) { ended.push(episode) }
+      _ = open.swap_remove(pattern)
+    }
+  }
+
+  ended + open.filter_map((pattern, streak) => streak.episode(pattern, pages, search))
+}
+
+// The patterns of this kind that a page's errors could be part of.
+fn Search.suspects(self, page: Evidence) -> List<Pattern> {
+  if not page.has_errors() { return [] }
+  wrong = page.cells.value.filter(cell => cell.is_wrong())
+  match self {
+    :lines => wrong.map(cell => Pattern.line(cell.line))
+    :columns => wrong.map(cell => Pattern.column(cell.column))
+    :spots => wrong.map(cell => Pattern.spot(cell.line, cell.column))
+    :pins => {
+      var pins = List<Pattern>()
+      for dot in 1..=6 {
+        pins.extend([Pattern.missing_dot(dot), Pattern.extra_dot(dot)])
+      }
+
+      pins
+    }
+    :leftovers => [:anywhere]
+  }
+}
+
+// An episode in the making. `last` is none until a page has shown the pattern.
+data Streak { first: Size, last: Size? = none, quiet: Int = 0 }
+
+// Takes in the next page, and returns false if the streak is over.
+fn Streak.goes_on(edit self, at: Size, reading: Reading, search: Search) -> Bool {
+  least = search.least_rate * F64(reading.chances)
+  if F64(reading.wrong) > times_usual * reading.usual + least {
+    @last = at
+    @quiet = 0
+    return true
+  }
+
+  if reading.chances > 0 { @quiet += 1 }
+
+  // A page that's swamped by other errors would drown the evidence if the streak ran across it.
+  is_swamped = reading.usual > least
+  @last is not none and @quiet < quiet_pages and not is_swamped
+}
+
+// Returns none if the streak's errors are too few, or could be luck.
+fn Streak.episode(self, pattern: Pattern, pages: [Evidence], search: Search) -> Episode? {
+  last = try @last
+  stretch = pages[@first..last + 1]
+  if stretch.size < search.least_pages { return none }
+  if not stands_out(pattern.read(stretch)) { return none }
+  if not is_in_enough_text(pattern, stretch, search) { return none }
+  Episode { pattern, first: @first, last }
+}
+
+fn stands_out(reading: Reading) -> Bool {
+  (wrong, usual) = (F64(reading.wrong), reading.usual)
+  if reading.wrong < least_wrong_cells or wrong < times_usual * usual { return false }
+
+  // This is the log-likelihood ratio of a Poisson count.
+  usual == 0.0 or wrong * (wrong / usual).ln() - (wrong - usual) >= least_surprise
+}
+
+// Copies of one page count once, since they'd repeat a source mistake that no second machine has
+// confirmed yet.
+fn is_in_enough_text(pattern: Pattern, pages: [Evidence], search: Search) -> Bool {
+  var text_pages = Set<(Text, Int)>(), text_cells = Set<(Text, Int, u8, u8)>()
+  for page in pages {
+    for cell in page.cells.value {
+      if not pattern.shows_in(cell) { continue }
+      text_pages.add((page.source, page.id.page))
+      text_cells.add((page.source, page.id.page, cell.line, cell.column))
+      if text_pages.size >= search.least_pages and text_cells.size >= least_wrong_cells {
+        return true
+      }
+    }
+  }
+
+  false
+}
