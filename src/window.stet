@@ -1,0 +1,90 @@
+// When a fault may have been at work. It can have begun before the first page that was seen to have
+// it, and gone on after the last, since the pages around those may be unchecked.
+
+import ./episode { Episode }
+import ./pattern { Evidence, Pattern }
+import ./sheet { SheetId }
+
+// The checked sheets on either side of a fault that show that the machine didn't have it then.
+// Where there's none, the window is open at that end.
+pub data Window { clear_before: SheetId?, clear_after: SheetId? }
+
+// The fault shows on only some pages, so one without it may be luck. It takes as many in a row as
+// leave no more than this chance of that.
+const tolerated_luck = 0.05
+
+// Only a checked cell that could have shown the fault can speak for a page.
+spec fn is_clear(page: Evidence, pattern: Pattern) -> Bool {
+  (any cell in page.cells.value { pattern.covers(cell) })
+    and every cell in page.cells.value { not pattern.shows_in(cell) }
+}
+
+pub fn window_of(episode: Episode, pages: [Evidence]) -> Window {
+  require episode.last < pages.size
+
+  claim if result.clear_before is some(id) {
+    id.is_before(pages[episode.first].id)
+      and any page in pages { page.id == id and is_clear(page, episode.pattern) }
+  }
+
+  claim if result.clear_after is some(id) {
+    pages[episode.last].id.is_before(id)
+      and any page in pages { page.id == id and is_clear(page, episode.pattern) }
+  }
+
+  (first, last) = (pages[episode.first].id, pages[episode.last].id)
+  var backward = Doubt(episode.pattern, pages[episode.first..episode.last + 1])
+  var forward = copy backward, window = Window { clear_before: none, clear_after: none }
+  for at in reverse 0..episode.first {
+    if pages[at].id.is_before(first) and backward.is_lifted_by(pages[at], episode.pattern) {
+      window.clear_before = pages[at].id
+      break
+    }
+  }
+
+  for at in episode.last + 1..pages.size {
+    if last.is_before(pages[at].id) and forward.is_lifted_by(pages[at], episode.pattern) {
+      window.clear_after = pages[at].id
+      break
+    }
+  }
+
+  window
+}
+
+// How often the fault spared a page and a cell while it was seen, and how many of each have now
+// been clear in a row. Feed trouble tends to come by the page, and a weak pin by the cell.
+data Doubt { page_luck: F64, cell_luck: F64, clear_pages: Int = 0, clear_cells: Int = 0 }
+
+fn Doubt.new(pattern: Pattern, stretch: [Evidence]) -> Doubt {
+  readings = List.filled_by(stretch.size, at => pattern.read(stretch[at..at + 1]))
+  Doubt {
+    page_luck: 1.0
+      - F64(readings.count(it => it.wrong > 0)) / F64(readings.count(it => it.chances > 0)),
+    cell_luck: 1.0 - F64(readings.sum(it => it.wrong)) / F64(readings.sum(it => it.chances)),
+  }
+}
+
+// Takes in the next page away from the fault, and returns true if that settles it.
+fn Doubt.is_lifted_by(edit self, page: Evidence, pattern: Pattern) -> Bool {
+  claim if result { is_clear(page, pattern) }
+
+  if page.cells.value.any(cell => pattern.shows_in(cell)) {
+    @clear_pages = 0
+    @clear_cells = 0
+    return false
+  }
+
+  chances = page.cells.value.count(cell => pattern.covers(cell))
+  if chances == 0 { return false }
+  @clear_pages += 1
+  @clear_cells += chances
+  @page_luck.pow(F64(@clear_pages)) <= tolerated_luck
+    and @cell_luck.pow(F64(@clear_cells)) <= tolerated_luck
+}
+
+// Whether the fault may have touched this sheet of its machine.
+pub fn Window.has(self, sheet: SheetId) -> Bool {
+  not (@clear_before is some(clear) and sheet.is_before(clear))
+    and not (@clear_after is some(clear) and clear.is_before(sheet))
+}
