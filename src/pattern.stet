@@ -61,6 +61,12 @@ pub fn Evidence.new(id: SheetId, source: Text, cells: Frozen<List<Cell>>) -> Evi
 
 pub fn Evidence.has_errors(self) -> Bool { @counts.wrong > 0 }
 
+// Drops the cells that this pattern explains.
+pub fn Evidence.without(self, pattern: Pattern) -> Evidence {
+  if not @cells.value.any(cell => pattern.shows_in(cell)) { return self }
+  Evidence(@id, @source, Frozen.of(@cells.value.filter(cell => not pattern.shows_in(cell))))
+}
+
 // The cells from one line and column through another.
 fn Evidence.between(self, first: (u8, u8), last: (u8, u8)) -> [Cell] {
   start = @cells.value.partition_point(cell => (cell.line, cell.column) < first)

@@ -113,3 +113,13 @@ pub fn SourceMistakes.source_cells(self, sheet: Sheet) -> List<Cell> {
   mistakes = @by_page.get((sheet.source, sheet.id.page)) else return []
   sheet.cells.value.filter(cell => cell.is_wrong() and mistakes.has(mistake_in(cell)))
 }
+
+// The rest of a sheet's cells, which are all that its machine is judged by.
+pub fn SourceMistakes.machine_cells(self, sheet: Sheet) -> Frozen<List<Cell>> {
+  claim result.value == sheet.cells.value.filter(cell => not @explain(sheet, cell))
+
+  mistakes = @by_page.get((sheet.source, sheet.id.page)) else return sheet.cells
+  Frozen.of(
+    sheet.cells.value.filter(cell => not (cell.is_wrong() and mistakes.has(mistake_in(cell))))
+  )
+}

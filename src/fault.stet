@@ -1,0 +1,73 @@
+// Each machine's likely faults, from the errors that the source doesn't explain.
+
+import ./episode { Episode, Search }
+import ./pattern { Evidence, Pattern, Reading }
+import ./sheet { Sheet, SheetId }
+import ./source { SourceMistakes }
+import ./window { Window }
+
+// `reading` counts the checked pages from `first_seen` through `last_seen`.
+pub data Fault {
+  machine: Text,
+  pattern: Pattern,
+  reading: Reading,
+  first_seen: SheetId,
+  last_seen: SheetId,
+  window: Window,
+}
+
+pub fn find_faults(sheets: [Sheet], mistakes: SourceMistakes) -> List<Fault> {
+  var faults = List<Fault>()
+  for machine, own in sheets.group_by(sheet => sheet.machine) {
+    var pages = own.map(sheet => Evidence(sheet.id, sheet.source, mistakes.machine_cells(sheet)))
+    pages.sort_by(page => (page.id.embossed_at, page.id.volume[..], page.id.page))
+    for search in Search.all {
+      episodes = join_unbroken(episode.find_episodes(pages, search), pages)
+      for found in episodes { faults.push(fault_of(machine, found, pages)) }
+
+      // What these explain mustn't count again, toward a later kind of pattern.
+      for found in episodes {
+        for at in found.first..=found.last { pages[at] = pages[at].without(found.pattern) }
+      }
+    }
+  }
+
+  faults
+}
+
+// Two episodes of a pattern are one fault unless the machine was shown to be clear in between.
+fn join_unbroken(episodes: [Episode], pages: [Evidence]) -> List<Episode> {
+  var joined = List<Episode>()
+  for pattern, alike in episodes.group_by(found => found.pattern) {
+    var current = alike[0]
+    for next in alike[1..] {
+      if is_clear_between(current, next, pages) {
+        joined.push(current)
+        current = next
+      } else {
+        current = Episode { pattern, first: current.first, last: next.last }
+      }
+    }
+
+    joined.push(current)
+  }
+
+  joined
+}
+
+fn is_clear_between(earlier: Episode, later: Episode, pages: [Evidence]) -> Bool {
+  start = earlier.last + 1
+  shifted = Episode { ..later, first: later.first - start, last: later.last - start }
+  window.window_of(shifted, pages[start..later.last + 1]).clear_before is not none
+}
+
+fn fault_of(machine: Str, found: Episode, pages: [Evidence]) -> Fault {
+  Fault {
+    machine,
+    pattern: found.pattern,
+    reading: found.pattern.read(pages[found.first..found.last + 1]),
+    first_seen: pages[found.first].id,
+    last_seen: pages[found.last].id,
+    window: window.window_of(found, pages),
+  }
+}

@@ -1,0 +1,86 @@
+import random
+import ./braille { Dots }
+import ./samples { full_sheets, losing }
+
+const dot_3: Dots = 0b000_100
+const top_dots: Dots = 0b001_001
+const every_dot: Dots = 0b111_111
+
+// Each fault's machine, pattern, and first and last page.
+fn faults(sheets: [Sheet]) -> List<(Text, Pattern, Int, Int)> {
+  find_faults(sheets, source.find_mistakes(sheets))
+    .map(it => (it.machine, it.pattern, it.first_seen.page, it.last_seen.page))
+}
+
+test "a dead pin is blamed on its own machine, whatever order the checks come in" {
+  east = full_sheets("east", "tale", 12, (page, cell) => losing(dot_3, cell, page >= 5))
+  west = full_sheets("west", "tale", 12, (_, cell) => cell.found)
+  var sheets = east + west, luck = random.new(1)
+  luck.shuffle(edit sheets)
+  expect faults(sheets) == [("east", :missing_dot(3), 5, 12)]
+}
+
+test "a stuck pin and three dead ones are each found" {
+  expect faults(full_sheets("east", "tale", 4, (_, cell) => cell.found | 0b100_000))
+    == [("east", :extra_dot(6), 1, 4)]
+  dead = faults(full_sheets("east", "tale", 4, (_, cell) => losing(0b000_111, cell, true)))
+  expect dead.size == 3
+  for dot in 1..=3 { expect dead.has(("east", :missing_dot(dot), 1, 4)) }
+}
+
+test "feed trouble that clips the top of a line isn't blamed on those pins" {
+  sheets = full_sheets("east", "tale", 10, (_, cell) => losing(top_dots, cell, cell.line == 1))
+  expect faults(sheets) == [("east", :line(1), 1, 10)]
+}
+
+test "feed trouble is told apart from a pin that fails at the same time" {
+  sheets = full_sheets("east", "tale", 20, (page, cell) => {
+    losing(every_dot, cell, 8 <= page <= 12 and cell.line == 25) & ~dot_3
+  })
+
+  expect faults(sheets) == [("east", :line(25), 8, 12), ("east", :missing_dot(3), 1, 20)]
+}
+
+test "source mistakes aren't blamed on a machine, even where they follow a place and a dot" {
+  east = full_sheets("east", "tale", 10, (_, cell) => losing(dot_3, cell, cell.line == 1))
+  west = full_sheets("west", "tale", 10, (_, cell) => losing(dot_3, cell, cell.line == 1))
+  expect not faults(east).is_empty()
+  expect faults(east + west).is_empty()
+}
+
+test "a pin that's repaired and fails again is two faults" {
+  sheets =
+    full_sheets("east", "tale", 30, (page, cell) => losing(dot_3, cell, page <= 3 or page >= 25))
+  expect faults(sheets) == [("east", :missing_dot(3), 1, 3), ("east", :missing_dot(3), 25, 30)]
+}
+
+test "one blank page doesn't hide a weak pin, or split it in two" {
+  var luck = random.new(1)
+  sheets = full_sheets("east", "tale", 11, (page, cell) => {
+    if page == 6 { 0 } else { losing(dot_3, cell, luck.below(30) == 0) }
+  })
+
+  expect faults(sheets) == [("east", :missing_dot(3), 1, 11)]
+}
+
+test "pages that are bad all over are reported, though they follow no pin or place" {
+  sheets = full_sheets("east", "tale", 8, (page, cell) => losing(every_dot, cell, 3 <= page <= 6))
+  expect faults(sheets) == [("east", :anywhere, 3, 6)]
+}
+
+// Whatever the fault's strength, and though few pages are checked, the window has to take in every
+// page that it spoiled, apart from bad luck. The seeds are fixed, so this never fails by chance.
+test "a planted pin is found among stray errors, and its window takes in every page that it spoiled" {
+  var luck = random.new(u64(each(0..10)))
+  (one_in, start) = (1 + luck.below(20), 10 + luck.below(20))
+  sheets = full_sheets("east", "tale", 80, (page, cell) => {
+    stray: Dots = if luck.below(2_000) == 0 { u8(1) << luck.below(6) } else { 0 }
+    losing(dot_3, cell, start <= page < start + 30 and luck.below(one_in) == 0) ^ stray
+  })
+
+  checked = sheets.filter(sheet => sheet.id.page % 4 == 0)
+  found = find_faults(checked, source.find_mistakes(checked))
+  expect found.map(it => it.pattern) == [:missing_dot(3)]
+  expect sheets[start - 1..start + 29].all(sheet => found[0].window.has(sheet.id))
+  expect not found[0].window.has(sheets[0].id) and not found[0].window.has(sheets[79].id)
+}
