@@ -31,6 +31,18 @@ pub fn character(dots: Dots) -> Text {
   "{pattern}"
 }
 
+// A cell as people are shown it, in braille characters.
+pub data ShownCell { line: u8, column: u8, expected: Text, found: Text }
+
+pub fn Cell.shown(self) -> ShownCell {
+  ShownCell {
+    line: @line,
+    column: @column,
+    expected: character(@expected),
+    found: character(@found),
+  }
+}
+
 pub type PageError =
   | no_cells
   | too_many_lines

@@ -5,7 +5,7 @@ import json { Json }
 import server/http { Request, Response }
 import server/verbs { Verbs }
 import ./access { Person, Proofreader }
-import ./braille { Cell, PageError }
+import ./braille { Cell, PageError, ShownCell }
 import ./state { database }
 import ./volume { Check, Name, PageNumber, Run }
 
@@ -92,17 +92,11 @@ fn explain(problem: PageError) -> error.Sentence {
   }
 }
 
-data WrongCell { line: u8, column: u8, expected: Text, found: Text }
-data CheckView is Json { proofreader: Text, posted_at: Moment, cells: Int, wrong: List<WrongCell> }
+data CheckView is Json { proofreader: Text, posted_at: Moment, cells: Int, wrong: List<ShownCell> }
 
 fn show_check(_: Person, volume: Name, run: Str, page: PageNumber) -> CheckView {
   saved = error.found(database.state().checks.get((volume, run, page)))
-  wrong = saved.cells.value.filter(cell => cell.is_wrong()).map(cell => WrongCell {
-    line: cell.line,
-    column: cell.column,
-    expected: braille.character(cell.expected),
-    found: braille.character(cell.found),
-  })
+  wrong = saved.cells.value.filter(cell => cell.is_wrong()).map(cell => cell.shown())
 
   CheckView {
     proofreader: saved.proofreader,

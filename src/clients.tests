@@ -20,8 +20,8 @@ pub fn client(name: Str) -> TestClient {
   as_user(name).with_header("authorization", "Bearer {token_of(name)}")
 }
 
-// A day of the month before the scenes begin.
-pub fn february(day: Int) -> Text { "2027-02-{day.zero_pad(2)}T08:00:00Z" }
+// A day of the month before the scenes begin, as the server writes it.
+pub fn february(day: Int) -> Text { "2027-02-{day.zero_pad(2)}T08:00:00.000Z" }
 
 pub fn run_body(volume: Str, source: Str, pages: (Int, Int), at: Str) -> Text {
   json.object()

@@ -3,7 +3,7 @@
 import json
 import tasks
 import server/scenarios { Reply, anonymous, kill, start }
-import ./clients { client, february, page, post_checks, post_run, run_body }
+import ./clients { Page, client, february, page, post_checks, post_run, run_body }
 
 with scenarios
 
@@ -265,5 +265,69 @@ test "a machine's totals say which of its wrong cells are the source's" {
     expect totals.int_at("wrong_cells") == 2 and totals.int_at("wrong_in_source") == 1
     expect totals.int_at("dots.2.missing") == 2 and totals.int_at("dots.2.missing_in_source") == 1
     expect totals.int_at("dots.3.extra_in_source") == 1
+  })
+}
+
+const pangram: Text = "⠞⠓⠑ ⠟⠥⠊⠉⠅ ⠃⠗⠕⠺⠝ ⠋⠕⠭"
+const pangram_without_dot_3: Text = "⠚⠓⠑ ⠛⠡⠊⠉⠁ ⠃⠓⠑⠺⠙ ⠋⠑⠩"
+
+// East's dot 3 fails after page 5 of v2, and is mended by v5. Nobody checks v1, v3, v6 or west's
+// v7.
+fn post_a_failing_pin() {
+  for day in 1..=6 { _ = post_run("east", "v{day}", "tale", (1, 10), day) }
+  _ = post_run("west", "v7", "tale", (1, 10), 3)
+  _ = post_checks("pia", "v2", [page(5, pangram, pangram), page(8, pangram, pangram_without_dot_3)])
+  _ = post_checks("pia", "v4", [page(2, pangram, pangram_without_dot_3)])
+  _ = post_checks("pia", "v5", [page(3, pangram, pangram)])
+}
+
+test "a manager is told of a failing pin, and when it began and ended" {
+  with_server(() => {
+    expect client("meg").get("/causes").int_at("causes.size") == 0
+    post_a_failing_pin()
+    report = client("meg").get("/causes")
+    expect report.int_at("causes.size") == 1
+    expect report.text_at("causes.0.summary") == "east: failing pin, dot 3 is missing"
+    expect report.text_at("causes.0.kind") == "missing_dot" and report.int_at("causes.0.dot") == 3
+    expect report.int_at("causes.0.wrong_cells") == 18 and report.int_at("causes.0.chances") == 18
+    for (field, volume, number) in [
+      ("clear_before", "v2", 5),
+      ("first_seen", "v2", 8),
+      ("last_seen", "v4", 2),
+      ("clear_after", "v5", 3),
+    ] {
+      expect report.text_at("causes.0.{field}.volume") == volume
+      expect report.int_at("causes.0.{field}.page") == number
+    }
+
+    expect report.text_at("causes.0.first_seen.embossed_at") == february(2)
+    for name in ["east", "pia"] { expect client(name).get("/causes").status() == 403 }
+  })
+}
+
+// West embosses "fix" for "fox" on page 4 of the poem, and so does east a day later.
+fn post_a_transcription_mistake() {
+  _ = post_run("east", "p1", "poem", (1, 5), 9)
+  _ = post_run("west", "p2", "poem", (1, 5), 8)
+  for volume in ["p1", "p2"] { _ = post_checks("paul", volume, [page(4, "⠋⠕⠭", "⠋⠊⠭")]) }
+}
+
+test "a manager is told of feed trouble and of a transcription mistake" {
+  with_server(() => {
+    post_a_transcription_mistake()
+    _ = post_run("west", "v1", "tale", (1, 5), 1)
+    _ = post_checks("pia", "v1", List.filled_by(3, i => Page {
+      page: i + 1,
+      expected: [pangram, "⠑⠝⠙"],
+      found: [pangram, "   "],
+    }))
+
+    report = client("meg").get("/causes")
+    expect report.int_at("causes.size") == 2
+    expect report.text_at("causes.0.kind") == "paper_feed" and report.int_at("causes.0.line") == 2
+    expect report.text_at("causes.1.summary") == "poem: transcription mistake on page 4"
+    expect report.json_at("causes.1.machines") == `["east","west"]`
+    expect report.json_at("causes.1.cells") == `[{"line":1,"column":2,"expected":"⠕","found":"⠊"}]`
+    expect report.text_at("causes.1.first_seen.embossed_at") == february(8)
   })
 }

@@ -5,12 +5,17 @@ import json { Json }
 import server/http { Request }
 import server/verbs { Verbs }
 import ./access { Manager }
+import ./cause
+import ./cause_view { CauseView }
 import ./sheet { Sheet }
 import ./source
 import ./state { database }
 import ./tally
 
-pub fn add_routes(edit router: http.Router<Text>) { router.read("GET /dots", show_dots) }
+pub fn add_routes(edit router: http.Router<Text>) {
+  router.read("GET /dots", show_dots)
+  router.read("GET /causes", show_causes)
+}
 
 // The times are those of embossing. `from` is included, and `before` isn't.
 data Selection is http.Query {
@@ -80,6 +85,16 @@ fn show_dots(_: Manager, request: Request, selection: Selection) -> DotsView {
       wrong_cells: sheets.sum(sheet => sheet.cells.value.count(cell => cell.is_wrong())),
       wrong_in_source: source_cells.size,
       dots,
+    }
+  })
+}
+
+data CausesView is Json { causes: List<CauseView> }
+
+fn show_causes(_: Manager, request: Request) -> CausesView {
+  database.read(request, state => {
+    CausesView {
+      causes: cause.find_causes(state.checked_sheets()).map(found => cause_view.view_of(found)),
     }
   })
 }

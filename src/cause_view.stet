@@ -1,0 +1,94 @@
+// How a cause is shown to a manager. Fields that don't apply to a cause are left out.
+
+import json { Json }
+import ./braille { ShownCell }
+import ./cause { Cause, Mistranscribed }
+import ./fault { Fault }
+import ./pattern { Pattern }
+import ./sheet { SheetId }
+import ./tally
+
+type Kind = missing_dot | extra_dot | paper_feed | unexplained | transcription
+
+pub data CauseView is Json {
+  kind: Kind,
+  summary: Text,
+  machine: Text? = none,
+  dot: Int? = none,
+  line: u8? = none,
+  column: u8? = none,
+  source: Text? = none,
+  page: Int? = none,
+  machines: List<Text>? = none,
+  cells: List<ShownCell>? = none,
+  wrong_cells: Int,
+  chances: Int? = none,
+  rate: F64? = none,
+  clear_before: SheetId? = none,
+  first_seen: SheetId,
+  last_seen: SheetId,
+  clear_after: SheetId? = none,
+}
+
+pub fn view_of(cause: Cause) -> CauseView {
+  match cause {
+    :machine(found) => fault_view(found, summary_of(cause))
+    :source(found) => source_view(found, summary_of(cause))
+  }
+}
+
+pub fn summary_of(cause: Cause) -> Text {
+  match cause {
+    :machine(found) => "{found.machine}: {describe(found.pattern)}"
+    :source(found) => "{found.source}: transcription mistake on page {found.page}"
+  }
+}
+
+fn describe(pattern: Pattern) -> Text {
+  match pattern {
+    :missing_dot(dot) => "failing pin, dot {dot} is missing"
+    :extra_dot(dot) => "failing pin, dot {dot} is added"
+    :line(line) => "paper feed trouble at line {line}"
+    :column(column) => "paper feed trouble at column {column}"
+    :spot(line, column) => "paper feed trouble at line {line}, column {column}"
+    :anywhere => "many errors that follow no dot or place"
+  }
+}
+
+fn fault_view(found: Fault, summary: Text) -> CauseView {
+  view = CauseView {
+    kind: :unexplained,
+    summary,
+    machine: found.machine,
+    wrong_cells: found.reading.wrong,
+    chances: found.reading.chances,
+    rate: tally.rate(found.reading.wrong, found.reading.chances),
+    clear_before: found.window.clear_before,
+    first_seen: found.first_seen,
+    last_seen: found.last_seen,
+    clear_after: found.window.clear_after,
+  }
+
+  match found.pattern {
+    :missing_dot(dot) => CauseView { ..view, kind: :missing_dot, dot }
+    :extra_dot(dot) => CauseView { ..view, kind: :extra_dot, dot }
+    :line(line) => CauseView { ..view, kind: :paper_feed, line }
+    :column(column) => CauseView { ..view, kind: :paper_feed, column }
+    :spot(line, column) => CauseView { ..view, kind: :paper_feed, line, column }
+    :anywhere => view
+  }
+}
+
+fn source_view(found: Mistranscribed, summary: Text) -> CauseView {
+  CauseView {
+    kind: :transcription,
+    summary,
+    source: found.source,
+    page: found.page,
+    machines: found.machines,
+    cells: found.cells.map(cell => cell.shown()),
+    wrong_cells: found.cells.size,
+    first_seen: found.first_seen,
+    last_seen: found.last_seen,
+  }
+}
