@@ -331,3 +331,52 @@ test "a manager is told of feed trouble and of a transcription mistake" {
     expect report.text_at("causes.1.first_seen.embossed_at") == february(8)
   })
 }
+
+// Each volume to inspect and its pages, as in "v1 1-3 5-5".
+fn to_inspect() -> List<Text> {
+  report = client("meg").get("/inspections")
+  List.filled_by(report.int_at("volumes.size"), i => {
+    var line = report.text_at("volumes.{i}.volume")
+    for j in 0..report.int_at("volumes.{i}.pages.size") {
+      range = "volumes.{i}.pages.{j}"
+      line.add(" {report.int_at("{range}.first")}-{report.int_at("{range}.last")}")
+    }
+
+    line
+  })
+}
+
+test "the unchecked pages between a fault's clear checks are to be inspected" {
+  with_server(() => {
+    post_a_failing_pin()
+    expect to_inspect() == ["v3 1-10", "v4 1-1 3-10", "v2 6-7 9-10", "v5 1-2"]
+    expect client("meg").get("/inspections").text_at("volumes.0.reasons.0.cause")
+      == "east: failing pin, dot 3 is missing"
+
+    // Pages that another machine has replaced needn't be, and nor need those that are now checked.
+    _ = post_run("west", "v3", "tale", (1, 10), 7)
+    _ = post_checks("pia", "v4", [page(1, pangram, pangram_without_dot_3)])
+    expect to_inspect() == ["v4 3-10", "v2 6-7 9-10", "v5 1-2"]
+    for name in ["east", "pia"] { expect client(name).get("/inspections").status() == 403 }
+  })
+}
+
+test "with no clear check, everything that the machine embossed is to be inspected" {
+  with_server(() => {
+    for day in 1..=3 { _ = post_run("east", "v{day}", "tale", (1, 3), day) }
+    expect to_inspect().is_empty()
+    _ = post_checks("pia", "v2", [page(2, pangram, pangram_without_dot_3)])
+    expect to_inspect() == ["v1 1-3", "v3 1-3", "v2 1-1 3-3"]
+  })
+}
+
+test "a transcription mistake puts that page of every unchecked copy on the list" {
+  with_server(() => {
+    post_a_transcription_mistake()
+    _ = post_run("east", "earlier", "poem", (1, 5), 1)
+    _ = post_run("west", "later", "poem", (1, 5), 20)
+    _ = post_run("west", "unfinished", "poem", (1, 3), 21)
+    _ = post_run("west", "other", "tale", (1, 5), 22)
+    expect to_inspect() == ["earlier 4-4", "later 4-4"]
+  })
+}

@@ -7,6 +7,7 @@ import server/verbs { Verbs }
 import ./access { Manager }
 import ./cause
 import ./cause_view { CauseView }
+import ./inspection { PageRange }
 import ./sheet { Sheet }
 import ./source
 import ./state { database }
@@ -15,6 +16,7 @@ import ./tally
 pub fn add_routes(edit router: http.Router<Text>) {
   router.read("GET /dots", show_dots)
   router.read("GET /causes", show_causes)
+  router.read("GET /inspections", show_inspections)
 }
 
 // The times are those of embossing. `from` is included, and `before` isn't.
@@ -96,5 +98,44 @@ fn show_causes(_: Manager, request: Request) -> CausesView {
     CausesView {
       causes: cause.find_causes(state.checked_sheets()).map(found => cause_view.view_of(found)),
     }
+  })
+}
+
+data ReasonView { cause: Text, first_seen: Moment, pages: List<PageRange> }
+
+data InspectionView {
+  volume: Text,
+  source: Text,
+  page_count: Int,
+  pages: List<PageRange>,
+  reasons: List<ReasonView>,
+}
+
+data InspectionsView is Json { volumes: List<InspectionView> }
+
+fn show_inspections(_: Manager, request: Request) -> InspectionsView {
+  database.read(request, state => {
+    causes = cause.find_causes(state.checked_sheets())
+    var volumes = List<InspectionView>()
+    for name in state.volume_names() {
+      stored = state.volume(name) else panic("that volume has a run")
+      found = inspection.inspection_of(stored, causes) else continue
+      reasons = found.reasons.map(reason => ReasonView {
+        cause: cause_view.summary_of(causes[reason.cause]),
+        first_seen: causes[reason.cause].first_seen().embossed_at,
+        pages: reason.pages,
+      })
+
+      volumes.push(InspectionView {
+        volume: name,
+        source: found.source,
+        page_count: found.page_count,
+        pages: found.pages,
+        reasons,
+      })
+    }
+
+    volumes.sort_by(volume => -volume.page_count)
+    InspectionsView { volumes }
   })
 }

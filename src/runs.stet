@@ -94,7 +94,7 @@ fn show_volume(_: Person, request: Request, volume: Name) -> VolumeView {
     pages = found.page_statuses()
     VolumeView {
       volume,
-      source: found.printings[0].run.source,
+      source: found.source(),
       clean_pages: pages.count(page => page.status == :clean),
       faulty_pages: pages.count(page => page.status == :faulty),
       unchecked_pages: pages.count(page => page.status == :unchecked),

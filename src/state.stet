@@ -30,6 +30,15 @@ pub fn State.volume(self, name: Str) -> Volume? {
   Volume { name, printings }
 }
 
+pub fn State.volume_names(self) -> List<Text> {
+  var names = List<Text>()
+  for row in @runs.all() {
+    if names.last() != row.key().0 { names.push(row.key().0) }
+  }
+
+  names
+}
+
 pub fn State.checked_sheets(self) -> List<Sheet> {
   @checks.all().map(row => {
     (name, run, page) = row.key()

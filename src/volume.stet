@@ -101,7 +101,11 @@ pub fn page_status(printings: [Printing], page: Int) -> PageStatus? {
   PageStatus { page, run: printing.id, status }
 }
 
+pub fn Volume.source(self) -> Str { @printings[0].run.source }
+
 pub fn Volume.last_page(self) -> Int {
+  claim every printing in @printings { printing.run.last_page <= result }
+
   @printings.map(printing => Int(printing.run.last_page)).max() else panic("a volume has a run")
 }
 
