@@ -2,6 +2,8 @@
 
 import json
 import tasks
+import server/access_test { Customer }
+import server/request_search
 import server/scenarios { Reply, anonymous, kill, start }
 import ./clients { Page, client, february, page, post_checks, post_run, run_body }
 
@@ -379,4 +381,34 @@ test "a transcription mistake puts that page of every unchecked copy on the list
     _ = post_run("west", "other", "tale", (1, 5), 22)
     expect to_inspect() == ["earlier 4-4", "later 4-4"]
   })
+}
+
+// Everyone works for one publisher and shares its data, so only their roles keep them apart.
+fn set_up_publisher(name: Str) -> Customer {
+  run = post_run("east", name, "tale", (1, 3), 1).text_at("run")
+  spare = post_run("east", name, "tale", (4, 4), 2).text_at("run")
+  _ = post_checks("pia", name, [page(1, pangram, pangram_without_dot_3), page(2, "⠁", "⠁")])
+  _ = post_checks("pia", name, [Page { page: 3, expected: ["⠁", "⠃"], found: ["⠁", "⠃"] }])
+  _ = client("meg").get("/volumes/{name}/runs/{run}/checks/1")
+  _ = client("pia").delete("/volumes/{name}/runs/{run}/checks/2")
+  _ = client("meg").delete("/volumes/{name}/runs/{spare}")
+  (meg, pia, east) = (client("meg"), client("pia"), client("east"))
+  Customer {
+    people: [meg, pia, east],
+    refused: [
+      (east, "/* except /runs /healthz"),
+      (pia, "/* except /checks /volumes/* /healthz"),
+      (pia, "DELETE /volumes/:volume/runs/:run"),
+      (meg, "POST /*"),
+    ],
+  }
+}
+
+test "each route refuses the roles that it isn't for" {
+  set_time_limit(5m)
+  access_test.run(with_server, set_up_publisher, [:shared("/*")])
+}
+
+test "no sequence of requests breaks a rule or panics" (seed: request_search.Seed) {
+  request_search.run(with_server, seed, set_up_publisher)
 }

@@ -64,17 +64,21 @@ pub State is saved_state.Stored {
 
     tx.guard_rule("a machine reports only its own work", own_work)
 
-    runs_are_fixed = runs.all_changes(before.runs, (_, old_run, new_run) => {
-      old_run is none or (new_run is none and tx.role == access.manager_role)
-    })
+    managers_withdraw = runs.all_old_rows(before.runs, _ => tx.role == access.manager_role)
+    tx.guard_rule("only a manager withdraws a run", managers_withdraw)
 
-    tx.guard_rule("a run is never edited, and only a manager withdraws one", runs_are_fixed)
+    runs_are_fixed =
+      runs.all_changes(before.runs, (_, old_run, new_run) => old_run is none or new_run is none)
+    kept_runs_are_fixed = tx.keeps_rule("a run is never edited", runs_are_fixed)
+    proved require kept_runs_are_fixed
 
     checked_runs_stay = runs.all_changes(before.runs, ((name, id), _, new_run) => {
       new_run is not none or checks.count_under((name, id)) == 0
     })
 
-    tx.guard_rule("a run stays as long as it has checks", checked_runs_stay)
+    kept_checked_runs_stay =
+      tx.keeps_rule("a run stays as long as it has checks", checked_runs_stay)
+    proved require kept_checked_runs_stay
 
     own_findings = checks.all_changes(before.checks, (_, _, new_check) => match new_check {
       some(added) => tx.role == access.proofreader_role and added.proofreader == tx.user_id
@@ -88,15 +92,17 @@ pub State is saved_state.Stored {
       new_check is none and access.may_withdraw_check(tx.user_id, tx.role, saved.proofreader)
     })
 
-    tx.guard_rule(
+    kept_checks_are_fixed = tx.keeps_rule(
       "a check is never edited, and only its author or a manager withdraws it",
       checks_are_fixed,
     )
+    proved require kept_checks_are_fixed
 
     was_embossed = checks.all_changes(before.checks, ((name, id, page), _, new_check) => {
       new_check is none or (runs.get((name, id)) is some(run) and run.has_page(page))
     })
 
-    tx.guard_rule("a check is of a page that was embossed", was_embossed)
+    kept_was_embossed = tx.keeps_rule("a check is of a page that was embossed", was_embossed)
+    proved require kept_was_embossed
   }
 }

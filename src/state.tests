@@ -34,6 +34,8 @@ test "a machine reports only its own work" {
 }
 
 test "a run is never edited" {
+  longer = Run { ..run_by("east"), last_page: 6 }
+  expect not is_allowed("meg", manager_role, state => state.runs.put(("v1", "r1"), longer))
   expect not is_allowed("west", machine_role, state => state.runs.put(("v1", "r1"), run_by("west")))
 }
 
