@@ -79,6 +79,10 @@ fn fault_view(found: Fault, summary: Text) -> CauseView {
   }
 }
 
+// Listing every cell of thousands of badly mistranscribed pages would take more memory than a
+// request has. Each sheet's check shows all of its own.
+const max_cells_shown = 20
+
 fn source_view(found: Mistranscribed, summary: Text) -> CauseView {
   CauseView {
     kind: :transcription,
@@ -86,7 +90,7 @@ fn source_view(found: Mistranscribed, summary: Text) -> CauseView {
     source: found.source,
     page: found.page,
     machines: found.machines,
-    cells: found.cells.map(cell => cell.shown()),
+    cells: found.cells.first_items(max_cells_shown).map(cell => cell.shown()),
     wrong_cells: found.cells.size,
     first_seen: found.first_seen,
     last_seen: found.last_seen,

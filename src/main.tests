@@ -334,6 +334,20 @@ test "a manager is told of feed trouble and of a transcription mistake" {
   })
 }
 
+test "a transcription mistake counts all of its cells, and lists the first 20" {
+  with_server(() => {
+    for machine in ["east", "west"] {
+      _ = post_run(machine, machine, "poem", (1, 1), 1)
+      _ = post_checks("pia", machine, [page(1, "⠕".repeat(30), "⠊".repeat(30))])
+    }
+
+    report = client("meg").get("/causes")
+    expect report.int_at("causes.0.wrong_cells") == 30
+      and report.int_at("causes.0.cells.size") == 20
+    expect report.int_at("causes.0.cells.19.column") == 20
+  })
+}
+
 // Each volume to inspect and its pages, as in "v1 1-3 5-5".
 fn to_inspect() -> List<Text> {
   report = client("meg").get("/inspections")
