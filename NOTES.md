@@ -17,3 +17,27 @@
 5. A finding that was accepted is never lost, overwritten or counted twice.
 6. A machine reports only its own work, only proofreaders post findings, and only managers get the
    reports.
+
+## Other rules
+- A volume's or a source's name is 1 to 100 ASCII letters, digits, `-` or `_`, and case matters.
+- A volume has pages 1 to 2,000, up to 4,000 runs and one source. A corrected text needs a new source
+  name, or its unchecked copies are listed for the old mistakes.
+- `embossed_at` is when the run began, and its pages follow in rising order. The machine's clock is
+  trusted to order runs and reprints, but a time over 5 minutes ahead is refused.
+- Two runs of the same page of a volume can't have the same time. Other runs that share a time have
+  no known order, so a check of one never clears the other.
+- A check is refused until its run has been posted.
+- A page has up to 100 lines of 100 cells, and at least one cell. Its expected and found lines have
+  to match in number and length, so a cell that's wholly missing is written as a blank.
+- A post of checks takes up to 2 MB, and is saved whole or not at all.
+- Posting the same run again, or the same findings for a sheet, gets 200 and saves nothing. Other
+  findings for a checked sheet get 409 until its check is withdrawn.
+- The check of a sheet that was since reprinted still counts in the totals and as evidence.
+- A dot's counts and rates include the source's mistakes, and `missing_in_source` and
+  `extra_in_source` say how many those are. A rate is null if no checked cell could have shown it.
+- `from` and `before` are times of embossing, and only `from` is included.
+- Two proofreaders needn't have expected the same cell for a wrong one to be the source's.
+- Machines' faults are listed before sources' mistakes, each newest first. A mistranscribed page lists
+  its first 20 wrong cells, and counts them all.
+- Two stretches of one fault are one cause unless a clear check came between them.
+- A name or a token that has two roles stops the server from starting.
