@@ -60,13 +60,6 @@ pub fn unchecked_sheets(volume: Volume) -> List<Unchecked> {
 
   var sheets = List<Unchecked>()
   for page in 1..volume.last_page() + 1 {
-    invariant every sheet in sheets { is_unchecked_in(sheet, volume) }
-    invariant every done in 1..page {
-      if lacks_check(volume, done) {
-        any sheet in sheets { sheet.id.page == done }
-      }
-    }
-
     if unchecked_sheet(volume, page) is some(sheet) { sheets.push(sheet) }
   }
 

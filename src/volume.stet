@@ -54,6 +54,7 @@ pub fn current_printing(printings: [Printing], page: Int) -> Size? {
 
   var newest: Size? = none
   for at, printing in printings {
+    // `newest` is the answer for the runs that have been read so far.
     invariant if newest is some(best) { is_current(printings[..at], best, page) }
     invariant (newest is none)
       == every earlier in printings[..at] { not earlier.run.has_page(page) }
