@@ -1,6 +1,6 @@
 // These scenes run the real server on a simulated network, disk and clock.
 
-import json
+import json { Json }
 import tasks
 import server/access_test { Customer }
 import server/request_search
@@ -394,6 +394,96 @@ test "a transcription mistake puts that page of every unchecked copy on the list
     _ = post_run("west", "unfinished", "poem", (1, 3), 21)
     _ = post_run("west", "other", "tale", (1, 5), 22)
     expect to_inspect() == ["earlier 4-4", "later 4-4"]
+  })
+}
+
+const full_line: Text = "⠞⠓⠑ ⠟⠥⠊⠉⠅ ⠃⠗⠕⠺⠝ ⠋⠕⠭ ⠚⠥⠍⠏⠎ ⠕⠧⠑⠗"
+const line_without_dot_3: Text = "⠚⠓⠑ ⠛⠡⠊⠉⠁ ⠃⠓⠑⠺⠙ ⠋⠑⠩ ⠚⠡⠉⠋⠊ ⠑⠣⠑⠓"
+const blank_line: Text = " ".repeat(30)
+
+// Checks 100 pages of 25 full lines. `found` is given the numbers of a page and a line.
+fn check_whole_volume(volume: Str, found: fn(Int, Int) -> Text) {
+  pages = List.filled_by(100, at => Page {
+    page: at + 1,
+    expected: List.filled(25, full_line),
+    found: List.filled_by(25, line => found(at + 1, line + 1)),
+  })
+
+  expect post_checks("pia", volume, pages).status() == 201
+}
+
+// East embosses v1 to v5, and nobody checks v2 or v4. `is_spoiled` is given the numbers of a
+// volume, a page and a line, and says whether that line was found as `spoiled`.
+fn post_five_volumes(spoiled: Text, is_spoiled: fn(Int, Int, Int) -> Bool) {
+  for day in 1..=5 { _ = post_run("east", "v{day}", "s{day}", (1, 100), day) }
+  for day in [1, 3, 5] {
+    check_whole_volume("v{day}", (number, line) => {
+      if is_spoiled(day, number, line) { spoiled } else { full_line }
+    })
+  }
+}
+
+// Numbers pages 10, 30, 50, 70 and 90 of v1, v3 and v5 from 1 to 15.
+fn among_fifteen(volume: Int, number: Int) -> Int? {
+  if number % 20 == 10 { volume / 2 * 5 + number / 20 + 1 } else { none }
+}
+
+data ListedSheet { volume: Text, page: Int }
+
+data ListedCause {
+  summary: Text,
+  wrong_cells: Int,
+  clear_before: ListedSheet?,
+  first_seen: ListedSheet?,
+  last_seen: ListedSheet?,
+  clear_after: ListedSheet?,
+}
+
+data ListedCauses is Json { causes: List<ListedCause> }
+
+// Each cause's summary, its wrong cells, and its four pages from `clear_before` to `clear_after`.
+fn listed_causes() -> List<(Text, Int, Text)> {
+  json.decode<ListedCauses>(client("meg").get("/causes").body).causes.map(it => {
+    sheets = [it.clear_before, it.first_seen, it.last_seen, it.clear_after].map(
+      sheet => if sheet is some(id) { "{id.volume}:{id.page}" } else { "open" }
+    )
+    (it.summary, it.wrong_cells, sheets.join(" "))
+  })
+}
+
+const east_dot_3: Text = "east: failing pin, dot 3 is missing"
+const east_line_25: Text = "east: paper feed trouble at line 25"
+
+test "a pin that sticks on one page in twenty is one cause, which is still open" {
+  with_server(() => {
+    post_five_volumes(line_without_dot_3, (volume, number, line) => {
+      among_fifteen(volume, number) == line
+    })
+
+    expect listed_causes() == [(east_dot_3, 240, "open v1:10 v5:90 open")]
+    expect to_inspect() == ["v2 1-100", "v4 1-100"]
+  })
+}
+
+test "a fault that comes and goes is bounded by ten times its usual gap" {
+  with_server(() => {
+    post_five_volumes(blank_line, (volume, number, line) => {
+      volume == 3 and number is 10 | 15 | 20 | 25 and line == 25
+    })
+
+    expect listed_causes() == [(east_line_25, 100, "v1:70 v3:10 v3:25 v3:65")]
+    expect to_inspect() == ["v2 1-100"]
+  })
+}
+
+test "a fault that shows on every page is bounded by the nearest clear ones, each time" {
+  with_server(() => {
+    post_five_volumes(line_without_dot_3, (volume, number, _) => volume <= 3 and 41 <= number <= 50)
+    expect listed_causes() == [
+      (east_dot_3, 4_000, "v3:40 v3:41 v3:50 v3:51"),
+      (east_dot_3, 4_000, "v1:40 v1:41 v1:50 v1:51"),
+    ]
+    expect to_inspect().is_empty()
   })
 }
 
