@@ -1,6 +1,6 @@
 import random
 import ./braille { Dots }
-import ./samples { full_sheets, losing }
+import ./samples { Planted, full_sheets, losing, sheets_with }
 
 const dot_3: Dots = 0b000_100
 const top_dots: Dots = 0b001_001
@@ -83,4 +83,23 @@ test "a planted pin is found among stray errors, and its window takes in every p
   expect found.map(it => it.pattern) == [:missing_dot(3)]
   expect sheets[start - 1..start + 29].all(sheet => found[0].window.has(sheet.id))
   expect not found[0].window.has(sheets[0].id) and not found[0].window.has(sheets[79].id)
+}
+
+// How many clear checks lie between two that show a fault. None is ten times another, so no pause
+// is long enough to suggest that the fault has gone.
+type Pause = Int where 5 <= it <= 49
+type Pauses = List<Pause> where 4 <= it.size <= 12
+
+test "a pin that keeps coming back is one fault, and no unchecked page is let off" (
+  pauses: Pauses,
+) {
+  fault = each(Planted.missing_dot, Planted.extra_dot)
+
+  // Each `?` is a page that nobody checks.
+  history = pauses.map(pause => "?" + ".?".repeat(pause)).join("x")
+  sheets = sheets_with(fault, history)
+  checked = sheets.filter(sheet => history[sheet.id.page - 1] != '?')
+  found = find_faults(checked, source.find_mistakes(checked))
+  expect sheets.all(sheet => found.any(it => it.window.has(sheet.id)))
+  expect found.map(it => it.pattern) == [fault.pattern()]
 }

@@ -2,6 +2,7 @@
 
 import random
 import ./braille { Cell, Dots }
+import ./pattern { Pattern }
 import ./sheet { Sheet, SheetId }
 
 pub fn at_hour(hour: Int) -> Moment { Moment.epoch() + 1h * hour }
@@ -46,4 +47,57 @@ pub fn full_sheets(
 // The cell's dots, without these if `is_faulty`.
 pub fn losing(dots: Dots, cell: Cell, is_faulty: Bool) -> Dots {
   if is_faulty { cell.found & ~dots } else { cell.found }
+}
+
+// The faults that `sheets_with` can plant.
+pub type Planted = line | column | missing_dot | extra_dot
+
+pub fn Planted.pattern(self) -> Pattern {
+  match self {
+    :line => :line(8)
+    :column => :column(8)
+    :missing_dot => :missing_dot(3)
+    :extra_dot => :extra_dot(6)
+  }
+}
+
+// The dots that come out if the fault spoils this many of a page's cells. A pin's are on a
+// diagonal, which `shift` moves, so that they follow no place.
+fn Planted.emboss(self, cell: Cell, spoiled: Int, shift: Int) -> Dots {
+  is_on_diagonal = (shift + cell.line + cell.column) % 8 == 0 and cell.line <= spoiled
+  match self {
+    :line => losing(0b111_111, cell, cell.line == 8 and cell.column <= spoiled)
+    :column => losing(0b111_111, cell, cell.column == 8 and cell.line <= spoiled)
+    :missing_dot => losing(0b000_100, cell, is_on_diagonal)
+    :extra_dot => if is_on_diagonal { cell.found | 0b100_000 } else { cell.found }
+  }
+}
+
+// A page of 8 lines of 8 cells for each letter, an hour apart, from page 1. The fault spoils 8
+// cells of an `x`, 3 of an `o` and none of a `.`. A `-` is a page of one cell, which couldn't show
+// it.
+pub fn sheets_with(fault: Planted, history: Str) -> List<Sheet> {
+  var sheets = List<Sheet>(), shift = 0
+  for at, letter in history.bytes {
+    spoiled = match letter {
+      'x' => 8
+      'o' => 3
+      _ => 0
+    }
+
+    if spoiled > 0 { shift += 1 }
+    cells = if letter == '-' {
+      braille.read_page(["⠣"], ["⠣"])
+    } else {
+      List.filled_by(64, i => {
+        perfect = Cell { line: u8(i / 8 + 1), column: u8(i % 8 + 1), expected: 0b111, found: 0b111 }
+        Cell { ..perfect, found: fault.emboss(perfect, spoiled, shift) }
+      })
+    }
+
+    id = SheetId { embossed_at: at_hour(at), volume: "v1", run: "run-{at}", page: at + 1 }
+    sheets.push(Sheet { id, machine: "east", source: "tale", cells: Frozen.of(cells) })
+  }
+
+  sheets
 }
