@@ -22,8 +22,26 @@ const quiet_pages = 10
 // The log of the odds against luck. It's high because every page is searched at every place.
 const least_surprise = 20.0
 
-// The positions of the first and last pages that show the pattern.
-pub data Episode { pattern: Pattern, first: Size, last: Size } where first <= last
+// A fault that comes and goes is taken to be gone after this many times its usual gap.
+const times_usual_gap = 10
+
+// The positions of the first and last pages that show the pattern. `usual_gap` is how many pages
+// tend to lie between its sightings, if it comes and goes.
+pub data Episode { pattern: Pattern, first: Size, last: Size, usual_gap: Size = 0 }
+  where first <= last
+
+// The fewest clear pages in a row that can bound this episode, or part it from another.
+pub fn Episode.least_clear_pages(self) -> Int { max(1, times_usual_gap * @usual_gap) }
+
+// Spans both episodes, and all that lies between them.
+pub fn Episode.joined(self, other: Episode) -> Episode {
+  Episode {
+    pattern: @pattern,
+    first: min(@first, other.first),
+    last: max(@last, other.last),
+    usual_gap: max(@usual_gap, other.usual_gap),
+  }
+}
 
 // `pages` are in the order that they were embossed. So are the episodes of any one pattern.
 pub fn find_episodes(pages: [Evidence], search: Search) -> List<Episode> {
@@ -40,6 +58,23 @@ pub fn find_episodes(pages: [Evidence], search: Search) -> List<Episode> {
 
   ended + open.filter_map((pattern, streak) => streak.episode(pattern, pages, search))
 }
+
+// The lines, columns or pins that stand out on this page alone.
+pub fn Search.sighted_on(self, page: Evidence) -> List<Pattern> {
+  if self is :spots | :leftovers or not page.has_errors() { return [] }
+  alone = [page]
+  Set.of(@suspects(page)).keys().filter(pattern => {
+    reading = pattern.read(alone)
+    @is_shown_by(reading) and stands_out(reading)
+  })
+}
+
+// Whether one page has enough of a pattern's errors to be part of an episode.
+fn Search.is_shown_by(self, reading: Reading) -> Bool {
+  F64(reading.wrong) > times_usual * reading.usual + @least_wrong(reading)
+}
+
+fn Search.least_wrong(self, reading: Reading) -> F64 { @least_rate * F64(reading.chances) }
 
 // The patterns of this kind that a page's errors could be part of.
 fn Search.suspects(self, page: Evidence) -> List<Pattern> {
@@ -66,8 +101,7 @@ data Streak { first: Size, last: Size? = none, quiet: Int = 0 }
 
 // Takes in the next page, and returns false if the streak is over.
 fn Streak.goes_on(edit self, at: Size, reading: Reading, search: Search) -> Bool {
-  least = search.least_rate * F64(reading.chances)
-  if F64(reading.wrong) > times_usual * reading.usual + least {
+  if search.is_shown_by(reading) {
     @last = at
     @quiet = 0
     return true
@@ -76,7 +110,7 @@ fn Streak.goes_on(edit self, at: Size, reading: Reading, search: Search) -> Bool
   if reading.chances > 0 { @quiet += 1 }
 
   // A page that's swamped by other errors would drown the evidence if the streak ran across it.
-  is_swamped = reading.usual > least
+  is_swamped = reading.usual > search.least_wrong(reading)
   @last is not none and @quiet < quiet_pages and not is_swamped
 }
 
@@ -90,7 +124,7 @@ fn Streak.episode(self, pattern: Pattern, pages: [Evidence], search: Search) -> 
   Episode { pattern, first: @first, last }
 }
 
-fn stands_out(reading: Reading) -> Bool {
+pub fn stands_out(reading: Reading) -> Bool {
   (wrong, usual) = (F64(reading.wrong), reading.usual)
   if reading.wrong < least_wrong_cells or wrong < times_usual * usual { return false }
 

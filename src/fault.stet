@@ -2,6 +2,7 @@
 
 import ./episode { Episode, Search }
 import ./pattern { Evidence, Pattern, Reading }
+import ./recurrence
 import ./sheet { Sheet, SheetId }
 import ./source { SourceMistakes }
 import ./window { Window }
@@ -22,7 +23,8 @@ pub fn find_faults(sheets: [Sheet], mistakes: SourceMistakes) -> List<Fault> {
     var pages = own.map(sheet => Evidence(sheet.id, sheet.source, mistakes.machine_cells(sheet)))
     pages.sort_by(page => (page.id.embossed_at, page.id.volume[..], page.id.page))
     for search in Search.all {
-      episodes = join_unbroken(episode.find_episodes(pages, search), pages)
+      steady = join_unbroken(episode.find_episodes(pages, search), pages)
+      episodes = recurrence.with_sightings(steady, pages, search)
       for found in episodes { faults.push(fault_of(machine, found, pages)) }
 
       // What these explain mustn't count again, toward a later kind of pattern.
@@ -38,14 +40,14 @@ pub fn find_faults(sheets: [Sheet], mistakes: SourceMistakes) -> List<Fault> {
 // Two episodes of a pattern are one fault unless the machine was shown to be clear in between.
 fn join_unbroken(episodes: [Episode], pages: [Evidence]) -> List<Episode> {
   var joined = List<Episode>()
-  for pattern, alike in episodes.group_by(found => found.pattern) {
+  for _, alike in episodes.group_by(found => found.pattern) {
     var current = alike[0]
     for next in alike[1..] {
       if is_clear_between(current, next, pages) {
         joined.push(current)
         current = next
       } else {
-        current = Episode { pattern, first: current.first, last: next.last }
+        current = current.joined(next)
       }
     }
 

@@ -61,9 +61,18 @@ pub fn Evidence.new(id: SheetId, source: Text, cells: Frozen<List<Cell>>) -> Evi
 
 pub fn Evidence.has_errors(self) -> Bool { @counts.wrong > 0 }
 
+// Whether a fault of this pattern had a chance to show on this page.
+pub fn Evidence.could_show(self, pattern: Pattern) -> Bool {
+  @cells.value.any(cell => pattern.covers(cell))
+}
+
+pub fn Evidence.shows(self, pattern: Pattern) -> Bool {
+  @cells.value.any(cell => pattern.shows_in(cell))
+}
+
 // Drops the cells that this pattern explains.
 pub fn Evidence.without(self, pattern: Pattern) -> Evidence {
-  if not @cells.value.any(cell => pattern.shows_in(cell)) { return self }
+  if not @shows(pattern) { return self }
   Evidence(@id, @source, Frozen.of(@cells.value.filter(cell => not pattern.shows_in(cell))))
 }
 

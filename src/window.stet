@@ -33,7 +33,7 @@ pub fn window_of(episode: Episode, pages: [Evidence]) -> Window {
   }
 
   (first, last) = (pages[episode.first].id, pages[episode.last].id)
-  var backward = Doubt(episode.pattern, pages[episode.first..episode.last + 1])
+  var backward = Doubt(episode, pages[episode.first..episode.last + 1])
   var forward = copy backward, window = Window { clear_before: none, clear_after: none }
   for at in reverse 0..episode.first {
     if pages[at].id.is_before(first) and backward.is_lifted_by(pages[at], episode.pattern) {
@@ -54,11 +54,18 @@ pub fn window_of(episode: Episode, pages: [Evidence]) -> Window {
 
 // How often the fault spared a page and a cell while it was seen, and how many of each have now
 // been clear in a row. Feed trouble tends to come by the page, and a weak pin by the cell.
-data Doubt { page_luck: F64, cell_luck: F64, clear_pages: Int = 0, clear_cells: Int = 0 }
+data Doubt {
+  least_clear_pages: Int,
+  page_luck: F64,
+  cell_luck: F64,
+  clear_pages: Int = 0,
+  clear_cells: Int = 0,
+}
 
-fn Doubt.new(pattern: Pattern, stretch: [Evidence]) -> Doubt {
-  readings = List.filled_by(stretch.size, at => pattern.read(stretch[at..at + 1]))
+fn Doubt.new(episode: Episode, stretch: [Evidence]) -> Doubt {
+  readings = List.filled_by(stretch.size, at => episode.pattern.read(stretch[at..at + 1]))
   Doubt {
+    least_clear_pages: episode.least_clear_pages(),
     page_luck: 1.0
       - F64(readings.count(it => it.wrong > 0)) / F64(readings.count(it => it.chances > 0)),
     cell_luck: 1.0 - F64(readings.sum(it => it.wrong)) / F64(readings.sum(it => it.chances)),
@@ -79,7 +86,8 @@ fn Doubt.is_lifted_by(edit self, page: Evidence, pattern: Pattern) -> Bool {
   if chances == 0 { return false }
   @clear_pages += 1
   @clear_cells += chances
-  @page_luck.pow(F64(@clear_pages)) <= tolerated_luck
+  @clear_pages >= @least_clear_pages
+    and @page_luck.pow(F64(@clear_pages)) <= tolerated_luck
     and @cell_luck.pow(F64(@clear_cells)) <= tolerated_luck
 }
 
