@@ -487,6 +487,49 @@ test "a fault that shows on every page is bounded by the nearest clear ones, eac
   })
 }
 
+fn loses_last_line(volume: Int, number: Int, line: Int) -> Bool {
+  among_fifteen(volume, number) is not none and line == 25
+}
+
+test "a line that's lost on one page in twenty is feed trouble, which is still open" {
+  with_server(() => {
+    post_five_volumes(blank_line, loses_last_line)
+    expect listed_causes() == [(east_line_25, 375, "open v1:10 v5:90 open")]
+    expect to_inspect() == ["v2 1-100", "v4 1-100"]
+  })
+}
+
+test "a line that's lost on the first page of each volume is feed trouble" {
+  with_server(() => {
+    post_five_volumes(blank_line, (_, number, line) => number == 1 and line == 25)
+    expect listed_causes() == [(east_line_25, 75, "open v1:1 v5:1 open")]
+    expect to_inspect() == ["v2 1-100", "v4 1-100"]
+  })
+}
+
+test "a different line that's lost each time is blamed on no pin and no place" {
+  with_server(() => {
+    post_five_volumes(blank_line, (volume, number, line) => among_fifteen(volume, number) == line)
+    expect listed_causes().is_empty()
+  })
+}
+
+test "a line that two machines lose on the same pages is blamed on the source alone" {
+  with_server(() => {
+    post_five_volumes(blank_line, loses_last_line)
+    for day in [1, 3, 5] {
+      _ = post_run("west", "w{day}", "s{day}", (1, 100), day)
+      check_whole_volume("w{day}", (number, line) => {
+        if loses_last_line(day, number, line) { blank_line } else { full_line }
+      })
+    }
+
+    causes = listed_causes()
+    expect causes.size == 15 and causes.all(it => it.0.contains("transcription mistake"))
+    expect to_inspect().is_empty()
+  })
+}
+
 // Everyone works for one publisher and shares its data, so only their roles keep them apart.
 fn set_up_publisher(name: Str) -> Customer {
   run = post_run("east", name, "tale", (1, 3), 1).text_at("run")
