@@ -90,16 +90,34 @@ test "a planted pin is found among stray errors, and its window takes in every p
 type Pause = Int where 5 <= it <= 49
 type Pauses = List<Pause> where 4 <= it.size <= 12
 
-test "a pin that keeps coming back is one fault, and no unchecked page is let off" (
+// Multiplies every pause, up to nearly the 200 pages that sightings may be apart.
+type Rarity = Int where 1 <= it <= 4
+
+test "whatever keeps coming back is one fault, and no unchecked page is let off" (
   pauses: Pauses,
+  rarity: Rarity,
 ) {
-  fault = each(Planted.missing_dot, Planted.extra_dot)
+  fault = each(Planted.all)
 
   // Each `?` is a page that nobody checks.
-  history = pauses.map(pause => "?" + ".?".repeat(pause)).join("x")
+  history = pauses.map(pause => "?" + ".?".repeat(rarity * pause)).join("x")
   sheets = sheets_with(fault, history)
   checked = sheets.filter(sheet => history[sheet.id.page - 1] != '?')
   found = find_faults(checked, source.find_mistakes(checked))
   expect sheets.all(sheet => found.any(it => it.window.has(sheet.id)))
   expect found.map(it => it.pattern) == [fault.pattern()]
+}
+
+test "a fault on one page in ten, at random, is one fault that takes in every unread volume" {
+  var luck = random.new(u64(each(0..5))), history = ""
+  for _ in 0..1_000 {
+    history.push(if luck.below(10) == 0 { 'x' } else { '.' })
+  }
+
+  fault = each(Planted.all)
+  sheets = sheets_with(fault, history)
+  checked = sheets.filter(sheet => (sheet.id.page - 1) / 100 is 1 | 4 | 7)
+  found = find_faults(checked, source.find_mistakes(checked))
+  expect found.map(it => it.pattern) == [fault.pattern()]
+  expect sheets.all(sheet => found[0].window.has(sheet.id))
 }
