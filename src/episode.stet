@@ -74,6 +74,11 @@ fn Search.is_shown_by(self, reading: Reading) -> Bool {
   F64(reading.wrong) > times_usual * reading.usual + @least_wrong(reading)
 }
 
+// Whether a page is so bad, both at the pattern and elsewhere, that the pattern can't stand out.
+pub fn Search.is_bad_all_over(self, reading: Reading) -> Bool {
+  min(F64(reading.wrong), reading.usual) > @least_wrong(reading) and not @is_shown_by(reading)
+}
+
 fn Search.least_wrong(self, reading: Reading) -> F64 { @least_rate * F64(reading.chances) }
 
 // The patterns of this kind that a page's errors could be part of.
@@ -134,7 +139,7 @@ pub fn stands_out(reading: Reading) -> Bool {
 
 // Copies of one page count once, since they'd repeat a source mistake that no second machine has
 // confirmed yet.
-fn is_in_enough_text(pattern: Pattern, pages: [Evidence], search: Search) -> Bool {
+pub fn is_in_enough_text(pattern: Pattern, pages: [Evidence], search: Search) -> Bool {
   var text_pages = Set<(Text, Int)>(), text_cells = Set<(Text, Int, u8, u8)>()
   for page in pages {
     for cell in page.cells.value {

@@ -8,7 +8,8 @@ import ./pattern { Evidence, Pattern }
 // Sightings count together if at most this many pages that could have shown the fault lie between.
 const max_gap = 200
 
-// Extends and joins the episodes by their sightings. Those of any one pattern have to be in order.
+// Extends and joins the episodes by their sightings, and adds the faults that only sightings show.
+// The episodes of any one pattern have to be in order.
 pub fn with_sightings(episodes: [Episode], pages: [Evidence], search: Search) -> List<Episode> {
   var by_pattern = episodes.group_by(found => found.pattern)
   for pattern, sightings in find_sightings(pages, search) {
@@ -57,9 +58,9 @@ data Signs { episodes: List<Episode>, sightings: List<Episode> }
 fn Signs.faults(self, pages: [Evidence], search: Search) -> List<Episode> {
   parts = (@episodes + @sightings).sorted_by(part => part.first)
   var faults = List<Episode>()
-  for stretch in join_unsplit(parts, pages) {
+  for stretch in @pool_scant(join_unsplit(parts, pages), pages, search) {
     signs = @inside(stretch)
-    if not signs.episodes.is_empty() and stands_out(stretch, pages, search) {
+    if signs.are_enough(pages, search) and stands_out(stretch, pages, search) {
       faults.push(stretch)
     } else {
       // These were each found on their own, so they're faults whatever becomes of the stretch.
@@ -72,6 +73,43 @@ fn Signs.faults(self, pages: [Evidence], search: Search) -> List<Episode> {
   }
 
   faults
+}
+
+// Stray errors now and then make a sighting, so one alone counts only if it's in an episode.
+fn Signs.are_enough(self, pages: [Evidence], search: Search) -> Bool {
+  if not @episodes.is_empty() { return true }
+  @sightings.size > 1
+    and episode.is_in_enough_text(
+      @sightings[0].pattern,
+      @sightings.map(sighting => pages[sighting.first]),
+      search,
+    )
+}
+
+// Joins neighboring stretches that are each too scant to be a fault. Their sightings still count
+// together, or feed trouble that spoils two pages at a time would be split up and never reported.
+fn Signs.pool_scant(
+  self,
+  stretches: [Episode],
+  pages: [Evidence],
+  search: Search,
+) -> List<Episode> {
+  var pooled = List<Episode>(), was_scant = false
+  for stretch in stretches {
+    is_scant = not @inside(stretch).are_enough(pages, search)
+    if is_scant
+        and was_scant
+        and edit pooled.last() is some(pool)
+        and gap_between(pool, stretch, pages) <= max_gap {
+      pool = pool.joined(stretch)
+    } else {
+      pooled.push(stretch)
+    }
+
+    was_scant = is_scant
+  }
+
+  pooled
 }
 
 fn Signs.inside(self, stretch: Episode) -> Signs {
@@ -136,8 +174,12 @@ fn shows_on_every_page(fault: Episode, pages: [Evidence]) -> Bool {
 }
 
 // A pin that sticks for a line at a time makes sightings of every line sooner or later, so a place
-// has to stand out over its whole stretch too.
+// has to stand out over its whole stretch too. Pages that are bad all over would only drown it.
 fn stands_out(stretch: Episode, pages: [Evidence], search: Search) -> Bool {
-  search is :pins
-    or episode.stands_out(stretch.pattern.read(pages[stretch.first..stretch.last + 1]))
+  if search is :pins { return true }
+  telling = pages[stretch.first..stretch.last + 1].filter(
+    page => not (page.shows(stretch.pattern)
+      and search.is_bad_all_over(stretch.pattern.read([page])))
+  )
+  episode.stands_out(stretch.pattern.read(telling))
 }

@@ -1,7 +1,11 @@
+import ./braille { Dots }
 import ./fault
-import ./samples { Planted, sheets_with }
+import ./samples { Planted, full_sheets, losing, sheets_with }
 import ./sheet { Sheet }
 import ./source
+
+const dot_3: Dots = 0b000_100
+const every_dot: Dots = 0b111_111
 
 // A history for `sheets_with`, in which a number stands for that many clear pages.
 fn spelled_out(history: Str) -> Text {
@@ -73,4 +77,81 @@ test "a fault whose usual gap is 0 still takes enough clear pages to rule out lu
 test "a fault on every page has the nearest bounds, however far apart its sightings are" {
   expect pin("50 xoooxo-ooxooox 50") == ["50 [51 64] 65"]
   expect pin("x 4 x 4 x 4 x 50 xxx 50") == ["open [1 16] 56", "66 [67 69] 70"]
+}
+
+test "feed trouble takes three sightings that count together" {
+  place = each(Planted.line, Planted.column)
+  expect spans(place, "x 200 x 200 x") == ["open [1 403] open"]
+  for history in ["x 30 x", "x 200 x 201 x", "x 201 x 200 x", "x 30 o 30 x"] {
+    expect spans(place, history).is_empty()
+  }
+}
+
+test "sightings on copies of one page of text aren't feed trouble" {
+  var sheets = sheets_with(:line, spelled_out("x 12 o 12 o 13 x 39 x"))
+  for edit sheet in sheets {
+    sheet.id.volume = "v{(sheet.id.page - 1) / 40}"
+    sheet.id.page = (sheet.id.page - 1) % 40 + 1
+  }
+
+  expect spans_in(sheets, :line(8)).is_empty()
+}
+
+test "sightings that are split off are feed trouble only if three are left together" {
+  expect spans(:line, "1 xxxxxx 20 x 20 x 1") == ["1 [2 7] 8"]
+  expect spans(:line, "1 xxxxxx 20 x 20 x 20 x 1") == ["1 [2 7] 8", "open [28 70] open"]
+  expect spans(:line, "xx 20 xx 20 xx 30") == ["open [1 46] 68"]
+}
+
+test "a pin that sticks for a line at a time isn't feed trouble, though each line's turn recurs" {
+  sheets = full_sheets("east", "tale", 200, (page, cell) => {
+    losing(dot_3, cell, page % 2 == 0 and cell.line == page / 2 % 25 + 1)
+  })
+
+  expect spans_in(sheets, :missing_dot(3)) == ["open [2 200] open"]
+}
+
+test "pages that are bad all over don't hide feed trouble that comes and goes" {
+  sheets = full_sheets("east", "tale", 81, (page, cell) => {
+    losing(every_dot, cell, page % 20 == 10 or (page % 40 == 1 and cell.line == 25))
+  })
+
+  expect spans_in(sheets, :line(25)) == ["open [1 81] open"]
+}
+
+test "an episode is kept, even if the longer stretch of its sightings doesn't stand out" {
+  sheets = full_sheets("east", "tale", 200, (page, cell) => {
+    lost_line = if page <= 6 { 25 } else { page / 2 % 25 + 1 }
+    losing(every_dot, cell, page % 2 == 0 and page <= 180 and cell.line == lost_line)
+  })
+
+  found = fault.find_faults(sheets, source.find_mistakes(sheets))
+  expect found.map(it => it.pattern) == [:line(25), :anywhere]
+  expect (found[0].last_seen.page, found[0].window.clear_after?.page) == (6, none)
+}
+
+// Of 11 pages, the first lacks dot 3 in 6 cells and the last in this many. Those between lack each
+// dot once, which is enough to keep the pin from standing out over all 11.
+fn among_strays(last_wrong: Int) -> List<Text> {
+  var left = [0; 6]
+  sheets = full_sheets("east", "tale", 11, (page, cell) => {
+    if cell.line == page and cell.column == 3 * page {
+      left = match page {
+        1 => [0, 0, 6, 0, 0, 0]
+        11 => [0, 0, last_wrong, 0, 0, 0]
+        _ => [1; 6]
+      }
+    }
+
+    at = left.find_where(count => count > 0) else return cell.found
+    if braille.has_dot(cell.found, at + 1) { left[at] -= 1 }
+    losing(u8(1) << at, cell, true)
+  })
+
+  spans_in(sheets, :missing_dot(3))
+}
+
+test "among stray errors, two sightings of a pin are a fault, and one needs an episode" {
+  expect among_strays(6) == ["open [1 11] open"]
+  expect among_strays(5).is_empty()
 }
