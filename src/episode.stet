@@ -61,9 +61,16 @@ pub fn find_episodes(pages: [Evidence], search: Search) -> List<Episode> {
 
 // The lines, columns or pins that stand out on this page alone.
 pub fn Search.sighted_on(self, page: Evidence) -> List<Pattern> {
-  if self is :spots | :leftovers or not page.has_errors() { return [] }
+  if self is :spots | :leftovers or page.wrong_cells() < least_wrong_cells { return [] }
+
+  // A place is a suspect once for each of its wrong cells, and most have too few to be worth
+  // reading.
+  var suspects = Map<Pattern, Int>()
+  for pattern in @suspects(page) { suspects.increment(pattern) }
+  if self is not :pins { suspects.retain((_, wrong) => wrong >= least_wrong_cells) }
+
   alone = [page]
-  Set.of(@suspects(page)).keys().filter(pattern => {
+  suspects.keys().filter(pattern => {
     reading = pattern.read(alone)
     @is_shown_by(reading) and stands_out(reading)
   })

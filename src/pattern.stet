@@ -59,15 +59,21 @@ pub fn Evidence.new(id: SheetId, source: Text, cells: Frozen<List<Cell>>) -> Evi
   Evidence { id, source, cells, counts: counts_of(cells.value) }
 }
 
+pub fn Evidence.wrong_cells(self) -> Int { @counts.wrong }
+
 pub fn Evidence.has_errors(self) -> Bool { @counts.wrong > 0 }
 
 // Whether a fault of this pattern had a chance to show on this page.
 pub fn Evidence.could_show(self, pattern: Pattern) -> Bool {
+  if pattern is :line(line) {
+    return not @between((line, 1), (line, braille.max_columns)).is_empty()
+  }
+
   @cells.value.any(cell => pattern.covers(cell))
 }
 
 pub fn Evidence.shows(self, pattern: Pattern) -> Bool {
-  @cells.value.any(cell => pattern.shows_in(cell))
+  @has_errors() and @cells.value.any(cell => pattern.shows_in(cell))
 }
 
 // Drops the cells that this pattern explains.

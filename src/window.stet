@@ -35,14 +35,14 @@ pub fn window_of(episode: Episode, pages: [Evidence]) -> Window {
   (first, last) = (pages[episode.first].id, pages[episode.last].id)
   var backward = Doubt(episode, pages[episode.first..episode.last + 1])
   var forward = copy backward, window = Window { clear_before: none, clear_after: none }
-  for at in reverse 0..episode.first {
+  for at in reverse 0..episode.first - hopeless_pages(episode, pages, :earlier) {
     if pages[at].id.is_before(first) and backward.is_lifted_by(pages[at], episode.pattern) {
       window.clear_before = pages[at].id
       break
     }
   }
 
-  for at in episode.last + 1..pages.size {
+  for at in episode.last + 1 + hopeless_pages(episode, pages, :later)..pages.size {
     if last.is_before(pages[at].id) and forward.is_lifted_by(pages[at], episode.pattern) {
       window.clear_after = pages[at].id
       break
@@ -50,6 +50,39 @@ pub fn window_of(episode: Episode, pages: [Evidence]) -> Window {
   }
 
   window
+}
+
+type Side = earlier | later
+
+// How many pages lie between an episode and its nearest row of `least_clear_pages`, or all on that
+// side if there's no such row. A row can be 2,000 long, and a stray error breaks it, so each is
+// read from its far end. Reading every page for every cause would make a report time out.
+fn hopeless_pages(episode: Episode, pages: [Evidence], side: Side) -> Size {
+  count = if side is :earlier { episode.first } else { pages.size - episode.last - 1 }
+  var start = 0, end = 0, clear_pages = 0
+  while clear_pages < episode.least_clear_pages() {
+    next_end = end + episode.least_clear_pages() - clear_pages
+    if next_end > count { return count }
+
+    var newly_clear = 0
+    for distance in reverse end..next_end {
+      page = pages[
+        if side is :earlier { episode.first - 1 - distance } else { episode.last + 1 + distance }
+      ]
+      if page.shows(episode.pattern) {
+        start = distance + 1
+        clear_pages = 0
+        break
+      }
+
+      if page.could_show(episode.pattern) { newly_clear += 1 }
+    }
+
+    clear_pages += newly_clear
+    end = next_end
+  }
+
+  start
 }
 
 // How often the fault spared a page and a cell while it was seen, and how many of each have now

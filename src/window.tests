@@ -48,3 +48,27 @@ test "a page of another run with the same time bounds nothing" {
     .map(page => Evidence(SheetId { ..page.id, embossed_at: at_hour(0) }, page.source, page.cells))
   expect bounds(pages, 1, 1) == (none, none)
 }
+
+// So many clear pages, and then one that shows the fault or one that couldn't.
+data Row { clear_pages: u8, ends_in_error: Bool } where clear_pages <= 35
+
+type Rows = List<Row> where it.size <= 10
+type Gap = Int where 1 <= it <= 3
+
+test "a bound is the page that completes ten times the usual gap in a row" (rows: Rows, gap: Gap) {
+  parts =
+    rows.flat_map(row => [".".repeat(row.clear_pages), if row.ends_in_error { "o" } else { "-" }])
+  side = parts.join("")
+  var distance: Int? = none, in_a_row = 0
+  for at, letter in side.bytes {
+    if letter == '.' { in_a_row += 1 }
+    if letter == 'o' { in_a_row = 0 }
+    if in_a_row == 10 * gap and distance is none { distance = at + 1 }
+  }
+
+  middle = side.size
+  episode = Episode { pattern: :missing_dot(3), first: middle, last: middle, usual_gap: gap }
+  window = window_of(episode, pages_of(parts.reversed().join("") + "x" + side))
+  expect window.clear_before?.page == distance.map(pages => middle - pages)
+  expect window.clear_after?.page == distance.map(pages => middle + pages)
+}
