@@ -9,7 +9,10 @@ pub data SheetId { embossed_at: Moment, volume: Text, run: Text, page: Int }
 // same time have no known order.
 pub fn SheetId.is_before(self, other: SheetId) -> Bool {
   @embossed_at < other.embossed_at
-    or (@volume == other.volume and @run == other.run and @page < other.page)
+    or (@embossed_at == other.embossed_at
+      and @volume == other.volume
+      and @run == other.run
+      and @page < other.page)
 }
 
 pub data Sheet { id: SheetId, machine: Text, source: Text, cells: Frozen<List<Cell>> }

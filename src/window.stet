@@ -19,6 +19,10 @@ spec fn is_clear(page: Evidence, pattern: Pattern) -> Bool {
     and every cell in page.cells.value { not pattern.shows_in(cell) }
 }
 
+spec fn clear_count(pages: [Evidence], pattern: Pattern) -> Int {
+  pages.count(page => is_clear(page, pattern))
+}
+
 pub fn window_of(episode: Episode, pages: [Evidence]) -> Window {
   require episode.last < pages.size
 
@@ -32,10 +36,34 @@ pub fn window_of(episode: Episode, pages: [Evidence]) -> Window {
       and any page in pages { page.id == id and is_clear(page, episode.pattern) }
   }
 
+  // No sheet is let off unless it surely came before the first page or after the last.
+  claim every sheet: SheetId {
+    result.has(sheet)
+      or sheet.is_before(pages[episode.first].id)
+      or pages[episode.last].id.is_before(sheet)
+  }
+
+  // Each bound is at least ten times the usual gap away, in clear pages.
+  claim if result.clear_before is some(id) {
+    any at in 0..episode.first {
+      pages[at].id == id
+        and clear_count(pages[at..episode.first], episode.pattern) >= 10 * episode.usual_gap
+    }
+  }
+
+  claim if result.clear_after is some(id) {
+    any at in episode.last + 1..pages.size {
+      pages[at].id == id
+        and clear_count(pages[episode.last + 1..at + 1], episode.pattern) >= 10 * episode.usual_gap
+    }
+  }
+
   (first, last) = (pages[episode.first].id, pages[episode.last].id)
   var backward = Doubt(episode, pages[episode.first..episode.last + 1])
   var forward = copy backward, window = Window { clear_before: none, clear_after: none }
   for at in reverse 0..episode.first - hopeless_pages(episode, pages, :earlier) {
+    invariant backward.clear_pages <= clear_count(pages[at..episode.first], episode.pattern)
+
     if pages[at].id.is_before(first) and backward.is_lifted_by(pages[at], episode.pattern) {
       window.clear_before = pages[at].id
       break
@@ -43,6 +71,8 @@ pub fn window_of(episode: Episode, pages: [Evidence]) -> Window {
   }
 
   for at in episode.last + 1 + hopeless_pages(episode, pages, :later)..pages.size {
+    invariant forward.clear_pages <= clear_count(pages[episode.last + 1..at], episode.pattern)
+
     if last.is_before(pages[at].id) and forward.is_lifted_by(pages[at], episode.pattern) {
       window.clear_after = pages[at].id
       break
@@ -58,6 +88,9 @@ type Side = earlier | later
 // side if there's no such row. A row can be 2,000 long, and a stray error breaks it, so each is
 // read from its far end. Reading every page for every cause would make a report time out.
 fn hopeless_pages(episode: Episode, pages: [Evidence], side: Side) -> Size {
+  require episode.last < pages.size
+  claim if side is :earlier { result <= episode.first } else { episode.last + result < pages.size }
+
   count = if side is :earlier { episode.first } else { pages.size - episode.last - 1 }
   var start = 0, end = 0, clear_pages = 0
   while clear_pages < episode.least_clear_pages() {
@@ -91,7 +124,7 @@ data Doubt {
   least_clear_pages: Int,
   page_luck: F64,
   cell_luck: F64,
-  clear_pages: Int = 0,
+  clear_pages: Size = 0,
   clear_cells: Int = 0,
 }
 
@@ -107,7 +140,12 @@ fn Doubt.new(episode: Episode, stretch: [Evidence]) -> Doubt {
 
 // Takes in the next page away from the fault, and returns true if that settles it.
 fn Doubt.is_lifted_by(edit self, page: Evidence, pattern: Pattern) -> Bool {
-  claim if result { is_clear(page, pattern) }
+  claim if result {
+    is_clear(page, pattern) and @clear_pages >= @least_clear_pages
+  }
+
+  claim @least_clear_pages == old @least_clear_pages
+  claim @clear_pages <= (old @clear_pages) + if is_clear(page, pattern) { 1 } else { 0 }
 
   if page.cells.value.any(cell => pattern.shows_in(cell)) {
     @clear_pages = 0
