@@ -1,3 +1,4 @@
+import random
 import ./braille { Dots }
 import ./fault
 import ./samples { Planted, full_sheets, losing, sheets_with }
@@ -154,4 +155,24 @@ fn among_strays(last_wrong: Int) -> List<Text> {
 test "among stray errors, two sightings of a pin are a fault, and one needs an episode" {
   expect among_strays(6) == ["open [1 11] open"]
   expect among_strays(5).is_empty()
+}
+
+test "sightings add no fault to those that errors at random already raise" {
+  var luck = random.new(3)
+  one_in = each(30, 100, 300)
+  sheets = full_sheets("east", "tale", 1_000, (_, cell) => {
+    if luck.below(one_in) == 0 { cell.found ^ (u8(1) << luck.below(6)) } else { cell.found }
+  })
+
+  pages = sheets.map(sheet => Evidence(sheet.id, sheet.source, sheet.cells))
+  expect with_sightings([], pages, :lines).is_empty()
+  expect with_sightings([], pages, :columns).is_empty()
+  pins = episode.find_episodes(pages, :pins)
+  expect with_sightings(pins, pages, :pins).size <= pins.size
+}
+
+test "checks of other runs with the same time split no fault" {
+  var sheets = sheets_with(:missing_dot, spelled_out("x 2 x 2 x 50 x"))
+  for edit sheet in sheets { sheet.id.embossed_at = samples.at_hour(0) }
+  expect spans_in(sheets, :missing_dot(3)) == ["open [1 58] open"]
 }

@@ -12,7 +12,7 @@ import time
 
 PORT = int(os.environ["PORT"])
 VOLUMES = int(os.environ.get("VOLUMES", 1000))
-MACHINES = ["east", "west", "north", "south", "spare"]
+MACHINES = ["east", "west", "north", "south", "spare", "fitful"]
 START = datetime.datetime(2020, 1, 1)
 
 
@@ -130,6 +130,31 @@ def check_reports(spoiled, should_have, missing):
     assert spoiled <= whole and len(whole) <= len(spoiled) + 8, whole ^ spoiled
 
 
+def try_fault_that_comes_and_goes():
+    """Line 25 is lost on one page in ten, among stray errors. Every third volume is checked whole."""
+    luck, unread = random.Random(3), set()
+    for number in range(30):
+        volume = f"fitful-{number}"
+        post_run("fitful", volume, volume, 100, number)
+        if number % 3 != 1:
+            unread.add(volume)
+            continue
+
+        pages = []
+        for page in range(1, 101):
+            expected = random_cells(luck, 1000)
+            found = expected[:960] + [0] * 40 if luck.random() < 0.1 else list(expected)
+            if luck.random() < 0.3:
+                found[luck.randrange(1000)] ^= 1 << luck.randrange(6)
+            pages.append(checked(page, expected, found))
+        call("pia", "POST", "/checks", {"volume": volume, "pages": pages}, 201)
+
+    faults = [it["summary"] for it in report("/causes")["causes"] if it.get("machine") == "fitful"]
+    assert faults == ["fitful: paper feed trouble at line 25"], faults
+    whole = {it["volume"] for it in report("/inspections")["volumes"] if it["page_count"] == 100}
+    assert unread <= whole, unread - whole
+
+
 def try_largest_inputs():
     luck = random.Random(2)
 
@@ -171,6 +196,7 @@ try:
     server.wait()
     server = start()
     check_reports(*history)
+    try_fault_that_comes_and_goes()
     try_largest_inputs()
     server.terminate()
     assert server.wait(30) == 0
