@@ -1,6 +1,13 @@
 # Notes
 
 ## Open questions
+- **Sightings that agree by chance.** Three unrelated bursts of errors on one line are feed trouble by
+  the rule for faults that come and go, and list every unread volume around them. README.md has the
+  numbers. Should a place need more sightings on a machine that has many at other places?
+- **A cause that never closes.** One stray wrong cell makes a page not clear, so ten times a long gap
+  may never be reached. Should such a page count as clear, or should a manager be able to record a repair?
+- **Faults that come in bursts** have a usual gap of 0, so each burst is called over at once. Should a
+  burst count as one sighting?
 - **Two machines with the same failing pin.** If both emboss the same page of a text, they make the
   same wrong cells, and SPEC.md attributes those to the source. The service follows SPEC.md, so only
   other pages can show the pins. The dot totals still count those cells. Should a great many source
@@ -17,6 +24,10 @@
 5. A finding that was accepted is never lost, overwritten or counted twice.
 6. A machine reports only its own work, only proofreaders post findings, and only managers get the
    reports.
+7. An unchecked page that a machine embossed between two sightings of one cause is always on the list
+   to inspect.
+8. A fault that shows on every page is bounded by the nearest clear page, unless it's so weak that one
+   clear page could be luck.
 
 ## Other rules
 - A volume's or a source's name is 1 to 100 ASCII letters, digits, `-` or `_`, and case matters.
@@ -39,5 +50,11 @@
 - Two proofreaders needn't have expected the same cell for a wrong one to be the source's.
 - Machines' faults are listed before sources' mistakes, each newest first. A mistranscribed page lists
   its first 20 wrong cells, and counts them all.
-- Two stretches of one fault are one cause unless a clear check came between them.
+- Two stretches of one fault are one cause unless enough clear checks came between them. Within 200
+  pages, the longer of their usual gaps sets the count, even if one stretch has no sighting.
+- The causes that sightings are split into keep the usual gap of them all, apart from one that shows on
+  each of several pages.
+- Sightings that are split off, and are too few to be a cause, are judged together with the next such
+  ones within 200 pages. If they're still too few, they aren't reported.
+- A lone sighting of a pin is no cause if it's lost among the stray errors on the pages around it.
 - A name or a token that has two roles stops the server from starting.

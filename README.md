@@ -63,7 +63,8 @@ Errors are explained in this order, and what one row explains isn't counted agai
 
 A machine's fault also takes 6 wrong cells, and copies of one page of text count once. A place or a
 dot has to be wrong at least four times as often as the rest of those pages would suggest, by a margin
-that's unlikely to be luck. Ten checked pages in a row without it end the search for more.
+that's unlikely to be luck. Ten checked pages in a row without it end the search for more, apart
+from sightings, which are described below.
 
 Every cause has `first_seen` and `last_seen`, which are checked pages, with the times that they were
 embossed. A machine's fault probably began between `clear_before` and `first_seen`, and was gone by
@@ -71,6 +72,37 @@ embossed. A machine's fault probably began between `clear_before` and `first_see
 comes and goes. With no `clear_before` it may always have been there, and with no `clear_after` it
 may be there still. Every unchecked page that the machine embossed in between is to be inspected. For a
 transcription mistake, that page is to be inspected in every unchecked copy.
+
+### Faults that come and go
+
+No findings can prove that such a fault has gone, so the service uses a simple rule.
+
+- A *sighting* is a checked page where one line, column or dot stands out by the thresholds above, with
+  at least 6 wrong cells on that page.
+- One machine's sightings of the same line, column or dot count together when at most 200 checked pages
+  lie between one and the next. Only pages that could have shown the fault are counted.
+- Their *usual gap* is the median number of such pages between neighboring sightings, or the larger
+  middle one if there are two. A lone sighting has 0.
+- It takes ten times the usual gap in clear pages in a row to split a cause, or to give it
+  `clear_before` or `clear_after`. The bound is the page that completes that count. It also takes
+  enough pages to leave at most a 5% chance that the fault spared them by luck.
+- A cause of several pages, with no clear one among them, isn't taken to come and go. It needs only
+  the pages that rule out luck, which is the nearest clear one unless the fault is very weak.
+
+Feed trouble still takes 3 pages of text, and has to stand out over all the checked pages from its
+first to its last, apart from those that are bad all over. So if line 25 is lost on pages 10, 15, 20
+and 25, the usual gap is 4, and `clear_after` is page 65.
+
+The rule has limits:
+- A bound is an estimate, and the fault may come back after it.
+- Sightings over 200 pages apart don't count together, and a page with under 6 wrong cells is no
+  sighting. A fault that's so rare or so slight can still be missed, or called over too soon.
+- If most sightings are on neighboring pages, the usual gap is 0. So a fault that comes in bursts can
+  be a cause for each burst, and the unchecked pages between those aren't listed.
+- One stray error at the line, column or dot starts the count of clear pages again. Where those are
+  common, a cause may stay open long after a repair, with all of the machine's later pages listed.
+- Unrelated errors can count together. Three garbled words that happen to be on the same line look like
+  feed trouble, and so does a pin that happens to stick for the same line three times.
 
 ## What's proved, and what's tested
 
@@ -85,6 +117,10 @@ Proved, for every input:
 - `clear_before` and `clear_after` are checked pages on either side of the fault, whose cells could
   have shown it and didn't, apart from cells that another cause explains. Which cells can show a
   fault, and the order of sheets, are only tested. That those pages are far enough away is an estimate.
+- Given a fault's first and last pages and its usual gap, each bound is at least ten times that gap away
+  in clear pages, and no page from the first to the last is outside the bounds. Finding sightings and
+  their usual gap, joining and splitting causes, and that the clear pages are the nearest ones in a
+  row, are only tested.
 - No unchecked page of a volume is overlooked, and one from a faulty machine is let off only if it came
   before `clear_before` or after `clear_after`. The order of sheets, and putting the list to inspect
   together, are only tested.
@@ -97,7 +133,10 @@ their check, and only a manager withdraws a run.
 Only tested: reading braille, finding faults and their dates, who may read what, and that accepted
 checks survive crashes, races and retries without counting twice. The faults in the tests are planted
 in made-up pages. On 10,000 pages of 1,000 cells with only random errors, one error a page raised no
-false cause, three raised 3 and ten raised 17.
+false cause, three raised up to 3 and ten up to 17, and counting sightings together added none. With a
+word of 7 cells garbled at random on one page in fifty, it added 3.
 
 The data is kept in memory, and each report reads all of it. With a million pages embossed and 50,000
-checked, the server took 300 MB, and each report under half a second.
+checked, the server took 300 MB, and each report under half a second. Hundreds of open causes cost more.
+When one machine embossed all of those pages, and lost a line at random on one in ten, `/causes` took
+3 s, and `/inspections` answered 507, since it gives every volume a reason for each such cause.
