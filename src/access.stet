@@ -90,6 +90,17 @@ pub Manager is verbs.Caller<Text> {
   }
 }
 
+// A change tests its own `tx.role` with this, though its route has already admitted the caller. The
+// proofs of `State.rules` don't know that those two roles are the same.
+pub fn permit(role: Int, needed: Int) {
+  if role != needed { fail error.forbidden() }
+}
+
 pub fn may_withdraw_check(name: Str, role: Int, author: Str) -> Bool {
+  // The rule in `State.rules` calls this too, so it wouldn't notice a slip here.
+  claim if result {
+    role != machine_role and (name == author or role == manager_role)
+  }
+
   role == manager_role or (role == proofreader_role and name == author)
 }

@@ -38,6 +38,7 @@ fn add_checks(proofreader: Proofreader, request: Request, new: NewChecks) -> Res
   for posted in new.pages { cells_by_page.push(Frozen.of(read_cells(posted))) }
 
   database.write(request, proofreader.caller, (state, tx) => {
+    access.permit(tx.role, access.proofreader_role)
     runs = state.runs.all().under(new.volume).to_list()
     var pages = List<SavedPage>(), status: u16 = 200
     for index, posted in new.pages {

@@ -34,6 +34,7 @@ fn add_run(machine: Machine, request: Request, new: NewRun) -> Response {
   if last_page < first_page { fail error.bad_request("last_page is before first_page") }
 
   database.write(request, machine.caller, (state, tx) => {
+    access.permit(tx.role, access.machine_role)
     if embossed_at > tx.now + max_clock_lead {
       fail error.bad_request("embossed_at is in the future")
     }
@@ -65,7 +66,8 @@ fn refuse_conflict(saved: Run, run: Run) {
 }
 
 fn withdraw_run(manager: Manager, request: Request, volume: Name, run: Str) -> Response {
-  database.write(request, manager.caller, (state, _) => {
+  database.write(request, manager.caller, (state, tx) => {
+    access.permit(tx.role, access.manager_role)
     if not state.runs.has((volume, run)) { fail error.not_found() }
     if state.checks.count_under((volume, run)) > 0 {
       fail error.conflict("withdraw this run's checks first", code: "run_has_checks")

@@ -62,10 +62,12 @@ pub State is saved_state.Stored {
       _ => true
     })
 
-    tx.guard_rule("a machine reports only its own work", own_work)
+    kept_own_work = tx.keeps_rule("a machine reports only its own work", own_work)
+    proved require kept_own_work
 
     managers_withdraw = runs.all_old_rows(before.runs, _ => tx.role == access.manager_role)
-    tx.guard_rule("only a manager withdraws a run", managers_withdraw)
+    kept_managers_withdraw = tx.keeps_rule("only a manager withdraws a run", managers_withdraw)
+    proved require kept_managers_withdraw
 
     runs_are_fixed =
       runs.all_changes(before.runs, (_, old_run, new_run) => old_run is none or new_run is none)
@@ -85,7 +87,8 @@ pub State is saved_state.Stored {
       none => true
     })
 
-    tx.guard_rule("a proofreader posts only their own findings", own_findings)
+    kept_own_findings = tx.keeps_rule("a proofreader posts only their own findings", own_findings)
+    proved require kept_own_findings
 
     checks_are_fixed = checks.all_changes(before.checks, (_, old_check, new_check) => {
       saved = old_check else return true
