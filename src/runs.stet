@@ -40,7 +40,10 @@ fn add_run(machine: Machine, request: Request, new: NewRun) -> Response {
     }
 
     run = Run { machine: tx.user_id, source, first_page, last_page, embossed_at }
-    for ((_, id), saved) in state.runs.all().under(volume).to_list() {
+    others = state.runs.all().under(volume).to_list()
+    for at, ((_, id), saved) in others {
+      invariant every i in 0..at { others[i].1.agrees_with(run) }
+
       if saved == run { return http.json_of(200, SavedRun { volume, run: id }) }
       refuse_conflict(saved, run)
     }
@@ -56,6 +59,8 @@ fn add_run(machine: Machine, request: Request, new: NewRun) -> Response {
 }
 
 fn refuse_conflict(saved: Run, run: Run) {
+  claim succeeds == saved.agrees_with(run)
+
   if saved.source != run.source {
     fail error.conflict("this volume is a copy of another source", code: "other_source")
   }

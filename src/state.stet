@@ -53,6 +53,22 @@ pub fn State.checked_sheets(self) -> List<Sheet> {
   })
 }
 
+// Whether a run agrees with each of its volume's others.
+fn State.agrees_with_volume(self, name: Text, id: Text) -> Bool {
+  claim result == every other_id: Text {
+    if other_id != id
+        and @runs.row((name, id)) is some(run)
+        and @runs.row((name, other_id)) is some(other) {
+      other.agrees_with(run)
+    }
+  }
+
+  run = @runs.get((name, id)) else return true
+  others = @runs.all().under(name).to_list()
+  prove every (key, other) in others { key.0 == name and @runs.row((name, key.1)) == some(other) }
+  others.all((((_, other_id), other)) => other_id == id or other.agrees_with(run))
+}
+
 pub State is saved_state.Stored {
   fn rules(before: State, after: State, edit tx: Tx) {
     State { runs, checks } = after
@@ -73,6 +89,15 @@ pub State is saved_state.Stored {
       runs.all_changes(before.runs, (_, old_run, new_run) => old_run is none or new_run is none)
     kept_runs_are_fixed = tx.keeps_rule("a run is never edited", runs_are_fixed)
     proved require kept_runs_are_fixed
+
+    // Otherwise a page could have two newest sheets, or be passed over for its source's mistakes.
+    runs_agree = runs.all_changes(before.runs, ((name, id), _, new_run) => {
+      new_run is none or after.agrees_with_volume(name, id)
+    })
+
+    kept_runs_agree =
+      tx.keeps_rule("a volume has one source, and one sheet of a page at a time", runs_agree)
+    proved require kept_runs_agree
 
     checked_runs_stay = runs.all_changes(before.runs, ((name, id), _, new_run) => {
       new_run is not none or checks.count_under((name, id)) == 0

@@ -39,6 +39,17 @@ test "a run is never edited" {
   expect not is_allowed("west", machine_role, state => state.runs.put(("v1", "r1"), run_by("west")))
 }
 
+fn may_add(run: Run) -> Bool {
+  is_allowed(run.machine, machine_role, state => state.runs.put(("v1", "r2"), run))
+}
+
+test "a volume has one source, and one sheet of a page at a time" {
+  reprint = Run { ..run_by("west"), embossed_at: Moment.epoch() + 1h }
+  expect may_add(reprint) and not may_add(Run { ..reprint, source: "poem" })
+  expect may_add(Run { ..run_by("west"), first_page: 6, last_page: 9 })
+  expect not may_add(Run { ..run_by("west"), first_page: 5, last_page: 9 })
+}
+
 fn may_put(name: Str, role: Int, key: (Text, Text, Int), saved: Check) -> Bool {
   is_allowed(name, role, state => state.checks.put(key, saved))
 }

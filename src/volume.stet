@@ -25,9 +25,18 @@ pub fn Run.has_page(self, page: Int) -> Bool { @first_page <= page <= @last_page
 
 // Whether two runs share a page and a time, so that nobody could tell which sheet is the newer.
 pub fn Run.clashes_with(self, other: Run) -> Bool {
+  claim result
+    == (@embossed_at == other.embossed_at
+      and any page in @first_page..=@last_page { other.first_page <= page <= other.last_page })
+
   @embossed_at == other.embossed_at
     and @first_page <= other.last_page
     and other.first_page <= @last_page
+}
+
+// Whether both runs can be in one volume.
+pub fn Run.agrees_with(self, other: Run) -> Bool {
+  @source == other.source and not @clashes_with(other)
 }
 
 // What a proofreader found on one sheet, which is one page of one run. The cells are Frozen so that
