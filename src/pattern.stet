@@ -1,6 +1,6 @@
 // The patterns that a machine's errors can follow, and how strongly some pages show one.
 
-import ./braille { Cell, Dot, has_dot }
+import ./braille { Cell, Dot, Dots, has_dot }
 import ./sheet { SheetId }
 import ./tally { DotCount }
 
@@ -12,8 +12,28 @@ pub type Pattern =
   | extra_dot(Dot)
   | anywhere
 
+// What a fault of this pattern does to a cell. The code mustn't share this, so that a slip in
+// `covers` or `shows_in` can't change the claims that call them.
+spec fn Pattern.spoils(self, cell: Cell) -> Bool {
+  cell.found != cell.expected and match self {
+    :line(line) => line == cell.line
+    :column(column) => column == cell.column
+    :spot(line, column) => (line, column) == (cell.line, cell.column)
+    :missing_dot(dot) => has_dot(cell.expected, dot) and not has_dot(cell.found, dot)
+    :extra_dot(dot) => has_dot(cell.found, dot) and not has_dot(cell.expected, dot)
+    :anywhere => true
+  }
+}
+
 // Whether a fault of this pattern had a chance to show in this cell.
 pub fn Pattern.covers(self, cell: Cell) -> Bool {
+  claim result == any found: Dots { @spoils(Cell { ..cell, found }) }
+
+  // If anything could show it, then a cell with every dot the wrong way would.
+  spec opposite: Dots = cell.expected ^ 0b111_111
+  prove (any found: Dots { @spoils(Cell { ..cell, found }) })
+    == @spoils(Cell { ..cell, found: opposite })
+
   match self {
     :line(line) => cell.line == line
     :column(column) => cell.column == column
@@ -25,6 +45,8 @@ pub fn Pattern.covers(self, cell: Cell) -> Bool {
 }
 
 pub fn Pattern.shows_in(self, cell: Cell) -> Bool {
+  claim result == @spoils(cell)
+
   match self {
     :missing_dot(dot) | :extra_dot(dot) =>
       @covers(cell) and has_dot(cell.expected, dot) != has_dot(cell.found, dot)

@@ -21,7 +21,12 @@ pub data Run {
   embossed_at: Moment,
 } where first_page <= last_page
 
-pub fn Run.has_page(self, page: Int) -> Bool { @first_page <= page <= @last_page }
+pub fn Run.has_page(self, page: Int) -> Bool {
+  // The claims below call this too, so they wouldn't notice a slip here.
+  claim result == not (page < @first_page or page > @last_page)
+
+  @first_page <= page <= @last_page
+}
 
 // Whether two runs share a page and a time, so that nobody could tell which sheet is the newer.
 pub fn Run.clashes_with(self, other: Run) -> Bool {
