@@ -19,6 +19,22 @@ pub fn has_dot(dots: Dots, dot: Dot) -> Bool {
 
 pub fn Cell.is_wrong(self) -> Bool { @expected != @found }
 
+// A line's or a spot's cells are found by binary search, which needs this.
+pub fn is_in_reading_order(cells: [Cell]) -> Bool {
+  every at in 1..cells.size {
+    (cells[at - 1].line, cells[at - 1].column) < (cells[at].line, cells[at].column)
+  }
+}
+
+pub proof fn every_pair_is_in_order(cells: [Cell]) {
+  require is_in_reading_order(cells)
+  claim every j in 0..cells.size {
+    every i in 0..j {
+      (cells[i].line, cells[i].column) < (cells[j].line, cells[j].column)
+    }
+  }
+}
+
 const blank_pattern = 0x2800
 
 fn read_dots(character: Char) -> Dots? {
@@ -54,17 +70,24 @@ pub type PageError =
 // Pairs the cells that a whole page should have had with the ones that it has, in reading order.
 // A cell that has no partner is refused, since padding would invent a finding.
 pub fn read_page(expected: [Text], found: [Text]) -> List<Cell> {
+  claim if succeeds { not result.is_empty() and is_in_reading_order(result) }
+
   if expected.size != found.size { fail PageError.line_counts_differ }
   if expected.size > max_lines { fail PageError.too_many_lines }
 
   var cells = List<Cell>()
   for index in 0..expected.size {
+    invariant is_in_reading_order(cells) and every cell in cells { cell.line <= index }
+
     line = index + 1
     (wanted, seen) = (expected[index].char_list(), found[index].char_list())
     if wanted.size != seen.size { fail PageError.lengths_differ(line) }
     if wanted.size > max_columns { fail PageError.too_long(line) }
 
     for at in 0..wanted.size {
+      invariant is_in_reading_order(cells)
+        and every cell in cells { (cell.line, cell.column) <= (line, at) }
+
       column = at + 1
       cells.push(Cell {
         line: u8(line),

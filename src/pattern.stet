@@ -58,6 +58,8 @@ pub fn Pattern.shows_in(self, cell: Cell) -> Bool {
 data Counts { cells: Int = 0, wrong: Int = 0, dots: [DotCount; 6] = [DotCount {}; 6] }
 
 fn counts_of(cells: [Cell]) -> Counts {
+  claim result.cells == cells.size and result.wrong == cells.count(cell => cell.is_wrong())
+
   var counts = Counts { cells: cells.size, wrong: cells.count(cell => cell.is_wrong()) }
   for dot in 1..=6 { counts.dots[dot - 1] = tally.count_dot(cells, dot) }
   counts
@@ -69,15 +71,19 @@ fn Counts.add(edit self, other: Counts) {
   for at in 0..6 { @dots[at].add(other.dots[at]) }
 }
 
-// The cells of a checked sheet that nothing has explained yet, in reading order.
+// The cells of a checked sheet that nothing has explained yet.
 pub type Evidence {
   pub readonly id: SheetId,
   pub readonly source: Text,
   pub readonly cells: Frozen<List<Cell>>,
   counts: Counts,
 }
+  claim braille.is_in_reading_order(@cells.value)
+  claim @counts.wrong == @cells.value.count(cell => cell.is_wrong())
 
 pub fn Evidence.new(id: SheetId, source: Text, cells: Frozen<List<Cell>>) -> Evidence {
+  require braille.is_in_reading_order(cells.value)
+
   Evidence { id, source, cells, counts: counts_of(cells.value) }
 }
 
@@ -87,34 +93,64 @@ pub fn Evidence.has_errors(self) -> Bool { @counts.wrong > 0 }
 
 // Whether a fault of this pattern had a chance to show on this page.
 pub fn Evidence.could_show(self, pattern: Pattern) -> Bool {
+  claim result == any cell in @cells.value { pattern.covers(cell) }
+
   if pattern is :line(line) {
-    return not @between((line, 1), (line, braille.max_columns)).is_empty()
+    return not @between((line, 0), (line, last_column)).is_empty()
   }
 
   @cells.value.any(cell => pattern.covers(cell))
 }
 
 pub fn Evidence.shows(self, pattern: Pattern) -> Bool {
+  claim result == any cell in @cells.value { pattern.shows_in(cell) }
+
   @has_errors() and @cells.value.any(cell => pattern.shows_in(cell))
 }
 
 // Drops the cells that this pattern explains.
 pub fn Evidence.without(self, pattern: Pattern) -> Evidence {
+  claim result.id == @id
+  claim result.cells.value == @cells.value.filter(cell => not pattern.shows_in(cell))
+
   if not @shows(pattern) { return self }
   Evidence(@id, @source, Frozen.of(@cells.value.filter(cell => not pattern.shows_in(cell))))
 }
 
+const last_column = u8.max_value()
+
 // The cells from one line and column through another.
 fn Evidence.between(self, first: (u8, u8), last: (u8, u8)) -> [Cell] {
+  proved require first <= last
+  claim result == @cells.value.filter(cell => is_between(cell, first, last))
+
+  proof braille.every_pair_is_in_order(@cells.value)
   start = @cells.value.partition_point(cell => (cell.line, cell.column) < first)
   end = @cells.value.partition_point(cell => (cell.line, cell.column) <= last)
+  proof filter_is_slice(@cells.value, start, end, cell => is_between(cell, first, last))
   @cells.value[start..end]
+}
+
+spec fn is_between(cell: Cell, first: (u8, u8), last: (u8, u8)) -> Bool {
+  first <= (cell.line, cell.column) and (cell.line, cell.column) <= last
+}
+
+proof fn filter_is_slice(cells: [Cell], start: Int, end: Int, is_kept: fn(Cell) -> Bool) {
+  require 0 <= start <= end <= cells.size
+  require every at, cell in cells { is_kept(cell) == (start <= at < end) }
+  claim cells.filter(is_kept) == cells[start..end]
+
+  filter_none(cells[..start], is_kept)
+  filter_all(cells[start..end], is_kept)
+  filter_none(cells[end..], is_kept)
+  filter_join(cells[..start], cells[start..end], is_kept)
+  filter_join(cells[..end], cells[end..], is_kept)
 }
 
 // The counts at the pattern's place. That's the whole page for a pin.
 fn Evidence.counts_at(self, pattern: Pattern) -> Counts {
   match pattern {
-    :line(line) => counts_of(@between((line, 1), (line, braille.max_columns)))
+    :line(line) => counts_of(@between((line, 0), (line, last_column)))
     :column(_) => counts_of(@cells.value.filter(cell => pattern.covers(cell)))
     :spot(line, column) => counts_of(@between((line, column), (line, column)))
     :missing_dot(_) | :extra_dot(_) | :anywhere => @counts
