@@ -57,8 +57,32 @@ pub fn Pattern.shows_in(self, cell: Cell) -> Bool {
 // A count of cells. `dots[0]` is for dot 1.
 data Counts { cells: Int = 0, wrong: Int = 0, dots: [DotCount; 6] = [DotCount {}; 6] }
 
+// Of the cells that were counted, how many a pattern covers and shows in. For a place, all of those
+// cells have to be at it.
+spec fn Counts.chances_for(self, pattern: Pattern) -> Int {
+  match pattern {
+    :missing_dot(dot) => @dots[dot - 1].should_have
+    :extra_dot(dot) => @dots[dot - 1].should_lack
+    :line(_) | :column(_) | :spot(_, _) | :anywhere => @cells
+  }
+}
+
+spec fn Counts.wrong_for(self, pattern: Pattern) -> Int {
+  match pattern {
+    :missing_dot(dot) => @dots[dot - 1].missing
+    :extra_dot(dot) => @dots[dot - 1].extra
+    :line(_) | :column(_) | :spot(_, _) | :anywhere => @wrong
+  }
+}
+
+spec fn Counts.are_of(self, cells: [Cell]) -> Bool {
+  @cells == cells.size
+    and @wrong == cells.count(cell => cell.is_wrong())
+    and every at in 0..6 { tally.is_count_of(@dots[at], cells, at + 1) }
+}
+
 fn counts_of(cells: [Cell]) -> Counts {
-  claim result.cells == cells.size and result.wrong == cells.count(cell => cell.is_wrong())
+  claim result.are_of(cells)
 
   var counts = Counts { cells: cells.size, wrong: cells.count(cell => cell.is_wrong()) }
   for dot in 1..=6 { counts.dots[dot - 1] = tally.count_dot(cells, dot) }
@@ -79,7 +103,7 @@ pub type Evidence {
   counts: Counts,
 }
   claim braille.is_in_reading_order(@cells.value)
-  claim @counts.wrong == @cells.value.count(cell => cell.is_wrong())
+  claim @counts.are_of(@cells.value)
 
 pub fn Evidence.new(id: SheetId, source: Text, cells: Frozen<List<Cell>>) -> Evidence {
   require braille.is_in_reading_order(cells.value)
@@ -147,8 +171,19 @@ proof fn filter_is_slice(cells: [Cell], start: Int, end: Int, is_kept: fn(Cell) 
   filter_join(cells[..end], cells[end..], is_kept)
 }
 
+pub spec fn Evidence.covered_cells(self, pattern: Pattern) -> Int {
+  @cells.value.count(cell => pattern.covers(cell))
+}
+
+pub spec fn Evidence.spoiled_cells(self, pattern: Pattern) -> Int {
+  @cells.value.count(cell => pattern.shows_in(cell))
+}
+
 // The counts at the pattern's place. That's the whole page for a pin.
 fn Evidence.counts_at(self, pattern: Pattern) -> Counts {
+  claim result.chances_for(pattern) == @covered_cells(pattern)
+  claim result.wrong_for(pattern) == @spoiled_cells(pattern)
+
   match pattern {
     :line(line) => counts_of(@between((line, 0), (line, last_column)))
     :column(_) => counts_of(@cells.value.filter(cell => pattern.covers(cell)))
@@ -162,17 +197,23 @@ fn Evidence.counts_at(self, pattern: Pattern) -> Counts {
 pub data Reading { chances: Int, wrong: Int, usual: F64 }
 
 pub fn Pattern.read(self, pages: [Evidence]) -> Reading {
+  claim result.chances == pages.sum(page => page.covered_cells(self))
+  claim result.wrong == pages.sum(page => page.spoiled_cells(self))
+
   var here = Counts {}, whole = Counts {}
-  for page in pages {
+  for at, page in pages {
+    invariant here.chances_for(self) == pages[..at].sum(it => it.covered_cells(self))
+    invariant here.wrong_for(self) == pages[..at].sum(it => it.spoiled_cells(self))
+
     here.add(page.counts_at(self))
     whole.add(page.counts)
   }
 
   match self {
     :line(_) | :column(_) | :spot(_, _) => read_place(here, whole)
-    :missing_dot(dot) => read_pin(whole.dots.map(count => (count.missing, count.should_have)), dot)
-    :extra_dot(dot) => read_pin(whole.dots.map(count => (count.extra, count.should_lack)), dot)
-    :anywhere => Reading { chances: whole.cells, wrong: whole.wrong, usual: 0.0 }
+    :missing_dot(dot) => read_pin(here.dots.map(count => (count.missing, count.should_have)), dot)
+    :extra_dot(dot) => read_pin(here.dots.map(count => (count.extra, count.should_lack)), dot)
+    :anywhere => Reading { chances: here.cells, wrong: here.wrong, usual: 0.0 }
   }
 }
 

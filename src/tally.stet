@@ -29,9 +29,15 @@ spec fn extra(cells: [Cell], dot: Dot) -> Int {
   cells.count(cell => not has_dot(cell.expected, dot) and has_dot(cell.found, dot))
 }
 
+pub spec fn is_count_of(count: DotCount, cells: [Cell], dot: Dot) -> Bool {
+  count.should_have == should_have(cells, dot)
+    and count.missing == missing(cells, dot)
+    and count.should_lack == should_lack(cells, dot)
+    and count.extra == extra(cells, dot)
+}
+
 pub fn count_dot(cells: [Cell], dot: Dot) -> DotCount {
-  claim result.should_have == should_have(cells, dot) and result.missing == missing(cells, dot)
-  claim result.should_lack == should_lack(cells, dot) and result.extra == extra(cells, dot)
+  claim is_count_of(result, cells, dot)
 
   // No rate is over 100%, and no cell is counted twice or left out.
   claim 0 <= result.missing <= result.should_have and 0 <= result.extra <= result.should_lack
