@@ -24,20 +24,71 @@ pub fn Cause.first_seen(self) -> SheetId {
   }
 }
 
+spec fn has_repeated_cell(sheet: Sheet, sheets: [Sheet]) -> Bool {
+  any cell in sheet.cells.value { source.is_repeated(cell, sheet, sheets) }
+}
+
+spec fn Cause.is_in_text_of(self, sheet: Sheet) -> Bool {
+  self is :source(found) and found.source == sheet.source and found.page == sheet.id.page
+}
+
 // Machines' faults come first, and then sources' mistakes. Each kind is in order, newest first.
 pub fn find_causes(sheets: [Sheet]) -> List<Cause> {
-  mistakes = source.find_mistakes(sheets)
-  var causes = fault.find_faults(sheets, mistakes).map(found => Cause.machine(found))
-  affected = sheets.filter(sheet => not mistakes.source_cells(sheet).is_empty())
-  for _, copies in affected.group_by(sheet => (sheet.source, sheet.id.page)) {
-    causes.push(:source(mistranscribed(copies, mistakes)))
+  // A page of text is blamed exactly if two machines made the same wrong cell on it.
+  claim every sheet in sheets {
+    if has_repeated_cell(sheet, sheets) {
+      any cause in result { cause.is_in_text_of(sheet) }
+    }
   }
 
+  claim every cause in result {
+    cause is :machine(_) or any sheet in sheets {
+      cause.is_in_text_of(sheet) and has_repeated_cell(sheet, sheets)
+    }
+  }
+
+  mistakes = source.find_mistakes(sheets)
+  prove every sheet in sheets { mistakes.affect(sheet) == has_repeated_cell(sheet, sheets) }
+  var causes = fault.find_faults(sheets, mistakes).map(found => Cause.machine(found))
+  causes.append(source_causes(sheets, mistakes))
   causes.sort_by(cause => (cause is :source(_), -cause.first_seen().embossed_at.micros()))
   causes
 }
 
+fn source_causes(sheets: [Sheet], mistakes: SourceMistakes) -> List<Cause> {
+  claim every sheet in sheets {
+    if mistakes.affect(sheet) {
+      any cause in result { cause.is_in_text_of(sheet) }
+    }
+  }
+
+  claim every cause in result {
+    any sheet in sheets { cause.is_in_text_of(sheet) and mistakes.affect(sheet) }
+  }
+
+  var causes = List<Cause>()
+  affected = sheets.filter(sheet => mistakes.affect(sheet))
+  by_page = affected.group_by(sheet => (sheet.source, sheet.id.page))
+  for _, copies in by_page {
+    invariant every sheet in affected {
+      _rest.has((sheet.source, sheet.id.page)) or any cause in causes { cause.is_in_text_of(sheet) }
+    }
+
+    invariant every cause in causes {
+      any sheet in affected { cause.is_in_text_of(sheet) }
+    }
+
+    causes.push(:source(mistranscribed(copies, mistakes)))
+  }
+
+  causes
+}
+
 fn mistranscribed(copies: [Sheet], mistakes: SourceMistakes) -> Mistranscribed {
+  claim any sheet in copies {
+    result.source == sheet.source and result.page == sheet.id.page
+  }
+
   in_order = copies.sorted_by(sheet => sheet.id.embossed_at)
   (first, last) = (in_order[0], in_order[in_order.size - 1])
   var cells = Map<(u8, u8, u8), Cell>()

@@ -20,8 +20,7 @@ pub data Fault {
 pub fn find_faults(sheets: [Sheet], mistakes: SourceMistakes) -> List<Fault> {
   var faults = List<Fault>()
   for machine, own in sheets.group_by(sheet => sheet.machine) {
-    var pages = own.map(sheet => Evidence(sheet.id, sheet.source, mistakes.machine_cells(sheet)))
-    pages.sort_by(page => (page.id.embossed_at, page.id.volume[..], page.id.page))
+    var pages = evidence_of(own, mistakes)
     for search in Search.all {
       steady = join_unbroken(episode.find_episodes(pages, search), pages)
       episodes = recurrence.with_sightings(steady, pages, search)
@@ -35,6 +34,27 @@ pub fn find_faults(sheets: [Sheet], mistakes: SourceMistakes) -> List<Fault> {
   }
 
   faults
+}
+
+spec fn is_evidence_of(page: Evidence, sheet: Sheet, mistakes: SourceMistakes) -> Bool {
+  page.id == sheet.id
+    and page.cells.value == sheet.cells.value.filter(cell => not mistakes.explain(sheet, cell))
+}
+
+// What a machine is judged by: its sheets in order, without the source's mistakes.
+fn evidence_of(sheets: [Sheet], mistakes: SourceMistakes) -> List<Evidence> {
+  claim result.size == sheets.size and pattern.are_in_order(result)
+  claim every page in result {
+    any sheet in sheets { is_evidence_of(page, sheet, mistakes) }
+  }
+
+  claim every sheet in sheets {
+    any page in result { is_evidence_of(page, sheet, mistakes) }
+  }
+
+  var pages = sheets.map(sheet => Evidence(sheet.id, sheet.source, mistakes.machine_cells(sheet)))
+  pages.sort_by(page => (page.id.embossed_at, page.id.volume[..], page.id.page))
+  pages
 }
 
 // Two episodes of a pattern are one fault unless the machine was shown to be clear in between.

@@ -105,6 +105,13 @@ pub type Evidence {
   claim braille.is_in_reading_order(@cells.value)
   claim @counts.are_of(@cells.value)
 
+// Whether no page surely came before an earlier one in the list.
+pub spec fn are_in_order(pages: [Evidence]) -> Bool {
+  every j in 0..pages.size {
+    every i in 0..j { not pages[j].id.is_before(pages[i].id) }
+  }
+}
+
 pub fn Evidence.new(id: SheetId, source: Text, cells: Frozen<List<Cell>>) -> Evidence {
   require braille.is_in_reading_order(cells.value)
 

@@ -89,10 +89,40 @@ pub fn shared_mistakes(copies: [Sheet]) -> Set<Mistake> {
 // The mistakes of each source and page that has any.
 pub data SourceMistakes { by_page: Map<(Text, Int), Set<Mistake>> }
 
+// Whether a cell is wrong, and another machine made the same wrong cell at the same place in the
+// text.
+pub spec fn is_repeated(cell: Cell, sheet: Sheet, sheets: [Sheet]) -> Bool {
+  cell.found != cell.expected and any other in sheets {
+    other.machine != sheet.machine
+      and other.source == sheet.source
+      and other.id.page == sheet.id.page
+      and is_in(
+        Mistake { line: cell.line, column: cell.column, found: cell.found },
+        other.cells.value,
+      )
+  }
+}
+
 // Pass every checked sheet, since a mistake may be confirmed by any other copy.
 pub fn find_mistakes(sheets: [Sheet]) -> SourceMistakes {
+  claim every sheet in sheets {
+    every cell in sheet.cells.value {
+      result.explain(sheet, cell) == is_repeated(cell, sheet, sheets)
+    }
+  }
+
   var by_page = Map<(Text, Int), Set<Mistake>>()
-  for place, copies in sheets.group_by(sheet => (sheet.source, sheet.id.page)) {
+  groups = sheets.group_by(sheet => (sheet.source, sheet.id.page))
+  for place, copies in groups {
+    invariant every key: (Text, Int) {
+      every mistake: Mistake {
+        (by_page.get(key) is some(found) and found.has(mistake))
+          == (not _rest.has(key)
+            and groups.get(key) is some(group)
+            and is_on_two_machines(mistake, group))
+      }
+    }
+
     mistakes = shared_mistakes(copies)
     if not mistakes.is_empty() { by_page[place] = mistakes }
   }
@@ -100,7 +130,7 @@ pub fn find_mistakes(sheets: [Sheet]) -> SourceMistakes {
   SourceMistakes { by_page }
 }
 
-spec fn SourceMistakes.explain(self, sheet: Sheet, cell: Cell) -> Bool {
+pub spec fn SourceMistakes.explain(self, sheet: Sheet, cell: Cell) -> Bool {
   cell.found != cell.expected
     and @by_page.get((sheet.source, sheet.id.page)) is some(mistakes)
     and mistakes.has(Mistake { line: cell.line, column: cell.column, found: cell.found })
@@ -112,6 +142,12 @@ pub fn SourceMistakes.source_cells(self, sheet: Sheet) -> List<Cell> {
 
   mistakes = @by_page.get((sheet.source, sheet.id.page)) else return []
   sheet.cells.value.filter(cell => cell.is_wrong() and mistakes.has(mistake_in(cell)))
+}
+
+pub fn SourceMistakes.affect(self, sheet: Sheet) -> Bool {
+  claim result == any cell in sheet.cells.value { @explain(sheet, cell) }
+
+  not @source_cells(sheet).is_empty()
 }
 
 // The rest of a sheet's cells, which are all that its machine is judged by.
