@@ -73,6 +73,13 @@ pub fn may_have_spoiled(cause: Cause, sheet: Unchecked) -> Bool {
       or (fault.window.clear_after is some(clear) and clear.is_before(sheet.id))
   }
 
+  // And it's let off whenever one did, or the fault is another machine's.
+  claim if cause is :machine(fault) and result {
+    sheet.machine == fault.machine
+      and not (fault.window.clear_before is some(clear) and sheet.id.is_before(clear))
+      and not (fault.window.clear_after is some(clear) and clear.is_before(sheet.id))
+  }
+
   // A source's mistake is in every copy of its page, whenever and wherever that was embossed.
   claim if cause is :source(mistake) {
     result == (sheet.source == mistake.source and sheet.id.page == mistake.page)
@@ -86,10 +93,19 @@ pub fn may_have_spoiled(cause: Cause, sheet: Unchecked) -> Bool {
 
 pub data PageRange { first: Int, last: Int }
 
-// `pages` are in rising order.
+spec fn is_in(page: Int, ranges: [PageRange]) -> Bool {
+  any range in ranges { range.first <= page <= range.last }
+}
+
+// The ranges are fewest if `pages` are in rising order.
 pub fn ranges_of(pages: [Int]) -> List<PageRange> {
+  claim every page: Int { is_in(page, result) == pages.has(page) }
+
   var ranges = List<PageRange>()
-  for page in pages {
+  for at, page in pages {
+    invariant every range in ranges { range.first <= range.last }
+    invariant every other: Int { is_in(other, ranges) == pages[..at].has(other) }
+
     if edit ranges.last() is some(range) and range.last == page - 1 {
       range.last = page
     } else {
@@ -112,21 +128,56 @@ pub data Inspection {
   reasons: List<Reason>,
 }
 
+spec fn is_suspect(page: Int, sheets: [Unchecked], cause: Cause) -> Bool {
+  any sheet in sheets { sheet.id.page == page and may_have_spoiled(cause, sheet) }
+}
+
+// `sheets` are all of this source.
+fn suspect_pages(sheets: [Unchecked], source: Str, cause: Cause) -> List<Int> {
+  proved require every sheet in sheets { sheet.source == source }
+  claim every page: Int { result.has(page) == is_suspect(page, sheets, cause) }
+
+  // Most causes are other sources' mistakes, which aren't worth trying page by page.
+  if cause is :source(mistake) and mistake.source != source { return [] }
+  sheets.filter_map(sheet => if may_have_spoiled(cause, sheet) { sheet.id.page } else { none })
+}
+
+spec fn is_true_of(reason: Reason, sheets: [Unchecked], causes: [Cause]) -> Bool {
+  reason.cause < causes.size and every page: Int {
+    is_in(page, reason.pages) == is_suspect(page, sheets, causes[reason.cause])
+  }
+}
+
 // Returns none if no cause may have spoiled an unchecked page of this volume.
 pub fn inspection_of(volume: Volume, causes: [Cause]) -> Inspection? {
+  // The pages to inspect are exactly the unchecked ones that some cause may have spoiled.
+  claim every page: Int {
+    (result is some(found) and is_in(page, found.pages))
+      == any cause in causes { is_suspect(page, unchecked_sheets(volume), cause) }
+  }
+
+  // Each reason has exactly its own cause's pages.
+  claim if result is some(found) {
+    found.volume == volume.name
+      and every reason in found.reasons { is_true_of(reason, unchecked_sheets(volume), causes) }
+  }
+
   sheets = unchecked_sheets(volume)
   var reasons = List<Reason>(), suspect = Set<Int>()
   for at, cause in causes {
-    // Most causes are other sources' mistakes, which aren't worth trying page by page.
-    if cause is :source(mistake) and mistake.source != volume.source() { continue }
-    pages =
-      sheets.filter_map(sheet => if may_have_spoiled(cause, sheet) { sheet.id.page } else { none })
+    invariant every page: Int {
+      suspect.has(page) == any i in 0..at { is_suspect(page, sheets, causes[i]) }
+    }
+
+    invariant every reason in reasons { is_true_of(reason, sheets, causes) }
+
+    pages = suspect_pages(sheets, volume.source(), cause)
     if pages.is_empty() { continue }
     suspect.extend(pages)
     reasons.push(Reason { cause: at, pages: ranges_of(pages) })
   }
 
-  if reasons.is_empty() { return none }
+  if suspect.is_empty() { return none }
   pages = ranges_of(suspect.keys().sorted())
   Inspection {
     volume: volume.name,

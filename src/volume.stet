@@ -51,8 +51,9 @@ pub data Check { proofreader: Text, posted_at: Moment, cells: Frozen<List<Cell>>
 // A run, with the cells of each of its pages that has been checked.
 pub data Printing { id: Text, run: Run, checked: Map<Int, Frozen<List<Cell>>> }
 
-// A volume has at least one run, and they all have the same source.
 pub data Volume { name: Text, printings: List<Printing> }
+  where not printings.is_empty()
+    and every printing in printings { printing.run.source == printings[0].run.source }
 
 // Whether this run's sheet for the page is the one in the volume, and hasn't been replaced.
 pub spec fn is_current(printings: [Printing], at: Int, page: Int) -> Bool {
