@@ -139,6 +139,7 @@ fn Streak.episode(self, pattern: Pattern, pages: [Evidence], search: Search) -> 
 pub fn stands_out(reading: Reading) -> Bool {
   (wrong, usual) = (F64(reading.wrong), reading.usual)
   if reading.wrong < least_wrong_cells or wrong < times_usual * usual { return false }
+  if reading.may_be_luck { return false }
 
   // This is the log-likelihood ratio of a Poisson count.
   usual == 0.0 or wrong * (wrong / usual).ln() - (wrong - usual) >= least_surprise

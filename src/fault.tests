@@ -1,4 +1,5 @@
 import random
+import ./books { Layout, book }
 import ./braille { Dots }
 import ./samples { Planted, full_sheets, losing, sheets_with }
 
@@ -120,4 +121,63 @@ test "a fault on one page in ten, at random, is one fault that takes in every un
   found = find_faults(checked, source.find_mistakes(checked))
   expect found.map(it => it.pattern) == [fault.pattern()]
   expect sheets.all(sheet => found[0].window.has(sheet.id))
+}
+
+const dot_6: Dots = 0b100_000
+
+// Expects one fault in a book of 140 pages, whose window takes in pages 61 to 80 but not the ends.
+fn expect_one_fault(sheets: [Sheet], expected: Pattern) {
+  found = find_faults(sheets, source.find_mistakes(sheets))
+  expect found.map(it => it.pattern) == [expected]
+  expect sheets[60..80].all(sheet => found[0].window.has(sheet.id))
+  expect not found[0].window.has(sheets[0].id) and not found[0].window.has(sheets[139].id)
+}
+
+test "in a book, each dead pin is found, and bounded by the nearest clear pages" {
+  dot = each(1..7)
+  sheets = book(
+    each(Layout.all),
+    dot,
+    20,
+    (page, cell) => losing(u8(1) << (dot - 1), cell, 6 <= page <= 13),
+  )
+  found = find_faults(sheets, source.find_mistakes(sheets))
+  expect found.map(it => (it.pattern, it.window.clear_before?.page, it.window.clear_after?.page))
+    == [(:missing_dot(dot), some(5), some(14))]
+}
+
+test "in a book, a weak pin is found though its dot is rare, and isn't taken for a place" {
+  (layout, one_in, seed) = (each(Layout.all), each(3, 10), each(0..4))
+  var luck = random.new(u64(100 + seed))
+  sheets = book(
+    layout,
+    seed,
+    140,
+    (page, cell) => losing(dot_6, cell, 61 <= page <= 80 and luck.below(one_in) == 0),
+  )
+  expect_one_fault(sheets, :missing_dot(6))
+}
+
+test "in a book, feed trouble is found at ragged lines and at the margin" {
+  place = each(Pattern.line(1), Pattern.line(25), Pattern.column(1), Pattern.column(18))
+  sheets = book(
+    each(Layout.all),
+    each(0..2),
+    140,
+    (page, cell) => losing(every_dot, cell, 61 <= page <= 80 and place.covers(cell)),
+  )
+  expect_one_fault(sheets, place)
+}
+
+// Where such errors are common, they now and then raise a false pin. README.md has the numbers.
+test "in a book, errors at random are blamed on no place, and on no pin while they're rare" {
+  var luck = random.new(4)
+  one_in = each(100, 500)
+  sheets = book(
+    each(Layout.all),
+    1,
+    100,
+    (_, cell) => losing(u8(1) << luck.below(6), cell, luck.below(one_in) == 0),
+  )
+  expect faults(sheets).all(it => it.1 is :anywhere or (one_in == 100 and it.1 is :missing_dot(_)))
 }

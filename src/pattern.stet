@@ -200,8 +200,9 @@ fn Evidence.counts_at(self, pattern: Pattern) -> Counts {
 }
 
 // Of the cells that a pattern covers (`chances`), how many show it (`wrong`), and how many would
-// have anyway, to judge by the other errors on the same pages (`usual`).
-pub data Reading { chances: Int, wrong: Int, usual: F64 }
+// have anyway, to judge by the other errors on the same pages (`usual`). `may_be_luck` is set if a
+// place could have had all of its errors by luck, however few there were elsewhere.
+pub data Reading { chances: Int, wrong: Int, usual: F64, may_be_luck: Bool = false }
 
 pub fn Pattern.read(self, pages: [Evidence]) -> Reading {
   claim result.chances == pages.sum(page => page.covered_cells(self))
@@ -224,19 +225,36 @@ pub fn Pattern.read(self, pages: [Evidence]) -> Reading {
   }
 }
 
+// The log of odds of about 1,000 to 1.
+const least_place_surprise = 7.0
+
 // A place is compared with the rest of the page dot by dot, so that a failing pin doesn't make a
 // line that's full of its dot look like feed trouble.
 fn read_place(here: Counts, whole: Counts) -> Reading {
-  var usual_dots = 0.0, wrong_dots = 0
+  var usual_dots = 0.0, wrong_dots = 0, surprise = 0.0
   for at in 0..6 {
     (mine, all) = (here.dots[at], whole.dots[at])
     usual_dots += at_rate_elsewhere(mine.missing, mine.should_have, all.missing, all.should_have)
     usual_dots += at_rate_elsewhere(mine.extra, mine.should_lack, all.extra, all.should_lack)
     wrong_dots += mine.missing + mine.extra
+    surprise += surprise_at(mine.missing, mine.should_have, all.should_have)
+    surprise += surprise_at(mine.extra, mine.should_lack, all.should_lack)
   }
 
   cells_per_dot = tally.rate(here.wrong, wrong_dots) else 1.0
-  Reading { chances: here.cells, wrong: here.wrong, usual: usual_dots * cells_per_dot }
+  Reading {
+    chances: here.cells,
+    wrong: here.wrong,
+    usual: usual_dots * cells_per_dot,
+    may_be_luck: surprise < least_place_surprise,
+  }
+}
+
+// The log of the odds against so many of a pin's errors all falling at one place. They're low if it
+// has most of the cells with that dot, as column 1 has of dot 6 when each line starts with a
+// capital.
+fn surprise_at(wrong: Int, chances: Int, all_chances: Int) -> F64 {
+  if wrong == 0 { 0.0 } else { F64(wrong) * (F64(all_chances) / F64(chances)).ln() }
 }
 
 fn at_rate_elsewhere(wrong: Int, chances: Int, all_wrong: Int, all_chances: Int) -> F64 {

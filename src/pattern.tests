@@ -5,16 +5,26 @@ fn page(expected: List<Text>, found: List<Text>) -> Evidence {
 
 test "a place with the page's only errors has no usual ones" {
   smudged = page(["⠇⠇", "⠇⠇", "⠇⠇"], ["⠇⠇", "⠇⠁", "⠇⠇"])
-  expect Pattern.line(2).read([smudged]) == Reading { chances: 2, wrong: 1, usual: 0.0 }
-  expect Pattern.column(2).read([smudged]) == Reading { chances: 3, wrong: 1, usual: 0.0 }
+  expect Pattern.line(2).read([smudged])
+    == Reading { chances: 2, wrong: 1, usual: 0.0, may_be_luck: true }
+  expect Pattern.column(2).read([smudged])
+    == Reading { chances: 3, wrong: 1, usual: 0.0, may_be_luck: true }
   expect Pattern.spot(2, 2).read([smudged, smudged]) == Reading { chances: 2, wrong: 2, usual: 0.0 }
   expect Pattern.line(4).read([smudged]).chances == 0
 }
 
 test "a dead pin accounts for a line that's full of its dot" {
   dead = page(["⠄⠄⠄⠄", "⠇⠁⠁⠁"], ["    ", "⠃⠁⠁⠁"])
-  expect Pattern.line(1).read([dead]) == Reading { chances: 4, wrong: 4, usual: 4.0 }
+  expect Pattern.line(1).read([dead])
+    == Reading { chances: 4, wrong: 4, usual: 4.0, may_be_luck: true }
   expect Pattern.missing_dot(3).read([dead]) == Reading { chances: 5, wrong: 5, usual: 0.0 }
+}
+
+test "errors at a place that has half of a dot's cells may be luck, until there are eleven" {
+  for (cells, may_be_luck) in [(10, true), (11, false)] {
+    lost = page(["⠠".repeat(cells), "⠠".repeat(cells)], [" ".repeat(cells), "⠠".repeat(cells)])
+    expect Pattern.line(1).read([lost]).may_be_luck == may_be_luck
+  }
 }
 
 test "no pin stands out on a page that lost every dot" {
