@@ -181,3 +181,32 @@ test "in a book, errors at random are blamed on no place, and on no pin while th
   )
   expect faults(sheets).all(it => it.1 is :anywhere or (one_in == 100 and it.1 is :missing_dot(_)))
 }
+
+type Checked = List<u8> where it.size <= 12
+
+test "a place that's lost on every page is never called clear, whichever pages are checked" (
+  checked: Checked,
+) {
+  place = each(Pattern.line(25), Pattern.column(38), Pattern.spot(3, 5))
+  sheets = book(each(Layout.all), 1, 30, (_, cell) => losing(every_dot, cell, place.covers(cell)))
+    .filter(
+      sheet => 10 <= sheet.id.page <= 13 or checked.any(page => page % 30 + 1 == sheet.id.page)
+    )
+  for found in find_faults(sheets, source.find_mistakes(sheets)) {
+    expect found.window == Window { clear_before: none, clear_after: none }
+  }
+}
+
+test "a line of spaces clears a fault that adds dots to blanks, and not one that only loses them" {
+  (comes_out, bound) = each((u8(0), 15), (every_dot, 14))
+
+  // Page 14 ends a chapter.
+  sheets = book(:padded, 1, 15, (page, cell) => if cell.line == 25 and page < 14 {
+    comes_out
+  } else {
+    cell.found
+  })
+
+  found = find_faults(sheets[7..], source.find_mistakes(sheets))
+  expect found.map(it => (it.pattern, it.window.clear_after?.page)) == [(:line(25), some(bound))]
+}

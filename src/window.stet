@@ -124,6 +124,7 @@ data Doubt {
   least_clear_pages: Int,
   page_luck: F64,
   cell_luck: F64,
+  spoils_blanks: Bool,
   clear_pages: Size = 0,
   clear_cells: Int = 0,
 }
@@ -135,6 +136,7 @@ fn Doubt.new(episode: Episode, stretch: [Evidence]) -> Doubt {
     page_luck: 1.0
       - F64(readings.count(it => it.wrong > 0)) / F64(readings.count(it => it.chances > 0)),
     cell_luck: 1.0 - F64(readings.sum(it => it.wrong)) / F64(readings.sum(it => it.chances)),
+    spoils_blanks: stretch.any(page => page.shows_in_a_blank(episode.pattern)),
   }
 }
 
@@ -153,10 +155,15 @@ fn Doubt.is_lifted_by(edit self, page: Evidence, pattern: Pattern) -> Bool {
     return false
   }
 
-  chances = page.cells.value.count(cell => pattern.covers(cell))
-  if chances == 0 { return false }
+  // A line of spaces looks the same when it's lost.
+  if not page.cells.value.any(
+    cell => pattern.covers(cell) and (@spoils_blanks or cell.expected != 0)
+  ) {
+    return false
+  }
+
   @clear_pages += 1
-  @clear_cells += chances
+  @clear_cells += page.cells.value.count(cell => pattern.covers(cell))
   @clear_pages >= @least_clear_pages
     and @page_luck.pow(F64(@clear_pages)) <= tolerated_luck
     and @cell_luck.pow(F64(@clear_cells)) <= tolerated_luck
