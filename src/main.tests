@@ -386,6 +386,29 @@ test "with no clear check, everything that the machine embossed is to be inspect
   })
 }
 
+test "a fault on two runs with the same time is bounded only by checks beyond both" {
+  with_server(() => {
+    for (volume, day) in [("v1", 1), ("v2", 2), ("v3", 2), ("v4", 3)] {
+      _ = post_run("east", volume, "tale", (1, 10), day)
+    }
+
+    // If v3 came first, the pin was failing at the start of that day and at its end.
+    _ = post_checks("pia", "v2", [
+      page(4, pangram, pangram),
+      page(5, pangram, pangram_without_dot_3),
+    ])
+    _ = post_checks("pia", "v3", [
+      page(5, pangram, pangram_without_dot_3),
+      page(6, pangram, pangram),
+    ])
+    expect to_inspect() == ["v1 1-10", "v4 1-10", "v2 1-3 6-10", "v3 1-4 7-10"]
+
+    _ = post_checks("pia", "v1", [page(9, pangram, pangram)])
+    _ = post_checks("pia", "v4", [page(2, pangram, pangram)])
+    expect to_inspect() == ["v2 1-3 6-10", "v3 1-4 7-10", "v1 10-10", "v4 1-1"]
+  })
+}
+
 test "a transcription mistake puts that page of every unchecked copy on the list" {
   with_server(() => {
     post_a_transcription_mistake()

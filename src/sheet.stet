@@ -22,6 +22,11 @@ pub fn SheetId.is_before(self, other: SheetId) -> Bool {
       and @page < other.page)
 }
 
+// Whether the sheets are of two runs that were given the same time.
+pub fn SheetId.is_tied_with(self, other: SheetId) -> Bool {
+  @embossed_at == other.embossed_at and (@volume != other.volume or @run != other.run)
+}
+
 // No sheets can come before each other in a circle.
 pub proof fn is_before_is_an_order(a: SheetId, b: SheetId, c: SheetId) {
   claim not a.is_before(a)

@@ -59,12 +59,21 @@ pub fn window_of(episode: Episode, pages: [Evidence]) -> Window {
   }
 
   (first, last) = (pages[episode.first].id, pages[episode.last].id)
-  var backward = Doubt(episode, pages[episode.first..episode.last + 1])
+  stretch = pages[episode.first..episode.last + 1]
+  is_first_tied = is_tied(first, stretch, episode.pattern)
+  is_last_tied = is_tied(last, stretch, episode.pattern)
+  var backward = Doubt(episode, stretch)
   var forward = copy backward, window = Window { clear_before: none, clear_after: none }
   for at in reverse 0..episode.first - hopeless_pages(episode, pages, :earlier) {
     invariant backward.clear_pages <= clear_count(pages[at..episode.first], episode.pattern)
 
-    if pages[at].id.is_before(first) and backward.is_lifted_by(pages[at], episode.pattern) {
+    is_beyond = if is_first_tied {
+      pages[at].id.embossed_at < first.embossed_at
+    } else {
+      pages[at].id.is_before(first)
+    }
+
+    if backward.is_lifted_by(pages[at], episode.pattern, is_beyond) {
       window.clear_before = pages[at].id
       break
     }
@@ -73,13 +82,25 @@ pub fn window_of(episode: Episode, pages: [Evidence]) -> Window {
   for at in episode.last + 1 + hopeless_pages(episode, pages, :later)..pages.size {
     invariant forward.clear_pages <= clear_count(pages[episode.last + 1..at], episode.pattern)
 
-    if last.is_before(pages[at].id) and forward.is_lifted_by(pages[at], episode.pattern) {
+    is_beyond = if is_last_tied {
+      last.embossed_at < pages[at].id.embossed_at
+    } else {
+      last.is_before(pages[at].id)
+    }
+
+    if forward.is_lifted_by(pages[at], episode.pattern, is_beyond) {
       window.clear_after = pages[at].id
       break
     }
   }
 
   window
+}
+
+// Whether the fault also showed on another run with this sheet's time. Either run may have come
+// first, so no check with that time is surely beyond the fault.
+fn is_tied(edge: SheetId, stretch: [Evidence], pattern: Pattern) -> Bool {
+  stretch.any(page => page.id.is_tied_with(edge) and page.shows(pattern))
 }
 
 type Side = earlier | later
@@ -140,10 +161,11 @@ fn Doubt.new(episode: Episode, stretch: [Evidence]) -> Doubt {
   }
 }
 
-// Takes in the next page away from the fault, and returns true if that settles it.
-fn Doubt.is_lifted_by(edit self, page: Evidence, pattern: Pattern) -> Bool {
+// Takes in the next page away from the fault, and returns true if that settles it. A page that
+// isn't surely beyond the fault can't count as clear, but its errors count.
+fn Doubt.is_lifted_by(edit self, page: Evidence, pattern: Pattern, is_beyond: Bool) -> Bool {
   claim if result {
-    is_clear(page, pattern) and @clear_pages >= @least_clear_pages
+    is_beyond and is_clear(page, pattern) and @clear_pages >= @least_clear_pages
   }
 
   claim @least_clear_pages == old @least_clear_pages
@@ -154,6 +176,8 @@ fn Doubt.is_lifted_by(edit self, page: Evidence, pattern: Pattern) -> Bool {
     @clear_cells = 0
     return false
   }
+
+  if not is_beyond { return false }
 
   // A line of spaces looks the same when it's lost.
   if not page.cells.value.any(

@@ -49,6 +49,17 @@ test "a page of another run with the same time bounds nothing" {
   expect bounds(pages, 1, 1) == (none, none)
 }
 
+test "an error on another run with the same time starts the count of clear pages again" {
+  // This pin takes three clear pages. The second page is of its own run, and the third of another.
+  var pages = pages_of("o.o....")
+  for (at, run) in [(1, "run-0"), (2, "other")] {
+    id = SheetId { ..pages[at].id, embossed_at: at_hour(0), run }
+    pages[at] = Evidence(id, "tale", pages[at].cells)
+  }
+
+  expect bounds(pages, 0, 0) == (none, some(5))
+}
+
 // So many clear pages, and then one that shows the fault or one that couldn't.
 data Row { clear_pages: u8, ends_in_error: Bool } where clear_pages <= 35
 
