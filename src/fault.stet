@@ -1,7 +1,7 @@
 // Each machine's likely faults, from the errors that the source doesn't explain.
 
 import ./episode { Episode, Search }
-import ./pattern { Evidence, Pattern, Reading }
+import ./pattern { Evidence, Pattern, Reading, are_in_order }
 import ./recurrence
 import ./sheet { Sheet, SheetId }
 import ./source { SourceMistakes }
@@ -22,14 +22,12 @@ pub fn find_faults(sheets: [Sheet], mistakes: SourceMistakes) -> List<Fault> {
   for machine, own in sheets.group_by(sheet => sheet.machine) {
     var pages = evidence_of(own, mistakes)
     for search in Search.all {
+      invariant are_in_order(pages)
+
       steady = join_unbroken(episode.find_episodes(pages, search), pages)
       episodes = recurrence.with_sightings(steady, pages, search)
       for found in episodes { faults.push(fault_of(machine, found, pages)) }
-
-      // What these explain mustn't count again, toward a later kind of pattern.
-      for found in episodes {
-        for at in found.first..=found.last { pages[at] = pages[at].without(found.pattern) }
-      }
+      for found in episodes { set_aside(edit pages, found) }
     }
   }
 
@@ -43,7 +41,7 @@ spec fn is_evidence_of(page: Evidence, sheet: Sheet, mistakes: SourceMistakes) -
 
 // What a machine is judged by: its sheets in order, without the source's mistakes.
 fn evidence_of(sheets: [Sheet], mistakes: SourceMistakes) -> List<Evidence> {
-  claim result.size == sheets.size and pattern.are_in_order(result)
+  claim result.size == sheets.size and are_in_order(result)
   claim every page in result {
     any sheet in sheets { is_evidence_of(page, sheet, mistakes) }
   }
@@ -57,8 +55,18 @@ fn evidence_of(sheets: [Sheet], mistakes: SourceMistakes) -> List<Evidence> {
   pages
 }
 
+// What an episode explains mustn't count again, toward a later kind of pattern.
+fn set_aside(edit pages: List<Evidence>, found: Episode) {
+  claim pages.size == (old pages).size
+    and every at in 0..pages.size { pages[at].id == (old pages)[at].id }
+
+  for at in found.first..found.last + 1 { pages[at] = pages[at].without(found.pattern) }
+}
+
 // Two episodes of a pattern are one fault unless the machine was shown to be clear in between.
 fn join_unbroken(episodes: [Episode], pages: [Evidence]) -> List<Episode> {
+  proved require are_in_order(pages)
+
   var joined = List<Episode>()
   for _, alike in episodes.group_by(found => found.pattern) {
     var current = alike[0]
@@ -78,12 +86,16 @@ fn join_unbroken(episodes: [Episode], pages: [Evidence]) -> List<Episode> {
 }
 
 fn is_clear_between(earlier: Episode, later: Episode, pages: [Evidence]) -> Bool {
+  proved require are_in_order(pages)
+
   start = earlier.last + 1
   shifted = Episode { ..later, first: later.first - start, last: later.last - start }
   window.window_of(shifted, pages[start..later.last + 1]).clear_before is not none
 }
 
 fn fault_of(machine: Str, found: Episode, pages: [Evidence]) -> Fault {
+  proved require are_in_order(pages)
+
   Fault {
     machine,
     pattern: found.pattern,

@@ -1,8 +1,10 @@
 // When a fault may have been at work. It can have begun before the first page that was seen to have
 // it, and gone on after the last, since the pages around those may be unchecked.
 
+part window_rule, window_proofs
+
 import ./episode { Episode }
-import ./pattern { Evidence, Pattern }
+import ./pattern { Evidence, Pattern, are_in_order }
 import ./sheet { SheetId }
 
 // The checked sheets on either side of a fault that show that the machine didn't have it then.
@@ -13,18 +15,28 @@ pub data Window { clear_before: SheetId?, clear_after: SheetId? }
 // leave no more than this chance of that.
 const tolerated_luck = 0.05
 
-// Only a checked cell that could have shown the fault can speak for a page.
-spec fn is_clear(page: Evidence, pattern: Pattern) -> Bool {
-  (any cell in page.cells.value { pattern.covers(cell) })
-    and every cell in page.cells.value { not pattern.shows_in(cell) }
-}
-
-spec fn clear_count(pages: [Evidence], pattern: Pattern) -> Int {
-  pages.count(page => is_clear(page, pattern))
-}
-
 pub fn window_of(episode: Episode, pages: [Evidence]) -> Window {
   require episode.last < pages.size
+  proved require are_in_order(pages)
+
+  // Each bound is the nearest page that can be one, and is missing only if no page can.
+  claim match result.clear_before {
+    some(id) => any at in 0..episode.first {
+      pages[at].id == id
+        and can_bound(at, episode, pages)
+        and every nearer in at + 1..episode.first { not can_bound(nearer, episode, pages) }
+    }
+    none => every at in 0..episode.first { not can_bound(at, episode, pages) }
+  }
+
+  claim match result.clear_after {
+    some(id) => any at in episode.last + 1..pages.size {
+      pages[at].id == id
+        and can_bound(at, episode, pages)
+        and every nearer in episode.last + 1..at { not can_bound(nearer, episode, pages) }
+    }
+    none => every at in episode.last + 1..pages.size { not can_bound(at, episode, pages) }
+  }
 
   claim if result.clear_before is some(id) {
     id.is_before(pages[episode.first].id)
@@ -58,52 +70,87 @@ pub fn window_of(episode: Episode, pages: [Evidence]) -> Window {
     }
   }
 
-  (first, last) = (pages[episode.first].id, pages[episode.last].id)
-  stretch = pages[episode.first..episode.last + 1]
-  is_first_tied = is_tied(first, stretch, episode.pattern)
-  is_last_tied = is_tied(last, stretch, episode.pattern)
-  var backward = Doubt(episode, stretch)
-  var forward = copy backward, window = Window { clear_before: none, clear_after: none }
-  for at in reverse 0..episode.first - hopeless_pages(episode, pages, :earlier) {
-    invariant backward.clear_pages <= clear_count(pages[at..episode.first], episode.pattern)
-
-    is_beyond = if is_first_tied {
-      pages[at].id.embossed_at < first.embossed_at
-    } else {
-      pages[at].id.is_before(first)
-    }
-
-    if backward.is_lifted_by(pages[at], episode.pattern, is_beyond) {
-      window.clear_before = pages[at].id
-      break
-    }
+  doubt = Doubt(episode, pages[episode.first..episode.last + 1])
+  before = nearest_bound(episode, pages, :earlier, doubt)
+  after = nearest_bound(episode, pages, :later, doubt)
+  proof if before is some(at) { row_before_is_clear(at, episode, pages) }
+  proof if after is some(at) { row_after_is_clear(at, episode, pages) }
+  Window {
+    clear_before: before.map(at => pages[at].id),
+    clear_after: after.map(at => pages[at].id),
   }
-
-  for at in episode.last + 1 + hopeless_pages(episode, pages, :later)..pages.size {
-    invariant forward.clear_pages <= clear_count(pages[episode.last + 1..at], episode.pattern)
-
-    is_beyond = if is_last_tied {
-      last.embossed_at < pages[at].id.embossed_at
-    } else {
-      last.is_before(pages[at].id)
-    }
-
-    if forward.is_lifted_by(pages[at], episode.pattern, is_beyond) {
-      window.clear_after = pages[at].id
-      break
-    }
-  }
-
-  window
-}
-
-// Whether the fault also showed on another run with this sheet's time. Either run may have come
-// first, so no check with that time is surely beyond the fault.
-fn is_tied(edge: SheetId, stretch: [Evidence], pattern: Pattern) -> Bool {
-  stretch.any(page => page.id.is_tied_with(edge) and page.shows(pattern))
 }
 
 type Side = earlier | later
+
+fn Side.page_count(self, episode: Episode, pages: [Evidence]) -> Int {
+  if self is :earlier { episode.first } else { pages.size - episode.last - 1 }
+}
+
+// The position of the page that's this far from an episode. Its neighbor's distance is 0.
+fn Side.position(self, episode: Episode, distance: Int) -> Int {
+  if self is :earlier { episode.first - 1 - distance } else { episode.last + 1 + distance }
+}
+
+fn nearest_bound(episode: Episode, pages: [Evidence], side: Side, at_first: Doubt) -> Size? {
+  require episode.last < pages.size
+  proved require are_in_order(pages)
+  proved require at_first.is_about(episode, pages)
+    and at_first.clear_pages == 0
+    and at_first.clear_cells == 0
+  claim if result is some(at) {
+    at < pages.size and is_on(side, at, episode) and can_bound(at, episode, pages)
+  }
+
+  claim every at in 0..pages.size {
+    if is_on(side, at, episode) and can_bound(at, episode, pages) {
+      result is some(bound) and if side is :earlier { at <= bound } else { bound <= at }
+    }
+  }
+
+  var doubt = at_first
+  edge = Edge(episode, pages, side)
+  start = hopeless_pages(episode, pages, side)
+  for distance in start..side.page_count(episode, pages) {
+    invariant doubt.is_about(episode, pages)
+    invariant distance == side.page_count(episode, pages)
+      or (doubt.clear_pages == row_at(side, distance - 1, episode, pages).pages
+        and doubt.clear_cells == row_at(side, distance - 1, episode, pages).cells)
+    invariant every at in 0..pages.size {
+      if is_nearer(side, at, distance, episode) { not can_bound(at, episode, pages) }
+    }
+
+    at = side.position(episode, distance)
+    prove edge.faces(pages[at].id) == is_beyond(at, episode, pages)
+    if doubt.is_lifted_by(pages[at], episode.pattern, edge.faces(pages[at].id)) { return at }
+  }
+
+  none
+}
+
+// An episode's first or last sheet. It's tied if the fault also showed on another run with the same
+// time. Either run may have come first, so then no check with that time is surely beyond the fault.
+data Edge { side: Side, id: SheetId, is_tied: Bool }
+
+fn Edge.new(episode: Episode, pages: [Evidence], side: Side) -> Edge {
+  require episode.last < pages.size
+  proved require are_in_order(pages)
+  claim every at in 0..pages.size {
+    if is_on(side, at, episode) { result.faces(pages[at].id) == is_beyond(at, episode, pages) }
+  }
+
+  id = pages[if side is :earlier { episode.first } else { episode.last }].id
+  is_tied = pages[episode.first..episode.last + 1].any(
+    page => page.id.is_tied_with(id) and page.shows(episode.pattern)
+  )
+  Edge { side, id, is_tied }
+}
+
+// Whether a sheet surely came on this side of the whole episode.
+fn Edge.faces(self, sheet: SheetId) -> Bool {
+  if @is_tied and sheet.embossed_at == @id.embossed_at { return false }
+  if @side is :earlier { sheet.is_before(@id) } else { @id.is_before(sheet) }
+}
 
 // How many pages lie between an episode and its nearest row of `least_clear_pages`, or all on that
 // side if there's no such row. A row can be 2,000 long, and a stray error breaks it, so each is
@@ -112,17 +159,35 @@ fn hopeless_pages(episode: Episode, pages: [Evidence], side: Side) -> Size {
   require episode.last < pages.size
   claim if side is :earlier { result <= episode.first } else { episode.last + result < pages.size }
 
-  count = if side is :earlier { episode.first } else { pages.size - episode.last - 1 }
+  // No page that's skipped could be a bound, or count toward one.
+  claim every at in 0..pages.size {
+    if is_nearer(side, at, result, episode) { not can_bound(at, episode, pages) }
+  }
+
+  claim result == side.page_count(episode, pages)
+    or row_at(side, result - 1, episode, pages) == ClearRow {}
+
+  count = side.page_count(episode, pages)
   var start = 0, end = 0, clear_pages = 0
   while clear_pages < episode.least_clear_pages() {
+    invariant 0 <= start <= end <= count and clear_pages >= 0
+    invariant row_at(side, start - 1, episode, pages) == ClearRow {}
+    invariant row_at(side, end - 1, episode, pages).pages <= clear_pages
+    invariant every at in 0..pages.size {
+      if is_nearer(side, at, end - 1, episode) { not can_bound(at, episode, pages) }
+    }
+
     next_end = end + episode.least_clear_pages() - clear_pages
+    proof short_row_bounds_nothing(side, end - 1, next_end - 1, episode, pages)
     if next_end > count { return count }
 
     var newly_clear = 0
     for distance in reverse end..next_end {
-      page = pages[
-        if side is :earlier { episode.first - 1 - distance } else { episode.last + 1 + distance }
-      ]
+      invariant newly_clear >= 0
+      invariant row_at(side, next_end - 1, episode, pages).pages
+        <= row_at(side, distance - 1, episode, pages).pages + newly_clear
+
+      page = pages[side.position(episode, distance)]
       if page.shows(episode.pattern) {
         start = distance + 1
         clear_pages = 0
@@ -139,45 +204,79 @@ fn hopeless_pages(episode: Episode, pages: [Evidence], side: Side) -> Size {
   start
 }
 
-// How often the fault spared a page and a cell while it was seen, and how many of each have now
+// How many of its chances the fault took while it was seen.
+data Share { spoiled: Int, chances: Int }
+
+fn Share.rules_out_luck(self, spared: Int) -> Bool {
+  claim result == is_unlikely(spared, @spoiled, @chances)
+
+  @spoiled == @chances or (1.0 - F64(@spoiled) / F64(@chances)).pow(F64(spared)) <= tolerated_luck
+}
+
+// How often the fault spoiled a page and a cell while it was seen, and how many of each have now
 // been clear in a row. Feed trouble tends to come by the page, and a weak pin by the cell.
 data Doubt {
   least_clear_pages: Int,
-  page_luck: F64,
-  cell_luck: F64,
+  pages: Share,
+  cells: Share,
   spoils_blanks: Bool,
   clear_pages: Size = 0,
   clear_cells: Int = 0,
 }
 
 fn Doubt.new(episode: Episode, stretch: [Evidence]) -> Doubt {
-  readings = List.filled_by(stretch.size, at => episode.pattern.read(stretch[at..at + 1]))
+  claim result.is_of(episode, stretch) and result.clear_pages == 0 and result.clear_cells == 0
+
+  var pages = Share { spoiled: 0, chances: 0 }, cells = Share { spoiled: 0, chances: 0 }
+  for at in 0..stretch.size {
+    invariant pages.spoiled == stretch[..at].count(page => page.spoiled_cells(episode.pattern) > 0)
+    invariant pages.chances == stretch[..at].count(page => page.covered_cells(episode.pattern) > 0)
+    invariant cells.spoiled == stretch[..at].sum(page => page.spoiled_cells(episode.pattern))
+    invariant cells.chances == stretch[..at].sum(page => page.covered_cells(episode.pattern))
+
+    reading = episode.pattern.read(stretch[at..at + 1])
+    if reading.wrong > 0 { pages.spoiled += 1 }
+    if reading.chances > 0 { pages.chances += 1 }
+    cells.spoiled += reading.wrong
+    cells.chances += reading.chances
+  }
+
   Doubt {
     least_clear_pages: episode.least_clear_pages(),
-    page_luck: 1.0
-      - F64(readings.count(it => it.wrong > 0)) / F64(readings.count(it => it.chances > 0)),
-    cell_luck: 1.0 - F64(readings.sum(it => it.wrong)) / F64(readings.sum(it => it.chances)),
+    pages,
+    cells,
     spoils_blanks: stretch.any(page => page.shows_in_a_blank(episode.pattern)),
   }
 }
 
 // Takes in the next page away from the fault, and returns true if that settles it. A page that
 // isn't surely beyond the fault can't count as clear, but its errors count.
-fn Doubt.is_lifted_by(edit self, page: Evidence, pattern: Pattern, is_beyond: Bool) -> Bool {
-  claim if result {
-    is_beyond and is_clear(page, pattern) and @clear_pages >= @least_clear_pages
+fn Doubt.is_lifted_by(edit self, page: Evidence, pattern: Pattern, is_outside: Bool) -> Bool {
+  spec counts =
+    is_outside and is_clear(page, pattern) and ((old @spoils_blanks) or has_dots_at(page, pattern))
+  claim identical(self, Doubt { ..old self, clear_pages: @clear_pages, clear_cells: @clear_cells })
+  claim if page.spoiled_cells(pattern) > 0 {
+    @clear_pages == 0 and @clear_cells == 0
+  } else if counts {
+    @clear_pages == (old @clear_pages) + 1
+      and @clear_cells == (old @clear_cells) + page.covered_cells(pattern)
+  } else {
+    @clear_pages == old @clear_pages and @clear_cells == old @clear_cells
   }
 
-  claim @least_clear_pages == old @least_clear_pages
-  claim @clear_pages <= (old @clear_pages) + if is_clear(page, pattern) { 1 } else { 0 }
+  claim result
+    == (counts
+      and @clear_pages >= @least_clear_pages
+      and is_unlikely(@clear_pages, @pages.spoiled, @pages.chances)
+      and is_unlikely(@clear_cells, @cells.spoiled, @cells.chances))
 
-  if page.cells.value.any(cell => pattern.shows_in(cell)) {
+  if page.shows(pattern) {
     @clear_pages = 0
     @clear_cells = 0
     return false
   }
 
-  if not is_beyond { return false }
+  if not is_outside { return false }
 
   // A line of spaces looks the same when it's lost.
   if not page.cells.value.any(
@@ -189,8 +288,8 @@ fn Doubt.is_lifted_by(edit self, page: Evidence, pattern: Pattern, is_beyond: Bo
   @clear_pages += 1
   @clear_cells += page.cells.value.count(cell => pattern.covers(cell))
   @clear_pages >= @least_clear_pages
-    and @page_luck.pow(F64(@clear_pages)) <= tolerated_luck
-    and @cell_luck.pow(F64(@clear_cells)) <= tolerated_luck
+    and @pages.rules_out_luck(@clear_pages)
+    and @cells.rules_out_luck(@clear_cells)
 }
 
 // Whether the fault may have touched this sheet of its machine.

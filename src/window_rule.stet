@@ -1,0 +1,98 @@
+// Which pages can bound a fault, as README.md gives it. Only claims use this, and it repeats the
+// code's numbers so that one slip can't change both.
+
+part of window
+
+// Only a checked cell that could have shown the fault can speak for a page.
+spec fn is_clear(page: Evidence, pattern: Pattern) -> Bool {
+  (any cell in page.cells.value { pattern.covers(cell) })
+    and every cell in page.cells.value { not pattern.shows_in(cell) }
+}
+
+spec fn clear_count(pages: [Evidence], pattern: Pattern) -> Int {
+  pages.count(page => is_clear(page, pattern))
+}
+
+spec fn has_dots_at(page: Evidence, pattern: Pattern) -> Bool {
+  any cell in page.cells.value { pattern.covers(cell) and cell.expected != 0 }
+}
+
+spec fn spoils_blanks(stretch: [Evidence], pattern: Pattern) -> Bool {
+  any page in stretch {
+    any cell in page.cells.value { cell.expected == 0 and pattern.shows_in(cell) }
+  }
+}
+
+// Whether a page surely came before every page that shows the fault, or after every one.
+spec fn is_beyond(at: Int, episode: Episode, pages: [Evidence]) -> Bool {
+  require 0 <= at < pages.size and episode.last < pages.size
+
+  every i in episode.first..episode.last + 1 {
+    if at < episode.first {
+      if i == episode.first or pages[i].shows(episode.pattern) {
+        pages[at].id.is_before(pages[i].id)
+      }
+    } else {
+      if i == episode.last or pages[i].shows(episode.pattern) {
+        pages[i].id.is_before(pages[at].id)
+      }
+    }
+  }
+}
+
+// Whether a page speaks for the machine's not having the fault.
+spec fn is_witness(at: Int, episode: Episode, pages: [Evidence]) -> Bool {
+  require 0 <= at < pages.size and episode.last < pages.size
+
+  is_beyond(at, episode, pages)
+    and is_clear(pages[at], episode.pattern)
+    and (spoils_blanks(pages[episode.first..episode.last + 1], episode.pattern)
+      or has_dots_at(pages[at], episode.pattern))
+}
+
+spec data ClearRow { pages: Int = 0, cells: Int = 0 }
+
+// The witnesses from this page toward the episode, up to the first page that shows the fault.
+spec fn row_from(at: Int, episode: Episode, pages: [Evidence]) -> ClearRow {
+  require 0 <= at < pages.size and episode.last < pages.size
+  decreases max(0, max(episode.first - at, at - episode.last))
+  claim result.pages >= 0 and result.cells >= 0
+
+  if episode.first <= at <= episode.last or pages[at].spoiled_cells(episode.pattern) > 0 {
+    return ClearRow {}
+  }
+
+  nearer = row_from(if at < episode.first { at + 1 } else { at - 1 }, episode, pages)
+  if not is_witness(at, episode, pages) { return nearer }
+  ClearRow {
+    pages: nearer.pages + 1,
+    cells: nearer.cells + pages[at].covered_cells(episode.pattern),
+  }
+}
+
+// Whether a fault that took `spoiled` of its `chances` would seldom pass up so many in a row.
+spec fn is_unlikely(spared: Int, spoiled: Int, chances: Int) -> Bool {
+  spoiled == chances or (1.0 - as_float(spoiled) / as_float(chances)).pow(as_float(spared)) <= 0.05
+}
+
+// A claim's counts have no limit, though every real one fits in an Int.
+spec fn as_float(count: Int) -> F64 { F64(max(Int.min_value(), min(count, Int.max_value()))) }
+
+spec fn can_bound(at: Int, episode: Episode, pages: [Evidence]) -> Bool {
+  require 0 <= at < pages.size and episode.last < pages.size
+
+  (row, pattern) = (row_from(at, episode, pages), episode.pattern)
+  stretch = pages[episode.first..episode.last + 1]
+  is_witness(at, episode, pages)
+    and row.pages >= max(1, 10 * episode.usual_gap)
+    and is_unlikely(
+      row.pages,
+      stretch.count(page => page.spoiled_cells(pattern) > 0),
+      stretch.count(page => page.covered_cells(pattern) > 0),
+    )
+    and is_unlikely(
+      row.cells,
+      stretch.sum(page => page.spoiled_cells(pattern)),
+      stretch.sum(page => page.covered_cells(pattern)),
+    )
+}
