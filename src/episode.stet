@@ -33,6 +33,13 @@ pub data Episode { pattern: Pattern, first: Size, last: Size, usual_gap: Size = 
 // The fewest clear pages in a row that can bound this episode, or part it from another.
 pub fn Episode.least_clear_pages(self) -> Int { max(1, times_usual_gap * @usual_gap) }
 
+// Whether each of its pages that could have shown the pattern did.
+pub spec fn Episode.is_on_every_page(self, pages: [Evidence]) -> Bool {
+  @last < pages.size and every at in @first..@last + 1 {
+    if pages[at].could_show(@pattern) { pages[at].shows(@pattern) }
+  }
+}
+
 // Spans both episodes, and all that lies between them.
 pub fn Episode.joined(self, other: Episode) -> Episode {
   Episode {

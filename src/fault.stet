@@ -8,14 +8,16 @@ import ./source { SourceMistakes }
 import ./window { Window }
 
 // `reading` counts the checked pages from `first_seen` through `last_seen`.
-pub data Fault {
-  machine: Text,
-  pattern: Pattern,
-  reading: Reading,
-  first_seen: SheetId,
-  last_seen: SheetId,
-  window: Window,
+pub type Fault {
+  pub readonly machine: Text,
+  pub readonly pattern: Pattern,
+  pub readonly reading: Reading,
+  pub readonly first_seen: SheetId,
+  pub readonly last_seen: SheetId,
+  pub readonly window: Window,
 }
+  claim if @window.clear_before is some(clear) { clear.is_before(@first_seen) }
+  claim if @window.clear_after is some(clear) { @last_seen.is_before(clear) }
 
 pub fn find_faults(sheets: [Sheet], mistakes: SourceMistakes) -> List<Fault> {
   var faults = List<Fault>()
@@ -94,7 +96,23 @@ fn is_clear_between(earlier: Episode, later: Episode, pages: [Evidence]) -> Bool
 }
 
 fn fault_of(machine: Str, found: Episode, pages: [Evidence]) -> Fault {
+  require found.last < pages.size
   proved require are_in_order(pages)
+  proved require if found.first < found.last and found.is_on_every_page(pages) {
+    found.usual_gap == 0
+  }
+
+  claim result.machine == machine and result.pattern == found.pattern
+  claim result.first_seen == pages[found.first].id and result.last_seen == pages[found.last].id
+
+  // Rules 7 and 8.
+  claim every sheet: SheetId {
+    result.window.has(sheet) or window.is_outside(sheet, found, pages)
+  }
+
+  claim if found.first < found.last and found.is_on_every_page(pages) {
+    result.window.is_tight(found, pages)
+  }
 
   Fault {
     machine,

@@ -156,6 +156,18 @@ pub fn inspection_of(volume: Volume, causes: [Cause]) -> Inspection? {
       == any cause in causes { is_suspect(page, unchecked_sheets(volume), cause) }
   }
 
+  // Rule 7: no page from a fault's first to its last is left off, whatever its bounds.
+  claim every cause in causes {
+    every sheet in unchecked_sheets(volume) {
+      if cause is :machine(fault)
+          and sheet.machine == fault.machine
+          and not sheet.id.is_before(fault.first_seen)
+          and not fault.last_seen.is_before(sheet.id) {
+        result is some(found) and is_in(sheet.id.page, found.pages)
+      }
+    }
+  }
+
   // Each reason has exactly its own cause's pages.
   claim if result is some(found) {
     found.volume == volume.name

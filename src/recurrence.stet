@@ -11,6 +11,10 @@ const max_gap = 200
 // Extends and joins the episodes by their sightings, and adds the faults that only sightings show.
 // The episodes of any one pattern have to be in order.
 pub fn with_sightings(episodes: [Episode], pages: [Evidence], search: Search) -> List<Episode> {
+  claim every fault in result {
+    if fault.first < fault.last and fault.is_on_every_page(pages) { fault.usual_gap == 0 }
+  }
+
   var by_pattern = episodes.group_by(found => found.pattern)
   for pattern, sightings in find_sightings(pages, search) {
     edit alike = by_pattern.get_or_insert(pattern, [])
@@ -18,7 +22,13 @@ pub fn with_sightings(episodes: [Episode], pages: [Evidence], search: Search) ->
     alike = signs.faults(pages, search)
   }
 
-  by_pattern.values().flat_map(alike => alike)
+  by_pattern.values().flat_map(alike => alike).map(fault => {
+    if fault.usual_gap > 0 and shows_on_every_page(fault, pages) {
+      Episode { ..fault, usual_gap: 0 }
+    } else {
+      fault
+    }
+  })
 }
 
 // Each sighting is an episode of one page.
@@ -66,10 +76,6 @@ fn Signs.faults(self, pages: [Evidence], search: Search) -> List<Episode> {
       // These were each found on their own, so they're faults whatever becomes of the stretch.
       faults.append(signs.episodes.map(found => signs.with_own_gap(found)))
     }
-  }
-
-  for edit fault in faults {
-    if shows_on_every_page(fault, pages) { fault.usual_gap = 0 }
   }
 
   faults

@@ -55,6 +55,15 @@ pub fn window_of(episode: Episode, pages: [Evidence]) -> Window {
       or pages[episode.last].id.is_before(sheet)
   }
 
+  // Rule 7: a sheet is let off only if it surely came before every page that shows the fault, or
+  // after every one. So none between two of those ever is.
+  claim every sheet: SheetId { result.has(sheet) or is_outside(sheet, episode, pages) }
+
+  // Rule 8.
+  claim if episode.usual_gap == 0 and episode.is_on_every_page(pages) {
+    result.is_tight(episode, pages)
+  }
+
   // Each bound is at least ten times the usual gap away, in clear pages.
   claim if result.clear_before is some(id) {
     any at in 0..episode.first {
@@ -75,6 +84,10 @@ pub fn window_of(episode: Episode, pages: [Evidence]) -> Window {
   after = nearest_bound(episode, pages, :later, doubt)
   proof if before is some(at) { row_before_is_clear(at, episode, pages) }
   proof if after is some(at) { row_after_is_clear(at, episode, pages) }
+  proof if episode.usual_gap == 0 and episode.is_on_every_page(pages) {
+    one_witness_is_enough(episode, pages)
+  }
+
   Window {
     clear_before: before.map(at => pages[at].id),
     clear_after: after.map(at => pages[at].id),

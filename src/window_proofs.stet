@@ -93,3 +93,40 @@ proof fn row_after_is_clear(at: Int, episode: Episode, pages: [Evidence]) {
 
   if at > episode.last { row_after_is_clear(at - 1, episode, pages) }
 }
+
+proof fn row_needs_a_witness(at: Int, episode: Episode, pages: [Evidence]) {
+  require 0 <= at < pages.size and episode.last < pages.size
+  require every i in 0..pages.size {
+    if at <= i < episode.first or episode.last < i <= at { not is_witness(i, episode, pages) }
+  }
+
+  decreases max(0, max(episode.first - at, at - episode.last))
+  claim row_from(at, episode, pages) == ClearRow {}
+
+  if at < episode.first { row_needs_a_witness(at + 1, episode, pages) }
+  if at > episode.last { row_needs_a_witness(at - 1, episode, pages) }
+}
+
+proof fn one_witness_is_enough(episode: Episode, pages: [Evidence]) {
+  require episode.last < pages.size and episode.usual_gap == 0 and episode.is_on_every_page(pages)
+  claim every at in 0..pages.size {
+    if (at < episode.first or at > episode.last) and is_nearest_strong_witness(at, episode, pages) {
+      can_bound(at, episode, pages)
+    }
+  }
+
+  (stretch, pattern) = (pages[episode.first..episode.last + 1], episode.pattern)
+  prove every page in stretch {
+    (page.spoiled_cells(pattern) > 0) == (page.covered_cells(pattern) > 0)
+  }
+
+  prove stretch.count(page => page.spoiled_cells(pattern) > 0)
+    == stretch.count(page => page.covered_cells(pattern) > 0)
+  prove every at in 0..pages.size {
+    if (at < episode.first or at > episode.last) and is_nearest_strong_witness(at, episode, pages) {
+      row_from(at, episode, pages) == ClearRow { pages: 1, cells: pages[at].covered_cells(pattern) }
+    }
+  } by {
+    row_needs_a_witness(if at < episode.first { at + 1 } else { at - 1 }, episode, pages)
+  }
+}

@@ -40,6 +40,17 @@ spec fn is_beyond(at: Int, episode: Episode, pages: [Evidence]) -> Bool {
   }
 }
 
+pub spec fn is_outside(sheet: SheetId, episode: Episode, pages: [Evidence]) -> Bool {
+  require episode.last < pages.size
+
+  (every i in episode.first..episode.last + 1 {
+    if pages[i].shows(episode.pattern) { sheet.is_before(pages[i].id) }
+  })
+    or every i in episode.first..episode.last + 1 {
+      if pages[i].shows(episode.pattern) { pages[i].id.is_before(sheet) }
+    }
+}
+
 // Whether a page speaks for the machine's not having the fault.
 spec fn is_witness(at: Int, episode: Episode, pages: [Evidence]) -> Bool {
   require 0 <= at < pages.size and episode.last < pages.size
@@ -95,4 +106,35 @@ spec fn can_bound(at: Int, episode: Episode, pages: [Evidence]) -> Bool {
       stretch.sum(page => page.spoiled_cells(pattern)),
       stretch.sum(page => page.covered_cells(pattern)),
     )
+}
+
+// Whether this is the nearest witness on its side, and has enough cells to rule out luck by itself.
+// One cell is enough if the fault spoiled every cell that it could.
+spec fn is_nearest_strong_witness(at: Int, episode: Episode, pages: [Evidence]) -> Bool {
+  require 0 <= at < pages.size and episode.last < pages.size
+
+  (stretch, pattern) = (pages[episode.first..episode.last + 1], episode.pattern)
+  is_witness(at, episode, pages)
+    and (every nearer in 0..pages.size {
+      if at < nearer < episode.first or episode.last < nearer < at {
+        not is_witness(nearer, episode, pages)
+      }
+    })
+    and is_unlikely(
+      pages[at].covered_cells(pattern),
+      stretch.sum(page => page.spoiled_cells(pattern)),
+      stretch.sum(page => page.covered_cells(pattern)),
+    )
+}
+
+// Whether a window ends at the nearest clear page on each side, unless that one could be luck.
+pub spec fn Window.is_tight(self, episode: Episode, pages: [Evidence]) -> Bool {
+  require episode.last < pages.size
+
+  (every at in 0..episode.first {
+    if is_nearest_strong_witness(at, episode, pages) { @clear_before == pages[at].id }
+  })
+    and every at in episode.last + 1..pages.size {
+      if is_nearest_strong_witness(at, episode, pages) { @clear_after == pages[at].id }
+    }
 }
