@@ -40,6 +40,14 @@ pub spec fn Episode.is_on_every_page(self, pages: [Evidence]) -> Bool {
   }
 }
 
+pub spec fn Episode.takes_in(self, part: Episode) -> Bool {
+  @pattern == part.pattern and @first <= part.first and part.last <= @last
+}
+
+pub spec fn Episode.is_in_one_of(self, wholes: [Episode]) -> Bool {
+  any whole in wholes { whole.takes_in(self) }
+}
+
 // Spans both episodes, and all that lies between them.
 pub fn Episode.joined(self, other: Episode) -> Episode {
   Episode {

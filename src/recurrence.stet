@@ -11,18 +11,39 @@ const max_gap = 200
 // Extends and joins the episodes by their sightings, and adds the faults that only sightings show.
 // The episodes of any one pattern have to be in order.
 pub fn with_sightings(episodes: [Episode], pages: [Evidence], search: Search) -> List<Episode> {
+  claim every found in episodes { found.is_in_one_of(result) }
+
+  // Rule 7: a sighting lies between a fault's first and last pages, unless the whole stretch that
+  // it's joined to is too weak to be one.
+  claim every signs in find_signs(episodes, pages, search) {
+    every sighting in signs.sightings {
+      sighting.is_in_one_of(result) or signs.dismiss(sighting, pages, search)
+    }
+  }
+
   claim every fault in result {
     if fault.first < fault.last and fault.is_on_every_page(pages) { fault.usual_gap == 0 }
   }
 
-  var by_pattern = episodes.group_by(found => found.pattern)
-  for pattern, sightings in find_sightings(pages, search) {
-    edit alike = by_pattern.get_or_insert(pattern, [])
-    signs = Signs { episodes: alike, sightings: with_usual_gaps(sightings, pages) }
-    alike = signs.faults(pages, search)
+  var faults = List<Episode>()
+  all_signs = find_signs(episodes, pages, search)
+  for at, signs in all_signs {
+    invariant every done in all_signs[..at] {
+      every found in done.episodes { found.is_in_one_of(faults) }
+    }
+
+    invariant every done in all_signs[..at] {
+      every sighting in done.sightings {
+        sighting.is_in_one_of(faults) or done.dismiss(sighting, pages, search)
+      }
+    }
+
+    faults.append(
+      if signs.sightings.is_empty() { signs.episodes } else { signs.faults(pages, search) }
+    )
   }
 
-  by_pattern.values().flat_map(alike => alike).map(fault => {
+  faults.map(fault => {
     if fault.usual_gap > 0 and shows_on_every_page(fault, pages) {
       Episode { ..fault, usual_gap: 0 }
     } else {
@@ -31,8 +52,47 @@ pub fn with_sightings(episodes: [Episode], pages: [Evidence], search: Search) ->
   })
 }
 
+// Sorts the episodes and the sightings by their patterns.
+fn find_signs(episodes: [Episode], pages: [Evidence], search: Search) -> List<Signs> {
+  claim every found in episodes {
+    any signs in result { signs.episodes.has(found) }
+  }
+
+  claim every at, page in pages {
+    every pattern in search.sighted_on(page) {
+      any signs in result {
+        signs.pattern == pattern and any sighting in signs.sightings { sighting.first == at }
+      }
+    }
+  }
+
+  by_pattern = episodes.group_by(found => found.pattern)
+  sightings = find_sightings(pages, search)
+  var patterns = Set.of(by_pattern.keys())
+  patterns.extend(sightings.keys())
+  all_signs = patterns.keys().map(
+    pattern => Signs(
+      pattern,
+      by_pattern.get(pattern) else [],
+      sightings.get(pattern) else [],
+      pages,
+    )
+  )
+  prove every pattern, alike in sightings {
+    any signs in all_signs { signs.pattern == pattern and signs.are_on_pages_of(alike) }
+  }
+
+  all_signs
+}
+
 // Each sighting is an episode of one page.
 fn find_sightings(pages: [Evidence], search: Search) -> Map<Pattern, List<Episode>> {
+  claim every at, page in pages {
+    every pattern in search.sighted_on(page) {
+      result.get(pattern) is some(alike) and alike.has(Episode { pattern, first: at, last: at })
+    }
+  }
+
   var sightings = Map<Pattern, List<Episode>>()
   for at, page in pages {
     for pattern in search.sighted_on(page) {
@@ -45,6 +105,10 @@ fn find_sightings(pages: [Evidence], search: Search) -> Map<Pattern, List<Episod
 
 // Gives each sighting the median gap of those that it counts together with.
 fn with_usual_gaps(take sightings: List<Episode>, pages: [Evidence]) -> List<Episode> {
+  claim result.size == (old sightings).size and every at, sighting in result {
+    sighting == Episode { ..(old sightings)[at], usual_gap: sighting.usual_gap }
+  }
+
   gaps =
     List.filled_by(sightings.size - 1, at => gap_between(sightings[at], sightings[at + 1], pages))
   var start = 0
@@ -62,15 +126,68 @@ fn gap_between(earlier: Episode, later: Episode, pages: [Evidence]) -> Size {
   pages[earlier.last + 1..later.first].count(page => page.could_show(later.pattern))
 }
 
-// What's known of one pattern on one machine. Both lists are in order.
-data Signs { episodes: List<Episode>, sightings: List<Episode> }
+// What's known of one pattern on one machine.
+data Signs { pattern: Pattern, episodes: List<Episode>, sightings: List<Episode> }
+  where are_rising(episodes, pattern) and are_rising(sightings, pattern)
+
+fn are_rising(parts: [Episode], pattern: Pattern) -> Bool {
+  (parts.all(part => part.pattern == pattern))
+    and every at in 1..parts.size { parts[at - 1].first <= parts[at].first }
+}
+
+spec fn Signs.are_on_pages_of(self, sightings: [Episode]) -> Bool {
+  @sightings.size == sightings.size
+    and every at, sighting in sightings { @sightings[at].first == sighting.first }
+}
+
+fn Signs.new(
+  pattern: Pattern,
+  episodes: [Episode],
+  sightings: [Episode],
+  pages: [Evidence],
+) -> Signs {
+  claim result.pattern == pattern
+    and result.episodes == episodes
+    and result.are_on_pages_of(sightings)
+
+  Signs {
+    pattern,
+    episodes,
+    sightings: if sightings.is_empty() { [] } else { with_usual_gaps(sightings, pages) },
+  }
+}
+
+spec fn Signs.dismiss(self, sighting: Episode, pages: [Evidence], search: Search) -> Bool {
+  any stretch in @stretches(pages, search) {
+    stretch.takes_in(sighting) and not @inside(stretch).make_a_fault(stretch, pages, search)
+  }
+}
 
 fn Signs.faults(self, pages: [Evidence], search: Search) -> List<Episode> {
-  parts = (@episodes + @sightings).sorted_by(part => part.first)
+  claim every found in @episodes { found.is_in_one_of(result) }
+
+  claim every sighting in @sightings {
+    sighting.is_in_one_of(result) or @dismiss(sighting, pages, search)
+  }
+
+  // A stretch is reported whole or else is too weak.
+  claim every stretch in @stretches(pages, search) {
+    result.has(stretch) or not @inside(stretch).make_a_fault(stretch, pages, search)
+  }
+
   var faults = List<Episode>()
-  for stretch in @pool_scant(join_unsplit(parts, pages), pages, search) {
+  stretches = @stretches(pages, search)
+  for at, stretch in stretches {
+    invariant every found in @episodes {
+      if found.is_in_one_of(stretches[..at]) { found.is_in_one_of(faults) }
+    }
+
+    invariant every done in stretches[..at] {
+      faults.has(done) or not @inside(done).make_a_fault(done, pages, search)
+    }
+
     signs = @inside(stretch)
-    if signs.are_enough(pages, search) and stands_out(stretch, pages, search) {
+    if signs.make_a_fault(stretch, pages, search) {
       faults.push(stretch)
     } else {
       // These were each found on their own, so they're faults whatever becomes of the stretch.
@@ -81,12 +198,25 @@ fn Signs.faults(self, pages: [Evidence], search: Search) -> List<Episode> {
   faults
 }
 
+// The episodes and sightings, joined into the stretches that may each be one fault.
+fn Signs.stretches(self, pages: [Evidence], search: Search) -> List<Episode> {
+  claim every found in @episodes { found.is_in_one_of(result) }
+  claim every sighting in @sightings { sighting.is_in_one_of(result) }
+
+  parts = (@episodes + @sightings).sorted_by(part => part.first)
+  @pool_scant(join_unsplit(parts, pages), pages, search)
+}
+
+fn Signs.make_a_fault(self, stretch: Episode, pages: [Evidence], search: Search) -> Bool {
+  @are_enough(pages, search) and stands_out(stretch, pages, search)
+}
+
 // Stray errors now and then make a sighting, so one alone counts only if it's in an episode.
 fn Signs.are_enough(self, pages: [Evidence], search: Search) -> Bool {
   if not @episodes.is_empty() { return true }
   @sightings.size > 1
     and episode.is_in_enough_text(
-      @sightings[0].pattern,
+      @pattern,
       @sightings.map(sighting => pages[sighting.first]),
       search,
     )
@@ -100,8 +230,14 @@ fn Signs.pool_scant(
   pages: [Evidence],
   search: Search,
 ) -> List<Episode> {
+  proved require every stretch in stretches { stretch.pattern == @pattern }
+  claim every stretch in stretches { stretch.is_in_one_of(result) }
+
   var pooled = List<Episode>(), was_scant = false
-  for stretch in stretches {
+  for at, stretch in stretches {
+    invariant every pool in pooled { pool.pattern == @pattern }
+    invariant every done in stretches[..at] { done.is_in_one_of(pooled) }
+
     is_scant = not @inside(stretch).are_enough(pages, search)
     if is_scant
         and was_scant
@@ -119,46 +255,148 @@ fn Signs.pool_scant(
 }
 
 fn Signs.inside(self, stretch: Episode) -> Signs {
-  Signs { episodes: beginning_in(stretch, @episodes), sightings: beginning_in(stretch, @sightings) }
+  claim result.pattern == @pattern
+  claim every found in @episodes {
+    if stretch.takes_in(found) { result.episodes.has(found) }
+  }
+
+  claim every sighting in @sightings {
+    if stretch.takes_in(sighting) { result.sightings.has(sighting) }
+  }
+
+  Signs {
+    pattern: @pattern,
+    episodes: beginning_in(stretch, @episodes),
+    sightings: beginning_in(stretch, @sightings),
+  }
 }
 
 fn beginning_in(stretch: Episode, parts: [Episode]) -> [Episode] {
+  proved require every at in 1..parts.size { parts[at - 1].first <= parts[at].first }
+  claim every part in parts {
+    if stretch.takes_in(part) { result.has(part) }
+  }
+
+  prove every j in 0..parts.size {
+    every i in 0..j { parts[i].first <= parts[j].first }
+  }
+
   start = parts.partition_point(part => part.first < stretch.first)
   end = parts.partition_point(part => part.first <= stretch.last)
   parts[start..end]
 }
 
 fn Signs.with_own_gap(self, take found: Episode) -> Episode {
+  claim result.takes_in(old found)
+
   for sighting in beginning_in(found, @sightings) { found = found.joined(sighting) }
   found
 }
 
-// `parts` are in the order of their first pages, and may overlap.
+// Whether there's reason to take these for separate faults, by README.md's rule.
+spec fn are_apart(earlier: Episode, later: Episode, pages: [Evidence]) -> Bool {
+  if not (earlier.last < later.first <= pages.size) { return false }
+  between = pages[earlier.last + 1..later.first]
+  between.count(page => page.could_show(later.pattern)) > 200
+    or between.count(page => page.could_show(later.pattern) and not page.shows(later.pattern))
+      >= max(1, 10 * max(earlier.usual_gap, later.usual_gap))
+}
+
+// `parts` may overlap.
 fn join_unsplit(parts: [Episode], pages: [Evidence]) -> List<Episode> {
+  proved require every j in 0..parts.size {
+    every i in 0..j {
+      parts[i].first <= parts[j].first and parts[i].pattern == parts[j].pattern
+    }
+  }
+
+  claim every stretch in result { parts.size > 0 and stretch.pattern == parts[0].pattern }
+  claim every part in parts {
+    any stretch in result {
+      stretch.takes_in(part) and stretch.usual_gap >= part.usual_gap
+    }
+  }
+
+  // So the claim above isn't met by leaving each sighting on its own.
+  claim every at in 1..result.size { are_apart(result[at - 1], result[at], pages) }
+
   var stretches = List<Episode>()
-  for part in parts {
-    var current = part
-    while stretches.last() is some(earlier) and not is_split(earlier, current, pages) {
-      // Only a longer gap can undo the split that came before `earlier`.
-      is_settled = current.usual_gap <= earlier.usual_gap
-      current = earlier.joined(current)
-      _ = stretches.pop()
-      if is_settled { break }
+  for next, part in parts {
+    invariant every stretch in stretches {
+      next > 0 and stretch.pattern == parts[0].pattern and stretch.first <= parts[next - 1].first
     }
 
-    stretches.push(current)
+    invariant every done in parts[..next] {
+      any stretch in stretches {
+        stretch.takes_in(done) and stretch.usual_gap >= done.usual_gap
+      }
+    }
+
+    invariant every at in 1..stretches.size { are_apart(stretches[at - 1], stretches[at], pages) }
+
+    join_last(edit stretches, part, pages)
   }
 
   stretches
 }
 
+// Adds a part, and joins it to the stretches before it that it isn't split from.
+fn join_last(edit stretches: List<Episode>, part: Episode, pages: [Evidence]) {
+  proved require every stretch in stretches {
+    stretch.pattern == part.pattern and stretch.first <= part.first
+  }
+
+  proved require every at in 1..stretches.size {
+    are_apart(stretches[at - 1], stretches[at], pages)
+  }
+
+  claim every stretch in stretches {
+    stretch.pattern == part.pattern and stretch.first <= part.first
+  }
+
+  claim every at in 1..stretches.size { are_apart(stretches[at - 1], stretches[at], pages) }
+  claim stretches.last() is some(joined)
+    and joined.takes_in(part)
+    and joined.usual_gap >= part.usual_gap
+  claim stretches.size > 0 and every at, was in old stretches {
+    now = stretches[min(at, stretches.size - 1)]
+    now.takes_in(was) and now.usual_gap >= was.usual_gap
+  }
+
+  var current = part
+  while stretches.last() is some(earlier) and not is_split(earlier, current, pages) {
+    invariant stretches.size <= (old stretches).size
+      and stretches == (old stretches)[..stretches.size]
+    invariant current.takes_in(part) and current.usual_gap >= part.usual_gap
+    invariant stretches.is_empty() or stretches[stretches.size - 1].first <= current.first
+    invariant every at in stretches.size..(old stretches).size {
+      current.takes_in((old stretches)[at]) and current.usual_gap >= (old stretches)[at].usual_gap
+    }
+
+    // Only a longer gap can undo the split that came before `earlier`.
+    is_settled = current.usual_gap <= earlier.usual_gap
+    current = earlier.joined(current)
+    _ = stretches.pop()
+    if is_settled { break }
+  }
+
+  stretches.push(current)
+}
+
 fn is_split(earlier: Episode, later: Episode, pages: [Evidence]) -> Bool {
+  claim if result { are_apart(earlier, later, pages) }
+
   if later.first <= earlier.last { return false }
   if gap_between(earlier, later, pages) > max_gap { return true }
 
   needed = earlier.joined(later).least_clear_pages()
   var clear_pages = 0
-  for page in pages[earlier.last + 1..later.first] {
+  between = pages[earlier.last + 1..later.first]
+  for at, page in between {
+    invariant 0
+      <= clear_pages
+      <= between[..at].count(it => it.could_show(later.pattern) and not it.shows(later.pattern))
+
     if not page.id.is_before(pages[later.first].id) or not page.could_show(later.pattern) {
       continue
     }
