@@ -47,6 +47,10 @@ pub fn find_causes(sheets: [Sheet]) -> List<Cause> {
     }
   }
 
+  claim every found in fault.find_faults(sheets, source.find_mistakes(sheets)) {
+    any cause in result { cause is :machine(listed) and identical(listed, found) }
+  }
+
   mistakes = source.find_mistakes(sheets)
   prove every sheet in sheets { mistakes.affect(sheet) == has_repeated_cell(sheet, sheets) }
   var causes = fault.find_faults(sheets, mistakes).map(found => Cause.machine(found))

@@ -19,18 +19,48 @@ pub type Fault {
   claim if @window.clear_before is some(clear) { clear.is_before(@first_seen) }
   claim if @window.clear_after is some(clear) { @last_seen.is_before(clear) }
 
-pub fn find_faults(sheets: [Sheet], mistakes: SourceMistakes) -> List<Fault> {
-  var faults = List<Fault>()
-  for machine, own in sheets.group_by(sheet => sheet.machine) {
-    var pages = evidence_of(own, mistakes)
-    for search in Search.all {
-      invariant are_in_order(pages)
+// Whether each sheet that a fault names passes this test.
+spec fn Fault.names_only(self, is_own: fn(SheetId) -> Bool) -> Bool {
+  is_own(@first_seen)
+    and is_own(@last_seen)
+    and (if @window.clear_before is some(id) { is_own(id) })
+    and (if @window.clear_after is some(id) { is_own(id) })
+}
 
-      steady = join_unbroken(episode.find_episodes(pages, search), pages)
-      episodes = recurrence.with_sightings(steady, pages, search)
-      for found in episodes { faults.push(fault_of(machine, found, pages)) }
-      for found in episodes { set_aside(edit pages, found) }
+pub fn find_faults(sheets: [Sheet], mistakes: SourceMistakes) -> List<Fault> {
+  // No machine is blamed or cleared by a check of another's work.
+  claim every found in result {
+    found.names_only(id => sheets.any(sheet => sheet.id == id and sheet.machine == found.machine))
+  }
+
+  var faults = List<Fault>()
+  by_machine = sheets.group_by(sheet => sheet.machine)
+  for machine, own in by_machine {
+    faults.append(faults_of(machine, evidence_of(own, mistakes)))
+  }
+
+  faults
+}
+
+fn faults_of(machine: Str, take pages: List<Evidence>) -> List<Fault> {
+  proved require are_in_order(pages)
+  claim every found in result {
+    found.machine == machine and found.names_only(id => (old pages).any(page => page.id == id))
+  }
+
+  var faults = List<Fault>()
+  for search in Search.all {
+    invariant are_in_order(pages)
+      and pages.size == (old pages).size
+      and every at in 0..pages.size { pages[at].id == (old pages)[at].id }
+    invariant every found in faults {
+      found.machine == machine and found.names_only(id => (old pages).any(page => page.id == id))
     }
+
+    steady = join_unbroken(episode.find_episodes(pages, search), pages)
+    episodes = recurrence.with_sightings(steady, pages, search)
+    faults.append(episodes.map(found => fault_of(machine, found, pages)))
+    for found in episodes { set_aside(edit pages, found) }
   }
 
   faults
@@ -68,11 +98,21 @@ fn set_aside(edit pages: List<Evidence>, found: Episode) {
 // Two episodes of a pattern are one fault unless the machine was shown to be clear in between.
 fn join_unbroken(episodes: [Episode], pages: [Evidence]) -> List<Episode> {
   proved require are_in_order(pages)
+  claim every found in episodes { found.is_in_one_of(result) }
 
   var joined = List<Episode>()
-  for _, alike in episodes.group_by(found => found.pattern) {
+  by_pattern = episodes.group_by(found => found.pattern)
+  for pattern, alike in by_pattern {
+    invariant every found in episodes { _rest.has(found.pattern) or found.is_in_one_of(joined) }
+
+    spec earlier = joined
     var current = alike[0]
-    for next in alike[1..] {
+    for at, next in alike[1..] {
+      invariant current.pattern == pattern
+      invariant joined.size >= earlier.size
+        and every i in 0..earlier.size { joined[i] == earlier[i] }
+      invariant every i in 0..at + 1 { current.takes_in(alike[i]) or alike[i].is_in_one_of(joined) }
+
       if is_clear_between(current, next, pages) {
         joined.push(current)
         current = next
@@ -104,6 +144,8 @@ fn fault_of(machine: Str, found: Episode, pages: [Evidence]) -> Fault {
 
   claim result.machine == machine and result.pattern == found.pattern
   claim result.first_seen == pages[found.first].id and result.last_seen == pages[found.last].id
+
+  claim result.names_only(id => pages.any(page => page.id == id))
 
   // Rules 7 and 8.
   claim every sheet: SheetId {
