@@ -16,39 +16,85 @@ pub State is store.Tables
 
 pub const database = saved_state.Database<State>.new()
 
-// Returns none if no run has been posted for this volume.
-pub fn State.volume(self, name: Str) -> Volume? {
-  var printings = List<Printing>()
-  for ((_, id), run) in @runs.all().under(name).to_list() {
-    var checked = Map<Int, Frozen<List<Cell>>>()
-    for row in @checks.all().under((name, id)) { checked[row.key().2] = row.value().cells }
-    printings.push(Printing { id, run, checked })
+// The cells of each of a run's pages that has been checked.
+fn State.checked_pages(self, name: Text, id: Text) -> Map<Int, Frozen<List<Cell>>> {
+  claim every page: Int { result.get(page) == @checks.row((name, id, page))?.cells }
+
+  var checked = Map<Int, Frozen<List<Cell>>>()
+  rows = @checks.all().under((name, id)).to_list()
+  prove every (key, saved) in rows {
+    key.0 == name and key.1 == id and @checks.row((name, id, key.2)) == some(saved)
   }
 
+  for at, (key, saved) in rows {
+    invariant every page, cells in checked { @checks.row((name, id, page))?.cells == cells }
+    invariant every i in 0..at { checked.has(rows[i].0.2) }
+
+    checked[key.2] = saved.cells
+  }
+
+  checked
+}
+
+spec fn State.is_stored(self, name: Text, printing: Printing) -> Bool {
+  @runs.row((name, printing.id)) == printing.run and every page: Int {
+    printing.checked.get(page) == @checks.row((name, printing.id, page))?.cells
+  }
+}
+
+// Returns none if no run has been posted for this volume.
+pub fn State.volume(self, name: Text) -> Volume? {
+  // It has just this volume's runs, each with just its own checks.
+  claim if result is some(found) {
+    found.name == name and every printing in found.printings { @is_stored(name, printing) }
+  }
+
+  claim every id: Text {
+    if @runs.row((name, id)) is not none {
+      result is some(found) and any printing in found.printings { printing.id == id }
+    }
+  }
+
+  rows = @runs.all().under(name).to_list()
+  prove every (key, run) in rows { key.0 == name and @runs.row((name, key.1)) == some(run) }
+  var printings =
+    rows.map((((_, id), run)) => Printing { id, run, checked: @checked_pages(name, id) })
   if printings.is_empty() { return none }
   printings.sort_by(printing => (printing.run.embossed_at, printing.run.first_page))
   Volume { name, printings }
 }
 
 pub fn State.volume_names(self) -> List<Text> {
-  var names = List<Text>()
-  for row in @runs.all() {
-    if names.last() != row.key().0 { names.push(row.key().0) }
+  claim every key: (Text, Text) {
+    if @runs.row(key) is not none { result.has(key.0) }
   }
 
+  var names = @runs.all().keys().map(key => key.0)
+  names.dedup()
   names
 }
 
+spec fn State.is_sheet_of(self, sheet: Sheet, key: (Text, Text, Int), saved: Check) -> Bool {
+  (sheet.id.volume, sheet.id.run, sheet.id.page) == key
+    and sheet.cells == saved.cells
+    and @runs.row((key.0, key.1)) is some(run)
+    and (sheet.machine, sheet.source, sheet.id.embossed_at)
+      == (run.machine, run.source, run.embossed_at)
+}
+
 pub fn State.checked_sheets(self) -> List<Sheet> {
-  @checks.all().map(row => {
-    (name, run, page) = row.key()
+  // Each check is there once, with its own run's machine, source and time.
+  claim result.size == @checks.entries().size
+    and every at, (key, saved) in @checks.entries() { @is_sheet_of(result[at], key, saved) }
+
+  @checks.all().to_list().map((((name, run, page), saved)) => {
     Run { machine, source, embossed_at, .. } =
       @runs.get((name, run)) else panic("a run stays as long as it has checks")
     Sheet {
       id: SheetId { embossed_at, volume: name, run, page },
       machine,
       source,
-      cells: row.value().cells,
+      cells: saved.cells,
     }
   })
 }

@@ -127,8 +127,10 @@ pub fn Volume.last_page(self) -> Int {
 
 // The status of each page that has been embossed, in order.
 pub fn Volume.page_statuses(self) -> List<PageStatus> {
+  claim every shown in result { page_status(@printings, shown.page) == shown }
+
   var statuses = List<PageStatus>()
-  for page in 1..=@last_page() {
+  for page in 1..@last_page() + 1 {
     if page_status(@printings, page) is some(status) { statuses.push(status) }
   }
 
