@@ -127,7 +127,9 @@ pub fn Evidence.could_show(self, pattern: Pattern) -> Bool {
   claim result == any cell in @cells.value { pattern.covers(cell) }
 
   if pattern is :line(line) {
-    return not @between((line, 0), (line, last_column)).is_empty()
+    proof braille.every_pair_is_in_order(@cells.value)
+    start = @cells.value.partition_point(cell => cell.line < line)
+    return start < @cells.value.size and @cells.value[start].line == line
   }
 
   @cells.value.any(cell => pattern.covers(cell))
@@ -243,6 +245,7 @@ fn read_place(here: Counts, whole: Counts) -> Reading {
     usual_dots += at_rate_elsewhere(mine.missing, mine.should_have, all.missing, all.should_have)
     usual_dots += at_rate_elsewhere(mine.extra, mine.should_lack, all.extra, all.should_lack)
     wrong_dots += mine.missing + mine.extra
+    if surprise >= least_place_surprise { continue }
     surprise += surprise_at(mine.missing, mine.should_have, all.should_have)
     surprise += surprise_at(mine.extra, mine.should_lack, all.should_lack)
   }
