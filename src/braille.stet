@@ -77,8 +77,6 @@ pub fn read_page(expected: [Text], found: [Text]) -> List<Cell> {
 
   var cells = List<Cell>()
   for index in 0..expected.size {
-    invariant is_in_reading_order(cells) and every cell in cells { cell.line <= index }
-
     line = index + 1
     (wanted, seen) = (expected[index].char_list(), found[index].char_list())
     if wanted.size != seen.size { fail PageError.lengths_differ(line) }

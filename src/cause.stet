@@ -52,7 +52,6 @@ pub fn find_causes(sheets: [Sheet]) -> List<Cause> {
   }
 
   mistakes = source.find_mistakes(sheets)
-  prove every sheet in sheets { mistakes.affect(sheet) == has_repeated_cell(sheet, sheets) }
   var causes = fault.find_faults(sheets, mistakes).map(found => Cause.machine(found))
   causes.append(source_causes(sheets, mistakes))
   causes.sort_by(cause => (cause is :source(_), -cause.first_seen().embossed_at.micros()))

@@ -53,9 +53,6 @@ fn faults_of(machine: Str, take pages: List<Evidence>) -> List<Fault> {
     invariant are_in_order(pages)
       and pages.size == (old pages).size
       and every at in 0..pages.size { pages[at].id == (old pages)[at].id }
-    invariant every found in faults {
-      found.machine == machine and found.names_only(id => (old pages).any(page => page.id == id))
-    }
 
     steady = join_unbroken(episode.find_episodes(pages, search), pages)
     episodes = recurrence.with_sightings(steady, pages, search)

@@ -104,6 +104,8 @@ pub fn ranges_of(pages: [Int]) -> List<PageRange> {
   var ranges = List<PageRange>()
   for at, page in pages {
     invariant every range in ranges { range.first <= range.last }
+
+    // The ranges so far have just the pages so far.
     invariant every other: Int { is_in(other, ranges) == pages[..at].has(other) }
 
     if edit ranges.last() is some(range) and range.last == page - 1 {

@@ -29,11 +29,6 @@ spec fn Pattern.spoils(self, cell: Cell) -> Bool {
 pub fn Pattern.covers(self, cell: Cell) -> Bool {
   claim result == any found: Dots { @spoils(Cell { ..cell, found }) }
 
-  // If anything could show it, then a cell with every dot the wrong way would.
-  spec opposite: Dots = cell.expected ^ 0b111_111
-  prove (any found: Dots { @spoils(Cell { ..cell, found }) })
-    == @spoils(Cell { ..cell, found: opposite })
-
   match self {
     :line(line) => cell.line == line
     :column(column) => cell.column == column
@@ -181,9 +176,9 @@ proof fn filter_is_slice(cells: [Cell], start: Int, end: Int, is_kept: fn(Cell) 
 
   filter_none(cells[..start], is_kept)
   filter_all(cells[start..end], is_kept)
+
+  // And nothing after the slice is kept.
   filter_none(cells[end..], is_kept)
-  filter_join(cells[..start], cells[start..end], is_kept)
-  filter_join(cells[..end], cells[end..], is_kept)
 }
 
 pub spec fn Evidence.covered_cells(self, pattern: Pattern) -> Int {

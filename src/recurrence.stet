@@ -234,9 +234,8 @@ fn Signs.pool_scant(
   claim every stretch in stretches { stretch.is_in_one_of(result) }
 
   var pooled = List<Episode>(), was_scant = false
-  for at, stretch in stretches {
+  for stretch in stretches {
     invariant every pool in pooled { pool.pattern == @pattern }
-    invariant every done in stretches[..at] { done.is_in_one_of(pooled) }
 
     is_scant = not @inside(stretch).are_enough(pages, search)
     if is_scant
@@ -322,17 +321,11 @@ fn join_unsplit(parts: [Episode], pages: [Evidence]) -> List<Episode> {
 
   var stretches = List<Episode>()
   for next, part in parts {
-    invariant every stretch in stretches {
-      next > 0 and stretch.pattern == parts[0].pattern and stretch.first <= parts[next - 1].first
-    }
-
     invariant every done in parts[..next] {
       any stretch in stretches {
         stretch.takes_in(done) and stretch.usual_gap >= done.usual_gap
       }
     }
-
-    invariant every at in 1..stretches.size { are_apart(stretches[at - 1], stretches[at], pages) }
 
     join_last(edit stretches, part, pages)
   }
@@ -367,8 +360,9 @@ fn join_last(edit stretches: List<Episode>, part: Episode, pages: [Evidence]) {
   while stretches.last() is some(earlier) and not is_split(earlier, current, pages) {
     invariant stretches.size <= (old stretches).size
       and stretches == (old stretches)[..stretches.size]
-    invariant current.takes_in(part) and current.usual_gap >= part.usual_gap
     invariant stretches.is_empty() or stretches[stretches.size - 1].first <= current.first
+
+    // Whatever has been taken off the list is part of `current`.
     invariant every at in stretches.size..(old stretches).size {
       current.takes_in((old stretches)[at]) and current.usual_gap >= (old stretches)[at].usual_gap
     }

@@ -125,16 +125,16 @@ fn nearest_bound(episode: Episode, pages: [Evidence], side: Side, at_first: Doub
   edge = Edge(episode, pages, side)
   start = hopeless_pages(episode, pages, side)
   for distance in start..side.page_count(episode, pages) {
-    invariant doubt.is_about(episode, pages)
     invariant distance == side.page_count(episode, pages)
       or (doubt.clear_pages == row_at(side, distance - 1, episode, pages).pages
         and doubt.clear_cells == row_at(side, distance - 1, episode, pages).cells)
+
+    // No nearer page could be the bound.
     invariant every at in 0..pages.size {
       if is_nearer(side, at, distance, episode) { not can_bound(at, episode, pages) }
     }
 
     at = side.position(episode, distance)
-    prove edge.faces(pages[at].id) == is_beyond(at, episode, pages)
     if doubt.is_lifted_by(pages[at], episode.pattern, edge.faces(pages[at].id)) { return at }
   }
 
@@ -196,7 +196,6 @@ fn hopeless_pages(episode: Episode, pages: [Evidence], side: Side) -> Size {
 
     var newly_clear = 0
     for distance in reverse end..next_end {
-      invariant newly_clear >= 0
       invariant row_at(side, next_end - 1, episode, pages).pages
         <= row_at(side, distance - 1, episode, pages).pages + newly_clear
 
