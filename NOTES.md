@@ -13,7 +13,9 @@
   other pages can show the pins. The dot totals still count those cells. Should a great many source
   cells that all lack one dot be blamed on the pins instead?
 - **How much evidence makes a cause likely?** SPEC.md doesn't say. The thresholds are our own, and
-  haven't been tried on a real publisher's findings.
+  haven't been tried on a real publisher's findings. On short pages, stray errors raise a false pin now
+  and then, and README.md has the numbers. Feed trouble and unexplained errors take three pages, but
+  only the first and the last have to be over the rate. Should all three?
 
 ## Rules that must always hold
 1. A dot's missing rate counts only checked cells that should have had that dot.
@@ -36,7 +38,9 @@
 - `embossed_at` is when the run began, and its pages follow in rising order. The machine's clock is
   trusted to order runs and reprints, but a time over 5 minutes ahead is refused.
 - Two runs of the same page of a volume can't have the same time. Other runs that share a time have
-  no known order, so a check of one never clears the other.
+  no known order, so a check of one never clears the other, and an error on either starts the count
+  of clear pages again. If a fault was first or last seen on two such runs, its bound at that end has
+  another time.
 - A check is refused until its run has been posted.
 - A page has up to 100 lines of 100 cells, and at least one cell. Its expected and found lines have
   to match in number and length, so a cell that's wholly missing is written as a blank.
@@ -56,5 +60,7 @@
   each of several pages.
 - Sightings that are split off, and are too few to be a cause, are judged together with the next such
   ones within 200 pages. If they're still too few, they aren't reported.
+- A page that has only blanks at a fault's place counts toward the usual gap, and can split the fault's
+  sightings, even where it can't be a bound.
 - A lone sighting of a pin is no cause if it's lost among the stray errors on the pages around it.
 - A name or a token that has two roles stops the server from starting.

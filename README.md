@@ -57,14 +57,15 @@ Errors are explained in this order, and what one row explains isn't counted agai
 | `kind` | The errors follow | It takes |
 |-|-|-|
 | `transcription` | the source text | the same wrong cell, at the same place in a source, on two machines |
-| `paper_feed` | a line, a column or one cell of a machine's pages | 3 pages with over 5% of the cells there wrong |
+| `paper_feed` | a line, a column or one cell of a machine's pages | 3 pages with a wrong cell there, and over 5% wrong on the first and the last |
 | `missing_dot`, `extra_dot` | a dot on one machine, so a pin | a page with that dot wrong in over 0.5% of the cells where it could be |
-| `unexplained` | nothing | 3 pages of one machine with over 1% of their cells wrong |
+| `unexplained` | nothing | 3 pages of one machine with a wrong cell, and over 1% wrong on the first and the last |
 
 A machine's fault also takes 6 wrong cells, and copies of one page of text count once. A place or a
 dot has to be wrong at least four times as often as the rest of those pages would suggest, by a margin
-that's unlikely to be luck. Ten checked pages in a row without it end the search for more, apart
-from sightings, which are described below.
+that's unlikely to be luck. A place doesn't stand out if it has so many of a dot's cells that a weak
+pin's errors could all have fallen there, as column 1 may in verse. Ten checked pages in a row without
+a fault end the search for more, apart from sightings, which are described below.
 
 Every cause has `first_seen` and `last_seen`, which are checked pages, with the times that they were
 embossed. A machine's fault probably began between `clear_before` and `first_seen`, and was gone by
@@ -72,6 +73,10 @@ embossed. A machine's fault probably began between `clear_before` and `first_see
 comes and goes. With no `clear_before` it may always have been there, and with no `clear_after` it
 may be there still. Every unchecked page that the machine embossed in between is to be inspected. For a
 transcription mistake, that page is to be inspected in every unchecked copy.
+
+A check bounds a fault only if it surely came before every page that shows it, or after every one. And
+blank cells can't bound a fault that was never seen in a blank cell, since a line of spaces looks the
+same when it's lost.
 
 ### Faults that come and go
 
@@ -106,35 +111,65 @@ The rule has limits:
 
 ## What's proved, and what's tested
 
-Proved, for every input:
-- A dot's totals count exactly the cells that should have had it and those of them that lack it, and
-  likewise for extra dots. Choosing the checks to total, and dividing for the rate, are only tested.
-- Among copies of a page, a wrong cell is attributed to the source exactly when two machines made it.
-  The cells that are set aside for judging a machine are exactly the rest. Gathering a page's copies,
-  and judging the machine by those cells, are only tested.
-- Given a volume's runs and checks, a page is clean exactly when its newest sheet was checked and has
-  no wrong cell. Loading those from the store is only tested.
-- `clear_before` and `clear_after` are checked pages on either side of the fault, whose cells could
-  have shown it and didn't, apart from cells that another cause explains. Which cells can show a
-  fault, and the order of sheets, are only tested. That those pages are far enough away is an estimate.
-- Given a fault's first and last pages and its usual gap, each bound is at least ten times that gap away
-  in clear pages, and no page from the first to the last is outside the bounds. Finding sightings and
-  their usual gap, joining and splitting causes, and that the clear pages are the nearest ones in a
-  row, are only tested.
-- No unchecked page of a volume is overlooked, and one from a faulty machine is let off only if it came
-  before `clear_before` or after `clear_after`. The order of sheets, and putting the list to inspect
-  together, are only tested.
-- No route edits a saved run or check, saves a check of a page that wasn't embossed, removes a run that
-  has checks, or lets anyone but its author or a manager withdraw a check.
+The numbers are those of the rules in NOTES.md. Each proof covers every input on which the code
+returns, and takes the store's word for what it holds.
 
-Checked on every write: only the machine itself adds its run, only the proofreader themselves adds
-their check, and only a manager withdraws a run.
+Proved:
+- **Stored data (5, 6).** No route edits a saved run or check, saves a check of a page that wasn't
+  embossed, or removes a run that has checks. Only the machine itself adds its run, only the
+  proofreader themselves adds their check, only a manager withdraws a run, and only its author or a
+  manager withdraws a check. No run is added with another source than its volume's, or with a page
+  and a time that another of its runs has. Each write is checked for these too. Telling who a caller
+  is, and accepting a valid post, are only tested.
+- **Loading.** The list of checked sheets has each stored check once, with its own run's machine,
+  source and time. A volume is loaded with all of its runs and their checks, and no others.
+- **Totals (1).** A dot's totals count exactly the cells that should have had it and those of them that
+  lack it, and likewise for extra dots. Choosing the checks to total, and dividing for the rate, are
+  only tested.
+- **The source's mistakes (2).** Among all the checked sheets, a wrong cell is attributed to the source
+  exactly when another machine made it at the same place in the same text. A page of text is a cause
+  exactly when it has such a cell. The cells that are set aside for judging a machine are exactly the
+  rest. Judging it by those cells, and which cells a cause lists, are only tested.
+- **Clean pages (3).** A volume's page is clean exactly when its newest sheet was checked and has no
+  wrong cell.
+- **Counting a fault's cells.** The counts for a line, a column, one cell or a pin miss no cell that
+  could have shown it or did, and include no other. A fault's first, last and clear pages are all its
+  own machine's. Whether those counts stand out, so which faults there are, is only tested.
+- **Joining sightings (7).** Each sighting is joined into a stretch, which is reported from its first
+  page to its last unless it's judged too weak. Neighboring stretches are left apart only if over 200
+  pages that could have shown the fault lie between them, or ten times the usual gap in clear ones.
+  Recognizing a sighting, the usual gap, judging a stretch too weak, splitting wherever the rule allows
+  it, and turning each stretch into a cause are only tested.
+- **Bounds (7, 8).** Given a fault's first and last pages and its usual gap, each bound is the nearest
+  check that meets the rules above, and is missing only if none does. Those look at the cells that no
+  earlier kind of cause explains. A sheet is outside the bounds only if it surely came before every page
+  from the first to the last that shows the fault, or after every one. A fault that shows on each of
+  several pages has the nearest clear page that can bound it, unless that page has too few cells to
+  rule out luck. That the fault had really gone by then is an estimate.
+- **The list to inspect (4, 7).** Given the causes, a volume's pages to inspect are exactly its
+  unchecked ones that are within the bounds of a fault of their machine, or are a mistranscribed page
+  of its source. Each reason has exactly its own cause's pages. Counting the pages, and gathering the
+  volumes into a reply, are only tested.
+- **Reading a page.** A page that's accepted has at least one cell, and its cells are in reading order.
+  That each cell has the dots that were posted is only tested.
 
-Only tested: reading braille, finding faults and their dates, who may read what, and that accepted
-checks survive crashes, races and retries without counting twice. The faults in the tests are planted
-in made-up pages. On 10,000 pages of 1,000 cells with only random errors, one error a page raised no
-false cause, three raised up to 3 and ten up to 17, and counting sightings together added none. With a
-word of 7 cells garbled at random on one page in fifty, it added 3.
+Checked each time that a report uses them, so that it would fail and not mislead: that a stored page's
+cells are in reading order, that a volume's runs have one source, and that one pattern's sightings and
+stretches are in order.
+
+Also only tested: who may read what, the replies' JSON, and that accepted checks survive crashes, races
+and retries without counting twice. The reports are compared with a plain list of sheets, over random
+runs, reprints, checks and withdrawals.
+
+The faults in the tests are planted in made-up pages: some of random cells, and some of prose and verse,
+with ragged lines and few cells that have dot 6. None came from a real publisher.
+- On 10,000 pages of 1,000 random cells with only random errors, one error a page raised no false cause,
+  three raised up to 3 and ten up to 17, and counting sightings together added none. With a word of 7
+  cells garbled at random on one page in fifty, it added 3.
+- Short pages raise more. With a random dot pressed flat in one cell in 100, if it was there, 1,500
+  pages of prose raised no false pin and 1,500 of verse raised 2. With one in 30, they raised 4 and 10.
+  No place was blamed.
+- One cell that fails in a line of under 20 cells is over 5% of it, so it may be reported as the line.
 
 The data is kept in memory, and each report reads all of it. With a million pages embossed and 50,000
 checked, the server took 300 MB, and each report under half a second. Hundreds of open causes cost more.
