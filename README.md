@@ -135,11 +135,11 @@ Proved:
 - **Counting a fault's cells.** The counts for a line, a column, one cell or a pin miss no cell that
   could have shown it or did, and include no other. A fault's first, last and clear pages are all its
   own machine's. Whether those counts stand out, so which faults there are, is only tested.
-- **Joining sightings (7).** Each sighting is joined into a stretch, which is reported from its first
-  page to its last unless it's judged too weak. Neighboring stretches are left apart only if over 200
-  pages that could have shown the fault lie between them, or ten times the usual gap in clear ones.
-  Recognizing a sighting, the usual gap, judging a stretch too weak, splitting wherever the rule allows
-  it, and turning each stretch into a cause are only tested.
+- **Joining sightings (7).** Each sighting is in a stretch, which is kept from its first page to its
+  last unless it's judged too weak. The step that joins sightings leaves neighbors apart only if over
+  200 pages that could have shown the fault lie between them, or ten times the usual gap in clear ones.
+  Recognizing a sighting, the usual gap, splitting wherever the rule allows it, pooling and judging weak
+  stretches, and turning each stretch into a cause are only tested.
 - **Bounds (7, 8).** Given a fault's first and last pages and its usual gap, each bound is the nearest
   check that meets the rules above, and is missing only if none does. Those look at the cells that no
   earlier kind of cause explains. A sheet is outside the bounds only if it surely came before every page
