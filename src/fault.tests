@@ -1,6 +1,6 @@
 import random
 import ./books { Layout, book }
-import ./braille { Dots }
+import ./braille { Cell, Dots }
 import ./samples { Planted, full_sheets, losing, sheets_with }
 
 const dot_3: Dots = 0b000_100
@@ -209,4 +209,52 @@ test "a line of spaces clears a fault that adds dots to blanks, and not one that
 
   found = find_faults(sheets[7..], source.find_mistakes(sheets))
   expect found.map(it => (it.pattern, it.window.clear_after?.page)) == [(:line(25), some(bound))]
+}
+
+// Six full pages, of which the last has `text` for its line 25, padded with spaces.
+fn pages_ending_in(text: Text, emboss: fn(Int, Cell) -> Dots) -> List<Sheet> {
+  line = text + " ".repeat(40 - text.char_count())
+  last_line = braille.read_page([line], [line])
+  var sheets = full_sheets("east", "tale", 6, emboss)
+  sheets[5].cells = Frozen.of(sheets[5].cells.value.map(cell => {
+    if cell.line < 25 { return cell }
+    perfect = Cell { ..last_line[cell.column - 1], line: 25 }
+    Cell { ..perfect, found: emboss(6, perfect) }
+  }))
+
+  sheets
+}
+
+// Each fault's pattern, and the page by which it's taken to be gone.
+fn endings(sheets: [Sheet]) -> List<(Pattern, Int?)> {
+  find_faults(sheets, source.find_mistakes(sheets))
+    .map(it => (it.pattern, it.window.clear_after?.page))
+}
+
+test "one stray dot in a blank cell doesn't let a line of spaces clear a lost line" {
+  var has_stray = false
+  sheets = pages_ending_in("", (_, cell) => {
+    if has_stray or cell.line < 25 or cell.expected != 0 {
+      return losing(every_dot, cell, cell.line == 25)
+    }
+
+    has_stray = true
+    dot_3
+  })
+
+  expect endings(sheets) == [(:line(25), none)]
+}
+
+test "a line with no top dots doesn't clear feed trouble that clips them" {
+  sheets = pages_ending_in("⠒".repeat(40), (_, cell) => losing(top_dots, cell, cell.line == 25))
+  expect endings(sheets) == [(:line(25), none)]
+}
+
+test "a page number alone clears a line that lost every cell, and not one that lost a quarter" {
+  (one_in, bound) = each((1, some(6)), (4, none))
+  sheets = pages_ending_in("⠼⠋", (page, cell) => {
+    losing(every_dot, cell, page < 6 and cell.line == 25 and (page + cell.column) % one_in == 0)
+  })
+
+  expect endings(sheets) == [(:line(25), bound)]
 }
