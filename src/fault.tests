@@ -258,3 +258,47 @@ test "a page number alone clears a line that lost every cell, and not one that l
 
   expect endings(sheets) == [(:line(25), bound)]
 }
+
+// What a fault does with some dots.
+type Effect = loses | adds | adds_to_text
+
+fn Effect.emboss(self, dots: Dots, cell: Cell) -> Dots {
+  match self {
+    :loses => cell.found & ~dots
+    :adds => cell.found | dots
+    :adds_to_text => if cell.expected == 0 { 0 } else { cell.found | dots }
+  }
+}
+
+type SomeDots = u8 where 0 < it < 64
+
+// A dot that's wrong by chance, in one of the first 25 cells at a place.
+data Stray { page: Int, at: Int, dot: braille.Dot } where 1 <= page <= 5 and 1 <= at <= 25
+type Strays = List<Stray> where it.size <= 3
+
+test "feed trouble that's never repaired is never called over, whatever text comes next" (
+  effect: Effect,
+  dots: SomeDots,
+  strays: Strays,
+  next_text: Dots,
+) {
+  place = each(Pattern.line(25), Pattern.column(40))
+  var sheets = full_sheets("east", "tale", 7, (_, cell) => cell.found)
+  for edit sheet in sheets {
+    page = sheet.id.page
+    sheet.cells = Frozen.of(sheet.cells.value.map(cell => {
+      if not place.covers(cell) { return cell }
+      expected = if page > 5 { next_text } else { cell.expected }
+      var found = effect.emboss(dots, Cell { ..cell, expected, found: expected })
+      for stray in strays {
+        if stray.page == page and stray.at == min(cell.line, cell.column) {
+          found ^= u8(1) << (stray.dot - 1)
+        }
+      }
+
+      Cell { ..cell, expected, found }
+    }))
+  }
+
+  expect endings(sheets) == [(place, none)]
+}
