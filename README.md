@@ -74,9 +74,11 @@ comes and goes. With no `clear_before` it may always have been there, and with n
 may be there still. Every unchecked page that the machine embossed in between is to be inspected. For a
 transcription mistake, that page is to be inspected in every unchecked copy.
 
-A check bounds a fault only if it surely came before every page that shows it, or after every one. And
-blank cells can't bound a fault that was never seen in a blank cell, since a line of spaces looks the
-same when it's lost.
+A check bounds a fault only if it surely came before every page that shows it, or after every one. It
+also needs cells that the fault could have spoiled, and only those count toward ruling out luck. So a
+line of spaces doesn't clear a lost line, and a line with no top dots doesn't clear trouble that clips
+them. A fault is taken to lose a dot, add one or fill blank cells if it did so at least a quarter as
+often as it lost or added any one dot. Anything rarer is put down to stray errors.
 
 ### Faults that come and go
 

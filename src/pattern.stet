@@ -136,12 +136,6 @@ pub fn Evidence.shows(self, pattern: Pattern) -> Bool {
   @has_errors() and @cells.value.any(cell => pattern.shows_in(cell))
 }
 
-pub fn Evidence.shows_in_a_blank(self, pattern: Pattern) -> Bool {
-  claim result == any cell in @cells.value { cell.expected == 0 and pattern.shows_in(cell) }
-
-  @has_errors() and @cells.value.any(cell => cell.expected == 0 and pattern.shows_in(cell))
-}
-
 // Drops the cells that this pattern explains.
 pub fn Evidence.without(self, pattern: Pattern) -> Evidence {
   claim result.id == @id

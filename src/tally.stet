@@ -17,7 +17,7 @@ spec fn should_have(cells: [Cell], dot: Dot) -> Int {
   cells.count(cell => has_dot(cell.expected, dot))
 }
 
-spec fn missing(cells: [Cell], dot: Dot) -> Int {
+pub spec fn missing(cells: [Cell], dot: Dot) -> Int {
   cells.count(cell => has_dot(cell.expected, dot) and not has_dot(cell.found, dot))
 }
 
@@ -25,7 +25,7 @@ spec fn should_lack(cells: [Cell], dot: Dot) -> Int {
   cells.count(cell => not has_dot(cell.expected, dot))
 }
 
-spec fn extra(cells: [Cell], dot: Dot) -> Int {
+pub spec fn extra(cells: [Cell], dot: Dot) -> Int {
   cells.count(cell => not has_dot(cell.expected, dot) and has_dot(cell.found, dot))
 }
 

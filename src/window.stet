@@ -3,6 +3,7 @@
 
 part window_rule, window_proofs
 
+import ./damage { Damage }
 import ./episode { Episode }
 import ./pattern { Evidence, Pattern, are_in_order }
 import ./sheet { SheetId }
@@ -231,7 +232,7 @@ data Doubt {
   least_clear_pages: Int,
   pages: Share,
   cells: Share,
-  spoils_blanks: Bool,
+  damage: Damage,
   clear_pages: Size = 0,
   clear_cells: Int = 0,
 }
@@ -239,39 +240,35 @@ data Doubt {
 fn Doubt.new(episode: Episode, stretch: [Evidence]) -> Doubt {
   claim result.is_of(episode, stretch) and result.clear_pages == 0 and result.clear_cells == 0
 
+  seen = Damage(episode.pattern, stretch)
   var pages = Share { spoiled: 0, chances: 0 }, cells = Share { spoiled: 0, chances: 0 }
   for at in 0..stretch.size {
     invariant pages.spoiled == stretch[..at].count(page => page.spoiled_cells(episode.pattern) > 0)
     invariant pages.chances == stretch[..at].count(page => page.covered_cells(episode.pattern) > 0)
     invariant cells.spoiled == stretch[..at].sum(page => page.spoiled_cells(episode.pattern))
-    invariant cells.chances == stretch[..at].sum(page => page.covered_cells(episode.pattern))
+    invariant cells.chances
+      == stretch[..at].sum(page => damage.chances_on(page, episode.pattern, stretch))
 
     reading = episode.pattern.read(stretch[at..at + 1])
     if reading.wrong > 0 { pages.spoiled += 1 }
     if reading.chances > 0 { pages.chances += 1 }
     cells.spoiled += reading.wrong
-    cells.chances += reading.chances
+    cells.chances += seen.count_chances(stretch[at])
   }
 
-  Doubt {
-    least_clear_pages: episode.least_clear_pages(),
-    pages,
-    cells,
-    spoils_blanks: stretch.any(page => page.shows_in_a_blank(episode.pattern)),
-  }
+  Doubt { least_clear_pages: episode.least_clear_pages(), pages, cells, damage: seen }
 }
 
 // Takes in the next page away from the fault, and returns true if that settles it. A page that
 // isn't surely beyond the fault can't count as clear, but its errors count.
 fn Doubt.is_lifted_by(edit self, page: Evidence, pattern: Pattern, is_outside: Bool) -> Bool {
-  spec counts =
-    is_outside and is_clear(page, pattern) and ((old @spoils_blanks) or has_dots_at(page, pattern))
+  spec chances = (old @damage).count_chances(page)
+  spec counts = is_outside and page.spoiled_cells(pattern) == 0 and chances > 0
   claim identical(self, Doubt { ..old self, clear_pages: @clear_pages, clear_cells: @clear_cells })
   claim if page.spoiled_cells(pattern) > 0 {
     @clear_pages == 0 and @clear_cells == 0
   } else if counts {
-    @clear_pages == (old @clear_pages) + 1
-      and @clear_cells == (old @clear_cells) + page.covered_cells(pattern)
+    @clear_pages == (old @clear_pages) + 1 and @clear_cells == (old @clear_cells) + chances
   } else {
     @clear_pages == old @clear_pages and @clear_cells == old @clear_cells
   }
@@ -289,16 +286,11 @@ fn Doubt.is_lifted_by(edit self, page: Evidence, pattern: Pattern, is_outside: B
   }
 
   if not is_outside { return false }
-
-  // A line of spaces looks the same when it's lost.
-  if not page.cells.value.any(
-    cell => pattern.covers(cell) and (@spoils_blanks or cell.expected != 0)
-  ) {
-    return false
-  }
+  spared = @damage.count_chances(page)
+  if spared == 0 { return false }
 
   @clear_pages += 1
-  @clear_cells += page.cells.value.count(cell => pattern.covers(cell))
+  @clear_cells += spared
   @clear_pages >= @least_clear_pages
     and @pages.rules_out_luck(@clear_pages)
     and @cells.rules_out_luck(@clear_cells)

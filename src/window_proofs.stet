@@ -31,8 +31,8 @@ spec fn Doubt.is_of(self, episode: Episode, stretch: [Evidence]) -> Bool {
     and @pages.spoiled == stretch.count(page => page.spoiled_cells(pattern) > 0)
     and @pages.chances == stretch.count(page => page.covered_cells(pattern) > 0)
     and @cells.spoiled == stretch.sum(page => page.spoiled_cells(pattern))
-    and @cells.chances == stretch.sum(page => page.covered_cells(pattern))
-    and @spoils_blanks == spoils_blanks(stretch, pattern)
+    and @cells.chances == stretch.sum(page => damage.chances_on(page, pattern, stretch))
+    and @damage.is_of(pattern, stretch)
 }
 
 spec fn Doubt.is_about(self, episode: Episode, pages: [Evidence]) -> Bool {
@@ -124,7 +124,7 @@ proof fn one_witness_is_enough(episode: Episode, pages: [Evidence]) {
     == stretch.count(page => page.covered_cells(pattern) > 0)
   prove every at in 0..pages.size {
     if (at < episode.first or at > episode.last) and is_nearest_strong_witness(at, episode, pages) {
-      row_from(at, episode, pages) == ClearRow { pages: 1, cells: pages[at].covered_cells(pattern) }
+      row_from(at, episode, pages) == ClearRow { pages: 1, cells: chances_at(at, episode, pages) }
     }
   } by {
     row_needs_a_witness(if at < episode.first { at + 1 } else { at - 1 }, episode, pages)

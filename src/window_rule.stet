@@ -13,14 +13,11 @@ spec fn clear_count(pages: [Evidence], pattern: Pattern) -> Int {
   pages.count(page => is_clear(page, pattern))
 }
 
-spec fn has_dots_at(page: Evidence, pattern: Pattern) -> Bool {
-  any cell in page.cells.value { pattern.covers(cell) and cell.expected != 0 }
-}
+// How many of a page's cells the fault spoiled, or could have.
+spec fn chances_at(at: Int, episode: Episode, pages: [Evidence]) -> Int {
+  require 0 <= at < pages.size and episode.last < pages.size
 
-spec fn spoils_blanks(stretch: [Evidence], pattern: Pattern) -> Bool {
-  any page in stretch {
-    any cell in page.cells.value { cell.expected == 0 and pattern.shows_in(cell) }
-  }
+  damage.chances_on(pages[at], episode.pattern, pages[episode.first..episode.last + 1])
 }
 
 // Whether a page surely came before every page that shows the fault, or after every one.
@@ -57,8 +54,7 @@ spec fn is_witness(at: Int, episode: Episode, pages: [Evidence]) -> Bool {
 
   is_beyond(at, episode, pages)
     and is_clear(pages[at], episode.pattern)
-    and (spoils_blanks(pages[episode.first..episode.last + 1], episode.pattern)
-      or has_dots_at(pages[at], episode.pattern))
+    and chances_at(at, episode, pages) > 0
 }
 
 spec data ClearRow { pages: Int = 0, cells: Int = 0 }
@@ -75,10 +71,7 @@ spec fn row_from(at: Int, episode: Episode, pages: [Evidence]) -> ClearRow {
 
   nearer = row_from(if at < episode.first { at + 1 } else { at - 1 }, episode, pages)
   if not is_witness(at, episode, pages) { return nearer }
-  ClearRow {
-    pages: nearer.pages + 1,
-    cells: nearer.cells + pages[at].covered_cells(episode.pattern),
-  }
+  ClearRow { pages: nearer.pages + 1, cells: nearer.cells + chances_at(at, episode, pages) }
 }
 
 // Whether a fault that took `spoiled` of its `chances` would seldom pass up so many in a row.
@@ -104,7 +97,7 @@ spec fn can_bound(at: Int, episode: Episode, pages: [Evidence]) -> Bool {
     and is_unlikely(
       row.cells,
       stretch.sum(page => page.spoiled_cells(pattern)),
-      stretch.sum(page => page.covered_cells(pattern)),
+      stretch.sum(page => damage.chances_on(page, pattern, stretch)),
     )
 }
 
@@ -121,9 +114,9 @@ spec fn is_nearest_strong_witness(at: Int, episode: Episode, pages: [Evidence]) 
       }
     })
     and is_unlikely(
-      pages[at].covered_cells(pattern),
+      chances_at(at, episode, pages),
       stretch.sum(page => page.spoiled_cells(pattern)),
-      stretch.sum(page => page.covered_cells(pattern)),
+      stretch.sum(page => damage.chances_on(page, pattern, stretch)),
     )
 }
 
