@@ -302,3 +302,12 @@ test "feed trouble that's never repaired is never called over, whatever text com
 
   expect endings(sheets) == [(place, none)]
 }
+
+test "a page whose missing dots are put down to the source doesn't clear a weak pin" {
+  var luck = random.new(1)
+  east = full_sheets("east", "tale", 6, (_, cell) => losing(dot_3, cell, luck.below(3) == 0))
+
+  // West's pin is dead, so it repeats each of the wrong cells that east made on page 6.
+  west = full_sheets("west", "tale", 6, (_, cell) => losing(dot_3, cell, true))[5..]
+  expect endings(east + west) == [(:missing_dot(3), none), (:missing_dot(3), none)]
+}
