@@ -311,3 +311,31 @@ test "a page whose missing dots are put down to the source doesn't clear a weak 
   west = full_sheets("west", "tale", 6, (_, cell) => losing(dot_3, cell, true))[5..]
   expect endings(east + west) == [(:missing_dot(3), none), (:missing_dot(3), none)]
 }
+
+// The dots that come out if a fault of this pattern strikes the cell.
+fn struck(cell: Cell, pattern: Pattern) -> Dots {
+  match pattern {
+    :missing_dot(dot) => cell.found & ~(u8(1) << (dot - 1))
+    :extra_dot(dot) => cell.found | (u8(1) << (dot - 1))
+    else => losing(every_dot, cell, pattern.covers(cell))
+  }
+}
+
+test "a fault on every page is never bounded, whichever pages another machine spoils alike" (
+  is_copied: [Bool; 9],
+) {
+  pattern =
+    each(Pattern.line(8), Pattern.column(8), :missing_dot(3), :extra_dot(6), Pattern.anywhere)
+  var luck = random.new(1)
+  east = full_sheets("east", "tale", 9, (_, cell) => {
+    if luck.below(2) == 0 { struck(cell, pattern) } else { cell.found }
+  })
+
+  // Pages 4 to 6 are east's alone, so that there's a fault to find.
+  west = full_sheets("west", "tale", 9, (_, cell) => struck(cell, pattern))
+    .filter(sheet => is_copied[sheet.id.page - 1] and sheet.id.page is not 4..=6)
+  found =
+    find_faults(east + west, source.find_mistakes(east + west)).filter(it => it.machine == "east")
+  expect found.map(it => (it.pattern, it.window))
+    == [(pattern, Window { clear_before: none, clear_after: none })]
+}
