@@ -60,7 +60,8 @@
   each of several pages.
 - Sightings that are split off, and are too few to be a cause, are judged together with the next such
   ones within 200 pages. If they're still too few, they aren't reported.
-- A page that has cells at a fault's place, but none that it could have spoiled, counts toward the usual
-  gap, and can split the fault's sightings, though it can't be a bound.
+- A page that has cells at a fault's place counts toward the usual gap, and can split the fault's
+  sightings, even where it can't be a bound, because the fault couldn't have spoiled those cells or a
+  source's mistake may hide it.
 - A lone sighting of a pin is no cause if it's lost among the stray errors on the pages around it.
 - A name or a token that has two roles stops the server from starting.

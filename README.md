@@ -80,6 +80,9 @@ line of spaces doesn't clear a lost line, and a line with no top dots doesn't cl
 them. A fault is taken to lose a dot, add one or fill blank cells if it did so at least a quarter as
 often as it lost or added any one dot. Anything rarer is put down to stray errors.
 
+Nor can a check bound a fault if one of its source's mistakes looks like that fault's work, as when it
+lacks the same dot. The machine isn't blamed for that cell, but two machines may have the same fault.
+
 ### Faults that come and go
 
 No findings can prove that such a fault has gone, so the service uses a simple rule.

@@ -66,9 +66,10 @@ fn faults_of(machine: Str, take pages: List<Evidence>) -> List<Fault> {
 spec fn is_evidence_of(page: Evidence, sheet: Sheet, mistakes: SourceMistakes) -> Bool {
   page.id == sheet.id
     and page.cells.value == sheet.cells.value.filter(cell => not mistakes.explain(sheet, cell))
+    and page.source_cells == sheet.cells.value.filter(cell => mistakes.explain(sheet, cell))
 }
 
-// What a machine is judged by: its sheets in order, without the source's mistakes.
+// What a machine is judged by: its sheets in order, with the source's mistakes set apart.
 fn evidence_of(sheets: [Sheet], mistakes: SourceMistakes) -> List<Evidence> {
   claim result.size == sheets.size and are_in_order(result)
   claim every page in result {
@@ -79,7 +80,10 @@ fn evidence_of(sheets: [Sheet], mistakes: SourceMistakes) -> List<Evidence> {
     any page in result { is_evidence_of(page, sheet, mistakes) }
   }
 
-  var pages = sheets.map(sheet => Evidence(sheet.id, sheet.source, mistakes.machine_cells(sheet)))
+  var pages = sheets.map(sheet => {
+    Evidence(sheet.id, sheet.source, mistakes.machine_cells(sheet), mistakes.source_cells(sheet))
+  })
+
   pages.sort_by(page => (page.id.embossed_at, page.id.volume[..], page.id.page))
   pages
 }

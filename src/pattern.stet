@@ -90,11 +90,12 @@ fn Counts.add(edit self, other: Counts) {
   for at in 0..6 { @dots[at].add(other.dots[at]) }
 }
 
-// The cells of a checked sheet that nothing has explained yet.
+// The cells of a checked sheet that nothing has explained yet, and those that the source explains.
 pub type Evidence {
   pub readonly id: SheetId,
   pub readonly source: Text,
   pub readonly cells: Frozen<List<Cell>>,
+  pub readonly source_cells: List<Cell>,
   counts: Counts,
 }
   claim braille.is_in_reading_order(@cells.value)
@@ -107,10 +108,15 @@ pub spec fn are_in_order(pages: [Evidence]) -> Bool {
   }
 }
 
-pub fn Evidence.new(id: SheetId, source: Text, cells: Frozen<List<Cell>>) -> Evidence {
+pub fn Evidence.new(
+  id: SheetId,
+  source: Text,
+  cells: Frozen<List<Cell>>,
+  source_cells: List<Cell> = [],
+) -> Evidence {
   require braille.is_in_reading_order(cells.value)
 
-  Evidence { id, source, cells, counts: counts_of(cells.value) }
+  Evidence { id, source, cells, source_cells, counts: counts_of(cells.value) }
 }
 
 pub fn Evidence.wrong_cells(self) -> Int { @counts.wrong }
@@ -136,13 +142,20 @@ pub fn Evidence.shows(self, pattern: Pattern) -> Bool {
   @has_errors() and @cells.value.any(cell => pattern.shows_in(cell))
 }
 
+// Whether a mistake of the source's looks like this pattern's work. The machine isn't blamed for
+// that, but it isn't cleared either, since another machine with the same fault would look the same.
+pub fn Evidence.may_hide(self, pattern: Pattern) -> Bool {
+  @source_cells.any(cell => pattern.shows_in(cell))
+}
+
 // Drops the cells that this pattern explains.
 pub fn Evidence.without(self, pattern: Pattern) -> Evidence {
-  claim result.id == @id
+  claim result.id == @id and result.source_cells == @source_cells
   claim result.cells.value == @cells.value.filter(cell => not pattern.shows_in(cell))
 
   if not @shows(pattern) { return self }
-  Evidence(@id, @source, Frozen.of(@cells.value.filter(cell => not pattern.shows_in(cell))))
+  rest = @cells.value.filter(cell => not pattern.shows_in(cell))
+  Evidence(@id, @source, Frozen.of(rest), @source_cells)
 }
 
 const last_column = u8.max_value()

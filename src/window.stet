@@ -263,7 +263,8 @@ fn Doubt.new(episode: Episode, stretch: [Evidence]) -> Doubt {
 // isn't surely beyond the fault can't count as clear, but its errors count.
 fn Doubt.is_lifted_by(edit self, page: Evidence, pattern: Pattern, is_outside: Bool) -> Bool {
   spec chances = (old @damage).count_chances(page)
-  spec counts = is_outside and page.spoiled_cells(pattern) == 0 and chances > 0
+  spec counts =
+    is_outside and not page.may_hide(pattern) and page.spoiled_cells(pattern) == 0 and chances > 0
   claim identical(self, Doubt { ..old self, clear_pages: @clear_pages, clear_cells: @clear_cells })
   claim if page.spoiled_cells(pattern) > 0 {
     @clear_pages == 0 and @clear_cells == 0
@@ -285,7 +286,7 @@ fn Doubt.is_lifted_by(edit self, page: Evidence, pattern: Pattern, is_outside: B
     return false
   }
 
-  if not is_outside { return false }
+  if not is_outside or page.may_hide(pattern) { return false }
   spared = @damage.count_chances(page)
   if spared == 0 { return false }
 
