@@ -155,6 +155,19 @@ def try_fault_that_comes_and_goes():
     assert unread <= whole, unread - whole
 
 
+def try_many_causes_in_many_copies():
+    """A book has a typo on each of its 200 pages, and 10,000 copies that nobody has read."""
+    for machine in ["east", "west"]:
+        post_run(machine, f"proof-{machine}", "reader", 200, -2)
+        pages = [checked(page, [21], [10]) for page in range(1, 201)]
+        call("pia", "POST", "/checks", {"volume": f"proof-{machine}", "pages": pages}, 201)
+    for number in range(10_000):
+        post_run("south", f"reader-{number}", "reader", 200, -2)
+
+    copies = [it for it in report("/inspections")["volumes"] if it["source"] == "reader"]
+    assert len(copies) == 10_000 and all(it["pages"] == [{"first": 1, "last": 200}] for it in copies)
+
+
 def try_largest_inputs():
     luck = random.Random(2)
 
@@ -198,6 +211,7 @@ try:
     check_reports(*history)
     try_fault_that_comes_and_goes()
     try_largest_inputs()
+    try_many_causes_in_many_copies()
     server.terminate()
     assert server.wait(30) == 0
 finally:
