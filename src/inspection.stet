@@ -150,6 +150,10 @@ spec fn is_true_of(reason: Reason, sheets: [Unchecked], causes: [Cause]) -> Bool
   }
 }
 
+spec fn spoils_any(cause: Cause, sheets: [Unchecked]) -> Bool {
+  any sheet in sheets { may_have_spoiled(cause, sheet) }
+}
+
 // Returns none if no cause may have spoiled an unchecked page of this volume.
 pub fn inspection_of(volume: Volume, causes: [Cause]) -> Inspection? {
   // The pages to inspect are exactly the unchecked ones that some cause may have spoiled.
@@ -174,6 +178,12 @@ pub fn inspection_of(volume: Volume, causes: [Cause]) -> Inspection? {
   claim if result is some(found) {
     found.volume == volume.name
       and every reason in found.reasons { is_true_of(reason, unchecked_sheets(volume), causes) }
+  }
+
+  // A volume's entry doesn't grow with the number of causes, but gives as many as it has room for.
+  claim if result is some(found) {
+    found.reasons.size
+      == min(20, causes.count(cause => spoils_any(cause, unchecked_sheets(volume))))
   }
 
   sheets = unchecked_sheets(volume)
