@@ -48,7 +48,7 @@ lines, in Unicode's six-dot braille, where a space is a blank cell too.
 | `DELETE /volumes/:volume/runs/:run` | managers | Withdraws a mistaken run that has no checks |
 | `GET /dots` | managers | Each dot's missing and extra counts and rates. Narrow it by `machine`, `source`, `volume`, `from` and `before` |
 | `GET /causes` | managers | Likely causes, with their evidence and times |
-| `GET /inspections` | managers | The volumes with unchecked pages that a cause may have spoiled, most pages first |
+| `GET /inspections` | managers | The volumes with unchecked pages that a cause may have spoiled, most pages first. Each has all of those pages, a `cause_count`, and `reasons` for the first 20 causes, in the order of `/causes` |
 
 ## How causes are found
 
@@ -153,8 +153,9 @@ Proved:
   rule out luck. That the fault had really gone by then is an estimate.
 - **The list to inspect (4, 7).** Given the causes, a volume's pages to inspect are exactly its
   unchecked ones that are within the bounds of a fault of their machine, or are a mistranscribed page
-  of its source. Each reason has exactly its own cause's pages. Counting the pages, and gathering the
-  volumes into a reply, are only tested.
+  of its source. Its causes are counted exactly, it has a reason for as many as fit, and each reason has
+  exactly its own cause's pages. Counting the pages, choosing the 20 reasons, and gathering the volumes
+  into a reply are only tested.
 - **Reading a page.** A page that's accepted has at least one cell, and its cells are in reading order.
   That each cell has the dots that were posted is only tested.
 
@@ -179,4 +180,4 @@ with ragged lines and few cells that have dot 6. None came from a real publisher
 The data is kept in memory, and each report reads all of it. With a million pages embossed and 50,000
 checked, the server took 300 MB, and each report under half a second. Hundreds of open causes cost more.
 When one machine embossed all of those pages, and lost a line at random on one in ten, `/causes` took
-3 s, and `/inspections` answered 507, since it gives every volume a reason for each such cause.
+under 4 s, and `/inspections` under 5 s, for a reply of 24 MB.

@@ -121,12 +121,17 @@ pub fn ranges_of(pages: [Int]) -> List<PageRange> {
 // The pages of one volume that one cause may have spoiled. `cause` is its position in the list.
 pub data Reason { cause: Size, pages: List<PageRange> }
 
-// `pages` are those of all of its reasons.
+// A reason for each of hundreds of causes, in each of thousands of volumes, wouldn't fit in a
+// reply.
+const max_reasons = 20
+
+// `pages` are those of all `cause_count` causes, though only the first few have `reasons`.
 pub data Inspection {
   volume: Text,
   source: Text,
   page_count: Int,
   pages: List<PageRange>,
+  cause_count: Int,
   reasons: List<Reason>,
 }
 
@@ -134,13 +139,9 @@ spec fn is_suspect(page: Int, sheets: [Unchecked], cause: Cause) -> Bool {
   any sheet in sheets { sheet.id.page == page and may_have_spoiled(cause, sheet) }
 }
 
-// `sheets` are all of this source.
-fn suspect_pages(sheets: [Unchecked], source: Str, cause: Cause) -> List<Int> {
-  proved require every sheet in sheets { sheet.source == source }
+fn suspect_pages(sheets: [Unchecked], cause: Cause) -> List<Int> {
   claim every page: Int { result.has(page) == is_suspect(page, sheets, cause) }
 
-  // Most causes are other sources' mistakes, which aren't worth trying page by page.
-  if cause is :source(mistake) and mistake.source != source { return [] }
   sheets.filter_map(sheet => if may_have_spoiled(cause, sheet) { sheet.id.page } else { none })
 }
 
@@ -152,6 +153,37 @@ spec fn is_true_of(reason: Reason, sheets: [Unchecked], causes: [Cause]) -> Bool
 
 spec fn spoils_any(cause: Cause, sheets: [Unchecked]) -> Bool {
   any sheet in sheets { may_have_spoiled(cause, sheet) }
+}
+
+// Most causes are of another source, machine or time, and aren't worth trying page by page.
+fn is_worth_trying(cause: Cause, volume: Volume) -> Bool {
+  claim result or every sheet: Unchecked {
+    not (is_unchecked_in(sheet, volume) and may_have_spoiled(cause, sheet))
+  }
+
+  match cause {
+    :machine(fault) => volume.printings.any(printing => {
+      fault.window.has_time(printing.run.embossed_at) and printing.run.machine == fault.machine
+    })
+    :source(mistake) => mistake.source == volume.source()
+  }
+}
+
+// The positions of the causes that may have spoiled one of a volume's unchecked sheets.
+fn causes_in(volume: Volume, sheets: [Unchecked], causes: [Cause]) -> List<Size> {
+  proved require every sheet in sheets { is_unchecked_in(sheet, volume) }
+  claim result.size == causes.count(cause => spoils_any(cause, sheets))
+  claim every at in result { at < causes.size }
+  claim every at, cause in causes { result.has(at) == spoils_any(cause, sheets) }
+
+  var found = List<Size>()
+  for at, cause in causes {
+    if is_worth_trying(cause, volume) and sheets.any(sheet => may_have_spoiled(cause, sheet)) {
+      found.push(at)
+    }
+  }
+
+  found
 }
 
 // Returns none if no cause may have spoiled an unchecked page of this volume.
@@ -182,32 +214,24 @@ pub fn inspection_of(volume: Volume, causes: [Cause]) -> Inspection? {
 
   // A volume's entry doesn't grow with the number of causes, but gives as many as it has room for.
   claim if result is some(found) {
-    found.reasons.size
-      == min(20, causes.count(cause => spoils_any(cause, unchecked_sheets(volume))))
+    found.cause_count == causes.count(cause => spoils_any(cause, unchecked_sheets(volume)))
+      and found.reasons.size == min(20, found.cause_count)
   }
 
   sheets = unchecked_sheets(volume)
-  var reasons = List<Reason>(), suspect = Set<Int>()
-  for at, cause in causes {
-    invariant every page: Int {
-      suspect.has(page) == any i in 0..at { is_suspect(page, sheets, causes[i]) }
-    }
+  culprits = causes_in(volume, sheets, causes)
+  if culprits.is_empty() { return none }
+  pages = sheets.filter_map(sheet => {
+    if culprits.any(at => may_have_spoiled(causes[at], sheet)) { sheet.id.page } else { none }
+  })
 
-    invariant every reason in reasons { is_true_of(reason, sheets, causes) }
-
-    pages = suspect_pages(sheets, volume.source(), cause)
-    if pages.is_empty() { continue }
-    suspect.extend(pages)
-    reasons.push(Reason { cause: at, pages: ranges_of(pages) })
-  }
-
-  if suspect.is_empty() { return none }
-  pages = ranges_of(suspect.keys().sorted())
   Inspection {
     volume: volume.name,
     source: volume.source(),
-    page_count: suspect.size,
-    pages,
-    reasons,
+    page_count: pages.size,
+    pages: ranges_of(pages),
+    cause_count: culprits.size,
+    reasons: culprits.first_items(max_reasons)
+      .map(at => Reason { cause: at, pages: ranges_of(suspect_pages(sheets, causes[at])) }),
   }
 }

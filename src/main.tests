@@ -420,6 +420,29 @@ test "a transcription mistake puts that page of every unchecked copy on the list
   })
 }
 
+test "a volume lists every cause's pages and counts them all, but gives only 20 reasons" {
+  with_server(() => {
+    for machine in ["east", "west"] {
+      _ = post_run(machine, machine, "poem", (1, 21), 1)
+      _ = post_checks("pia", machine, List.filled_by(21, at => page(at + 1, "⠕", "⠊")))
+    }
+
+    // This machine's fault comes before the source's mistakes.
+    _ = post_run("west", "unread", "poem", (1, 21), 2)
+    _ = post_run("west", "unread", "poem", (30, 31), 4)
+    _ = post_checks("pia", "unread", [page(30, pangram, pangram_without_dot_3)])
+    _ = post_run("west", "v1", "tale", (1, 1), 3)
+    _ = post_checks("pia", "v1", [page(1, pangram, pangram)])
+
+    expect to_inspect() == ["unread 1-21 31-31"]
+    report = client("meg").get("/inspections")
+    expect report.int_at("volumes.0.cause_count") == 22
+    expect report.int_at("volumes.0.reasons.size") == 20
+    expect report.text_at("volumes.0.reasons.0.cause") == "west: failing pin, dot 3 is missing"
+    expect report.json_at("volumes.0.reasons.0.pages") == `[{"first":31,"last":31}]`
+  })
+}
+
 const full_line: Text = "⠞⠓⠑ ⠟⠥⠊⠉⠅ ⠃⠗⠕⠺⠝ ⠋⠕⠭ ⠚⠥⠍⠏⠎ ⠕⠧⠑⠗"
 const line_without_dot_3: Text = "⠚⠓⠑ ⠛⠡⠊⠉⠁ ⠃⠓⠑⠺⠙ ⠋⠑⠩ ⠚⠡⠉⠋⠊ ⠑⠣⠑⠓"
 const blank_line: Text = " ".repeat(30)

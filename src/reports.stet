@@ -1,8 +1,9 @@
 // The routes that managers read. Each report is worked out afresh from the stored runs and checks,
-// so a late or withdrawn one changes it at once.
+// so a late or withdrawn one changes it at once. A long reply is encoded inside `database.read`,
+// where that holds up no other caller and isn't stopped by a request's CPU limit.
 
 import json { Json }
-import server/http { Request }
+import server/http { Request, Response }
 import server/verbs { Verbs }
 import ./access { Manager }
 import ./cause
@@ -93,11 +94,10 @@ fn show_dots(_: Manager, request: Request, selection: Selection) -> DotsView {
 
 data CausesView is Json { causes: List<CauseView> }
 
-fn show_causes(_: Manager, request: Request) -> CausesView {
+fn show_causes(_: Manager, request: Request) -> Response {
   database.read(request, state => {
-    CausesView {
-      causes: cause.find_causes(state.checked_sheets()).map(found => cause_view.view_of(found)),
-    }
+    causes = cause.find_causes(state.checked_sheets()).map(found => cause_view.view_of(found))
+    http.json_of(200, CausesView { causes })
   })
 }
 
@@ -108,12 +108,13 @@ data InspectionView {
   source: Text,
   page_count: Int,
   pages: List<PageRange>,
+  cause_count: Int,
   reasons: List<ReasonView>,
 }
 
 data InspectionsView is Json { volumes: List<InspectionView> }
 
-fn show_inspections(_: Manager, request: Request) -> InspectionsView {
+fn show_inspections(_: Manager, request: Request) -> Response {
   database.read(request, state => {
     causes = cause.find_causes(state.checked_sheets())
     var volumes = List<InspectionView>()
@@ -131,11 +132,12 @@ fn show_inspections(_: Manager, request: Request) -> InspectionsView {
         source: found.source,
         page_count: found.page_count,
         pages: found.pages,
+        cause_count: found.cause_count,
         reasons,
       })
     }
 
     volumes.sort_by(volume => -volume.page_count)
-    InspectionsView { volumes }
+    http.json_of(200, InspectionsView { volumes })
   })
 }

@@ -302,3 +302,9 @@ pub fn Window.has(self, sheet: SheetId) -> Bool {
   not (@clear_before is some(clear) and sheet.is_before(clear))
     and not (@clear_after is some(clear) and clear.is_before(sheet))
 }
+
+// Whether it may have touched any sheet of a run with this time.
+pub fn Window.has_time(self, embossed_at: Moment) -> Bool {
+  not (@clear_before is some(clear) and embossed_at < clear.embossed_at)
+    and not (@clear_after is some(clear) and clear.embossed_at < embossed_at)
+}
