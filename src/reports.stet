@@ -3,6 +3,7 @@
 // where that holds up no other caller and isn't stopped by a request's CPU limit.
 
 import json { Json }
+import system
 import server/http { Request, Response }
 import server/verbs { Verbs }
 import ./access { Manager }
@@ -15,9 +16,12 @@ import ./state { database }
 import ./tally
 
 pub fn add_routes(edit router: http.Router<Text>) {
-  router.read("GET /dots", show_dots)
-  router.read("GET /causes", show_causes)
-  router.read("GET /inspections", show_inspections)
+  // A report's memory grows with the stored checks, so any fixed limit would one day end them all.
+  router.with(http.Options { memory: system.no_limit }, group => {
+    group.read("GET /dots", show_dots)
+    group.read("GET /causes", show_causes)
+    group.read("GET /inspections", show_inspections)
+  })
 }
 
 // The times are those of embossing. `from` is included, and `before` isn't.
