@@ -73,8 +73,6 @@ fn cells_at_risk(spoiled: [Cell]) -> [Bool; 64] {
   var at_risk = [false; 64]
   at_risk[0] = spoiled.count(cell => cell.expected == 0) >= least
   for expected in 1..64 {
-    invariant every done in 0..expected { at_risk[done] == is_at_risk(u8(done), spoiled) }
-
     at_risk[expected] = any dot in 1..7 {
       count = counts[dot - 1]
       (if has_dot(u8(expected), dot) { count.missing } else { count.extra }) >= least

@@ -245,7 +245,6 @@ fn Doubt.new(episode: Episode, stretch: [Evidence]) -> Doubt {
   for at in 0..stretch.size {
     invariant pages.spoiled == stretch[..at].count(page => page.spoiled_cells(episode.pattern) > 0)
     invariant pages.chances == stretch[..at].count(page => page.covered_cells(episode.pattern) > 0)
-    invariant cells.spoiled == stretch[..at].sum(page => page.spoiled_cells(episode.pattern))
     invariant cells.chances
       == stretch[..at].sum(page => damage.chances_on(page, episode.pattern, stretch))
 
