@@ -1,21 +1,37 @@
 # Notes
 
 ## Open questions
+- **Worse trouble can go unreported where milder trouble is found.** If line 25 is lost on one page in
+  twenty, that's feed trouble. If the last 7 lines are, or the whole page, there's no cause and nothing
+  to inspect, since no one line stands out from the rest. Lost on every page, those 7 lines are
+  `unexplained`. Should a line be compared with the median line, as a pin is with the other pins, and
+  should a page that's bad all over be a sighting of `unexplained`?
+- **Feed trouble that comes back** takes three new pages. If a line was lost on five pages in a row, and
+  is lost again on the latest two checks, the cause still reads as over, and nothing is listed. Should
+  one sighting reopen a known cause?
+- **The same page of each copy.** If proofreaders read page 1 of every copy, and one machine loses a line
+  on all of its own, that's one page of text and no cause, even if another machine's copy is right.
+  Should copies count separately once another machine has shown that the source is sound?
 - **Sightings that agree by chance.** Three unrelated bursts of errors on one line are feed trouble by
   the rule for faults that come and go, and list every unread volume around them. README.md has the
   numbers. Should a place need more sightings on a machine that has many at other places?
 - **A cause that never closes.** One stray wrong cell makes a page not clear, so ten times a long gap
   may never be reached. Should such a page count as clear, or should a manager be able to record a repair?
-- **Faults that come in bursts** have a usual gap of 0, so each burst is called over at once. Should a
-  burst count as one sighting?
+- **Faults that come in bursts** have a usual gap of 0, so each burst is called over at once, and an
+  unread volume between two bursts isn't listed. Should a burst count as one sighting?
 - **Two machines with the same failing pin.** If both emboss the same page of a text, they make the
   same wrong cells, and SPEC.md attributes those to the source. The service follows SPEC.md, so only
-  other pages can show the pins. The dot totals still count those cells. Should a great many source
-  cells that all lack one dot be blamed on the pins instead?
+  other pages can show the pins, and until they do, neither machine's other titles are listed. The dot
+  totals still count those cells. Should a great many source cells that all lack one dot be blamed on
+  the pins instead?
 - **How much evidence makes a cause likely?** SPEC.md doesn't say. The thresholds are our own, and
   haven't been tried on a real publisher's findings. On short pages, stray errors raise a false pin now
   and then, and README.md has the numbers. Feed trouble and unexplained errors take three pages, but
   only the first and the last have to be over the rate. Should all three?
+- **A machine whose clock is behind.** Its reprint can be dated before the sheet that it replaced, and the
+  page then still reads as clean. Should a run that's posted after a later one of its pages be flagged?
+- **Two proofreaders with the same findings.** Only the first is recorded, so if they withdraw theirs,
+  the page is unchecked again. Should the second one's be kept?
 
 ## Rules that must always hold
 1. A dot's missing rate counts only checked cells that should have had that dot.
@@ -29,7 +45,8 @@
 7. An unchecked page that a machine embossed between two sightings of one cause is always on the list
    to inspect.
 8. A fault that shows on every page is bounded by the nearest clear page, unless it's so weak that one
-   clear page could be luck.
+   clear page could be luck. A page isn't clear if it couldn't have shown the fault, or if a source's
+   mistake may hide it.
 
 ## Other rules
 - A volume's or a source's name is 1 to 100 ASCII letters, digits, `-` or `_`, and case matters.

@@ -111,6 +111,8 @@ The rule has limits:
   be a cause for each burst, and the unchecked pages between those aren't listed.
 - One stray error at the line, column or dot starts the count of clear pages again. Where those are
   common, a cause may stay open long after a repair, with all of the machine's later pages listed.
+- Where a quarter of a page or more is lost, no line stands out, so the page is no sighting. That's
+  reported as `unexplained` if it happens often enough, and else not at all.
 - Unrelated errors can count together. Three garbled words that happen to be on the same line look like
   feed trouble, and so does a pin that happens to stick for the same line three times.
 
@@ -149,8 +151,8 @@ Proved:
   check that meets the rules above, and is missing only if none does. Those look at the cells that no
   earlier kind of cause explains. A sheet is outside the bounds only if it surely came before every page
   from the first to the last that shows the fault, or after every one. A fault that shows on each of
-  several pages has the nearest clear page that can bound it, unless that page has too few cells to
-  rule out luck. That the fault had really gone by then is an estimate.
+  several pages has the nearest clear page that can bound it, unless too few of its cells could have
+  been spoiled to rule out luck. That the fault had really gone by then is an estimate.
 - **The list to inspect (4, 7).** Given the causes, a volume's pages to inspect are exactly its
   unchecked ones that are within the bounds of a fault of their machine, or are a mistranscribed page
   of its source. Its causes are counted exactly, it has a reason for as many as fit, and each reason has
@@ -175,9 +177,12 @@ with ragged lines and few cells that have dot 6. None came from a real publisher
 - Short pages raise more. With a random dot pressed flat in one cell in 100, if it was there, 1,500
   pages of prose raised no false pin and 1,500 of verse raised 2. With one in 30, they raised 4 and 10.
   No place was blamed.
+- With 0 to 12 stray errors on each of 53,000 pages of prose, there were 415 false faults. Another 608
+  pages were called mistranscribed, where two machines had made the same stray error by chance.
 - One cell that fails in a line of under 20 cells is over 5% of it, so it may be reported as the line.
 
 The data is kept in memory, and each report reads all of it. With a million pages embossed and 50,000
 checked, the server took 300 MB, and each report under half a second. Hundreds of open causes cost more.
 When one machine embossed all of those pages, and lost a line at random on one in ten, `/causes` took
-under 4 s, and `/inspections` under 5 s, for a reply of 24 MB.
+under 4 s, and `/inspections` under 5 s, for a reply of 24 MB. While it runs, a report needs about 700
+bytes more for each checked page. It has no limit on that but the server's own, and 30 s to answer.
