@@ -12,26 +12,6 @@
 - **The same page of each copy.** If proofreaders read page 1 of every copy, and one machine loses a line
   on all of its own, that's one page of text and no cause, even if another machine's copy is right.
   Should copies count separately once another machine has shown that the source is sound?
-- **Sightings that agree by chance.** Three unrelated bursts of errors on one line are feed trouble by
-  the rule for faults that come and go, and list every unread volume around them. README.md has the
-  numbers. Should a place need more sightings on a machine that has many at other places?
-- **A cause that never closes.** One stray wrong cell makes a page not clear, so ten times a long gap
-  may never be reached. Should such a page count as clear, or should a manager be able to record a repair?
-- **Faults that come in bursts** have a usual gap of 0, so each burst is called over at once, and an
-  unread volume between two bursts isn't listed. Should a burst count as one sighting?
-- **Two machines with the same failing pin.** If both emboss the same page of a text, they make the
-  same wrong cells, and SPEC.md attributes those to the source. The service follows SPEC.md, so only
-  other pages can show the pins, and until they do, neither machine's other titles are listed. The dot
-  totals still count those cells. Should a great many source cells that all lack one dot be blamed on
-  the pins instead?
-- **How much evidence makes a cause likely?** SPEC.md doesn't say. The thresholds are our own, and
-  haven't been tried on a real publisher's findings. On short pages, stray errors raise a false pin now
-  and then, and README.md has the numbers. Feed trouble and unexplained errors take three pages, but
-  only the first and the last have to be over the rate. Should all three?
-- **A machine whose clock is behind.** Its reprint can be dated before the sheet that it replaced, and the
-  page then still reads as clean. Should a run that's posted after a later one of its pages be flagged?
-- **Two proofreaders with the same findings.** Only the first is recorded, so if they withdraw theirs,
-  the page is unchecked again. Should the second one's be kept?
 
 ## Rules that must always hold
 1. A dot's missing rate counts only checked cells that should have had that dot.
@@ -52,8 +32,8 @@
 - A volume's or a source's name is 1 to 100 ASCII letters, digits, `-` or `_`, and case matters.
 - A volume has pages 1 to 2,000, up to 4,000 runs and one source. A corrected text needs a new source
   name, or its unchecked copies are listed for the old mistakes.
-- `embossed_at` is when the run began, and its pages follow in rising order. The machine's clock is
-  trusted to order runs and reprints, but a time over 5 minutes ahead is refused.
+- `embossed_at` is when the run began, and its pages follow in rising order. A time over 5 minutes
+  ahead is refused.
 - Two runs of the same page of a volume can't have the same time. Other runs that share a time have
   no known order, so a check of one never clears the other, and an error on either starts the count
   of clear pages again. If a fault was first or last seen on two such runs, its bound at that end has

@@ -116,6 +116,15 @@ The rule has limits:
 - Unrelated errors can count together. Three garbled words that happen to be on the same line look like
   feed trouble, and so does a pin that happens to stick for the same line three times.
 
+### Other limits
+
+- The same wrong cell on two machines is the source's, even if both have the same dead pin. Only other
+  pages can then show the pins, and until they do, neither machine's other titles are listed.
+- A machine's clock is trusted, however late its run is posted. If it's behind, a reprint can be dated
+  before the sheet that it replaced, and the page then still reads as clean.
+- Two proofreaders' identical findings are one check, whose author is the first. If it's withdrawn, the
+  page is unchecked again.
+
 ## What's proved, and what's tested
 
 The numbers are those of the rules in NOTES.md. Each proof covers every input on which the code
