@@ -576,6 +576,39 @@ test "a line that two machines lose on the same pages is blamed on the source al
   })
 }
 
+test "feed trouble that's back on a volume's last two pages is a second cause" {
+  with_server(() => {
+    post_five_volumes(blank_line, (volume, number, line) => {
+      volume == 3 and number is 11..=15 | 99 | 100 and line == 25
+    })
+
+    expect listed_causes() == [
+      (east_line_25, 125, "v3:10 v3:11 v3:15 v3:16"),
+      (east_line_25, 50, "v3:98 v3:99 v3:100 v5:1"),
+    ]
+    expect to_inspect() == ["v4 1-100"]
+  })
+}
+
+test "one earlier page is a cause too, if it lost the same line" {
+  earlier_line = each(25, 24)
+  with_server(() => {
+    post_five_volumes(blank_line, (volume, number, line) => {
+      (volume, number, line) == (1, 100, earlier_line)
+        or (volume == 3 and number is 11..=15 and line == 25)
+    })
+
+    later = (east_line_25, 125, "v3:10 v3:11 v3:15 v3:16")
+    if earlier_line == 25 {
+      expect listed_causes() == [later, (east_line_25, 25, "v1:99 v1:100 v1:100 v3:1")]
+      expect to_inspect() == ["v2 1-100"]
+    } else {
+      expect listed_causes() == [later]
+      expect to_inspect().is_empty()
+    }
+  })
+}
+
 // With so few of each, steps often overlap, reprint a page or share a time.
 type Few = Int where 1 <= it <= 3
 type Finding = clean | lost_dot | typo
