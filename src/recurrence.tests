@@ -104,6 +104,35 @@ test "sightings that are split off are feed trouble only if three are left toget
   expect spans(:line, "xx 20 xx 20 xx 30") == ["open [1 46] 68"]
 }
 
+// One or two spoiled pages, which lie this many clear ones further from a cause than the last did.
+data Relapse { pause: u8, is_double: Bool } where pause <= 200
+type Relapses = List<Relapse> where it.size <= 3
+
+fn Relapse.words(self) -> List<Text> {
+  ["{@pause}", if @is_double { "xx" } else { "x" }]
+}
+
+test "every sighting that counts together with a cause's is in a cause, and no other lone one is" (
+  earlier: Relapses,
+  later: Relapses,
+) {
+  planted = each(Planted.line, Planted.column)
+  words = earlier.flat_map(it => it.words()).reversed()
+    + ["x".repeat(12)]
+    + later.flat_map(it => it.words())
+  history = spelled_out("x 201 {words.join(" ")} 201 x")
+  sheets = sheets_with(planted, history)
+  found = fault.find_faults(sheets, source.find_mistakes(sheets))
+  for page in 1..=history.size {
+    if history[page - 1] != 'x' { continue }
+    is_reported = found.any(it => {
+      it.pattern == planted.pattern() and it.first_seen.page <= page <= it.last_seen.page
+    })
+
+    expect is_reported == (1 < page < history.size)
+  }
+}
+
 test "a pin that sticks for a line at a time isn't feed trouble, though each line's turn recurs" {
   sheets = full_sheets("east", "tale", 200, (page, cell) => {
     losing(dot_3, cell, page % 2 == 0 and cell.line == page / 2 % 25 + 1)
