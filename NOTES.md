@@ -6,9 +6,6 @@
   to inspect, since no one line stands out from the rest. Lost on every page, those 7 lines are
   `unexplained`. Should a line be compared with the median line, as a pin is with the other pins, and
   should a page that's bad all over be a sighting of `unexplained`?
-- **Feed trouble that comes back** takes three new pages. If a line was lost on five pages in a row, and
-  is lost again on the latest two checks, the cause still reads as over, and nothing is listed. Should
-  one sighting reopen a known cause?
 - **The same page of each copy.** If proofreaders read page 1 of every copy, and one machine loses a line
   on all of its own, that's one page of text and no cause, even if another machine's copy is right.
   Should copies count separately once another machine has shown that the source is sound?
@@ -27,6 +24,8 @@
 8. A fault that shows on every page is bounded by the nearest clear page, unless it's so weak that one
    clear page could be luck. A page isn't clear if it couldn't have shown the fault, or if a source's
    mistake may hide it.
+9. A sighting of a line or a column is never dropped for being too few, if it counts together with one
+   that's part of a cause.
 
 ## Other rules
 - A volume's or a source's name is 1 to 100 ASCII letters, digits, `-` or `_`, and case matters.
@@ -56,7 +55,8 @@
 - The causes that sightings are split into keep the usual gap of them all, apart from one that shows on
   each of several pages.
 - Sightings that are split off, and are too few to be a cause, are judged together with the next such
-  ones within 200 pages. If they're still too few, they aren't reported.
+  ones within 200 pages. If they then don't stand out, but count together with a cause's, each is
+  judged apart.
 - A page that has cells at a fault's place counts toward the usual gap, and can split the fault's
   sightings, even where it can't be a bound, because the fault couldn't have spoiled those cells or a
   source's mistake may hide it.

@@ -98,9 +98,12 @@ No findings can prove that such a fault has gone, so the service uses a simple r
   enough pages to leave at most a 5% chance that the fault spared them by luck.
 - A cause of several pages, with no clear one among them, isn't taken to come and go. It needs only
   the pages that rule out luck, which is the nearest clear one unless the fault is very weak.
+- When sightings of a line or a column count together, and any of them is part of a cause, none is
+  dropped for being too few. What's split off, before or after, is a cause with its own bounds, even if
+  it's one page.
 
-Feed trouble still takes 3 pages of text, and has to stand out over all the checked pages from its
-first to its last, apart from those that are bad all over. So if line 25 is lost on pages 10, 15, 20
+Otherwise feed trouble still takes 3 pages of text. It always has to stand out over all the checked
+pages from its first to its last, apart from those that are bad all over. So if line 25 is lost on pages 10, 15, 20
 and 25, the usual gap is 4, and `clear_after` is page 65.
 
 The rule has limits:

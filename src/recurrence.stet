@@ -122,6 +122,21 @@ fn with_usual_gaps(take sightings: List<Episode>, pages: [Evidence]) -> List<Epi
   sightings
 }
 
+// Splits the sightings into those that count together.
+fn groups_of(sightings: [Episode], pages: [Evidence]) -> List<List<Episode>> {
+  var groups = List<List<Episode>>()
+  for at, sighting in sightings {
+    if edit groups.last() is some(group)
+        and gap_between(sightings[at - 1], sighting, pages) <= max_gap {
+      group.push(sighting)
+    } else {
+      groups.push([sighting])
+    }
+  }
+
+  groups
+}
+
 fn gap_between(earlier: Episode, later: Episode, pages: [Evidence]) -> Size {
   pages[earlier.last + 1..later.first].count(page => page.could_show(later.pattern))
 }
@@ -158,8 +173,8 @@ fn Signs.new(
 }
 
 spec fn Signs.dismiss(self, sighting: Episode, pages: [Evidence], search: Search) -> Bool {
-  any stretch in @stretches(pages, search) {
-    stretch.takes_in(sighting) and not @inside(stretch).make_a_fault(stretch, pages, search)
+  any pool in @pool_scant(@stretches(pages), pages, search) {
+    pool.takes_in(sighting) and not @inside(pool).make_a_fault(pool, pages, search)
   }
 }
 
@@ -170,41 +185,84 @@ fn Signs.faults(self, pages: [Evidence], search: Search) -> List<Episode> {
     sighting.is_in_one_of(result) or @dismiss(sighting, pages, search)
   }
 
-  // A stretch is reported whole or else is too weak.
-  claim every stretch in @stretches(pages, search) {
-    result.has(stretch) or not @inside(stretch).make_a_fault(stretch, pages, search)
+  stretches = @stretches(pages)
+  Verdict { faults, rejected } = @judge(@pool_scant(stretches, pages, search), pages, search)
+  if search is :pins or rejected.is_empty() { return faults }
+
+  trusted = @trusted_sightings(faults, pages)
+  split_off = rejected
+    .filter(pool => @inside(pool).sightings.any(it => trusted.has(it.first)))
+    .flat_map(pool => parts_that_stand_out(pool, stretches, pages, search))
+  (faults + split_off).sorted_by(fault => fault.first)
+}
+
+// The faults that stand on their own, and the stretches of sightings that don't.
+data Verdict { faults: List<Episode> = [], rejected: List<Episode> = [] }
+
+fn Signs.judge(self, stretches: [Episode], pages: [Evidence], search: Search) -> Verdict {
+  claim every found in @episodes {
+    if found.is_in_one_of(stretches) { found.is_in_one_of(result.faults) }
   }
 
-  var faults = List<Episode>()
-  stretches = @stretches(pages, search)
+  // A stretch is reported whole or else is too weak.
+  claim every stretch in stretches {
+    result.faults.has(stretch) or not @inside(stretch).make_a_fault(stretch, pages, search)
+  }
+
+  var verdict = Verdict {}
   for at, stretch in stretches {
     invariant every found in @episodes {
-      if found.is_in_one_of(stretches[..at]) { found.is_in_one_of(faults) }
+      if found.is_in_one_of(stretches[..at]) { found.is_in_one_of(verdict.faults) }
     }
 
     invariant every done in stretches[..at] {
-      faults.has(done) or not @inside(done).make_a_fault(done, pages, search)
+      verdict.faults.has(done) or not @inside(done).make_a_fault(done, pages, search)
     }
 
     signs = @inside(stretch)
     if signs.make_a_fault(stretch, pages, search) {
-      faults.push(stretch)
+      verdict.faults.push(stretch)
+    } else if signs.episodes.is_empty() {
+      verdict.rejected.push(stretch)
     } else {
       // These were each found on their own, so they're faults whatever becomes of the stretch.
-      faults.append(signs.episodes.map(found => signs.with_own_gap(found)))
+      verdict.faults.append(signs.episodes.map(found => signs.with_own_gap(found)))
     }
   }
 
-  faults
+  verdict
+}
+
+// The positions of the sightings that are never too few, since they count together with one that's
+// part of a fault.
+fn Signs.trusted_sightings(self, faults: [Episode], pages: [Evidence]) -> Set<Size> {
+  reported = Set.of(faults.flat_map(fault => beginning_in(fault, @sightings).map(it => it.first)))
+  var trusted = Set<Size>()
+  for together in groups_of(@sightings, pages) {
+    if together.any(it => reported.has(it.first)) { trusted.extend(together.map(it => it.first)) }
+  }
+
+  trusted
+}
+
+// Stray errors can drown a long pool, and then its stretches are judged apart. Otherwise a second
+// sighting would hide the first.
+fn parts_that_stand_out(
+  pool: Episode,
+  stretches: [Episode],
+  pages: [Evidence],
+  search: Search,
+) -> List<Episode> {
+  if stands_out(pool, pages, search) { return [pool] }
+  beginning_in(pool, stretches).filter(stretch => stands_out(stretch, pages, search))
 }
 
 // The episodes and sightings, joined into the stretches that may each be one fault.
-fn Signs.stretches(self, pages: [Evidence], search: Search) -> List<Episode> {
+fn Signs.stretches(self, pages: [Evidence]) -> List<Episode> {
   claim every found in @episodes { found.is_in_one_of(result) }
   claim every sighting in @sightings { sighting.is_in_one_of(result) }
 
-  parts = (@episodes + @sightings).sorted_by(part => part.first)
-  @pool_scant(join_unsplit(parts, pages), pages, search)
+  join_unsplit((@episodes + @sightings).sorted_by(part => part.first), pages)
 }
 
 fn Signs.make_a_fault(self, stretch: Episode, pages: [Evidence], search: Search) -> Bool {

@@ -98,10 +98,24 @@ test "sightings on copies of one page of text aren't feed trouble" {
   expect spans_in(sheets, :line(8)).is_empty()
 }
 
-test "sightings that are split off are feed trouble only if three are left together" {
-  expect spans(:line, "1 xxxxxx 20 x 20 x 1") == ["1 [2 7] 8"]
+test "sightings that are split off are judged together, and are a fault if they count with one" {
+  expect spans(:line, "1 xxxxxx 20 x 1") == ["1 [2 7] 8", "27 [28 28] 29"]
+  expect spans(:line, "1 xxxxxx 20 x 20 x 1") == ["1 [2 7] 8", "open [28 49] open"]
   expect spans(:line, "1 xxxxxx 20 x 20 x 20 x 1") == ["1 [2 7] 8", "open [28 70] open"]
   expect spans(:line, "xx 20 xx 20 xx 30") == ["open [1 46] 68"]
+}
+
+test "a fault with no sighting of its own doesn't make a lone one count" {
+  expect spans(:line, "1 ooo 20 x 1") == ["1 [2 4] 5"]
+}
+
+test "two sightings that are split off are each a fault, if stray errors drown the pages between" {
+  sheets = full_sheets("east", "tale", 200, (page, cell) => {
+    is_stray = cell.line == page % 12 + 1 and cell.column is 3 | 11 | 19 | 27 | 35
+    losing(every_dot, cell, is_stray or (cell.line == 25 and page is 2..=7 | 30 | 190))
+  })
+
+  expect spans_in(sheets, :line(25)) == ["1 [2 7] 8", "29 [30 30] 31", "189 [190 190] 191"]
 }
 
 // One or two spoiled pages, which lie this many clear ones further from a cause than the last did.
