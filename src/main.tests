@@ -609,6 +609,43 @@ test "one earlier page is a cause too, if it lost the same line" {
   })
 }
 
+const east_unexplained: Text = "east: many errors that follow no dot or place"
+
+test "many lines, or all, that are lost on one page in twenty are a cause, which is still open" {
+  (first_lost, wrong_cells) = each((19, 2_625), (1, 9_375))
+  with_server(() => {
+    post_five_volumes(blank_line, (volume, number, line) => {
+      among_fifteen(volume, number) is not none and line >= first_lost
+    })
+
+    expect listed_causes() == [(east_unexplained, wrong_cells, "open v1:10 v5:90 open")]
+    expect to_inspect() == ["v2 1-100", "v4 1-100"]
+  })
+}
+
+test "three pages that each lose three other lines are a cause, but not if they lose two" {
+  lost_lines = each(3, 2)
+  with_server(() => {
+    post_five_volumes(blank_line, (volume, number, line) => {
+      number == 10 and 1 <= line - volume / 2 * 3 <= lost_lines
+    })
+
+    if lost_lines == 3 {
+      expect listed_causes() == [(east_unexplained, 225, "open v1:10 v5:10 open")]
+      expect to_inspect() == ["v2 1-100", "v4 1-100"]
+    } else {
+      expect listed_causes().is_empty()
+    }
+  })
+}
+
+test "two blank pages are no cause" {
+  with_server(() => {
+    post_five_volumes(blank_line, (volume, number, _) => volume <= 3 and number == 10)
+    expect listed_causes().is_empty()
+  })
+}
+
 // With so few of each, steps often overlap, reprint a page or share a time.
 type Few = Int where 1 <= it <= 3
 type Finding = clean | lost_dot | typo
