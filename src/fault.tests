@@ -123,6 +123,38 @@ test "a fault on one page in ten, at random, is one fault that takes in every un
   expect sheets.all(sheet => found[0].window.has(sheet.id))
 }
 
+// A page that loses some lines in a row, after this many clear pages. If `follows_smudges`, the
+// middle three of those have a few errors each, which are a cause of their own.
+data Ruin { pause: u8, first_line: Int, lines: Int, follows_smudges: Bool }
+  where pause <= 200 and 1 <= first_line <= 22 and 4 <= lines <= 26 - first_line
+
+type Ruins = List<Ruin> where 3 <= it.size <= 6
+
+test "three or more ruined pages that count together are each in a cause, whatever they lost" (
+  ruins: Ruins,
+) {
+  var ruined = Map<Int, Ruin>(), smudged = Set<Int>(), last_page = 0
+  for ruin in ruins {
+    middle = last_page + Int(ruin.pause) / 2
+    if ruin.follows_smudges and ruin.pause >= 4 { smudged.extend([middle - 1, middle, middle + 1]) }
+    last_page += Int(ruin.pause) + 1
+    ruined[last_page] = ruin
+  }
+
+  sheets = full_sheets("east", "tale", last_page, (page, cell) => {
+    if ruined.get(page) is some(ruin) {
+      return losing(every_dot, cell, 0 <= Int(cell.line) - ruin.first_line < ruin.lines)
+    }
+
+    losing(every_dot, cell, smudged.has(page) and (page + cell.line) % 40 + 1 == cell.column)
+  })
+
+  found = find_faults(sheets, source.find_mistakes(sheets))
+  for page in ruined.keys() {
+    expect found.any(it => it.first_seen.page <= page <= it.last_seen.page)
+  }
+}
+
 const dot_6: Dots = 0b100_000
 
 // Expects one fault in a book of 140 pages, whose window takes in pages 61 to 80 but not the ends.
