@@ -1,11 +1,6 @@
 # Notes
 
 ## Open questions
-- **Worse trouble can go unreported where milder trouble is found.** If line 25 is lost on one page in
-  twenty, that's feed trouble. If the last 7 lines are, or the whole page, there's no cause and nothing
-  to inspect, since no one line stands out from the rest. Lost on every page, those 7 lines are
-  `unexplained`. Should a line be compared with the median line, as a pin is with the other pins, and
-  should a page that's bad all over be a sighting of `unexplained`?
 - **The same page of each copy.** If proofreaders read page 1 of every copy, and one machine loses a line
   on all of its own, that's one page of text and no cause, even if another machine's copy is right.
   Should copies count separately once another machine has shown that the source is sound?
@@ -24,8 +19,9 @@
 8. A fault that shows on every page is bounded by the nearest clear page, unless it's so weak that one
    clear page could be luck. A page isn't clear if it couldn't have shown the fault, or if a source's
    mistake may hide it.
-9. A sighting of a line or a column is never dropped for being too few, if it counts together with one
-   that's part of a cause.
+9. A sighting of a line, a column or `unexplained` is never dropped for being too few, if it counts
+   together with one that's part of a cause.
+10. One machine's ruined pages that count together, on three pages of text, always give a cause.
 
 ## Other rules
 - A volume's or a source's name is 1 to 100 ASCII letters, digits, `-` or `_`, and case matters.

@@ -89,8 +89,11 @@ No findings can prove that such a fault has gone, so the service uses a simple r
 
 - A *sighting* is a checked page where one line, column or dot stands out by the thresholds above, with
   at least 6 wrong cells on that page.
-- One machine's sightings of the same line, column or dot count together when at most 200 checked pages
-  lie between one and the next. Only pages that could have shown the fault are counted.
+- A checked page is *ruined* when its wrong cells that neither the source nor another kind of cause
+  explains number at least 6, and at least a tenth of its cells that should have dots. A ruined page is
+  a sighting of `unexplained`.
+- One machine's sightings of the same line, column or dot, or of `unexplained`, count together when at
+  most 200 checked pages lie between one and the next. Only pages that could have shown the fault are counted.
 - Their *usual gap* is the median number of such pages between neighboring sightings, or the larger
   middle one if there are two. A lone sighting has 0.
 - It takes ten times the usual gap in clear pages in a row to split a cause, or to give it
@@ -98,13 +101,13 @@ No findings can prove that such a fault has gone, so the service uses a simple r
   enough pages to leave at most a 5% chance that the fault spared them by luck.
 - A cause of several pages, with no clear one among them, isn't taken to come and go. It needs only
   the pages that rule out luck, which is the nearest clear one unless the fault is very weak.
-- When sightings of a line or a column count together, and any of them is part of a cause, none is
-  dropped for being too few. What's split off, before or after, is a cause with its own bounds, even if
-  it's one page.
+- When sightings of a line, a column or `unexplained` count together, and any of them is part of a cause,
+  none is dropped for being too few. What's split off, before or after, is a cause with its own bounds,
+  even if it's one page.
 
-Otherwise feed trouble still takes 3 pages of text. It always has to stand out over all the checked
-pages from its first to its last, apart from those that are bad all over. So if line 25 is lost on pages 10, 15, 20
-and 25, the usual gap is 4, and `clear_after` is page 65.
+Otherwise feed trouble and ruined pages still take 3 pages of text. Feed trouble always has to stand out
+over all the checked pages from its first to its last, apart from those that are bad all over. So if line
+25 is lost on pages 10, 15, 20 and 25, the usual gap is 4, and `clear_after` is page 65.
 
 The rule has limits:
 - A bound is an estimate, and the fault may come back after it.
@@ -114,10 +117,11 @@ The rule has limits:
   be a cause for each burst, and the unchecked pages between those aren't listed.
 - One stray error at the line, column or dot starts the count of clear pages again. Where those are
   common, a cause may stay open long after a repair, with all of the machine's later pages listed.
-- Where a quarter of a page or more is lost, no line stands out, so the page is no sighting. That's
-  reported as `unexplained` if it happens often enough, and else not at all.
+- One or two ruined pages are no cause by themselves, however bad they are. Nor are pages far apart that
+  each lose under a tenth of their cells, at a different place each time.
 - Unrelated errors can count together. Three garbled words that happen to be on the same line look like
-  feed trouble, and so does a pin that happens to stick for the same line three times.
+  feed trouble, and so does a pin that happens to stick for the same line three times. Near a real cause,
+  it takes only one.
 
 ### Other limits
 

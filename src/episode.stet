@@ -74,9 +74,18 @@ pub fn find_episodes(pages: [Evidence], search: Search) -> List<Episode> {
   ended + open.filter_map((pattern, streak) => streak.episode(pattern, pages, search))
 }
 
-// The lines, columns or pins that stand out on this page alone.
+// Ask this once the other kinds of pattern have explained what they can.
+fn is_ruined(page: Evidence) -> Bool {
+  page.wrong_cells() >= max(least_wrong_cells, page.dotted_cells.ceil_div(10))
+}
+
+// The lines, columns or pins that stand out on this page alone, or `anywhere` if it's ruined.
 pub fn Search.sighted_on(self, page: Evidence) -> List<Pattern> {
-  if self is :spots | :leftovers or page.wrong_cells() < least_wrong_cells { return [] }
+  if self is :leftovers {
+    return if is_ruined(page) { [:anywhere] } else { [] }
+  }
+
+  if self is :spots or page.wrong_cells() < least_wrong_cells { return [] }
 
   // A place is a suspect once for each of its wrong cells, and most have too few to be worth
   // reading.

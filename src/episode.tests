@@ -82,3 +82,26 @@ test "errors at random follow no pin and no place" {
     expect episodes(pages, search).is_empty()
   }
 }
+
+// A line with this many cells that should have dots, of which the first few are lost, and 10
+// blanks.
+fn page_losing(lost: Int, dotted: Int) -> Evidence {
+  expected = "⠇".repeat(dotted) + " ".repeat(10)
+  found = " ".repeat(lost) + "⠇".repeat(dotted - lost) + " ".repeat(10)
+  sheet = samples.short_sheet("east", "tale", 1, expected, found)
+  Evidence(sheet.id, sheet.source, sheet.cells)
+}
+
+test "a page is ruined by 6 wrong cells that are a tenth of those that should have dots" {
+  expect is_ruined(page_losing(6, 60)) and is_ruined(page_losing(7, 61))
+  expect not is_ruined(page_losing(6, 61)) and not is_ruined(page_losing(5, 5))
+}
+
+test "explained cells don't ruin a page, but still count among those that should have dots" {
+  (dotted, is_enough) = each((60, true), (61, false))
+  whole = page_losing(8, dotted)
+  cells = whole.cells.value
+  rest =
+    Evidence(whole.id, whole.source, Frozen.of(copy cells[1..]), [cells[0]]).without(:column(2))
+  expect is_ruined(rest) == is_enough
+}

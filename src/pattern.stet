@@ -91,11 +91,13 @@ fn Counts.add(edit self, other: Counts) {
 }
 
 // The cells of a checked sheet that nothing has explained yet, and those that the source explains.
+// `dotted_cells` should have had dots, and include those that have been explained.
 pub type Evidence {
   pub readonly id: SheetId,
   pub readonly source: Text,
   pub readonly cells: Frozen<List<Cell>>,
   pub readonly source_cells: List<Cell>,
+  pub readonly dotted_cells: Int,
   counts: Counts,
 }
   claim braille.is_in_reading_order(@cells.value)
@@ -116,8 +118,11 @@ pub fn Evidence.new(
 ) -> Evidence {
   require braille.is_in_reading_order(cells.value)
 
-  Evidence { id, source, cells, source_cells, counts: counts_of(cells.value) }
+  dotted_cells = count_dotted(cells.value) + count_dotted(source_cells)
+  Evidence { id, source, cells, source_cells, dotted_cells, counts: counts_of(cells.value) }
 }
+
+fn count_dotted(cells: [Cell]) -> Int { cells.count(cell => cell.expected != 0) }
 
 pub fn Evidence.wrong_cells(self) -> Int { @counts.wrong }
 
@@ -151,11 +156,12 @@ pub fn Evidence.may_hide(self, pattern: Pattern) -> Bool {
 // Drops the cells that this pattern explains.
 pub fn Evidence.without(self, pattern: Pattern) -> Evidence {
   claim result.id == @id and result.source_cells == @source_cells
+  claim result.dotted_cells == @dotted_cells
   claim result.cells.value == @cells.value.filter(cell => not pattern.shows_in(cell))
 
   if not @shows(pattern) { return self }
   rest = @cells.value.filter(cell => not pattern.shows_in(cell))
-  Evidence(@id, @source, Frozen.of(rest), @source_cells)
+  Evidence { ..Evidence(@id, @source, Frozen.of(rest), @source_cells), dotted_cells: @dotted_cells }
 }
 
 const last_column = u8.max_value()

@@ -1,6 +1,6 @@
 // Faults that come and go. A sighting is a page where a line, a column or a pin stands out by
-// itself, and sightings count together across far more clear pages than would end an episode.
-// README.md gives the rule in a user's words.
+// itself, or that's ruined. Sightings count together across far more clear pages than would end an
+// episode. README.md gives the rule in a user's words.
 
 import ./episode { Episode, Search }
 import ./pattern { Evidence, Pattern }
@@ -189,7 +189,7 @@ fn Signs.faults(self, pages: [Evidence], search: Search) -> List<Episode> {
   Verdict { faults, rejected } = @judge(@pool_scant(stretches, pages, search), pages, search)
   if search is :pins or rejected.is_empty() { return faults }
 
-  trusted = @trusted_sightings(faults, pages)
+  trusted = @trusted_sightings(faults, pages, search)
   split_off = rejected
     .filter(pool => @inside(pool).sightings.any(it => trusted.has(it.first)))
     .flat_map(pool => parts_that_stand_out(pool, stretches, pages, search))
@@ -234,12 +234,19 @@ fn Signs.judge(self, stretches: [Episode], pages: [Evidence], search: Search) ->
 }
 
 // The positions of the sightings that are never too few, since they count together with one that's
-// part of a fault.
-fn Signs.trusted_sightings(self, faults: [Episode], pages: [Evidence]) -> Set<Size> {
+// part of a fault. Three ruined pages are enough too, even if a slighter fault comes between them.
+fn Signs.trusted_sightings(
+  self,
+  faults: [Episode],
+  pages: [Evidence],
+  search: Search,
+) -> Set<Size> {
   reported = Set.of(faults.flat_map(fault => beginning_in(fault, @sightings).map(it => it.first)))
   var trusted = Set<Size>()
   for together in groups_of(@sightings, pages) {
-    if together.any(it => reported.has(it.first)) { trusted.extend(together.map(it => it.first)) }
+    is_trusted = together.any(it => reported.has(it.first))
+      or (search is :leftovers and are_in_enough_text(together, pages, search))
+    if is_trusted { trusted.extend(together.map(it => it.first)) }
   }
 
   trusted
@@ -271,11 +278,14 @@ fn Signs.make_a_fault(self, stretch: Episode, pages: [Evidence], search: Search)
 
 // Stray errors now and then make a sighting, so one alone counts only if it's in an episode.
 fn Signs.are_enough(self, pages: [Evidence], search: Search) -> Bool {
-  if not @episodes.is_empty() { return true }
-  @sightings.size > 1
+  not @episodes.is_empty() or are_in_enough_text(@sightings, pages, search)
+}
+
+fn are_in_enough_text(sightings: [Episode], pages: [Evidence], search: Search) -> Bool {
+  sightings.size > 1
     and episode.is_in_enough_text(
-      @pattern,
-      @sightings.map(sighting => pages[sighting.first]),
+      sightings[0].pattern,
+      sightings.map(it => pages[it.first]),
       search,
     )
 }
@@ -472,7 +482,7 @@ fn shows_on_every_page(fault: Episode, pages: [Evidence]) -> Bool {
 // A pin that sticks for a line at a time makes sightings of every line sooner or later, so a place
 // has to stand out over its whole stretch too. Pages that are bad all over would only drown it.
 fn stands_out(stretch: Episode, pages: [Evidence], search: Search) -> Bool {
-  if search is :pins { return true }
+  if search is :pins | :leftovers { return true }
   telling = pages[stretch.first..stretch.last + 1].filter(
     page => not (page.shows(stretch.pattern)
       and search.is_bad_all_over(stretch.pattern.read([page])))

@@ -80,11 +80,11 @@ test "a fault on every page has the nearest bounds, however far apart its sighti
   expect pin("x 4 x 4 x 4 x 50 xxx 50") == ["open [1 16] 56", "66 [67 69] 70"]
 }
 
-test "feed trouble takes three sightings that count together" {
-  place = each(Planted.line, Planted.column)
-  expect spans(place, "x 200 x 200 x") == ["open [1 403] open"]
+test "feed trouble and ruined pages take three sightings that count together" {
+  planted = each(Planted.line, Planted.column, Planted.ruin)
+  expect spans(planted, "x 200 x 200 x") == ["open [1 403] open"]
   for history in ["x 30 x", "x 200 x 201 x", "x 201 x 200 x", "x 30 o 30 x"] {
-    expect spans(place, history).is_empty()
+    expect spans(planted, history).is_empty()
   }
 }
 
@@ -109,6 +109,10 @@ test "a fault with no sighting of its own doesn't make a lone one count" {
   expect spans(:line, "1 ooo 20 x 1") == ["1 [2 4] 5"]
 }
 
+test "ruined pages are a fault, though a slighter one parts them into twos" {
+  expect spans(:ruin, "1 xx 20 ooo 20 xx 1") == ["1 [2 3] 4", "23 [24 26] 27", "46 [47 48] 49"]
+}
+
 test "two sightings that are split off are each a fault, if stray errors drown the pages between" {
   sheets = full_sheets("east", "tale", 200, (page, cell) => {
     is_stray = cell.line == page % 12 + 1 and cell.column is 3 | 11 | 19 | 27 | 35
@@ -130,7 +134,7 @@ test "every sighting that counts together with a cause's is in a cause, and no o
   earlier: Relapses,
   later: Relapses,
 ) {
-  planted = each(Planted.line, Planted.column)
+  planted = each(Planted.line, Planted.column, Planted.ruin)
   words = earlier.flat_map(it => it.words()).reversed()
     + ["x".repeat(12)]
     + later.flat_map(it => it.words())
@@ -160,7 +164,10 @@ test "pages that are bad all over don't hide feed trouble that comes and goes" {
     losing(every_dot, cell, page % 20 == 10 or (page % 40 == 1 and cell.line == 25))
   })
 
-  expect spans_in(sheets, :line(25)) == ["open [1 81] open"]
+  found = fault.find_faults(sheets, source.find_mistakes(sheets))
+  expect found.map(it => (it.pattern, it.first_seen.page, it.last_seen.page))
+    == [(:line(25), 1, 81), (:anywhere, 10, 70)]
+  expect found.all(it => it.window.clear_before is none and it.window.clear_after is none)
 }
 
 test "an episode is kept, even if the longer stretch of its sightings doesn't stand out" {

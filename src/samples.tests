@@ -50,7 +50,7 @@ pub fn losing(dots: Dots, cell: Cell, is_faulty: Bool) -> Dots {
 }
 
 // The faults that `sheets_with` can plant.
-pub type Planted = line | column | missing_dot | extra_dot
+pub type Planted = line | column | missing_dot | extra_dot | ruin
 
 pub fn Planted.pattern(self) -> Pattern {
   match self {
@@ -58,11 +58,12 @@ pub fn Planted.pattern(self) -> Pattern {
     :column => :column(8)
     :missing_dot => :missing_dot(3)
     :extra_dot => :extra_dot(6)
+    :ruin => :anywhere
   }
 }
 
-// The dots that come out if the fault spoils this many of a page's cells. A pin's are on a
-// diagonal, which `shift` moves, so that they follow no place.
+// The dots that come out if the fault spoils this many of a page's cells. A pin's and a ruin's
+// are on a diagonal, which `shift` moves, so that they follow no place.
 fn Planted.emboss(self, cell: Cell, spoiled: Int, shift: Int) -> Dots {
   is_on_diagonal = (shift + cell.line + cell.column) % 8 == 0 and cell.line <= spoiled
   match self {
@@ -70,6 +71,7 @@ fn Planted.emboss(self, cell: Cell, spoiled: Int, shift: Int) -> Dots {
     :column => losing(0b111_111, cell, cell.column == 8 and cell.line <= spoiled)
     :missing_dot => losing(0b000_100, cell, is_on_diagonal)
     :extra_dot => if is_on_diagonal { cell.found | 0b100_000 } else { cell.found }
+    :ruin => if is_on_diagonal { cell.found ^ 0b111_111 } else { cell.found }
   }
 }
 
