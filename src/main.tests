@@ -458,15 +458,20 @@ fn check_whole_volume(volume: Str, found: fn(Int, Int) -> Text) {
   expect post_checks("pia", volume, pages).status() == 201
 }
 
-// East embosses v1 to v5, and nobody checks v2 or v4. `is_spoiled` is given the numbers of a
-// volume, a page and a line, and says whether that line was found as `spoiled`.
-fn post_five_volumes(spoiled: Text, is_spoiled: fn(Int, Int, Int) -> Bool) {
+// East embosses v1 to v5, and nobody checks v2 or v4. `found` is given the numbers of a volume, a
+// page and a line.
+fn post_five_volumes_as(found: fn(Int, Int, Int) -> Text) {
   for day in 1..=5 { _ = post_run("east", "v{day}", "s{day}", (1, 100), day) }
   for day in [1, 3, 5] {
-    check_whole_volume("v{day}", (number, line) => {
-      if is_spoiled(day, number, line) { spoiled } else { full_line }
-    })
+    check_whole_volume("v{day}", (number, line) => found(day, number, line))
   }
+}
+
+// `is_spoiled` says which lines were found as `spoiled`. The rest are right.
+fn post_five_volumes(spoiled: Text, is_spoiled: fn(Int, Int, Int) -> Bool) {
+  post_five_volumes_as((volume, number, line) => {
+    if is_spoiled(volume, number, line) { spoiled } else { full_line }
+  })
 }
 
 // Numbers pages 10, 30, 50, 70 and 90 of v1, v3 and v5 from 1 to 15.
@@ -643,6 +648,19 @@ test "two blank pages are no cause" {
   with_server(() => {
     post_five_volumes(blank_line, (volume, number, _) => volume <= 3 and number == 10)
     expect listed_causes().is_empty()
+  })
+}
+
+test "stray errors don't keep open a cause of ruined pages that come and go" {
+  with_server(() => {
+    post_five_volumes_as((volume, number, line) => match (volume, number, line) {
+      (3, 10 | 15 | 20 | 25, _) => blank_line
+      (3, 40 | 60, 1) => full_line.replace("⠞", "⠜")
+      _ => full_line
+    })
+
+    expect listed_causes() == [(east_unexplained, 2_500, "v1:70 v3:10 v3:25 v3:65")]
+    expect to_inspect() == ["v2 1-100"]
   })
 }
 
