@@ -181,6 +181,37 @@ test "an episode is kept, even if the longer stretch of its sightings doesn't st
   expect (found[0].last_seen.page, found[0].window.clear_after?.page) == (6, none)
 }
 
+// An `x` of the history is a blank page. Each other has 1,000 cells, of which `strays` says how
+// many are wrong, given its number. Those follow no dot or place.
+fn ruins_among(history: Str, strays: fn(Int) -> Int) -> List<Text> {
+  letters = spelled_out(history)
+  sheets = full_sheets("east", "tale", letters.size, (page, cell) => {
+    if letters[page - 1] == 'x' { return 0 }
+    at = (40 * Int(cell.line) + Int(cell.column) + 37 * page) % 1_000
+    is_stray = if strays(page) <= 10 {
+      at % 101 == 0 and at / 101 < strays(page)
+    } else {
+      at % 91 == 0
+    }
+
+    if is_stray { cell.found ^ every_dot } else { cell.found }
+  })
+
+  spans_in(sheets, :anywhere)
+}
+
+type Pause = Int where 0 <= it <= 30
+type Pauses = List<Pause> where it.size <= 5
+type Strays = Int where 0 <= it <= 10
+
+test "errors in up to 1% of other pages' cells change no cause of ruined pages that come and go" (
+  pauses: Pauses,
+  strays: [Strays; 3],
+) {
+  history = "25 x 2 x 2 x 2 x 2 x 2 x 2 x {pauses.map(pause => "{pause} x").join(" ")} 25"
+  expect ruins_among(history, page => strays[page % 3]) == ruins_among(history, _ => 0)
+}
+
 // Of 11 pages, the first lacks dot 3 in 6 cells and the last in this many. Those between lack each
 // dot once, which is enough to keep the pin from standing out over all 11.
 fn among_strays(last_wrong: Int) -> List<Text> {
