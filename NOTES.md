@@ -50,6 +50,9 @@
   pages, the longer of their usual gaps sets the count, even if one stretch has no sighting.
 - The causes that sightings are split into keep the usual gap of them all, apart from one that shows on
   each of several pages.
+- Whether stray errors count as clear goes by the usual gap of the ruined pages, even for a cause that
+  shows on each of several pages. Between two stretches, they do if they would for either.
+- A page's 1% and its tenth are of all its cells, including those that something else explains.
 - Sightings that are split off, and are too few to be a cause, are judged together with the next such
   ones within 200 pages. If they then don't stand out, but count together with a cause's, each is
   judged apart.

@@ -101,6 +101,8 @@ No findings can prove that such a fault has gone, so the service uses a simple r
   enough pages to leave at most a 5% chance that the fault spared them by luck.
 - A cause of several pages, with no clear one among them, isn't taken to come and go. It needs only
   the pages that rule out luck, which is the nearest clear one unless the fault is very weak.
+- Where the usual gap of ruined pages is above 0, a page with at most 1% of its cells so wrong counts as
+  clear, unless it's ruined itself. So stray errors don't keep that cause open.
 - When sightings of a line, a column or `unexplained` count together, and any of them is part of a cause,
   none is dropped for being too few. What's split off, before or after, is a cause with its own bounds,
   even if it's one page.
@@ -115,8 +117,9 @@ The rule has limits:
   sighting. A fault that's so rare or so slight can still be missed, or called over too soon.
 - If most sightings are on neighboring pages, the usual gap is 0. So a fault that comes in bursts can
   be a cause for each burst, and the unchecked pages between those aren't listed.
-- One stray error at the line, column or dot starts the count of clear pages again. Where those are
-  common, a cause may stay open long after a repair, with all of the machine's later pages listed.
+- One stray error at the line, column or dot starts the count of clear pages again, and so does one
+  anywhere for ruined pages whose usual gap is 0. Where those are common, a cause may stay open long
+  after a repair, with all of the machine's later pages listed.
 - One or two ruined pages are no cause by themselves, however bad they are. Nor are pages far apart that
   each lose under a tenth of their cells, at a different place each time.
 - Unrelated errors can count together. Three garbled words that happen to be on the same line look like

@@ -2,7 +2,8 @@
 // spaces looks the same when it's lost, and so does a line with no top dots when those are clipped.
 
 import ./braille { Cell, Dots, has_dot }
-import ./pattern { Evidence, Pattern }
+import ./episode { Episode }
+import ./pattern { Evidence }
 import ./tally
 
 // Damage that's this many times rarer than the fault's commonest is still its own. Anything rarer
@@ -29,32 +30,40 @@ spec fn is_at_risk(expected: Dots, spoiled: [Cell]) -> Bool {
   }
 }
 
-spec fn spoiled_in(stretch: [Evidence], pattern: Pattern) -> [Cell] {
-  stretch.flat_map(page => page.cells.value.filter(cell => pattern.shows_in(cell)))
+spec fn spoiled_in(stretch: [Evidence], episode: Episode) -> [Cell] {
+  stretch.flat_map(
+    page => page.cells.value.filter(
+      cell => episode.shows_on(page) and episode.pattern.shows_in(cell)
+    )
+  )
 }
 
 // How many of a page's cells were spoiled, or could have been, by the fault that `stretch` shows.
-pub spec fn chances_on(page: Evidence, pattern: Pattern, stretch: [Evidence]) -> Int {
+pub spec fn chances_on(page: Evidence, episode: Episode, stretch: [Evidence]) -> Int {
   page.cells.value.count(cell => {
-    pattern.shows_in(cell)
-      or (pattern.covers(cell) and is_at_risk(cell.expected, spoiled_in(stretch, pattern)))
+    (episode.shows_on(page) and episode.pattern.shows_in(cell))
+      or (episode.pattern.covers(cell) and is_at_risk(cell.expected, spoiled_in(stretch, episode)))
   })
 }
 
 // `at_risk` has an answer for each cell that may be expected.
-pub type Damage { pattern: Pattern, at_risk: [Bool; 64] }
+pub type Damage { episode: Episode, at_risk: [Bool; 64] }
 
-pub spec fn Damage.is_of(self, pattern: Pattern, stretch: [Evidence]) -> Bool {
-  @pattern == pattern and every expected: Dots {
-    @at_risk[expected] == is_at_risk(expected, spoiled_in(stretch, pattern))
+pub spec fn Damage.is_of(self, episode: Episode, stretch: [Evidence]) -> Bool {
+  @episode == episode and every expected: Dots {
+    @at_risk[expected] == is_at_risk(expected, spoiled_in(stretch, episode))
   }
 }
 
-pub fn Damage.new(pattern: Pattern, stretch: [Evidence]) -> Damage {
-  claim result.is_of(pattern, stretch)
+pub fn Damage.new(episode: Episode, stretch: [Evidence]) -> Damage {
+  claim result.is_of(episode, stretch)
 
-  spoiled = stretch.flat_map(page => page.cells.value.filter(cell => pattern.shows_in(cell)))
-  Damage { pattern, at_risk: cells_at_risk(spoiled) }
+  spoiled = stretch.flat_map(page => {
+    is_shown = episode.shows_on(page)
+    page.cells.value.filter(cell => is_shown and episode.pattern.shows_in(cell))
+  })
+
+  Damage { episode, at_risk: cells_at_risk(spoiled) }
 }
 
 fn cells_at_risk(spoiled: [Cell]) -> [Bool; 64] {
@@ -96,10 +105,12 @@ fn least_usual(counts: [tally.DotCount; 6]) -> Int {
 
 pub fn Damage.count_chances(self, page: Evidence) -> Size {
   claim every stretch: List<Evidence> {
-    if @is_of(@pattern, stretch) { result == chances_on(page, @pattern, stretch) }
+    if @is_of(@episode, stretch) { result == chances_on(page, @episode, stretch) }
   }
 
+  (pattern, is_shown) = (@episode.pattern, @episode.shows_on(page))
   page.cells.value.count(
-    cell => @pattern.covers(cell) and (@at_risk[cell.expected] or @pattern.shows_in(cell))
+    cell => pattern.covers(cell)
+      and (@at_risk[cell.expected] or (is_shown and pattern.shows_in(cell)))
   )
 }

@@ -26,9 +26,20 @@ const least_surprise = 20.0
 const times_usual_gap = 10
 
 // The positions of the first and last pages that show the pattern. `usual_gap` is how many pages
-// tend to lie between its sightings, if it comes and goes.
-pub data Episode { pattern: Pattern, first: Size, last: Size, usual_gap: Size = 0 }
-  where first <= last
+// tend to lie between its sightings, if it comes and goes. Ruined pages that do so set
+// `ignores_strays`, since any wrong cell at all would look like their fault's work.
+pub data Episode {
+  pattern: Pattern,
+  first: Size,
+  last: Size,
+  usual_gap: Size = 0,
+  ignores_strays: Bool = false,
+} where first <= last
+
+// Whether this episode's fault shows on a page, which may be outside it.
+pub fn Episode.shows_on(self, page: Evidence) -> Bool {
+  not (@ignores_strays and has_only_strays(page)) and page.shows(@pattern)
+}
 
 // The fewest clear pages in a row that can bound this episode, or part it from another.
 pub fn Episode.least_clear_pages(self) -> Int { max(1, times_usual_gap * @usual_gap) }
@@ -36,7 +47,7 @@ pub fn Episode.least_clear_pages(self) -> Int { max(1, times_usual_gap * @usual_
 // Whether each of its pages that could have shown the pattern did.
 pub spec fn Episode.is_on_every_page(self, pages: [Evidence]) -> Bool {
   @last < pages.size and every at in @first..@last + 1 {
-    if pages[at].could_show(@pattern) { pages[at].shows(@pattern) }
+    if pages[at].could_show(@pattern) { @shows_on(pages[at]) }
   }
 }
 
@@ -55,6 +66,7 @@ pub fn Episode.joined(self, other: Episode) -> Episode {
     first: min(@first, other.first),
     last: max(@last, other.last),
     usual_gap: max(@usual_gap, other.usual_gap),
+    ignores_strays: @ignores_strays or other.ignores_strays,
   }
 }
 
@@ -76,7 +88,12 @@ pub fn find_episodes(pages: [Evidence], search: Search) -> List<Episode> {
 
 // Ask this once the other kinds of pattern have explained what they can.
 fn is_ruined(page: Evidence) -> Bool {
-  page.wrong_cells() >= max(least_wrong_cells, page.dotted_cells.ceil_div(10))
+  page.wrong_cells() >= max(least_wrong_cells, page.extent.dotted.ceil_div(10))
+}
+
+// A page that's mostly spaces can be ruined by 1% of its cells.
+fn has_only_strays(page: Evidence) -> Bool {
+  page.wrong_cells() <= page.extent.cells / 100 and not is_ruined(page)
 }
 
 // The lines, columns or pins that stand out on this page alone, or `anywhere` if it's ruined.

@@ -105,3 +105,14 @@ test "explained cells don't ruin a page, but still count among those that should
     Evidence(whole.id, whole.source, Frozen.of(copy cells[1..]), [cells[0]]).without(:column(2))
   expect is_ruined(rest) == is_enough
 }
+
+test "stray errors are up to 1% of all of a page's cells, unless they ruin it" {
+  (dotted_lines, wrong, is_stray) = each((6, 7, true), (6, 8, false), (1, 6, false))
+  var expected = List.filled(dotted_lines, "⠇".repeat(60) + " ".repeat(40))
+  expected.grow_to(7, " ".repeat(100))
+  var cells = braille.read_page(expected, expected)
+  for edit cell in cells[..wrong] { cell.found = 0 }
+  for edit cell in cells[600..] { cell.found = every_dot }
+  page = Evidence(page_losing(0, 0).id, "tale", Frozen.of(cells)).without(:line(7))
+  expect has_only_strays(page) == is_stray
+}

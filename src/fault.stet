@@ -2,7 +2,7 @@
 
 import ./episode { Episode, Search }
 import ./pattern { Evidence, Pattern, Reading, are_in_order }
-import ./recurrence
+import ./recurrence { Sightings }
 import ./sheet { Sheet, SheetId }
 import ./source { SourceMistakes }
 import ./window { Window }
@@ -54,8 +54,9 @@ fn faults_of(machine: Str, take pages: List<Evidence>) -> List<Fault> {
       and pages.size == (old pages).size
       and every at in 0..pages.size { pages[at].id == (old pages)[at].id }
 
-    steady = join_unbroken(episode.find_episodes(pages, search), pages)
-    episodes = recurrence.with_sightings(steady, pages, search)
+    sightings = recurrence.find_sightings(pages, search)
+    steady = join_unbroken(episode.find_episodes(pages, search), sightings, pages)
+    episodes = recurrence.with_sightings(steady, sightings, pages, search)
     faults.append(episodes.map(found => fault_of(machine, found, pages)))
     for found in episodes { set_aside(edit pages, found) }
   }
@@ -97,7 +98,7 @@ fn set_aside(edit pages: List<Evidence>, found: Episode) {
 }
 
 // Two episodes of a pattern are one fault unless the machine was shown to be clear in between.
-fn join_unbroken(episodes: [Episode], pages: [Evidence]) -> List<Episode> {
+fn join_unbroken(episodes: [Episode], sightings: Sightings, pages: [Evidence]) -> List<Episode> {
   proved require are_in_order(pages)
   claim every found in episodes { found.is_in_one_of(result) }
 
@@ -107,6 +108,7 @@ fn join_unbroken(episodes: [Episode], pages: [Evidence]) -> List<Episode> {
     invariant every found in episodes { _rest.has(found.pattern) or found.is_in_one_of(joined) }
 
     spec earlier = joined
+    lenient = (sightings.get(pattern) else []).filter(sighting => sighting.ignores_strays)
     var current = alike[0]
     for at, next in alike[1..] {
       invariant current.pattern == pattern
@@ -114,7 +116,8 @@ fn join_unbroken(episodes: [Episode], pages: [Evidence]) -> List<Episode> {
         and every i in 0..earlier.size { joined[i] == earlier[i] }
       invariant every i in 0..at + 1 { current.takes_in(alike[i]) or alike[i].is_in_one_of(joined) }
 
-      if is_clear_between(current, next, pages) {
+      ignores_strays = not recurrence.beginning_in(current.joined(next), lenient).is_empty()
+      if is_clear_between(current, Episode { ..next, ignores_strays }, pages) {
         joined.push(current)
         current = next
       } else {

@@ -90,14 +90,16 @@ fn Counts.add(edit self, other: Counts) {
   for at in 0..6 { @dots[at].add(other.dots[at]) }
 }
 
+// How many cells a whole page has, explained or not, and how many of those should have dots.
+pub data Extent { cells: Int, dotted: Int }
+
 // The cells of a checked sheet that nothing has explained yet, and those that the source explains.
-// `dotted_cells` should have had dots, and include those that have been explained.
 pub type Evidence {
   pub readonly id: SheetId,
   pub readonly source: Text,
   pub readonly cells: Frozen<List<Cell>>,
   pub readonly source_cells: List<Cell>,
-  pub readonly dotted_cells: Int,
+  pub readonly extent: Extent,
   counts: Counts,
 }
   claim braille.is_in_reading_order(@cells.value)
@@ -118,13 +120,21 @@ pub fn Evidence.new(
 ) -> Evidence {
   require braille.is_in_reading_order(cells.value)
 
-  dotted_cells = count_dotted(cells.value) + count_dotted(source_cells)
-  Evidence { id, source, cells, source_cells, dotted_cells, counts: counts_of(cells.value) }
+  extent = Extent {
+    cells: cells.value.size + source_cells.size,
+    dotted: count_dotted(cells.value) + count_dotted(source_cells),
+  }
+
+  Evidence { id, source, cells, source_cells, extent, counts: counts_of(cells.value) }
 }
 
 fn count_dotted(cells: [Cell]) -> Int { cells.count(cell => cell.expected != 0) }
 
-pub fn Evidence.wrong_cells(self) -> Int { @counts.wrong }
+pub fn Evidence.wrong_cells(self) -> Int {
+  claim result == @cells.value.count(cell => cell.found != cell.expected)
+
+  @counts.wrong
+}
 
 pub fn Evidence.has_errors(self) -> Bool { @counts.wrong > 0 }
 
@@ -155,13 +165,12 @@ pub fn Evidence.may_hide(self, pattern: Pattern) -> Bool {
 
 // Drops the cells that this pattern explains.
 pub fn Evidence.without(self, pattern: Pattern) -> Evidence {
-  claim result.id == @id and result.source_cells == @source_cells
-  claim result.dotted_cells == @dotted_cells
+  claim result.id == @id and result.source_cells == @source_cells and result.extent == @extent
   claim result.cells.value == @cells.value.filter(cell => not pattern.shows_in(cell))
 
   if not @shows(pattern) { return self }
   rest = @cells.value.filter(cell => not pattern.shows_in(cell))
-  Evidence { ..Evidence(@id, @source, Frozen.of(rest), @source_cells), dotted_cells: @dotted_cells }
+  Evidence { ..Evidence(@id, @source, Frozen.of(rest), @source_cells), extent: @extent }
 }
 
 const last_column = u8.max_value()

@@ -10,12 +10,17 @@ const max_gap = 200
 
 // Extends and joins the episodes by their sightings, and adds the faults that only sightings show.
 // The episodes of any one pattern have to be in order.
-pub fn with_sightings(episodes: [Episode], pages: [Evidence], search: Search) -> List<Episode> {
+pub fn with_sightings(
+  episodes: [Episode],
+  sightings: Sightings,
+  pages: [Evidence],
+  search: Search,
+) -> List<Episode> {
   claim every found in episodes { found.is_in_one_of(result) }
 
   // Rule 7: a sighting lies between a fault's first and last pages, unless the whole stretch that
   // it's joined to is too weak to be one.
-  claim every signs in find_signs(episodes, pages, search) {
+  claim every signs in find_signs(episodes, sightings) {
     every sighting in signs.sightings {
       sighting.is_in_one_of(result) or signs.dismiss(sighting, pages, search)
     }
@@ -26,7 +31,7 @@ pub fn with_sightings(episodes: [Episode], pages: [Evidence], search: Search) ->
   }
 
   var faults = List<Episode>()
-  all_signs = find_signs(episodes, pages, search)
+  all_signs = find_signs(episodes, sightings)
   for at, signs in all_signs {
     invariant every done in all_signs[..at] {
       every found in done.episodes { found.is_in_one_of(faults) }
@@ -53,43 +58,32 @@ pub fn with_sightings(episodes: [Episode], pages: [Evidence], search: Search) ->
 }
 
 // Sorts the episodes and the sightings by their patterns.
-fn find_signs(episodes: [Episode], pages: [Evidence], search: Search) -> List<Signs> {
+fn find_signs(episodes: [Episode], sightings: Sightings) -> List<Signs> {
   claim every found in episodes {
     any signs in result { signs.episodes.has(found) }
   }
 
-  claim every at, page in pages {
-    every pattern in search.sighted_on(page) {
-      any signs in result {
-        signs.pattern == pattern and any sighting in signs.sightings { sighting.first == at }
-      }
-    }
+  claim every pattern, alike in sightings {
+    any signs in result { signs.pattern == pattern and signs.sightings == alike }
   }
 
   by_pattern = episodes.group_by(found => found.pattern)
-  sightings = find_sightings(pages, search)
   var patterns = Set.of(by_pattern.keys())
   patterns.extend(sightings.keys())
-  all_signs = patterns.keys().map(
-    pattern => Signs(
-      pattern,
-      by_pattern.get(pattern) else [],
-      sightings.get(pattern) else [],
-      pages,
-    )
-  )
-  prove every pattern, alike in sightings {
-    any signs in all_signs { signs.pattern == pattern and signs.are_on_pages_of(alike) }
-  }
-
-  all_signs
+  patterns.keys().map(pattern => Signs {
+    pattern,
+    episodes: by_pattern.get(pattern) else [],
+    sightings: sightings.get(pattern) else [],
+  })
 }
 
-// Each sighting is an episode of one page.
-fn find_sightings(pages: [Evidence], search: Search) -> Map<Pattern, List<Episode>> {
+// Each pattern's sightings, in order. Each is an episode of one page.
+pub type Sightings = Map<Pattern, List<Episode>>
+
+pub fn find_sightings(pages: [Evidence], search: Search) -> Sightings {
   claim every at, page in pages {
     every pattern in search.sighted_on(page) {
-      result.get(pattern) is some(alike) and alike.has(Episode { pattern, first: at, last: at })
+      result.get(pattern) is some(alike) and any sighting in alike { sighting.first == at }
     }
   }
 
@@ -100,13 +94,13 @@ fn find_sightings(pages: [Evidence], search: Search) -> Map<Pattern, List<Episod
     }
   }
 
-  sightings
+  Map.of(sightings.entry_list(), entry => (entry.key, with_usual_gaps(entry.value, pages)))
 }
 
 // Gives each sighting the median gap of those that it counts together with.
 fn with_usual_gaps(take sightings: List<Episode>, pages: [Evidence]) -> List<Episode> {
   claim result.size == (old sightings).size and every at, sighting in result {
-    sighting == Episode { ..(old sightings)[at], usual_gap: sighting.usual_gap }
+    sighting.takes_in((old sightings)[at]) and (old sightings)[at].takes_in(sighting)
   }
 
   gaps =
@@ -115,7 +109,11 @@ fn with_usual_gaps(take sightings: List<Episode>, pages: [Evidence]) -> List<Epi
   for together in gaps.split_where(gap => gap > max_gap) {
     end = start + together.size + 1
     usual_gap = if together.is_empty() { 0 } else { together.sorted()[together.size / 2] }
-    for edit sighting in sightings[start..end] { sighting.usual_gap = usual_gap }
+    for edit sighting in sightings[start..end] {
+      sighting.usual_gap = usual_gap
+      sighting.ignores_strays = sighting.pattern is :anywhere and usual_gap > 0
+    }
+
     start = end
   }
 
@@ -148,28 +146,6 @@ data Signs { pattern: Pattern, episodes: List<Episode>, sightings: List<Episode>
 fn are_rising(parts: [Episode], pattern: Pattern) -> Bool {
   (parts.all(part => part.pattern == pattern))
     and every at in 1..parts.size { parts[at - 1].first <= parts[at].first }
-}
-
-spec fn Signs.are_on_pages_of(self, sightings: [Episode]) -> Bool {
-  @sightings.size == sightings.size
-    and every at, sighting in sightings { @sightings[at].first == sighting.first }
-}
-
-fn Signs.new(
-  pattern: Pattern,
-  episodes: [Episode],
-  sightings: [Episode],
-  pages: [Evidence],
-) -> Signs {
-  claim result.pattern == pattern
-    and result.episodes == episodes
-    and result.are_on_pages_of(sightings)
-
-  Signs {
-    pattern,
-    episodes,
-    sightings: if sightings.is_empty() { [] } else { with_usual_gaps(sightings, pages) },
-  }
 }
 
 spec fn Signs.dismiss(self, sighting: Episode, pages: [Evidence], search: Search) -> Bool {
@@ -338,7 +314,7 @@ fn Signs.inside(self, stretch: Episode) -> Signs {
   }
 }
 
-fn beginning_in(stretch: Episode, parts: [Episode]) -> [Episode] {
+pub fn beginning_in(stretch: Episode, parts: [Episode]) -> [Episode] {
   proved require every at in 1..parts.size { parts[at - 1].first <= parts[at].first }
   claim every part in parts {
     if stretch.takes_in(part) { result.has(part) }
@@ -365,8 +341,10 @@ spec fn are_apart(earlier: Episode, later: Episode, pages: [Evidence]) -> Bool {
   if not (earlier.last < later.first <= pages.size) { return false }
   between = pages[earlier.last + 1..later.first]
   between.count(page => page.could_show(later.pattern)) > 200
-    or between.count(page => page.could_show(later.pattern) and not page.shows(later.pattern))
-      >= max(1, 10 * max(earlier.usual_gap, later.usual_gap))
+    or between.count(
+      page => page.could_show(later.pattern)
+        and not (earlier.shows_on(page) and later.shows_on(page))
+    ) >= max(1, 10 * max(earlier.usual_gap, later.usual_gap))
 }
 
 // `parts` may overlap.
@@ -451,20 +429,20 @@ fn is_split(earlier: Episode, later: Episode, pages: [Evidence]) -> Bool {
   if later.first <= earlier.last { return false }
   if gap_between(earlier, later, pages) > max_gap { return true }
 
-  needed = earlier.joined(later).least_clear_pages()
+  both = earlier.joined(later)
   var clear_pages = 0
   between = pages[earlier.last + 1..later.first]
   for at, page in between {
     invariant 0
       <= clear_pages
-      <= between[..at].count(it => it.could_show(later.pattern) and not it.shows(later.pattern))
+      <= between[..at].count(it => it.could_show(later.pattern) and not both.shows_on(it))
 
     if not page.id.is_before(pages[later.first].id) or not page.could_show(later.pattern) {
       continue
     }
 
-    clear_pages = if page.shows(later.pattern) { 0 } else { clear_pages + 1 }
-    if clear_pages >= needed { return true }
+    clear_pages = if both.shows_on(page) { 0 } else { clear_pages + 1 }
+    if clear_pages >= both.least_clear_pages() { return true }
   }
 
   false
@@ -475,7 +453,7 @@ fn is_split(earlier: Episode, later: Episode, pages: [Evidence]) -> Bool {
 fn shows_on_every_page(fault: Episode, pages: [Evidence]) -> Bool {
   fault.first < fault.last
     and pages[fault.first..fault.last + 1].all(
-      page => page.shows(fault.pattern) or not page.could_show(fault.pattern)
+      page => fault.shows_on(page) or not page.could_show(fault.pattern)
     )
 }
 

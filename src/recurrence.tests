@@ -212,6 +212,11 @@ test "errors in up to 1% of other pages' cells change no cause of ruined pages t
   expect ruins_among(history, page => strays[page % 3]) == ruins_among(history, _ => 0)
 }
 
+test "a page with over 1% wrong isn't clear, and nor is one stray error if the usual gap is 0" {
+  expect ruins_among("x 2 x 2 x 40", page => if page == 20 { 11 } else { 0 }) == ["open [1 7] 40"]
+  expect ruins_among("2 xxx 3", page => if page == 6 { 1 } else { 0 }) == ["2 [3 5] 7"]
+}
+
 // Of 11 pages, the first lacks dot 3 in 6 cells and the last in this many. Those between lack each
 // dot once, which is enough to keep the pin from standing out over all 11.
 fn among_strays(last_wrong: Int) -> List<Text> {
@@ -246,10 +251,10 @@ test "sightings add no fault to those that errors at random already raise" {
   })
 
   pages = sheets.map(sheet => Evidence(sheet.id, sheet.source, sheet.cells))
-  expect with_sightings([], pages, :lines).is_empty()
-  expect with_sightings([], pages, :columns).is_empty()
+  expect with_sightings([], find_sightings(pages, :lines), pages, :lines).is_empty()
+  expect with_sightings([], find_sightings(pages, :columns), pages, :columns).is_empty()
   pins = episode.find_episodes(pages, :pins)
-  expect with_sightings(pins, pages, :pins).size <= pins.size
+  expect with_sightings(pins, find_sightings(pages, :pins), pages, :pins).size <= pins.size
 }
 
 test "checks of other runs with the same time split no fault" {

@@ -5,7 +5,7 @@ part window_rule, window_proofs
 
 import ./damage { Damage }
 import ./episode { Episode }
-import ./pattern { Evidence, Pattern, are_in_order }
+import ./pattern { Evidence, are_in_order }
 import ./sheet { SheetId }
 
 // The checked sheets on either side of a fault that show that the machine didn't have it then.
@@ -41,12 +41,12 @@ pub fn window_of(episode: Episode, pages: [Evidence]) -> Window {
 
   claim if result.clear_before is some(id) {
     id.is_before(pages[episode.first].id)
-      and any page in pages { page.id == id and is_clear(page, episode.pattern) }
+      and any page in pages { page.id == id and is_clear(page, episode) }
   }
 
   claim if result.clear_after is some(id) {
     pages[episode.last].id.is_before(id)
-      and any page in pages { page.id == id and is_clear(page, episode.pattern) }
+      and any page in pages { page.id == id and is_clear(page, episode) }
   }
 
   // No sheet is let off unless it surely came before the first page or after the last.
@@ -69,14 +69,14 @@ pub fn window_of(episode: Episode, pages: [Evidence]) -> Window {
   claim if result.clear_before is some(id) {
     any at in 0..episode.first {
       pages[at].id == id
-        and clear_count(pages[at..episode.first], episode.pattern) >= 10 * episode.usual_gap
+        and clear_count(pages[at..episode.first], episode) >= 10 * episode.usual_gap
     }
   }
 
   claim if result.clear_after is some(id) {
     any at in episode.last + 1..pages.size {
       pages[at].id == id
-        and clear_count(pages[episode.last + 1..at + 1], episode.pattern) >= 10 * episode.usual_gap
+        and clear_count(pages[episode.last + 1..at + 1], episode) >= 10 * episode.usual_gap
     }
   }
 
@@ -136,7 +136,7 @@ fn nearest_bound(episode: Episode, pages: [Evidence], side: Side, at_first: Doub
     }
 
     at = side.position(episode, distance)
-    if doubt.is_lifted_by(pages[at], episode.pattern, edge.faces(pages[at].id)) { return at }
+    if doubt.is_lifted_by(pages[at], episode, edge.faces(pages[at].id)) { return at }
   }
 
   none
@@ -155,7 +155,7 @@ fn Edge.new(episode: Episode, pages: [Evidence], side: Side) -> Edge {
 
   id = pages[if side is :earlier { episode.first } else { episode.last }].id
   is_tied = pages[episode.first..episode.last + 1].any(
-    page => page.id.is_tied_with(id) and page.shows(episode.pattern)
+    page => page.id.is_tied_with(id) and episode.shows_on(page)
   )
   Edge { side, id, is_tied }
 }
@@ -201,7 +201,7 @@ fn hopeless_pages(episode: Episode, pages: [Evidence], side: Side) -> Size {
         <= row_at(side, distance - 1, episode, pages).pages + newly_clear
 
       page = pages[side.position(episode, distance)]
-      if page.shows(episode.pattern) {
+      if episode.shows_on(page) {
         start = distance + 1
         clear_pages = 0
         break
@@ -240,18 +240,18 @@ data Doubt {
 fn Doubt.new(episode: Episode, stretch: [Evidence]) -> Doubt {
   claim result.is_of(episode, stretch) and result.clear_pages == 0 and result.clear_cells == 0
 
-  seen = Damage(episode.pattern, stretch)
+  seen = Damage(episode, stretch)
   var pages = Share { spoiled: 0, chances: 0 }, cells = Share { spoiled: 0, chances: 0 }
   for at in 0..stretch.size {
-    invariant pages.spoiled == stretch[..at].count(page => page.spoiled_cells(episode.pattern) > 0)
+    invariant pages.spoiled == stretch[..at].count(page => spoiled_cells(page, episode) > 0)
     invariant pages.chances == stretch[..at].count(page => page.covered_cells(episode.pattern) > 0)
-    invariant cells.chances
-      == stretch[..at].sum(page => damage.chances_on(page, episode.pattern, stretch))
+    invariant cells.chances == stretch[..at].sum(page => damage.chances_on(page, episode, stretch))
 
     reading = episode.pattern.read(stretch[at..at + 1])
-    if reading.wrong > 0 { pages.spoiled += 1 }
+    spoiled = if episode.shows_on(stretch[at]) { reading.wrong } else { 0 }
+    if spoiled > 0 { pages.spoiled += 1 }
     if reading.chances > 0 { pages.chances += 1 }
-    cells.spoiled += reading.wrong
+    cells.spoiled += spoiled
     cells.chances += seen.count_chances(stretch[at])
   }
 
@@ -260,12 +260,14 @@ fn Doubt.new(episode: Episode, stretch: [Evidence]) -> Doubt {
 
 // Takes in the next page away from the fault, and returns true if that settles it. A page that
 // isn't surely beyond the fault can't count as clear, but its errors count.
-fn Doubt.is_lifted_by(edit self, page: Evidence, pattern: Pattern, is_outside: Bool) -> Bool {
+fn Doubt.is_lifted_by(edit self, page: Evidence, episode: Episode, is_outside: Bool) -> Bool {
   spec chances = (old @damage).count_chances(page)
-  spec counts =
-    is_outside and not page.may_hide(pattern) and page.spoiled_cells(pattern) == 0 and chances > 0
+  spec counts = is_outside
+    and not page.may_hide(episode.pattern)
+    and spoiled_cells(page, episode) == 0
+    and chances > 0
   claim identical(self, Doubt { ..old self, clear_pages: @clear_pages, clear_cells: @clear_cells })
-  claim if page.spoiled_cells(pattern) > 0 {
+  claim if spoiled_cells(page, episode) > 0 {
     @clear_pages == 0 and @clear_cells == 0
   } else if counts {
     @clear_pages == (old @clear_pages) + 1 and @clear_cells == (old @clear_cells) + chances
@@ -279,13 +281,13 @@ fn Doubt.is_lifted_by(edit self, page: Evidence, pattern: Pattern, is_outside: B
       and is_unlikely(@clear_pages, @pages.spoiled, @pages.chances)
       and is_unlikely(@clear_cells, @cells.spoiled, @cells.chances))
 
-  if page.shows(pattern) {
+  if episode.shows_on(page) {
     @clear_pages = 0
     @clear_cells = 0
     return false
   }
 
-  if not is_outside or page.may_hide(pattern) { return false }
+  if not is_outside or page.may_hide(episode.pattern) { return false }
   spared = @damage.count_chances(page)
   if spared == 0 { return false }
 

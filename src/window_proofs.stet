@@ -28,11 +28,11 @@ spec fn row_at(side: Side, distance: Int, episode: Episode, pages: [Evidence]) -
 spec fn Doubt.is_of(self, episode: Episode, stretch: [Evidence]) -> Bool {
   pattern = episode.pattern
   @least_clear_pages == max(1, 10 * episode.usual_gap)
-    and @pages.spoiled == stretch.count(page => page.spoiled_cells(pattern) > 0)
+    and @pages.spoiled == stretch.count(page => spoiled_cells(page, episode) > 0)
     and @pages.chances == stretch.count(page => page.covered_cells(pattern) > 0)
-    and @cells.spoiled == stretch.sum(page => page.spoiled_cells(pattern))
-    and @cells.chances == stretch.sum(page => damage.chances_on(page, pattern, stretch))
-    and @damage.is_of(pattern, stretch)
+    and @cells.spoiled == stretch.sum(page => spoiled_cells(page, episode))
+    and @cells.chances == stretch.sum(page => damage.chances_on(page, episode, stretch))
+    and @damage.is_of(episode, stretch)
 }
 
 spec fn Doubt.is_about(self, episode: Episode, pages: [Evidence]) -> Bool {
@@ -80,7 +80,7 @@ proof fn short_row_bounds_nothing(
 proof fn row_before_is_clear(at: Int, episode: Episode, pages: [Evidence]) {
   require 0 <= at <= episode.first and episode.last < pages.size
   decreases episode.first - at
-  claim row_from(at, episode, pages).pages <= clear_count(pages[at..episode.first], episode.pattern)
+  claim row_from(at, episode, pages).pages <= clear_count(pages[at..episode.first], episode)
 
   if at < episode.first { row_before_is_clear(at + 1, episode, pages) }
 }
@@ -88,8 +88,7 @@ proof fn row_before_is_clear(at: Int, episode: Episode, pages: [Evidence]) {
 proof fn row_after_is_clear(at: Int, episode: Episode, pages: [Evidence]) {
   require episode.last <= at < pages.size
   decreases at
-  claim row_from(at, episode, pages).pages
-    <= clear_count(pages[episode.last + 1..at + 1], episode.pattern)
+  claim row_from(at, episode, pages).pages <= clear_count(pages[episode.last + 1..at + 1], episode)
 
   if at > episode.last { row_after_is_clear(at - 1, episode, pages) }
 }
@@ -117,10 +116,10 @@ proof fn one_witness_is_enough(episode: Episode, pages: [Evidence]) {
 
   (stretch, pattern) = (pages[episode.first..episode.last + 1], episode.pattern)
   prove every page in stretch {
-    (page.spoiled_cells(pattern) > 0) == (page.covered_cells(pattern) > 0)
+    (spoiled_cells(page, episode) > 0) == (page.covered_cells(pattern) > 0)
   }
 
-  prove stretch.count(page => page.spoiled_cells(pattern) > 0)
+  prove stretch.count(page => spoiled_cells(page, episode) > 0)
     == stretch.count(page => page.covered_cells(pattern) > 0)
   prove every at in 0..pages.size {
     if (at < episode.first or at > episode.last) and is_nearest_strong_witness(at, episode, pages) {

@@ -4,20 +4,23 @@
 part of window
 
 // Only a checked cell that could have shown the fault can speak for a page.
-spec fn is_clear(page: Evidence, pattern: Pattern) -> Bool {
-  (any cell in page.cells.value { pattern.covers(cell) })
-    and every cell in page.cells.value { not pattern.shows_in(cell) }
+spec fn is_clear(page: Evidence, episode: Episode) -> Bool {
+  (any cell in page.cells.value { episode.pattern.covers(cell) }) and not episode.shows_on(page)
 }
 
-spec fn clear_count(pages: [Evidence], pattern: Pattern) -> Int {
-  pages.count(page => is_clear(page, pattern))
+spec fn spoiled_cells(page: Evidence, episode: Episode) -> Int {
+  if episode.shows_on(page) { page.spoiled_cells(episode.pattern) } else { 0 }
+}
+
+spec fn clear_count(pages: [Evidence], episode: Episode) -> Int {
+  pages.count(page => is_clear(page, episode))
 }
 
 // How many of a page's cells the fault spoiled, or could have.
 spec fn chances_at(at: Int, episode: Episode, pages: [Evidence]) -> Int {
   require 0 <= at < pages.size and episode.last < pages.size
 
-  damage.chances_on(pages[at], episode.pattern, pages[episode.first..episode.last + 1])
+  damage.chances_on(pages[at], episode, pages[episode.first..episode.last + 1])
 }
 
 // Whether a page surely came before every page that shows the fault, or after every one.
@@ -26,13 +29,9 @@ spec fn is_beyond(at: Int, episode: Episode, pages: [Evidence]) -> Bool {
 
   every i in episode.first..episode.last + 1 {
     if at < episode.first {
-      if i == episode.first or pages[i].shows(episode.pattern) {
-        pages[at].id.is_before(pages[i].id)
-      }
+      if i == episode.first or episode.shows_on(pages[i]) { pages[at].id.is_before(pages[i].id) }
     } else {
-      if i == episode.last or pages[i].shows(episode.pattern) {
-        pages[i].id.is_before(pages[at].id)
-      }
+      if i == episode.last or episode.shows_on(pages[i]) { pages[i].id.is_before(pages[at].id) }
     }
   }
 }
@@ -41,10 +40,10 @@ pub spec fn is_outside(sheet: SheetId, episode: Episode, pages: [Evidence]) -> B
   require episode.last < pages.size
 
   (every i in episode.first..episode.last + 1 {
-    if pages[i].shows(episode.pattern) { sheet.is_before(pages[i].id) }
+    if episode.shows_on(pages[i]) { sheet.is_before(pages[i].id) }
   })
     or every i in episode.first..episode.last + 1 {
-      if pages[i].shows(episode.pattern) { pages[i].id.is_before(sheet) }
+      if episode.shows_on(pages[i]) { pages[i].id.is_before(sheet) }
     }
 }
 
@@ -53,7 +52,7 @@ spec fn is_witness(at: Int, episode: Episode, pages: [Evidence]) -> Bool {
   require 0 <= at < pages.size and episode.last < pages.size
 
   is_beyond(at, episode, pages)
-    and is_clear(pages[at], episode.pattern)
+    and is_clear(pages[at], episode)
     and chances_at(at, episode, pages) > 0
     and every cell in pages[at].source_cells { not episode.pattern.shows_in(cell) }
 }
@@ -66,7 +65,7 @@ spec fn row_from(at: Int, episode: Episode, pages: [Evidence]) -> ClearRow {
   decreases max(0, max(episode.first - at, at - episode.last))
   claim result.pages >= 0 and result.cells >= 0
 
-  if episode.first <= at <= episode.last or pages[at].spoiled_cells(episode.pattern) > 0 {
+  if episode.first <= at <= episode.last or spoiled_cells(pages[at], episode) > 0 {
     return ClearRow {}
   }
 
@@ -92,13 +91,13 @@ spec fn can_bound(at: Int, episode: Episode, pages: [Evidence]) -> Bool {
     and row.pages >= max(1, 10 * episode.usual_gap)
     and is_unlikely(
       row.pages,
-      stretch.count(page => page.spoiled_cells(pattern) > 0),
+      stretch.count(page => spoiled_cells(page, episode) > 0),
       stretch.count(page => page.covered_cells(pattern) > 0),
     )
     and is_unlikely(
       row.cells,
-      stretch.sum(page => page.spoiled_cells(pattern)),
-      stretch.sum(page => damage.chances_on(page, pattern, stretch)),
+      stretch.sum(page => spoiled_cells(page, episode)),
+      stretch.sum(page => damage.chances_on(page, episode, stretch)),
     )
 }
 
@@ -107,7 +106,7 @@ spec fn can_bound(at: Int, episode: Episode, pages: [Evidence]) -> Bool {
 spec fn is_nearest_strong_witness(at: Int, episode: Episode, pages: [Evidence]) -> Bool {
   require 0 <= at < pages.size and episode.last < pages.size
 
-  (stretch, pattern) = (pages[episode.first..episode.last + 1], episode.pattern)
+  stretch = pages[episode.first..episode.last + 1]
   is_witness(at, episode, pages)
     and (every nearer in 0..pages.size {
       if at < nearer < episode.first or episode.last < nearer < at {
@@ -116,8 +115,8 @@ spec fn is_nearest_strong_witness(at: Int, episode: Episode, pages: [Evidence]) 
     })
     and is_unlikely(
       chances_at(at, episode, pages),
-      stretch.sum(page => page.spoiled_cells(pattern)),
-      stretch.sum(page => damage.chances_on(page, pattern, stretch)),
+      stretch.sum(page => spoiled_cells(page, episode)),
+      stretch.sum(page => damage.chances_on(page, episode, stretch)),
     )
 }
 
