@@ -7,10 +7,10 @@ fn token_of(name: Str) -> Text { "token-of-{name}-for-tests" }
 
 fn token_list(names: [Str]) -> Text { names.map(name => "{name}:{token_of(name)}").join(",") }
 
-// The machines are east and west, the proofreaders pia and paul, and the manager is meg.
+// The machines are east, west and north, the proofreaders pia and paul, and the manager is meg.
 pub fn token_settings() -> List<Text> {
   [
-    "MACHINE_TOKENS={token_list(["east", "west"])}",
+    "MACHINE_TOKENS={token_list(["east", "west", "north"])}",
     "PROOFREADER_TOKENS={token_list(["pia", "paul"])}",
     "MANAGER_TOKENS={token_list(["meg"])}",
   ]

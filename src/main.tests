@@ -664,6 +664,39 @@ test "stray errors don't keep open a cause of ruined pages that come and go" {
   })
 }
 
+// Embosses a copy of the tale, and checks its first page alone.
+fn post_copy(machine: Str, number: Int, last_line: Text) {
+  expect post_run(machine, "c{number}", "tale", (1, 100), number).status() == 201
+  lines = List.filled(24, full_line)
+  first_page = Page { page: 1, expected: lines + [full_line], found: lines + [last_line] }
+  expect post_checks("pia", "c{number}", [first_page]).status() == 201
+}
+
+fn post_ten_spoiled_copies() {
+  for number in 1..=10 { post_copy("east", number, blank_line) }
+  expect listed_causes().is_empty()
+}
+
+test "a line that's lost on page 1 of ten copies is feed trouble, once any copy is right" {
+  (machine, clear_after) = each(("west", "open"), ("east", "c11:1"))
+  with_server(() => {
+    post_ten_spoiled_copies()
+    post_copy(machine, 11, full_line)
+    expect listed_causes() == [(east_line_25, 250, "open c1:1 c10:1 {clear_after}")]
+    expect to_inspect().sorted() == List.filled_by(10, at => "c{at + 1} 2-100").sorted()
+  })
+}
+
+test "a line that two machines lose is the source's, even if a third machine's copy is right" {
+  with_server(() => {
+    post_ten_spoiled_copies()
+    post_copy("west", 11, blank_line)
+    post_copy("north", 12, full_line)
+    expect listed_causes().map(it => it.0) == ["tale: transcription mistake on page 1"]
+    expect to_inspect().is_empty()
+  })
+}
+
 // With so few of each, steps often overlap, reprint a page or share a time.
 type Few = Int where 1 <= it <= 3
 type Finding = clean | lost_dot | typo
