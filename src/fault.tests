@@ -371,3 +371,36 @@ test "a fault on every page is never bounded, whichever pages another machine sp
   expect found.map(it => (it.pattern, it.window))
     == [(pattern, Window { clear_before: none, clear_after: none })]
 }
+
+// Makes each sheet a copy of this page, in a volume of its own.
+fn as_copies(take sheets: List<Sheet>, page: Int, machine: Text = "east") -> List<Sheet> {
+  for edit sheet in sheets {
+    sheet.machine = machine
+    sheet.id.volume = "{machine}-{sheet.id.page}"
+    sheet.id.page = page
+  }
+
+  sheets
+}
+
+// Each of east's faults, and the runs of its four pages from `clear_before` to `clear_after`.
+fn east_faults(sheets: [Sheet]) -> List<Text> {
+  find_faults(sheets, source.find_mistakes(sheets)).filter(it => it.machine == "east").map(it => {
+    (before, after) = (it.window.clear_before?.run, it.window.clear_after?.run)
+    "{it.pattern} {before else "open"} {it.first_seen.run} {it.last_seen.run} {after else "open"}"
+  })
+}
+
+type Spacing = Int where 0 <= it <= 30
+type Spacings = List<Spacing> where 2 <= it.size <= 6
+
+test "with a right copy, sightings on copies give the faults that they would on different pages" (
+  pauses: Spacings,
+) {
+  planted = each(Planted.all)
+  history = "x" + pauses.map(pause => ".".repeat(pause) + "x").join("")
+  different_pages = sheets_with(planted, history)
+  right_copy = as_copies(sheets_with(planted, "."), 1, "west")
+  expect not east_faults(different_pages).is_empty()
+  expect east_faults(as_copies(different_pages, 1) + right_copy) == east_faults(different_pages)
+}
