@@ -1,9 +1,7 @@
 # Notes
 
 ## Open questions
-- **The same page of each copy.** If proofreaders read page 1 of every copy, and one machine loses a line
-  on all of its own, that's one page of text and no cause, even if another machine's copy is right.
-  Should copies count separately once another machine has shown that the source is sound?
+None.
 
 ## Rules that must always hold
 1. A dot's missing rate counts only checked cells that should have had that dot.
@@ -59,5 +57,8 @@
 - A page that has cells at a fault's place counts toward the usual gap, and can split the fault's
   sightings, even where it can't be a bound, because the fault couldn't have spoiled those cells or a
   source's mistake may hide it.
+- A copy is clear of a fault as a bound has to be: it has cells that the fault could have spoiled, and no
+  source's mistake that looks like its work. A reprint is a copy too.
+- Errors too slight to be a sighting add no page if another copy of theirs has already counted.
 - A lone sighting of a pin is no cause if it's lost among the stray errors on the pages around it.
 - A name or a token that has two roles stops the server from starting.

@@ -61,8 +61,8 @@ Errors are explained in this order, and what one row explains isn't counted agai
 | `missing_dot`, `extra_dot` | a dot on one machine, so a pin | a page with that dot wrong in over 0.5% of the cells where it could be |
 | `unexplained` | nothing | 3 pages of one machine with a wrong cell, and over 1% wrong on the first and the last |
 
-A machine's fault also takes 6 wrong cells, and copies of one page of text count once. A place or a
-dot has to be wrong at least four times as often as the rest of those pages would suggest, by a margin
+A machine's fault also takes 6 wrong cells. Copies of one page of text count once, apart from the
+sightings that are described below. A place or a dot has to be wrong at least four times as often as the rest of those pages would suggest, by a margin
 that's unlikely to be luck. A place doesn't stand out if it has so many of a dot's cells that a weak
 pin's errors could all have fallen there, as column 1 may in verse. Ten checked pages in a row without
 a fault end the search for more, apart from sightings, which are described below.
@@ -106,6 +106,9 @@ No findings can prove that such a fault has gone, so the service uses a simple r
 - When sightings of a line, a column or `unexplained` count together, and any of them is part of a cause,
   none is dropped for being too few. What's split off, before or after, is a cause with its own bounds,
   even if it's one page.
+- Sightings on copies of one page count separately toward the 3 pages once any checked copy of that page,
+  from any machine, is clear of that fault. Until then, and for errors too slight to be sightings, copies
+  count once.
 
 Otherwise feed trouble and ruined pages still take 3 pages of text. Feed trouble always has to stand out
 over all the checked pages from its first to its last, apart from those that are bad all over. So if line

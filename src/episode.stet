@@ -187,15 +187,17 @@ pub fn stands_out(reading: Reading) -> Bool {
 }
 
 // Copies of one page count once, since they'd repeat a source mistake that no second machine has
-// confirmed yet.
+// made yet. But each confirmed sighting counts.
 pub fn is_in_enough_text(pattern: Pattern, pages: [Evidence], search: Search) -> Bool {
   var text_pages = Set<(Text, Int)>(), text_cells = Set<(Text, Int, u8, u8)>()
+  var confirmed_pages = Set<(Text, Int)>(), repeats = 0
   for page in pages {
+    if page.confirmed.has(pattern) and not confirmed_pages.add(page.text_page()) { repeats += 1 }
     for cell in page.cells.value {
       if not pattern.shows_in(cell) { continue }
-      text_pages.add((page.source, page.id.page))
+      text_pages.add(page.text_page())
       text_cells.add((page.source, page.id.page, cell.line, cell.column))
-      if text_pages.size >= search.least_pages and text_cells.size >= least_wrong_cells {
+      if text_pages.size + repeats >= search.least_pages and text_cells.size >= least_wrong_cells {
         return true
       }
     }

@@ -1,5 +1,6 @@
 // Each machine's likely faults, from the errors that the source doesn't explain.
 
+import ./copies
 import ./episode { Episode, Search }
 import ./pattern { Evidence, Pattern, Reading, are_in_order }
 import ./recurrence { Sightings }
@@ -33,35 +34,43 @@ pub fn find_faults(sheets: [Sheet], mistakes: SourceMistakes) -> List<Fault> {
     found.names_only(id => sheets.any(sheet => sheet.id == id and sheet.machine == found.machine))
   }
 
-  var faults = List<Fault>()
-  by_machine = sheets.group_by(sheet => sheet.machine)
-  for machine, own in by_machine {
-    faults.append(faults_of(machine, evidence_of(own, mistakes)))
+  var machines = sheets
+    .group_by(sheet => sheet.machine)
+    .map((name, own) => Machine { name, pages: evidence_of(own, mistakes) })
+  for search in Search.all {
+    // Machines are judged by each other's copies, so all of those are read before any is set aside.
+    all_pages = machines.map(machine => machine.pages[..])
+    leads = all_pages.map(pages => Leads(pages, search, all_pages))
+    for at, edit machine in machines { machine.add_faults(search, leads[at]) }
   }
 
-  faults
+  machines.flat_map(machine => machine.faults)
 }
 
-fn faults_of(machine: Str, take pages: List<Evidence>) -> List<Fault> {
-  proved require are_in_order(pages)
-  claim every found in result {
-    found.machine == machine and found.names_only(id => (old pages).any(page => page.id == id))
+// One machine's sightings of one kind of pattern, and those of them that a clear copy confirms.
+data Leads { sightings: Sightings, confirmed: List<Episode> = [] }
+
+fn Leads.new(pages: [Evidence], search: Search, all_pages: [[Evidence]]) -> Leads {
+  sightings = recurrence.find_sightings(pages, search)
+  if search.least_pages == 1 { return Leads { sightings } }
+  Leads { confirmed: copies.confirmed_sightings(sightings, pages, all_pages), sightings }
+}
+
+type Machine { name: Text, pages: List<Evidence>, faults: List<Fault> = [] }
+  claim are_in_order(@pages)
+  claim every found in @faults {
+    found.machine == @name and found.names_only(id => @pages.any(page => page.id == id))
   }
 
-  var faults = List<Fault>()
-  for search in Search.all {
-    invariant are_in_order(pages)
-      and pages.size == (old pages).size
-      and every at in 0..pages.size { pages[at].id == (old pages)[at].id }
+fn Machine.add_faults(edit self, search: Search, leads: Leads) {
+  claim @name == old @name and @pages.size == (old @pages).size
+  claim every at in 0..@pages.size { @pages[at].id == (old @pages)[at].id }
 
-    sightings = recurrence.find_sightings(pages, search)
-    steady = join_unbroken(episode.find_episodes(pages, search), sightings, pages)
-    episodes = recurrence.with_sightings(steady, sightings, pages, search)
-    faults.append(episodes.map(found => fault_of(machine, found, pages)))
-    for found in episodes { set_aside(edit pages, found) }
-  }
-
-  faults
+  for sighting in leads.confirmed { @pages[sighting.first].confirmed.push(sighting.pattern) }
+  steady = join_unbroken(episode.find_episodes(@pages, search), leads.sightings, @pages)
+  episodes = recurrence.with_sightings(steady, leads.sightings, @pages, search)
+  @faults.append(episodes.map(found => fault_of(@name, found, @pages)))
+  for found in episodes { set_aside(edit @pages, found) }
 }
 
 spec fn is_evidence_of(page: Evidence, sheet: Sheet, mistakes: SourceMistakes) -> Bool {

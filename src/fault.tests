@@ -404,3 +404,79 @@ test "with a right copy, sightings on copies give the faults that they would on 
   expect not east_faults(different_pages).is_empty()
   expect east_faults(as_copies(different_pages, 1) + right_copy) == east_faults(different_pages)
 }
+
+// East's faults, when it and west emboss these histories on copies of page 1.
+fn on_copies(planted: Planted, east: Str, west: Str) -> List<Text> {
+  east_faults(
+    as_copies(sheets_with(planted, east), 1) + as_copies(sheets_with(planted, west), 1, "west")
+  )
+}
+
+test "copies count once until one is clear, and it still takes three" {
+  planted = each(Planted.line, Planted.column, Planted.ruin)
+  expect on_copies(planted, "xxx", ".").size == 1 and on_copies(planted, "xxx.", "").size == 1
+  for (east, west) in [("xxx", ""), ("xxxo", ""), ("xx", "."), ("ooooo", "."), ("xxooo", ".")] {
+    expect on_copies(planted, east, west).is_empty()
+  }
+}
+
+test "a clear sheet of another page or another source confirms nothing" {
+  var other = as_copies(sheets_with(:line, "."), 1, "west")
+  if each(true, false) { other[0].id.page = 2 } else { other[0].source = "poem" }
+  expect east_faults(as_copies(sheets_with(:line, "xxx"), 1) + other).is_empty()
+}
+
+test "two confirmed sightings and slighter errors on another page are three pages" {
+  sheets = sheets_with(:line, "xxo")
+  right_copy = as_copies(sheets_with(:line, "."), 1, "west")
+  expect east_faults(as_copies(copy sheets[..2], 1) + [sheets[2]] + right_copy)
+    == ["line(8) open run-0 run-2 open"]
+}
+
+// Page 1 of the tale, as this machine embossed it so many times.
+fn first_pages(machine: Text, count: Int, emboss: fn(Cell) -> Dots) -> List<Sheet> {
+  page = full_sheets(machine, "tale", 1, (_, cell) => emboss(cell))[0]
+  List.filled_by(count, at => Sheet {
+    ..page,
+    id: SheetId {
+      ..page.id,
+      embossed_at: samples.at_hour(at),
+      volume: "{machine}-{at}",
+      run: "run-{at}",
+    },
+  })
+}
+
+test "a copy isn't clear if it couldn't have shown the fault, or a source's mistake may hide it" {
+  east = first_pages("east", 3, cell => losing(every_dot, cell, cell.line == 25))
+  var spaces = first_pages("west", 1, cell => cell.found)
+  spaces[0].cells = Frozen.of(spaces[0].cells.value.map(cell => {
+    if cell.line == 25 { Cell { ..cell, expected: 0, found: 0 } } else { cell }
+  }))
+
+  half_lost =
+    first_pages("west", 1, cell => losing(every_dot, cell, cell.line == 25 and cell.column <= 20))
+  expect east_faults(east + spaces).is_empty() and east_faults(east + half_lost).is_empty()
+}
+
+test "a copy with another kind of fault is clear of ruin, whichever machine is judged first" {
+  east = first_pages("east", 3, cell => losing(every_dot, cell, cell.line >= 15))
+  west = first_pages("west", 1, cell => cell.found | dot_3)
+  expect east_faults(each(east + west, west + east)) == ["anywhere open run-0 run-2 open"]
+}
+
+test "a copy with a stray error is clear of ruined pages only if they come and go" {
+  ruined = first_pages("east", 5, cell => losing(every_dot, cell, cell.line >= 15))
+  west = first_pages("west", 1, cell => if (cell.line, cell.column) == (1, 1) {
+    cell.found ^ 1
+  } else {
+    cell.found
+  })
+
+  expect east_faults(ruined + west).is_empty()
+
+  other_pages =
+    first_pages("east", 5, cell => cell.found).map(sheet => Sheet { ..sheet, source: "poem" })
+  by_turns = List.filled_by(5, at => if at % 2 == 0 { ruined[at] } else { other_pages[at] })
+  expect east_faults(by_turns + west) == ["anywhere open run-0 run-4 open"]
+}

@@ -94,12 +94,15 @@ fn Counts.add(edit self, other: Counts) {
 pub data Extent { cells: Int, dotted: Int }
 
 // The cells of a checked sheet that nothing has explained yet, and those that the source explains.
+// `confirmed` has the patterns that were sighted here, and that another copy of the page is clear
+// of.
 pub type Evidence {
   pub readonly id: SheetId,
   pub readonly source: Text,
   pub readonly cells: Frozen<List<Cell>>,
   pub readonly source_cells: List<Cell>,
   pub readonly extent: Extent,
+  pub confirmed: List<Pattern> = [],
   counts: Counts,
 }
   claim braille.is_in_reading_order(@cells.value)
@@ -129,6 +132,9 @@ pub fn Evidence.new(
 }
 
 fn count_dotted(cells: [Cell]) -> Int { cells.count(cell => cell.expected != 0) }
+
+// Copies of a page have this in common.
+pub fn Evidence.text_page(self) -> (Text, Int) { (@source, @id.page) }
 
 pub fn Evidence.wrong_cells(self) -> Int {
   claim result == @cells.value.count(cell => cell.found != cell.expected)
@@ -170,7 +176,7 @@ pub fn Evidence.without(self, pattern: Pattern) -> Evidence {
 
   if not @shows(pattern) { return self }
   rest = @cells.value.filter(cell => not pattern.shows_in(cell))
-  Evidence { ..Evidence(@id, @source, Frozen.of(rest), @source_cells), extent: @extent }
+  Evidence { ..self, counts: counts_of(rest), cells: Frozen.of(rest) }
 }
 
 const last_column = u8.max_value()
