@@ -124,7 +124,7 @@ fn nearest_bound(episode: Episode, pages: [Evidence], side: Side, at_first: Doub
 
   var doubt = at_first
   edge = Edge(episode, pages, side)
-  start = hopeless_pages(episode, pages, side)
+  start = hopeless_pages(episode, pages, side, at_first.shortest_row(pages.size))
   for distance in start..side.page_count(episode, pages) {
     invariant distance == side.page_count(episode, pages)
       or (doubt.clear_pages == row_at(side, distance - 1, episode, pages).pages
@@ -166,11 +166,12 @@ fn Edge.faces(self, sheet: SheetId) -> Bool {
   if @side is :earlier { sheet.is_before(@id) } else { @id.is_before(sheet) }
 }
 
-// How many pages lie between an episode and its nearest row of `least_clear_pages`, or all on that
+// How many pages lie between an episode and its nearest row of `needed` clear ones, or all on that
 // side if there's no such row. A row can be 2,000 long, and a stray error breaks it, so each is
 // read from its far end. Reading every page for every cause would make a report time out.
-fn hopeless_pages(episode: Episode, pages: [Evidence], side: Side) -> Size {
+fn hopeless_pages(episode: Episode, pages: [Evidence], side: Side, needed: Int) -> Size {
   require episode.last < pages.size
+  proved require needed >= 1 and every_bound_needs(needed, episode, pages)
   claim if side is :earlier { result <= episode.first } else { episode.last + result < pages.size }
 
   // No page that's skipped could be a bound, or count toward one.
@@ -183,7 +184,7 @@ fn hopeless_pages(episode: Episode, pages: [Evidence], side: Side) -> Size {
 
   count = side.page_count(episode, pages)
   var start = 0, end = 0, clear_pages = 0
-  while clear_pages < episode.least_clear_pages() {
+  while clear_pages < needed {
     invariant 0 <= start <= end <= count and clear_pages >= 0
     invariant row_at(side, start - 1, episode, pages) == ClearRow {}
     invariant row_at(side, end - 1, episode, pages).pages <= clear_pages
@@ -191,8 +192,8 @@ fn hopeless_pages(episode: Episode, pages: [Evidence], side: Side) -> Size {
       if is_nearer(side, at, end - 1, episode) { not can_bound(at, episode, pages) }
     }
 
-    next_end = end + episode.least_clear_pages() - clear_pages
-    proof short_row_bounds_nothing(side, end - 1, next_end - 1, episode, pages)
+    next_end = end + needed - clear_pages
+    proof short_row_bounds_nothing(side, end - 1, next_end - 1, needed, episode, pages)
     if next_end > count { return count }
 
     var newly_clear = 0
@@ -256,6 +257,17 @@ fn Doubt.new(episode: Episode, stretch: [Evidence]) -> Doubt {
   }
 
   Doubt { least_clear_pages: episode.least_clear_pages(), pages, cells, damage: seen }
+}
+
+// No shorter row of clear pages can settle it. The search stops once it's past `page_count`.
+fn Doubt.shortest_row(self, page_count: Size) -> Int {
+  claim result >= @least_clear_pages and every shorter in @least_clear_pages..result {
+    not is_unlikely(shorter, @pages.spoiled, @pages.chances)
+  }
+
+  var row = @least_clear_pages
+  while row <= page_count and not @pages.rules_out_luck(row) { row += 1 }
+  row
 }
 
 // Takes in the next page away from the fault, and returns true if that settles it. A page that

@@ -47,17 +47,24 @@ proof fn row_grows_by_one(side: Side, distance: Int, episode: Episode, pages: [E
   }
 }
 
+spec fn every_bound_needs(needed: Int, episode: Episode, pages: [Evidence]) -> Bool {
+  episode.last < pages.size and every at in 0..pages.size {
+    if can_bound(at, episode, pages) { row_from(at, episode, pages).pages >= needed }
+  }
+}
+
 // No page from `distance` up to `end` is a bound, if the row is too short to be completed by then.
 proof fn short_row_bounds_nothing(
   side: Side,
   distance: Int,
   end: Int,
+  needed: Int,
   episode: Episode,
   pages: [Evidence],
 ) {
   require episode.last < pages.size and distance >= -1
-  require row_at(side, distance, episode, pages).pages + end - distance
-    <= max(1, 10 * episode.usual_gap)
+  require every_bound_needs(needed, episode, pages)
+  require row_at(side, distance, episode, pages).pages + end - distance <= needed
   claim every at in 0..pages.size {
     if is_nearer(side, at, end, episode) and not is_nearer(side, at, distance, episode) {
       not can_bound(at, episode, pages)
