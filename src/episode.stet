@@ -132,11 +132,10 @@ fn Search.least_wrong(self, reading: Reading) -> F64 { @least_rate * F64(reading
 // The patterns of this kind that a page's errors could be part of.
 fn Search.suspects(self, page: Evidence) -> List<Pattern> {
   if not page.has_errors() { return [] }
-  wrong = page.cells.value.filter(cell => cell.is_wrong())
   match self {
-    :lines => wrong.map(cell => Pattern.line(cell.line))
-    :columns => wrong.map(cell => Pattern.column(cell.column))
-    :spots => wrong.map(cell => Pattern.spot(cell.line, cell.column))
+    :lines => page.wrong.map(cell => Pattern.line(cell.line))
+    :columns => page.wrong.map(cell => Pattern.column(cell.column))
+    :spots => page.wrong.map(cell => Pattern.spot(cell.line, cell.column))
     :pins => {
       var pins = List<Pattern>()
       for dot in 1..=6 {

@@ -94,6 +94,7 @@ fn Counts.add(edit self, other: Counts) {
 pub data Extent { cells: Int, dotted: Int }
 
 // The cells of a checked sheet that nothing has explained yet, and those that the source explains.
+// `wrong` repeats the wrong ones of `cells`, since the search for each fault's bounds reads them.
 // `confirmed` has the patterns that were sighted here, and that another copy of the page is clear
 // of.
 pub type Evidence {
@@ -104,9 +105,11 @@ pub type Evidence {
   pub readonly extent: Extent,
   pub confirmed: List<Pattern> = [],
   counts: Counts,
+  pub readonly wrong: List<Cell>,
 }
   claim braille.is_in_reading_order(@cells.value)
   claim @counts.are_of(@cells.value)
+  claim @wrong == @cells.value.filter(cell => cell.is_wrong())
 
 // Whether no page surely came before an earlier one in the list.
 pub spec fn are_in_order(pages: [Evidence]) -> Bool {
@@ -128,7 +131,9 @@ pub fn Evidence.new(
     dotted: count_dotted(cells.value) + count_dotted(source_cells),
   }
 
-  Evidence { id, source, cells, source_cells, extent, counts: counts_of(cells.value) }
+  counts = counts_of(cells.value)
+  wrong = if counts.wrong == 0 { [] } else { cells.value.filter(cell => cell.is_wrong()) }
+  Evidence { id, source, cells, source_cells, extent, counts, wrong }
 }
 
 fn count_dotted(cells: [Cell]) -> Int { cells.count(cell => cell.expected != 0) }
@@ -160,7 +165,7 @@ pub fn Evidence.could_show(self, pattern: Pattern) -> Bool {
 pub fn Evidence.shows(self, pattern: Pattern) -> Bool {
   claim result == any cell in @cells.value { pattern.shows_in(cell) }
 
-  @has_errors() and @cells.value.any(cell => pattern.shows_in(cell))
+  @wrong.any(cell => pattern.shows_in(cell))
 }
 
 // Whether a mistake of the source's looks like this pattern's work. The machine isn't blamed for
@@ -176,7 +181,8 @@ pub fn Evidence.without(self, pattern: Pattern) -> Evidence {
 
   if not @shows(pattern) { return self }
   rest = @cells.value.filter(cell => not pattern.shows_in(cell))
-  Evidence { ..self, counts: counts_of(rest), cells: Frozen.of(rest) }
+  wrong = rest.filter(cell => cell.is_wrong())
+  Evidence { ..self, counts: counts_of(rest), wrong, cells: Frozen.of(rest) }
 }
 
 const last_column = u8.max_value()
