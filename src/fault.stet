@@ -70,6 +70,7 @@ fn Machine.add_faults(edit self, search: Search, leads: Leads) {
   steady = join_unbroken(episode.find_episodes(@pages, search), leads.sightings, @pages)
   episodes = recurrence.with_sightings(steady, leads.sightings, @pages, search)
   @faults.append(episodes.map(found => fault_of(@name, found, @pages)))
+  if search is :leftovers { return }  // Nothing comes later, and setting cells aside copies them.
   for found in episodes { set_aside(edit @pages, found) }
 }
 
