@@ -38,10 +38,16 @@ pub fn find_faults(sheets: [Sheet], mistakes: SourceMistakes) -> List<Fault> {
     .group_by(sheet => sheet.machine)
     .map((name, own) => Machine { name, pages: evidence_of(own, mistakes) })
   for search in Search.all {
+    invariant every machine in machines { machine.has_only(sheets) }
+
     // Machines are judged by each other's copies, so all of those are read before any is set aside.
     all_pages = machines.map(machine => machine.pages[..])
     leads = all_pages.map(pages => Leads(pages, search, all_pages))
-    for at, edit machine in machines { machine.add_faults(search, leads[at]) }
+    for at in 0..machines.size {
+      invariant every machine in machines { machine.has_only(sheets) }
+
+      machines[at].add_faults(search, leads[at])
+    }
   }
 
   machines.flat_map(machine => machine.faults)
@@ -61,6 +67,13 @@ type Machine { name: Text, pages: List<Evidence>, faults: List<Fault> = [] }
   claim every found in @faults {
     found.machine == @name and found.names_only(id => @pages.any(page => page.id == id))
   }
+
+// Whether each of its pages is one of its own sheets.
+spec fn Machine.has_only(self, sheets: [Sheet]) -> Bool {
+  every page in @pages {
+    sheets.any(sheet => sheet.id == page.id and sheet.machine == @name)
+  }
+}
 
 fn Machine.add_faults(edit self, search: Search, leads: Leads) {
   claim @name == old @name and @pages.size == (old @pages).size
@@ -107,6 +120,8 @@ fn set_aside(edit pages: List<Evidence>, found: Episode) {
   for at in found.first..found.last + 1 { pages[at] = pages[at].without(found.pattern) }
 }
 
+type InPageOrder = List<Episode> where recurrence.are_in_page_order(it)
+
 // Two episodes of a pattern are one fault unless the machine was shown to be clear in between.
 fn join_unbroken(episodes: [Episode], sightings: Sightings, pages: [Evidence]) -> List<Episode> {
   proved require are_in_order(pages)
@@ -118,7 +133,8 @@ fn join_unbroken(episodes: [Episode], sightings: Sightings, pages: [Evidence]) -
     invariant every found in episodes { _rest.has(found.pattern) or found.is_in_one_of(joined) }
 
     spec earlier = joined
-    lenient = (sightings.get(pattern) else []).filter(sighting => sighting.ignores_strays)
+    lenient: InPageOrder =
+      (sightings.get(pattern) else []).filter(sighting => sighting.ignores_strays)
     var current = alike[0]
     for at, next in alike[1..] {
       invariant current.pattern == pattern

@@ -88,13 +88,38 @@ pub fn find_sightings(pages: [Evidence], search: Search) -> Sightings {
   }
 
   var sightings = Map<Pattern, List<Episode>>()
+  bare = bare_sightings(pages, search)
+  for pattern, alike in bare {
+    invariant every done, was in bare {
+      _rest.has(done) or (sightings.get(done) is some(now) and are_on_same_pages(now, was))
+    }
+
+    sightings[pattern] = with_usual_gaps(alike, pages)
+  }
+
+  sightings
+}
+
+spec fn are_on_same_pages(these: [Episode], those: [Episode]) -> Bool {
+  these.size == those.size and every at, part in those { these[at].first == part.first }
+}
+
+// These have no usual gaps yet.
+fn bare_sightings(pages: [Evidence], search: Search) -> Sightings {
+  claim every at, page in pages {
+    every pattern in search.sighted_on(page) {
+      result.get(pattern) is some(alike) and alike.has(Episode { pattern, first: at, last: at })
+    }
+  }
+
+  var sightings = Map<Pattern, List<Episode>>()
   for at, page in pages {
     for pattern in search.sighted_on(page) {
       sightings.get_or_insert(pattern, []).push(Episode { pattern, first: at, last: at })
     }
   }
 
-  Map.of(sightings.entry_list(), entry => (entry.key, with_usual_gaps(entry.value, pages)))
+  sightings
 }
 
 // Gives each sighting the median gap of those that it counts together with.
@@ -144,8 +169,11 @@ data Signs { pattern: Pattern, episodes: List<Episode>, sightings: List<Episode>
   where are_rising(episodes, pattern) and are_rising(sightings, pattern)
 
 fn are_rising(parts: [Episode], pattern: Pattern) -> Bool {
-  (parts.all(part => part.pattern == pattern))
-    and every at in 1..parts.size { parts[at - 1].first <= parts[at].first }
+  parts.all(part => part.pattern == pattern) and are_in_page_order(parts)
+}
+
+pub fn are_in_page_order(parts: [Episode]) -> Bool {
+  every at in 1..parts.size { parts[at - 1].first <= parts[at].first }
 }
 
 spec fn Signs.dismiss(self, sighting: Episode, pages: [Evidence], search: Search) -> Bool {
@@ -161,15 +189,40 @@ fn Signs.faults(self, pages: [Evidence], search: Search) -> List<Episode> {
     sighting.is_in_one_of(result) or @dismiss(sighting, pages, search)
   }
 
-  stretches = @stretches(pages)
-  Verdict { faults, rejected } = @judge(@pool_scant(stretches, pages, search), pages, search)
-  if search is :pins or rejected.is_empty() { return faults }
+  // A stretch is reported whole or else is too weak.
+  claim every pool in @pool_scant(@stretches(pages), pages, search) {
+    result.has(pool) or not @inside(pool).make_a_fault(pool, pages, search)
+  }
 
-  trusted = @trusted_sightings(faults, pages, search)
-  split_off = rejected
+  stretches = @stretches(pages)
+  pools = @pool_scant(stretches, pages, search)
+  prove every sighting in @sightings { sighting.is_in_one_of(pools) }
+  verdict = @judge(pools, pages, search)
+  in_order(verdict.faults, @split_off(verdict, stretches, pages, search))
+}
+
+fn in_order(these: [Episode], those: [Episode]) -> List<Episode> {
+  claim every part in these { result.has(part) }
+  claim every part in those { result.has(part) }
+
+  (these + those).sorted_by(part => part.first)
+}
+
+// The faults that are made of rejected sightings, because those are trusted.
+fn Signs.split_off(
+  self,
+  verdict: Verdict,
+  stretches: [Episode],
+  pages: [Evidence],
+  search: Search,
+) -> List<Episode> {
+  proved require are_in_page_order(stretches)
+
+  if search is :pins or verdict.rejected.is_empty() { return [] }
+  trusted = @trusted_sightings(verdict.faults, pages, search)
+  verdict.rejected
     .filter(pool => @inside(pool).sightings.any(it => trusted.has(it.first)))
     .flat_map(pool => parts_that_stand_out(pool, stretches, pages, search))
-  (faults + split_off).sorted_by(fault => fault.first)
 }
 
 // The faults that stand on their own, and the stretches of sightings that don't.
@@ -180,7 +233,6 @@ fn Signs.judge(self, stretches: [Episode], pages: [Evidence], search: Search) ->
     if found.is_in_one_of(stretches) { found.is_in_one_of(result.faults) }
   }
 
-  // A stretch is reported whole or else is too weak.
   claim every stretch in stretches {
     result.faults.has(stretch) or not @inside(stretch).make_a_fault(stretch, pages, search)
   }
@@ -236,6 +288,8 @@ fn parts_that_stand_out(
   pages: [Evidence],
   search: Search,
 ) -> List<Episode> {
+  proved require are_in_page_order(stretches)
+
   if stands_out(pool, pages, search) { return [pool] }
   beginning_in(pool, stretches).filter(stretch => stands_out(stretch, pages, search))
 }
@@ -244,8 +298,9 @@ fn parts_that_stand_out(
 fn Signs.stretches(self, pages: [Evidence]) -> List<Episode> {
   claim every found in @episodes { found.is_in_one_of(result) }
   claim every sighting in @sightings { sighting.is_in_one_of(result) }
+  claim are_in_page_order(result) and every stretch in result { stretch.pattern == @pattern }
 
-  join_unsplit((@episodes + @sightings).sorted_by(part => part.first), pages)
+  join_unsplit(in_order(@episodes, @sightings), pages)
 }
 
 fn Signs.make_a_fault(self, stretch: Episode, pages: [Evidence], search: Search) -> Bool {
@@ -315,7 +370,7 @@ fn Signs.inside(self, stretch: Episode) -> Signs {
 }
 
 pub fn beginning_in(stretch: Episode, parts: [Episode]) -> [Episode] {
-  proved require every at in 1..parts.size { parts[at - 1].first <= parts[at].first }
+  proved require are_in_page_order(parts)
   claim every part in parts {
     if stretch.takes_in(part) { result.has(part) }
   }
@@ -424,6 +479,7 @@ fn join_last(edit stretches: List<Episode>, part: Episode, pages: [Evidence]) {
 }
 
 fn is_split(earlier: Episode, later: Episode, pages: [Evidence]) -> Bool {
+  proved require earlier.pattern == later.pattern
   claim if result { are_apart(earlier, later, pages) }
 
   if later.first <= earlier.last { return false }
@@ -435,7 +491,9 @@ fn is_split(earlier: Episode, later: Episode, pages: [Evidence]) -> Bool {
   for at, page in between {
     invariant 0
       <= clear_pages
-      <= between[..at].count(it => it.could_show(later.pattern) and not both.shows_on(it))
+      <= between[..at].count(
+        it => it.could_show(later.pattern) and not (earlier.shows_on(it) and later.shows_on(it))
+      )
 
     if not page.id.is_before(pages[later.first].id) or not page.could_show(later.pattern) {
       continue
