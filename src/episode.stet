@@ -38,6 +38,11 @@ pub data Episode {
 
 // Whether this episode's fault shows on a page, which may be outside it.
 pub fn Episode.shows_on(self, page: Evidence) -> Bool {
+  // The claims about bounds call this too, so it's tied to README.md's rule here.
+  claim result
+    == (page.spoiled_cells(@pattern) > 0
+      and (not @ignores_strays or 100 * wrong_on(page) > page.extent.cells or is_ruin(page)))
+
   not (@ignores_strays and has_only_strays(page)) and page.shows(@pattern)
 }
 
@@ -86,6 +91,15 @@ pub fn find_episodes(pages: [Evidence], search: Search) -> List<Episode> {
   ended + open.filter_map((pattern, streak) => streak.episode(pattern, pages, search))
 }
 
+spec fn wrong_on(page: Evidence) -> Int {
+  page.cells.value.count(cell => cell.found != cell.expected)
+}
+
+// README.md's rule. It repeats the code's numbers, so that one slip can't change both.
+spec fn is_ruin(page: Evidence) -> Bool {
+  wrong_on(page) >= 6 and 10 * wrong_on(page) >= page.extent.dotted
+}
+
 // Ask this once the other kinds of pattern have explained what they can.
 fn is_ruined(page: Evidence) -> Bool {
   page.wrong_cells() >= max(least_wrong_cells, page.extent.dotted.ceil_div(10))
@@ -98,6 +112,8 @@ fn has_only_strays(page: Evidence) -> Bool {
 
 // The lines, columns or pins that stand out on this page alone, or `anywhere` if it's ruined.
 pub fn Search.sighted_on(self, page: Evidence) -> List<Pattern> {
+  claim if self is :leftovers { result.has(:anywhere) == is_ruin(page) }
+
   if self is :leftovers {
     return if is_ruined(page) { [:anywhere] } else { [] }
   }
@@ -172,7 +188,8 @@ fn Streak.episode(self, pattern: Pattern, pages: [Evidence], search: Search) -> 
   stretch = pages[@first..last + 1]
   if stretch.size < search.least_pages { return none }
   if not stands_out(pattern.read(stretch)) { return none }
-  if not is_in_enough_text(pattern, stretch, search) { return none }
+  if not is_on_enough_pages(pattern, stretch, search) { return none }
+  if not is_in_enough_cells(pattern, stretch) { return none }
   Episode { pattern, first: @first, last }
 }
 
@@ -187,18 +204,51 @@ pub fn stands_out(reading: Reading) -> Bool {
 
 // Copies of one page count once, since they'd repeat a source mistake that no second machine has
 // made yet. But each confirmed sighting counts.
-pub fn is_in_enough_text(pattern: Pattern, pages: [Evidence], search: Search) -> Bool {
-  var text_pages = Set<(Text, Int)>(), text_cells = Set<(Text, Int, u8, u8)>()
-  var confirmed_pages = Set<(Text, Int)>(), repeats = 0
-  for page in pages {
+pub fn is_on_enough_pages(pattern: Pattern, pages: [Evidence], search: Search) -> Bool {
+  claim result or every a in pages {
+    every b in pages {
+      every c in pages { not are_three_pages(pattern, a, b, c) }
+    }
+  }
+
+  var text_pages = Set<(Text, Int)>(), confirmed_pages = Set<(Text, Int)>(), repeats: Size = 0
+  for at, page in pages {
+    invariant text_pages.size < search.least_pages
+    invariant every done in pages[..at] {
+      if done.shows(pattern) { text_pages.has((done.source, done.id.page)) }
+    }
+
+    if not page.shows(pattern) { continue }
+    _ = text_pages.add(page.text_page())
     if page.confirmed.has(pattern) and not confirmed_pages.add(page.text_page()) { repeats += 1 }
-    for cell in page.cells.value {
+    if text_pages.size + repeats >= search.least_pages { return true }
+  }
+
+  false
+}
+
+// Whether a pattern shows on each of these, and no two are copies.
+pub spec fn are_three_pages(pattern: Pattern, a: Evidence, b: Evidence, c: Evidence) -> Bool {
+  a.shows(pattern)
+    and b.shows(pattern)
+    and c.shows(pattern)
+    and are_different_text(a, b)
+    and are_different_text(b, c)
+    and are_different_text(a, c)
+}
+
+spec fn are_different_text(a: Evidence, b: Evidence) -> Bool {
+  a.source != b.source or a.id.page != b.id.page
+}
+
+// Copies of one cell count once, as those of a page do. A sighting has enough by itself.
+fn is_in_enough_cells(pattern: Pattern, pages: [Evidence]) -> Bool {
+  var text_cells = Set<(Text, Int, u8, u8)>()
+  for page in pages {
+    for cell in page.wrong {
       if not pattern.shows_in(cell) { continue }
-      text_pages.add(page.text_page())
       text_cells.add((page.source, page.id.page, cell.line, cell.column))
-      if text_pages.size + repeats >= search.least_pages and text_cells.size >= least_wrong_cells {
-        return true
-      }
+      if text_cells.size >= least_wrong_cells { return true }
     }
   }
 

@@ -1,5 +1,6 @@
 // Each machine's likely faults, from the errors that the source doesn't explain.
 
+import ./braille { Cell }
 import ./copies
 import ./episode { Episode, Search }
 import ./pattern { Evidence, Pattern, Reading, are_in_order }
@@ -91,6 +92,8 @@ spec fn is_evidence_of(page: Evidence, sheet: Sheet, mistakes: SourceMistakes) -
   page.id == sheet.id
     and page.cells.value == sheet.cells.value.filter(cell => not mistakes.explain(sheet, cell))
     and page.source_cells == sheet.cells.value.filter(cell => mistakes.explain(sheet, cell))
+    and page.extent.cells == sheet.cells.value.size
+    and page.extent.dotted == sheet.cells.value.count(cell => cell.expected != 0)
 }
 
 // What a machine is judged by: its sheets in order, with the source's mistakes set apart.
@@ -104,12 +107,24 @@ fn evidence_of(sheets: [Sheet], mistakes: SourceMistakes) -> List<Evidence> {
     any page in result { is_evidence_of(page, sheet, mistakes) }
   }
 
-  var pages = sheets.map(sheet => {
-    Evidence(sheet.id, sheet.source, mistakes.machine_cells(sheet), mistakes.source_cells(sheet))
-  })
-
+  var pages = sheets.map(sheet => evidence_from(sheet, mistakes))
   pages.sort_by(page => (page.id.embossed_at, page.id.volume[..], page.id.page))
   pages
+}
+
+fn evidence_from(sheet: Sheet, mistakes: SourceMistakes) -> Evidence {
+  claim is_evidence_of(result, sheet, mistakes)
+
+  proof counts_add_up(sheet.cells.value, cell => mistakes.explain(sheet, cell))
+  Evidence(sheet.id, sheet.source, mistakes.machine_cells(sheet), mistakes.source_cells(sheet))
+}
+
+proof fn counts_add_up(cells: [Cell], is_explained: fn(Cell) -> Bool) {
+  claim cells.filter(cell => not is_explained(cell)).size + cells.filter(is_explained).size
+    == cells.size
+  claim cells.filter(cell => not is_explained(cell)).count(cell => cell.expected != 0)
+      + cells.filter(is_explained).count(cell => cell.expected != 0)
+    == cells.count(cell => cell.expected != 0)
 }
 
 // What an episode explains mustn't count again, toward a later kind of pattern.

@@ -2,6 +2,8 @@
 // itself, or that's ruined. Sightings count together across far more clear pages than would end an
 // episode. README.md gives the rule in a user's words.
 
+part recurrence_rule
+
 import ./episode { Episode, Search }
 import ./pattern { Evidence, Pattern }
 
@@ -145,18 +147,32 @@ fn with_usual_gaps(take sightings: List<Episode>, pages: [Evidence]) -> List<Epi
   sightings
 }
 
+// The sightings from `start` up to `end` in their list.
+data Group { start: Size, end: Size }
+
 // Splits the sightings into those that count together.
-fn groups_of(sightings: [Episode], pages: [Evidence]) -> List<List<Episode>> {
-  var groups = List<List<Episode>>()
-  for at, sighting in sightings {
-    if edit groups.last() is some(group)
-        and gap_between(sightings[at - 1], sighting, pages) <= max_gap {
-      group.push(sighting)
-    } else {
-      groups.push([sighting])
+fn groups_of(sightings: [Episode], pages: [Evidence]) -> List<Group> {
+  claim are_groups_of(result, sightings, pages)
+
+  var groups = List<Group>(), first: Size = 0
+  for next in 1..sightings.size {
+    invariant first < next
+      and (first == 0 or not are_near(sightings[first - 1], sightings[first], pages))
+    invariant every start in 0..first {
+      every end in 0..sightings.size + 1 {
+        if count_together(sightings, start, end, pages) {
+          any group in groups { group.start <= start and end <= group.end }
+        }
+      }
+    }
+
+    if gap_between(sightings[next - 1], sightings[next], pages) > max_gap {
+      groups.push(Group { start: first, end: next })
+      first = next
     }
   }
 
+  groups.push(Group { start: first, end: sightings.size })
   groups
 }
 
@@ -194,11 +210,32 @@ fn Signs.faults(self, pages: [Evidence], search: Search) -> List<Episode> {
     result.has(pool) or not @inside(pool).make_a_fault(pool, pages, search)
   }
 
+  // Rules 9 and 10: a trusted sighting is left out only if its stretch doesn't stand out, and a
+  // ruined page never is.
+  claim every at, sighting in @sightings {
+    pools = @pool_scant(@stretches(pages), pages, search)
+    sighting.is_in_one_of(pools) and every pool in pools {
+      if pool.takes_in(sighting)
+          and @is_trusted(at, @judge(pools, pages, search).faults, pages, search) {
+        result.has(pool) or (search is not :leftovers and not stands_out(pool, pages, search))
+      }
+    }
+  }
+
   stretches = @stretches(pages)
   pools = @pool_scant(stretches, pages, search)
   prove every sighting in @sightings { sighting.is_in_one_of(pools) }
   verdict = @judge(pools, pages, search)
-  in_order(verdict.faults, @split_off(verdict, stretches, pages, search))
+  split_off = @split_off(verdict, stretches, pages, search)
+  prove every at, sighting in @sightings {
+    every pool in pools {
+      if pool.takes_in(sighting) and @is_trusted(at, verdict.faults, pages, search) {
+        verdict.faults.has(pool) or split_off.has(pool) or not stands_out(pool, pages, search)
+      }
+    }
+  }
+
+  in_order(verdict.faults, split_off)
 }
 
 fn in_order(these: [Episode], those: [Episode]) -> List<Episode> {
@@ -217,12 +254,32 @@ fn Signs.split_off(
   search: Search,
 ) -> List<Episode> {
   proved require are_in_page_order(stretches)
+  claim every at, sighting in @sightings {
+    every pool in verdict.rejected {
+      if pool.takes_in(sighting) and @is_trusted(at, verdict.faults, pages, search) {
+        result.has(pool) or not stands_out(pool, pages, search)
+      }
+    }
+  }
 
   if search is :pins or verdict.rejected.is_empty() { return [] }
   trusted = @trusted_sightings(verdict.faults, pages, search)
-  verdict.rejected
-    .filter(pool => @inside(pool).sightings.any(it => trusted.has(it.first)))
-    .flat_map(pool => parts_that_stand_out(pool, stretches, pages, search))
+  var faults = List<Episode>()
+  for next, pool in verdict.rejected {
+    invariant every done in verdict.rejected[..next] {
+      every sighting in @sightings {
+        if done.takes_in(sighting) and trusted.has(sighting.first) {
+          faults.has(done) or not stands_out(done, pages, search)
+        }
+      }
+    }
+
+    if @inside(pool).sightings.any(it => trusted.has(it.first)) {
+      faults.append(parts_that_stand_out(pool, stretches, pages, search))
+    }
+  }
+
+  faults
 }
 
 // The faults that stand on their own, and the stretches of sightings that don't.
@@ -237,6 +294,12 @@ fn Signs.judge(self, stretches: [Episode], pages: [Evidence], search: Search) ->
     result.faults.has(stretch) or not @inside(stretch).make_a_fault(stretch, pages, search)
   }
 
+  claim every stretch in stretches {
+    result.faults.has(stretch)
+      or result.rejected.has(stretch)
+      or not stands_out(stretch, pages, search)
+  }
+
   var verdict = Verdict {}
   for at, stretch in stretches {
     invariant every found in @episodes {
@@ -245,6 +308,10 @@ fn Signs.judge(self, stretches: [Episode], pages: [Evidence], search: Search) ->
 
     invariant every done in stretches[..at] {
       verdict.faults.has(done) or not @inside(done).make_a_fault(done, pages, search)
+    }
+
+    invariant every done in stretches[..at] {
+      verdict.faults.has(done) or verdict.rejected.has(done) or not stands_out(done, pages, search)
     }
 
     signs = @inside(stretch)
@@ -269,15 +336,61 @@ fn Signs.trusted_sightings(
   pages: [Evidence],
   search: Search,
 ) -> Set<Size> {
-  reported = Set.of(faults.flat_map(fault => beginning_in(fault, @sightings).map(it => it.first)))
+  claim every at, sighting in @sightings {
+    if @is_trusted(at, faults, pages, search) { result.has(sighting.first) }
+  }
+
+  reported = @positions_in(faults)
   var trusted = Set<Size>()
-  for together in groups_of(@sightings, pages) {
+  groups = groups_of(@sightings, pages)
+  for next, group in groups {
+    invariant every done in groups[..next] {
+      every at in done.start..done.end {
+        at < @sightings.size
+          and if @gives_reason(done.start, done.end, faults, pages, search) {
+            trusted.has(@sightings[at].first)
+          }
+      }
+    }
+
+    together = @sightings[group.start..group.end]
     is_trusted = together.any(it => reported.has(it.first))
-      or (search is :leftovers and are_in_enough_text(together, pages, search))
-    if is_trusted { trusted.extend(together.map(it => it.first)) }
+      or (search is :leftovers and are_on_enough_pages(together, pages, search))
+    prove if @gives_reason(group.start, group.end, faults, pages, search) { is_trusted }
+    if is_trusted { trusted.add_all(positions_of(together)) }
+  }
+
+  prove every at in 0..@sightings.size {
+    if @is_trusted(at, faults, pages, search) {
+      any group in groups {
+        group.start <= at < group.end
+          and @gives_reason(group.start, group.end, faults, pages, search)
+      }
+    }
+  } by {
+    trust_is_in_a_group(self, at, groups, faults, pages, search)
   }
 
   trusted
+}
+
+fn Signs.positions_in(self, faults: [Episode]) -> Set<Size> {
+  claim every sighting in @sightings {
+    if sighting.is_in_one_of(faults) { result.has(sighting.first) }
+  }
+
+  var positions = Set<Size>()
+  for fault in faults {
+    positions.add_all(positions_of(beginning_in(fault, @sightings)))
+  }
+
+  positions
+}
+
+fn positions_of(sightings: [Episode]) -> Set<Size> {
+  claim every sighting in sightings { result.has(sighting.first) }
+
+  Set.of(sightings.map(sighting => sighting.first))
 }
 
 // Stray errors can drown a long pool, and then its stretches are judged apart. Otherwise a second
@@ -289,6 +402,7 @@ fn parts_that_stand_out(
   search: Search,
 ) -> List<Episode> {
   proved require are_in_page_order(stretches)
+  claim result.has(pool) or not stands_out(pool, pages, search)
 
   if stands_out(pool, pages, search) { return [pool] }
   beginning_in(pool, stretches).filter(stretch => stands_out(stretch, pages, search))
@@ -309,12 +423,16 @@ fn Signs.make_a_fault(self, stretch: Episode, pages: [Evidence], search: Search)
 
 // Stray errors now and then make a sighting, so one alone counts only if it's in an episode.
 fn Signs.are_enough(self, pages: [Evidence], search: Search) -> Bool {
-  not @episodes.is_empty() or are_in_enough_text(@sightings, pages, search)
+  not @episodes.is_empty() or are_on_enough_pages(@sightings, pages, search)
 }
 
-fn are_in_enough_text(sightings: [Episode], pages: [Evidence], search: Search) -> Bool {
+fn are_on_enough_pages(sightings: [Episode], pages: [Evidence], search: Search) -> Bool {
+  claim result
+    or not (are_on_three_pages(sightings, 0, sightings.size, pages)
+      and every it in sightings { it.pattern == sightings[0].pattern })
+
   sightings.size > 1
-    and episode.is_in_enough_text(
+    and episode.is_on_enough_pages(
       sightings[0].pattern,
       sightings.map(it => pages[it.first]),
       search,
@@ -518,6 +636,8 @@ fn shows_on_every_page(fault: Episode, pages: [Evidence]) -> Bool {
 // A pin that sticks for a line at a time makes sightings of every line sooner or later, so a place
 // has to stand out over its whole stretch too. Pages that are bad all over would only drown it.
 fn stands_out(stretch: Episode, pages: [Evidence], search: Search) -> Bool {
+  claim if search is :leftovers { result }
+
   if search is :pins | :leftovers { return true }
   telling = pages[stretch.first..stretch.last + 1].filter(
     page => not (page.shows(stretch.pattern)

@@ -1,0 +1,104 @@
+// Which sightings can't be dropped for being too few, as README.md gives it. Only claims use this,
+// and it repeats the code's numbers so that one slip can't change both.
+
+part of recurrence
+
+// Whether the sightings from `start` up to `end` count together, by README.md's rule.
+spec fn count_together(sightings: [Episode], start: Int, end: Int, pages: [Evidence]) -> Bool {
+  0 <= start < end <= sightings.size
+    and every at in start + 1..end { are_near(sightings[at - 1], sightings[at], pages) }
+}
+
+spec fn are_near(earlier: Episode, later: Episode, pages: [Evidence]) -> Bool {
+  earlier.last < later.first <= pages.size
+    and pages[earlier.last + 1..later.first].count(page => page.could_show(later.pattern)) <= 200
+}
+
+spec fn are_groups_of(groups: [Group], sightings: [Episode], pages: [Evidence]) -> Bool {
+  (every group in groups { group.start <= group.end <= sightings.size })
+    and every start in 0..sightings.size {
+      every end in 0..sightings.size + 1 {
+        if count_together(sightings, start, end, pages) {
+          any group in groups { group.start <= start and end <= group.end }
+        }
+      }
+    }
+}
+
+// Rules 9 and 10: whether the sighting at this index is never too few, given these faults.
+spec fn Signs.is_trusted(
+  self,
+  at: Int,
+  faults: [Episode],
+  pages: [Evidence],
+  search: Search,
+) -> Bool {
+  search is not :pins and any start in 0..at + 1 {
+    any end in at + 1..@sightings.size + 1 {
+      count_together(@sightings, start, end, pages)
+        and @gives_reason(start, end, faults, pages, search)
+    }
+  }
+}
+
+// Whether one of these sightings is part of a fault, or they're ruined pages on three pages of
+// text.
+spec fn Signs.gives_reason(
+  self,
+  start: Int,
+  end: Int,
+  faults: [Episode],
+  pages: [Evidence],
+  search: Search,
+) -> Bool {
+  0 <= start <= end <= @sightings.size
+    and ((any at in start..end { @sightings[at].is_in_one_of(faults) })
+      or (search is :leftovers and are_on_three_pages(@sightings, start, end, pages)))
+}
+
+spec fn are_on_three_pages(sightings: [Episode], start: Int, end: Int, pages: [Evidence]) -> Bool {
+  0 <= start <= end <= sightings.size and any a in start..end {
+    any b in start..end {
+      any c in start..end {
+        sightings[a].first < pages.size
+          and sightings[b].first < pages.size
+          and sightings[c].first < pages.size
+          and episode.are_three_pages(
+            sightings[a].pattern,
+            pages[sightings[a].first],
+            pages[sightings[b].first],
+            pages[sightings[c].first],
+          )
+      }
+    }
+  }
+}
+
+proof fn trust_is_in_a_group(
+  signs: Signs,
+  at: Int,
+  groups: [Group],
+  faults: [Episode],
+  pages: [Evidence],
+  search: Search,
+) {
+  require 0 <= at < signs.sightings.size and are_groups_of(groups, signs.sightings, pages)
+  claim if signs.is_trusted(at, faults, pages, search) {
+    any group in groups {
+      group.start <= at < group.end
+        and signs.gives_reason(group.start, group.end, faults, pages, search)
+    }
+  }
+
+  prove every start in 0..at + 1 {
+    every end in at + 1..signs.sightings.size + 1 {
+      every group in groups {
+        if group.start <= start
+            and end <= group.end
+            and signs.gives_reason(start, end, faults, pages, search) {
+          signs.gives_reason(group.start, group.end, faults, pages, search)
+        }
+      }
+    }
+  }
+}
