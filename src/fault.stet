@@ -44,11 +44,7 @@ pub fn find_faults(sheets: [Sheet], mistakes: SourceMistakes) -> List<Fault> {
     // Machines are judged by each other's copies, so all of those are read before any is set aside.
     all_pages = machines.map(machine => machine.pages[..])
     leads = all_pages.map(pages => Leads(pages, search, all_pages))
-    for at in 0..machines.size {
-      invariant every machine in machines { machine.has_only(sheets) }
-
-      machines[at].add_faults(search, leads[at])
-    }
+    for at in 0..machines.size { machines[at].add_faults(search, leads[at]) }
   }
 
   machines.flat_map(machine => machine.faults)

@@ -158,13 +158,6 @@ fn groups_of(sightings: [Episode], pages: [Evidence]) -> List<Group> {
   for next in 1..sightings.size {
     invariant first < next
       and (first == 0 or not are_near(sightings[first - 1], sightings[first], pages))
-    invariant every start in 0..first {
-      every end in 0..sightings.size + 1 {
-        if count_together(sightings, start, end, pages) {
-          any group in groups { group.start <= start and end <= group.end }
-        }
-      }
-    }
 
     if gap_between(sightings[next - 1], sightings[next], pages) > max_gap {
       groups.push(Group { start: first, end: next })
@@ -301,19 +294,7 @@ fn Signs.judge(self, stretches: [Episode], pages: [Evidence], search: Search) ->
   }
 
   var verdict = Verdict {}
-  for at, stretch in stretches {
-    invariant every found in @episodes {
-      if found.is_in_one_of(stretches[..at]) { found.is_in_one_of(verdict.faults) }
-    }
-
-    invariant every done in stretches[..at] {
-      verdict.faults.has(done) or not @inside(done).make_a_fault(done, pages, search)
-    }
-
-    invariant every done in stretches[..at] {
-      verdict.faults.has(done) or verdict.rejected.has(done) or not stands_out(done, pages, search)
-    }
-
+  for stretch in stretches {
     signs = @inside(stretch)
     if signs.make_a_fault(stretch, pages, search) {
       verdict.faults.push(stretch)

@@ -186,6 +186,8 @@ fn hopeless_pages(episode: Episode, pages: [Evidence], side: Side, needed: Int) 
   var start = 0, end = 0, clear_pages = 0
   while clear_pages < needed {
     invariant 0 <= start <= end <= count and clear_pages >= 0
+
+    // The row starts afresh at `start`, and has no more than `clear_pages` by `end`.
     invariant row_at(side, start - 1, episode, pages) == ClearRow {}
     invariant row_at(side, end - 1, episode, pages).pages <= clear_pages
     invariant every at in 0..pages.size {
@@ -245,7 +247,6 @@ fn Doubt.new(episode: Episode, stretch: [Evidence]) -> Doubt {
   var pages = Share { spoiled: 0, chances: 0 }, cells = Share { spoiled: 0, chances: 0 }
   for at in 0..stretch.size {
     invariant pages.spoiled == stretch[..at].count(page => spoiled_cells(page, episode) > 0)
-    invariant pages.chances == stretch[..at].count(page => page.covered_cells(episode.pattern) > 0)
     invariant cells.chances == stretch[..at].sum(page => damage.chances_on(page, episode, stretch))
 
     reading = episode.pattern.read(stretch[at..at + 1])

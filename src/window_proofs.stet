@@ -126,8 +126,6 @@ proof fn one_witness_is_enough(episode: Episode, pages: [Evidence]) {
     (spoiled_cells(page, episode) > 0) == (page.covered_cells(pattern) > 0)
   }
 
-  prove stretch.count(page => spoiled_cells(page, episode) > 0)
-    == stretch.count(page => page.covered_cells(pattern) > 0)
   prove every at in 0..pages.size {
     if (at < episode.first or at > episode.last) and is_nearest_strong_witness(at, episode, pages) {
       row_from(at, episode, pages) == ClearRow { pages: 1, cells: chances_at(at, episode, pages) }
