@@ -50,6 +50,8 @@ None.
   each of several pages.
 - Whether stray errors count as clear goes by the usual gap of the ruined pages, even for a cause that
   shows on each of several pages. Between two stretches, they do if they would for either.
+- Where stray errors count as clear, a source's mistakes keep a page from being a bound only if it
+  wouldn't be clear with those counted as the machine's.
 - A page's 1% and its tenth are of all its cells, including those that something else explains.
 - Sightings that are split off, and are too few to be a cause, are judged together with the next such
   ones within 200 pages. If they then don't stand out, but count together with a cause's, each is

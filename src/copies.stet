@@ -13,7 +13,7 @@ data Repeat { sightings: List<Episode>, damage: Damage, has_clear_copy: Bool = f
 fn Repeat.is_clear(self, other_copy: Evidence) -> Bool {
   fault = @sightings[0]
   not fault.shows_on(other_copy)
-    and not other_copy.may_hide(fault.pattern)
+    and not fault.may_hide_on(other_copy)
     and @damage.count_chances(other_copy) > 0
 }
 

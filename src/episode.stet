@@ -1,7 +1,7 @@
 // Finding the stretches of one machine's checked pages whose errors follow a pattern. README.md
 // gives the same thresholds in a user's words.
 
-import ./pattern { Evidence, Pattern, Reading }
+import ./pattern { Evidence, Extent, Pattern, Reading }
 
 // The kinds of pattern, in the order that they get to explain an error. Places come first, because
 // they're judged in a way that allows for failing pins, and pins aren't judged so for places.
@@ -39,11 +39,24 @@ pub data Episode {
 // Whether this episode's fault shows on a page, which may be outside it.
 pub fn Episode.shows_on(self, page: Evidence) -> Bool {
   // The claims about bounds call this too, so it's tied to README.md's rule here.
-  claim result
-    == (page.spoiled_cells(@pattern) > 0
-      and (not @ignores_strays or 100 * wrong_on(page) > page.extent.cells or is_ruin(page)))
+  claim result == (page.spoiled_cells(@pattern) > 0 and not @overlooks(wrong_on(page), page.extent))
 
-  not (@ignores_strays and has_only_strays(page)) and page.shows(@pattern)
+  not (@ignores_strays and are_strays(page.wrong_cells(), page.extent)) and page.shows(@pattern)
+}
+
+// Whether the fault might show on a page, if its source's mistakes were put down to the machine.
+pub fn Episode.may_hide_on(self, page: Evidence) -> Bool {
+  claim result
+    == ((any cell in page.source_cells { @pattern.shows_in(cell) })
+      and not @overlooks(wrong_on(page) + page.source_cells.size, page.extent))
+
+  page.may_hide(@pattern)
+    and not (@ignores_strays
+      and are_strays(page.wrong_cells() + page.source_cells.size, page.extent))
+}
+
+spec fn Episode.overlooks(self, wrong: Int, page: Extent) -> Bool {
+  @ignores_strays and 100 * wrong <= page.cells and not is_ruin(wrong, page)
 }
 
 // The fewest clear pages in a row that can bound this episode, or part it from another.
@@ -96,26 +109,25 @@ spec fn wrong_on(page: Evidence) -> Int {
 }
 
 // README.md's rule. It repeats the code's numbers, so that one slip can't change both.
-spec fn is_ruin(page: Evidence) -> Bool {
-  wrong_on(page) >= 6 and 10 * wrong_on(page) >= page.extent.dotted
-}
+spec fn is_ruin(wrong: Int, page: Extent) -> Bool { wrong >= 6 and 10 * wrong >= page.dotted }
 
-// Ask this once the other kinds of pattern have explained what they can.
-fn is_ruined(page: Evidence) -> Bool {
-  page.wrong_cells() >= max(least_wrong_cells, page.extent.dotted.ceil_div(10))
+fn are_ruinous(wrong: Int, page: Extent) -> Bool {
+  wrong >= max(least_wrong_cells, page.dotted.ceil_div(10))
 }
 
 // A page that's mostly spaces can be ruined by 1% of its cells.
-fn has_only_strays(page: Evidence) -> Bool {
-  page.wrong_cells() <= page.extent.cells / 100 and not is_ruined(page)
+fn are_strays(wrong: Int, page: Extent) -> Bool {
+  wrong <= page.cells / 100 and not are_ruinous(wrong, page)
 }
 
 // The lines, columns or pins that stand out on this page alone, or `anywhere` if it's ruined.
 pub fn Search.sighted_on(self, page: Evidence) -> List<Pattern> {
-  claim if self is :leftovers { result.has(:anywhere) == is_ruin(page) }
+  claim if self is :leftovers {
+    result.has(:anywhere) == is_ruin(wrong_on(page), page.extent)
+  }
 
   if self is :leftovers {
-    return if is_ruined(page) { [:anywhere] } else { [] }
+    return if are_ruinous(page.wrong_cells(), page.extent) { [:anywhere] } else { [] }
   }
 
   if self is :spots or page.wrong_cells() < least_wrong_cells { return [] }

@@ -92,6 +92,8 @@ fn page_losing(lost: Int, dotted: Int) -> Evidence {
   Evidence(sheet.id, sheet.source, sheet.cells)
 }
 
+fn is_ruined(page: Evidence) -> Bool { Search.leftovers.sighted_on(page) == [:anywhere] }
+
 test "a page is ruined by 6 wrong cells that are a tenth of those that should have dots" {
   expect is_ruined(page_losing(6, 60)) and is_ruined(page_losing(7, 61))
   expect not is_ruined(page_losing(6, 61)) and not is_ruined(page_losing(5, 5))
@@ -114,5 +116,5 @@ test "stray errors are up to 1% of all of a page's cells, unless they ruin it" {
   for edit cell in cells[..wrong] { cell.found = 0 }
   for edit cell in cells[600..] { cell.found = every_dot }
   page = Evidence(page_losing(0, 0).id, "tale", Frozen.of(cells)).without(:line(7))
-  expect has_only_strays(page) == is_stray
+  expect are_strays(page.wrong_cells(), page.extent) == is_stray
 }

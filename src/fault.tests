@@ -480,3 +480,18 @@ test "a copy with a stray error is clear of ruined pages only if they come and g
   by_turns = List.filled_by(5, at => if at % 2 == 0 { ruined[at] } else { other_pages[at] })
   expect east_faults(by_turns + west) == ["anywhere open run-0 run-4 open"]
 }
+
+test "a source's mistakes keep a page from clearing ruined pages only if they're over 1% of it" {
+  (typos, bound) = each((10, 27), (11, 28))
+  east = full_sheets("east", "tale", 30, (page, cell) => {
+    if page is 1 | 4 | 7 { return 0 }
+    if page == 15 and cell.line == cell.column and cell.line <= typos {
+      cell.found ^ every_dot
+    } else {
+      cell.found
+    }
+  })
+
+  west = Sheet { ..east[14], machine: "west", id: SheetId { ..east[14].id, volume: "tale-west" } }
+  expect endings(east + [west]) == [(:anywhere, some(bound))]
+}

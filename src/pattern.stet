@@ -91,7 +91,7 @@ fn Counts.add(edit self, other: Counts) {
 }
 
 // How many cells a whole page has, explained or not, and how many of those should have dots.
-pub data Extent { cells: Int, dotted: Int }
+pub data Extent { cells: Size, dotted: Size }
 
 // The cells of a checked sheet that nothing has explained yet, and those that the source explains.
 // `wrong` repeats the wrong ones of `cells`, since the search for each fault's bounds reads them.

@@ -276,7 +276,7 @@ fn Doubt.shortest_row(self, page_count: Size) -> Int {
 fn Doubt.is_lifted_by(edit self, page: Evidence, episode: Episode, is_outside: Bool) -> Bool {
   spec chances = (old @damage).count_chances(page)
   spec counts = is_outside
-    and not page.may_hide(episode.pattern)
+    and not episode.may_hide_on(page)
     and spoiled_cells(page, episode) == 0
     and chances > 0
   claim identical(self, Doubt { ..old self, clear_pages: @clear_pages, clear_cells: @clear_cells })
@@ -300,7 +300,7 @@ fn Doubt.is_lifted_by(edit self, page: Evidence, episode: Episode, is_outside: B
     return false
   }
 
-  if not is_outside or page.may_hide(episode.pattern) { return false }
+  if not is_outside or episode.may_hide_on(page) { return false }
   spared = @damage.count_chances(page)
   if spared == 0 { return false }
 

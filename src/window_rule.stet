@@ -54,7 +54,7 @@ spec fn is_witness(at: Int, episode: Episode, pages: [Evidence]) -> Bool {
   is_beyond(at, episode, pages)
     and is_clear(pages[at], episode)
     and chances_at(at, episode, pages) > 0
-    and every cell in pages[at].source_cells { not episode.pattern.shows_in(cell) }
+    and not episode.may_hide_on(pages[at])
 }
 
 spec data ClearRow { pages: Int = 0, cells: Int = 0 }
