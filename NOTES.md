@@ -1,7 +1,11 @@
 # Notes
 
 ## Open questions
-None.
+- **A stray error on the only good copy.** If page 1 is ruined in ten copies in a row, their usual gap is
+  0, so a copy with one wrong cell anywhere isn't clear, and there's still no cause. Should 1% count as
+  clear for a copy, whatever the gap?
+- **Two lone relapses.** Neighbors that are each too few were already judged together, so they're one
+  cause, and the unchecked pages between them are listed. Should each have its own bounds?
 
 ## Rules that must always hold
 1. A dot's missing rate counts only checked cells that should have had that dot.
@@ -42,8 +46,8 @@ None.
   `extra_in_source` say how many those are. A rate is null if no checked cell could have shown it.
 - `from` and `before` are times of embossing, and only `from` is included.
 - Two proofreaders needn't have expected the same cell for a wrong one to be the source's.
-- Machines' faults are listed before sources' mistakes, each newest first. A mistranscribed page lists
-  its first 20 wrong cells, and counts them all.
+- Machines' faults are listed before sources' mistakes, each newest first, by the time of the run that
+  first showed it. A mistranscribed page lists its first 20 wrong cells, and counts them all.
 - Two stretches of one fault are one cause unless enough clear checks came between them. Within 200
   pages, the longer of their usual gaps sets the count, even if one stretch has no sighting.
 - The causes that sightings are split into keep the usual gap of them all, apart from one that shows on

@@ -62,10 +62,10 @@ Errors are explained in this order, and what one row explains isn't counted agai
 | `unexplained` | nothing | 3 pages of one machine with a wrong cell, and over 1% wrong on the first and the last |
 
 A machine's fault also takes 6 wrong cells. Copies of one page of text count once, apart from the
-sightings that are described below. A place or a dot has to be wrong at least four times as often as the rest of those pages would suggest, by a margin
-that's unlikely to be luck. A place doesn't stand out if it has so many of a dot's cells that a weak
-pin's errors could all have fallen there, as column 1 may in verse. Ten checked pages in a row without
-a fault end the search for more, apart from sightings, which are described below.
+sightings that are described below. A place or a dot has to be wrong at least four times as often as the
+rest of those pages would suggest, by a margin that's unlikely to be luck. A place doesn't stand out if it
+has so many of a dot's cells that a weak pin's errors could all have fallen there, as column 1 may in
+verse. Ten checked pages in a row without a fault end the search for more, again apart from sightings.
 
 Every cause has `first_seen` and `last_seen`, which are checked pages, with the times that they were
 embossed. A machine's fault probably began between `clear_before` and `first_seen`, and was gone by
@@ -93,7 +93,8 @@ No findings can prove that such a fault has gone, so the service uses a simple r
   explains number at least 6, and at least a tenth of its cells that should have dots. A ruined page is
   a sighting of `unexplained`.
 - One machine's sightings of the same line, column or dot, or of `unexplained`, count together when at
-  most 200 checked pages lie between one and the next. Only pages that could have shown the fault are counted.
+  most 200 checked pages lie between one and the next. Only pages that could have shown the fault are
+  counted.
 - Their *usual gap* is the median number of such pages between neighboring sightings, or the larger
   middle one if there are two. A lone sighting has 0.
 - It takes ten times the usual gap in clear pages in a row to split a cause, or to give it
@@ -101,8 +102,8 @@ No findings can prove that such a fault has gone, so the service uses a simple r
   enough pages to leave at most a 5% chance that the fault spared them by luck.
 - A cause of several pages, with no clear one among them, isn't taken to come and go. It needs only
   the pages that rule out luck, which is the nearest clear one unless the fault is very weak.
-- Where the usual gap of ruined pages is above 0, a page with at most 1% of its cells so wrong counts as
-  clear, unless it's ruined itself. So stray errors don't keep that cause open.
+- Where the usual gap of ruined pages is above 0, a page with at most 1% of its cells wrong and
+  unexplained counts as clear, unless it's ruined itself. So stray errors don't keep that cause open.
 - When sightings of a line, a column or `unexplained` count together, and any of them is part of a cause,
   none is dropped for being too few. What's split off, before or after, is a cause with its own bounds,
   even if it's one page.
@@ -110,9 +111,11 @@ No findings can prove that such a fault has gone, so the service uses a simple r
   from any machine, is clear of that fault. Until then, and for errors too slight to be sightings, copies
   count once.
 
-Otherwise feed trouble and ruined pages still take 3 pages of text. Feed trouble always has to stand out
-over all the checked pages from its first to its last, apart from those that are bad all over. So if line
-25 is lost on pages 10, 15, 20 and 25, the usual gap is 4, and `clear_after` is page 65.
+So if line 25 is lost on pages 10, 15, 20 and 25, the usual gap is 4, and `clear_after` is page 65.
+
+Feed trouble and ruined pages still take 3 pages, unless they count together with a cause. Feed trouble
+always has to stand out over all the checked pages from its first to its last, apart from those that are
+bad all over.
 
 The rule has limits:
 - A bound is an estimate, and the fault may come back after it.
@@ -125,6 +128,8 @@ The rule has limits:
   after a repair, with all of the machine's later pages listed.
 - One or two ruined pages are no cause by themselves, however bad they are. Nor are pages far apart that
   each lose under a tenth of their cells, at a different place each time.
+- Trouble on the same page of every copy is no cause while no checked copy is clear of it, or if it's too
+  slight to be a sighting.
 - Unrelated errors can count together. Three garbled words that happen to be on the same line look like
   feed trouble, and so does a pin that happens to stick for the same line three times. Near a real cause,
   it takes only one.
@@ -167,14 +172,21 @@ Proved:
 - **Joining sightings (7).** Each sighting is in a stretch, which is kept from its first page to its
   last unless it's judged too weak. The step that joins sightings leaves neighbors apart only if over
   200 pages that could have shown the fault lie between them, or ten times the usual gap in clear ones.
-  Recognizing a sighting, the usual gap, splitting wherever the rule allows it, pooling and judging weak
-  stretches, and turning each stretch into a cause are only tested.
-- **Bounds (7, 8).** Given a fault's first and last pages and its usual gap, each bound is the nearest
-  check that meets the rules above, and is missing only if none does. Those look at the cells that no
-  earlier kind of cause explains. A sheet is outside the bounds only if it surely came before every page
-  from the first to the last that shows the fault, or after every one. A fault that shows on each of
-  several pages has the nearest clear page that can bound it, unless too few of its cells could have
-  been spoiled to rule out luck. That the fault had really gone by then is an estimate.
+  Recognizing a sighting of a place or a pin, the usual gap, splitting wherever the rule allows it,
+  pooling and judging weak stretches, and turning each stretch into a cause are only tested.
+- **Ruined pages, and sightings that are too few (9, 10).** A page is a sighting of `unexplained` exactly
+  when it's ruined, given the cells that other causes explain. Such sightings that count together, on
+  three pages of text, are each in a stretch that's kept. So is a sighting of a line, a column or
+  `unexplained` that counts together with one in a cause that needed no such help, unless it's feed
+  trouble and its stretch doesn't stand out. Passing the sightings from one of those steps to the next,
+  judging a drowned stretch's parts, and when copies count separately are only tested.
+- **Bounds (7, 8).** Given a fault's first and last pages, its usual gap and whether stray errors count
+  as clear, each bound is the nearest check that meets the rules above, and is missing only if none does.
+  Those look at the cells that no earlier kind of cause explains. A sheet is outside the bounds only if
+  it surely came before every page from the first to the last that shows the fault, or after every one. A
+  fault that shows on each of several pages has the nearest clear page that can bound it, unless too few
+  of its cells could have been spoiled to rule out luck. That the fault had really gone by then is an
+  estimate.
 - **The list to inspect (4, 7).** Given the causes, a volume's pages to inspect are exactly its
   unchecked ones that are within the bounds of a fault of their machine, or are a mistranscribed page
   of its source. Its causes are counted exactly, it has a reason for as many as fit, and each reason has
@@ -206,5 +218,8 @@ with ragged lines and few cells that have dot 6. None came from a real publisher
 The data is kept in memory, and each report reads all of it. With a million pages embossed and 50,000
 checked, the server took 300 MB, and each report under half a second. Hundreds of open causes cost more.
 When one machine embossed all of those pages, and lost a line at random on one in ten, `/causes` took
-under 4 s, and `/inspections` under 5 s, for a reply of 24 MB. While it runs, a report needs about 700
-bytes more for each checked page. It has no limit on that but the server's own, and 30 s to answer.
+under 4 s, and `/inspections` under 5 s, for a reply of 24 MB. With a stray error on every page and 1,000
+causes, half of them open, `/causes` took under 7 s, and with a dead pin on every page about 10 s.
+
+While it runs, a report needs about 1,100 bytes more for each checked page, or 8 KB for one of 1,000
+cells that's badly spoiled. It has no limit on that but the server's own, and 30 s to answer.

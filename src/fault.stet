@@ -55,7 +55,7 @@ data Leads { sightings: Sightings, confirmed: List<Episode> = [] }
 
 fn Leads.new(pages: [Evidence], search: Search, all_pages: [[Evidence]]) -> Leads {
   sightings = recurrence.find_sightings(pages, search)
-  if search.least_pages == 1 { return Leads { sightings } }
+  if search.least_pages == 1 { return Leads { sightings } }  // Then copies make no difference.
   Leads { confirmed: copies.confirmed_sightings(sightings, pages, all_pages), sightings }
 }
 
@@ -134,6 +134,7 @@ fn set_aside(edit pages: List<Evidence>, found: Episode) {
 type InPageOrder = List<Episode> where recurrence.are_in_page_order(it)
 
 // Two episodes of a pattern are one fault unless the machine was shown to be clear in between.
+// Stray errors don't spoil that if a sighting in either, or between them, ignores those.
 fn join_unbroken(episodes: [Episode], sightings: Sightings, pages: [Evidence]) -> List<Episode> {
   proved require are_in_order(pages)
   claim every found in episodes { found.is_in_one_of(result) }
@@ -144,6 +145,8 @@ fn join_unbroken(episodes: [Episode], sightings: Sightings, pages: [Evidence]) -
     invariant every found in episodes { _rest.has(found.pattern) or found.is_in_one_of(joined) }
 
     spec earlier = joined
+
+    // allow(slow-guard): it runs once for each pattern, on a list that was just filtered.
     lenient: InPageOrder =
       (sightings.get(pattern) else []).filter(sighting => sighting.ignores_strays)
     var current = alike[0]
