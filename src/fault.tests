@@ -150,9 +150,34 @@ test "three or more ruined pages that count together are each in a cause, whatev
   })
 
   found = find_faults(sheets, source.find_mistakes(sheets))
+
+  // Lines that keep being lost are feed trouble, and then the rest may not ruin their page.
+  var groups = List<List<Int>>()
   for page in ruined.keys() {
-    expect found.any(it => it.first_seen.page <= page <= it.last_seen.page)
+    others = found.filter(it => it.pattern is not :anywhere and it.takes_in(page))
+    cells = sheets[page - 1].cells.value
+    wrong = cells.count(cell => cell.is_wrong() and not others.any(it => it.pattern.shows_in(cell)))
+    if 10 * wrong < cells.count(cell => cell.expected != 0) { continue }
+    if edit groups.last() is some(group) and page - group[group.size - 1] <= 201 {
+      group.push(page)
+    } else {
+      groups.push([page])
+    }
   }
+
+  for page in groups.filter(group => group.size >= 3).flat_map(group => group) {
+    expect found.any(it => it.pattern is :anywhere and it.takes_in(page))
+  }
+}
+
+fn Fault.takes_in(self, page: Int) -> Bool { @first_seen.page <= page <= @last_seen.page }
+
+test "pages whose lost lines are feed trouble aren't ruined, so a fourth is alone" {
+  sheets = full_sheets("east", "tale", 4, (page, cell) => {
+    losing(every_dot, cell, if page <= 3 { cell.line <= 4 } else { 5 <= cell.line <= 8 })
+  })
+
+  expect faults(sheets).size == 4 and faults(sheets).all(it => it.1 is :line(1..=4) and it.3 == 3)
 }
 
 const dot_6: Dots = 0b100_000

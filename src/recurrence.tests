@@ -209,7 +209,27 @@ test "errors in up to 1% of other pages' cells change no cause of ruined pages t
   strays: [Strays; 3],
 ) {
   history = "25 x 2 x 2 x 2 x 2 x 2 x 2 x {pauses.map(pause => "{pause} x").join(" ")} 25"
-  expect ruins_among(history, page => strays[page % 3]) == ruins_among(history, _ => 0)
+
+  // Errors between two that are close, and split from the rest, do count. See the next test.
+  var in_lone_pair = Set<Int>(), last_page = 44
+  for at, pause in pauses {
+    is_lone = at > 0 and pauses[at - 1] >= 20 and (at + 1 == pauses.size or pauses[at + 1] >= 20)
+    if is_lone and pause < 10 {
+      in_lone_pair.extend(List.filled_by(pause, i => last_page + 1 + i))
+    }
+
+    last_page += pause + 1
+  }
+
+  expect ruins_among(history, page => strays[page % 3])
+    == ruins_among(history, page => if in_lone_pair.has(page) { strays[page % 3] } else { 0 })
+}
+
+test "a wrong cell between two ruined pages that are close is still the third page of a cause" {
+  history = "25 x 2 x 2 x 2 x 2 x 2 x 2 x 20 x 3 x 20 x 25"
+  expect ruins_among(history, _ => 0) == ["6 [26 44] 64", "1 [65 90] 115"]
+  expect ruins_among(history, page => if page == 68 { 1 } else { 0 })
+    == ["6 [26 44] 64", "45 [65 69] 89", "70 [90 90] 110"]
 }
 
 test "a page with over 1% wrong isn't clear, and nor is one stray error if the usual gap is 0" {
