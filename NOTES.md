@@ -1,34 +1,37 @@
 # Notes
 
 ## Open questions
-- **A stray error on the only good copy.** If page 1 is ruined in ten copies in a row, their usual gap is
-  0, so a copy with one wrong cell anywhere isn't clear, and there's still no cause. Should 1% count as
-  clear for a copy, whatever the gap?
-- **Two lone relapses.** Neighbors that are each too few were already judged together, so they're one
-  cause, and the unchecked pages between them are listed. Should each have its own bounds?
+- **"As many wrong cells on the same sheets."** This is taken sheet by sheet, so a cause's id changes if
+  one sheet gains a wrong cell and another loses one. That brings a dismissed cause back, which is the
+  safer mistake. Should only the total count?
 
 ## Rules that must always hold
 1. A dot's missing rate counts only checked cells that should have had that dot.
 2. The same wrong cell at the same place in the text on different machines is attributed to the
    source. No other cell is, and a machine is never blamed for one.
 3. An unchecked page is never counted as clean, even if the sheet that it replaced was.
-4. Every unchecked page that a likely cause may have spoiled is on the list to inspect.
-5. A finding that was accepted is never lost, overwritten or counted twice.
+4. Every unchecked page that a likely cause may have spoiled is on the list to inspect, unless the cause
+   is dismissed, or the page is after its confirmed repair.
+5. A finding, a repair or a dismissal that was accepted is never lost, overwritten or counted twice.
 6. A machine reports only its own work, only proofreaders post findings, and only managers get the
-   reports.
+   reports, record repairs and dismiss causes.
 7. An unchecked page that a machine embossed between two sightings of one cause is always on the list
-   to inspect.
+   to inspect, unless that cause is dismissed.
 8. A fault that shows on every page is bounded by the nearest clear page, unless it's so weak that one
    clear page could be luck. A page isn't clear if it couldn't have shown the fault, or if a source's
    mistake may hide it.
 9. A sighting of a line, a column or `unexplained` is never dropped for being too few, if it counts
    together with one that's part of a cause.
 10. One machine's ruined pages that count together, on three pages of text, always give a cause.
+11. A repair that failed or isn't confirmed takes no page off the list to inspect. Nor does the dismissal
+    of a cause that has since changed.
+12. Repairs and dismissals never change which causes there are, their bounds, the totals, or whether a
+    page is clean.
 
 ## Other rules
 - A volume's or a source's name is 1 to 100 ASCII letters, digits, `-` or `_`, and case matters.
 - A volume has pages 1 to 2,000, up to 4,000 runs and one source. A corrected text needs a new source
-  name, or its unchecked copies are listed for the old mistakes.
+  name or a confirmed repair of the page, or its unchecked copies are listed for the old mistakes.
 - `embossed_at` is when the run began, and its pages follow in rising order. A time over 5 minutes
   ahead is refused.
 - Two runs of the same page of a volume can't have the same time. Other runs that share a time have
@@ -64,7 +67,20 @@
   sightings, even where it can't be a bound, because the fault couldn't have spoiled those cells or a
   source's mistake may hide it.
 - A copy is clear of a fault as a bound has to be: it has cells that the fault could have spoiled, and no
-  source's mistake that looks like its work. A reprint is a copy too.
+  source's mistake that looks like its work. But stray errors never keep it from being clear of ruined
+  pages. A reprint is a copy too.
 - Errors too slight to be a sighting add no page if another copy of theirs has already counted.
 - A lone sighting of a pin is no cause if it's lost among the stray errors on the pages around it.
 - A name or a token that has two roles stops the server from starting.
+- Stray errors keep a check from confirming a repair just where they'd keep it from being a bound. So
+  they do for ruined pages whose usual gap is 0.
+- Two repairs are the same if they have the same time, and the same machine and part or source and page,
+  whoever posts them. The repeat gets the first one's id. Repairs with the same time are listed in the order
+  that they were saved, and neither is later than the other.
+- Any manager can withdraw any repair or dismissal. That gets 204, or 404 if there's none. A dismissal can
+  be withdrawn even while no cause has its id.
+- A repair stays if its machine's or its source's runs are withdrawn.
+- A dismissal needs no body. A note's characters are Unicode code points.
+- A dismissed cause still shows its `repaired_at` and `failed_repairs`.
+- For a cause's id, a source's fault is its page, and a machine's is its line, column, cell or dot, or
+  `unexplained`. A run that's withdrawn and posted again has other sheets.
