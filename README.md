@@ -109,7 +109,8 @@ No findings can prove that such a fault has gone, so the service uses a simple r
   even if it's one page.
 - Sightings on copies of one page count separately toward the 3 pages once any checked copy of that page,
   from any machine, is clear of that fault. Until then, and for errors too slight to be sightings, copies
-  count once.
+  count once. A copy that's at most 1% wrong, and isn't ruined, is clear of ruined pages whatever their
+  usual gap.
 
 So if line 25 is lost on pages 10, 15, 20 and 25, the usual gap is 4, and `clear_after` is page 65.
 

@@ -114,3 +114,8 @@ pub fn Damage.count_chances(self, page: Evidence) -> Size {
       and (@at_risk[cell.expected] or (is_shown and pattern.shows_in(cell)))
   )
 }
+
+// Whether a page is clear of the fault, and the fault would have shown on it.
+pub fn Damage.is_cleared_by(self, page: Evidence) -> Bool {
+  not @episode.shows_on(page) and not @episode.may_hide_on(page) and @count_chances(page) > 0
+}

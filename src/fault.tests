@@ -490,20 +490,31 @@ test "a copy with another kind of fault is clear of ruin, whichever machine is j
   expect east_faults(each(east + west, west + east)) == ["anywhere open run-0 run-2 open"]
 }
 
-test "a copy with a stray error is clear of ruined pages only if they come and go" {
+test "a copy that's at most 1% wrong is clear of ruined pages, whatever their usual gap" {
   ruined = first_pages("east", 5, cell => losing(every_dot, cell, cell.line >= 15))
-  west = first_pages("west", 1, cell => if (cell.line, cell.column) == (1, 1) {
-    cell.found ^ 1
+  (strays, is_clear) = each((1, true), (10, true), (11, false))
+  west = first_pages("west", 1, cell => if cell.line == cell.column and cell.line <= strays {
+    cell.found ^ every_dot
   } else {
     cell.found
   })
 
-  expect east_faults(ruined + west).is_empty()
+  expected: List<Text> = if is_clear { ["anywhere open run-0 run-4 open"] } else { [] }
+  expect east_faults(ruined + west) == expected
 
   other_pages =
     first_pages("east", 5, cell => cell.found).map(sheet => Sheet { ..sheet, source: "poem" })
   by_turns = List.filled_by(5, at => if at % 2 == 0 { ruined[at] } else { other_pages[at] })
-  expect east_faults(by_turns + west) == ["anywhere open run-0 run-4 open"]
+  expect east_faults(by_turns + west) == expected
+}
+
+test "a copy with a stray error shows that ruined pages in a row are a cause, but doesn't bound it" {
+  var sheets = first_pages("east", 4, cell => losing(every_dot, cell, cell.line >= 15))
+  sheets[3] = first_pages("east", 4, cell => {
+    if (cell.line, cell.column) == (1, 1) { cell.found ^ every_dot } else { cell.found }
+  })[3]
+
+  expect east_faults(sheets) == ["anywhere open run-0 run-2 open"]
 }
 
 test "a source's mistakes keep a page from clearing ruined pages only if they're over 1% of it" {

@@ -697,6 +697,21 @@ test "a line that two machines lose is the source's, even if a third machine's c
   })
 }
 
+test "ten blank copies in a row are a cause, though the only good copy has a stray error" {
+  with_server(() => {
+    (right, blank) = (List.filled(25, full_line), List.filled(25, blank_line))
+    stray = [full_line.replace("⠞", "⠿")] + List.filled(24, full_line)
+    for number in 1..=11 {
+      (machine, found) = if number <= 10 { ("east", blank) } else { ("west", stray) }
+      _ = post_run(machine, "c{number}", "tale", (1, 100), number)
+      _ = post_checks("pia", "c{number}", [Page { page: 1, expected: right, found }])
+    }
+
+    expect listed_causes() == [(east_unexplained, 6_250, "open c1:1 c10:1 open")]
+    expect to_inspect().sorted() == List.filled_by(10, at => "c{at + 1} 2-100").sorted()
+  })
+}
+
 // With so few of each, steps often overlap, reprint a page or share a time.
 type Few = Int where 1 <= it <= 3
 type Finding = clean | lost_dot | typo
