@@ -46,6 +46,9 @@ lines, in Unicode's six-dot braille, where a space is a blank cell too.
 | `GET /volumes/:volume/runs/:run/checks/:page` | proofreaders, managers | A check's wrong cells |
 | `DELETE /volumes/:volume/runs/:run/checks/:page` | its author, managers | Withdraws a mistaken check |
 | `DELETE /volumes/:volume/runs/:run` | managers | Withdraws a mistaken run that has no checks |
+| `POST /repairs` | managers | Records a repair of a `machine`'s `part`, or of a `source`'s `page`, with its time `at` and an optional `note`. Returns its id, `repair` |
+| `GET /repairs` | managers | The `repairs`, earliest first, each with its fields, its id and its `manager` |
+| `DELETE /repairs/:repair` | managers | Withdraws a mistaken repair |
 | `GET /dots` | managers | Each dot's missing and extra counts and rates. Narrow it by `machine`, `source`, `volume`, `from` and `before` |
 | `GET /causes` | managers | Likely causes, with their evidence and times |
 | `GET /inspections` | managers | The volumes with unchecked pages that a cause may have spoiled, most pages first. Each has all of those pages, a `cause_count`, and `reasons` for the first 20 causes, in the order of `/causes` |

@@ -7,12 +7,13 @@ fn token_of(name: Str) -> Text { "token-of-{name}-for-tests" }
 
 fn token_list(names: [Str]) -> Text { names.map(name => "{name}:{token_of(name)}").join(",") }
 
-// The machines are east, west and north, the proofreaders pia and paul, and the manager is meg.
+// The machines are east, west and north, the proofreaders pia and paul, and the managers meg and
+// max.
 pub fn token_settings() -> List<Text> {
   [
     "MACHINE_TOKENS={token_list(["east", "west", "north"])}",
     "PROOFREADER_TOKENS={token_list(["pia", "paul"])}",
-    "MANAGER_TOKENS={token_list(["meg"])}",
+    "MANAGER_TOKENS={token_list(["meg", "max"])}",
   ]
 }
 
@@ -47,4 +48,18 @@ pub fn page(number: Int, expected: Text, found: Text, run: Text? = none) -> Page
 pub fn post_checks(proofreader: Str, volume: Str, pages: List<Page>) -> Reply {
   client(proofreader)
     .post("/checks", json.object().put("volume", volume).put("pages", pages).finish())
+}
+
+// Meg records a repair of one of east's parts.
+pub fn post_repair(part: Str, at: Str) -> Reply {
+  client("meg")
+    .post("/repairs", json.object().put("machine", "east").put("part", part).put("at", at).finish())
+}
+
+// Meg records the correction of a source's page.
+pub fn post_correction(source: Str, number: Int, at: Str) -> Reply {
+  client("meg").post(
+    "/repairs",
+    json.object().put("source", source).put("page", number).put("at", at).finish(),
+  )
 }

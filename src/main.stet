@@ -9,6 +9,7 @@ import server/http
 import server/saved_state
 import ./access
 import ./checks
+import ./repairs
 import ./reports
 import ./runs
 import ./state { database }
@@ -16,6 +17,7 @@ import ./state { database }
 fn add_routes(edit router: http.Router<Text>) {
   runs.add_routes(edit router)
   checks.add_routes(edit router)
+  repairs.add_routes(edit router)
   reports.add_routes(edit router)
   router.health("/healthz", () => true)
 }

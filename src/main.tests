@@ -5,7 +5,9 @@ import tasks
 import server/access_test { Customer }
 import server/request_search
 import server/scenarios { Reply, anonymous, kill, start }
-import ./clients { Page, client, february, page, post_checks, post_run, run_body }
+import ./clients {
+  Page, client, february, page, post_checks, post_correction, post_repair, post_run, run_body,
+}
 
 with scenarios
 
@@ -869,6 +871,8 @@ fn set_up_publisher(name: Str) -> Customer {
   _ = client("meg").get("/volumes/{name}/runs/{run}/checks/1")
   _ = client("pia").delete("/volumes/{name}/runs/{run}/checks/2")
   _ = client("meg").delete("/volumes/{name}/runs/{spare}")
+  _ = post_correction("tale", 1, february(3))
+  _ = client("meg").delete("/repairs/{post_repair("feed", february(3)).text_at("repair")}")
   (meg, pia, east) = (client("meg"), client("pia"), client("east"))
   Customer {
     people: [meg, pia, east],
@@ -876,7 +880,7 @@ fn set_up_publisher(name: Str) -> Customer {
       (east, "/* except /runs /healthz"),
       (pia, "/* except /checks /volumes/* /healthz"),
       (pia, "DELETE /volumes/:volume/runs/:run"),
-      (meg, "POST /*"),
+      (meg, "POST /* except /repairs"),
     ],
   }
 }

@@ -17,7 +17,7 @@ pub fn add_routes(edit router: http.Router<Text>) {
 const max_runs_per_volume = 4_000
 
 // A run that was dated later than this would hide the reprints that really follow it.
-const max_clock_lead = 5m
+pub const max_clock_lead = 5m
 
 data NewRun is Json {
   volume: Name,

@@ -4,12 +4,14 @@ import server/saved_state { Tx }
 import server/store
 import ./access
 import ./braille { Cell }
+import ./repair { Repair, Target }
 import ./sheet { Sheet, SheetId }
 import ./volume { Check, Printing, Run, Volume }
 
 pub type State {
   pub runs: store.Table<(Text, Text), Run> = store.Table(),           // by volume and run id
   pub checks: store.Table<(Text, Text, Int), Check> = store.Table(),  // by volume, run id and page
+  pub repairs: store.Table<Text, Repair> = store.Table(),             // by id
 }
 
 pub State is store.Tables
@@ -115,9 +117,27 @@ fn State.agrees_with_volume(self, name: Text, id: Text) -> Bool {
   others.all((((_, other_id), other)) => other_id == id or other.agrees_with(run))
 }
 
+pub fn State.has_run_for(self, target: Target) -> Bool {
+  for row in @runs.all() {
+    if target.is_in(row.value()) { return true }
+  }
+
+  false
+}
+
+// The ids of the saved repairs that record the same work as this one.
+pub fn State.repeats_of(self, added: Repair) -> List<Text> {
+  var ids = List<Text>()
+  for row in @repairs.all() {
+    if row.value().repeats(added) { ids.push(row.key()) }
+  }
+
+  ids
+}
+
 pub State is saved_state.Stored {
   fn rules(before: State, after: State, edit tx: Tx) {
-    State { runs, checks } = after
+    State { runs, checks, repairs } = after
 
     own_work = runs.all_changes(before.runs, (_, old_run, new_run) => match (old_run, new_run) {
       (none, some(run)) => tx.role == access.machine_role and run.machine == tx.user_id
@@ -178,5 +198,26 @@ pub State is saved_state.Stored {
 
     kept_was_embossed = tx.keeps_rule("a check is of a page that was embossed", was_embossed)
     proved require kept_was_embossed
+
+    own_repairs = repairs.all_changes(before.repairs, (_, old_repair, new_repair) => {
+      tx.role == access.manager_role and match new_repair {
+        some(added) => old_repair is none and added.manager == tx.user_id
+        none => true
+      }
+    })
+
+    kept_own_repairs = tx.keeps_rule(
+      "a repair is never edited, and only a manager adds their own or withdraws one",
+      own_repairs,
+    )
+    proved require kept_own_repairs
+
+    saved_once = repairs.all_changes(before.repairs, (id, _, new_repair) => match new_repair {
+      some(added) => after.repeats_of(added).all(other => other == id)
+      none => true
+    })
+
+    kept_saved_once = tx.keeps_rule("a repair is saved once", saved_once)
+    proved require kept_saved_once
   }
 }

@@ -15,12 +15,17 @@ fn check_by(proofreader: Str, found: Text = "⠁") -> Check {
   }
 }
 
+fn repair_by(manager: Str, part: repair.Part) -> Repair {
+  Repair { target: :machine("east", part), at: Moment.epoch(), manager, note: none }
+}
+
 // Whether the rules let this caller make this edit to a State in which east has one run, and pia
-// has checked its first page.
+// has checked its first page. Meg has repaired its feed.
 fn is_allowed(name: Str, role: Int, make_edit: fn(edit State)) -> Bool {
   var before = State {}
   before.runs.insert(("v1", "r1"), run_by("east"))
   before.checks.insert(("v1", "r1", 1), check_by("pia"))
+  before.repairs.insert("first", repair_by("meg", :feed))
   var after = copy before, tx = saved_state.fake_tx(name, Moment.epoch(), role)
   make_edit(edit after)
   saved_state.run_rules(before, after, edit tx)
@@ -89,4 +94,24 @@ test "only a manager withdraws a run, and not while it has checks" {
   expect is_allowed("meg", manager_role, remove_check_and_run)
   expect not is_allowed("pia", proofreader_role, remove_check_and_run)
   expect not is_allowed("meg", manager_role, state => state.runs.remove(("v1", "r1")))
+}
+
+fn may_record(name: Str, role: Int, id: Text, saved: Repair) -> Bool {
+  is_allowed(name, role, state => state.repairs.put(id, saved))
+}
+
+test "only a manager records a repair, in their own name, and it's never edited" {
+  expect may_record("max", manager_role, "second", repair_by("max", :pin_1))
+  expect not may_record("max", manager_role, "second", repair_by("meg", :pin_1))
+  expect not may_record("pia", proofreader_role, "second", repair_by("pia", :pin_1))
+  expect not may_record("meg", manager_role, "first", repair_by("meg", :pin_1))
+}
+
+test "a repair is saved once" {
+  expect not may_record("max", manager_role, "second", repair_by("max", :feed))
+}
+
+test "only a manager withdraws a repair" {
+  expect is_allowed("max", manager_role, state => state.repairs.remove("first"))
+  expect not is_allowed("pia", proofreader_role, state => state.repairs.remove("first"))
 }

@@ -1,0 +1,25 @@
+// A repair of a machine, or a correction of one page of a source.
+
+import json { Json }
+import ./volume { Name, PageNumber, Run }
+
+pub type Part = pin_1 | pin_2 | pin_3 | pin_4 | pin_5 | pin_6 | feed | all
+pub Part is Json
+
+// What was repaired.
+pub type Target = machine(name: Text, part: Part) | source(name: Name, page: PageNumber)
+
+// Whether the run is this machine's, or has this page of this source.
+pub fn Target.is_in(self, run: Run) -> Bool {
+  match self {
+    :machine(name, _) => run.machine == name
+    :source(name, page) => run.source == name and run.has_page(page)
+  }
+}
+
+pub type Note = Text where it.char_count() <= 500, "must be at most 500 characters"
+
+pub data Repair { target: Target, at: Moment, manager: Text, note: Note? }
+
+// Whether both record the same work, whoever posted them.
+pub fn Repair.repeats(self, other: Repair) -> Bool { @at == other.at and @target == other.target }
