@@ -1,12 +1,14 @@
 // A likely cause of errors, in a machine or in a source text.
 
 import ./braille { Cell }
+import ./cause_id { Showing }
 import ./fault { Fault }
 import ./sheet { Sheet, SheetId }
 import ./source { SourceMistakes }
 
 // The mistakes on one page of a source, and the machines and sheets that showed them.
 pub data Mistranscribed {
+  id: Text,
   source: Text,
   page: Int,
   cells: List<Cell>,
@@ -16,6 +18,13 @@ pub data Mistranscribed {
 }
 
 pub type Cause = machine(Fault) | source(Mistranscribed)
+
+pub fn Cause.id(self) -> Str {
+  match self {
+    :machine(found) => found.id
+    :source(found) => found.id
+  }
+}
 
 pub fn Cause.first_seen(self) -> SheetId {
   match self {
@@ -92,14 +101,17 @@ fn mistranscribed(copies: [Sheet], mistakes: SourceMistakes) -> Mistranscribed {
     result.source == sheet.source and result.page == sheet.id.page
   }
 
-  in_order = copies.sorted_by(sheet => sheet.id.embossed_at)
+  in_order = copies.sorted_by(sheet => (sheet.id.embossed_at, sheet.id.volume[..]))
   (first, last) = (in_order[0], in_order[in_order.size - 1])
-  var cells = Map<(u8, u8, u8), Cell>()
+  var cells = Map<(u8, u8, u8), Cell>(), showings = List<Showing>()
   for sheet in in_order {
-    for cell in mistakes.source_cells(sheet) { cells[(cell.line, cell.column, cell.found)] = cell }
+    wrong = mistakes.source_cells(sheet)
+    for cell in wrong { cells[(cell.line, cell.column, cell.found)] = cell }
+    showings.push(Showing { sheet: sheet.id, wrong_cells: wrong.size })
   }
 
   Mistranscribed {
+    id: cause_id.of_mistakes(first.source, first.id.page, cells.size, showings),
     source: first.source,
     page: first.id.page,
     cells: cells.values().sorted_by(cell => (cell.line, cell.column)),

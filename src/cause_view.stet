@@ -11,6 +11,7 @@ import ./tally
 type Kind = missing_dot | extra_dot | paper_feed | unexplained | transcription
 
 pub data CauseView is Json {
+  id: Text,
   kind: Kind,
   summary: Text,
   machine: Text? = none,
@@ -57,6 +58,7 @@ fn describe(pattern: Pattern) -> Text {
 
 fn fault_view(found: Fault, summary: Text) -> CauseView {
   view = CauseView {
+    id: found.id,
     kind: :unexplained,
     summary,
     machine: found.machine,
@@ -85,6 +87,7 @@ const max_cells_shown = 20
 
 fn source_view(found: Mistranscribed, summary: Text) -> CauseView {
   CauseView {
+    id: found.id,
     kind: :transcription,
     summary,
     source: found.source,

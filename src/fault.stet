@@ -1,6 +1,7 @@
 // Each machine's likely faults, from the errors that the source doesn't explain.
 
 import ./braille { Cell }
+import ./cause_id { Showing }
 import ./copies
 import ./episode { Episode, Search }
 import ./pattern { Evidence, Pattern, Reading, are_in_order }
@@ -11,6 +12,7 @@ import ./window { Window }
 
 // `reading` counts the checked pages from `first_seen` through `last_seen`.
 pub type Fault {
+  pub readonly id: Text,
   pub readonly machine: Text,
   pub readonly pattern: Pattern,
   pub readonly reading: Reading,
@@ -200,10 +202,17 @@ fn fault_of(machine: Str, found: Episode, pages: [Evidence]) -> Fault {
     result.window.is_tight(found, pages)
   }
 
+  stretch = pages[found.first..found.last + 1]
+  showings = stretch.map(page => Showing {
+    sheet: page.id,
+    wrong_cells: page.wrong.count(cell => found.pattern.shows_in(cell)),
+  })
+
   Fault {
+    id: cause_id.of_fault(machine, found.pattern, showings),
     machine,
     pattern: found.pattern,
-    reading: found.pattern.read(pages[found.first..found.last + 1]),
+    reading: found.pattern.read(stretch),
     first_seen: pages[found.first].id,
     last_seen: pages[found.last].id,
     window: window.window_of(found, pages),

@@ -379,6 +379,16 @@ test "the unchecked pages between a fault's clear checks are to be inspected" {
   })
 }
 
+test "a reason gives its cause's id, which survives a restart" {
+  with_server(() => {
+    post_a_failing_pin()
+    id = client("meg").get("/causes").text_at("causes.0.id")
+    kill()
+    start([])
+    expect client("meg").get("/inspections").text_at("volumes.0.reasons.0.cause_id") == id
+  })
+}
+
 test "with no clear check, everything that the machine embossed is to be inspected" {
   with_server(() => {
     for day in 1..=3 { _ = post_run("east", "v{day}", "tale", (1, 3), day) }

@@ -105,7 +105,7 @@ fn show_causes(_: Manager, request: Request) -> Response {
   })
 }
 
-data ReasonView { cause: Text, first_seen: Moment, pages: List<PageRange> }
+data ReasonView { cause_id: Text, cause: Text, first_seen: Moment, pages: List<PageRange> }
 
 data InspectionView {
   volume: Text,
@@ -126,6 +126,7 @@ fn show_inspections(_: Manager, request: Request) -> Response {
       stored = state.volume(name) else panic("that volume has a run")
       found = inspection.inspection_of(stored, causes) else continue
       reasons = found.reasons.map(reason => ReasonView {
+        cause_id: causes[reason.cause].id(),
         cause: cause_view.summary_of(causes[reason.cause]),
         first_seen: causes[reason.cause].first_seen().embossed_at,
         pages: reason.pages,

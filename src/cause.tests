@@ -1,0 +1,46 @@
+import random
+import ./samples { Planted, sheets_with, short_sheet }
+
+fn ids_of(sheets: [Sheet]) -> List<Text> { find_causes(sheets).map(found => found.id()) }
+
+// Copies of one page, of which each machine made one.
+fn copies_by(found: [(Str, Str)]) -> List<Sheet> {
+  found.map(((machine, cells)) => short_sheet(machine, "tale", 7, "⠇⠇", cells))
+}
+
+test "ids are the same in every release, since dismissals are saved under them" {
+  expect ids_of(sheets_with(:line, "xxx")) == ["6a5925d2b29816a9a70d88125fb049ca"]
+  expect ids_of(copies_by([("east", "⠃⠇"), ("west", "⠃⠇")])) == ["051b4bf2b34d95d3355a06b782fcb177"]
+}
+
+test "clear checks don't change a fault's id, and nor does the order of the checks" {
+  sheets = sheets_with(each(Planted.all), "..x.x.x" + ".".repeat(30))
+  var shuffled = copy sheets, luck = random.new(1)
+  luck.shuffle(edit shuffled)
+  expect ids_of(shuffled).size == 1
+  expect ids_of(shuffled) == ids_of([sheets[2], sheets[4], sheets[6]])
+}
+
+test "a fault's id changes with its sheets, and with the wrong cells on each" {
+  planted = each(Planted.all)
+  histories = ["x.x.x", "x.x.xx", "x..xx", "xox.x", "x.xox", "xxx.x"]
+  ids = histories.flat_map(history => ids_of(sheets_with(planted, history)))
+  expect ids.size == histories.size and Set.of(ids).size == ids.size
+}
+
+test "different faults of the same sheets have different ids" {
+  ids = Planted.all.flat_map(planted => ids_of(sheets_with(planted, "xxx")))
+  expect ids.size == 5 and Set.of(ids).size == 5
+}
+
+test "a transcription mistake's id changes with a new wrong copy or cell, and not a right one" {
+  both = copies_by([("east", "⠃⠇"), ("west", "⠃⠇")])
+  expect ids_of(both + copies_by([("north", "⠇⠅")])) == ids_of(both)
+  expect ids_of(both + copies_by([("north", "⠃⠇")])) != ids_of(both)
+  expect ids_of(copies_by([("east", "⠃⠃"), ("west", "⠃⠃")])) != ids_of(both)
+}
+
+test "a transcription mistake's id changes if as many cells on each copy make more mistakes" {
+  (one, two) = (copies_by([("a", "⠃⠇"), ("b", "⠃⠇")]), copies_by([("c", "⠃⠇"), ("d", "⠃⠇")]))
+  expect ids_of(one + two) != ids_of(one + copies_by([("c", "⠇⠃"), ("d", "⠇⠃")]))
+}
