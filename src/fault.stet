@@ -4,8 +4,10 @@ import ./braille { Cell }
 import ./cause_id { Showing }
 import ./copies
 import ./episode { Episode, Search }
+import ./outcome { Outcome, Span }
 import ./pattern { Evidence, Pattern, Reading, are_in_order }
 import ./recurrence { Sightings }
+import ./repair { Repair }
 import ./sheet { Sheet, SheetId }
 import ./source { SourceMistakes }
 import ./window { Window }
@@ -19,6 +21,7 @@ pub type Fault {
   pub readonly first_seen: SheetId,
   pub readonly last_seen: SheetId,
   pub readonly window: Window,
+  pub readonly outcome: Outcome,
 }
   claim if @window.clear_before is some(clear) { clear.is_before(@first_seen) }
   claim if @window.clear_after is some(clear) { @last_seen.is_before(clear) }
@@ -31,7 +34,13 @@ spec fn Fault.names_only(self, is_own: fn(SheetId) -> Bool) -> Bool {
     and (if @window.clear_after is some(id) { is_own(id) })
 }
 
-pub fn find_faults(sheets: [Sheet], mistakes: SourceMistakes) -> List<Fault> {
+// The repairs decide each fault's `outcome` and nothing else. They're judged here because a check
+// has to be clear by the cells that no earlier kind of fault explains, and those aren't kept.
+pub fn find_faults(
+  sheets: [Sheet],
+  mistakes: SourceMistakes,
+  repairs: [Repair] = [],
+) -> List<Fault> {
   // No machine is blamed or cleared by a check of another's work.
   claim every found in result {
     found.names_only(id => sheets.any(sheet => sheet.id == id and sheet.machine == found.machine))
@@ -46,7 +55,7 @@ pub fn find_faults(sheets: [Sheet], mistakes: SourceMistakes) -> List<Fault> {
     // Machines are judged by each other's copies, so all of those are read before any is set aside.
     all_pages = machines.map(machine => machine.pages[..])
     leads = all_pages.map(pages => Leads(pages, search, all_pages))
-    for at in 0..machines.size { machines[at].add_faults(search, leads[at]) }
+    for at in 0..machines.size { machines[at].add_faults(search, leads[at], repairs) }
   }
 
   machines.flat_map(machine => machine.faults)
@@ -74,14 +83,14 @@ spec fn Machine.has_only(self, sheets: [Sheet]) -> Bool {
   }
 }
 
-fn Machine.add_faults(edit self, search: Search, leads: Leads) {
+fn Machine.add_faults(edit self, search: Search, leads: Leads, repairs: [Repair]) {
   claim @name == old @name and @pages.size == (old @pages).size
   claim every at in 0..@pages.size { @pages[at].id == (old @pages)[at].id }
 
   for sighting in leads.confirmed { @pages[sighting.first].confirmed.push(sighting.pattern) }
   steady = join_unbroken(episode.find_episodes(@pages, search), leads.sightings, @pages)
   episodes = recurrence.with_sightings(steady, leads.sightings, @pages, search)
-  @faults.append(episodes.map(found => fault_of(@name, found, @pages)))
+  @faults.append(episodes.map(found => fault_of(@name, found, @pages, repairs)))
   if search is :leftovers { return }  // Nothing comes later, and setting cells aside copies them.
   for found in episodes { set_aside(edit @pages, found) }
 }
@@ -181,7 +190,7 @@ fn is_clear_between(earlier: Episode, later: Episode, pages: [Evidence]) -> Bool
   window.window_of(shifted, pages[start..later.last + 1]).clear_before is not none
 }
 
-fn fault_of(machine: Str, found: Episode, pages: [Evidence]) -> Fault {
+fn fault_of(machine: Str, found: Episode, pages: [Evidence], repairs: [Repair]) -> Fault {
   require found.last < pages.size
   proved require are_in_order(pages)
   proved require if found.first < found.last and found.is_on_every_page(pages) {
@@ -208,6 +217,7 @@ fn fault_of(machine: Str, found: Episode, pages: [Evidence]) -> Fault {
     wrong_cells: page.wrong.count(cell => found.pattern.shows_in(cell)),
   })
 
+  bounds = window.window_of(found, pages)
   Fault {
     id: cause_id.of_fault(machine, found.pattern, showings),
     machine,
@@ -215,6 +225,31 @@ fn fault_of(machine: Str, found: Episode, pages: [Evidence]) -> Fault {
     reading: found.pattern.read(stretch),
     first_seen: pages[found.first].id,
     last_seen: pages[found.last].id,
-    window: window.window_of(found, pages),
+    outcome: judge_repairs(
+      repair.times_covering(repairs, machine, found.pattern),
+      found,
+      pages,
+      bounds,
+    ),
+    window: bounds,
   }
+}
+
+fn judge_repairs(times: [Moment], found: Episode, pages: [Evidence], bounds: Window) -> Outcome {
+  require found.last < pages.size
+
+  span = Span {
+    first_seen: pages[found.first].id.embossed_at,
+    last_seen: pages[found.last].id.embossed_at,
+    clear_after: bounds.clear_after?.embossed_at,
+  }
+
+  // Any later clear check could only confirm the same repair, or a later one.
+  var clear_checks = List<Moment>()
+  if span.first_standing(times) is some(start)
+      and window.first_clear_time(start, found, pages) is some(clear) {
+    clear_checks.push(clear)
+  }
+
+  outcome.outcome_of(span, times, clear_checks)
 }

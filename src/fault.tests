@@ -531,3 +531,58 @@ test "a source's mistakes keep a page from clearing ruined pages only if they're
   west = Sheet { ..east[14], machine: "west", id: SheetId { ..east[14].id, volume: "tale-west" } }
   expect endings(east + [west]) == [(:anywhere, some(bound))]
 }
+
+fn repair_of(machine: Text, part: repair.Part, hour: Int) -> Repair {
+  Repair { target: :machine(machine, part), at: samples.at_hour(hour), manager: "meg", note: none }
+}
+
+fn repaired_at(sheets: [Sheet], repairs: [Repair]) -> List<Moment?> {
+  find_faults(sheets, source.find_mistakes(sheets), repairs).map(it => it.outcome.repaired_at)
+}
+
+test "a repair covers only its own machine's faults of its own part" {
+  (planted, machine) = (each(Planted.all), each("east", "west"))
+  part = each(repair.Part.pin_1, :pin_2, :pin_3, :pin_4, :pin_5, :pin_6, :feed, :all)
+  is_covered = (planted, part) is (_, :all)
+    | (:line | :column, :feed)
+    | (:missing_dot, :pin_3)
+    | (:extra_dot, :pin_6)
+  expect repaired_at(sheets_with(planted, "x.x.x."), [repair_of(machine, part, 5)])
+    == [if is_covered and machine == "east" { samples.at_hour(5) } else { none }]
+}
+
+test "a repair isn't confirmed by a check that's before it, has an error, or couldn't have had one" {
+  planted = each(Planted.line, Planted.column)
+  (last, expected) = each(("-", none), ("o", none), (".", some(samples.at_hour(25))))
+
+  // An `o` is too slight, and too far from the others, to be part of their fault.
+  sheets = sheets_with(planted, "x....x....x" + ".".repeat(14) + last)
+  expect repaired_at(sheets, [repair_of("east", :feed, 25)]) == [expected]
+}
+
+test "another machine's check confirms nothing" {
+  west = as_copies(sheets_with(:line, "......."), 99, "west")
+  expect repaired_at(sheets_with(:line, "x.x.x") + west, [repair_of("east", :feed, 5)]) == [none]
+}
+
+test "a line of spaces doesn't confirm the repair of a lost line" {
+  (text, is_confirmed) = each(("", false), ("⠼⠋", true))
+  sheets =
+    pages_ending_in(text, (page, cell) => losing(every_dot, cell, page < 6 and cell.line == 25))
+  expect (repaired_at(sheets, [repair_of("east", :feed, 6)]) != [none]) == is_confirmed
+}
+
+test "a page where a source's mistake may hide the fault doesn't confirm its repair" {
+  east =
+    full_sheets("east", "tale", 4, (page, cell) => losing(dot_3, cell, page < 4 or cell.line == 1))
+  west = Sheet { ..east[3], machine: "west", id: SheetId { ..east[3].id, volume: "tale-west" } }
+  expect repaired_at(east + [west], [repair_of("east", :pin_3, 4)]) == [none]
+}
+
+test "a page whose missing dots are feed trouble confirms a pin's repair" {
+  sheets = full_sheets("east", "tale", 8, (page, cell) => {
+    if page <= 2 { losing(dot_3, cell, true) } else { losing(every_dot, cell, cell.line == 25) }
+  })
+
+  expect repaired_at(sheets, [repair_of("east", :pin_3, 3)]) == [none, samples.at_hour(3)]
+}

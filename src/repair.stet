@@ -1,10 +1,21 @@
 // A repair of a machine, or a correction of one page of a source.
 
 import json { Json }
+import ./pattern { Pattern }
 import ./volume { Name, PageNumber, Run }
 
 pub type Part = pin_1 | pin_2 | pin_3 | pin_4 | pin_5 | pin_6 | feed | all
 pub Part is Json
+
+const pins: [Part; 6] = [:pin_1, :pin_2, :pin_3, :pin_4, :pin_5, :pin_6]
+
+fn Part.covers(self, pattern: Pattern) -> Bool {
+  self is :all or match pattern {
+    :missing_dot(dot) | :extra_dot(dot) => self == pins[dot - 1]
+    :line(_) | :column(_) | :spot(_, _) => self is :feed
+    :anywhere => false
+  }
+}
 
 // What was repaired.
 pub type Target = machine(name: Text, part: Part) | source(name: Name, page: PageNumber)
@@ -23,3 +34,11 @@ pub data Repair { target: Target, at: Moment, manager: Text, note: Note? }
 
 // Whether both record the same work, whoever posted them.
 pub fn Repair.repeats(self, other: Repair) -> Bool { @at == other.at and @target == other.target }
+
+// The times of the repairs that cover this fault of this machine.
+pub fn times_covering(repairs: [Repair], machine: Str, pattern: Pattern) -> List<Moment> {
+  repairs.filter_map(repair => {
+    :machine(name, part) = repair.target else return none
+    if name == machine and part.covers(pattern) { repair.at } else { none }
+  })
+}

@@ -95,6 +95,19 @@ pub fn window_of(episode: Episode, pages: [Evidence]) -> Window {
   }
 }
 
+// The time of the first page, from `start` on, that's clear of the fault as a bound has to be. It
+// needn't rule out luck.
+pub fn first_clear_time(start: Moment, episode: Episode, pages: [Evidence]) -> Moment? {
+  require episode.last < pages.size
+
+  later = pages[pages.partition_point(page => page.id.embossed_at < start)..]
+  if later.is_empty() { return none }
+  seen = Damage(episode, pages[episode.first..episode.last + 1])
+  clear =
+    try later.first_where(page => page.could_show(episode.pattern) and seen.is_cleared_by(page))
+  clear.id.embossed_at
+}
+
 type Side = earlier | later
 
 fn Side.page_count(self, episode: Episode, pages: [Evidence]) -> Int {
