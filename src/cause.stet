@@ -3,6 +3,8 @@
 import ./braille { Cell }
 import ./cause_id { Showing }
 import ./fault { Fault }
+import ./outcome { Outcome, Span }
+import ./repair { Repair }
 import ./sheet { Sheet, SheetId }
 import ./source { SourceMistakes }
 
@@ -15,6 +17,7 @@ pub data Mistranscribed {
   machines: List<Text>,
   first_seen: SheetId,
   last_seen: SheetId,
+  outcome: Outcome,
 }
 
 pub type Cause = machine(Fault) | source(Mistranscribed)
@@ -23,6 +26,13 @@ pub fn Cause.id(self) -> Str {
   match self {
     :machine(found) => found.id
     :source(found) => found.id
+  }
+}
+
+pub fn Cause.outcome(self) -> read Outcome {
+  match self {
+    :machine(found) => found.outcome
+    :source(found) => found.outcome
   }
 }
 
@@ -42,7 +52,7 @@ spec fn Cause.is_in_text_of(self, sheet: Sheet) -> Bool {
 }
 
 // Machines' faults come first, and then sources' mistakes. Each kind is in order, newest first.
-pub fn find_causes(sheets: [Sheet]) -> List<Cause> {
+pub fn find_causes(sheets: [Sheet], repairs: [Repair]) -> List<Cause> {
   // A page of text is blamed exactly if two machines made the same wrong cell on it.
   claim every sheet in sheets {
     if has_repeated_cell(sheet, sheets) {
@@ -56,18 +66,18 @@ pub fn find_causes(sheets: [Sheet]) -> List<Cause> {
     }
   }
 
-  claim every found in fault.find_faults(sheets, source.find_mistakes(sheets)) {
+  claim every found in fault.find_faults(sheets, source.find_mistakes(sheets), repairs) {
     any cause in result { cause is :machine(listed) and identical(listed, found) }
   }
 
   mistakes = source.find_mistakes(sheets)
-  var causes = fault.find_faults(sheets, mistakes).map(found => Cause.machine(found))
-  causes.append(source_causes(sheets, mistakes))
+  var causes = fault.find_faults(sheets, mistakes, repairs).map(found => Cause.machine(found))
+  causes.append(source_causes(sheets, mistakes, repairs))
   causes.sort_by(cause => (cause is :source(_), -cause.first_seen().embossed_at.micros()))
   causes
 }
 
-fn source_causes(sheets: [Sheet], mistakes: SourceMistakes) -> List<Cause> {
+fn source_causes(sheets: [Sheet], mistakes: SourceMistakes, repairs: [Repair]) -> List<Cause> {
   claim every sheet in sheets {
     if mistakes.affect(sheet) {
       any cause in result { cause.is_in_text_of(sheet) }
@@ -81,7 +91,11 @@ fn source_causes(sheets: [Sheet], mistakes: SourceMistakes) -> List<Cause> {
   var causes = List<Cause>()
   affected = sheets.filter(sheet => mistakes.affect(sheet))
   by_page = affected.group_by(sheet => (sheet.source, sheet.id.page))
-  for _, copies in by_page {
+  corrections = repair.corrections_in(repairs)
+  clear_copies = sheets
+    .filter(sheet => corrections.has((sheet.source, sheet.id.page)) and not mistakes.affect(sheet))
+    .group_by(sheet => (sheet.source, sheet.id.page))
+  for place, copies in by_page {
     invariant every sheet in affected {
       _rest.has((sheet.source, sheet.id.page)) or any cause in causes { cause.is_in_text_of(sheet) }
     }
@@ -90,13 +104,20 @@ fn source_causes(sheets: [Sheet], mistakes: SourceMistakes) -> List<Cause> {
       any sheet in affected { cause.is_in_text_of(sheet) }
     }
 
-    causes.push(:source(mistranscribed(copies, mistakes)))
+    (times, clear) = (corrections.get(place) else [], clear_copies.get(place) else [])
+    causes.push(:source(mistranscribed(copies, mistakes, times, clear)))
   }
 
   causes
 }
 
-fn mistranscribed(copies: [Sheet], mistakes: SourceMistakes) -> Mistranscribed {
+// `copies` have some of the page's mistakes, and `clear_copies` have none.
+fn mistranscribed(
+  copies: [Sheet],
+  mistakes: SourceMistakes,
+  corrections: [Moment],
+  clear_copies: [Sheet],
+) -> Mistranscribed {
   claim any sheet in copies {
     result.source == sheet.source and result.page == sheet.id.page
   }
@@ -110,6 +131,12 @@ fn mistranscribed(copies: [Sheet], mistakes: SourceMistakes) -> Mistranscribed {
     showings.push(Showing { sheet: sheet.id, wrong_cells: wrong.size })
   }
 
+  span = Span {
+    first_seen: first.id.embossed_at,
+    last_seen: last.id.embossed_at,
+    clear_after: none,
+  }
+
   Mistranscribed {
     id: cause_id.of_mistakes(first.source, first.id.page, cells.size, showings),
     source: first.source,
@@ -118,5 +145,6 @@ fn mistranscribed(copies: [Sheet], mistakes: SourceMistakes) -> Mistranscribed {
     machines: Set.of(copies.map(sheet => sheet.machine)).keys().sorted(),
     first_seen: first.id,
     last_seen: last.id,
+    outcome: outcome.outcome_of(span, corrections, clear_copies.map(sheet => sheet.id.embossed_at)),
   }
 }

@@ -1,7 +1,7 @@
 import random
-import ./samples { Planted, sheets_with, short_sheet }
+import ./samples { Planted, at_hour, sheets_with, short_sheet }
 
-fn ids_of(sheets: [Sheet]) -> List<Text> { find_causes(sheets).map(found => found.id()) }
+fn ids_of(sheets: [Sheet]) -> List<Text> { find_causes(sheets, []).map(found => found.id()) }
 
 // Copies of one page, of which each machine made one.
 fn copies_by(found: [(Str, Str)]) -> List<Sheet> {
@@ -43,4 +43,27 @@ test "a transcription mistake's id changes with a new wrong copy or cell, and no
 test "a transcription mistake's id changes if as many cells on each copy make more mistakes" {
   (one, two) = (copies_by([("a", "⠃⠇"), ("b", "⠃⠇")]), copies_by([("c", "⠃⠇"), ("d", "⠃⠇")]))
   expect ids_of(one + two) != ids_of(one + copies_by([("c", "⠇⠃"), ("d", "⠇⠃")]))
+}
+
+// Whether a correction at hour 1 is confirmed by this sheet of hour 2.
+fn is_confirmed_by(take later: Sheet, corrected: repair.Target = :source("tale", 7)) -> Bool {
+  later.id.embossed_at = at_hour(2)
+  correction = Repair { target: corrected, at: at_hour(1), manager: "meg", note: none }
+  [found] = find_causes(copies_by([("east", "⠃⠇"), ("west", "⠃⠇")]) + [later], [correction]) else {
+    panic("there's one cause")
+  }
+
+  found.outcome().repaired_at == at_hour(1)
+}
+
+test "any copy that has none of a page's mistakes confirms its correction" {
+  expect is_confirmed_by(short_sheet("north", "tale", 7, "⠇⠇", each("⠇⠇", "⠅⠇", "⠇⠃")))
+  expect not is_confirmed_by(short_sheet("north", "tale", 7, "⠇⠇", "⠃⠇"))
+  expect not is_confirmed_by(short_sheet("north", "tale", 8, "⠇⠇", "⠇⠇"))
+  expect not is_confirmed_by(short_sheet("north", "poem", 7, "⠇⠇", "⠇⠇"))
+}
+
+test "only a correction of its own page covers a transcription mistake" {
+  other = each(repair.Target.source("tale", 8), :source("poem", 7), :machine("east", :all))
+  expect not is_confirmed_by(short_sheet("east", "tale", 7, "⠇⠇", "⠇⠇"), other)
 }

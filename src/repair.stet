@@ -42,3 +42,15 @@ pub fn times_covering(repairs: [Repair], machine: Str, pattern: Pattern) -> List
     if name == machine and part.covers(pattern) { repair.at } else { none }
   })
 }
+
+// The times of the corrections of each source and page that has any.
+pub fn corrections_in(repairs: [Repair]) -> Map<(Text, Int), List<Moment>> {
+  var times = Map<(Text, Int), List<Moment>>()
+  for repair in repairs {
+    if repair.target is :source(name, page) {
+      times.get_or_insert((name, page), []).push(repair.at)
+    }
+  }
+
+  times
+}

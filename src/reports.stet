@@ -7,7 +7,6 @@ import system
 import server/http { Request, Response }
 import server/verbs { Verbs }
 import ./access { Manager }
-import ./cause
 import ./cause_view { CauseView }
 import ./inspection { PageRange }
 import ./sheet { Sheet }
@@ -100,7 +99,7 @@ data CausesView is Json { causes: List<CauseView> }
 
 fn show_causes(_: Manager, request: Request) -> Response {
   database.read(request, state => {
-    causes = cause.find_causes(state.checked_sheets()).map(found => cause_view.view_of(found))
+    causes = state.causes().map(found => cause_view.view_of(found))
     http.json_of(200, CausesView { causes })
   })
 }
@@ -120,7 +119,7 @@ data InspectionsView is Json { volumes: List<InspectionView> }
 
 fn show_inspections(_: Manager, request: Request) -> Response {
   database.read(request, state => {
-    causes = cause.find_causes(state.checked_sheets())
+    causes = state.causes()
     var volumes = List<InspectionView>()
     for name in state.volume_names() {
       stored = state.volume(name) else panic("that volume has a run")

@@ -4,6 +4,7 @@ import server/saved_state { Tx }
 import server/store
 import ./access
 import ./braille { Cell }
+import ./cause { Cause }
 import ./repair { Repair, Target }
 import ./sheet { Sheet, SheetId }
 import ./volume { Check, Printing, Run, Volume }
@@ -99,6 +100,10 @@ pub fn State.checked_sheets(self) -> List<Sheet> {
       cells: saved.cells,
     }
   })
+}
+
+pub fn State.causes(self) -> List<Cause> {
+  cause.find_causes(@checked_sheets(), @repairs.all().values())
 }
 
 // Whether a run agrees with each of its volume's others.
