@@ -10,10 +10,19 @@ import ./tally
 
 type Kind = missing_dot | extra_dot | paper_feed | unexplained | transcription
 
+type Status = repaired | over | awaiting_check | open
+
+fn status_of(cause: Cause) -> Status {
+  if cause.outcome().repaired_at is not none { return :repaired }
+  if cause is :machine(found) and found.window.clear_after is not none { return :over }
+  if cause.outcome().has_standing_repair { :awaiting_check } else { :open }
+}
+
 pub data CauseView is Json {
   id: Text,
   kind: Kind,
   summary: Text,
+  status: Status,
   machine: Text? = none,
   dot: Int? = none,
   line: u8? = none,
@@ -29,12 +38,14 @@ pub data CauseView is Json {
   first_seen: SheetId,
   last_seen: SheetId,
   clear_after: SheetId? = none,
+  failed_repairs: List<Moment>,
+  repaired_at: Moment?,
 }
 
 pub fn view_of(cause: Cause) -> CauseView {
   match cause {
-    :machine(found) => fault_view(found, summary_of(cause))
-    :source(found) => source_view(found, summary_of(cause))
+    :machine(found) => fault_view(found, summary_of(cause), status_of(cause))
+    :source(found) => source_view(found, summary_of(cause), status_of(cause))
   }
 }
 
@@ -56,11 +67,12 @@ fn describe(pattern: Pattern) -> Text {
   }
 }
 
-fn fault_view(found: Fault, summary: Text) -> CauseView {
+fn fault_view(found: Fault, summary: Text, status: Status) -> CauseView {
   view = CauseView {
     id: found.id,
     kind: :unexplained,
     summary,
+    status,
     machine: found.machine,
     wrong_cells: found.reading.wrong,
     chances: found.reading.chances,
@@ -69,6 +81,8 @@ fn fault_view(found: Fault, summary: Text) -> CauseView {
     first_seen: found.first_seen,
     last_seen: found.last_seen,
     clear_after: found.window.clear_after,
+    failed_repairs: found.outcome.failed_repairs,
+    repaired_at: found.outcome.repaired_at,
   }
 
   match found.pattern {
@@ -85,11 +99,12 @@ fn fault_view(found: Fault, summary: Text) -> CauseView {
 // request has. Each sheet's check shows all of its own.
 const max_cells_shown = 20
 
-fn source_view(found: Mistranscribed, summary: Text) -> CauseView {
+fn source_view(found: Mistranscribed, summary: Text, status: Status) -> CauseView {
   CauseView {
     id: found.id,
     kind: :transcription,
     summary,
+    status,
     source: found.source,
     page: found.page,
     machines: found.machines,
@@ -97,5 +112,7 @@ fn source_view(found: Mistranscribed, summary: Text) -> CauseView {
     wrong_cells: found.cells.size,
     first_seen: found.first_seen,
     last_seen: found.last_seen,
+    failed_repairs: found.outcome.failed_repairs,
+    repaired_at: found.outcome.repaired_at,
   }
 }

@@ -63,3 +63,32 @@ pub fn post_correction(source: Str, number: Int, at: Str) -> Reply {
     json.object().put("source", source).put("page", number).put("at", at).finish(),
   )
 }
+
+// Each volume to inspect and its pages, as in "v1 1-3 5-5".
+pub fn to_inspect() -> List<Text> {
+  report = client("meg").get("/inspections")
+  List.filled_by(report.int_at("volumes.size"), i => {
+    var line = report.text_at("volumes.{i}.volume")
+    for j in 0..report.int_at("volumes.{i}.pages.size") {
+      range = "volumes.{i}.pages.{j}"
+      line.add(" {report.int_at("{range}.first")}-{report.int_at("{range}.last")}")
+    }
+
+    line
+  })
+}
+
+pub const full_line: Text = "⠞⠓⠑ ⠟⠥⠊⠉⠅ ⠃⠗⠕⠺⠝ ⠋⠕⠭ ⠚⠥⠍⠏⠎ ⠕⠧⠑⠗"
+pub const line_without_dot_3: Text = "⠚⠓⠑ ⠛⠡⠊⠉⠁ ⠃⠓⠑⠺⠙ ⠋⠑⠩ ⠚⠡⠉⠋⠊ ⠑⠣⠑⠓"
+pub const blank_line: Text = " ".repeat(30)
+
+// Checks 100 pages of 25 full lines. `found` is given the numbers of a page and a line.
+pub fn check_whole_volume(volume: Str, found: fn(Int, Int) -> Text) {
+  pages = List.filled_by(100, at => Page {
+    page: at + 1,
+    expected: List.filled(25, full_line),
+    found: List.filled_by(25, line => found(at + 1, line + 1)),
+  })
+
+  expect post_checks("pia", volume, pages).status() == 201
+}

@@ -66,29 +66,42 @@ pub fn unchecked_sheets(volume: Volume) -> List<Unchecked> {
   sheets
 }
 
+spec fn is_after_repair(sheet: Unchecked, cause: Cause) -> Bool {
+  cause.outcome().repaired_at is some(at) and sheet.id.embossed_at >= at
+}
+
 pub fn may_have_spoiled(cause: Cause, sheet: Unchecked) -> Bool {
-  // A machine's sheet is let off only if a clear check came between it and the fault.
+  // A machine's sheet is let off only if a clear check came between it and the fault, or it came
+  // after a confirmed repair.
   claim if cause is :machine(fault) and sheet.machine == fault.machine and not result {
-    (fault.window.clear_before is some(clear) and sheet.id.is_before(clear))
+    is_after_repair(sheet, cause)
+      or (fault.window.clear_before is some(clear) and sheet.id.is_before(clear))
       or (fault.window.clear_after is some(clear) and clear.is_before(sheet.id))
   }
 
   // And it's let off whenever one did, or the fault is another machine's.
   claim if cause is :machine(fault) and result {
     sheet.machine == fault.machine
+      and not is_after_repair(sheet, cause)
       and not (fault.window.clear_before is some(clear) and sheet.id.is_before(clear))
       and not (fault.window.clear_after is some(clear) and clear.is_before(sheet.id))
   }
 
-  // A source's mistake is in every copy of its page, whenever and wherever that was embossed.
+  // A source's mistake is in every copy of its page, wherever that was embossed, until a confirmed
+  // correction.
   claim if cause is :source(mistake) {
-    result == (sheet.source == mistake.source and sheet.id.page == mistake.page)
+    result
+      == (sheet.source == mistake.source
+        and sheet.id.page == mistake.page
+        and not is_after_repair(sheet, cause))
   }
 
-  match cause {
+  is_exposed = match cause {
     :machine(fault) => sheet.machine == fault.machine and fault.window.has(sheet.id)
     :source(mistake) => sheet.id.page == mistake.page and sheet.source == mistake.source
   }
+
+  is_exposed and not cause.outcome().lets_off(sheet.id.embossed_at)
 }
 
 pub data PageRange { first: Int, last: Int }
@@ -163,7 +176,9 @@ fn is_worth_trying(cause: Cause, volume: Volume) -> Bool {
 
   match cause {
     :machine(fault) => volume.printings.any(printing => {
-      fault.window.has_time(printing.run.embossed_at) and printing.run.machine == fault.machine
+      fault.window.has_time(printing.run.embossed_at)
+        and printing.run.machine == fault.machine
+        and not fault.outcome.lets_off(printing.run.embossed_at)
     })
     :source(mistake) => mistake.source == volume.source()
   }

@@ -6,7 +6,8 @@ import server/access_test { Customer }
 import server/request_search
 import server/scenarios { Reply, anonymous, kill, start }
 import ./clients {
-  Page, client, february, page, post_checks, post_correction, post_repair, post_run, run_body,
+  blank_line, check_whole_volume, full_line, line_without_dot_3, to_inspect, Page, client, february,
+  page, post_checks, post_correction, post_repair, post_run, run_body,
 }
 
 with scenarios
@@ -350,20 +351,6 @@ test "a transcription mistake counts all of its cells, and lists the first 20" {
   })
 }
 
-// Each volume to inspect and its pages, as in "v1 1-3 5-5".
-fn to_inspect() -> List<Text> {
-  report = client("meg").get("/inspections")
-  List.filled_by(report.int_at("volumes.size"), i => {
-    var line = report.text_at("volumes.{i}.volume")
-    for j in 0..report.int_at("volumes.{i}.pages.size") {
-      range = "volumes.{i}.pages.{j}"
-      line.add(" {report.int_at("{range}.first")}-{report.int_at("{range}.last")}")
-    }
-
-    line
-  })
-}
-
 test "the unchecked pages between a fault's clear checks are to be inspected" {
   with_server(() => {
     post_a_failing_pin()
@@ -453,21 +440,6 @@ test "a volume lists every cause's pages and counts them all, but gives only 20 
     expect report.text_at("volumes.0.reasons.0.cause") == "west: failing pin, dot 3 is missing"
     expect report.json_at("volumes.0.reasons.0.pages") == `[{"first":31,"last":31}]`
   })
-}
-
-const full_line: Text = "⠞⠓⠑ ⠟⠥⠊⠉⠅ ⠃⠗⠕⠺⠝ ⠋⠕⠭ ⠚⠥⠍⠏⠎ ⠕⠧⠑⠗"
-const line_without_dot_3: Text = "⠚⠓⠑ ⠛⠡⠊⠉⠁ ⠃⠓⠑⠺⠙ ⠋⠑⠩ ⠚⠡⠉⠋⠊ ⠑⠣⠑⠓"
-const blank_line: Text = " ".repeat(30)
-
-// Checks 100 pages of 25 full lines. `found` is given the numbers of a page and a line.
-fn check_whole_volume(volume: Str, found: fn(Int, Int) -> Text) {
-  pages = List.filled_by(100, at => Page {
-    page: at + 1,
-    expected: List.filled(25, full_line),
-    found: List.filled_by(25, line => found(at + 1, line + 1)),
-  })
-
-  expect post_checks("pia", volume, pages).status() == 201
 }
 
 // East embosses v1 to v5, and nobody checks v2 or v4. `found` is given the numbers of a volume, a

@@ -2,7 +2,11 @@
 
 import tasks
 import server/scenarios { kill, power_loss, start }
-import ./clients { client, february, post_correction, post_repair, post_run }
+import ./clients { client, february, post_correction, post_repair, post_run, to_inspect }
+import ./january {
+  ShownCause, all_four, check_page, emboss, january, only_cause, post_feed_trouble, right,
+  without_line_25,
+}
 import ./main
 
 with scenarios
@@ -151,5 +155,96 @@ test "whatever fails, an accepted repair is kept, and a retry doesn't save it tw
     }
 
     expect repair_count() == 2
+  })
+}
+
+// Returns the repair's id.
+fn confirm_a_repair_on_january_3() -> Text {
+  post_feed_trouble()
+  found = only_cause()
+  expect (found.kind, found.wrong_cells, found.status) == ("paper_feed", 125, "open")
+  expect found.failed_repairs.is_empty() and to_inspect() == all_four
+
+  id = post_repair("feed", january(3)).text_at("repair")
+  expect only_cause() == ShownCause { ..found, status: "awaiting_check" }
+  expect to_inspect() == all_four
+
+  _ = check_page("v3", 1, right)
+  expect only_cause() == ShownCause { ..found, status: "repaired", repaired_at: january(3) }
+  expect only_cause().clear_after is none and to_inspect() == ["v2 1-100"]
+  id
+}
+
+test "one check confirms a repair, which takes later pages off the list until it's withdrawn" {
+  with_server(() => {
+    id = confirm_a_repair_on_january_3()
+    expect client("meg").get("/volumes/v4").int_at("unchecked_pages") == 100
+
+    expect client("meg").delete("/repairs/{id}").status() == 204
+    expect only_cause().status == "open"
+    expect to_inspect() == ["v2 1-100", "v4 1-100", "v5 1-100", "v3 2-100"]
+  })
+}
+
+test "a confirmed repair has failed once the fault is seen again" {
+  with_server(() => {
+    _ = confirm_a_repair_on_january_3()
+    old_id = only_cause().id
+    _ = check_page("v5", 1, without_line_25)
+    found = only_cause()
+    expect found.wrong_cells == 150 and found.id != old_id and found.status == "open"
+    expect found.repaired_at is none and found.failed_repairs == [january(3)]
+    expect to_inspect() == ["v2 1-100", "v4 1-100", "v3 2-100", "v5 2-100"]
+  })
+}
+
+test "a repair needs the right part, and a later check that could have shown the fault" {
+  with_server(() => {
+    post_feed_trouble()
+    _ = check_page("v3", 1, right)
+    _ = post_repair("pin_3", january(3))
+    expect only_cause().status == "open"
+    _ = post_repair("feed", january(3, "08:01"))
+    expect only_cause().status == "awaiting_check"
+    _ = check_page("v4", 1, copy right[..24])
+    expect only_cause().status == "awaiting_check"
+
+    _ = check_page("v4", 2, right)
+    expect only_cause().status == "repaired" and to_inspect() == ["v2 1-100", "v3 2-100"]
+  })
+}
+
+test "a check after two repairs confirms only the second" {
+  with_server(() => {
+    post_feed_trouble()
+    _ = post_repair("feed", january(2, "07:00"))
+    _ = post_repair("all", january(4, "07:00"))
+    _ = check_page("v5", 1, right)
+    expect only_cause().repaired_at == january(4, "07:00")
+      and only_cause().failed_repairs.is_empty()
+    expect to_inspect() == ["v2 1-100", "v3 1-100"]
+    expect post_repair("feed", january(2, "07:00")).status() == 200 and repair_count() == 2
+  })
+}
+
+test "a corrected page comes off the list, until a later copy has the same mistake" {
+  with_server(() => {
+    for day in 1..=6 {
+      emboss(if day == 2 { "west" } else { "east" }, "c{day}", "tale", day)
+    }
+
+    var mistyped = copy right
+    mistyped[0] = mistyped[0].replace("⠞", "⠜")
+    for volume in ["c1", "c2"] { _ = check_page(volume, 7, mistyped) }
+    expect to_inspect() == ["c3 7-7", "c4 7-7", "c5 7-7", "c6 7-7"]
+
+    _ = post_correction("tale", 7, january(4, "07:00"))
+    expect only_cause().status == "awaiting_check" and to_inspect().size == 4
+    _ = check_page("c5", 7, right)
+    expect only_cause().status == "repaired" and to_inspect() == ["c3 7-7"]
+
+    _ = check_page("c4", 7, mistyped)
+    expect only_cause().status == "open" and only_cause().failed_repairs == [january(4, "07:00")]
+    expect to_inspect() == ["c3 7-7", "c6 7-7"]
   })
 }
