@@ -51,6 +51,8 @@ lines, in Unicode's six-dot braille, where a space is a blank cell too.
 | `DELETE /repairs/:repair` | managers | Withdraws a mistaken repair |
 | `GET /dots` | managers | Each dot's missing and extra counts and rates. Narrow it by `machine`, `source`, `volume`, `from` and `before` |
 | `GET /causes` | managers | Likely causes, with their evidence and times |
+| `POST /causes/:id/dismissal` | managers | Dismisses a false cause, with an optional `note` |
+| `DELETE /causes/:id/dismissal` | managers | Undoes that |
 | `GET /inspections` | managers | The volumes with unchecked pages that a cause may have spoiled, most pages first. Each has all of those pages, a `cause_count`, and `reasons` for the first 20 causes, in the order of `/causes` |
 
 ## How causes are found

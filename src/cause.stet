@@ -4,7 +4,7 @@ import ./braille { Cell }
 import ./cause_id { Showing }
 import ./fault { Fault }
 import ./outcome { Outcome, Span }
-import ./repair { Repair }
+import ./repair { Note, Repair }
 import ./sheet { Sheet, SheetId }
 import ./source { SourceMistakes }
 
@@ -21,6 +21,9 @@ pub data Mistranscribed {
 }
 
 pub type Cause = machine(Fault) | source(Mistranscribed)
+
+// A manager's word that a cause is false. It's saved under the cause's id.
+pub data Dismissal { manager: Text, note: Note? }
 
 pub fn Cause.id(self) -> Str {
   match self {

@@ -2,7 +2,7 @@
 
 import json { Json }
 import ./braille { ShownCell }
-import ./cause { Cause, Mistranscribed }
+import ./cause { Cause, Dismissal, Mistranscribed }
 import ./fault { Fault }
 import ./pattern { Pattern }
 import ./sheet { SheetId }
@@ -10,9 +10,10 @@ import ./tally
 
 type Kind = missing_dot | extra_dot | paper_feed | unexplained | transcription
 
-type Status = repaired | over | awaiting_check | open
+type Status = dismissed | repaired | over | awaiting_check | open
 
-fn status_of(cause: Cause) -> Status {
+fn status_of(cause: Cause, is_dismissed: Bool) -> Status {
+  if is_dismissed { return :dismissed }
   if cause.outcome().repaired_at is not none { return :repaired }
   if cause is :machine(found) and found.window.clear_after is not none { return :over }
   if cause.outcome().has_standing_repair { :awaiting_check } else { :open }
@@ -40,13 +41,18 @@ pub data CauseView is Json {
   clear_after: SheetId? = none,
   failed_repairs: List<Moment>,
   repaired_at: Moment?,
+  dismissed_by: Text? = none,
+  note: Text? = none,
 }
 
-pub fn view_of(cause: Cause) -> CauseView {
-  match cause {
-    :machine(found) => fault_view(found, summary_of(cause), status_of(cause))
-    :source(found) => source_view(found, summary_of(cause), status_of(cause))
+pub fn view_of(cause: Cause, dismissal: Dismissal?) -> CauseView {
+  status = status_of(cause, dismissal is not none)
+  view = match cause {
+    :machine(found) => fault_view(found, summary_of(cause), status)
+    :source(found) => source_view(found, summary_of(cause), status)
   }
+
+  CauseView { ..view, dismissed_by: dismissal?.manager, note: dismissal?.note }
 }
 
 pub fn summary_of(cause: Cause) -> Text {

@@ -42,6 +42,8 @@ pub data ShownCause {
   clear_after: ShownSheet?,
   failed_repairs: List<Text>,
   repaired_at: Text?,
+  dismissed_by: Text?,
+  note: Text?,
 }
 
 data ShownCauses is json.Json { causes: List<ShownCause> }

@@ -9,6 +9,7 @@ import server/http
 import server/saved_state
 import ./access
 import ./checks
+import ./dismissals
 import ./repairs
 import ./reports
 import ./runs
@@ -18,6 +19,7 @@ fn add_routes(edit router: http.Router<Text>) {
   runs.add_routes(edit router)
   checks.add_routes(edit router)
   repairs.add_routes(edit router)
+  dismissals.add_routes(edit router)
   reports.add_routes(edit router)
   router.health("/healthz", () => true)
 }

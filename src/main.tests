@@ -855,6 +855,9 @@ fn set_up_publisher(name: Str) -> Customer {
   _ = client("meg").delete("/volumes/{name}/runs/{spare}")
   _ = post_correction("tale", 1, february(3))
   _ = client("meg").delete("/repairs/{post_repair("feed", february(3)).text_at("repair")}")
+  dismissal = "/causes/{client("meg").get("/causes").text_at("causes.0.id")}/dismissal"
+  _ = client("meg").post(dismissal, `{"note":"a smudge"}`)
+  _ = client("meg").delete(dismissal)
   (meg, pia, east) = (client("meg"), client("pia"), client("east"))
   Customer {
     people: [meg, pia, east],
@@ -862,7 +865,7 @@ fn set_up_publisher(name: Str) -> Customer {
       (east, "/* except /runs /healthz"),
       (pia, "/* except /checks /volumes/* /healthz"),
       (pia, "DELETE /volumes/:volume/runs/:run"),
-      (meg, "POST /* except /repairs"),
+      (meg, "POST /* except /repairs /causes/*"),
     ],
   }
 }

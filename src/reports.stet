@@ -1,5 +1,5 @@
-// The routes that managers read. Each report is worked out afresh from the stored runs and checks,
-// so a late or withdrawn one changes it at once. A long reply is encoded inside `database.read`,
+// The routes that managers read. Each report is worked out afresh from the stored data,
+// so a late or withdrawn check changes it at once. A long reply is encoded inside `database.read`,
 // where that holds up no other caller and isn't stopped by a request's CPU limit.
 
 import json { Json }
@@ -99,7 +99,8 @@ data CausesView is Json { causes: List<CauseView> }
 
 fn show_causes(_: Manager, request: Request) -> Response {
   database.read(request, state => {
-    causes = state.causes().map(found => cause_view.view_of(found))
+    causes =
+      state.causes().map(found => cause_view.view_of(found, state.dismissals.get(found.id())))
     http.json_of(200, CausesView { causes })
   })
 }
@@ -119,7 +120,7 @@ data InspectionsView is Json { volumes: List<InspectionView> }
 
 fn show_inspections(_: Manager, request: Request) -> Response {
   database.read(request, state => {
-    causes = state.causes()
+    causes = state.undismissed_causes()
     var volumes = List<InspectionView>()
     for name in state.volume_names() {
       stored = state.volume(name) else panic("that volume has a run")

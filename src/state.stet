@@ -4,7 +4,7 @@ import server/saved_state { Tx }
 import server/store
 import ./access
 import ./braille { Cell }
-import ./cause { Cause }
+import ./cause { Cause, Dismissal }
 import ./repair { Repair, Target }
 import ./sheet { Sheet, SheetId }
 import ./volume { Check, Printing, Run, Volume }
@@ -13,6 +13,7 @@ pub type State {
   pub runs: store.Table<(Text, Text), Run> = store.Table(),           // by volume and run id
   pub checks: store.Table<(Text, Text, Int), Check> = store.Table(),  // by volume, run id and page
   pub repairs: store.Table<Text, Repair> = store.Table(),             // by id
+  pub dismissals: store.Table<Text, Dismissal> = store.Table(),       // by cause id
 }
 
 pub State is store.Tables
@@ -106,6 +107,13 @@ pub fn State.causes(self) -> List<Cause> {
   cause.find_causes(@checked_sheets(), @repairs.all().values())
 }
 
+// Only these put pages on the list to inspect.
+pub fn State.undismissed_causes(self) -> List<Cause> {
+  var causes = @causes()
+  causes.retain(found => not @dismissals.has(found.id()))
+  causes
+}
+
 // Whether a run agrees with each of its volume's others.
 fn State.agrees_with_volume(self, name: Text, id: Text) -> Bool {
   claim result == every other_id: Text {
@@ -142,7 +150,7 @@ pub fn State.repeats_of(self, added: Repair) -> List<Text> {
 
 pub State is saved_state.Stored {
   fn rules(before: State, after: State, edit tx: Tx) {
-    State { runs, checks, repairs } = after
+    State { runs, checks, repairs, dismissals } = after
 
     own_work = runs.all_changes(before.runs, (_, old_run, new_run) => match (old_run, new_run) {
       (none, some(run)) => tx.role == access.machine_role and run.machine == tx.user_id
@@ -224,5 +232,21 @@ pub State is saved_state.Stored {
 
     kept_saved_once = tx.keeps_rule("a repair is saved once", saved_once)
     proved require kept_saved_once
+
+    own_dismissals = dismissals.all_changes(
+      before.dismissals,
+      (_, old_dismissal, new_dismissal) => {
+        tx.role == access.manager_role and match new_dismissal {
+          some(added) => old_dismissal is none and added.manager == tx.user_id
+          none => true
+        }
+      },
+    )
+
+    kept_own_dismissals = tx.keeps_rule(
+      "a dismissal is never edited, and only a manager adds their own or withdraws one",
+      own_dismissals,
+    )
+    proved require kept_own_dismissals
   }
 }

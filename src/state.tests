@@ -20,12 +20,13 @@ fn repair_by(manager: Str, part: repair.Part) -> Repair {
 }
 
 // Whether the rules let this caller make this edit to a State in which east has one run, and pia
-// has checked its first page. Meg has repaired its feed.
+// has checked its first page. Meg has repaired its feed, and dismissed a cause.
 fn is_allowed(name: Str, role: Int, make_edit: fn(edit State)) -> Bool {
   var before = State {}
   before.runs.insert(("v1", "r1"), run_by("east"))
   before.checks.insert(("v1", "r1", 1), check_by("pia"))
   before.repairs.insert("first", repair_by("meg", :feed))
+  before.dismissals.insert("false", Dismissal { manager: "meg", note: none })
   var after = copy before, tx = saved_state.fake_tx(name, Moment.epoch(), role)
   make_edit(edit after)
   saved_state.run_rules(before, after, edit tx)
@@ -114,4 +115,20 @@ test "a repair is saved once" {
 test "only a manager withdraws a repair" {
   expect is_allowed("max", manager_role, state => state.repairs.remove("first"))
   expect not is_allowed("pia", proofreader_role, state => state.repairs.remove("first"))
+}
+
+fn may_dismiss(name: Str, role: Int, id: Text, manager: Text) -> Bool {
+  is_allowed(name, role, state => state.dismissals.put(id, Dismissal { manager, note: "luck" }))
+}
+
+test "only a manager dismisses a cause, in their own name, and that's never edited" {
+  expect may_dismiss("max", manager_role, "other", "max")
+  expect not may_dismiss("max", manager_role, "other", "meg")
+  expect not may_dismiss("pia", proofreader_role, "other", "pia")
+  expect not may_dismiss("meg", manager_role, "false", "meg")
+}
+
+test "only a manager withdraws a dismissal" {
+  expect is_allowed("max", manager_role, state => state.dismissals.remove("false"))
+  expect not is_allowed("pia", proofreader_role, state => state.dismissals.remove("false"))
 }
