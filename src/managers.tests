@@ -18,11 +18,11 @@ type Day = Int where 1 <= it <= 6
 type Finding = unchecked | right | lost_dot | without_dot_3
 
 data Run { is_west: Bool, is_poem: Bool, day: Day, findings: [Finding; 3] }
-type Runs = List<Run> where it.size <= 7
+type Runs = List<Run> where 3 <= it.size <= 7
 
 // All but the last are repairs of east.
 type Work = pin_3 | everything | feed | tale_page_1
-type Repairs = List<(Work, Day)> where it.size <= 5
+type Repairs = List<(Work, Day)> where 2 <= it.size <= 6
 
 data Sheet { machine: Text, source: Text, volume: Text, page: Int, at: Text, finding: Finding }
 
