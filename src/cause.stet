@@ -9,16 +9,17 @@ import ./sheet { Sheet, SheetId }
 import ./source { SourceMistakes }
 
 // The mistakes on one page of a source, and the machines and sheets that showed them.
-pub data Mistranscribed {
-  id: Text,
-  source: Text,
-  page: Int,
-  cells: List<Cell>,
-  machines: List<Text>,
-  first_seen: SheetId,
-  last_seen: SheetId,
-  outcome: Outcome,
+pub type Mistranscribed {
+  pub readonly id: Text,
+  pub readonly source: Text,
+  pub readonly page: Int,
+  pub readonly cells: List<Cell>,
+  pub readonly machines: List<Text>,
+  pub readonly first_seen: SheetId,
+  pub readonly last_seen: SheetId,
+  pub readonly outcome: Outcome,
 }
+  claim if @outcome.repaired_at is some(at) { @last_seen.embossed_at < at }
 
 pub type Cause = machine(Fault) | source(Mistranscribed)
 
@@ -52,6 +53,18 @@ spec fn has_repeated_cell(sheet: Sheet, sheets: [Sheet]) -> Bool {
 
 spec fn Cause.is_in_text_of(self, sheet: Sheet) -> Bool {
   self is :source(found) and found.source == sheet.source and found.page == sheet.id.page
+}
+
+// Rule 11: it takes a correction of its page, and a later copy with none of its mistakes.
+spec fn Cause.rests_on(self, repairs: [Repair], sheets: [Sheet], mistakes: SourceMistakes) -> Bool {
+  if self is :source(found) and found.outcome.repaired_at is some(at) {
+    (any repair in repairs {
+      repair.at == at and repair.corrects(found.source, found.page)
+    })
+      and any sheet in sheets {
+        @is_in_text_of(sheet) and sheet.id.embossed_at >= at and not mistakes.affect(sheet)
+      }
+  }
 }
 
 // Machines' faults come first, and then sources' mistakes. Each kind is in order, newest first.
@@ -91,6 +104,8 @@ fn source_causes(sheets: [Sheet], mistakes: SourceMistakes, repairs: [Repair]) -
     any sheet in sheets { cause.is_in_text_of(sheet) and mistakes.affect(sheet) }
   }
 
+  claim every cause in result { cause.rests_on(repairs, sheets, mistakes) }
+
   var causes = List<Cause>()
   affected = sheets.filter(sheet => mistakes.affect(sheet))
   by_page = affected.group_by(sheet => (sheet.source, sheet.id.page))
@@ -107,8 +122,22 @@ fn source_causes(sheets: [Sheet], mistakes: SourceMistakes, repairs: [Repair]) -
       any sheet in affected { cause.is_in_text_of(sheet) }
     }
 
+    invariant every cause in causes { cause.rests_on(repairs, sheets, mistakes) }
+
     (times, clear) = (corrections.get(place) else [], clear_copies.get(place) else [])
-    causes.push(:source(mistranscribed(copies, mistakes, times, clear)))
+    found = Cause.source(mistranscribed(copies, mistakes, times, clear))
+    prove every sheet in copies { sheet.source == place.0 and sheet.id.page == place.1 }
+    prove every sheet in clear { found.is_in_text_of(sheet) and not mistakes.affect(sheet) }
+    prove every sheet in clear {
+      any other in sheets { identical(other, sheet) }
+    }
+
+    prove every at in times {
+      any repair in repairs { repair.at == at and repair.corrects(place.0, place.1) }
+    }
+
+    prove found.rests_on(repairs, sheets, mistakes)
+    causes.push(found)
   }
 
   causes
@@ -124,6 +153,13 @@ fn mistranscribed(
   claim any sheet in copies {
     result.source == sheet.source and result.page == sheet.id.page
   }
+
+  claim if result.outcome.repaired_at is some(at) {
+    corrections.has(at) and any sheet in clear_copies { sheet.id.embossed_at >= at }
+  }
+
+  // A page isn't called corrected while any copy since then has one of its mistakes.
+  claim every sheet in copies { not result.outcome.lets_off(sheet.id.embossed_at) }
 
   in_order = copies.sorted_by(sheet => (sheet.id.embossed_at, sheet.id.volume[..]))
   (first, last) = (in_order[0], in_order[in_order.size - 1])

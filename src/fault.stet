@@ -25,6 +25,7 @@ pub type Fault {
 }
   claim if @window.clear_before is some(clear) { clear.is_before(@first_seen) }
   claim if @window.clear_after is some(clear) { @last_seen.is_before(clear) }
+  claim if @outcome.repaired_at is some(at) { @last_seen.embossed_at < at }
 
 // Whether each sheet that a fault names passes this test.
 spec fn Fault.names_only(self, is_own: fn(SheetId) -> Bool) -> Bool {
@@ -32,6 +33,12 @@ spec fn Fault.names_only(self, is_own: fn(SheetId) -> Bool) -> Bool {
     and is_own(@last_seen)
     and (if @window.clear_before is some(id) { is_own(id) })
     and (if @window.clear_after is some(id) { is_own(id) })
+}
+
+spec fn Fault.rests_on(self, repairs: [Repair]) -> Bool {
+  if @outcome.repaired_at is some(at) {
+    any repair in repairs { repair.at == at and repair.covers(@machine, @pattern) }
+  }
 }
 
 // The repairs decide each fault's `outcome` and nothing else. They're judged here because a check
@@ -46,11 +53,22 @@ pub fn find_faults(
     found.names_only(id => sheets.any(sheet => sheet.id == id and sheet.machine == found.machine))
   }
 
+  // Rule 11: it takes a repair that covers the fault, and a check of its machine's later work.
+  claim every found in result {
+    found.rests_on(repairs)
+      and if found.outcome.repaired_at is some(at) {
+        sheets.any(sheet => sheet.machine == found.machine and sheet.id.embossed_at >= at)
+      }
+  }
+
   var machines = sheets
     .group_by(sheet => sheet.machine)
     .map((name, own) => Machine { name, pages: evidence_of(own, mistakes) })
   for search in Search.all {
     invariant every machine in machines { machine.has_only(sheets) }
+    invariant every machine in machines {
+      every found in machine.faults { found.rests_on(repairs) }
+    }
 
     // Machines are judged by each other's copies, so all of those are read before any is set aside.
     all_pages = machines.map(machine => machine.pages[..])
@@ -75,6 +93,9 @@ type Machine { name: Text, pages: List<Evidence>, faults: List<Fault> = [] }
   claim every found in @faults {
     found.machine == @name and found.names_only(id => @pages.any(page => page.id == id))
   }
+  claim every found in @faults {
+    if found.outcome.repaired_at is some(at) { @pages.any(page => page.id.embossed_at >= at) }
+  }
 
 // Whether each of its pages is one of its own sheets.
 spec fn Machine.has_only(self, sheets: [Sheet]) -> Bool {
@@ -86,6 +107,9 @@ spec fn Machine.has_only(self, sheets: [Sheet]) -> Bool {
 fn Machine.add_faults(edit self, search: Search, leads: Leads, repairs: [Repair]) {
   claim @name == old @name and @pages.size == (old @pages).size
   claim every at in 0..@pages.size { @pages[at].id == (old @pages)[at].id }
+  claim if every found in old @faults { found.rests_on(repairs) } {
+    every found in @faults { found.rests_on(repairs) }
+  }
 
   for sighting in leads.confirmed { @pages[sighting.first].confirmed.push(sighting.pattern) }
   steady = join_unbroken(episode.find_episodes(@pages, search), leads.sightings, @pages)
@@ -211,6 +235,15 @@ fn fault_of(machine: Str, found: Episode, pages: [Evidence], repairs: [Repair]) 
     result.window.is_tight(found, pages)
   }
 
+  claim result.rests_on(repairs)
+  claim is_outcome_of(
+    result.outcome,
+    repair.times_covering(repairs, machine, found.pattern),
+    found,
+    pages,
+    result.window,
+  )
+
   stretch = pages[found.first..found.last + 1]
   showings = stretch.map(page => Showing {
     sheet: page.id,
@@ -235,14 +268,49 @@ fn fault_of(machine: Str, found: Episode, pages: [Evidence], repairs: [Repair]) 
   }
 }
 
-fn judge_repairs(times: [Moment], found: Episode, pages: [Evidence], bounds: Window) -> Outcome {
+fn span_of(found: Episode, pages: [Evidence], bounds: Window) -> Span {
   require found.last < pages.size
 
-  span = Span {
+  Span {
     first_seen: pages[found.first].id.embossed_at,
     last_seen: pages[found.last].id.embossed_at,
     clear_after: bounds.clear_after?.embossed_at,
   }
+}
+
+// Whether `repaired_at` is the earliest of these repairs that any of the pages confirms.
+spec fn is_outcome_of(
+  judged: Outcome,
+  times: [Moment],
+  found: Episode,
+  pages: [Evidence],
+  bounds: Window,
+) -> Bool {
+  require found.last < pages.size
+
+  span = span_of(found, pages, bounds)
+  (if judged.repaired_at is some(time) {
+    times.has(time) and any at in 0..pages.size {
+      window.is_witness(at, found, pages)
+        and span.is_confirmed(time, times, pages[at].id.embossed_at)
+    }
+  })
+    and every time in times {
+      every at in 0..pages.size {
+        if window.is_witness(at, found, pages)
+            and span.is_confirmed(time, times, pages[at].id.embossed_at) {
+          judged.lets_off(time)
+        }
+      }
+    }
+}
+
+fn judge_repairs(times: [Moment], found: Episode, pages: [Evidence], bounds: Window) -> Outcome {
+  require found.last < pages.size
+  proved require are_in_order(pages)
+  claim is_outcome_of(result, times, found, pages, bounds)
+
+  span = span_of(found, pages, bounds)
 
   // Any later clear check could only confirm the same repair, or a later one.
   var clear_checks = List<Moment>()

@@ -209,13 +209,24 @@ pub fn inspection_of(volume: Volume, causes: [Cause]) -> Inspection? {
       == any cause in causes { is_suspect(page, unchecked_sheets(volume), cause) }
   }
 
-  // Rule 7: no page from a fault's first to its last is left off, whatever its bounds.
+  // Rule 7: no page from a fault's first to its last is left off, whatever its bounds and repairs.
   claim every cause in causes {
     every sheet in unchecked_sheets(volume) {
       if cause is :machine(fault)
           and sheet.machine == fault.machine
           and not sheet.id.is_before(fault.first_seen)
           and not fault.last_seen.is_before(sheet.id) {
+        result is some(found) and is_in(sheet.id.page, found.pages)
+      }
+    }
+  }
+
+  // Nor does a correction take a copy off, unless it came after every one with a mistake.
+  claim every cause in causes {
+    every sheet in unchecked_sheets(volume) {
+      if cause is :source(mistake)
+          and (sheet.source, sheet.id.page) == (mistake.source, mistake.page)
+          and sheet.id.embossed_at <= mistake.last_seen.embossed_at {
         result is some(found) and is_in(sheet.id.page, found.pages)
       }
     }

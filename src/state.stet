@@ -109,6 +109,9 @@ pub fn State.causes(self) -> List<Cause> {
 
 // Only these put pages on the list to inspect.
 pub fn State.undismissed_causes(self) -> List<Cause> {
+  // Rule 11: a dismissal takes out only the cause that has its id now.
+  claim identical(result, @causes().filter(found => @dismissals.row(found.id()) is none))
+
   var causes = @causes()
   causes.retain(found => not @dismissals.has(found.id()))
   causes
@@ -140,6 +143,11 @@ pub fn State.has_run_for(self, target: Target) -> Bool {
 
 // The ids of the saved repairs that record the same work as this one.
 pub fn State.repeats_of(self, added: Repair) -> List<Text> {
+  claim every id: Text {
+    result.has(id)
+      == (@repairs.row(id) is some(saved) and saved.at == added.at and saved.target == added.target)
+  }
+
   var ids = List<Text>()
   for row in @repairs.all() {
     if row.value().repeats(added) { ids.push(row.key()) }

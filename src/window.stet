@@ -99,6 +99,18 @@ pub fn window_of(episode: Episode, pages: [Evidence]) -> Window {
 // needn't rule out luck.
 pub fn first_clear_time(start: Moment, episode: Episode, pages: [Evidence]) -> Moment? {
   require episode.last < pages.size
+  proved require are_in_order(pages) and pages[episode.last].id.embossed_at < start
+  claim if result is some(time) {
+    time >= start and any at in 0..pages.size {
+      pages[at].id.embossed_at == time and is_witness(at, episode, pages)
+    }
+  }
+
+  claim every at in 0..pages.size {
+    if pages[at].id.embossed_at >= start and is_witness(at, episode, pages) {
+      result is some(time) and time <= pages[at].id.embossed_at
+    }
+  }
 
   later = pages[pages.partition_point(page => page.id.embossed_at < start)..]
   if later.is_empty() { return none }

@@ -48,7 +48,7 @@ pub spec fn is_outside(sheet: SheetId, episode: Episode, pages: [Evidence]) -> B
 }
 
 // Whether a page speaks for the machine's not having the fault.
-spec fn is_witness(at: Int, episode: Episode, pages: [Evidence]) -> Bool {
+pub spec fn is_witness(at: Int, episode: Episode, pages: [Evidence]) -> Bool {
   require 0 <= at < pages.size and episode.last < pages.size
 
   is_beyond(at, episode, pages)
