@@ -5,7 +5,7 @@ import json { Json }
 import server/http { Request, Response }
 import server/verbs { Verbs }
 import ./access { Machine, Manager, Person }
-import ./state { database }
+import ./state { State, database }
 import ./volume { Name, PageNumber, PageStatus, Run }
 
 pub fn add_routes(edit router: http.Router<Text>) {
@@ -40,12 +40,8 @@ fn add_run(machine: Machine, request: Request, new: NewRun) -> Response {
     }
 
     run = Run { machine: tx.user_id, source, first_page, last_page, embossed_at }
-    others = state.runs.all().under(volume).to_list()
-    for at, ((_, id), saved) in others {
-      invariant every i in 0..at { others[i].1.agrees_with(run) }
-
-      if saved == run { return http.json_of(200, SavedRun { volume, run: id }) }
-      refuse_conflict(saved, run)
+    if find_repeat(state, volume, run) is some(id) {
+      return http.json_of(200, SavedRun { volume, run: id })
     }
 
     if state.runs.count_under(volume) >= max_runs_per_volume {
@@ -56,6 +52,26 @@ fn add_run(machine: Machine, request: Request, new: NewRun) -> Response {
     state.runs.insert((volume, id), run)
     http.json_of(201, SavedRun { volume, run: id })
   })
+}
+
+// Returns the run's id if it's already saved, and fails if it conflicts with another of its
+// volume's.
+fn find_repeat(state: State, name: Text, run: Run) -> Text? {
+  claim if succeeds and result is none {
+    every id: Text {
+      if state.runs.row((name, id)) is some(other) { other.agrees_with(run) }
+    }
+  }
+
+  others = state.runs.all().under(name).to_list()
+  for at, ((_, id), saved) in others {
+    invariant every i in 0..at { others[i].1.agrees_with(run) }
+
+    if saved == run { return id }
+    refuse_conflict(saved, run)
+  }
+
+  none
 }
 
 fn refuse_conflict(saved: Run, run: Run) {
