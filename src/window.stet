@@ -212,8 +212,10 @@ fn hopeless_pages(episode: Episode, pages: [Evidence], side: Side, needed: Int) 
   while clear_pages < needed {
     invariant 0 <= start <= end <= count and clear_pages >= 0
 
-    // The row starts afresh at `start`, and has no more than `clear_pages` by `end`.
+    // The row starts afresh at `start`.
     invariant row_at(side, start - 1, episode, pages) == ClearRow {}
+
+    // It has no more than `clear_pages` by `end`.
     invariant row_at(side, end - 1, episode, pages).pages <= clear_pages
     invariant every at in 0..pages.size {
       if is_nearer(side, at, end - 1, episode) { not can_bound(at, episode, pages) }
