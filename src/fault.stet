@@ -241,7 +241,11 @@ fn fault_of(machine: Str, found: Episode, pages: [Evidence], repairs: [Repair]) 
     repair.times_covering(repairs, machine, found.pattern),
     found,
     pages,
-    result.window,
+    Span {
+      first_seen: result.first_seen.embossed_at,
+      last_seen: result.last_seen.embossed_at,
+      clear_after: result.window.clear_after?.embossed_at,
+    },
   )
 
   stretch = pages[found.first..found.last + 1]
@@ -251,6 +255,13 @@ fn fault_of(machine: Str, found: Episode, pages: [Evidence], repairs: [Repair]) 
   })
 
   bounds = window.window_of(found, pages)
+  times = repair.times_covering(repairs, machine, found.pattern)
+  span = Span {
+    first_seen: pages[found.first].id.embossed_at,
+    last_seen: pages[found.last].id.embossed_at,
+    clear_after: bounds.clear_after?.embossed_at,
+  }
+
   Fault {
     id: cause_id.of_fault(machine, found.pattern, showings),
     machine,
@@ -258,23 +269,8 @@ fn fault_of(machine: Str, found: Episode, pages: [Evidence], repairs: [Repair]) 
     reading: found.pattern.read(stretch),
     first_seen: pages[found.first].id,
     last_seen: pages[found.last].id,
-    outcome: judge_repairs(
-      repair.times_covering(repairs, machine, found.pattern),
-      found,
-      pages,
-      bounds,
-    ),
     window: bounds,
-  }
-}
-
-fn span_of(found: Episode, pages: [Evidence], bounds: Window) -> Span {
-  require found.last < pages.size
-
-  Span {
-    first_seen: pages[found.first].id.embossed_at,
-    last_seen: pages[found.last].id.embossed_at,
-    clear_after: bounds.clear_after?.embossed_at,
+    outcome: judge_repairs(times, found, pages, span),
   }
 }
 
@@ -284,11 +280,10 @@ spec fn is_outcome_of(
   times: [Moment],
   found: Episode,
   pages: [Evidence],
-  bounds: Window,
+  span: Span,
 ) -> Bool {
   require found.last < pages.size
 
-  span = span_of(found, pages, bounds)
   (if judged.repaired_at is some(time) {
     times.has(time) and any at in 0..pages.size {
       window.is_witness(at, found, pages)
@@ -305,12 +300,10 @@ spec fn is_outcome_of(
     }
 }
 
-fn judge_repairs(times: [Moment], found: Episode, pages: [Evidence], bounds: Window) -> Outcome {
+fn judge_repairs(times: [Moment], found: Episode, pages: [Evidence], span: Span) -> Outcome {
   require found.last < pages.size
-  proved require are_in_order(pages)
-  claim is_outcome_of(result, times, found, pages, bounds)
-
-  span = span_of(found, pages, bounds)
+  proved require are_in_order(pages) and span.last_seen == pages[found.last].id.embossed_at
+  claim is_outcome_of(result, times, found, pages, span)
 
   // Any later clear check could only confirm the same repair, or a later one.
   var clear_checks = List<Moment>()
