@@ -3,6 +3,7 @@
 An HTTP service that totals proofreaders' braille findings dot by dot, and separates transcription
 mistakes from failing pins and paper feed trouble. Machines post what they embossed, and proofreaders
 post what they checked. Managers get likely causes, when each began, and which volumes to inspect.
+They also record repairs, and dismiss false causes.
 
 ## Running it
 
@@ -31,6 +32,37 @@ In another shell, have a machine emboss a volume, find dot 3 missing on page 8, 
 The cause is "east: failing pin, dot 3 is missing". It began after page 5 and by page 8, so pages 6
 to 7 and 9 to 20 are to be inspected.
 
+### A repair, from start to end
+
+Meg has the pin replaced the next morning, and records that. East then embosses two more volumes:
+
+    curl 127.0.0.1:8080/repairs -H 'Authorization: Bearer [REDACTED]' --json '{
+      "machine": "east", "part": "pin_3", "at": "2027-01-05T07:00:00Z", "note": "New solenoid"}'
+    curl 127.0.0.1:8080/runs -H 'Authorization: Bearer [REDACTED]' --json '{
+      "volume": "tale-002", "source": "tale", "first_page": 1, "last_page": 20,
+      "embossed_at": "2027-01-05T08:00:00Z"}'
+    curl 127.0.0.1:8080/runs -H 'Authorization: Bearer [REDACTED]' --json '{
+      "volume": "tale-003", "source": "tale", "first_page": 1, "last_page": 20,
+      "embossed_at": "2027-01-06T08:00:00Z"}'
+    curl 127.0.0.1:8080/causes -H 'Authorization: Bearer [REDACTED]'
+    curl 127.0.0.1:8080/inspections -H 'Authorization: Bearer [REDACTED]'
+
+The cause is `awaiting_check`, and all of both new volumes is listed too. Pia checks one page that needs
+dot 3, and it's right:
+
+    curl 127.0.0.1:8080/checks -H 'Authorization: Bearer [REDACTED]' --json '{
+      "volume": "tale-003", "pages": [
+        {"page": 8, "expected": ["⠋⠕⠭ ⠚⠥⠍⠏⠎", "⠕⠧⠑⠗"], "found": ["⠋⠕⠭ ⠚⠥⠍⠏⠎", "⠕⠧⠑⠗"]}]}'
+    curl 127.0.0.1:8080/causes -H 'Authorization: Bearer [REDACTED]'
+    curl 127.0.0.1:8080/inspections -H 'Authorization: Bearer [REDACTED]'
+
+Now the cause is `repaired`, with 07:00 on 5 January as its `repaired_at`. Only the pages of tale-001 are
+left to inspect.
+
+**One clear check can be luck.** A fault that spoils one page in twenty leaves most pages right, whether
+or not the repair worked. So go on checking some pages after a repair. If the same cause shows again, the
+repair has failed, and the pages come back on the list.
+
 ## Routes
 
 A *source* is one edition of a text, as it's laid out in pages. A *volume* is one physical copy of
@@ -50,10 +82,10 @@ lines, in Unicode's six-dot braille, where a space is a blank cell too.
 | `GET /repairs` | managers | The `repairs`, earliest first, each with its fields, its id and its `manager` |
 | `DELETE /repairs/:repair` | managers | Withdraws a mistaken repair |
 | `GET /dots` | managers | Each dot's missing and extra counts and rates. Narrow it by `machine`, `source`, `volume`, `from` and `before` |
-| `GET /causes` | managers | Likely causes, with their evidence and times |
+| `GET /causes` | managers | Likely causes, each with its `id`, `status`, evidence and times |
 | `POST /causes/:id/dismissal` | managers | Dismisses a false cause, with an optional `note` |
 | `DELETE /causes/:id/dismissal` | managers | Undoes that |
-| `GET /inspections` | managers | The volumes with unchecked pages that a cause may have spoiled, most pages first. Each has all of those pages, a `cause_count`, and `reasons` for the first 20 causes, in the order of `/causes` |
+| `GET /inspections` | managers | The volumes with unchecked pages that a cause may have spoiled, most pages first. Each has all of those pages, a `cause_count`, and `reasons` for the first 20 causes, in the order of `/causes`. A reason names its `cause_id` |
 
 ## How causes are found
 
@@ -77,7 +109,8 @@ embossed. A machine's fault probably began between `clear_before` and `first_see
 `clear_after`. Those two are the nearest checks that were clear of it, or further ones if the fault
 comes and goes. With no `clear_before` it may always have been there, and with no `clear_after` it
 may be there still. Every unchecked page that the machine embossed in between is to be inspected. For a
-transcription mistake, that page is to be inspected in every unchecked copy.
+transcription mistake, that page is to be inspected in every unchecked copy. A confirmed repair or a
+dismissal takes pages off that list, as "Repairs and dismissals" says below.
 
 A check bounds a fault only if it surely came before every page that shows it, or after every one. It
 also needs cells that the fault could have spoiled, and only those count toward ruling out luck. So a
@@ -131,7 +164,7 @@ The rule has limits:
   be a cause for each burst, and the unchecked pages between those aren't listed.
 - One stray error at the line, column or dot starts the count of clear pages again, and so does one
   anywhere for ruined pages whose usual gap is 0. Where those are common, a cause may stay open long
-  after a repair, with all of the machine's later pages listed.
+  after a repair, with all of the machine's later pages listed until that's recorded and confirmed.
 - One or two ruined pages are no cause by themselves, however bad they are. Nor are pages far apart that
   each lose under a tenth of their cells, at a different place each time.
 - Trouble on the same page of every copy is no cause while no checked copy is clear of it, or if it's too
@@ -149,6 +182,49 @@ The rule has limits:
 - Two proofreaders' identical findings are one check, whose author is the first. If it's withdrawn, the
   page is unchecked again.
 
+## Repairs and dismissals
+
+Neither changes which causes there are, their bounds, the totals, or whether a page is clean. Either takes
+a `note` of up to 500 characters.
+
+| A repair of | Covers |
+|-|-|
+| a `machine`'s `part` `pin_1` to `pin_6` | that dot's `missing_dot` and `extra_dot` causes |
+| its `feed` | its `paper_feed` causes |
+| `all` of it | all of its causes |
+| a `source`'s `page` | that page's `transcription` cause |
+
+A new repair gets 201, and a repeat gets 200. One of a machine or a page that has no run gets 409. Other
+bad input gets 400, as does a time over 5 minutes ahead.
+
+A sheet is *after* a repair if its run began at or after `at`, and otherwise it's *before*. So a run that
+was under way counts as before. A repair *bears* on a cause that it covers, unless `first_seen` is after
+it or `clear_after` is before it.
+- It *failed* if `last_seen` is after it. The cause's `failed_repairs` has those times, earliest first.
+- Otherwise one check *confirms* it, of a sheet that's after it, and before any later repair that covers
+  the cause. The sheet has to be the same machine's, and clear of the fault as a bound has to be, though
+  it needn't rule out luck. For a source, it's any copy of the page with none of the cause's mistakes.
+- The time of the earliest confirmed repair is `repaired_at`, and the cause lists no sheet that's after it.
+
+If a fault comes back so much later that it's a new cause, the old one stays `repaired`. The new one lists
+the pages within its own bounds.
+
+A cause keeps its `id` while it's of the same fault, with as many wrong cells on each of the same sheets.
+A dismissal is of that id, so new evidence brings the cause back, and withdrawing that evidence dismisses it
+again. Dismissing gets 201, or 200 if that's already done, or 404 if no cause has the id now. A dismissed
+cause stays in `/causes`, with `dismissed_by` and any `note`. It lists no pages, and is in no volume's
+`reasons` or `cause_count`.
+
+A cause's `status` is the first of these that fits:
+
+| `status` | When |
+|-|-|
+| `dismissed` | A manager has dismissed its id |
+| `repaired` | It has `repaired_at` |
+| `over` | It has `clear_after` |
+| `awaiting_check` | A repair bears on it, and hasn't failed |
+| `open` | Otherwise |
+
 ## What's proved, and what's tested
 
 The numbers are those of the rules in NOTES.md. Each proof covers every input on which the code
@@ -159,8 +235,9 @@ Proved:
   embossed, or removes a run that has checks. Only the machine itself adds its run, only the
   proofreader themselves adds their check, only a manager withdraws a run, and only its author or a
   manager withdraws a check. No run is added with another source than its volume's, or with a page
-  and a time that another of its runs has. Each write is checked for these too. Telling who a caller
-  is, and accepting a valid post, are only tested.
+  and a time that another of its runs has. Only a manager adds or withdraws a repair or a dismissal, which
+  is in their own name and is never edited, and no repair is saved twice. Each write is checked for these
+  too. Telling who a caller is, and accepting a valid post, are only tested.
 - **Loading.** The list of checked sheets has each stored check once, with its own run's machine,
   source and time. A volume is loaded with all of its runs and their checks, and no others.
 - **Totals (1).** A dot's totals count exactly the cells that should have had it and those of them that
@@ -193,11 +270,21 @@ Proved:
   fault that shows on each of several pages has the nearest clear page that can bound it, unless too few
   of its cells could have been spoiled to rule out luck. That the fault had really gone by then is an
   estimate.
-- **The list to inspect (4, 7).** Given the causes, a volume's pages to inspect are exactly its
-  unchecked ones that are within the bounds of a fault of their machine, or are a mistranscribed page
-  of its source. Its causes are counted exactly, it has a reason for as many as fit, and each reason has
-  exactly its own cause's pages. Counting the pages, choosing the 20 reasons, and gathering the volumes
-  into a reply are only tested.
+- **Repairs (11).** A machine's fault has `repaired_at` exactly when a check confirms a repair by the rules
+  above, and it's the earliest such repair's time. A transcription mistake has it only if that page was
+  corrected then, and a copy since has been checked and has none of its mistakes. Either way it's later
+  than `last_seen`. Given a cause's times and those of the repairs that cover it, its failed repairs are
+  exactly those of the rule, once each and in order. Passing those times to it, whether a transcription
+  mistake gets the earliest confirmed correction, each cause's `status`, and that repairs change nothing
+  else about the causes (12) are only tested.
+- **Dismissals (11).** A cause is left out of those that list pages exactly when its present id is
+  dismissed. When an id changes and when it stays the same are only tested.
+- **The list to inspect (4, 7).** Given the causes that aren't dismissed, a volume's pages to inspect are
+  exactly its unchecked ones that are within the bounds of a fault of their machine, or are a
+  mistranscribed page of its source, and aren't after that cause's `repaired_at`. No repair takes off a
+  page between a cause's first and last sightings. The volume's causes are counted exactly, it has a
+  reason for as many as fit, and each reason has exactly its own cause's pages. Counting the pages,
+  choosing the 20 reasons, and gathering the volumes into a reply are only tested.
 - **Reading a page.** A page that's accepted has at least one cell, and its cells are in reading order.
   That each cell has the dots that were posted is only tested.
 
@@ -205,9 +292,10 @@ Checked each time that a report uses them, so that it would fail and not mislead
 cells are in reading order, that a volume's runs have one source, and that one pattern's sightings and
 stretches are in order.
 
-Also only tested: who may read what, the replies' JSON, and that accepted checks survive crashes, races
-and retries without counting twice. The reports are compared with a plain list of sheets, over random
-runs, reprints, checks and withdrawals.
+Also only tested: who may read what, the replies' JSON, and that accepted checks, repairs and dismissals
+survive crashes, races and retries without counting twice. The reports are compared with a plain list of
+sheets, over random runs, reprints, checks and withdrawals, and with a plain model of repairs and
+dismissals.
 
 The faults in the tests are planted in made-up pages: some of random cells, and some of prose and verse,
 with ragged lines and few cells that have dot 6. None came from a real publisher.
@@ -225,7 +313,9 @@ The data is kept in memory, and each report reads all of it. With a million page
 checked, the server took 300 MB, and each report under half a second. Hundreds of open causes cost more.
 When one machine embossed all of those pages, and lost a line at random on one in ten, `/causes` took
 under 4 s, and `/inspections` under 5 s, for a reply of 24 MB. With a stray error on every page and 1,000
-causes, half of them open, `/causes` took under 7 s, and with a dead pin on every page about 10 s.
+causes, half of them open, `/causes` took under 7 s, and with a dead pin on every page about 10 s. With
+7,000 repairs and 3,000 causes, each report took about 4 s. A dismissal has to find the causes, so it takes
+as long as `/causes`.
 
 While it runs, a report needs about 1,100 bytes more for each checked page, or 8 KB for one of 1,000
 cells that's badly spoiled. It has no limit on that but the server's own, and 30 s to answer.

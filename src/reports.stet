@@ -1,6 +1,6 @@
-// The routes that managers read. Each report is worked out afresh from the stored data,
-// so a late or withdrawn check changes it at once. A long reply is encoded inside `database.read`,
-// where that holds up no other caller and isn't stopped by a request's CPU limit.
+// The routes that managers read. Each report is worked out afresh from the stored data, so a late
+// or withdrawn check changes it at once. A long reply is encoded inside `database.read`, where that
+// holds up no other caller and isn't stopped by a request's CPU limit.
 
 import json { Json }
 import system
