@@ -1,9 +1,11 @@
 # Notes
 
 ## Open questions
-- **"As many wrong cells on the same sheets."** This is taken sheet by sheet, so a cause's id changes if
-  one sheet gains a wrong cell and another loses one. That brings a dismissed cause back, which is the
-  safer mistake. Should only the total count?
+- **A reprint with the same findings as an earlier sheet.** With no `run`, this looks just like the
+  earlier post being sent again. Saving it could count a finding twice, or call an unread sheet clean,
+  against rules 3 and 5. So it still gets 409 `run_needed`, though the ticket would take it. That affects
+  a reprint that has the very same fault, and a right reprint of a right page. Is that acceptable, or
+  should a post have some other way to say that it's of the new sheet?
 
 ## Rules that must always hold
 1. A dot's missing rate counts only checked cells that should have had that dot.
@@ -27,6 +29,8 @@
     of a cause that has since changed.
 12. Repairs and dismissals never change which causes there are, their bounds, the totals, or whether a
     page is clean.
+13. A check that names its `run` is always of that run's sheet.
+14. A post of checks is saved whole or not at all.
 
 ## Other rules
 - A volume's or a source's name is 1 to 100 ASCII letters, digits, `-` or `_`, and case matters.
@@ -41,7 +45,12 @@
 - A check is refused until its run has been posted.
 - A page has up to 100 lines of 100 cells, and at least one cell. Its expected and found lines have
   to match in number and length, so a cell that's wholly missing is written as a blank.
-- A post of checks takes up to 2 MB, and is saved whole or not at all.
+- A post of checks takes up to 2 MB.
+- A reprinted page with no `run` is a check of its newest sheet, by `embossed_at`, if every earlier sheet
+  has a check, by anyone. One that's earlier in the same post counts, and a withdrawn one doesn't.
+  Otherwise it gets 409 `run_needed`.
+- It also gets `run_needed` if the newest sheet has no check, and an earlier post saved the same findings
+  for an earlier sheet, whoever sent them.
 - Posting the same run again, or the same findings for a sheet, gets 200 and saves nothing. Other
   findings for a checked sheet get 409 until its check is withdrawn.
 - The check of a sheet that was since reprinted still counts in the totals and as evidence.
@@ -83,4 +92,5 @@
 - A dismissal needs no body. A note's characters are Unicode code points.
 - A dismissed cause still shows its `repaired_at` and `failed_repairs`.
 - For a cause's id, a source's fault is its page, and a machine's is its line, column, cell or dot, or
-  `unexplained`. A run that's withdrawn and posted again has other sheets.
+  `unexplained`. Its wrong cells are counted sheet by sheet. A run that's withdrawn and posted again has
+  other sheets.
