@@ -6,7 +6,7 @@ import server/http { Request, Response }
 import server/verbs { Verbs }
 import ./access { Person, Proofreader }
 import ./braille { Cell, PageError, ShownCell }
-import ./state { database }
+import ./state { State, database }
 import ./volume { Check, Name, PageNumber, Run }
 
 pub fn add_routes(edit router: http.Router<Text>) {
@@ -40,9 +40,13 @@ fn add_checks(proofreader: Proofreader, request: Request, new: NewChecks) -> Res
   database.write(request, proofreader.caller, (state, tx) => {
     access.permit(tx.role, access.proofreader_role)
     runs = state.runs.all().under(new.volume).to_list()
-    var pages = List<SavedPage>(), status: u16 = 200
+    var pages = List<SavedPage>(), just_saved = Set<(Text, Int)>()
     for index, posted in new.pages {
       (page, run, cells) = (posted.page, run_of(posted, runs), cells_by_page[index])
+      if posted.run is none {
+        refuse_doubt(state, runs, just_saved, (new.volume, run, page), cells)
+      }
+
       if state.checks.get((new.volume, run, page)) is some(saved) {
         if saved.cells != cells {
           fail error.conflict("page {page} already has other findings", code: "already_checked")
@@ -50,30 +54,57 @@ fn add_checks(proofreader: Proofreader, request: Request, new: NewChecks) -> Res
       } else {
         added = Check { proofreader: tx.user_id, posted_at: tx.now, cells }
         state.checks.insert((new.volume, run, page), added)
-        status = 201
+        just_saved.add((run, page))
       }
 
       wrong_cells = cells.value.count(cell => cell.is_wrong())
       pages.push(SavedPage { page, run, cells: cells.value.size, wrong_cells })
     }
 
+    status: u16 = if just_saved.is_empty() { 200 } else { 201 }
     http.json_of(status, SavedChecks { volume: new.volume, pages })
   })
 }
 
-// Returns the id of the run that made the sheet in the proofreader's hands. For a reprinted page we
-// don't guess the newest, which could pass a sheet that nobody has seen.
+// Returns the id of the run that the page names, or else of the one that made its newest sheet.
 fn run_of(posted: NewPage, runs: [((Text, Text), Run)]) -> Text {
-  var ids = List<Text>()
+  var newest: Size? = none
+  for at, ((_, id), run) in runs {
+    if not run.has_page(posted.page) or (posted.run is some(named) and named != id) { continue }
+    if newest is some(best) and runs[best].1.embossed_at > run.embossed_at { continue }
+    newest = at
+  }
+
+  found =
+    newest else fail error.conflict("no such run has page {posted.page}", code: "not_embossed")
+  runs[found].0.1
+}
+
+// Fails if findings that name no run may be of an earlier sheet than the newest, since they could
+// then pass a sheet that nobody has seen. `just_saved` has the run and page of each check that this
+// post has added so far.
+fn refuse_doubt(
+  state: State,
+  runs: [((Text, Text), Run)],
+  just_saved: Set<(Text, Int)>,
+  newest: (Text, Text, Int),
+  cells: Frozen<List<Cell>>,
+) {
+  (volume, newest_id, page) = newest
+  would_save = not state.checks.has(newest)
   for ((_, id), run) in runs {
-    if run.has_page(posted.page) and (posted.run is none or posted.run == id) { ids.push(id) }
-  }
+    if not run.has_page(page) or id == newest_id { continue }
+    earlier = state.checks.get((volume, id, page))
+      else fail error.conflict("page {page} was reprinted, so name its run", code: "run_needed")
 
-  if ids.size > 1 {
-    fail error.conflict("page {posted.page} was reprinted, so name its run", code: "run_needed")
+    // Rules 3 and 5: this may be the post that checked the earlier sheet, sent again.
+    if would_save and earlier.cells == cells and not just_saved.has((id, page)) {
+      fail error.conflict(
+        "an earlier sheet of page {page} has the same findings, so name its run",
+        code: "run_needed",
+      )
+    }
   }
-
-  ids.pop() else fail error.conflict("no such run has page {posted.page}", code: "not_embossed")
 }
 
 fn read_cells(posted: NewPage) -> List<Cell> {

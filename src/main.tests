@@ -91,7 +91,7 @@ test "if one page of a post is refused, none is saved" {
   })
 }
 
-test "a check of a reprinted page has to name its run" {
+test "a check of a reprinted page has to name its run while the earlier sheet is unchecked" {
   with_server(() => {
     original = post_run("east", "v1", "tale", (1, 10), 1).text_at("run")
     reprint = post_run("west", "v1", "tale", (3, 3), 2).text_at("run")
