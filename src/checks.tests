@@ -1,5 +1,6 @@
 // Scenes in which proofreaders check reprinted pages without naming their runs.
 
+import tasks
 import server/scenarios { Reply }
 import ./clients {
   Page, blank_line, client, full_line, post_checks, post_repair, run_body, to_inspect,
@@ -172,5 +173,118 @@ test "one post can give two sheets the same findings, but not a third when it's 
     expect post(both) == "200 {a} {b}"
     _ = print_pages("east", (7, 7), 3)
     expect post(both) == "409 run_needed" and status_of(7) == "unchecked"
+  })
+}
+
+test "of two proofreaders who post a reprint at once, one is refused" {
+  with_server(() => {
+    (_, b) = (check_original(), print_pages("west", (7, 7), 2))
+    answers = simulate(only: [], () => tasks.map_index(2, i => {
+      post([found_as(7, [right, without_line_1][i])], ["pia", "paul"][i])
+    }))
+
+    expect answers.sorted() == ["201 {b}", "409 already_checked"] and totals().0 == 2
+  })
+}
+
+test "whatever fails, a check that's retried after its page is reprinted never passes the new sheet" {
+  with_server(() => {
+    _ = print_pages("east", (1, 100), 1)
+    _ = simulate(() => post_checks("pia", "v1", [found_as(7, right)]))
+    was_saved = status_of(7) == "clean"
+    _ = print_pages("west", (7, 7), 2)
+    expect post([found_as(7, right)]) == "409 run_needed"
+    expect status_of(7) == "unchecked" and totals().0 == if was_saved { 1 } else { 0 }
+  })
+}
+
+// With so few of each, a page often has several sheets, and they often have the same findings.
+type Page1Or2 = Int where 1 <= it <= 2
+type Finding = Int where 0 <= it <= 2
+type Day = Int where 1 <= it <= 4
+
+data Posted { sheet: u8, names_run: Bool, finding: Finding }
+type Post = List<Posted> where 1 <= it.size <= 4
+type Step = emboss(Page1Or2, Day) | post(Post) | post_again(u8) | withdraw(sheet: u8)
+type Steps = List<Step> where 8 <= it.size <= 30
+
+data ModelSheet { run: Text, page: Int, day: Int, finding: Finding? = none }
+
+// The answer that a post should get, by the words of the ticket and NOTES.md.
+fn model_post(edit sheets: List<ModelSheet>, pages: [(Int, Text?, Finding)]) -> Text {
+  var after = copy sheets, runs = List<Text>()
+  for (page, named, finding) in pages {
+    var choices = after.filter(it => it.page == page and (named is none or named == it.run))
+    choices.sort_by(it => it.day)
+    chosen = choices.pop() else panic("only embossed pages are posted")
+    if choices.any(it => it.finding is none) { return "409 run_needed" }
+    if chosen.finding is some(saved) {
+      if saved != finding { return "409 already_checked" }
+    } else if named is none and sheets.any(it => it.page == page and it.finding == finding) {
+      return "409 run_needed"
+    }
+
+    for edit sheet in after {
+      if sheet == chosen { sheet.finding = finding }
+    }
+
+    runs.push(chosen.run)
+  }
+
+  status = if after == sheets { 200 } else { 201 }
+  sheets = after
+  "{status} {runs.join(" ")}"
+}
+
+// Finding n has n wrong cells.
+fn post_findings(pages: [(Int, Text?, Finding)]) -> Text {
+  post(pages.map(((page, run, finding)) => {
+    clients.page(page, "⠇⠇", ["⠇⠇", "⠃⠇", "⠃⠃"][finding], run)
+  }))
+}
+
+test "posts of checks agree with a plain list of sheets" (steps: Steps) {
+  with_server(() => {
+    original = print_pages("east", (1, 2), 2)
+    var sheets = List.filled_by(2, at => ModelSheet { run: original, page: at + 1, day: 2 })
+    var accepted = List<List<(Int, Text?, Finding)>>()
+    for step in steps {
+      match step {
+        :emboss(page, day) => if not sheets.any(it => it.page == page and it.day == day) {
+          sheets.push(ModelSheet { run: print_pages("west", (page, page), day), page, day })
+        }
+        :post(posted) => {
+          pages = posted.map(it => {
+            sheet = sheets[Int(it.sheet) % sheets.size]
+            (sheet.page, if it.names_run { some(sheet.run) } else { none }, it.finding)
+          })
+
+          answer = post_findings(pages)
+          expect answer == model_post(edit sheets, pages)
+          if answer.starts_with("20") { accepted.push(pages) }
+        }
+        :post_again(pick) => if not accepted.is_empty() {
+          // With nothing withdrawn since, an accepted post never adds a check the second time.
+          pages = accepted[Int(pick) % accepted.size]
+          answer = post_findings(pages)
+          expect not answer.starts_with("201") and answer == model_post(edit sheets, pages)
+        }
+        :withdraw(pick) => {
+          at = Int(pick) % sheets.size
+          edit sheet = sheets[at]
+          reply = client("meg").delete("/volumes/v1/runs/{sheet.run}/checks/{sheet.page}")
+          if reply.status() == 204 { accepted.clear() }
+          sheet.finding = none
+        }
+      }
+    }
+
+    for sheet in sheets {
+      shown = client("meg").get("/volumes/v1/runs/{sheet.run}/checks/{sheet.page}")
+      match sheet.finding {
+        some(finding) => expect shown.int_at("wrong.size") == finding
+        none => expect shown.status() == 404
+      }
+    }
   })
 }
