@@ -40,11 +40,14 @@ fn add_checks(proofreader: Proofreader, request: Request, new: NewChecks) -> Res
   database.write(request, proofreader.caller, (state, tx) => {
     access.permit(tx.role, access.proofreader_role)
     runs = state.runs.all().under(new.volume).to_list()
-    var pages = List<SavedPage>(), just_saved = Set<(Text, Int)>()
+    var pages = List<SavedPage>(), just_saved = Set<(Text, Int)>(), vetted = Set<Int>()
     for index, posted in new.pages {
       (page, run, cells) = (posted.page, run_of(posted, runs), cells_by_page[index])
-      if posted.run is none {
+
+      // Once a page has passed, all of its sheets have checks, so a repeat of it would pass too.
+      if posted.run is none and not vetted.has(page) {
         refuse_doubt(state, runs, just_saved, (new.volume, run, page), cells)
+        vetted.add(page)
       }
 
       if state.checks.get((new.volume, run, page)) is some(saved) {
