@@ -71,8 +71,35 @@ fn add_checks(proofreader: Proofreader, request: Request, new: NewChecks) -> Res
 
 // Returns the id of the run that the page names, or else of the one that made its newest sheet.
 fn run_of(posted: NewPage, runs: [((Text, Text), Run)]) -> Text {
+  claim succeeds == any ((_, id), run) in runs {
+    run.has_page(posted.page) and (posted.run is none or posted.run == id)
+  }
+
+  // Rule 13.
+  claim if succeeds and posted.run is some(named) { result == named }
+
+  claim if succeeds {
+    any ((_, id), run) in runs {
+      id == result and run.has_page(posted.page) and every (_, other) in runs {
+        if posted.run is none and other.has_page(posted.page) {
+          other.embossed_at <= run.embossed_at
+        }
+      }
+    }
+  }
+
   var newest: Size? = none
   for at, ((_, id), run) in runs {
+    // `newest` is the answer for the runs that have been read so far.
+    invariant if newest is some(best) { best < at and runs[best].1.has_page(posted.page) }
+    invariant if posted.run is none {
+      every (_, other) in runs[..at] {
+        if other.has_page(posted.page) {
+          newest is some(best) and other.embossed_at <= runs[best].1.embossed_at
+        }
+      }
+    }
+
     if not run.has_page(posted.page) or (posted.run is some(named) and named != id) { continue }
     if newest is some(best) and runs[best].1.embossed_at > run.embossed_at { continue }
     newest = at
@@ -93,6 +120,25 @@ fn refuse_doubt(
   newest: (Text, Text, Int),
   cells: Frozen<List<Cell>>,
 ) {
+  // It passes just when each earlier sheet has a check, and none may be repeated by a new one.
+  claim succeeds == every ((_, id), run) in runs {
+    if run.has_page(newest.2) and id != newest.1 {
+      state.checks.row((newest.0, id, newest.2)) is some(earlier)
+        and (state.checks.row(newest) is not none
+          or earlier.cells != cells
+          or just_saved.has((id, newest.2)))
+    }
+  }
+
+  // Findings that an earlier post saved for any sheet of the page are never let through as new.
+  claim every ((_, id), run) in runs {
+    if run.has_page(newest.2)
+        and state.checks.row((newest.0, id, newest.2))?.cells == cells
+        and not just_saved.has((id, newest.2)) {
+      fails or state.checks.row(newest) is not none
+    }
+  }
+
   (volume, newest_id, page) = newest
   would_save = not state.checks.has(newest)
   for ((_, id), run) in runs {
