@@ -73,7 +73,7 @@ lines, in Unicode's six-dot braille, where a space is a blank cell too.
 | Route | Who | What it does |
 |-|-|-|
 | `POST /runs` | machines | Records a run, and returns its id |
-| `POST /checks` | proofreaders | Records checks. A page that was reprinted also needs its `run` id |
+| `POST /checks` | proofreaders | Records checks, and names each one's `run`. A page that was reprinted may need that id, as below |
 | `GET /volumes/:volume` | proofreaders, managers | Its runs, and each page as `clean`, `faulty` or `unchecked` |
 | `GET /volumes/:volume/runs/:run/checks/:page` | proofreaders, managers | A check's wrong cells |
 | `DELETE /volumes/:volume/runs/:run/checks/:page` | its author, managers | Withdraws a mistaken check |
@@ -86,6 +86,28 @@ lines, in Unicode's six-dot braille, where a space is a blank cell too.
 | `POST /causes/:id/dismissal` | managers | Dismisses a false cause, with an optional `note` |
 | `DELETE /causes/:id/dismissal` | managers | Undoes that |
 | `GET /inspections` | managers | The volumes with unchecked pages that a cause may have spoiled, most pages first. Each has all of those pages, a `cause_count`, and `reasons` for the first 20 causes, in the order of `/causes`. A reason names its `cause_id` |
+
+### When `run` can be left out
+
+A page that was never reprinted needs no `run`. Nor does a reprinted one, once every earlier sheet of that
+page has a check. It's then taken as a check of the newest sheet, and the reply's `run` names that. Sheets
+go by their runs' `embossed_at`, whenever those were posted. Anyone's check counts, and so does one that's
+earlier in the same post, but a withdrawn one doesn't.
+
+A reprinted page with no `run` gets the first of these that fits:
+
+| When | Answer |
+|-|-|
+| An earlier sheet has no check | 409 `run_needed` |
+| The newest sheet has a check | 200 for the same findings, and 409 `already_checked` for others |
+| An earlier post saved the same findings for an earlier sheet | 409 `run_needed` |
+| Otherwise | 201 |
+
+The third row keeps a post that's sent again from passing a reprint that nobody has read. So name the `run`
+if a reprint has the very same fault as the sheet that it replaced, or if both are right. Name it too if
+you read an old sheet again, since different findings would be taken as the newest sheet's.
+
+If one page is refused, none of the post is saved.
 
 ## How causes are found
 
@@ -238,6 +260,11 @@ Proved:
   and a time that another of its runs has. Only a manager adds or withdraws a repair or a dismissal, which
   is in their own name and is never edited, and no repair is saved twice. Each write is checked for these
   too. Telling who a caller is, and accepting a valid post, are only tested.
+- **Which sheet a check is of (3, 5, 13).** Given a volume's runs, a posted page is given the run that it
+  names, or else the newest that has the page. The step that vets a page with no `run` passes it exactly
+  when every earlier sheet has a check, and it wouldn't add one with the findings that an earlier post saved
+  for any of them. Running that step for each such page, telling it which checks are this post's, saving
+  the check under that run, and saving a post whole or not at all (14) are only tested.
 - **Loading.** The list of checked sheets has each stored check once, with its own run's machine,
   source and time. A volume is loaded with all of its runs and their checks, and no others.
 - **Totals (1).** A dot's totals count exactly the cells that should have had it and those of them that
@@ -295,7 +322,7 @@ stretches are in order.
 Also only tested: who may read what, the replies' JSON, and that accepted checks, repairs and dismissals
 survive crashes, races and retries without counting twice. The reports are compared with a plain list of
 sheets, over random runs, reprints, checks and withdrawals, and with a plain model of repairs and
-dismissals.
+dismissals. Posts of checks, with and without `run`, are compared with a plain model too.
 
 The faults in the tests are planted in made-up pages: some of random cells, and some of prose and verse,
 with ragged lines and few cells that have dot 6. None came from a real publisher.
@@ -319,3 +346,6 @@ as long as `/causes`.
 
 While it runs, a report needs about 1,100 bytes more for each checked page, or 8 KB for one of 1,000
 cells that's badly spoiled. It has no limit on that but the server's own, and 30 s to answer.
+
+A page with no `run` has each of its earlier sheets looked up. A post of 2,000 such pages, with 300 checked
+sheets each, took 0.8 s. One that needs over about a second gets 422 `over_cpu`, so split it or name the runs.
