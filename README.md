@@ -252,72 +252,83 @@ A cause's `status` is the first of these that fits:
 The numbers are those of the rules in NOTES.md. Each proof covers every input on which the code
 returns, and takes the store's word for what it holds.
 
-Proved:
-- **Stored data (5, 6).** No route edits a saved run or check, saves a check of a page that wasn't
-  embossed, or removes a run that has checks. Only the machine itself adds its run, only the
-  proofreader themselves adds their check, only a manager withdraws a run, and only its author or a
-  manager withdraws a check. No run is added with another source than its volume's, or with a page
-  and a time that another of its runs has. Only a manager adds or withdraws a repair or a dismissal, which
-  is in their own name and is never edited, and no repair is saved twice. Each write is checked for these
-  too. Telling who a caller is, and accepting a valid post, are only tested.
-- **Which sheet a check is of (3, 5, 13).** Given a volume's runs, a posted page is given the run that it
-  names, or else the newest that has the page. The step that vets a page with no `run` passes it exactly
-  when every earlier sheet has a check, and it wouldn't add one with the findings that an earlier post saved
-  for any of them. Running that step for each such page, telling it which checks are this post's, saving
-  the check under that run, and saving a post whole or not at all (14) are only tested.
-- **Loading.** The list of checked sheets has each stored check once, with its own run's machine,
-  source and time. A volume is loaded with all of its runs and their checks, and no others.
+Most proofs are of one step, given what it's handed. Passing one step's answer to the next, and on to the
+reply, is only tested. **It isn't proved that a machine's real fault is found, or that it has gone by its
+`clear_after`.** REVIEWS.md has cases where a dead pin hides feed trouble, or gets it called over too soon.
+
+Proved of what's saved:
+- **Stored data (5, 6).** Each write is checked for these rules too. Telling who a caller is, and accepting
+  a valid post, are only tested.
+  - No run, check, repair or dismissal is ever edited, and no repair is saved twice.
+  - Only a machine adds a run, only a proofreader a check, and only a manager a repair or a dismissal, each
+    in their own name. Only a manager withdraws any of them, except that a check's author can withdraw it.
+  - No check is saved of a page that wasn't embossed, and no run is withdrawn while it has checks.
+  - A volume's runs all have one source, and no two have the same page at the same time.
+- **Reading a page.** A page that's accepted has at least one cell, and its cells are in reading order.
+  That it has every cell that was posted, with the right dots, is only tested.
+- **Which sheet a check is of (3, 5, 13).** A posted page is matched to the run that it names, or else to
+  the newest that has the page. A page is judged to need its `run` exactly when the table in "When `run`
+  can be left out" says so. Asking that of every page with no `run`, telling this post's checks from earlier
+  ones, saving the check under the matched run, and saving a post whole or not at all (14) are only tested.
+- **Loading.** The reports start from every stored check, once each, with its own run's machine, source and
+  time. A volume is loaded with all of its runs and their checks, and no others.
+
+Proved of pages, totals and sources:
+- **Clean pages (3).** A page is called clean exactly when its newest sheet, by `embossed_at`, was checked
+  and has no wrong cell. That a volume shows and counts all of its pages is only tested.
 - **Totals (1).** A dot's totals count exactly the cells that should have had it and those of them that
   lack it, and likewise for extra dots. Choosing the checks to total, and dividing for the rate, are
   only tested.
-- **The source's mistakes (2).** Among all the checked sheets, a wrong cell is attributed to the source
-  exactly when another machine made it at the same place in the same text. A page of text is a cause
-  exactly when it has such a cell. The cells that are set aside for judging a machine are exactly the
-  rest. Judging it by those cells, and which cells a cause lists, are only tested.
-- **Clean pages (3).** A volume's page is clean exactly when its newest sheet was checked and has no
-  wrong cell.
-- **Counting a fault's cells.** The counts for a line, a column, one cell or a pin miss no cell that
-  could have shown it or did, and include no other. A fault's first, last and clear pages are all its
-  own machine's. Whether those counts stand out, so which faults there are, is only tested.
-- **Joining sightings (7).** Each sighting is in a stretch, which is kept from its first page to its
-  last unless it's judged too weak. The step that joins sightings leaves neighbors apart only if over
-  200 pages that could have shown the fault lie between them, or ten times the usual gap in clear ones.
-  Recognizing a sighting of a place or a pin, the usual gap, splitting wherever the rule allows it,
-  pooling and judging weak stretches, and turning each stretch into a cause are only tested.
-- **Ruined pages, and sightings that are too few (9, 10).** A page is a sighting of `unexplained` exactly
-  when it's ruined, given the cells that other causes explain. Such sightings that count together, on
-  three pages of text, are each in a stretch that's kept. So is a sighting of a line, a column or
-  `unexplained` that counts together with one in a cause that needed no such help, unless it's feed
-  trouble and its stretch doesn't stand out. Passing the sightings from one of those steps to the next,
-  judging a drowned stretch's parts, and when copies count separately are only tested.
+- **The source's mistakes (2).** A wrong cell is attributed to the source exactly when another machine made
+  it at the same place in the same text. A page of text is a cause exactly when it has such a cell. All
+  other cells are kept for judging the machine. That it's judged by those alone, and which cells a cause
+  lists, are only tested.
+
+Proved of a machine's faults. These rules look at the cells that neither the source nor an earlier kind
+of cause explains. Taking out an earlier cause's cells is only tested. A later kind's stay in, so a dead
+pin's errors on a line count as that line's.
+- **Counting a fault's cells.** On given pages, the counts for a line, a column, one cell or a pin have
+  exactly the cells that could have shown it, and those that did. A fault's first, last and clear pages are
+  all its own machine's. Whether the counts stand out, so which faults there are, is only tested. So are the
+  `wrong_cells`, `chances` and `rate` that a cause shows.
+- **Joining sightings (7).** Two neighboring sightings are left apart only if over 200 pages that could have
+  shown the fault lie between them, or ten times the usual gap in clear ones. Those that are joined are kept
+  together, unless they're judged too weak to be a cause. That judgment, recognizing a sighting of a place
+  or a pin, the usual gap, and splitting wherever the rule allows it are only tested.
+- **Ruined pages (10).** A page is a sighting of `unexplained` exactly when it's ruined. Ruined pages that
+  count together, on three pages of text, are never dropped. When copies count separately is only tested.
+- **Sightings that are too few (9).** A sighting of a line, a column or `unexplained` is kept if it counts
+  together with one in a cause that stands by itself. The exception is feed trouble that doesn't stand out
+  over the pages that it spans. What's kept of that is only tested.
 - **Bounds (7, 8).** Given a fault's first and last pages, its usual gap and whether stray errors count
   as clear, each bound is the nearest check that meets the rules above, and is missing only if none does.
-  Those look at the cells that no earlier kind of cause explains. A sheet is outside the bounds only if
-  it surely came before every page from the first to the last that shows the fault, or after every one. A
-  fault that shows on each of several pages has the nearest clear page that can bound it, unless too few
-  of its cells could have been spoiled to rule out luck. That the fault had really gone by then is an
-  estimate.
-- **Repairs (11).** A machine's fault has `repaired_at` exactly when a check confirms a repair by the rules
-  above, and it's the earliest such repair's time. A transcription mistake has it only if that page was
-  corrected then, and a copy since has been checked and has none of its mistakes. Either way it's later
-  than `last_seen`. Given a cause's times and those of the repairs that cover it, its failed repairs are
-  exactly those of the rule, once each and in order. Passing those times to it, whether a transcription
-  mistake gets the earliest confirmed correction, each cause's `status`, and that repairs change nothing
-  else about the causes (12) are only tested.
+  A sheet is outside the bounds only if it surely came before every page that shows the fault, from the first
+  to the last, or after every one. A fault that shows on each of several pages is bounded by the nearest
+  clear page that can be a bound, unless that page has too few cells at risk to rule out luck.
+
+Proved of repairs, dismissals and inspections:
+- **Repairs (11).** Each cause's `status`, and that repairs change nothing else about the causes (12), are
+  only tested.
+  - A machine's fault has `repaired_at` exactly when a check confirms a repair by the rules above, and it's
+    the earliest such repair's time.
+  - A transcription mistake has it only if that page was corrected then, and a copy since has been checked
+    and has none of its mistakes. That copy may be wrong in other ways. That it gets the earliest confirmed
+    correction is only tested.
+  - `repaired_at` is always later than `last_seen`.
+  - A cause's failed repairs are exactly those of the rule, once each and in order.
 - **Dismissals (11).** A cause is left out of those that list pages exactly when its present id is
   dismissed. When an id changes and when it stays the same are only tested.
-- **The list to inspect (4, 7).** Given the causes that aren't dismissed, a volume's pages to inspect are
-  exactly its unchecked ones that are within the bounds of a fault of their machine, or are a
-  mistranscribed page of its source, and aren't after that cause's `repaired_at`. No repair takes off a
-  page between a cause's first and last sightings. The volume's causes are counted exactly, it has a
-  reason for as many as fit, and each reason has exactly its own cause's pages. Counting the pages,
-  choosing the 20 reasons, and gathering the volumes into a reply are only tested.
-- **Reading a page.** A page that's accepted has at least one cell, and its cells are in reading order.
-  That each cell has the dots that were posted is only tested.
+- **The list to inspect (4, 7).** Counting the pages, choosing which causes give the 20 reasons, and
+  gathering the volumes into a reply are only tested.
+  - A volume's page is listed exactly when it's unchecked, and a cause that isn't dismissed may have spoiled
+    it. That means that it's within the bounds of a fault of its machine, or is a mistranscribed page of its
+    source, and isn't after that cause's `repaired_at`.
+  - No repair takes off a page between a cause's `first_seen` and `last_seen`.
+  - `cause_count` is exact, and there are that many reasons, up to 20. Each has exactly its own cause's pages.
 
 Checked each time that a report uses them, so that it would fail and not mislead: that a stored page's
-cells are in reading order, that a volume's runs have one source, and that one pattern's sightings and
-stretches are in order.
+cells are in reading order, that a volume's runs have one source, and that a fault's sightings are in
+order.
 
 Also only tested: who may read what, the replies' JSON, and that accepted checks, repairs and dismissals
 survive crashes, races and retries without counting twice. The reports are compared with a plain list of
