@@ -71,3 +71,76 @@ Each of these was seen, and follows README.md or NOTES.md, but could hurt.
   repair of the `feed` doesn't cover.
 - **One failing cell can be two causes,** the cell and its column, if some pages have only 10 lines.
 - **A misspelled filter is ignored,** so `/dots?machin=east` gives every machine's totals. No page says so.
+
+## 9 January 2027, again, at 228c3f7
+
+Three more bugs were found. In each, worse findings empty the list to inspect, with no warning. The code
+is the same as in the review above, so its two bugs are still there.
+
+### What was tried
+
+All of it was on the built server, and where the review above didn't look.
+- Other pairs of faults on one machine, faults that get worse, relapses after a repair or a dismissal, and
+  faults after a long history of stray errors. These led to the bugs, which all show on English prose too.
+- Each data file cut short, emptied, changed by a bit and removed, after a kill and after a clean stop. The
+  server kept every check or refused to start, apart from the last case in the owner's list below.
+- A second server on the same data, the folder replaced while in use or reached through a link, and a
+  write that didn't fit. Also data from the build at f2709de, which has no repairs. Nothing was lost.
+- Idempotency keys, unknown and repeated fields, and the order of tied repairs across restarts.
+- 50,000 checked pages with each of ten kinds of fault. The reports took up to 9 s, but for a dead pin (16 s),
+  shifted lines (24 s) and three stuck pins (just under the limit of 30 s), each on every page.
+
+### Bugs
+
+All start from this, on an empty service. Every page should have 25 lines of
+`⠞⠓⠑ ⠟⠥⠊⠉⠅ ⠃⠗⠕⠺⠝ ⠋⠕⠭ ⠚⠥⠍⠏⠎ ⠕⠧⠑⠗`.
+- East embosses pages 1 to 100 of v1 at 08:00 UTC on 1 January 2026, and of v2, from another source, on
+  the 3rd.
+- All of v1 is checked, and so is page 1 of v2. They're right unless the bug says otherwise.
+- "The five pages" are pages 10, 30, 50, 70 and 90 of v1.
+
+**1. Feed trouble stays `repaired` when it comes back worse.**
+- *Input:* line 25 is blank on the five pages. Meg records a repair of east's `feed` at 07:00 on the 2nd,
+  which page 1 of v2 confirms. Then pages 20 and 40 of v2 are checked, and lines 20 to 25 are blank on both.
+- *Right answer:* the repair has failed, the cause is `open`, and the 97 unchecked pages of v2 are listed.
+  Line 25 was lost twice since the repair, and README.md says that if the same cause shows again, the pages
+  come back on the list. The program does answer so if just line 25 is blank, or lines 21 to 25.
+- *What it did:* the only cause is still `repaired`, its `failed_repairs` is empty, and so is `/inspections`.
+  It's the same if both pages are wholly blank. If Meg dismisses the cause in place of the repair, it stays
+  `dismissed`.
+- README.md says that two ruined pages are no cause by themselves. But these have a known cause's own fault.
+
+**2. One lost line hides another, with no failing pin.**
+- *Input:* line 25 is blank on the five pages, and line 1 is blank on pages 41 to 80 of v1.
+- *Right answer:* two causes, with line 25 `open` and pages 2 to 100 of v2 listed, as it is without the
+  trouble at line 1. That trouble explains nothing at line 25, and three of the five pages are outside it.
+- *What it did:* the only cause is line 1, which is `over` by page 81. No cause tells of line 25, though it
+  was lost again on page 90, and `/inspections` is empty. Losing column 1 on all of v1 hides it too.
+- This is like bug 1 of the review above, but a cure that's only for pins would leave it.
+
+**3. Two failing pins hide wholly blank pages, even if they're weak.**
+- *Input:* the five pages are wholly blank. The other pages of v1 lack dots 1 and 2 in every cell. It's
+  enough that each lacks dot 1 in six cells at random, and dot 2 in six. Dots 1 and 4 do it too.
+- *Right answer:* the two pins, and an `open` cause that's `unexplained`, with pages 2 to 100 of v2 listed.
+  The program finds that cause when no pin fails, or one does. Two pins can't take all six dots off a page.
+- *What it did:* the only causes are the pins, both `over`, and `/inspections` is empty. With the weak pins,
+  dot 1 has 3,070 `wrong_cells`, of which 2,500 are on the blank pages.
+- Rule 10 can be read to allow this, if a pin "explains" a cell that has also lost other dots.
+
+### For the owner to decide
+
+Each of these was seen, and follows README.md or NOTES.md, or isn't covered by them, but could hurt.
+- **Old stray errors hide a dead pin.** 1,500 checked pages each lack one dot in one cell, with the six dots
+  taking turns. The next page lacks all 125 of its dots 6, and there's no cause and nothing to inspect.
+  NOTES.md allows this. On made-up pages of 8 lines with two strays each, it happened in 8 tries of 18.
+- **They also misdate one.** With a second such page there's a cause, but its `first_seen` is page 5 of the
+  1,500, and it has no `clear_before`.
+- **A burst ends a fault that comes and goes.** Dot 3 is dead on every twentieth page of v1, which is one
+  `open` cause. If it's dead on pages 1 to 12 too, there are five, all `over`, and nothing is listed.
+- **Four pages that lose line 25 give no cause** if two of them lose lines 19 to 24 as well. Without that,
+  they give one.
+- **One stray error fails a good repair.** A dead pin 6 is replaced, nine pages are right, and the tenth lacks
+  one dot 6. The repair goes from confirmed to failed.
+- **An empty filter is ignored,** so `/dots?volume=` gives the totals of every volume.
+- **A data file that's cut short after a kill still loads.** With half of it gone, the server started with 49
+  of 100 checks, and logged only that it removed an incomplete end. After a clean stop, it refuses to start.
