@@ -1,0 +1,83 @@
+// Scenes in which more is wrong than one fault explains. East embosses v1 and then v2.
+
+import json { Json }
+import server/scenarios
+import ./braille { Cell, Dots }
+import ./clients { Page, client, post_checks, to_inspect }
+import ./january { ShownSheet, emboss, right }
+import ./main
+import ./samples { losing }
+
+with scenarios
+
+const every_dot: Dots = 0b111_111
+
+fn with_two_volumes(scene: fn()) {
+  settings = clients.token_settings()
+  scenarios.run(main.main, settings: settings.map(setting => setting[..]), () => {
+    emboss("east", "v1", "s1", 1)
+    emboss("east", "v2", "s2", 3)
+    scene()
+  })
+}
+
+// `spoil` is given a page's number and a cell, and returns the dots that were found.
+fn check_pages(volume: Str, numbers: [Int], spoil: fn(Int, Cell) -> Dots) {
+  cells = braille.read_page(right, right)
+  pages = numbers.map(page => Page {
+    page,
+    expected: right,
+    found: cells.chunks(30)
+      .map(line => line.map(cell => braille.character(spoil(page, cell))).join("")),
+  })
+
+  expect post_checks("pia", volume, pages).status() == 201
+}
+
+// Checks all of v1, and page 1 of v2, which is right.
+fn check_v1(spoil: fn(Int, Cell) -> Dots) {
+  check_pages("v1", List.filled_by(100, at => at + 1), spoil)
+  check_pages("v2", [1], (_, cell) => cell.found)
+}
+
+fn is_one_of_five(page: Int) -> Bool { page % 20 == 10 }
+
+data Cause {
+  summary: Text,
+  status: Text,
+  clear_before: ShownSheet?,
+  first_seen: ShownSheet?,
+  last_seen: ShownSheet?,
+  clear_after: ShownSheet?,
+}
+
+data Causes is Json { causes: List<Cause> }
+
+// Each cause's summary, its status, and its four pages from `clear_before` to `clear_after`.
+fn causes() -> List<Text> {
+  json.decode<Causes>(client("meg").get("/causes").body).causes.map(it => {
+    sheets = [it.clear_before, it.first_seen, it.last_seen, it.clear_after].map(
+      sheet => if sheet is some(id) { "{id.volume}:{id.page}" } else { "-" }
+    )
+    "{it.summary}: {it.status} {sheets.join(" ")}"
+  })
+}
+
+fn pin_dead_in_v1(dot: Int) -> Text {
+  "east: failing pin, dot {dot} is missing: over - v1:1 v1:100 v2:1"
+}
+
+test "two dead pins don't hide wholly blank pages" {
+  (other_dot, dead) = each((2, u8(0b000_011)), (4, u8(0b001_001)))
+  with_two_volumes(() => {
+    check_v1(
+      (page, cell) => losing(if is_one_of_five(page) { every_dot } else { dead }, cell, true)
+    )
+    expect causes().sorted() == [
+      pin_dead_in_v1(1),
+      pin_dead_in_v1(other_dot),
+      "east: many errors that follow no dot or place: open - v1:10 v1:90 -",
+    ]
+    expect to_inspect() == ["v2 2-100"]
+  })
+}
