@@ -19,6 +19,10 @@ pub fn has_dot(dots: Dots, dot: Dot) -> Bool {
 
 pub fn Cell.is_wrong(self) -> Bool { @expected != @found }
 
+pub fn Cell.without(self, dots: Dots) -> Cell {
+  Cell { ..self, expected: @expected & ~dots, found: @found & ~dots }
+}
+
 // A line's or a spot's cells are found by binary search, which needs this.
 pub fn is_in_reading_order(cells: [Cell]) -> Bool {
   every at in 1..cells.size {

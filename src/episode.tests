@@ -103,8 +103,8 @@ test "explained cells don't ruin a page, but still count among those that should
   (dotted, is_enough) = each((60, true), (61, false))
   whole = page_losing(8, dotted)
   cells = whole.cells.value
-  rest =
-    Evidence(whole.id, whole.source, Frozen.of(copy cells[1..]), [cells[0]]).without(:column(2))
+  rest = Evidence(whole.id, whole.source, Frozen.of(copy cells[1..]), [cells[0]])
+    .without(cell => cell.column == 2)
   expect is_ruined(rest) == is_enough
 }
 
@@ -115,6 +115,6 @@ test "stray errors are up to 1% of all of a page's cells, unless they ruin it" {
   var cells = braille.read_page(expected, expected)
   for edit cell in cells[..wrong] { cell.found = 0 }
   for edit cell in cells[600..] { cell.found = every_dot }
-  page = Evidence(page_losing(0, 0).id, "tale", Frozen.of(cells)).without(:line(7))
+  page = Evidence(page_losing(0, 0).id, "tale", Frozen.of(cells)).without(cell => cell.line == 7)
   expect are_strays(page.wrong_cells(), page.extent) == is_stray
 }

@@ -4,6 +4,7 @@ import ./braille { Cell }
 import ./cause_id { Showing }
 import ./copies
 import ./episode { Episode, Search }
+import ./explanation
 import ./outcome { Outcome, Span }
 import ./pattern { Evidence, Pattern, Reading, are_in_order }
 import ./recurrence { Sightings }
@@ -63,20 +64,20 @@ pub fn find_faults(
 
   var machines = sheets
     .group_by(sheet => sheet.machine)
-    .map((name, own) => Machine { name, pages: evidence_of(own, mistakes) })
-  for search in Search.all {
-    invariant every machine in machines { machine.has_only(sheets) }
-    invariant every machine in machines {
-      every found in machine.faults { found.rests_on(repairs) }
-    }
+    .map((name, own) => Machine { name, pages: Frozen.of(evidence_of(own, mistakes)) })
+  for search in Search.all { look_for(search, edit machines) }
+  machines.flat_map(machine => machine.faults(repairs))
+}
 
-    // Machines are judged by each other's copies, so all of those are read before any is set aside.
-    all_pages = machines.map(machine => machine.pages[..])
-    leads = all_pages.map(pages => Leads(pages, search, all_pages))
-    for at in 0..machines.size { machines[at].add_faults(search, leads[at], repairs) }
+// Finds each machine's episodes of one kind.
+fn look_for(search: Search, edit machines: List<Machine>) {
+  // Machines are judged by each other's copies, so all of their pages are needed at once.
+  views = machines.map(machine => machine.pages_for(search))
+  all_pages = views.map(pages => pages.value[..])
+  leads = all_pages.map(pages => Leads(pages, search, all_pages))
+  for at, pages in take views {
+    machines[at].episodes[Int(search)] = leads[at].episodes_in(pages, search)
   }
-
-  machines.flat_map(machine => machine.faults)
 }
 
 // One machine's sightings of one kind of pattern, and those of them that a clear copy confirms.
@@ -88,35 +89,37 @@ fn Leads.new(pages: [Evidence], search: Search, all_pages: [[Evidence]]) -> Lead
   Leads { confirmed: copies.confirmed_sightings(sightings, pages, all_pages), sightings }
 }
 
-type Machine { name: Text, pages: List<Evidence>, faults: List<Fault> = [] }
-  claim are_in_order(@pages)
-  claim every found in @faults {
-    found.machine == @name and found.names_only(id => @pages.any(page => page.id == id))
-  }
-  claim every found in @faults {
-    if found.outcome.repaired_at is some(at) { @pages.any(page => page.id.embossed_at >= at) }
+fn Leads.episodes_in(self, take pages: Frozen<List<Evidence>>, search: Search) -> List<Episode> {
+  proved require are_in_order(pages.value)
+
+  for sighting in @confirmed {
+    pages.edit_value(marked => marked[sighting.first].confirmed.push(sighting.pattern))
   }
 
-// Whether each of its pages is one of its own sheets.
-spec fn Machine.has_only(self, sheets: [Sheet]) -> Bool {
-  every page in @pages {
-    sheets.any(sheet => sheet.id == page.id and sheet.machine == @name)
-  }
+  steady = join_unbroken(episode.find_episodes(pages.value, search), @sightings, pages.value)
+  recurrence.with_sightings(steady, @sightings, pages.value, search)
 }
 
-fn Machine.add_faults(edit self, search: Search, leads: Leads, repairs: [Repair]) {
-  claim @name == old @name and @pages.size == (old @pages).size
-  claim every at in 0..@pages.size { @pages[at].id == (old @pages)[at].id }
-  claim if every found in old @faults { found.rests_on(repairs) } {
-    every found in @faults { found.rests_on(repairs) }
-  }
+// `episodes` has those that each search found.
+type Machine {
+  name: Text,
+  pages: Frozen<List<Evidence>>,
+  episodes: List<List<Episode>> = List.filled(Search.all.size, []),
+}
+  claim are_in_order(@pages.value)
 
-  for sighting in leads.confirmed { @pages[sighting.first].confirmed.push(sighting.pattern) }
-  steady = join_unbroken(episode.find_episodes(@pages, search), leads.sightings, @pages)
-  episodes = recurrence.with_sightings(steady, leads.sightings, @pages, search)
-  @faults.append(episodes.map(found => fault_of(@name, found, @pages, repairs)))
-  if search is :leftovers { return }  // Nothing comes later, and setting cells aside copies them.
-  for found in episodes { set_aside(edit @pages, found) }
+// The pages as this search has to see them.
+fn Machine.pages_for(self, search: Search) -> Frozen<List<Evidence>> {
+  explanation.unexplained(@pages, @episodes[..Int(search)].join([]))
+}
+
+fn Machine.faults(self, repairs: [Repair]) -> List<Fault> {
+  Search.all.flat_map(search => {
+    episodes = @episodes[Int(search)]
+    if episodes.is_empty() { return [] }
+    pages = @pages_for(search)
+    episodes.map(found => fault_of(@name, found, pages.value, repairs))
+  })
 }
 
 spec fn is_evidence_of(page: Evidence, sheet: Sheet, mistakes: SourceMistakes) -> Bool {
@@ -156,14 +159,6 @@ proof fn counts_add_up(cells: [Cell], is_explained: fn(Cell) -> Bool) {
   claim cells.filter(cell => not is_explained(cell)).count(cell => cell.expected != 0)
       + cells.filter(is_explained).count(cell => cell.expected != 0)
     == cells.count(cell => cell.expected != 0)
-}
-
-// What an episode explains mustn't count again, toward a later kind of pattern.
-fn set_aside(edit pages: List<Evidence>, found: Episode) {
-  claim pages.size == (old pages).size
-    and every at in 0..pages.size { pages[at].id == (old pages)[at].id }
-
-  for at in found.first..found.last + 1 { pages[at] = pages[at].without(found.pattern) }
 }
 
 type InPageOrder = List<Episode> where recurrence.are_in_page_order(it)

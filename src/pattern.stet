@@ -49,6 +49,17 @@ pub fn Pattern.shows_in(self, cell: Cell) -> Bool {
   }
 }
 
+pub fn Pattern.is_pin(self) -> Bool { self is :missing_dot(_) | :extra_dot(_) }
+
+// The dot that this pin got wrong in a cell, or else no dots.
+pub fn Pattern.dot_spoiled_in(self, cell: Cell) -> Dots {
+  match self {
+    :missing_dot(dot) => cell.expected & ~cell.found & (u8(1) << (dot - 1))
+    :extra_dot(dot) => cell.found & ~cell.expected & (u8(1) << (dot - 1))
+    :line(_) | :column(_) | :spot(_, _) | :anywhere => 0
+  }
+}
+
 // A count of cells. `dots[0]` is for dot 1.
 data Counts { cells: Int = 0, wrong: Int = 0, dots: [DotCount; 6] = [DotCount {}; 6] }
 
@@ -174,15 +185,27 @@ pub fn Evidence.may_hide(self, pattern: Pattern) -> Bool {
   @source_cells.any(cell => pattern.shows_in(cell))
 }
 
-// Drops the cells that this pattern explains.
-pub fn Evidence.without(self, pattern: Pattern) -> Evidence {
+// Drops the cells that something explains.
+pub fn Evidence.without(take self, is_explained: fn(Cell) -> Bool) -> Evidence {
   claim result.id == @id and result.source_cells == @source_cells and result.extent == @extent
-  claim result.cells.value == @cells.value.filter(cell => not pattern.shows_in(cell))
+  claim result.cells.value == @cells.value.filter(cell => not is_explained(cell))
 
-  if not @shows(pattern) { return self }
-  rest = @cells.value.filter(cell => not pattern.shows_in(cell))
-  wrong = rest.filter(cell => cell.is_wrong())
-  Evidence { ..self, counts: counts_of(rest), wrong, cells: Frozen.of(rest) }
+  @with_cells(@cells.value.filter(cell => not is_explained(cell)))
+}
+
+// Takes some dots out of each cell, both as it was expected and as it was found. They're then no
+// error, and no sign that a dot could have been lost there either.
+pub fn Evidence.without_dots(take self, dots_in: fn(Cell) -> Dots) -> Evidence {
+  claim result.id == @id and result.source_cells == @source_cells and result.extent == @extent
+
+  @with_cells(@cells.value.map(cell => cell.without(dots_in(cell))))
+}
+
+fn Evidence.with_cells(take self, take cells: List<Cell>) -> Evidence {
+  proved require braille.is_in_reading_order(cells)
+
+  wrong = cells.filter(cell => cell.is_wrong())
+  Evidence { ..self, counts: counts_of(cells), wrong, cells: Frozen.of(cells) }
 }
 
 const last_column = u8.max_value()
