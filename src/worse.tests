@@ -4,7 +4,7 @@ import json { Json }
 import server/scenarios
 import ./braille { Cell, Dots }
 import ./clients { Page, client, post_checks, to_inspect }
-import ./january { ShownSheet, emboss, right }
+import ./january { ShownSheet, emboss, right, shown_causes }
 import ./main
 import ./samples { losing }
 
@@ -65,6 +65,36 @@ fn causes() -> List<Text> {
 
 fn pin_dead_in_v1(dot: Int) -> Text {
   "east: failing pin, dot {dot} is missing: over - v1:1 v1:100 v2:1"
+}
+
+const line_25: Text = "east: paper feed trouble at line 25"
+
+// The wrong cells of each cause that's feed trouble.
+fn feed_cells() -> List<Int> {
+  shown_causes().filter(it => it.kind == "paper_feed").map(it => it.wrong_cells)
+}
+
+test "a dead pin doesn't hide a line that's lost on one page in twenty, or end it" {
+  dot = each(1..7)
+  with_two_volumes(() => {
+    check_v1((page, cell) => {
+      losing(every_dot, cell, is_one_of_five(page) and cell.line == 25) & ~(u8(1) << (dot - 1))
+    })
+
+    expect causes() == ["{line_25}: open - v1:10 v1:90 -", pin_dead_in_v1(dot)]
+    expect feed_cells() == [125] and to_inspect() == ["v2 2-100"]
+  })
+}
+
+test "a dead pin doesn't move a lost line's bound" {
+  with_two_volumes(() => {
+    check_v1((page, cell) => {
+      losing(every_dot, cell, page is 10 | 15 | 20 | 25 and cell.line == 25) & ~0b000_010
+    })
+
+    expect causes() == ["{line_25}: over - v1:10 v1:25 v1:65", pin_dead_in_v1(2)]
+    expect feed_cells() == [100] and to_inspect().is_empty()
+  })
 }
 
 test "two dead pins don't hide wholly blank pages" {
