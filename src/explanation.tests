@@ -5,10 +5,11 @@ import ./books { Layout, book }
 import ./braille { Cell, Dot, Dots }
 import ./fault { Fault, find_faults }
 import ./pattern { Pattern }
-import ./samples { losing }
+import ./samples { full_sheets, losing }
 import ./sheet { Sheet }
 import ./source
 
+const top_dots: Dots = 0b001_001
 const every_dot: Dots = 0b111_111
 
 // A pin that fails in one cell in so many.
@@ -55,4 +56,54 @@ test "failing pins don't change the cause of ruined pages" (pins: Pins, lost_lin
   )
   expect spans_of(:anywhere, sheets) == [(none, 4, 8, some(18))]
   expect spans_of(:anywhere, with_pins(sheets, pins)) == [(none, 4, 8, some(18))]
+}
+
+// Page numbers, in a book of 30.
+type Timing = steady | fitful
+
+fn Timing.has(self, page: Int) -> Bool {
+  if self is :steady { 9 <= page <= 12 } else { page is 2 | 4 | 6 | 8 | 10 }
+}
+
+fn Fault.is_feed_trouble(self) -> Bool { @pattern is :line(_) | :column(_) | :spot(_, _) }
+
+fn feed_trouble_in(sheets: [Sheet]) -> List<Fault> {
+  find_faults(sheets, source.find_mistakes(sheets)).filter(it => it.is_feed_trouble())
+}
+
+data Place { is_line: Bool, number: u8 } where 1 <= number <= 25
+
+fn Place.pattern(self) -> Pattern {
+  if @is_line { :line(@number) } else { :column(@number) }
+}
+
+test "failing pins don't change feed trouble's pages, or add to its wrong cells" (
+  pins: Pins,
+  place: Place,
+  timing: Timing,
+) {
+  sheets = full_sheets("east", "tale", 30, (page, cell) => {
+    losing(every_dot, cell, timing.has(page) and place.pattern().covers(cell))
+  })
+
+  [alone] = feed_trouble_in(sheets) else panic("one place was lost")
+  found = feed_trouble_in(with_pins(sheets, pins))
+  expect found.map(it => (it.pattern, span_of(it))) == [(place.pattern(), span_of(alone))]
+  expect found[0].reading.wrong <= alone.reading.wrong
+}
+
+test "in a book, no dead pin changes a line that's lost or clipped on one page in twenty" {
+  (dot, lost) = (each(1..7), each(every_dot, top_dots))
+  sheets = book(
+    :prose,
+    1,
+    90,
+    (page, cell) => losing(lost, cell, page is 10 | 30 | 50 | 71 | 90 and cell.line == 24),
+  )
+  found = feed_trouble_in(with_pins(sheets, [Pin { dot, is_stuck: false, one_in: 1 }]))
+  expect found.map(it => (it.pattern, span_of(it))) == [(:line(24), (none, 10, 90, none))]
+}
+
+test "failing pins alone are blamed on no place" (pins: Pins, layout: Layout) {
+  expect feed_trouble_in(with_pins(book(layout, 2, 12, (_, cell) => cell.found), pins)).is_empty()
 }
