@@ -3,7 +3,7 @@
 
 import ./pattern { Evidence, Extent, Pattern, Reading }
 
-// The kinds of pattern, in the order that they get to explain an error. Places come first, because
+// The kinds of pattern, in the order that they're first searched for. Places come first, because
 // they're judged in a way that allows for failing pins, and pins aren't judged so for places.
 pub table Search | least_rate: F64 | least_pages: Int {
   lines          | 0.05            | 3
@@ -205,12 +205,16 @@ fn Streak.episode(self, pattern: Pattern, pages: [Evidence], search: Search) -> 
   Episode { pattern, first: @first, last }
 }
 
+// Whether these are enough wrong cells, and enough more than usual, to suggest a fault.
+pub fn are_unusual(wrong: Int, usual: F64) -> Bool {
+  wrong >= least_wrong_cells and F64(wrong) >= times_usual * usual
+}
+
 pub fn stands_out(reading: Reading) -> Bool {
-  (wrong, usual) = (F64(reading.wrong), reading.usual)
-  if reading.wrong < least_wrong_cells or wrong < times_usual * usual { return false }
-  if reading.may_be_luck { return false }
+  if reading.may_be_luck or not are_unusual(reading.wrong, reading.usual) { return false }
 
   // This is the log-likelihood ratio of a Poisson count.
+  (wrong, usual) = (F64(reading.wrong), reading.usual)
   usual == 0.0 or wrong * (wrong / usual).ln() - (wrong - usual) >= least_surprise
 }
 

@@ -107,3 +107,26 @@ test "in a book, no dead pin changes a line that's lost or clipped on one page i
 test "failing pins alone are blamed on no place" (pins: Pins, layout: Layout) {
   expect feed_trouble_in(with_pins(book(layout, 2, 12, (_, cell) => cell.found), pins)).is_empty()
 }
+
+test "a pin that sticks for a line at a time adds nothing to a line's cause when its turn comes" {
+  sheets = full_sheets("east", "tale", 100, (page, cell) => {
+    if page % 20 == 11 and cell.line == 25 { return 0 }
+    losing(0b000_100, cell, page % 2 == 0 and cell.line == page / 2 % 25 + 1)
+  })
+
+  [found] = feed_trouble_in(sheets) else panic("one line was lost")
+  expect span_of(found) == (none, 11, 91, none)
+  expect found.reading.wrong == sheets
+    .filter(sheet => sheet.id.page % 20 == 11)
+    .sum(sheet => sheet.cells.value.count(cell => cell.is_wrong()))
+}
+
+test "lines that are clipped too seldom to be causes look like pins, but explain no other line" {
+  sheets = full_sheets("east", "tale", 100, (page, cell) => {
+    is_clipped = if cell.line == 25 { page % 20 == 10 } else { cell.line == 24 and page is 5 | 90 }
+    losing(top_dots, cell, is_clipped)
+  })
+
+  expect spans_of(:missing_dot(1), sheets) == [(none, 5, 90, none)]
+  expect spans_of(:line(25), sheets) == [(none, 10, 90, none)]
+}

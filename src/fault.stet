@@ -65,18 +65,42 @@ pub fn find_faults(
   var machines = sheets
     .group_by(sheet => sheet.machine)
     .map((name, own) => Machine { name, pages: Frozen.of(evidence_of(own, mistakes)) })
-  for search in Search.all { look_for(search, edit machines) }
+  find_episodes(edit machines)
   machines.flat_map(machine => machine.faults(repairs))
+}
+
+// The answers seldom change after the third round. This stops any that go round in a circle.
+const max_rounds = 6
+
+// One fault can hide another, so a search is run again whenever the faults that it has to allow for
+// have changed. The last round leaves out the pins, so that places are always judged by the pins
+// that are reported.
+fn find_episodes(edit machines: List<Machine>) {
+  for round in 1..=max_rounds {
+    for search in [Search.lines, Search.columns, Search.spots, Search.pins] {
+      is_stale = machines.any(machine => machine.others(search) != machine.last(search).others)
+      if round == 1 or (is_stale and not (round == max_rounds and search is :pins)) {
+        look_for(search, edit machines)
+      }
+    }
+  }
+
+  look_for(:leftovers, edit machines)
 }
 
 // Finds each machine's episodes of one kind.
 fn look_for(search: Search, edit machines: List<Machine>) {
   // Machines are judged by each other's copies, so all of their pages are needed at once.
-  views = machines.map(machine => machine.pages_for(search))
+  others = machines.map(machine => machine.others(search))
+  views = List.filled_by(
+    machines.size,
+    at => explanation.unexplained(machines[at].pages, others[at], search),
+  )
   all_pages = views.map(pages => pages.value[..])
   leads = all_pages.map(pages => Leads(pages, search, all_pages))
   for at, pages in take views {
-    machines[at].episodes[Int(search)] = leads[at].episodes_in(pages, search)
+    episodes = leads[at].episodes_in(pages, search)
+    machines[at].searches[Int(search)] = Searched { others: others[at], episodes }
   }
 }
 
@@ -100,25 +124,38 @@ fn Leads.episodes_in(self, take pages: Frozen<List<Evidence>>, search: Search) -
   recurrence.with_sightings(steady, @sightings, pages.value, search)
 }
 
-// `episodes` has those that each search found.
+// What a search last found, and the other episodes that it allowed for.
+data Searched { others: List<Episode> = [], episodes: List<Episode> = [] }
+
 type Machine {
   name: Text,
   pages: Frozen<List<Evidence>>,
-  episodes: List<List<Episode>> = List.filled(Search.all.size, []),
+  searches: List<Searched> = List.filled(Search.all.size, Searched {}),
 }
   claim are_in_order(@pages.value)
 
-// The pages as this search has to see them.
-fn Machine.pages_for(self, search: Search) -> Frozen<List<Evidence>> {
-  explanation.unexplained(@pages, @episodes[..Int(search)].join([]))
+fn Machine.last(self, search: Search) -> read Searched { @searches[Int(search)] }
+
+// The episodes that this search has to allow for now.
+fn Machine.others(self, search: Search) -> List<Episode> {
+  Search.all.filter(kind => allows_for(search, kind)).flat_map(kind => @last(kind).episodes)
+}
+
+table allows_for(search: Search, other: Search) -> Bool {
+  :lines     | :pins                                 => true
+  :columns   | :lines or :pins                       => true
+  :spots     | :lines or :columns or :pins           => true
+  :pins      | :lines or :columns or :spots          => true
+  :leftovers | :lines or :columns or :spots or :pins => true
+  _          | _                                     => false
 }
 
 fn Machine.faults(self, repairs: [Repair]) -> List<Fault> {
   Search.all.flat_map(search => {
-    episodes = @episodes[Int(search)]
-    if episodes.is_empty() { return [] }
-    pages = @pages_for(search)
-    episodes.map(found => fault_of(@name, found, pages.value, repairs))
+    last = @last(search)
+    if last.episodes.is_empty() { return [] }
+    pages = explanation.unexplained(@pages, last.others, search)
+    last.episodes.map(found => fault_of(@name, found, pages.value, repairs))
   })
 }
 

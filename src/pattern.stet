@@ -51,13 +51,9 @@ pub fn Pattern.shows_in(self, cell: Cell) -> Bool {
 
 pub fn Pattern.is_pin(self) -> Bool { self is :missing_dot(_) | :extra_dot(_) }
 
-// The dot that this pin got wrong in a cell, or else no dots.
-pub fn Pattern.dot_spoiled_in(self, cell: Cell) -> Dots {
-  match self {
-    :missing_dot(dot) => cell.expected & ~cell.found & (u8(1) << (dot - 1))
-    :extra_dot(dot) => cell.found & ~cell.expected & (u8(1) << (dot - 1))
-    :line(_) | :column(_) | :spot(_, _) | :anywhere => 0
-  }
+// A pin's own dot, or all six for any other fault.
+pub fn Pattern.dots(self) -> Dots {
+  if self is :missing_dot(dot) | :extra_dot(dot) { u8(1) << (dot - 1) } else { 0b111_111 }
 }
 
 // A count of cells. `dots[0]` is for dot 1.
@@ -318,7 +314,7 @@ fn surprise_at(wrong: Int, chances: Int, all_chances: Int) -> F64 {
   if wrong == 0 { 0.0 } else { F64(wrong) * (F64(all_chances) / F64(chances)).ln() }
 }
 
-fn at_rate_elsewhere(wrong: Int, chances: Int, all_wrong: Int, all_chances: Int) -> F64 {
+pub fn at_rate_elsewhere(wrong: Int, chances: Int, all_wrong: Int, all_chances: Int) -> F64 {
   match tally.rate(all_wrong - wrong, all_chances - chances) {
     some(elsewhere) => elsewhere * F64(chances)
     none => F64(wrong)  // With nothing to compare them to, these errors don't single out the place.
