@@ -97,6 +97,35 @@ test "a dead pin doesn't move a lost line's bound" {
   })
 }
 
+test "one lost line doesn't hide another" {
+  with_two_volumes(() => {
+    check_v1((page, cell) => {
+      is_lost = (is_one_of_five(page) and cell.line == 25) or (41 <= page <= 80 and cell.line == 1)
+      losing(every_dot, cell, is_lost)
+    })
+
+    expect causes() == [
+      "east: paper feed trouble at line 1: over v1:40 v1:41 v1:80 v1:81",
+      "{line_25}: open - v1:10 v1:90 -",
+    ]
+    expect feed_cells() == [1_000, 125] and to_inspect() == ["v2 2-100"]
+  })
+}
+
+test "a lost column doesn't hide a lost line" {
+  with_two_volumes(() => {
+    check_v1((page, cell) => {
+      losing(every_dot, cell, (is_one_of_five(page) and cell.line == 25) or cell.column == 1)
+    })
+
+    expect causes() == [
+      "{line_25}: open - v1:10 v1:90 -",
+      "east: paper feed trouble at column 1: over - v1:1 v1:100 v2:1",
+    ]
+    expect feed_cells() == [125, 2_500] and to_inspect() == ["v2 2-100"]
+  })
+}
+
 test "two dead pins don't hide wholly blank pages" {
   (other_dot, dead) = each((2, u8(0b000_011)), (4, u8(0b001_001)))
   with_two_volumes(() => {
