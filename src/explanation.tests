@@ -130,3 +130,49 @@ test "lines that are clipped too seldom to be causes look like pins, but explain
   expect spans_of(:missing_dot(1), sheets) == [(none, 5, 90, none)]
   expect spans_of(:line(25), sheets) == [(none, 10, 90, none)]
 }
+
+// Trouble at one line, one column or one cell, or on all of the top 12 lines.
+type Trouble = place(Place) | cell(line: Place, column: Place) | ruin
+
+fn Trouble.spoils(self, cell: Cell) -> Bool {
+  match self {
+    :place(place) => place.pattern().covers(cell)
+    :cell(line, column) => (cell.line, cell.column) == (line.number, column.number)
+    :ruin => cell.line <= 12
+  }
+}
+
+// Its pages, in a book of 110.
+data Stretch { first: Int, last: Int } where 1 <= first <= 45 and 75 <= last <= 100
+
+test "other trouble doesn't change a place that's lost on one page in twenty" (
+  place: Place,
+  other: Trouble,
+  stretch: Stretch,
+) {
+  if other == :place(place) { return }
+
+  // Ruin can't be told from a place that it covers, nor a cell from its line, on the same pages.
+  if other is :ruin and not (place.is_line and place.number > 12) { return }
+  (first, last) = match other {
+    :place(_) => (stretch.first, stretch.last)
+    :cell(_, _) => (1, 100)
+    :ruin => (max(stretch.first, 31), min(stretch.last, 89))
+  }
+
+  sheets = full_sheets("east", "tale", 110, (page, cell) => {
+    if page % 20 == 10 and page < 100 and place.pattern().covers(cell) { return 0 }
+    if first <= page <= last and other.spoils(cell) { cell.found ^ every_dot } else { cell.found }
+  })
+
+  expect spans_of(place.pattern(), sheets) == [(none, 10, 90, none)]
+}
+
+test "three dead pins don't hide a fourth that's weak on one page in twenty" {
+  sheets = full_sheets("east", "tale", 100, (page, cell) => {
+    is_weak = page % 20 == 10 and (page / 20 + 3 * cell.line + cell.column) % 16 == 0
+    losing(0b001_000, cell, is_weak) & ~0b000_111
+  })
+
+  expect spans_of(:missing_dot(4), sheets) == [(none, 10, 90, none)]
+}
