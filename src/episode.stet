@@ -13,6 +13,14 @@ pub table Search | least_rate: F64 | least_pages: Int {
   leftovers      | 0.01            | 3
 }
 
+pub table search_for(pattern: Pattern) -> Search {
+  :line(_)                         => :lines
+  :column(_)                       => :columns
+  :spot(_, _)                      => :spots
+  :missing_dot(_) or :extra_dot(_) => :pins
+  :anywhere                        => :leftovers
+}
+
 const least_wrong_cells = 6
 const times_usual = 4.0
 
@@ -120,6 +128,17 @@ fn are_strays(wrong: Int, page: Extent) -> Bool {
   wrong <= page.cells / 100 and not are_ruinous(wrong, page)
 }
 
+// Whether the page is ruined, if nothing else explains its wrong cells.
+pub fn looks_ruined(page: Evidence) -> Bool { are_ruinous(page.wrong_cells(), page.extent) }
+
+// Whether a line or a column is mostly wrong on this page, whatever the rest is like.
+pub fn is_lost(place: Pattern, page: Evidence) -> Bool {
+  if place is not :line(_) | :column(_) { return false }
+  wrong = page.wrong.count(cell => place.covers(cell))
+  wrong >= least_wrong_cells
+    and 2 * wrong >= page.cells.value.count(cell => place.covers(cell) and cell.expected != 0)
+}
+
 // The lines, columns or pins that stand out on this page alone, or `anywhere` if it's ruined.
 pub fn Search.sighted_on(self, page: Evidence) -> List<Pattern> {
   claim if self is :leftovers {
@@ -127,7 +146,7 @@ pub fn Search.sighted_on(self, page: Evidence) -> List<Pattern> {
   }
 
   if self is :leftovers {
-    return if are_ruinous(page.wrong_cells(), page.extent) { [:anywhere] } else { [] }
+    return if looks_ruined(page) { [:anywhere] } else { [] }
   }
 
   if self is :spots or page.wrong_cells() < least_wrong_cells { return [] }

@@ -16,11 +16,11 @@ pub fn unexplained(
   var explanations = List.filled(pages.value.size, Explanation {})
   for found in others {
     for at in found.first..found.last + 1 {
-      if pages.value[at].shows(found.pattern) { explanations[at].add(found.pattern) }
+      if pages.value[at].shows(found.pattern) { explanations[at].add(found.pattern, search) }
     }
   }
 
-  if search is not :leftovers {
+  if search is :lines | :columns | :spots {
     for found in others {
       if found.pattern.is_pin() { mark_crowds(found, pages.value, edit explanations) }
     }
@@ -33,16 +33,19 @@ pub fn unexplained(
 data Crowd { pin: Pattern, place: Pattern }
 
 // The faults that show on one page. The pins among them lose the dots in `missing`, and add those
-// in `extra`.
+// in `extra`. Those of the kind that's searched for are `rivals`, whose errors have to stay, so
+// that they're found again.
 data Explanation {
   missing: Dots = 0,
   extra: Dots = 0,
   crowds: List<Crowd> = [],
   places: List<Pattern> = [],
+  rivals: List<Pattern> = [],
 }
 
-fn Explanation.add(edit self, pattern: Pattern) {
+fn Explanation.add(edit self, pattern: Pattern, search: Search) {
   match pattern {
+    _ if episode.search_for(pattern) == search => @rivals.push(pattern)
     :missing_dot(_) => @missing |= pattern.dots()
     :extra_dot(_) => @extra |= pattern.dots()
     :line(_) | :column(_) | :spot(_, _) | :anywhere => @places.push(pattern)
@@ -51,8 +54,16 @@ fn Explanation.add(edit self, pattern: Pattern) {
 
 fn Explanation.leaves(self, take page: Evidence) -> Evidence {
   if (@missing | @extra) != 0 { page = page.without_dots(cell => @pin_errors_in(cell)) }
-  if @places.is_empty() { return page }
-  page.without(cell => @places.any(place => place.shows_in(cell)))
+  if not @places.is_empty() {
+    // Where a line crosses a column, the cell is no evidence of either, unless that one was lost.
+    lost = @rivals.filter(rival => episode.is_lost(rival, page))
+    page = page.without(
+      cell => @places.any(place => place.shows_in(cell))
+        and not lost.any(place => place.covers(cell))
+    )
+  }
+
+  page.with_rivals(@rivals)
 }
 
 // The dots of a cell that the pins are taken to have got wrong.

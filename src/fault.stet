@@ -78,20 +78,21 @@ const max_rounds = 6
 fn find_episodes(edit machines: List<Machine>) {
   for round in 1..=max_rounds {
     for search in [Search.lines, Search.columns, Search.spots, Search.pins] {
-      is_stale = machines.any(machine => machine.others(search) != machine.last(search).others)
+      is_stale =
+        machines.any(machine => machine.others(search, round) != machine.last(search).others)
       if round == 1 or (is_stale and not (round == max_rounds and search is :pins)) {
-        look_for(search, edit machines)
+        look_for(search, round, edit machines)
       }
     }
   }
 
-  look_for(:leftovers, edit machines)
+  look_for(:leftovers, max_rounds, edit machines)
 }
 
 // Finds each machine's episodes of one kind.
-fn look_for(search: Search, edit machines: List<Machine>) {
+fn look_for(search: Search, round: Int, edit machines: List<Machine>) {
   // Machines are judged by each other's copies, so all of their pages are needed at once.
-  others = machines.map(machine => machine.others(search))
+  others = machines.map(machine => machine.others(search, round))
   views = List.filled_by(
     machines.size,
     at => explanation.unexplained(machines[at].pages, others[at], search),
@@ -136,18 +137,18 @@ type Machine {
 
 fn Machine.last(self, search: Search) -> read Searched { @searches[Int(search)] }
 
-// The episodes that this search has to allow for now.
-fn Machine.others(self, search: Search) -> List<Episode> {
-  Search.all.filter(kind => allows_for(search, kind)).flat_map(kind => @last(kind).episodes)
+// The episodes that this search has to allow for in this round.
+fn Machine.others(self, search: Search, round: Int) -> List<Episode> {
+  Search.all.filter(kind => allows_for(search, kind, round)).flat_map(kind => @last(kind).episodes)
 }
 
-table allows_for(search: Search, other: Search) -> Bool {
-  :lines     | :pins                                 => true
-  :columns   | :lines or :pins                       => true
-  :spots     | :lines or :columns or :pins           => true
-  :pins      | :lines or :columns or :spots          => true
-  :leftovers | :lines or :columns or :spots or :pins => true
-  _          | _                                     => false
+// A line that's hidden in the first round may be taken for several spots, which would then go on
+// hiding it.
+table allows_for(search: Search, other: Search, round: Int) -> Bool {
+  :lines or :columns | :spots     | 1..=2 => false
+  :spots             | :spots     | _     => false
+  _                  | :leftovers | _     => false
+  _                  | _          | _     => true
 }
 
 fn Machine.faults(self, repairs: [Repair]) -> List<Fault> {

@@ -97,6 +97,15 @@ fn Counts.add(edit self, other: Counts) {
   for at in 0..6 { @dots[at].add(other.dots[at]) }
 }
 
+fn Counts.subtract(edit self, part: Counts) {
+  @cells -= part.cells
+  @wrong -= part.wrong
+  for at in 0..6 { @dots[at].subtract(part.dots[at]) }
+}
+
+// A known fault of the kind that's searched for, and the cells of a page that it spoiled.
+data Rival { pattern: Pattern, spoiled: Counts }
+
 // How many cells a whole page has, explained or not, and how many of those should have dots.
 pub data Extent { cells: Size, dotted: Size }
 
@@ -113,6 +122,7 @@ pub type Evidence {
   pub confirmed: List<Pattern> = [],
   counts: Counts,
   pub readonly wrong: List<Cell>,
+  rivals: List<Rival> = [],
 }
   claim braille.is_in_reading_order(@cells.value)
   claim @counts.are_of(@cells.value)
@@ -204,6 +214,18 @@ fn Evidence.with_cells(take self, take cells: List<Cell>) -> Evidence {
   Evidence { ..self, counts: counts_of(cells), wrong, cells: Frozen.of(cells) }
 }
 
+// Keeps these faults' errors, but doesn't let them make any other of their kind look usual.
+pub fn Evidence.with_rivals(take self, patterns: [Pattern]) -> Evidence {
+  rivals = patterns.map(pattern => Rival {
+    pattern,
+    spoiled: counts_of(@wrong.filter(cell => pattern.shows_in(cell))),
+  })
+
+  Evidence { ..self, rivals }
+}
+
+fn Evidence.has_rival(self, pattern: Pattern) -> Bool { @rivals.any(it => it.pattern == pattern) }
+
 const last_column = u8.max_value()
 
 // The cells from one line and column through another.
@@ -271,12 +293,23 @@ pub fn Pattern.read(self, pages: [Evidence]) -> Reading {
 
     here.add(page.counts_at(self))
     whole.add(page.counts)
+    for rival in page.rivals {
+      if rival.pattern != self and not @is_pin() { whole.subtract(rival.spoiled) }
+    }
   }
 
   match self {
     :line(_) | :column(_) | :spot(_, _) => read_place(here, whole)
-    :missing_dot(dot) => read_pin(here.dots.map(count => (count.missing, count.should_have)), dot)
-    :extra_dot(dot) => read_pin(here.dots.map(count => (count.extra, count.should_lack)), dot)
+    :missing_dot(dot) => read_pin(
+      here.dots.map(count => (count.missing, count.should_have)),
+      dot,
+      other => pages.all(page => page.has_rival(:missing_dot(other))),
+    )
+    :extra_dot(dot) => read_pin(
+      here.dots.map(count => (count.extra, count.should_lack)),
+      dot,
+      other => pages.all(page => page.has_rival(:extra_dot(other))),
+    )
     :anywhere => Reading { chances: here.cells, wrong: here.wrong, usual: 0.0 }
   }
 }
@@ -321,16 +354,17 @@ pub fn at_rate_elsewhere(wrong: Int, chances: Int, all_wrong: Int, all_chances: 
   }
 }
 
-// A pin is compared with the median of the others, so that up to three can fail at once. `pins` has
-// each one's wrong cells and chances.
-fn read_pin(pins: [(Int, Int)], dot: Dot) -> Reading {
-  var others = List<F64>()
+// A pin is compared with the median of the others, so that up to three can fail at once, or else
+// with the worst that isn't known to be failing. `pins` has each one's wrong cells and chances.
+fn read_pin(pins: [(Int, Int)], dot: Dot, is_failing: fn(Dot) -> Bool) -> Reading {
+  var others = List<(F64, Dot)>()
   for at, (wrong, chances) in pins {
-    if at != dot - 1 and tally.rate(wrong, chances) is some(rate) { others.push(rate) }
+    if at != dot - 1 and tally.rate(wrong, chances) is some(rate) { others.push((rate, at + 1)) }
   }
 
-  others.sort_by(rate => rate)
-  median = if others.is_empty() { 0.0 } else { others[(others.size - 1) / 2] }
+  others.sort_by(other => other.0)
+  median = if others.is_empty() { 0.0 } else { others[(others.size - 1) / 2].0 }
+  worst_sound = others.last_where(other => not is_failing(other.1))?.0 else median
   (wrong, chances) = pins[dot - 1]
-  Reading { chances, wrong, usual: median * F64(chances) }
+  Reading { chances, wrong, usual: min(median, worst_sound) * F64(chances) }
 }

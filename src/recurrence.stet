@@ -620,9 +620,22 @@ fn stands_out(stretch: Episode, pages: [Evidence], search: Search) -> Bool {
   claim if search is :leftovers { result }
 
   if search is :pins | :leftovers { return true }
-  telling = pages[stretch.first..stretch.last + 1].filter(
-    page => not (page.shows(stretch.pattern)
-      and search.is_bad_all_over(stretch.pattern.read([page])))
+  (pattern, spanned) = (stretch.pattern, pages[stretch.first..stretch.last + 1])
+  telling = spanned.filter(
+    page => not (page.shows(pattern) and search.is_bad_all_over(pattern.read([page])))
   )
-  episode.stands_out(stretch.pattern.read(telling))
+  episode.stands_out(pattern.read(telling)) or stands_out_without_ruins(pattern, spanned, search)
+}
+
+// Ruined pages can drown a place that they spared. It then takes enough sightings on the others, or
+// pages that lose a few lines at random would be blamed on each of those.
+fn stands_out_without_ruins(pattern: Pattern, pages: [Evidence], search: Search) -> Bool {
+  intact = pages.filter(page => not episode.looks_ruined(page))
+  intact.size < pages.size
+    and episode.stands_out(pattern.read(intact))
+    and episode.is_on_enough_pages(
+      pattern,
+      intact.filter(page => search.sighted_on(page).has(pattern)),
+      search,
+    )
 }

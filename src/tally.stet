@@ -13,6 +13,13 @@ pub fn DotCount.add(edit self, other: DotCount) {
   @extra += other.extra
 }
 
+pub fn DotCount.subtract(edit self, part: DotCount) {
+  @should_have -= part.should_have
+  @missing -= part.missing
+  @should_lack -= part.should_lack
+  @extra -= part.extra
+}
+
 spec fn should_have(cells: [Cell], dot: Dot) -> Int {
   cells.count(cell => has_dot(cell.expected, dot))
 }
