@@ -3,8 +3,8 @@
 import json { Json }
 import server/scenarios
 import ./braille { Cell, Dots }
-import ./clients { Page, client, post_checks, to_inspect }
-import ./january { ShownSheet, emboss, right, shown_causes }
+import ./clients { Page, client, post_checks, post_repair, to_inspect }
+import ./january { ShownSheet, emboss, january, only_cause, right, shown_causes }
 import ./main
 import ./samples { losing }
 
@@ -138,5 +138,59 @@ test "two dead pins don't hide wholly blank pages" {
       "east: many errors that follow no dot or place: open - v1:10 v1:90 -",
     ]
     expect to_inspect() == ["v2 2-100"]
+  })
+}
+
+fn lose_line_25_on_five_pages() {
+  check_v1((page, cell) => losing(every_dot, cell, is_one_of_five(page) and cell.line == 25))
+}
+
+fn repair_between_volumes(part: Str) {
+  expect post_repair(part, january(2, "07:00")).status() == 201
+}
+
+const unread_in_v2: List<Text> = ["v2 2-19 21-39 41-100"]
+
+test "a repair has failed if its line is lost again with others, or with the whole page" {
+  first_lost = each(20, 1)
+  with_two_volumes(() => {
+    lose_line_25_on_five_pages()
+    repair_between_volumes("feed")
+    expect only_cause().status == "repaired"
+
+    check_pages("v2", [20, 40], (_, cell) => losing(every_dot, cell, cell.line >= first_lost))
+    expect causes() == ["{line_25}: open - v1:10 v2:40 -"] and feed_cells() == [175]
+    expect only_cause().failed_repairs == [january(2, "07:00")] and to_inspect() == unread_in_v2
+  })
+}
+
+test "a dismissal doesn't outlast pages that lose its line with others" {
+  first_lost = each(20, 1)
+  with_two_volumes(() => {
+    lose_line_25_on_five_pages()
+    id = only_cause().id
+    expect client("meg").post("/causes/{id}/dismissal", "").status() == 201
+
+    check_pages("v2", [20, 40], (_, cell) => losing(every_dot, cell, cell.line >= first_lost))
+    expect only_cause().id != id and only_cause().status == "open" and to_inspect() == unread_in_v2
+  })
+}
+
+test "a line's repair stands if other lines are lost, or a pin dies" {
+  is_pin = each(false, true)
+  with_two_volumes(() => {
+    lose_line_25_on_five_pages()
+    repair_between_volumes("feed")
+    check_pages("v2", [20, 40], (_, cell) => {
+      if is_pin { cell.found & ~0b000_001 } else { losing(every_dot, cell, cell.line <= 7) }
+    })
+
+    repaired = "{line_25}: repaired - v1:10 v1:90 -"
+    expect feed_cells() == [125]
+    if is_pin {
+      expect causes() == ["east: failing pin, dot 1 is missing: open v2:1 v2:20 v2:40 -", repaired]
+    } else {
+      expect causes() == [repaired] and to_inspect().is_empty()
+    }
   })
 }
