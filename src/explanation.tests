@@ -176,3 +176,34 @@ test "three dead pins don't hide a fourth that's weak on one page in twenty" {
 
   expect spans_of(:missing_dot(4), sheets) == [(none, 10, 90, none)]
 }
+
+// A page that loses a cause's place after so many clear ones. It may also lose its first so many
+// lines, and have its first so many columns garbled.
+data Relapse { pause: Int, lines: Int, columns: Int }
+  where 0 <= pause <= 25 and 0 <= lines <= 25 and 0 <= columns <= 40
+
+type Relapses = List<Relapse> where 1 <= it.size <= 2
+
+test "a cause's place that's lost again counts just the same, whatever else is wrong on the page" (
+  place: Place,
+  timing: Timing,
+  relapses: Relapses,
+) {
+  var worse = Map<Int, Relapse>(), last_page = 12
+  for relapse in relapses {
+    last_page += relapse.pause + 1
+    worse[last_page] = relapse
+  }
+
+  sheets = [false, true].map(is_worse => full_sheets("east", "tale", 90, (page, cell) => {
+    if place.pattern().covers(cell) and (timing.has(page) or worse.has(page)) { return 0 }
+    relapse = worse.get(page) else return cell.found
+    if not is_worse { return cell.found }
+    if cell.column <= relapse.columns { return cell.found ^ every_dot }
+    losing(every_dot, cell, cell.line <= relapse.lines)
+  }))
+
+  spans = spans_of(place.pattern(), sheets[1])
+  expect worse.keys().all(page => spans.any(span => span.1 <= page <= span.2))
+  expect spans == spans_of(place.pattern(), sheets[0])
+}
