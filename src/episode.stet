@@ -103,7 +103,8 @@ pub fn find_episodes(pages: [Evidence], search: Search) -> List<Episode> {
     for pattern in search.suspects(page) { _ = open.get_or_insert(pattern, Streak { first: at }) }
     for pattern in open.keys() {
       edit streak = open.get(pattern) else panic("that's one of its keys")
-      if streak.goes_on(at, pattern.read(pages[at..at + 1]), search) { continue }
+      reading = pattern.read(pages[at..at + 1])
+      if streak.goes_on(at, reading, page.relapses.has(pattern), search) { continue }
       if streak.episode(pattern, pages, search) is some(episode) { ended.push(episode) }
       _ = open.swap_remove(pattern)
     }
@@ -139,7 +140,8 @@ pub fn is_lost(place: Pattern, page: Evidence) -> Bool {
     and 2 * wrong >= page.cells.value.count(cell => place.covers(cell) and cell.expected != 0)
 }
 
-// The lines, columns or pins that stand out on this page alone, or `anywhere` if it's ruined.
+// The lines, columns or pins that stand out on this page alone or are lost on it again, or
+// `anywhere` if it's ruined.
 pub fn Search.sighted_on(self, page: Evidence) -> List<Pattern> {
   claim if self is :leftovers {
     result.has(:anywhere) == is_ruin(wrong_on(page), page.extent)
@@ -158,10 +160,16 @@ pub fn Search.sighted_on(self, page: Evidence) -> List<Pattern> {
   if self is not :pins { suspects.retain((_, wrong) => wrong >= least_wrong_cells) }
 
   alone = [page]
-  suspects.keys().filter(pattern => {
-    reading = pattern.read(alone)
-    @is_shown_by(reading) and stands_out(reading)
-  })
+  suspects.keys().filter(pattern => @is_sighting(pattern.read(alone))) + page.relapses
+}
+
+pub fn Search.stands_out_on(self, page: Evidence, pattern: Pattern) -> Bool {
+  page.wrong.count(cell => pattern.shows_in(cell)) >= least_wrong_cells
+    and @is_sighting(pattern.read([page]))
+}
+
+fn Search.is_sighting(self, reading: Reading) -> Bool {
+  @is_shown_by(reading) and stands_out(reading)
 }
 
 // Whether one page has enough of a pattern's errors to be part of an episode.
@@ -199,8 +207,8 @@ fn Search.suspects(self, page: Evidence) -> List<Pattern> {
 data Streak { first: Size, last: Size? = none, quiet: Int = 0 }
 
 // Takes in the next page, and returns false if the streak is over.
-fn Streak.goes_on(edit self, at: Size, reading: Reading, search: Search) -> Bool {
-  if search.is_shown_by(reading) {
+fn Streak.goes_on(edit self, at: Size, reading: Reading, is_relapse: Bool, search: Search) -> Bool {
+  if is_relapse or search.is_shown_by(reading) {
     @last = at
     @quiet = 0
     return true
@@ -218,10 +226,14 @@ fn Streak.episode(self, pattern: Pattern, pages: [Evidence], search: Search) -> 
   last = try @last
   stretch = pages[@first..last + 1]
   if stretch.size < search.least_pages { return none }
-  if not stands_out(pattern.read(stretch)) { return none }
+  if not has_relapse(pattern, stretch) and not stands_out(pattern.read(stretch)) { return none }
   if not is_on_enough_pages(pattern, stretch, search) { return none }
   if not is_in_enough_cells(pattern, stretch) { return none }
   Episode { pattern, first: @first, last }
+}
+
+pub fn has_relapse(pattern: Pattern, pages: [Evidence]) -> Bool {
+  pages.any(page => page.relapses.has(pattern))
 }
 
 // Whether these are enough wrong cells, and enough more than usual, to suggest a fault.

@@ -4,6 +4,7 @@
 import ./braille { Cell, Dots }
 import ./episode { Episode, Search }
 import ./pattern { Evidence, Pattern }
+import ./relapse
 
 // The pages as a search has to see them, without the errors that these other episodes explain.
 pub fn unexplained(
@@ -26,7 +27,11 @@ pub fn unexplained(
     }
   }
 
-  Frozen.of(List.filled_by(pages.value.size, at => explanations[at].leaves(pages.value[at])))
+  causes = others.filter(found => episode.search_for(found.pattern) == search)
+  known = Set.of(causes.map(cause => cause.pattern)).keys()
+  var left = List.filled_by(pages.value.size, at => explanations[at].leaves(pages.value[at], known))
+  if search is :lines | :columns { relapse.mark_relapses(edit left, causes, search) }
+  Frozen.of(left)
 }
 
 // A line or a column where a pin's errors are so crowded that they may be feed trouble.
@@ -52,11 +57,12 @@ fn Explanation.add(edit self, pattern: Pattern, search: Search) {
   }
 }
 
-fn Explanation.leaves(self, take page: Evidence) -> Evidence {
+// `known` has the patterns of the kind that's searched for, if they're causes on any pages.
+fn Explanation.leaves(self, take page: Evidence, known: [Pattern]) -> Evidence {
   if (@missing | @extra) != 0 { page = page.without_dots(cell => @pin_errors_in(cell)) }
   if not @places.is_empty() {
     // Where a line crosses a column, the cell is no evidence of either, unless that one was lost.
-    lost = @rivals.filter(rival => episode.is_lost(rival, page))
+    lost = known.filter(place => episode.is_lost(place, page))
     page = page.without(
       cell => @places.any(place => place.shows_in(cell))
         and not lost.any(place => place.covers(cell))

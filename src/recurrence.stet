@@ -1,6 +1,6 @@
 // Faults that come and go. A sighting is a page where a line, a column or a pin stands out by
-// itself, or that's ruined. Sightings count together across far more clear pages than would end an
-// episode. README.md gives the rule in a user's words.
+// itself, or that's a relapse, or ruined. Sightings count together across far more clear pages than
+// would end an episode. README.md gives the rule in a user's words.
 
 part recurrence_rule
 
@@ -8,7 +8,7 @@ import ./episode { Episode, Search }
 import ./pattern { Evidence, Pattern }
 
 // Sightings count together if at most this many pages that could have shown the fault lie between.
-const max_gap = 200
+pub const max_gap = 200
 
 // Extends and joins the episodes by their sightings, and adds the faults that only sightings show.
 // The episodes of any one pattern have to be in order.
@@ -399,7 +399,13 @@ fn Signs.stretches(self, pages: [Evidence]) -> List<Episode> {
 }
 
 fn Signs.make_a_fault(self, stretch: Episode, pages: [Evidence], search: Search) -> Bool {
-  @are_enough(pages, search) and stands_out(stretch, pages, search)
+  has_relapse(stretch, pages) or (@are_enough(pages, search) and stands_out(stretch, pages, search))
+}
+
+// A relapse is of a cause that's known already, so it needs no other sightings, and nothing can
+// drown it.
+fn has_relapse(stretch: Episode, pages: [Evidence]) -> Bool {
+  episode.has_relapse(stretch.pattern, pages[stretch.first..stretch.last + 1])
 }
 
 // Stray errors now and then make a sighting, so one alone counts only if it's in an episode.
@@ -635,7 +641,7 @@ fn stands_out_without_ruins(pattern: Pattern, pages: [Evidence], search: Search)
     and episode.stands_out(pattern.read(intact))
     and episode.is_on_enough_pages(
       pattern,
-      intact.filter(page => search.sighted_on(page).has(pattern)),
+      intact.filter(page => search.stands_out_on(page, pattern)),
       search,
     )
 }

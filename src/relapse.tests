@@ -1,0 +1,100 @@
+import ./braille { Cell, Dots }
+import ./fault
+import ./samples { full_sheets, losing }
+import ./sheet { Sheet }
+import ./source
+
+const every_dot: Dots = 0b111_111
+
+// The first and last pages of each fault at this place.
+fn spans_at(place: Pattern, sheets: [Sheet]) -> List<(Int, Int)> {
+  fault.find_faults(sheets, source.find_mistakes(sheets))
+    .filter(it => it.pattern == place and it.machine == "east")
+    .map(it => (it.first_seen.page, it.last_seen.page))
+}
+
+// Line 25 is lost on pages 2 to 4, and the `blank` pages are wholly blank.
+fn with_blank_pages(blank: [Int]) -> List<(Int, Int)> {
+  sheets = full_sheets("east", "tale", max(4, blank[blank.size - 1]), (page, cell) => {
+    losing(every_dot, cell, blank.has(page) or (2 <= page <= 4 and cell.line == 25))
+  })
+
+  spans_at(:line(25), sheets)
+}
+
+test "a blank page is a sighting up to 200 pages after another, and not before the first" {
+  expect with_blank_pages([205]) == [(2, 4), (205, 205)]
+  expect with_blank_pages([205, 406]) == [(2, 406)]
+  expect with_blank_pages([206]) == [(2, 4)] and with_blank_pages([1]) == [(2, 4)]
+}
+
+test "blank pages don't make a cause of a line that was lost only twice" {
+  sheets = full_sheets("east", "tale", 60, (page, cell) => {
+    losing(every_dot, cell, page is 40 | 60 or (page is 1 | 20 and cell.line == 25))
+  })
+
+  expect spans_at(:line(25), sheets).is_empty()
+}
+
+// Line 25 has this many cells with dots, all of which are lost on pages 1 to 3. Page 4 is blank but
+// for that line, which loses the first few.
+fn with_line_of(dotted: Int, lost: Int) -> List<Sheet> {
+  var sheets = full_sheets("east", "tale", 4, (page, cell) => losing(every_dot, cell, page == 4))
+  for edit sheet in sheets {
+    last_lost = if sheet.id.page < 4 { dotted } else { lost }
+    sheet.cells = Frozen.of(sheet.cells.value.map(cell => {
+      if cell.line < 25 { return cell }
+      expected: Dots = if cell.column <= dotted { 0b000_111 } else { 0 }
+      Cell { ..cell, expected, found: if cell.column <= last_lost { 0 } else { expected } }
+    }))
+  }
+
+  sheets
+}
+
+test "a relapse takes 6 wrong cells, and half as many as should have dots" {
+  (dotted, lost, last) = each((25, 13, 4), (25, 12, 3), (24, 12, 4), (8, 6, 4), (8, 5, 3))
+  expect spans_at(:line(25), with_line_of(dotted, lost)) == [(1, last)]
+}
+
+test "a relapse leaves out the source's mistakes" {
+  (in_source, last) = each((19, 4), (20, 3))
+  var west = with_line_of(25, in_source)[3]
+  west.machine = "west"
+  west.id.volume = "tale-west"
+  west.cells = Frozen.of(west.cells.value.map(cell => if cell.line < 25 {
+    Cell { ..cell, found: cell.expected }
+  } else {
+    cell
+  }))
+
+  expect spans_at(:line(25), with_line_of(25, 25) + [west]) == [(1, last)]
+}
+
+test "a relapse counts the cells where a column crosses a lost line" {
+  var sheets = full_sheets("east", "tale", 9, (_, cell) => cell.found)
+  for edit sheet in sheets {
+    page = sheet.id.page
+    sheet.cells = Frozen.of(sheet.cells.value.filter(cell => cell.line <= 6).map(cell => {
+      is_lost = page == 9 or if page <= 3 { cell.column == 1 } else { page >= 6 and cell.line == 6 }
+      Cell { ..cell, expected: 0b000_111, found: if is_lost { 0 } else { 0b000_111 } }
+    }))
+  }
+
+  expect spans_at(:column(1), sheets) == [(1, 9)] and spans_at(:line(6), sheets) == [(6, 9)]
+}
+
+test "clipped lines that look like failing pins are still a relapse" {
+  first_clipped = each(20..26)
+  sheets = full_sheets("east", "tale", 70, (page, cell) => {
+    is_clipped = if page == 70 {
+      cell.line >= first_clipped
+    } else {
+      page % 20 == 10 and cell.line == 25
+    }
+
+    losing(0b001_001, cell, is_clipped)
+  })
+
+  expect spans_at(:line(25), sheets) == [(10, 70)]
+}
