@@ -1,9 +1,11 @@
-// Scenes in which more is wrong than one fault explains. East embosses v1 and then v2.
+// Scenes in which more is wrong than one fault explains.
 
 import json { Json }
 import server/scenarios
 import ./braille { Cell, Dots }
-import ./clients { Page, client, post_checks, post_repair, to_inspect }
+import ./clients {
+  Page, blank_line, client, full_line, post_checks, post_correction, post_repair, to_inspect,
+}
 import ./january { ShownSheet, emboss, january, only_cause, right, shown_causes }
 import ./main
 import ./samples { losing }
@@ -12,9 +14,14 @@ with scenarios
 
 const every_dot: Dots = 0b111_111
 
-fn with_two_volumes(scene: fn()) {
+fn with_server(scene: fn()) {
   settings = clients.token_settings()
-  scenarios.run(main.main, settings: settings.map(setting => setting[..]), () => {
+  scenarios.run(main.main, settings: settings.map(setting => setting[..]), scene)
+}
+
+// East embosses v1 on 1 January, and v2 on the 3rd.
+fn with_two_volumes(scene: fn()) {
+  with_server(() => {
     emboss("east", "v1", "s1", 1)
     emboss("east", "v2", "s2", 3)
     scene()
@@ -192,5 +199,70 @@ test "a line's repair stands if other lines are lost, or a pin dies" {
     } else {
       expect causes() == [repaired] and to_inspect().is_empty()
     }
+  })
+}
+
+// Expects that page 1 of v2 said nothing of the one cause, and that page 2 does.
+fn expect_only_page_2_to_clear(part: Str) {
+  unread_in_v1 = "v1 1-9 11-19 21-29 31-100"
+  expect only_cause().status == "open" and to_inspect() == ["v2 2-100", unread_in_v1]
+  repair_between_volumes(part)
+  expect only_cause().status == "awaiting_check" and to_inspect() == ["v2 2-100", unread_in_v1]
+
+  check_pages("v2", [2], (_, cell) => cell.found)
+  expect only_cause().clear_after == ShownSheet { volume: "v2", page: 2 }
+  expect only_cause().status == "repaired" and to_inspect() == [unread_in_v1]
+}
+
+test "a wholly blank page doesn't end a stuck pin, or confirm its repair" {
+  with_two_volumes(() => {
+    check_pages("v1", [10, 20, 30], (_, cell) => cell.found | 0b100_000)
+    check_pages("v2", [1], (_, _) => 0)
+    expect only_cause().kind == "extra_dot"
+    expect_only_page_2_to_clear("pin_6")
+  })
+}
+
+test "a line of spaces doesn't end a line's slipping sideways, or confirm its repair" {
+  top = copy right[..24]
+  slipped = top + [" " + full_line.trim_suffix("⠗")]
+  spaces = top + [blank_line]
+  with_two_volumes(() => {
+    pages = [10, 20, 30].map(page => Page { page, expected: right, found: slipped })
+    expect post_checks("pia", "v1", pages).status() == 201
+    expect post_checks("pia", "v2", [Page { page: 1, expected: spaces, found: spaces }]).status()
+      == 201
+    expect only_cause().kind == "paper_feed"
+    expect_only_page_2_to_clear("feed")
+  })
+}
+
+fn losing_in_first_cell(dots: Dots, cell: Cell) -> Dots {
+  losing(dots, cell, (cell.line, cell.column) == (1, 1))
+}
+
+test "a copy that's blank, or even more wrong in that cell, doesn't confirm a correction" {
+  is_blank = each(true, false)
+  with_server(() => {
+    for day in 1..=6 {
+      emboss(if day == 2 { "west" } else { "east" }, "c{day}", "tale", day)
+    }
+
+    for volume in ["c1", "c2"] {
+      check_pages(volume, [7], (_, cell) => losing_in_first_cell(0b000_010, cell))
+    }
+
+    expect post_correction("tale", 7, january(4, "07:00")).status() == 201
+    check_pages("c5", [7], (_, cell) => if is_blank {
+      0
+    } else {
+      losing_in_first_cell(0b000_110, cell)
+    })
+
+    expect only_cause().status == "awaiting_check"
+    expect to_inspect() == ["c3 7-7", "c4 7-7", "c6 7-7"]
+
+    check_pages("c6", [7], (_, cell) => cell.found)
+    expect only_cause().status == "repaired" and to_inspect() == ["c3 7-7"]
   })
 }
