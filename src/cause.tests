@@ -63,6 +63,25 @@ test "any copy that has none of a page's mistakes confirms its correction" {
   expect not is_confirmed_by(short_sheet("north", "poem", 7, "⠇⠇", "⠇⠇"))
 }
 
+// A cell of a line of 12, and what was found there.
+data Slip { at: Size, found: braille.Dots } where at < 12
+type Slips = List<Slip> where it.size <= 5
+
+test "a copy confirms a correction just when it's right where the mistake was, and isn't ruined" (
+  slips: Slips,
+  is_ruined: Bool,
+) {
+  var later = short_sheet("north", "tale", 7, "⠇".repeat(12), "⠇".repeat(12))
+  later.cells.edit_value(cells => {
+    for slip in slips { cells[slip.at].found = slip.found }
+    if is_ruined {
+      for edit cell in cells[6..] { cell.found = 0 }
+    }
+  })
+
+  expect is_confirmed_by(later) == not (is_ruined or later.cells.value[0].is_wrong())
+}
+
 test "only a correction of its own page covers a transcription mistake" {
   other = each(repair.Target.source("tale", 8), :source("poem", 7), :machine("east", :all))
   expect not is_confirmed_by(short_sheet("east", "tale", 7, "⠇⠇", "⠇⠇"), other)

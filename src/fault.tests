@@ -586,3 +586,57 @@ test "a page whose missing dots are feed trouble confirms a pin's repair" {
 
   expect repaired_at(sheets, [repair_of("east", :pin_3, 3)]) == [none, samples.at_hour(3)]
 }
+
+// A ruined page is wrong in one cell in so many.
+type OneIn = Int where 1 <= it <= 4
+
+test "a ruined page is no fault's bound and confirms no repair, though it spares the fault" (
+  one_in: OneIn,
+  seed: u8,
+) {
+  pattern = each(Pattern.line(8), Pattern.column(8), :spot(8, 8), :missing_dot(3), :extra_dot(6))
+  var luck = random.new(seed)
+  sheets = full_sheets("east", "tale", 9, (page, cell) => {
+    if page is 2..=8 {
+      return if pattern is :spot(_, _) and pattern.covers(cell) {
+        cell.found ^ every_dot
+      } else {
+        struck(cell, pattern)
+      }
+    }
+
+    garbled = Cell { ..cell, found: u8(luck.below(64)) }
+    if luck.below(one_in) > 0 or pattern.shows_in(garbled) { cell.found } else { garbled.found }
+  })
+
+  found = find_faults(sheets, source.find_mistakes(sheets), [repair_of("east", :all, 9)])
+    .filter(it => it.pattern == pattern)
+  expect found.map(it => (it.window, it.outcome.repaired_at))
+    == [(Window { clear_before: none, clear_after: none }, none)]
+}
+
+test "feed trouble that loses dots is cleared only by a page that should have one of them there" (
+  lost: SomeDots,
+  added: Dots,
+  next_text: Dots,
+) {
+  place = each(Pattern.line(25), Pattern.column(40))
+  var sheets = full_sheets("east", "tale", 6, (_, cell) => cell.found)
+  for edit sheet in sheets {
+    is_next = sheet.id.page == 6
+    sheet.cells = Frozen.of(sheet.cells.value.map(cell => {
+      if not place.covers(cell) { return cell }
+      if is_next {
+        return Cell { ..cell, expected: next_text, found: next_text }
+      }
+
+      Cell { ..cell, found: (cell.found | added) & ~lost }
+    }))
+  }
+
+  found = find_faults(sheets, source.find_mistakes(sheets), [repair_of("east", :feed, 6)])
+  is_cleared = (next_text & lost) != 0
+  expect found.map(
+    it => (it.pattern, it.window.clear_after is not none, it.outcome.repaired_at is not none)
+  ) == [(place, is_cleared, is_cleared)]
+}
