@@ -46,8 +46,28 @@ pub spec fn chances_on(page: Evidence, episode: Episode, stretch: [Evidence]) ->
   })
 }
 
-// `at_risk` has an answer for each cell that may be expected.
-pub type Damage { episode: Episode, at_risk: [Bool; 64] }
+// Rule 8: whether a page that's without the fault says anything of it. A ruined page doesn't, and
+// nor does one that should have none of the dots that feed trouble loses.
+pub spec fn is_telling(page: Evidence, episode: Episode, stretch: [Evidence]) -> Bool {
+  spoiled = spoiled_in(stretch, episode)
+  not page.is_ruined
+    and if episode.pattern is :line(_) | :column(_) | :spot(_, _)
+        and any dot in 1..7 { is_usual(tally.missing(spoiled, dot), spoiled) } {
+          any cell in page.cells.value {
+            episode.pattern.covers(cell) and could_lose(cell.expected, spoiled)
+          }
+        }
+}
+
+spec fn could_lose(expected: Dots, spoiled: [Cell]) -> Bool {
+  any dot in 1..7 {
+    has_dot(expected, dot) and is_usual(tally.missing(spoiled, dot), spoiled)
+  }
+}
+
+// `at_risk` has an answer for each cell that may be expected. `lost` has the dots that the fault
+// loses.
+pub type Damage { episode: Episode, at_risk: [Bool; 64], lost: Dots }
 
 pub spec fn Damage.is_of(self, episode: Episode, stretch: [Evidence]) -> Bool {
   @episode == episode and every expected: Dots {
@@ -63,10 +83,23 @@ pub fn Damage.new(episode: Episode, stretch: [Evidence]) -> Damage {
     page.cells.value.filter(cell => is_shown and episode.pattern.shows_in(cell))
   })
 
-  Damage { episode, at_risk: cells_at_risk(spoiled) }
+  var counts = [tally.DotCount {}; 6]
+  for at in 0..6 { counts[at] = tally.count_dot(spoiled, at + 1) }
+  Damage { episode, at_risk: cells_at_risk(spoiled, counts), lost: dots_lost(counts) }
 }
 
-fn cells_at_risk(spoiled: [Cell]) -> [Bool; 64] {
+fn dots_lost(counts: [tally.DotCount; 6]) -> Dots {
+  least = least_usual(counts)
+  var lost: Dots = 0
+  for at in 0..6 {
+    if counts[at].missing >= least { lost |= u8(1) << at }
+  }
+
+  lost
+}
+
+fn cells_at_risk(spoiled: [Cell], counts: [tally.DotCount; 6]) -> [Bool; 64] {
+  proved require every at in 0..6 { tally.is_count_of(counts[at], spoiled, at + 1) }
   claim every expected: Dots { result[expected] == is_at_risk(expected, spoiled) }
 
   // Blank cells say nothing of a fault that was never seen in one.
@@ -74,8 +107,6 @@ fn cells_at_risk(spoiled: [Cell]) -> [Bool; 64] {
     any cell in spoiled { cell.expected == 0 }
   }
 
-  var counts = [tally.DotCount {}; 6]
-  for at in 0..6 { counts[at] = tally.count_dot(spoiled, at + 1) }
   least = least_usual(counts)
   prove every times: Int { is_usual(times, spoiled) == (times >= least) }
 
@@ -115,7 +146,21 @@ pub fn Damage.count_chances(self, page: Evidence) -> Size {
   )
 }
 
+pub fn Damage.is_told_by(self, page: Evidence) -> Bool {
+  claim every stretch: List<Evidence> {
+    if @is_of(@episode, stretch) { result == is_telling(page, @episode, stretch) }
+  }
+
+  if page.is_ruined { return false }
+  pattern = @episode.pattern
+  if not pattern.is_place() or @lost == 0 { return true }
+  page.cells.value.any(cell => pattern.covers(cell) and (cell.expected & @lost) != 0)
+}
+
 // Whether a page is clear of the fault, and the fault would have shown on it.
 pub fn Damage.is_cleared_by(self, page: Evidence) -> Bool {
-  not @episode.shows_on(page) and not @episode.may_hide_on(page) and @count_chances(page) > 0
+  not @episode.shows_on(page)
+    and not @episode.may_hide_on(page)
+    and @is_told_by(page)
+    and @count_chances(page) > 0
 }

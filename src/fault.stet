@@ -102,6 +102,9 @@ fn look_for(search: Search, round: Int, edit machines: List<Machine>) {
   for at, pages in take views {
     episodes = leads[at].episodes_in(pages, search)
     machines[at].searches[Int(search)] = Searched { others: others[at], episodes }
+    for ruin in leads[at].sightings.get(:anywhere) else [] {
+      machines[at].pages.edit_value(marked => { marked[ruin.first].is_ruined = true })
+    }
   }
 }
 

@@ -51,6 +51,8 @@ pub fn Pattern.shows_in(self, cell: Cell) -> Bool {
 
 pub fn Pattern.is_pin(self) -> Bool { self is :missing_dot(_) | :extra_dot(_) }
 
+pub fn Pattern.is_place(self) -> Bool { self is :line(_) | :column(_) | :spot(_, _) }
+
 // A pin's own dot, or all six for any other fault.
 pub fn Pattern.dots(self) -> Dots {
   if self is :missing_dot(dot) | :extra_dot(dot) { u8(1) << (dot - 1) } else { 0b111_111 }
@@ -113,6 +115,7 @@ pub data Extent { cells: Size, dotted: Size }
 // `wrong` repeats the wrong ones of `cells`, since the search for each fault's bounds reads them.
 // `confirmed` has the patterns that were sighted here, and that another copy of the page is clear
 // of. `relapses` has the places that were lost here again, where that doesn't stand out.
+// `is_ruined` is set last, since it depends on what all the other faults explain.
 pub type Evidence {
   pub readonly id: SheetId,
   pub readonly source: Text,
@@ -121,6 +124,7 @@ pub type Evidence {
   pub readonly extent: Extent,
   pub confirmed: List<Pattern> = [],
   pub relapses: List<Pattern> = [],
+  pub is_ruined: Bool = false,
   counts: Counts,
   pub readonly wrong: List<Cell>,
   rivals: List<Rival> = [],

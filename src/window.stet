@@ -304,6 +304,7 @@ fn Doubt.is_lifted_by(edit self, page: Evidence, episode: Episode, is_outside: B
   spec chances = (old @damage).count_chances(page)
   spec counts = is_outside
     and not episode.may_hide_on(page)
+    and (old @damage).is_told_by(page)
     and spoiled_cells(page, episode) == 0
     and chances > 0
   claim identical(self, Doubt { ..old self, clear_pages: @clear_pages, clear_cells: @clear_cells })
@@ -327,7 +328,7 @@ fn Doubt.is_lifted_by(edit self, page: Evidence, episode: Episode, is_outside: B
     return false
   }
 
-  if not is_outside or episode.may_hide_on(page) { return false }
+  if not is_outside or episode.may_hide_on(page) or not @damage.is_told_by(page) { return false }
   spared = @damage.count_chances(page)
   if spared == 0 { return false }
 

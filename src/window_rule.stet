@@ -55,6 +55,7 @@ pub spec fn is_witness(at: Int, episode: Episode, pages: [Evidence]) -> Bool {
     and is_clear(pages[at], episode)
     and chances_at(at, episode, pages) > 0
     and not episode.may_hide_on(pages[at])
+    and damage.is_telling(pages[at], episode, pages[episode.first..episode.last + 1])
 }
 
 spec data ClearRow { pages: Int = 0, cells: Int = 0 }
