@@ -55,14 +55,24 @@ spec fn Cause.is_in_text_of(self, sheet: Sheet) -> Bool {
   self is :source(found) and found.source == sheet.source and found.page == sheet.id.page
 }
 
-// Rule 11: it takes a correction of its page, and a later copy with none of its mistakes.
-spec fn Cause.rests_on(self, repairs: [Repair], sheets: [Sheet], mistakes: SourceMistakes) -> Bool {
+// Rule 11: it takes a correction of its page, and a later copy that's right wherever its mistakes
+// were, and isn't ruined.
+spec fn Cause.rests_on(
+  self,
+  repairs: [Repair],
+  sheets: [Sheet],
+  mistakes: SourceMistakes,
+  ruined: Set<SheetId>,
+) -> Bool {
   if self is :source(found) and found.outcome.repaired_at is some(at) {
     (any repair in repairs {
       repair.at == at and repair.corrects(found.source, found.page)
     })
       and any sheet in sheets {
-        @is_in_text_of(sheet) and sheet.id.embossed_at >= at and not mistakes.affect(sheet)
+        @is_in_text_of(sheet)
+          and sheet.id.embossed_at >= at
+          and not mistakes.may_be_in(sheet)
+          and not ruined.has(sheet.id)
       }
   }
 }
@@ -82,18 +92,24 @@ pub fn find_causes(sheets: [Sheet], repairs: [Repair]) -> List<Cause> {
     }
   }
 
-  claim every found in fault.find_faults(sheets, source.find_mistakes(sheets), repairs) {
+  claim every found in fault.diagnose(sheets, source.find_mistakes(sheets), repairs).faults {
     any cause in result { cause is :machine(listed) and identical(listed, found) }
   }
 
   mistakes = source.find_mistakes(sheets)
-  var causes = fault.find_faults(sheets, mistakes, repairs).map(found => Cause.machine(found))
-  causes.append(source_causes(sheets, mistakes, repairs))
+  diagnosis = fault.diagnose(sheets, mistakes, repairs)
+  var causes = diagnosis.faults.map(found => Cause.machine(found))
+  causes.append(source_causes(sheets, mistakes, repairs, diagnosis.ruined))
   causes.sort_by(cause => (cause is :source(_), -cause.first_seen().embossed_at.micros()))
   causes
 }
 
-fn source_causes(sheets: [Sheet], mistakes: SourceMistakes, repairs: [Repair]) -> List<Cause> {
+fn source_causes(
+  sheets: [Sheet],
+  mistakes: SourceMistakes,
+  repairs: [Repair],
+  ruined: Set<SheetId>,
+) -> List<Cause> {
   claim every sheet in sheets {
     if mistakes.affect(sheet) {
       any cause in result { cause.is_in_text_of(sheet) }
@@ -104,14 +120,18 @@ fn source_causes(sheets: [Sheet], mistakes: SourceMistakes, repairs: [Repair]) -
     any sheet in sheets { cause.is_in_text_of(sheet) and mistakes.affect(sheet) }
   }
 
-  claim every cause in result { cause.rests_on(repairs, sheets, mistakes) }
+  claim every cause in result { cause.rests_on(repairs, sheets, mistakes, ruined) }
 
   var causes = List<Cause>()
   affected = sheets.filter(sheet => mistakes.affect(sheet))
   by_page = affected.group_by(sheet => (sheet.source, sheet.id.page))
   corrections = repair.corrections_in(repairs)
   clear_copies = sheets
-    .filter(sheet => corrections.has((sheet.source, sheet.id.page)) and not mistakes.affect(sheet))
+    .filter(
+      sheet => corrections.has((sheet.source, sheet.id.page))
+        and mistakes.are_gone_from(sheet)
+        and not ruined.has(sheet.id)
+    )
     .group_by(sheet => (sheet.source, sheet.id.page))
   for place, copies in by_page {
     invariant every sheet in affected {
@@ -122,12 +142,15 @@ fn source_causes(sheets: [Sheet], mistakes: SourceMistakes, repairs: [Repair]) -
       any sheet in affected { cause.is_in_text_of(sheet) }
     }
 
-    invariant every cause in causes { cause.rests_on(repairs, sheets, mistakes) }
+    invariant every cause in causes { cause.rests_on(repairs, sheets, mistakes, ruined) }
 
     (times, clear) = (corrections.get(place) else [], clear_copies.get(place) else [])
     found = Cause.source(mistranscribed(copies, mistakes, times, clear))
     prove every sheet in copies { sheet.source == place.0 and sheet.id.page == place.1 }
-    prove every sheet in clear { found.is_in_text_of(sheet) and not mistakes.affect(sheet) }
+    prove every sheet in clear {
+      found.is_in_text_of(sheet) and not mistakes.may_be_in(sheet) and not ruined.has(sheet.id)
+    }
+
     prove every sheet in clear {
       any other in sheets { identical(other, sheet) }
     }
@@ -136,14 +159,14 @@ fn source_causes(sheets: [Sheet], mistakes: SourceMistakes, repairs: [Repair]) -
       any repair in repairs { repair.at == at and repair.corrects(place.0, place.1) }
     }
 
-    prove found.rests_on(repairs, sheets, mistakes)
+    prove found.rests_on(repairs, sheets, mistakes, ruined)
     causes.push(found)
   }
 
   causes
 }
 
-// `copies` have some of the page's mistakes, and `clear_copies` have none.
+// `copies` have some of the page's mistakes, and `clear_copies` show that they're gone.
 fn mistranscribed(
   copies: [Sheet],
   mistakes: SourceMistakes,

@@ -56,9 +56,9 @@ fn is_confirmed_by(take later: Sheet, corrected: repair.Target = :source("tale",
   found.outcome().repaired_at == at_hour(1)
 }
 
-test "any copy that has none of a page's mistakes confirms its correction" {
-  expect is_confirmed_by(short_sheet("north", "tale", 7, "⠇⠇", each("⠇⠇", "⠅⠇", "⠇⠃")))
-  expect not is_confirmed_by(short_sheet("north", "tale", 7, "⠇⠇", "⠃⠇"))
+test "any copy that's right where a page's mistakes were confirms its correction" {
+  expect is_confirmed_by(short_sheet("north", "tale", 7, "⠇⠇", each("⠇⠇", "⠇⠃")))
+  expect not is_confirmed_by(short_sheet("north", "tale", 7, "⠇⠇", each("⠃⠇", "⠅⠇")))
   expect not is_confirmed_by(short_sheet("north", "tale", 8, "⠇⠇", "⠇⠇"))
   expect not is_confirmed_by(short_sheet("north", "poem", 7, "⠇⠇", "⠇⠇"))
 }

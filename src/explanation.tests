@@ -3,11 +3,10 @@
 import random
 import ./books { Layout, book }
 import ./braille { Cell, Dot, Dots }
-import ./fault { Fault, find_faults }
+import ./fault { Fault }
 import ./pattern { Pattern }
-import ./samples { full_sheets, losing }
+import ./samples { find_faults, full_sheets, losing }
 import ./sheet { Sheet }
-import ./source
 
 const top_dots: Dots = 0b001_001
 const every_dot: Dots = 0b111_111
@@ -37,7 +36,7 @@ fn with_pins(take sheets: List<Sheet>, pins: [Pin]) -> List<Sheet> {
 
 // The faults of this pattern, each as its pages from `clear_before` to `clear_after`.
 fn spans_of(pattern: Pattern, sheets: [Sheet]) -> List<(Int?, Int, Int, Int?)> {
-  find_faults(sheets, source.find_mistakes(sheets)).filter(it => it.pattern == pattern).map(span_of)
+  find_faults(sheets).filter(it => it.pattern == pattern).map(span_of)
 }
 
 fn span_of(found: Fault) -> (Int?, Int, Int, Int?) {
@@ -68,7 +67,7 @@ fn Timing.has(self, page: Int) -> Bool {
 fn Fault.is_feed_trouble(self) -> Bool { @pattern is :line(_) | :column(_) | :spot(_, _) }
 
 fn feed_trouble_in(sheets: [Sheet]) -> List<Fault> {
-  find_faults(sheets, source.find_mistakes(sheets)).filter(it => it.is_feed_trouble())
+  find_faults(sheets).filter(it => it.is_feed_trouble())
 }
 
 data Place { is_line: Bool, number: u8 } where 1 <= number <= 25

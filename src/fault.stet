@@ -42,20 +42,19 @@ spec fn Fault.rests_on(self, repairs: [Repair]) -> Bool {
   }
 }
 
+// The machines' faults, and their sheets that are ruined.
+pub data Diagnosis { faults: List<Fault>, ruined: Set<SheetId> }
+
 // The repairs decide each fault's `outcome` and nothing else. They're judged here because a check
-// has to be clear by the cells that no earlier kind of fault explains, and those aren't kept.
-pub fn find_faults(
-  sheets: [Sheet],
-  mistakes: SourceMistakes,
-  repairs: [Repair] = [],
-) -> List<Fault> {
+// has to be clear by the cells that no other fault explains, and those aren't kept.
+pub fn diagnose(sheets: [Sheet], mistakes: SourceMistakes, repairs: [Repair] = []) -> Diagnosis {
   // No machine is blamed or cleared by a check of another's work.
-  claim every found in result {
+  claim every found in result.faults {
     found.names_only(id => sheets.any(sheet => sheet.id == id and sheet.machine == found.machine))
   }
 
   // Rule 11: it takes a repair that covers the fault, and a check of its machine's later work.
-  claim every found in result {
+  claim every found in result.faults {
     found.rests_on(repairs)
       and if found.outcome.repaired_at is some(at) {
         sheets.any(sheet => sheet.machine == found.machine and sheet.id.embossed_at >= at)
@@ -66,7 +65,10 @@ pub fn find_faults(
     .group_by(sheet => sheet.machine)
     .map((name, own) => Machine { name, pages: Frozen.of(evidence_of(own, mistakes)) })
   find_episodes(edit machines)
-  machines.flat_map(machine => machine.faults(repairs))
+  Diagnosis {
+    faults: machines.flat_map(machine => machine.faults(repairs)),
+    ruined: Set.of(machines.flat_map(machine => machine.ruined_sheets())),
+  }
 }
 
 // The answers seldom change after the third round. This stops any that go round in a circle.
@@ -161,6 +163,10 @@ fn Machine.faults(self, repairs: [Repair]) -> List<Fault> {
     pages = explanation.unexplained(@pages, last.others, search)
     last.episodes.map(found => fault_of(@name, found, pages.value, repairs))
   })
+}
+
+fn Machine.ruined_sheets(self) -> List<SheetId> {
+  @pages.value.filter_map(page => if page.is_ruined { page.id } else { none })
 }
 
 spec fn is_evidence_of(page: Evidence, sheet: Sheet, mistakes: SourceMistakes) -> Bool {

@@ -1,7 +1,7 @@
 import random
 import ./books { Layout, book }
 import ./braille { Cell, Dots }
-import ./samples { Planted, full_sheets, losing, sheets_with }
+import ./samples { Planted, find_faults, full_sheets, losing, sheets_with }
 
 const dot_3: Dots = 0b000_100
 const top_dots: Dots = 0b001_001
@@ -9,8 +9,7 @@ const every_dot: Dots = 0b111_111
 
 // Each fault's machine, pattern, and first and last page.
 fn faults(sheets: [Sheet]) -> List<(Text, Pattern, Int, Int)> {
-  find_faults(sheets, source.find_mistakes(sheets))
-    .map(it => (it.machine, it.pattern, it.first_seen.page, it.last_seen.page))
+  find_faults(sheets).map(it => (it.machine, it.pattern, it.first_seen.page, it.last_seen.page))
 }
 
 test "a dead pin is blamed on its own machine, whatever order the checks come in" {
@@ -80,7 +79,7 @@ test "a planted pin is found among stray errors, and its window takes in every p
   })
 
   checked = sheets.filter(sheet => sheet.id.page % 4 == 0)
-  found = find_faults(checked, source.find_mistakes(checked))
+  found = find_faults(checked)
   expect found.map(it => it.pattern) == [:missing_dot(3)]
   expect sheets[start - 1..start + 29].all(sheet => found[0].window.has(sheet.id))
   expect not found[0].window.has(sheets[0].id) and not found[0].window.has(sheets[79].id)
@@ -104,7 +103,7 @@ test "whatever keeps coming back is one fault, and no unchecked page is let off"
   history = pauses.map(pause => "?" + ".?".repeat(rarity * pause)).join("x")
   sheets = sheets_with(fault, history)
   checked = sheets.filter(sheet => history[sheet.id.page - 1] != '?')
-  found = find_faults(checked, source.find_mistakes(checked))
+  found = find_faults(checked)
   expect sheets.all(sheet => found.any(it => it.window.has(sheet.id)))
   expect found.map(it => it.pattern) == [fault.pattern()]
 }
@@ -118,7 +117,7 @@ test "a fault on one page in ten, at random, is one fault that takes in every un
   fault = each(Planted.all)
   sheets = sheets_with(fault, history)
   checked = sheets.filter(sheet => (sheet.id.page - 1) / 100 is 1 | 4 | 7)
-  found = find_faults(checked, source.find_mistakes(checked))
+  found = find_faults(checked)
   expect found.map(it => it.pattern) == [fault.pattern()]
   expect sheets.all(sheet => found[0].window.has(sheet.id))
 }
@@ -149,7 +148,7 @@ test "three or more ruined pages that count together are each in a cause, whatev
     losing(every_dot, cell, smudged.has(page) and (page + cell.line) % 40 + 1 == cell.column)
   })
 
-  found = find_faults(sheets, source.find_mistakes(sheets))
+  found = find_faults(sheets)
 
   // Lines that keep being lost are feed trouble, and then the rest may not ruin their page.
   var groups = List<List<Int>>()
@@ -184,7 +183,7 @@ const dot_6: Dots = 0b100_000
 
 // Expects one fault in a book of 140 pages, whose window takes in pages 61 to 80 but not the ends.
 fn expect_one_fault(sheets: [Sheet], expected: Pattern) {
-  found = find_faults(sheets, source.find_mistakes(sheets))
+  found = find_faults(sheets)
   expect found.map(it => it.pattern) == [expected]
   expect sheets[60..80].all(sheet => found[0].window.has(sheet.id))
   expect not found[0].window.has(sheets[0].id) and not found[0].window.has(sheets[139].id)
@@ -198,7 +197,7 @@ test "in a book, each dead pin is found, and bounded by the nearest clear pages"
     20,
     (page, cell) => losing(u8(1) << (dot - 1), cell, 6 <= page <= 13),
   )
-  found = find_faults(sheets, source.find_mistakes(sheets))
+  found = find_faults(sheets)
   expect found.map(it => (it.pattern, it.window.clear_before?.page, it.window.clear_after?.page))
     == [(:missing_dot(dot), some(5), some(14))]
 }
@@ -249,7 +248,7 @@ test "a place that's lost on every page is never called clear, whichever pages a
     .filter(
       sheet => 10 <= sheet.id.page <= 13 or checked.any(page => page % 30 + 1 == sheet.id.page)
     )
-  for found in find_faults(sheets, source.find_mistakes(sheets)) {
+  for found in find_faults(sheets) {
     expect found.window == Window { clear_before: none, clear_after: none }
   }
 }
@@ -264,7 +263,7 @@ test "a line of spaces clears a fault that adds dots to blanks, and not one that
     cell.found
   })
 
-  found = find_faults(sheets[7..], source.find_mistakes(sheets))
+  found = find_faults(sheets[7..])
   expect found.map(it => (it.pattern, it.window.clear_after?.page)) == [(:line(25), some(bound))]
 }
 
@@ -284,8 +283,7 @@ fn pages_ending_in(text: Text, emboss: fn(Int, Cell) -> Dots) -> List<Sheet> {
 
 // Each fault's pattern, and the page by which it's taken to be gone.
 fn endings(sheets: [Sheet]) -> List<(Pattern, Int?)> {
-  find_faults(sheets, source.find_mistakes(sheets))
-    .map(it => (it.pattern, it.window.clear_after?.page))
+  find_faults(sheets).map(it => (it.pattern, it.window.clear_after?.page))
 }
 
 test "one stray dot in a blank cell doesn't let a line of spaces clear a lost line" {
@@ -391,8 +389,7 @@ test "a fault on every page is never bounded, whichever pages another machine sp
   // Pages 4 to 6 are east's alone, so that there's a fault to find.
   west = full_sheets("west", "tale", 9, (_, cell) => struck(cell, pattern))
     .filter(sheet => is_copied[sheet.id.page - 1] and sheet.id.page is not 4..=6)
-  found =
-    find_faults(east + west, source.find_mistakes(east + west)).filter(it => it.machine == "east")
+  found = find_faults(east + west).filter(it => it.machine == "east")
   expect found.map(it => (it.pattern, it.window))
     == [(pattern, Window { clear_before: none, clear_after: none })]
 }
@@ -410,7 +407,7 @@ fn as_copies(take sheets: List<Sheet>, page: Int, machine: Text = "east") -> Lis
 
 // Each of east's faults, and the runs of its four pages from `clear_before` to `clear_after`.
 fn east_faults(sheets: [Sheet]) -> List<Text> {
-  find_faults(sheets, source.find_mistakes(sheets)).filter(it => it.machine == "east").map(it => {
+  find_faults(sheets).filter(it => it.machine == "east").map(it => {
     (before, after) = (it.window.clear_before?.run, it.window.clear_after?.run)
     "{it.pattern} {before else "open"} {it.first_seen.run} {it.last_seen.run} {after else "open"}"
   })
@@ -537,7 +534,7 @@ fn repair_of(machine: Text, part: repair.Part, hour: Int) -> Repair {
 }
 
 fn repaired_at(sheets: [Sheet], repairs: [Repair]) -> List<Moment?> {
-  find_faults(sheets, source.find_mistakes(sheets), repairs).map(it => it.outcome.repaired_at)
+  find_faults(sheets, repairs).map(it => it.outcome.repaired_at)
 }
 
 test "a repair covers only its own machine's faults of its own part" {
@@ -609,8 +606,7 @@ test "a ruined page is no fault's bound and confirms no repair, though it spares
     if luck.below(one_in) > 0 or pattern.shows_in(garbled) { cell.found } else { garbled.found }
   })
 
-  found = find_faults(sheets, source.find_mistakes(sheets), [repair_of("east", :all, 9)])
-    .filter(it => it.pattern == pattern)
+  found = find_faults(sheets, [repair_of("east", :all, 9)]).filter(it => it.pattern == pattern)
   expect found.map(it => (it.window, it.outcome.repaired_at))
     == [(Window { clear_before: none, clear_after: none }, none)]
 }
@@ -634,7 +630,7 @@ test "feed trouble that loses dots is cleared only by a page that should have on
     }))
   }
 
-  found = find_faults(sheets, source.find_mistakes(sheets), [repair_of("east", :feed, 6)])
+  found = find_faults(sheets, [repair_of("east", :feed, 6)])
   is_cleared = (next_text & lost) != 0
   expect found.map(
     it => (it.pattern, it.window.clear_after is not none, it.outcome.repaired_at is not none)

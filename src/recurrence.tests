@@ -1,9 +1,7 @@
 import random
 import ./braille { Dots }
-import ./fault
-import ./samples { Planted, full_sheets, losing, sheets_with }
+import ./samples { Planted, find_faults, full_sheets, losing, sheets_with }
 import ./sheet { Sheet }
-import ./source
 
 const dot_3: Dots = 0b000_100
 const every_dot: Dots = 0b111_111
@@ -17,7 +15,7 @@ fn spelled_out(history: Str) -> Text {
 
 // Each fault's pages, as in "9 [10 30] open", from `clear_before` to `clear_after`.
 fn spans_in(sheets: [Sheet], pattern: Pattern) -> List<Text> {
-  found = fault.find_faults(sheets, source.find_mistakes(sheets))
+  found = find_faults(sheets)
   expect found.all(it => it.pattern == pattern)
   found.map(it => {
     bounds = [it.window.clear_before, it.window.clear_after].map(bound => if bound is some(id) {
@@ -140,7 +138,7 @@ test "every sighting that counts together with a cause's is in a cause, and no o
     + later.flat_map(it => it.words())
   history = spelled_out("x 201 {words.join(" ")} 201 x")
   sheets = sheets_with(planted, history)
-  found = fault.find_faults(sheets, source.find_mistakes(sheets))
+  found = find_faults(sheets)
   for page in 1..=history.size {
     if history[page - 1] != 'x' { continue }
     is_reported = found.any(it => {
@@ -164,7 +162,7 @@ test "pages that are bad all over don't hide feed trouble that comes and goes" {
     losing(every_dot, cell, page % 20 == 10 or (page % 40 == 1 and cell.line == 25))
   })
 
-  found = fault.find_faults(sheets, source.find_mistakes(sheets))
+  found = find_faults(sheets)
   expect found.map(it => (it.pattern, it.first_seen.page, it.last_seen.page))
     == [(:line(25), 1, 81), (:anywhere, 10, 70)]
   expect found.all(it => it.window.clear_before is none and it.window.clear_after is none)
@@ -176,7 +174,7 @@ test "an episode is kept, even if the longer stretch of its sightings doesn't st
     losing(every_dot, cell, page % 2 == 0 and page <= 180 and cell.line == lost_line)
   })
 
-  found = fault.find_faults(sheets, source.find_mistakes(sheets))
+  found = find_faults(sheets)
   expect found.map(it => it.pattern) == [:line(25), :anywhere]
   expect (found[0].last_seen.page, found[0].window.clear_after?.page) == (6, none)
 }

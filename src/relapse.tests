@@ -1,14 +1,12 @@
 import ./braille { Cell, Dots }
-import ./fault
-import ./samples { full_sheets, losing }
+import ./samples { find_faults, full_sheets, losing }
 import ./sheet { Sheet }
-import ./source
 
 const every_dot: Dots = 0b111_111
 
 // The first and last pages of each fault at this place.
 fn spans_at(place: Pattern, sheets: [Sheet]) -> List<(Int, Int)> {
-  fault.find_faults(sheets, source.find_mistakes(sheets))
+  find_faults(sheets)
     .filter(it => it.pattern == place and it.machine == "east")
     .map(it => (it.first_seen.page, it.last_seen.page))
 }

@@ -2,8 +2,15 @@
 
 import random
 import ./braille { Cell, Dots }
+import ./fault { Fault }
 import ./pattern { Pattern }
+import ./repair { Repair }
 import ./sheet { Sheet, SheetId }
+import ./source
+
+pub fn find_faults(sheets: [Sheet], repairs: [Repair] = []) -> List<Fault> {
+  fault.diagnose(sheets, source.find_mistakes(sheets), repairs).faults
+}
 
 pub fn at_hour(hour: Int) -> Moment { Moment.epoch() + 1h * hour }
 
@@ -78,7 +85,7 @@ fn Planted.emboss(self, cell: Cell, spoiled: Int, shift: Int) -> Dots {
 // A page of 8 lines of 8 cells for each letter, an hour apart, from page 1. The fault spoils 8
 // cells of an `x`, 3 of an `o` and none of a `.`. A `-` is a page of one cell, which couldn't show
 // it.
-pub fn sheets_with(fault: Planted, history: Str) -> List<Sheet> {
+pub fn sheets_with(planted: Planted, history: Str) -> List<Sheet> {
   var sheets = List<Sheet>(), shift = 0
   for at, letter in history.bytes {
     spoiled = match letter {
@@ -93,7 +100,7 @@ pub fn sheets_with(fault: Planted, history: Str) -> List<Sheet> {
     } else {
       List.filled_by(64, i => {
         perfect = Cell { line: u8(i / 8 + 1), column: u8(i % 8 + 1), expected: 0b111, found: 0b111 }
-        Cell { ..perfect, found: fault.emboss(perfect, spoiled, shift) }
+        Cell { ..perfect, found: planted.emboss(perfect, spoiled, shift) }
       })
     }
 

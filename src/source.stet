@@ -150,6 +150,23 @@ pub fn SourceMistakes.affect(self, sheet: Sheet) -> Bool {
   not @source_cells(sheet).is_empty()
 }
 
+// Whether a copy has a wrong cell, of any kind, at the place of one of its page's mistakes.
+pub spec fn SourceMistakes.may_be_in(self, sheet: Sheet) -> Bool {
+  any cell in sheet.cells.value {
+    cell.found != cell.expected
+      and @by_page.get((sheet.source, sheet.id.page)) is some(mistakes)
+      and any mistake in mistakes { mistake.line == cell.line and mistake.column == cell.column }
+  }
+}
+
+pub fn SourceMistakes.are_gone_from(self, sheet: Sheet) -> Bool {
+  claim result == not @may_be_in(sheet)
+
+  mistakes = @by_page.get((sheet.source, sheet.id.page)) else return true
+  places = Set.of(mistakes.map(mistake => (mistake.line, mistake.column)))
+  not sheet.cells.value.any(cell => cell.is_wrong() and places.has((cell.line, cell.column)))
+}
+
 // The rest of a sheet's cells, which are all that its machine is judged by.
 pub fn SourceMistakes.machine_cells(self, sheet: Sheet) -> Frozen<List<Cell>> {
   claim result.value == sheet.cells.value.filter(cell => not @explain(sheet, cell))
