@@ -2,6 +2,7 @@
 // gives the same thresholds in a user's words.
 
 import ./pattern { Evidence, Extent, Pattern, Reading }
+import ./braille { Cell }
 
 // The kinds of pattern, in the order that they're first searched for. Places come first, because
 // they're judged in a way that allows for failing pins, and pins aren't judged so for places.
@@ -135,7 +136,7 @@ pub fn looks_ruined(page: Evidence) -> Bool { are_ruinous(page.wrong_cells(), pa
 // Whether a line or a column is mostly wrong on this page, whatever the rest is like.
 pub fn is_lost(place: Pattern, page: Evidence) -> Bool {
   if place is not :line(_) | :column(_) { return false }
-  wrong = page.wrong.count(cell => place.covers(cell))
+  wrong = page.wrong.value.count(cell => place.covers(cell))
   wrong >= least_wrong_cells
     and 2 * wrong >= page.cells.value.count(cell => place.covers(cell) and cell.expected != 0)
 }
@@ -153,18 +154,23 @@ pub fn Search.sighted_on(self, page: Evidence) -> List<Pattern> {
 
   if self is :spots or page.wrong_cells() < least_wrong_cells { return [] }
 
-  // A place is a suspect once for each of its wrong cells, and most have too few to be worth
-  // reading.
-  var suspects = Map<Pattern, Int>()
-  for pattern in @suspects(page) { suspects.increment(pattern) }
-  if self is not :pins { suspects.retain((_, wrong) => wrong >= least_wrong_cells) }
+  // Most places have too few wrong cells to be worth reading.
+  if self is not :pins
+      and not has_bad_place(page, cell => if self is :lines { cell.line } else { cell.column }) {
+    return []
+  }
 
-  alone = [page]
-  suspects.keys().filter(pattern => @is_sighting(pattern.read(alone))) + page.relapses
+  @readings(page).filter(it => @is_sighting(it.1)).map(it => it.0) + page.relapses
+}
+
+fn has_bad_place(page: Evidence, number_of: fn(Cell) -> u8) -> Bool {
+  var wrong = [0; 256]
+  for cell in page.wrong.value { wrong[number_of(cell)] += 1 }
+  wrong.any(count => count >= least_wrong_cells)
 }
 
 pub fn Search.stands_out_on(self, page: Evidence, pattern: Pattern) -> Bool {
-  page.wrong.count(cell => pattern.shows_in(cell)) >= least_wrong_cells
+  page.wrong.value.count(cell => pattern.shows_in(cell)) >= least_wrong_cells
     and @is_sighting(pattern.read([page]))
 }
 
@@ -188,9 +194,9 @@ fn Search.least_wrong(self, reading: Reading) -> F64 { @least_rate * F64(reading
 fn Search.suspects(self, page: Evidence) -> List<Pattern> {
   if not page.has_errors() { return [] }
   match self {
-    :lines => page.wrong.map(cell => Pattern.line(cell.line))
-    :columns => page.wrong.map(cell => Pattern.column(cell.column))
-    :spots => page.wrong.map(cell => Pattern.spot(cell.line, cell.column))
+    :lines | :columns =>
+      @readings(page).filter(it => @is_shown_by(it.1)).map(it => it.0) + page.relapses
+    :spots => page.unusual_cells(times_usual).map(cell => Pattern.spot(cell.line, cell.column))
     :pins => {
       var pins = List<Pattern>()
       for dot in 1..=6 {
@@ -200,6 +206,17 @@ fn Search.suspects(self, page: Evidence) -> List<Pattern> {
       pins
     }
     :leftovers => [:anywhere]
+  }
+}
+
+fn Search.readings(self, page: Evidence) -> List<(Pattern, Reading)> {
+  match self {
+    :lines => page.read_each(cell => cell.line, line => :line(line))
+    :columns => page.read_each(cell => cell.column, column => :column(column))
+    :spots | :pins | :leftovers => {
+      alone = [page]
+      @suspects(page).map(pattern => (pattern, pattern.read(alone)))
+    }
   }
 }
 
@@ -292,7 +309,7 @@ spec fn are_different_text(a: Evidence, b: Evidence) -> Bool {
 fn is_in_enough_cells(pattern: Pattern, pages: [Evidence]) -> Bool {
   var text_cells = Set<(Text, Int, u8, u8)>()
   for page in pages {
-    for cell in page.wrong {
+    for cell in page.wrong.value {
       if not pattern.shows_in(cell) { continue }
       text_cells.add((page.source, page.id.page, cell.line, cell.column))
       if text_cells.size >= least_wrong_cells { return true }

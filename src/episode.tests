@@ -118,3 +118,28 @@ test "stray errors are up to 1% of all of a page's cells, unless they ruin it" {
   page = Evidence(page_losing(0, 0).id, "tale", Frozen.of(cells)).without(cell => cell.line == 7)
   expect are_strays(page.wrong_cells(), page.extent) == is_stray
 }
+
+// In one cell in so many, the dots in `lost` are taken out, and those in `added` put in.
+data Noise { lost: Dots, added: Dots, one_in: Int } where 1 <= one_in <= 100
+
+test "a page's suspects take in every place that it shows" (noises: [Noise; 2], seed: u8) {
+  var luck = random.new(seed)
+  page = evidence(1, (_, cell) => {
+    noise = noises[if cell.line == 1 or cell.column == 1 { 0 } else { 1 }]
+    if luck.below(noise.one_in) == 0 {
+      (cell.found & ~noise.lost) | noise.added
+    } else {
+      cell.found
+    }
+  })[0].with_rivals([:line(2)])
+
+  suspects = [Search.lines, Search.columns, Search.spots].flat_map(search => search.suspects(page))
+  for cell in page.wrong.value {
+    for place in [Pattern.line(cell.line), Pattern.column(cell.column)] {
+      expect suspects.has(place) == search_for(place).is_shown_by(place.read([page]))
+    }
+
+    spot = Pattern.spot(cell.line, cell.column)
+    expect suspects.has(spot) or not Search.spots.is_shown_by(spot.read([page.with_rivals([])]))
+  }
+}

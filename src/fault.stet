@@ -7,6 +7,7 @@ import ./episode { Episode, Search }
 import ./explanation
 import ./outcome { Outcome, Span }
 import ./pattern { Evidence, Pattern, Reading, are_in_order }
+import ./pin_errors
 import ./recurrence { Sightings }
 import ./repair { Repair }
 import ./sheet { Sheet, SheetId }
@@ -63,7 +64,7 @@ pub fn diagnose(sheets: [Sheet], mistakes: SourceMistakes, repairs: [Repair] = [
 
   var machines = sheets
     .group_by(sheet => sheet.machine)
-    .map((name, own) => Machine { name, pages: Frozen.of(evidence_of(own, mistakes)) })
+    .map((name, own) => Machine(name, Frozen.of(evidence_of(own, mistakes))))
   find_episodes(edit machines)
   Diagnosis {
     faults: machines.flat_map(machine => machine.faults(repairs)),
@@ -95,18 +96,13 @@ fn find_episodes(edit machines: List<Machine>) {
 fn look_for(search: Search, round: Int, edit machines: List<Machine>) {
   // Machines are judged by each other's copies, so all of their pages are needed at once.
   others = machines.map(machine => machine.others(search, round))
-  views = List.filled_by(
-    machines.size,
-    at => explanation.unexplained(machines[at].pages, others[at], search),
-  )
+  views = List.filled_by(machines.size, at => machines[at].pages_for(search, others[at]))
   all_pages = views.map(pages => pages.value[..])
   leads = all_pages.map(pages => Leads(pages, search, all_pages))
   for at, pages in take views {
     episodes = leads[at].episodes_in(pages, search)
-    machines[at].searches[Int(search)] = Searched { others: others[at], episodes }
-    for ruin in leads[at].sightings.get(:anywhere) else [] {
-      machines[at].pages.edit_value(marked => { marked[ruin.first].is_ruined = true })
-    }
+    machines[at].record(search, Searched { others: others[at], episodes })
+    if leads[at].sightings.get(:anywhere) is some(ruins) { machines[at].mark_ruined(ruins) }
   }
 }
 
@@ -122,8 +118,10 @@ fn Leads.new(pages: [Evidence], search: Search, all_pages: [[Evidence]]) -> Lead
 fn Leads.episodes_in(self, take pages: Frozen<List<Evidence>>, search: Search) -> List<Episode> {
   proved require are_in_order(pages.value)
 
-  for sighting in @confirmed {
-    pages.edit_value(marked => marked[sighting.first].confirmed.push(sighting.pattern))
+  if not @confirmed.is_empty() {
+    pages.edit_value(marked => {
+      for sighting in @confirmed { marked[sighting.first].confirmed.push(sighting.pattern) }
+    })
   }
 
   steady = join_unbroken(episode.find_episodes(pages.value, search), @sightings, pages.value)
@@ -133,12 +131,48 @@ fn Leads.episodes_in(self, take pages: Frozen<List<Evidence>>, search: Search) -
 // What a search last found, and the other episodes that it allowed for.
 data Searched { others: List<Episode> = [], episodes: List<Episode> = [] }
 
+// `pinless` is `pages` without the pins' scattered errors, which most of the searches start from.
 type Machine {
   name: Text,
   pages: Frozen<List<Evidence>>,
+  pinless: Frozen<List<Evidence>>,
   searches: List<Searched> = List.filled(Search.all.size, Searched {}),
 }
   claim are_in_order(@pages.value)
+
+fn Machine.new(name: Text, pages: Frozen<List<Evidence>>) -> Machine {
+  proved require are_in_order(pages.value)
+
+  Machine { name, pages, pinless: pages }
+}
+
+fn Machine.record(edit self, search: Search, take found: Searched) {
+  if search is :pins and found.episodes != @last(:pins).episodes {
+    @pinless = pin_errors.without_scattered(@pages, found.episodes)
+  }
+
+  @searches[Int(search)] = found
+}
+
+fn Machine.mark_ruined(edit self, ruins: [Episode]) {
+  @pages.edit_value(pages => {
+    for ruin in ruins { pages[ruin.first].is_ruined = true }
+  })
+
+  @pinless.edit_value(pages => {
+    for ruin in ruins { pages[ruin.first].is_ruined = true }
+  })
+}
+
+fn Machine.pages_for(self, search: Search, others: [Episode]) -> Frozen<List<Evidence>> {
+  pages = match search {
+    :pins => @pages
+    :lines | :columns | :spots => @pinless
+    :leftovers => pin_errors.without_all(@pinless, @last(:pins).episodes)
+  }
+
+  explanation.allowing_for(pages, others, search)
+}
 
 fn Machine.last(self, search: Search) -> read Searched { @searches[Int(search)] }
 
@@ -160,7 +194,7 @@ fn Machine.faults(self, repairs: [Repair]) -> List<Fault> {
   Search.all.flat_map(search => {
     last = @last(search)
     if last.episodes.is_empty() { return [] }
-    pages = explanation.unexplained(@pages, last.others, search)
+    pages = @pages_for(search, last.others)
     last.episodes.map(found => fault_of(@name, found, pages.value, repairs))
   })
 }
@@ -293,7 +327,7 @@ fn fault_of(machine: Str, found: Episode, pages: [Evidence], repairs: [Repair]) 
   stretch = pages[found.first..found.last + 1]
   showings = stretch.map(page => Showing {
     sheet: page.id,
-    wrong_cells: page.wrong.count(cell => found.pattern.shows_in(cell)),
+    wrong_cells: page.wrong.value.count(cell => found.pattern.shows_in(cell)),
   })
 
   bounds = window.window_of(found, pages)

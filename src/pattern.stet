@@ -105,8 +105,9 @@ fn Counts.subtract(edit self, part: Counts) {
   for at in 0..6 { @dots[at].subtract(part.dots[at]) }
 }
 
-// A known fault of the kind that's searched for, and the cells of a page that it spoiled.
-data Rival { pattern: Pattern, spoiled: Counts }
+// A known fault of the kind that's searched for, and for a place, the cells of a page that it
+// spoiled.
+data Rival { pattern: Pattern, spoiled: Counts = Counts {} }
 
 // How many cells a whole page has, explained or not, and how many of those should have dots.
 pub data Extent { cells: Size, dotted: Size }
@@ -126,12 +127,12 @@ pub type Evidence {
   pub relapses: List<Pattern> = [],
   pub is_ruined: Bool = false,
   counts: Counts,
-  pub readonly wrong: List<Cell>,
+  pub readonly wrong: Frozen<List<Cell>>,
   rivals: List<Rival> = [],
 }
   claim braille.is_in_reading_order(@cells.value)
   claim @counts.are_of(@cells.value)
-  claim @wrong == @cells.value.filter(cell => cell.is_wrong())
+  claim @wrong.value == @cells.value.filter(cell => cell.is_wrong())
 
 // Whether no page surely came before an earlier one in the list.
 pub spec fn are_in_order(pages: [Evidence]) -> Bool {
@@ -155,7 +156,7 @@ pub fn Evidence.new(
 
   counts = counts_of(cells.value)
   wrong = if counts.wrong == 0 { [] } else { cells.value.filter(cell => cell.is_wrong()) }
-  Evidence { id, source, cells, source_cells, extent, counts, wrong }
+  Evidence { id, source, cells, source_cells, extent, counts, wrong: Frozen.of(wrong) }
 }
 
 fn count_dotted(cells: [Cell]) -> Int { cells.count(cell => cell.expected != 0) }
@@ -187,7 +188,7 @@ pub fn Evidence.could_show(self, pattern: Pattern) -> Bool {
 pub fn Evidence.shows(self, pattern: Pattern) -> Bool {
   claim result == any cell in @cells.value { pattern.shows_in(cell) }
 
-  @wrong.any(cell => pattern.shows_in(cell))
+  @wrong.value.any(cell => pattern.shows_in(cell))
 }
 
 // Whether a mistake of the source's looks like this pattern's work. The machine isn't blamed for
@@ -197,7 +198,7 @@ pub fn Evidence.may_hide(self, pattern: Pattern) -> Bool {
 }
 
 // Drops the cells that something explains.
-pub fn Evidence.without(take self, is_explained: fn(Cell) -> Bool) -> Evidence {
+pub fn Evidence.without(self, is_explained: fn(Cell) -> Bool) -> Evidence {
   claim result.id == @id and result.source_cells == @source_cells and result.extent == @extent
   claim result.cells.value == @cells.value.filter(cell => not is_explained(cell))
 
@@ -206,24 +207,24 @@ pub fn Evidence.without(take self, is_explained: fn(Cell) -> Bool) -> Evidence {
 
 // Takes some dots out of each cell, both as it was expected and as it was found. They're then no
 // error, and no sign that a dot could have been lost there either.
-pub fn Evidence.without_dots(take self, dots_in: fn(Cell) -> Dots) -> Evidence {
+pub fn Evidence.without_dots(self, dots_in: fn(Cell) -> Dots) -> Evidence {
   claim result.id == @id and result.source_cells == @source_cells and result.extent == @extent
 
   @with_cells(@cells.value.map(cell => cell.without(dots_in(cell))))
 }
 
-fn Evidence.with_cells(take self, take cells: List<Cell>) -> Evidence {
+fn Evidence.with_cells(self, take cells: List<Cell>) -> Evidence {
   proved require braille.is_in_reading_order(cells)
 
   wrong = cells.filter(cell => cell.is_wrong())
-  Evidence { ..self, counts: counts_of(cells), wrong, cells: Frozen.of(cells) }
+  Evidence { ..self, counts: counts_of(cells), wrong: Frozen.of(wrong), cells: Frozen.of(cells) }
 }
 
 // Keeps these faults' errors, but doesn't let them make any other of their kind look usual.
 pub fn Evidence.with_rivals(take self, patterns: [Pattern]) -> Evidence {
-  rivals = patterns.map(pattern => Rival {
-    pattern,
-    spoiled: counts_of(@wrong.filter(cell => pattern.shows_in(cell))),
+  rivals = patterns.map(pattern => {
+    if pattern.is_pin() { return Rival { pattern } }
+    Rival { pattern, spoiled: counts_of(@wrong.value.filter(cell => pattern.shows_in(cell))) }
   })
 
   Evidence { ..self, rivals }
@@ -282,6 +283,16 @@ fn Evidence.counts_at(self, pattern: Pattern) -> Counts {
   }
 }
 
+// The counts that a place is compared with, which include its own.
+fn Evidence.counts_around(self, place: Pattern) -> Counts {
+  var counts = @counts
+  for rival in @rivals {
+    if rival.pattern != place { counts.subtract(rival.spoiled) }
+  }
+
+  counts
+}
+
 // Of the cells that a pattern covers (`chances`), how many show it (`wrong`), and how many would
 // have anyway, to judge by the other errors on the same pages (`usual`). `may_be_luck` is set if a
 // place could have had all of its errors by luck, however few there were elsewhere.
@@ -297,10 +308,7 @@ pub fn Pattern.read(self, pages: [Evidence]) -> Reading {
     invariant here.wrong_for(self) == pages[..at].sum(it => it.spoiled_cells(self))
 
     here.add(page.counts_at(self))
-    whole.add(page.counts)
-    for rival in page.rivals {
-      if rival.pattern != self and not @is_pin() { whole.subtract(rival.spoiled) }
-    }
+    if @is_place() { whole.add(page.counts_around(self)) }
   }
 
   match self {
@@ -317,6 +325,51 @@ pub fn Pattern.read(self, pages: [Evidence]) -> Reading {
     )
     :anywhere => Reading { chances: here.cells, wrong: here.wrong, usual: 0.0 }
   }
+}
+
+// Reads each line, or each column, that has a wrong cell. On a page that's wrong all over, this is
+// much faster than reading them one by one.
+pub fn Evidence.read_each(
+  self,
+  number_of: fn(Cell) -> u8,
+  place_of: fn(u8) -> Pattern,
+) -> List<(Pattern, Reading)> {
+  var positions: [u8?; 256] = [none; 256], groups = List<(u8, List<Cell>)>()
+  for cell in @wrong.value {
+    number = number_of(cell)
+    if positions[number] is not none { continue }
+    positions[number] = u8(groups.size)
+    groups.push((number, []))
+  }
+
+  for cell in @cells.value {
+    if positions[number_of(cell)] is some(at) { groups[at].1.push(cell) }
+  }
+
+  groups.map(((number, cells)) => {
+    place = place_of(number)
+    (place, read_place(counts_of(cells), @counts_around(place)))
+  })
+}
+
+// The wrong cells that may have over so many times the wrong dots that are usual on this page. It's
+// a quick test, which leaves out no spot that stands out.
+pub fn Evidence.unusual_cells(self, times_usual: F64) -> List<Cell> {
+  var if_wanted = [0.0; 6], if_not = [0.0; 6]
+  for at, count in @counts.dots {
+    // One of the errors may be the cell's own.
+    if_wanted[at] = tally.rate(count.missing - 1, count.should_have) else 0.0
+    if_not[at] = tally.rate(count.extra - 1, count.should_lack) else 0.0
+  }
+
+  @wrong.value.filter(cell => {
+    var usual = 0.0
+    for at in 0..6 {
+      usual += if has_dot(cell.expected, at + 1) { if_wanted[at] } else { if_not[at] }
+    }
+
+    F64((cell.expected ^ cell.found).count_ones()) > times_usual * usual
+  })
 }
 
 // The log of odds of about 1,000 to 1.
