@@ -55,8 +55,12 @@ spec fn Cause.is_in_text_of(self, sheet: Sheet) -> Bool {
   self is :source(found) and found.source == sheet.source and found.page == sheet.id.page
 }
 
-// Rule 11: it takes a correction of its page, and a later copy that's right wherever its mistakes
-// were, and isn't ruined.
+// Whether a copy is right wherever its page's mistakes were, and isn't ruined.
+spec fn is_clear_copy(sheet: Sheet, mistakes: SourceMistakes, ruined: Set<SheetId>) -> Bool {
+  not mistakes.may_be_in(sheet) and not ruined.has(sheet.id)
+}
+
+// Rule 11: it takes a correction of its page, and a later copy that's clear.
 spec fn Cause.rests_on(
   self,
   repairs: [Repair],
@@ -71,8 +75,7 @@ spec fn Cause.rests_on(
       and any sheet in sheets {
         @is_in_text_of(sheet)
           and sheet.id.embossed_at >= at
-          and not mistakes.may_be_in(sheet)
-          and not ruined.has(sheet.id)
+          and is_clear_copy(sheet, mistakes, ruined)
       }
   }
 }
@@ -126,13 +129,8 @@ fn source_causes(
   affected = sheets.filter(sheet => mistakes.affect(sheet))
   by_page = affected.group_by(sheet => (sheet.source, sheet.id.page))
   corrections = repair.corrections_in(repairs)
-  clear_copies = sheets
-    .filter(
-      sheet => corrections.has((sheet.source, sheet.id.page))
-        and mistakes.are_gone_from(sheet)
-        and not ruined.has(sheet.id)
-    )
-    .group_by(sheet => (sheet.source, sheet.id.page))
+  corrected = sheets.filter(sheet => corrections.has((sheet.source, sheet.id.page)))
+  clear_copies = clear_copies_in(corrected, mistakes, ruined)
   for place, copies in by_page {
     invariant every sheet in affected {
       _rest.has((sheet.source, sheet.id.page)) or any cause in causes { cause.is_in_text_of(sheet) }
@@ -148,7 +146,7 @@ fn source_causes(
     found = Cause.source(mistranscribed(copies, mistakes, times, clear))
     prove every sheet in copies { sheet.source == place.0 and sheet.id.page == place.1 }
     prove every sheet in clear {
-      found.is_in_text_of(sheet) and not mistakes.may_be_in(sheet) and not ruined.has(sheet.id)
+      found.is_in_text_of(sheet) and is_clear_copy(sheet, mistakes, ruined)
     }
 
     prove every sheet in clear {
@@ -164,6 +162,25 @@ fn source_causes(
   }
 
   causes
+}
+
+// For each page of text, the copies that could confirm its correction.
+fn clear_copies_in(
+  sheets: [Sheet],
+  mistakes: SourceMistakes,
+  ruined: Set<SheetId>,
+) -> Map<(Text, Int), List<Sheet>> {
+  claim every place, copies in result {
+    every sheet in copies {
+      (sheet.source, sheet.id.page) == place
+        and is_clear_copy(sheet, mistakes, ruined)
+        and any other in sheets { identical(other, sheet) }
+    }
+  }
+
+  sheets
+    .filter(sheet => mistakes.are_gone_from(sheet) and not ruined.has(sheet.id))
+    .group_by(sheet => (sheet.source, sheet.id.page))
 }
 
 // `copies` have some of the page's mistakes, and `clear_copies` show that they're gone.

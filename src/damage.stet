@@ -70,9 +70,12 @@ spec fn could_lose(expected: Dots, spoiled: [Cell]) -> Bool {
 pub type Damage { episode: Episode, at_risk: [Bool; 64], lost: Dots }
 
 pub spec fn Damage.is_of(self, episode: Episode, stretch: [Evidence]) -> Bool {
-  @episode == episode and every expected: Dots {
-    @at_risk[expected] == is_at_risk(expected, spoiled_in(stretch, episode))
-  }
+  spoiled = spoiled_in(stretch, episode)
+  @episode == episode
+    and (every expected: Dots { @at_risk[expected] == is_at_risk(expected, spoiled) })
+    and every dot in 1..7 {
+      has_dot(@lost, dot) == is_usual(tally.missing(spoiled, dot), spoiled)
+    }
 }
 
 pub fn Damage.new(episode: Episode, stretch: [Evidence]) -> Damage {
@@ -85,13 +88,20 @@ pub fn Damage.new(episode: Episode, stretch: [Evidence]) -> Damage {
 
   var counts = [tally.DotCount {}; 6]
   for at in 0..6 { counts[at] = tally.count_dot(spoiled, at + 1) }
-  Damage { episode, at_risk: cells_at_risk(spoiled, counts), lost: dots_lost(counts) }
+  least = least_usual(counts)
+  prove every times: Int { is_usual(times, spoiled) == (times >= least) }
+  Damage { episode, at_risk: cells_at_risk(spoiled, counts), lost: dots_lost(counts, least) }
 }
 
-fn dots_lost(counts: [tally.DotCount; 6]) -> Dots {
-  least = least_usual(counts)
+fn dots_lost(counts: [tally.DotCount; 6], least: Int) -> Dots {
+  claim every dot in 1..7 { has_dot(result, dot) == (counts[dot - 1].missing >= least) }
+
   var lost: Dots = 0
   for at in 0..6 {
+    invariant every dot in 1..7 {
+      has_dot(lost, dot) == (dot <= at and counts[dot - 1].missing >= least)
+    }
+
     if counts[at].missing >= least { lost |= u8(1) << at }
   }
 

@@ -154,19 +154,29 @@ pub fn Search.sighted_on(self, page: Evidence) -> List<Pattern> {
 
   if self is :spots or page.wrong_cells() < least_wrong_cells { return [] }
 
-  // Most places have too few wrong cells to be worth reading.
-  if self is not :pins
-      and not has_bad_place(page, cell => if self is :lines { cell.line } else { cell.column }) {
-    return []
+  if self is :pins {
+    alone = [page]
+    return @suspects(page).filter(pin => @is_sighting(pin.read(alone)))
   }
 
-  @readings(page).filter(it => @is_sighting(it.1)).map(it => it.0) + page.relapses
+  // Most pages have too few wrong cells at any one place to be worth reading.
+  var wrong = [0; 256]
+  for cell in page.wrong.value { wrong[@number_of(cell)] += 1 }
+  if wrong.all(count => count < least_wrong_cells) { return [] }
+  @places_on(page, reading => @is_sighting(reading))
 }
 
-fn has_bad_place(page: Evidence, number_of: fn(Cell) -> u8) -> Bool {
-  var wrong = [0; 256]
-  for cell in page.wrong.value { wrong[number_of(cell)] += 1 }
-  wrong.any(count => count >= least_wrong_cells)
+fn Search.number_of(self, cell: Cell) -> u8 {
+  if self is :lines { cell.line } else { cell.column }
+}
+
+// The lines, or else the columns, that pass this test on a page or are relapses there.
+fn Search.places_on(self, page: Evidence, passes: fn(Reading) -> Bool) -> List<Pattern> {
+  readings = page.read_each(
+    cell => @number_of(cell),
+    number => if self is :lines { :line(number) } else { :column(number) },
+  )
+  readings.filter(it => passes(it.1)).map(it => it.0) + page.relapses
 }
 
 pub fn Search.stands_out_on(self, page: Evidence, pattern: Pattern) -> Bool {
@@ -194,8 +204,7 @@ fn Search.least_wrong(self, reading: Reading) -> F64 { @least_rate * F64(reading
 fn Search.suspects(self, page: Evidence) -> List<Pattern> {
   if not page.has_errors() { return [] }
   match self {
-    :lines | :columns =>
-      @readings(page).filter(it => @is_shown_by(it.1)).map(it => it.0) + page.relapses
+    :lines | :columns => @places_on(page, reading => @is_shown_by(reading))
     :spots => page.unusual_cells(times_usual).map(cell => Pattern.spot(cell.line, cell.column))
     :pins => {
       var pins = List<Pattern>()
@@ -206,17 +215,6 @@ fn Search.suspects(self, page: Evidence) -> List<Pattern> {
       pins
     }
     :leftovers => [:anywhere]
-  }
-}
-
-fn Search.readings(self, page: Evidence) -> List<(Pattern, Reading)> {
-  match self {
-    :lines => page.read_each(cell => cell.line, line => :line(line))
-    :columns => page.read_each(cell => cell.column, column => :column(column))
-    :spots | :pins | :leftovers => {
-      alone = [page]
-      @suspects(page).map(pattern => (pattern, pattern.read(alone)))
-    }
   }
 }
 

@@ -2,7 +2,7 @@
 // page to its last, a line, a column or a spot explains its own cells.
 
 import ./episode { Episode, Search }
-import ./pattern { Evidence, Pattern }
+import ./pattern { Evidence, Pattern, are_same_sheets }
 import ./relapse
 
 // The pages as a search has to see them, given these episodes. Those of its own kind keep their
@@ -12,6 +12,8 @@ pub fn allowing_for(
   episodes: [Episode],
   search: Search,
 ) -> Frozen<List<Evidence>> {
+  claim are_same_sheets(result.value, pages.value)
+
   own = episodes.filter(found => episode.search_for(found.pattern) == search)
   others = episodes.filter(
     found => found.pattern.is_place() and episode.search_for(found.pattern) != search

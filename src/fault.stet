@@ -6,7 +6,7 @@ import ./copies
 import ./episode { Episode, Search }
 import ./explanation
 import ./outcome { Outcome, Span }
-import ./pattern { Evidence, Pattern, Reading, are_in_order }
+import ./pattern { Evidence, Pattern, Reading, are_in_order, are_same_sheets }
 import ./pin_errors
 import ./recurrence { Sightings }
 import ./repair { Repair }
@@ -65,7 +65,9 @@ pub fn diagnose(sheets: [Sheet], mistakes: SourceMistakes, repairs: [Repair] = [
   var machines = sheets
     .group_by(sheet => sheet.machine)
     .map((name, own) => Machine(name, Frozen.of(evidence_of(own, mistakes))))
+  prove every machine in machines { machine.has_only(sheets) }
   find_episodes(edit machines)
+  prove every machine in machines { machine.has_only(sheets) }
   Diagnosis {
     faults: machines.flat_map(machine => machine.faults(repairs)),
     ruined: Set.of(machines.flat_map(machine => machine.ruined_sheets())),
@@ -79,7 +81,9 @@ const max_rounds = 6
 // have changed. The last round leaves out the pins, so that places are always judged by the pins
 // that are reported.
 fn find_episodes(edit machines: List<Machine>) {
-  for round in 1..=max_rounds {
+  claim are_same_machines(machines, old machines)
+
+  for round in 1..max_rounds + 1 {
     for search in [Search.lines, Search.columns, Search.spots, Search.pins] {
       is_stale =
         machines.any(machine => machine.others(search, round) != machine.last(search).others)
@@ -94,6 +98,8 @@ fn find_episodes(edit machines: List<Machine>) {
 
 // Finds each machine's episodes of one kind.
 fn look_for(search: Search, round: Int, edit machines: List<Machine>) {
+  claim are_same_machines(machines, old machines)
+
   // Machines are judged by each other's copies, so all of their pages are needed at once.
   others = machines.map(machine => machine.others(search, round))
   views = List.filled_by(machines.size, at => machines[at].pages_for(search, others[at]))
@@ -138,7 +144,22 @@ type Machine {
   pinless: Frozen<List<Evidence>>,
   searches: List<Searched> = List.filled(Search.all.size, Searched {}),
 }
-  claim are_in_order(@pages.value)
+  claim are_in_order(@pages.value) and are_same_sheets(@pinless.value, @pages.value)
+
+// Whether each of its pages is one of its own sheets.
+spec fn Machine.has_only(self, sheets: [Sheet]) -> Bool {
+  every page in @pages.value {
+    sheets.any(sheet => sheet.id == page.id and sheet.machine == @name)
+  }
+}
+
+spec fn Machine.is_same_as(self, other: Machine) -> Bool {
+  @name == other.name and are_same_sheets(@pages.value, other.pages.value)
+}
+
+spec fn are_same_machines(these: [Machine], those: [Machine]) -> Bool {
+  these.size == those.size and every at in 0..these.size { these[at].is_same_as(those[at]) }
+}
 
 fn Machine.new(name: Text, pages: Frozen<List<Evidence>>) -> Machine {
   proved require are_in_order(pages.value)
@@ -147,6 +168,8 @@ fn Machine.new(name: Text, pages: Frozen<List<Evidence>>) -> Machine {
 }
 
 fn Machine.record(edit self, search: Search, take found: Searched) {
+  claim @is_same_as(old self)
+
   if search is :pins and found.episodes != @last(:pins).episodes {
     @pinless = pin_errors.without_scattered(@pages, found.episodes)
   }
@@ -155,16 +178,23 @@ fn Machine.record(edit self, search: Search, take found: Searched) {
 }
 
 fn Machine.mark_ruined(edit self, ruins: [Episode]) {
-  @pages.edit_value(pages => {
-    for ruin in ruins { pages[ruin.first].is_ruined = true }
-  })
+  claim @is_same_as(old self)
 
-  @pinless.edit_value(pages => {
-    for ruin in ruins { pages[ruin.first].is_ruined = true }
-  })
+  @pages = with_ruins(@pages, ruins)
+  @pinless = with_ruins(@pinless, ruins)
+}
+
+fn with_ruins(take pages: Frozen<List<Evidence>>, ruins: [Episode]) -> Frozen<List<Evidence>> {
+  claim are_same_sheets(result.value, (old pages).value)
+
+  var marked = pages.into_owned()
+  for ruin in ruins { marked[ruin.first].is_ruined = true }
+  Frozen.of(marked)
 }
 
 fn Machine.pages_for(self, search: Search, others: [Episode]) -> Frozen<List<Evidence>> {
+  claim are_same_sheets(result.value, @pages.value)
+
   pages = match search {
     :pins => @pages
     :lines | :columns | :spots => @pinless
@@ -190,13 +220,30 @@ table allows_for(search: Search, other: Search, round: Int) -> Bool {
   _                  | _          | _     => true
 }
 
+// Whether a fault is this machine's, and is judged by its pages alone.
+spec fn Machine.has_shown(self, found: Fault) -> Bool {
+  found.machine == @name
+    and found.names_only(id => @pages.value.any(page => page.id == id))
+    and if found.outcome.repaired_at is some(at) {
+      @pages.value.any(page => page.id.embossed_at >= at)
+    }
+}
+
 fn Machine.faults(self, repairs: [Repair]) -> List<Fault> {
-  Search.all.flat_map(search => {
+  claim every found in result { @has_shown(found) and found.rests_on(repairs) }
+
+  var faults = List<Fault>()
+  for search in Search.all {
     last = @last(search)
-    if last.episodes.is_empty() { return [] }
+    if last.episodes.is_empty() { continue }
     pages = @pages_for(search, last.others)
-    last.episodes.map(found => fault_of(@name, found, pages.value, repairs))
-  })
+    for found in last.episodes {
+      settled = recurrence.without_false_gap(found, pages.value)
+      faults.push(fault_of(@name, settled, pages.value, repairs))
+    }
+  }
+
+  faults
 }
 
 fn Machine.ruined_sheets(self) -> List<SheetId> {

@@ -141,6 +141,10 @@ pub spec fn are_in_order(pages: [Evidence]) -> Bool {
   }
 }
 
+pub spec fn are_same_sheets(these: [Evidence], those: [Evidence]) -> Bool {
+  these.size == those.size and every at in 0..these.size { these[at].id == those[at].id }
+}
+
 pub fn Evidence.new(
   id: SheetId,
   source: Text,

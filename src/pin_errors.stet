@@ -3,16 +3,20 @@
 
 import ./braille { Cell, Dots }
 import ./episode { Episode }
-import ./pattern { Evidence, Pattern }
+import ./pattern { Evidence, Pattern, are_same_sheets }
 
 // The pages without these pins' errors.
 pub fn without_all(pages: Frozen<List<Evidence>>, pins: [Episode]) -> Frozen<List<Evidence>> {
+  claim are_same_sheets(result.value, pages.value)
+
   if pins.is_empty() { return pages }
   Frozen.of(without(pages.value, failing_on(pages.value, pins)))
 }
 
 // The same, but errors that may be feed trouble stay in, since places are judged by these pages.
 pub fn without_scattered(pages: Frozen<List<Evidence>>, pins: [Episode]) -> Frozen<List<Evidence>> {
+  claim are_same_sheets(result.value, pages.value)
+
   if pins.is_empty() { return pages }
   var failing = failing_on(pages.value, pins)
   for found in pins { mark_crowds(found, pages.value, edit failing) }

@@ -28,10 +28,6 @@ pub fn with_sightings(
     }
   }
 
-  claim every fault in result {
-    if fault.first < fault.last and fault.is_on_every_page(pages) { fault.usual_gap == 0 }
-  }
-
   var faults = List<Episode>()
   all_signs = find_signs(episodes, sightings)
   for at, signs in all_signs {
@@ -50,13 +46,18 @@ pub fn with_sightings(
     )
   }
 
-  faults.map(fault => {
-    if fault.usual_gap > 0 and shows_on_every_page(fault, pages) {
-      Episode { ..fault, usual_gap: 0 }
-    } else {
-      fault
-    }
-  })
+  faults
+}
+
+// Takes away the usual gap of a fault that doesn't come and go.
+pub fn without_false_gap(fault: Episode, pages: [Evidence]) -> Episode {
+  claim if result.first < result.last and result.is_on_every_page(pages) { result.usual_gap == 0 }
+
+  if fault.usual_gap > 0 and shows_on_every_page(fault, pages) {
+    Episode { ..fault, usual_gap: 0 }
+  } else {
+    fault
+  }
 }
 
 // Sorts the episodes and the sightings by their patterns.

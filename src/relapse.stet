@@ -2,12 +2,14 @@
 // loses it again is a sighting, however much else is wrong there.
 
 import ./episode { Episode, Search }
-import ./pattern { Evidence, Pattern }
+import ./pattern { Evidence, Pattern, are_same_sheets }
 import ./recurrence { max_gap }
 
 // Marks the sightings that don't stand out by themselves. `causes` are those of this search that
 // are known so far.
 pub fn mark_relapses(edit pages: List<Evidence>, causes: [Episode], search: Search) {
+  claim are_same_sheets(pages, old pages)
+
   by_place = causes.group_by(cause => cause.pattern)
   for place, alike in by_place {
     var is_in_cause = List.filled(pages.size, false)
