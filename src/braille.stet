@@ -20,6 +20,11 @@ pub fn has_dot(dots: Dots, dot: Dot) -> Bool {
 pub fn Cell.is_wrong(self) -> Bool { @expected != @found }
 
 pub fn Cell.without(self, dots: Dots) -> Cell {
+  claim (result.line, result.column) == (@line, @column) and every dot in 1..7 {
+    has_dot(result.expected, dot) == (has_dot(@expected, dot) and not has_dot(dots, dot))
+      and has_dot(result.found, dot) == (has_dot(@found, dot) and not has_dot(dots, dot))
+  }
+
   Cell { ..self, expected: @expected & ~dots, found: @found & ~dots }
 }
 

@@ -135,6 +135,13 @@ pub fn looks_ruined(page: Evidence) -> Bool { are_ruinous(page.wrong_cells(), pa
 
 // Whether a line or a column is mostly wrong on this page, whatever the rest is like.
 pub fn is_lost(place: Pattern, page: Evidence) -> Bool {
+  // README.md's rule, with its numbers repeated so that one slip can't change both.
+  claim result
+    == (place is :line(_) | :column(_)
+      and page.spoiled_cells(place) >= 6
+      and 2 * page.spoiled_cells(place)
+        >= page.cells.value.count(cell => place.covers(cell) and cell.expected != 0))
+
   if place is not :line(_) | :column(_) { return false }
   wrong = page.wrong.value.count(cell => place.covers(cell))
   wrong >= least_wrong_cells

@@ -213,6 +213,7 @@ pub fn Evidence.without(self, is_explained: fn(Cell) -> Bool) -> Evidence {
 // error, and no sign that a dot could have been lost there either.
 pub fn Evidence.without_dots(self, dots_in: fn(Cell) -> Dots) -> Evidence {
   claim result.id == @id and result.source_cells == @source_cells and result.extent == @extent
+  claim result.cells.value == @cells.value.map(cell => cell.without(dots_in(cell)))
 
   @with_cells(@cells.value.map(cell => cell.without(dots_in(cell))))
 }

@@ -21,17 +21,53 @@ pub fn mark_relapses(edit pages: List<Evidence>, causes: [Episode], search: Sear
   }
 }
 
+// Whether the earlier page is a relapse or a cause's sighting, and counts together with the later.
+spec fn leads_to(
+  earlier: Size,
+  later: Size,
+  place: Pattern,
+  is_in_cause: [Bool],
+  relapses: [Size],
+  pages: [Evidence],
+  search: Search,
+) -> Bool {
+  earlier < later <= pages.size
+    and earlier < is_in_cause.size
+    and (relapses.has(earlier)
+      or (is_in_cause[earlier] and search.stands_out_on(pages[earlier], place)))
+    and pages[earlier + 1..later].count(page => page.could_show(place)) <= 200
+}
+
 fn relapses_at(
   place: Pattern,
   is_in_cause: [Bool],
   pages: [Evidence],
   search: Search,
 ) -> List<Size> {
+  // Rule 15: it's a sighting one way or the other, if it's near one that's part of a cause.
+  claim every at in 0..pages.size {
+    every earlier in 0..at {
+      if leads_to(earlier, at, place, is_in_cause, result, pages, search)
+          and episode.is_lost(place, pages[at]) {
+        search.stands_out_on(pages[at], place) or result.has(at)
+      }
+    }
+  }
+
+  claim every at in result { at < pages.size and episode.is_lost(place, pages[at]) }
+
   var relapses = List<Size>()
 
   // The pages since the last sighting that counts together with a cause's, while there's one near.
   var gap: Size? = none
   for at, page in pages {
+    invariant every done in relapses { done < at and episode.is_lost(place, pages[done]) }
+    invariant every earlier in 0..at {
+      if leads_to(earlier, at, place, is_in_cause, relapses, pages, search) {
+        gap is some(between) and between <= pages[earlier + 1..at].count(it => it.could_show(place))
+      }
+    }
+
     if gap is none and not is_in_cause[at] { continue }
     if search.stands_out_on(page, place) {
       gap = 0

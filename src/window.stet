@@ -40,13 +40,15 @@ pub fn window_of(episode: Episode, pages: [Evidence]) -> Window {
   }
 
   claim if result.clear_before is some(id) {
-    id.is_before(pages[episode.first].id)
-      and any page in pages { page.id == id and is_clear(page, episode) }
+    id.is_before(pages[episode.first].id) and any page in pages {
+      page.id == id and is_clear(page, episode) and not page.is_ruined
+    }
   }
 
   claim if result.clear_after is some(id) {
-    pages[episode.last].id.is_before(id)
-      and any page in pages { page.id == id and is_clear(page, episode) }
+    pages[episode.last].id.is_before(id) and any page in pages {
+      page.id == id and is_clear(page, episode) and not page.is_ruined
+    }
   }
 
   // No sheet is let off unless it surely came before the first page or after the last.
