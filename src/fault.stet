@@ -237,7 +237,7 @@ fn Machine.faults(self, repairs: [Repair]) -> List<Fault> {
     last = @last(search)
     if last.episodes.is_empty() { continue }
     pages = @pages_for(search, last.others)
-    for found in last.episodes {
+    for found in join_across_ruins(last.episodes, pages.value) {
       settled = recurrence.without_false_gap(found, pages.value)
       faults.push(fault_of(@name, settled, pages.value, repairs))
     }
@@ -327,6 +327,30 @@ fn join_unbroken(episodes: [Episode], sightings: Sightings, pages: [Evidence]) -
   }
 
   joined
+}
+
+// Which pages are ruined isn't known until the searches are done, so those may have split a fault.
+// The episodes of any one pattern have to come together, and in order.
+fn join_across_ruins(episodes: [Episode], pages: [Evidence]) -> List<Episode> {
+  claim every found in episodes { found.is_in_one_of(result) }
+
+  var joined = List<Episode>()
+  for next in episodes {
+    if edit joined.last() is some(earlier) and are_parted_by_ruins(earlier, next, pages) {
+      earlier = earlier.joined(next)
+    } else {
+      joined.push(next)
+    }
+  }
+
+  joined
+}
+
+fn are_parted_by_ruins(earlier: Episode, later: Episode, pages: [Evidence]) -> Bool {
+  if earlier.pattern != later.pattern or earlier.last >= later.first { return false }
+  between = pages[earlier.last + 1..later.first]
+  between.all(page => page.is_ruined or not page.could_show(later.pattern))
+    and between.any(page => page.is_ruined)
 }
 
 fn is_clear_between(earlier: Episode, later: Episode, pages: [Evidence]) -> Bool {

@@ -636,3 +636,15 @@ test "feed trouble that loses dots is cleared only by a page that should have on
     it => (it.pattern, it.window.clear_after is not none, it.outcome.repaired_at is not none)
   ) == [(place, is_cleared, is_cleared)]
 }
+
+test "a fault that comes back after only ruined pages is one fault, whose repair has failed" {
+  (pattern, ruined_pages) = each((Pattern.line(25), 1), (Pattern.extra_dot(6), 10))
+  sheets = full_sheets("east", "tale", 7 + ruined_pages, (page, cell) => {
+    if 3 < page <= 3 + ruined_pages { return losing(every_dot, cell, cell.line <= 12) }
+    if page <= 6 + ruined_pages { struck(cell, pattern) } else { cell.found }
+  })
+
+  found = find_faults(sheets, [repair_of("east", :all, 4)]).filter(it => it.pattern == pattern)
+  expect found.map(it => (it.first_seen.page, it.last_seen.page, it.outcome.failed_repairs.size))
+    == [(1, 6 + ruined_pages, 1)]
+}
