@@ -171,7 +171,8 @@ fn Machine.record(edit self, search: Search, take found: Searched) {
   claim @is_same_as(old self)
 
   if search is :pins and found.episodes != @last(:pins).episodes {
-    @pinless = pin_errors.without_scattered(@pages, found.episodes)
+    pins = found.episodes.map(pin => pin_errors.widened(pin, @pages.value))
+    @pinless = pin_errors.without_scattered(@pages, pins)
   }
 
   @searches[Int(search)] = found

@@ -32,6 +32,23 @@ spec fn every_dot(
   }
 }
 
+// A pin can't stand out on a page that's bad in other ways too. So it's taken to be failing on the
+// pages next to its own, for as long as most of its dot is wrong.
+pub fn widened(found: Episode, pages: [Evidence]) -> Episode {
+  var first = found.first, last = found.last
+  while first > 0 and is_mostly_wrong(found.pattern, pages[first - 1..first]) { first -= 1 }
+  while last + 1 < pages.size and is_mostly_wrong(found.pattern, pages[last + 1..last + 2]) {
+    last += 1
+  }
+
+  Episode { ..found, first, last }
+}
+
+fn is_mostly_wrong(pin: Pattern, pages: [Evidence]) -> Bool {
+  reading = pin.read(pages)
+  2 * reading.wrong > reading.chances
+}
+
 // The pages without these pins' errors.
 pub fn without_all(pages: Frozen<List<Evidence>>, pins: [Episode]) -> Frozen<List<Evidence>> {
   claim are_same_sheets(result.value, pages.value)

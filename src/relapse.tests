@@ -96,3 +96,13 @@ test "clipped lines that look like failing pins are still a relapse" {
 
   expect spans_at(:line(25), sheets) == [(10, 70)]
 }
+
+test "a dead pin is no relapse, even on a page that's too ruined to be its first or last" {
+  ruined = each(5, 7)
+  sheets = full_sheets("east", "tale", 7, (page, cell) => {
+    is_lost = (page <= 3 and cell.line == 25) or (page == ruined and cell.line <= 10)
+    if is_lost { 0 } else { losing(0b000_011, cell, page >= 5) }
+  })
+
+  expect spans_at(:line(25), sheets) == [(1, 3)]
+}
