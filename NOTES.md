@@ -1,11 +1,14 @@
 # Notes
 
 ## Open questions
-- **A reprint with the same findings as an earlier sheet.** With no `run`, this looks just like the
-  earlier post being sent again. Saving it could count a finding twice, or call an unread sheet clean,
-  against rules 3 and 5. So it still gets 409 `run_needed`, though the ticket would take it. That affects
-  a reprint that has the very same fault, and a right reprint of a right page. Is that acceptable, or
-  should a post have some other way to say that it's of the new sheet?
+- **A pin whose errors all fall on a few lines.** Top dots that are clipped on lines 20 to 25 of one page
+  are reported as two failing pins. If those explained line 25, worse findings would again leave its cause
+  `repaired`, against rule 15. So a pin doesn't explain errors that crowd onto a line or a column, as
+  README.md says. A real pin that fails only there is then counted against that place, against rule 16.
+  The two can't be told apart, and this way lists more pages. Is that the right side to err on?
+- **Many bad pages in a row can shorten a line's bound.** Each is now a sighting of a known line or column.
+  If they outnumber its other sightings, its usual gap becomes 0, so it can be `over` much sooner, as after
+  any burst. Should a burst leave the usual gap alone?
 
 ## Rules that must always hold
 1. A dot's missing rate counts only checked cells that should have had that dot.
@@ -20,8 +23,9 @@
 7. An unchecked page that a machine embossed between two sightings of one cause is always on the list
    to inspect, unless that cause is dismissed.
 8. A fault that shows on every page is bounded by the nearest clear page, unless it's so weak that one
-   clear page could be luck. A page isn't clear if it couldn't have shown the fault, or if a source's
-   mistake may hide it.
+   clear page could be luck. A page isn't clear if it's ruined, if it couldn't have shown the fault, or
+   if a source's mistake may hide it. Nor is it clear of feed trouble that loses dots, unless it should
+   have some of those dots at that place.
 9. A sighting of a line, a column or `unexplained` is never dropped for being too few, if it counts
    together with one that's part of a cause.
 10. One machine's ruined pages that count together, on three pages of text, always give a cause.
@@ -31,6 +35,9 @@
     page is clean.
 13. A check that names its `run` is always of that run's sheet.
 14. A post of checks is saved whole or not at all.
+15. When a cause's line or column is lost again, that's never overlooked because more is wrong on the page.
+16. Errors that only a failing pin made never count against a line or a column.
+17. A ruined page never bounds a cause, or confirms a repair.
 
 ## Other rules
 - A volume's or a source's name is 1 to 100 ASCII letters, digits, `-` or `_`, and case matters.
@@ -73,11 +80,18 @@
   ones within 200 pages. If they then don't stand out, but count together with a cause's, each is
   judged apart.
 - A page that has cells at a fault's place counts toward the usual gap, and can split the fault's
-  sightings, even where it can't be a bound, because the fault couldn't have spoiled those cells or a
-  source's mistake may hide it.
+  sightings, even where it can't be a bound, because it's ruined, the fault couldn't have spoiled
+  those cells or a source's mistake may hide it. But two stretches with only ruined pages between them are
+  one cause.
+- A page that can't be a bound doesn't count toward the clear pages in a row. It starts that count again
+  only if it shows the fault.
+- For a line or a column that's lost again, the cells that should have dots leave out the source's
+  mistakes, and cells that a failing pin's errors would leave blank.
+- A line's or a column's `chances` include the cells that only a pin spoiled. A pin's counts leave out the
+  wrong cells of any place from that place's first page to its last.
 - A copy is clear of a fault as a bound has to be: it has cells that the fault could have spoiled, and no
   source's mistake that looks like its work. But stray errors never keep it from being clear of ruined
-  pages. A reprint is a copy too.
+  pages, and being ruined elsewhere doesn't keep it from being clear of a place. A reprint is a copy too.
 - Errors too slight to be a sighting add no page if another copy of theirs has already counted.
 - A lone sighting of a pin is no cause if it's lost among the stray errors on the pages around it.
 - A name or a token that has two roles stops the server from starting.

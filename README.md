@@ -111,7 +111,8 @@ If one page is refused, none of the post is saved.
 
 ## How causes are found
 
-Errors are explained in this order, and what one row explains isn't counted again in a later one.
+Causes are looked for in this order. What one explains doesn't count toward another, as "Several faults
+at once" says below.
 
 | `kind` | The errors follow | It takes |
 |-|-|-|
@@ -138,7 +139,11 @@ A check bounds a fault only if it surely came before every page that shows it, o
 also needs cells that the fault could have spoiled, and only those count toward ruling out luck. So a
 line of spaces doesn't clear a lost line, and a line with no top dots doesn't clear trouble that clips
 them. A fault is taken to lose a dot, add one or fill blank cells if it did so at least a quarter as
-often as it lost or added any one dot. Anything rarer is put down to stray errors.
+often as it lost or added any one dot. Anything rarer is put down to stray errors. If feed trouble loses
+dots, the page should have some of those at that place, whatever else the trouble does. So a line of spaces
+doesn't clear a line that slips sideways.
+
+A ruined page, as described below, is no cause's bound, even if it doesn't show that fault.
 
 Nor can a check bound a fault if one of its source's mistakes looks like that fault's work, as when it
 lacks the same dot. The machine isn't blamed for that cell, but two machines may have the same fault.
@@ -149,6 +154,10 @@ No findings can prove that such a fault has gone, so the service uses a simple r
 
 - A *sighting* is a checked page where one line, column or dot stands out by the thresholds above, with
   at least 6 wrong cells on that page.
+- However much else is wrong on a page, it's also a sighting of a line or a column that it *loses again*.
+  That takes at least 6 wrong cells there, which number at least half of the cells there that should have
+  dots, leaving out what the source or a failing pin explains. The page also has to count together with an
+  earlier sighting that's part of a cause at that place. So one blank page can fail a repair of the feed.
 - A checked page is *ruined* when its wrong cells that neither the source nor another kind of cause
   explains number at least 6, and at least a tenth of its cells that should have dots. A ruined page is
   a sighting of `unexplained`.
@@ -175,15 +184,17 @@ No findings can prove that such a fault has gone, so the service uses a simple r
 So if line 25 is lost on pages 10, 15, 20 and 25, the usual gap is 4, and `clear_after` is page 65.
 
 Feed trouble and ruined pages still take 3 pages, unless they count together with a cause. Feed trouble
-always has to stand out over all the checked pages from its first to its last, apart from those that are
-bad all over.
+also has to stand out over all the checked pages from its first to its last, apart from those that are
+bad all over. Ruined pages can all be left out if it has 3 sightings on others. It needn't stand out if it
+was lost again on a page that's too bad for that.
 
 The rule has limits:
 - A bound is an estimate, and the fault may come back after it.
 - Sightings over 200 pages apart don't count together, and a page with under 6 wrong cells is no
   sighting. A fault that's so rare or so slight can still be missed, or called over too soon.
 - If most sightings are on neighboring pages, the usual gap is 0. So a fault that comes in bursts can
-  be a cause for each burst, and the unchecked pages between those aren't listed.
+  be a cause for each burst, and the unchecked pages between those aren't listed. Blank pages in a row
+  are such a burst for any line or column that they lose again.
 - One stray error at the line, column or dot starts the count of clear pages again, and so does one
   anywhere for ruined pages whose usual gap is 0. Where those are common, a cause may stay open long
   after a repair, with all of the machine's later pages listed until that's recorded and confirmed.
@@ -194,6 +205,38 @@ The rule has limits:
 - Unrelated errors can count together. Three garbled words that happen to be on the same line look like
   feed trouble, and so does a pin that happens to stick for the same line three times. Near a real cause,
   it takes only one.
+- A bad page is no sighting of a place that isn't a cause yet, or of one cell. So two pages that lose line
+  25, and then two blank ones, give no cause.
+
+### Several faults at once
+
+A fault is judged by the errors that the machine's other reported faults can't have made. Each explains
+errors only from its `first_seen` to its `last_seen`, and dismissing it doesn't change that.
+
+- A pin explains only its own dot. A cell that's also wrong in another dot is still evidence of something
+  else, so a dead pin hides neither a lost line nor a blank page. A pin also explains its dot on the pages
+  next to its own, for as long as most of that dot is wrong.
+- A line, a column or one cell explains only its own cells. Where a line crosses a column, that cell counts
+  for neither, except for one that the page loses, by the 6 cells and the half above. So it may count for both.
+- A line or a column is compared with the rest of the page without the other places' errors. A pin is
+  compared with the median of the others, or with the worst that isn't failing, if that's lower.
+
+So if dot 1 is dead and line 25 is lost on one page in twenty, there are two causes, and the line has the
+bounds that it would have alone.
+
+This has limits too:
+- Feed trouble that loses or adds only a failing pin's dot may be taken for that pin.
+- A pin doesn't explain errors that crowd onto a line or a column, since clipped lines look like that. They
+  do so if at least 6 cells there are wrong only in failing pins' dots, at four times the rate elsewhere,
+  both on that page and over all of the pin's pages. So a pin that fails on only a few lines can count against those.
+- Only reported faults explain anything. Four pins that fail together are `unexplained`, and count as losing
+  any line or column that's a cause. A cell that fails only while its line is a cause is taken for part of
+  that, and can get it called over too soon.
+- Errors that follow nothing explain nothing. If they're on most pages, they can still hide a line that's
+  seldom lost.
+- With a real fault's errors out of the way, garbled words can look like feed trouble as often as they do on
+  a sound machine.
+- Each fault that's found can uncover another, so the search is repeated, up to six times.
 
 ### Other limits
 
@@ -225,7 +268,8 @@ it or `clear_after` is before it.
 - It *failed* if `last_seen` is after it. The cause's `failed_repairs` has those times, earliest first.
 - Otherwise one check *confirms* it, of a sheet that's after it, and before any later repair that covers
   the cause. The sheet has to be the same machine's, and clear of the fault as a bound has to be, though
-  it needn't rule out luck. For a source, it's any copy of the page with none of the cause's mistakes.
+  it needn't rule out luck. For a source, it's any copy of the page that has no wrong cell at the place of
+  any of the cause's mistakes. A ruined page confirms no repair of either kind.
 - The time of the earliest confirmed repair is `repaired_at`, and the cause lists no sheet that's after it.
 
 If a fault comes back so much later that it's a new cause, the old one stays `repaired`. The new one lists
@@ -254,7 +298,7 @@ returns, and takes the store's word for what it holds.
 
 Most proofs are of one step, given what it's handed. Passing one step's answer to the next, and on to the
 reply, is only tested. **It isn't proved that a machine's real fault is found, or that it has gone by its
-`clear_after`.** REVIEWS.md has cases where a dead pin hides feed trouble, or gets it called over too soon.
+`clear_after`.**
 
 Proved of what's saved:
 - **Stored data (5, 6).** Each write is checked for these rules too. Telling who a caller is, and accepting
@@ -284,9 +328,14 @@ Proved of pages, totals and sources:
   other cells are kept for judging the machine. That it's judged by those alone, and which cells a cause
   lists, are only tested.
 
-Proved of a machine's faults. These rules look at the cells that neither the source nor an earlier kind
-of cause explains. Taking out an earlier cause's cells is only tested. A later kind's stay in, so a dead
-pin's errors on a line count as that line's.
+Proved of a machine's faults. These rules look at the errors that neither the source nor another fault
+explains. Which faults are allowed for, and taking out a place's cells, are only tested.
+- **What a pin explains (16).** Taking out pins' errors leaves every other dot as right or wrong as it was.
+  Ruined pages are judged without any of those pins' errors. That lines and columns are too, unless the
+  errors crowd there, is only tested.
+- **A place that's lost again (15).** A page that loses a line or a column, by the 6 cells and the half, is
+  picked out if it's within 200 pages after a cause's sighting there, or after another such page, unless it
+  stands out by itself. That it then ends up in a cause is only tested.
 - **Counting a fault's cells.** On given pages, the counts for a line, a column, one cell or a pin have
   exactly the cells that could have shown it, and those that did. A fault's first, last and clear pages are
   all its own machine's. Whether the counts stand out, so which faults there are, is only tested. So are the
@@ -300,20 +349,21 @@ pin's errors on a line count as that line's.
 - **Sightings that are too few (9).** A sighting of a line, a column or `unexplained` is kept if it counts
   together with one in a cause that stands by itself. The exception is feed trouble that doesn't stand out
   over the pages that it spans. What's kept of that is only tested.
-- **Bounds (7, 8).** Given a fault's first and last pages, its usual gap and whether stray errors count
-  as clear, each bound is the nearest check that meets the rules above, and is missing only if none does.
+- **Bounds (7, 8, 17).** Given a fault's first and last pages, its usual gap, whether stray errors count
+  as clear and which pages are ruined, each bound is the nearest check that meets the rules above, and is
+  missing only if none does. So it's never a ruined page. Marking those for this step is only tested.
   A sheet is outside the bounds only if it surely came before every page that shows the fault, from the first
   to the last, or after every one. A fault that shows on each of several pages is bounded by the nearest
   clear page that can be a bound, unless that page has too few cells at risk to rule out luck.
 
 Proved of repairs, dismissals and inspections:
-- **Repairs (11).** Each cause's `status`, and that repairs change nothing else about the causes (12), are
-  only tested.
+- **Repairs (11, 17).** Each cause's `status`, that repairs change nothing else about the causes (12), and
+  that this step is told of every ruined page are only tested.
   - A machine's fault has `repaired_at` exactly when a check confirms a repair by the rules above, and it's
     the earliest such repair's time.
-  - A transcription mistake has it only if that page was corrected then, and a copy since has been checked
-    and has none of its mistakes. That copy may be wrong in other ways. That it gets the earliest confirmed
-    correction is only tested.
+  - A transcription mistake has it only if that page was corrected then, and a copy since has been checked,
+    isn't ruined, and is right wherever its mistakes were. That copy may be wrong elsewhere. That it gets the
+    earliest confirmed correction is only tested.
   - `repaired_at` is always later than `last_seen`.
   - A cause's failed repairs are exactly those of the rule, once each and in order.
 - **Dismissals (11).** A cause is left out of those that list pages exactly when its present id is
@@ -351,12 +401,12 @@ The data is kept in memory, and each report reads all of it. With a million page
 checked, the server took 300 MB, and each report under half a second. Hundreds of open causes cost more.
 When one machine embossed all of those pages, and lost a line at random on one in ten, `/causes` took
 under 4 s, and `/inspections` under 5 s, for a reply of 24 MB. With a stray error on every page and 1,000
-causes, half of them open, `/causes` took under 7 s, and with a dead pin on every page about 10 s. With
-7,000 repairs and 3,000 causes, each report took about 4 s. A dismissal has to find the causes, so it takes
-as long as `/causes`.
+causes, half of them open, `/causes` took under 7 s, with a dead pin on every page about 8 s, and with
+five faults at once about 20 s. With 7,000 repairs and 3,000 causes, each report took 5 to 8 s. A dismissal
+has to find the causes, so it takes as long as `/causes`.
 
-While it runs, a report needs about 1,100 bytes more for each checked page, or 8 KB for one of 1,000
-cells that's badly spoiled. It has no limit on that but the server's own, and 30 s to answer.
+While it runs, a report needs about 1,500 bytes more for each checked page, or up to 20 KB for one of 1,000
+cells that several faults spoiled. It has no limit on that but the server's own, and 30 s to answer.
 
 A page with no `run` has each of its earlier sheets looked up. A post of 2,000 such pages, with 300 checked
 sheets each, took 0.8 s. One that needs over about a second gets 422 `over_cpu`, so split it or name the runs.
