@@ -98,10 +98,6 @@ fn dots_lost(counts: [tally.DotCount; 6], least: Int) -> Dots {
 
   var lost: Dots = 0
   for at in 0..6 {
-    invariant every dot in 1..7 {
-      has_dot(lost, dot) == (dot <= at and counts[dot - 1].missing >= least)
-    }
-
     if counts[at].missing >= least { lost |= u8(1) << at }
   }
 

@@ -1,8 +1,8 @@
 // Finding the stretches of one machine's checked pages whose errors follow a pattern. README.md
 // gives the same thresholds in a user's words.
 
-import ./pattern { Evidence, Extent, Pattern, Reading }
 import ./braille { Cell }
+import ./pattern { Evidence, Extent, Pattern, Reading }
 
 // The kinds of pattern, in the order that they're first searched for. Places come first, because
 // they're judged in a way that allows for failing pins, and pins aren't judged so for places.
