@@ -310,10 +310,10 @@ Proved of what's saved:
   - A volume's runs all have one source, and no two have the same page at the same time.
 - **Reading a page.** A page that's accepted has at least one cell, and its cells are in reading order.
   That it has every cell that was posted, with the right dots, is only tested.
-- **Which sheet a check is of (3, 5, 13).** A posted page is matched to the run that it names, or else to
+- **Which sheet a check is of (3, 5).** A posted page is matched to the run that it names, or else to
   the newest that has the page. A page is judged to need its `run` exactly when the table in "When `run`
   can be left out" says so. Asking that of every page with no `run`, telling this post's checks from earlier
-  ones, saving the check under the matched run, and saving a post whole or not at all (14) are only tested.
+  ones, saving the check under the matched run, and saving a post whole or not at all (5) are only tested.
 - **Loading.** The reports start from every stored check, once each, with its own run's machine, source and
   time. A volume is loaded with all of its runs and their checks, and no others.
 
@@ -330,26 +330,26 @@ Proved of pages, totals and sources:
 
 Proved of a machine's faults. These rules look at the errors that neither the source nor another fault
 explains. Which faults are allowed for, and taking out a place's cells, are only tested.
-- **What a pin explains (16).** Taking out pins' errors leaves every other dot as right or wrong as it was.
+- **What a pin explains (11).** Taking out pins' errors leaves every other dot as right or wrong as it was.
   Ruined pages are judged without any of those pins' errors. That lines and columns are too, unless the
   errors crowd there, is only tested.
-- **A place that's lost again (15).** A page that loses a line or a column, by the 6 cells and the half, is
+- **A place that's lost again (10).** A page that loses a line or a column, by the 6 cells and the half, is
   picked out if it's within 200 pages after a cause's sighting there, or after another such page, unless it
   stands out by itself. That it then ends up in a cause is only tested.
 - **Counting a fault's cells.** On given pages, the counts for a line, a column, one cell or a pin have
   exactly the cells that could have shown it, and those that did. A fault's first, last and clear pages are
   all its own machine's. Whether the counts stand out, so which faults there are, is only tested. So are the
   `wrong_cells`, `chances` and `rate` that a cause shows.
-- **Joining sightings (7).** Two neighboring sightings are left apart only if over 200 pages that could have
+- **Joining sightings (4).** Two neighboring sightings are left apart only if over 200 pages that could have
   shown the fault lie between them, or ten times the usual gap in clear ones. Those that are joined are kept
   together, unless they're judged too weak to be a cause. That judgment, recognizing a sighting of a place
   or a pin, the usual gap, and splitting wherever the rule allows it are only tested.
-- **Ruined pages (10).** A page is a sighting of `unexplained` exactly when it's ruined. Ruined pages that
+- **Ruined pages (8).** A page is a sighting of `unexplained` exactly when it's ruined. Ruined pages that
   count together, on three pages of text, are never dropped. When copies count separately is only tested.
-- **Sightings that are too few (9).** A sighting of a line, a column or `unexplained` is kept if it counts
+- **Sightings that are too few (8).** A sighting of a line, a column or `unexplained` is kept if it counts
   together with one in a cause that stands by itself. The exception is feed trouble that doesn't stand out
   over the pages that it spans. What's kept of that is only tested.
-- **Bounds (7, 8, 17).** Given a fault's first and last pages, its usual gap, whether stray errors count
+- **Bounds (4, 7).** Given a fault's first and last pages, its usual gap, whether stray errors count
   as clear and which pages are ruined, each bound is the nearest check that meets the rules above, and is
   missing only if none does. So it's never a ruined page. Marking those for this step is only tested.
   A sheet is outside the bounds only if it surely came before every page that shows the fault, from the first
@@ -357,7 +357,7 @@ explains. Which faults are allowed for, and taking out a place's cells, are only
   clear page that can be a bound, unless that page has too few cells at risk to rule out luck.
 
 Proved of repairs, dismissals and inspections:
-- **Repairs (11, 17).** Each cause's `status`, that repairs change nothing else about the causes (12), and
+- **Repairs (4, 7).** Each cause's `status`, that repairs change nothing else about the causes (9), and
   that this step is told of every ruined page are only tested.
   - A machine's fault has `repaired_at` exactly when a check confirms a repair by the rules above, and it's
     the earliest such repair's time.
@@ -366,9 +366,9 @@ Proved of repairs, dismissals and inspections:
     earliest confirmed correction is only tested.
   - `repaired_at` is always later than `last_seen`.
   - A cause's failed repairs are exactly those of the rule, once each and in order.
-- **Dismissals (11).** A cause is left out of those that list pages exactly when its present id is
+- **Dismissals (4).** A cause is left out of those that list pages exactly when its present id is
   dismissed. When an id changes and when it stays the same are only tested.
-- **The list to inspect (4, 7).** Counting the pages, choosing which causes give the 20 reasons, and
+- **The list to inspect (4).** Counting the pages, choosing which causes give the 20 reasons, and
   gathering the volumes into a reply are only tested.
   - A volume's page is listed exactly when it's unchecked, and a cause that isn't dismissed may have spoiled
     it. That means that it's within the bounds of a fault of its machine, or is a mistranscribed page of its

@@ -60,7 +60,7 @@ spec fn is_clear_copy(sheet: Sheet, mistakes: SourceMistakes, ruined: Set<SheetI
   not mistakes.may_be_in(sheet) and not ruined.has(sheet.id)
 }
 
-// Rule 11: it takes a correction of its page, and a later copy that's clear.
+// Rule 4: it takes a correction of its page, and a later copy that's clear.
 spec fn Cause.rests_on(
   self,
   repairs: [Repair],

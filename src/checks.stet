@@ -75,7 +75,7 @@ fn run_of(posted: NewPage, runs: [((Text, Text), Run)]) -> Text {
     run.has_page(posted.page) and (posted.run is none or posted.run == id)
   }
 
-  // Rule 13.
+  // Rule 5.
   claim if succeeds and posted.run is some(named) { result == named }
 
   claim if succeeds {

@@ -46,7 +46,7 @@ pub spec fn chances_on(page: Evidence, episode: Episode, stretch: [Evidence]) ->
   })
 }
 
-// Rule 8: whether a page that's without the fault says anything of it. A ruined page doesn't, and
+// Rule 7: whether a page that's without the fault says anything of it. A ruined page doesn't, and
 // nor does one that should have none of the dots that feed trouble loses.
 pub spec fn is_telling(page: Evidence, episode: Episode, stretch: [Evidence]) -> Bool {
   spoiled = spoiled_in(stretch, episode)

@@ -54,7 +54,7 @@ pub fn diagnose(sheets: [Sheet], mistakes: SourceMistakes, repairs: [Repair] = [
     found.names_only(id => sheets.any(sheet => sheet.id == id and sheet.machine == found.machine))
   }
 
-  // Rule 11: it takes a repair that covers the fault, and a check of its machine's later work.
+  // Rule 4: it takes a repair that covers the fault, and a check of its machine's later work.
   claim every found in result.faults {
     found.rests_on(repairs)
       and if found.outcome.repaired_at is some(at) {
@@ -374,7 +374,7 @@ fn fault_of(machine: Str, found: Episode, pages: [Evidence], repairs: [Repair]) 
 
   claim result.names_only(id => pages.any(page => page.id == id))
 
-  // Rules 7 and 8.
+  // Rules 4 and 7.
   claim every sheet: SheetId {
     result.window.has(sheet) or window.is_outside(sheet, found, pages)
   }

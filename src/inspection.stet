@@ -209,7 +209,7 @@ pub fn inspection_of(volume: Volume, causes: [Cause]) -> Inspection? {
       == any cause in causes { is_suspect(page, unchecked_sheets(volume), cause) }
   }
 
-  // Rule 7: no page from a fault's first to its last is left off, whatever its bounds and repairs.
+  // Rule 4: no page from a fault's first to its last is left off, whatever its bounds and repairs.
   claim every cause in causes {
     every sheet in unchecked_sheets(volume) {
       if cause is :machine(fault)

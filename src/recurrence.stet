@@ -20,7 +20,7 @@ pub fn with_sightings(
 ) -> List<Episode> {
   claim every found in episodes { found.is_in_one_of(result) }
 
-  // Rule 7: a sighting lies between a fault's first and last pages, unless the whole stretch that
+  // Rule 4: a sighting lies between a fault's first and last pages, unless the whole stretch that
   // it's joined to is too weak to be one.
   claim every signs in find_signs(episodes, sightings) {
     every sighting in signs.sightings {
@@ -204,7 +204,7 @@ fn Signs.faults(self, pages: [Evidence], search: Search) -> List<Episode> {
     result.has(pool) or not @inside(pool).make_a_fault(pool, pages, search)
   }
 
-  // Rules 9 and 10: a trusted sighting is left out only if its stretch doesn't stand out, and a
+  // Rule 8: a trusted sighting is left out only if its stretch doesn't stand out, and a
   // ruined page never is.
   claim every at, sighting in @sightings {
     pools = @pool_scant(@stretches(pages), pages, search)

@@ -25,7 +25,7 @@ spec fn are_groups_of(groups: [Group], sightings: [Episode], pages: [Evidence]) 
     }
 }
 
-// Rules 9 and 10: whether the sighting at this index is never too few, given these faults.
+// Rule 8: whether the sighting at this index is never too few, given these faults.
 spec fn Signs.is_trusted(
   self,
   at: Int,

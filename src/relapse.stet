@@ -44,7 +44,7 @@ fn relapses_at(
   pages: [Evidence],
   search: Search,
 ) -> List<Size> {
-  // Rule 15: it's a sighting one way or the other, if it's near one that's part of a cause.
+  // Rule 10: it's a sighting one way or the other, if it's near one that's part of a cause.
   claim every at in 0..pages.size {
     every earlier in 0..at {
       if leads_to(earlier, at, place, is_in_cause, result, pages, search)

@@ -109,7 +109,7 @@ pub fn State.causes(self) -> List<Cause> {
 
 // Only these put pages on the list to inspect.
 pub fn State.undismissed_causes(self) -> List<Cause> {
-  // Rule 11: a dismissal takes out only the cause that has its id now.
+  // Rule 4: a dismissal takes out only the cause that has its id now.
   claim identical(result, @causes().filter(found => @dismissals.row(found.id()) is none))
 
   var causes = @causes()

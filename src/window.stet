@@ -58,11 +58,11 @@ pub fn window_of(episode: Episode, pages: [Evidence]) -> Window {
       or pages[episode.last].id.is_before(sheet)
   }
 
-  // Rule 7: a sheet is let off only if it surely came before every page that shows the fault, or
+  // Rule 4: a sheet is let off only if it surely came before every page that shows the fault, or
   // after every one. So none between two of those ever is.
   claim every sheet: SheetId { result.has(sheet) or is_outside(sheet, episode, pages) }
 
-  // Rule 8.
+  // Rule 7.
   claim if episode.usual_gap == 0 and episode.is_on_every_page(pages) {
     result.is_tight(episode, pages)
   }
