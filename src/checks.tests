@@ -3,17 +3,11 @@
 import tasks
 import server/scenarios { Reply }
 import ./clients {
-  Page, blank_line, client, full_line, post_checks, post_repair, run_body, to_inspect,
+  Page, blank_line, client, full_line, post_checks, post_repair, run_body, to_inspect, with_server,
 }
 import ./january { emboss, january, only_cause, right, without_line_25 }
-import ./main
 
 with scenarios
-
-fn with_server(scene: fn()) {
-  settings = clients.token_settings()
-  scenarios.run(main.main, settings: settings.map(setting => setting[..]), scene)
-}
 
 const without_line_1: List<Text> = [blank_line] + List.filled(24, full_line)
 

@@ -1,7 +1,8 @@
-// The callers that the scenes share, and the requests that they send.
+// The server that the scenes share, its callers, and the requests that they send.
 
 import json { Json }
 import server/scenarios { Reply, TestClient, as_user }
+import ./main
 
 fn token_of(name: Str) -> Text { "token-of-{name}-for-tests" }
 
@@ -9,12 +10,13 @@ fn token_list(names: [Str]) -> Text { names.map(name => "{name}:{token_of(name)}
 
 // The machines are east, west and north, the proofreaders pia and paul, and the managers meg and
 // max.
-pub fn token_settings() -> List<Text> {
-  [
+pub fn with_server(scene: fn()) {
+  settings = [
     "MACHINE_TOKENS={token_list(["east", "west", "north"])}",
     "PROOFREADER_TOKENS={token_list(["pia", "paul"])}",
     "MANAGER_TOKENS={token_list(["meg", "max"])}",
   ]
+  scenarios.run(main.main, settings: settings.map(setting => setting[..]), scene)
 }
 
 pub fn client(name: Str) -> TestClient {

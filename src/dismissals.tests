@@ -3,19 +3,13 @@
 import json
 import tasks
 import server/scenarios { Reply, power_loss, start }
-import ./clients { client, page, post_checks, post_repair, to_inspect }
+import ./clients { client, page, post_checks, post_repair, to_inspect, with_server }
 import ./january {
   ShownCause, all_four, check_page, emboss, january, only_cause, post_feed_trouble, right,
   shown_causes, without_line_25,
 }
-import ./main
 
 with scenarios
-
-fn with_server(scene: fn()) {
-  settings = clients.token_settings()
-  scenarios.run(main.main, settings: settings.map(setting => setting[..]), scene)
-}
 
 fn path_of(id: Str) -> Text { "/causes/{id}/dismissal" }
 

@@ -1,9 +1,6 @@
 import random
 import ./braille { Cell, Dots }
-import ./samples { full_sheets, losing }
-
-const dot_3: Dots = 0b000_100
-const every_dot: Dots = 0b111_111
+import ./samples { dot_3, every_dot, full_sheets, losing }
 
 fn evidence(pages: Int, emboss: fn(Int, Cell) -> Dots) -> List<Evidence> {
   full_sheets("east", "tale", pages, emboss)

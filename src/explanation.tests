@@ -5,11 +5,10 @@ import ./books { Layout, book }
 import ./braille { Cell, Dot, Dots }
 import ./fault { Fault }
 import ./pattern { Pattern }
-import ./samples { find_faults, full_sheets, losing }
+import ./samples {
+  dot_3, every_dot, faults_of, find_faults, full_sheets, losing, span_of, spans_of, top_dots,
+}
 import ./sheet { Sheet }
-
-const top_dots: Dots = 0b001_001
-const every_dot: Dots = 0b111_111
 
 // A pin that fails in one cell in so many.
 data Pin { dot: Dot, is_stuck: Bool, one_in: Int } where 1 <= one_in <= 5
@@ -34,16 +33,6 @@ fn with_pins(take sheets: List<Sheet>, pins: [Pin]) -> List<Sheet> {
   sheets
 }
 
-// The faults of this pattern, each as its pages from `clear_before` to `clear_after`.
-fn spans_of(pattern: Pattern, sheets: [Sheet]) -> List<(Int?, Int, Int, Int?)> {
-  find_faults(sheets).filter(it => it.pattern == pattern).map(span_of)
-}
-
-fn span_of(found: Fault) -> (Int?, Int, Int, Int?) {
-  window = found.window
-  (window.clear_before?.page, found.first_seen.page, found.last_seen.page, window.clear_after?.page)
-}
-
 type HalfOrMore = u8 where 13 <= it <= 25
 
 test "failing pins don't change the cause of ruined pages" (pins: Pins, lost_lines: HalfOrMore) {
@@ -53,8 +42,8 @@ test "failing pins don't change the cause of ruined pages" (pins: Pins, lost_lin
     20,
     (page, cell) => losing(every_dot, cell, page is 4 | 6 | 8 and cell.line <= lost_lines),
   )
-  expect spans_of(:anywhere, sheets) == [(none, 4, 8, some(18))]
-  expect spans_of(:anywhere, with_pins(sheets, pins)) == [(none, 4, 8, some(18))]
+  expect spans_of(:anywhere, sheets) == ["open [4 8] 18"]
+  expect spans_of(:anywhere, with_pins(sheets, pins)) == ["open [4 8] 18"]
 }
 
 // Page numbers, in a book of 30.
@@ -100,7 +89,7 @@ test "in a book, no dead pin changes a line that's lost or clipped on one page i
     (page, cell) => losing(lost, cell, page is 10 | 30 | 50 | 71 | 90 and cell.line == 24),
   )
   found = feed_trouble_in(with_pins(sheets, [Pin { dot, is_stuck: false, one_in: 1 }]))
-  expect found.map(it => (it.pattern, span_of(it))) == [(:line(24), (none, 10, 90, none))]
+  expect found.map(it => (it.pattern, span_of(it))) == [(:line(24), "open [10 90] open")]
 }
 
 test "failing pins alone are blamed on no place" (pins: Pins, layout: Layout) {
@@ -110,11 +99,11 @@ test "failing pins alone are blamed on no place" (pins: Pins, layout: Layout) {
 test "a pin that sticks for a line at a time adds nothing to a line's cause when its turn comes" {
   sheets = full_sheets("east", "tale", 100, (page, cell) => {
     if page % 20 == 11 and cell.line == 25 { return 0 }
-    losing(0b000_100, cell, page % 2 == 0 and cell.line == page / 2 % 25 + 1)
+    losing(dot_3, cell, page % 2 == 0 and cell.line == page / 2 % 25 + 1)
   })
 
   [found] = feed_trouble_in(sheets) else panic("one line was lost")
-  expect span_of(found) == (none, 11, 91, none)
+  expect span_of(found) == "open [11 91] open"
   expect found.reading.wrong == sheets
     .filter(sheet => sheet.id.page % 20 == 11)
     .sum(sheet => sheet.cells.value.count(cell => cell.is_wrong()))
@@ -126,8 +115,8 @@ test "lines that are clipped too seldom to be causes look like pins, but explain
     losing(top_dots, cell, is_clipped)
   })
 
-  expect spans_of(:missing_dot(1), sheets) == [(none, 5, 90, none)]
-  expect spans_of(:line(25), sheets) == [(none, 10, 90, none)]
+  expect spans_of(:missing_dot(1), sheets) == ["open [5 90] open"]
+  expect spans_of(:line(25), sheets) == ["open [10 90] open"]
 }
 
 // Trouble at one line, one column or one cell, or on all of the top 12 lines.
@@ -164,7 +153,7 @@ test "other trouble doesn't change a place that's lost on one page in twenty" (
     if first <= page <= last and other.spoils(cell) { cell.found ^ every_dot } else { cell.found }
   })
 
-  expect spans_of(place.pattern(), sheets) == [(none, 10, 90, none)]
+  expect spans_of(place.pattern(), sheets) == ["open [10 90] open"]
 }
 
 test "three dead pins don't hide a fourth that's weak on one page in twenty" {
@@ -173,7 +162,7 @@ test "three dead pins don't hide a fourth that's weak on one page in twenty" {
     losing(0b001_000, cell, is_weak) & ~0b000_111
   })
 
-  expect spans_of(:missing_dot(4), sheets) == [(none, 10, 90, none)]
+  expect spans_of(:missing_dot(4), sheets) == ["open [10 90] open"]
 }
 
 // A page that loses a cause's place after so many clear ones. It may also lose its first so many
@@ -202,7 +191,7 @@ test "a cause's place that's lost again counts just the same, whatever else is w
     losing(every_dot, cell, cell.line <= relapse.lines)
   }))
 
-  spans = spans_of(place.pattern(), sheets[1])
-  expect worse.keys().all(page => spans.any(span => span.1 <= page <= span.2))
-  expect spans == spans_of(place.pattern(), sheets[0])
+  found = faults_of(place.pattern(), sheets[1])
+  expect worse.keys().all(page => found.any(it => it.first_seen.page <= page <= it.last_seen.page))
+  expect found.map(span_of) == spans_of(place.pattern(), sheets[0])
 }

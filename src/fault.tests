@@ -1,11 +1,9 @@
 import random
 import ./books { Layout, book }
 import ./braille { Cell, Dots }
-import ./samples { Planted, find_faults, full_sheets, losing, sheets_with }
-
-const dot_3: Dots = 0b000_100
-const top_dots: Dots = 0b001_001
-const every_dot: Dots = 0b111_111
+import ./samples {
+  Planted, dot_3, every_dot, find_faults, full_sheets, losing, sheets_with, top_dots,
+}
 
 // Each fault's machine, pattern, and first and last page.
 fn faults(sheets: [Sheet]) -> List<(Text, Pattern, Int, Int)> {

@@ -6,16 +6,11 @@ import server/access_test { Customer }
 import server/request_search
 import server/scenarios { Reply, anonymous, kill, start }
 import ./clients {
-  blank_line, check_whole_volume, full_line, line_without_dot_3, to_inspect, Page, client, february,
-  page, post_checks, post_correction, post_repair, post_run, run_body,
+  Page, blank_line, check_whole_volume, client, february, full_line, line_without_dot_3, page,
+  post_checks, post_correction, post_repair, post_run, run_body, to_inspect, with_server,
 }
 
 with scenarios
-
-fn with_server(scene: fn()) {
-  settings = clients.token_settings()
-  scenarios.run(main, settings: settings.map(setting => setting[..]), scene)
-}
 
 test "a run is saved once, however often it's posted, and survives a crash" {
   with_server(() => {

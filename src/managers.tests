@@ -5,9 +5,8 @@ import json { Json }
 import server/scenarios
 import ./clients {
   client, february, full_line, line_without_dot_3, page, post_checks, post_correction, post_repair,
-  post_run,
+  post_run, with_server,
 }
-import ./main
 
 with scenarios
 
@@ -143,8 +142,7 @@ test "repairs and dismissals change just what the model says" (
   repairs: Repairs,
   dismissed: List<u8>,
 ) {
-  settings = clients.token_settings()
-  scenarios.run(main.main, settings: settings.map(setting => setting[..]), () => {
+  with_server(() => {
     first = Run {
       is_west: false,
       is_poem: false,

@@ -1,10 +1,9 @@
 import random
 import ./braille { Dots }
-import ./samples { Planted, find_faults, full_sheets, losing, sheets_with }
+import ./samples {
+  Planted, dot_3, every_dot, find_faults, full_sheets, losing, sheets_with, span_of,
+}
 import ./sheet { Sheet }
-
-const dot_3: Dots = 0b000_100
-const every_dot: Dots = 0b111_111
 
 // A history for `sheets_with`, in which a number stands for that many clear pages.
 fn spelled_out(history: Str) -> Text {
@@ -13,23 +12,15 @@ fn spelled_out(history: Str) -> Text {
     .join("")
 }
 
-// Each fault's pages, as in "9 [10 30] open", from `clear_before` to `clear_after`.
-fn spans_in(sheets: [Sheet], pattern: Pattern) -> List<Text> {
+// Expects no fault of any other pattern.
+fn only_spans(sheets: [Sheet], pattern: Pattern) -> List<Text> {
   found = find_faults(sheets)
   expect found.all(it => it.pattern == pattern)
-  found.map(it => {
-    bounds = [it.window.clear_before, it.window.clear_after].map(bound => if bound is some(id) {
-      "{id.page}"
-    } else {
-      "open"
-    })
-
-    "{bounds[0]} [{it.first_seen.page} {it.last_seen.page}] {bounds[1]}"
-  })
+  found.map(span_of)
 }
 
 fn spans(planted: Planted, history: Str) -> List<Text> {
-  spans_in(sheets_with(planted, spelled_out(history)), planted.pattern())
+  only_spans(sheets_with(planted, spelled_out(history)), planted.pattern())
 }
 
 fn pin(history: Str) -> List<Text> { spans(:missing_dot, history) }
@@ -93,7 +84,7 @@ test "sightings on copies of one page of text aren't feed trouble" {
     sheet.id.page = (sheet.id.page - 1) % 40 + 1
   }
 
-  expect spans_in(sheets, :line(8)).is_empty()
+  expect only_spans(sheets, :line(8)).is_empty()
 }
 
 test "sightings that are split off are judged together, and are a fault if they count with one" {
@@ -117,7 +108,7 @@ test "two sightings that are split off are each a fault, if stray errors drown t
     losing(every_dot, cell, is_stray or (cell.line == 25 and page is 2..=7 | 30 | 190))
   })
 
-  expect spans_in(sheets, :line(25)) == ["1 [2 7] 8", "29 [30 30] 31", "189 [190 190] 191"]
+  expect only_spans(sheets, :line(25)) == ["1 [2 7] 8", "29 [30 30] 31", "189 [190 190] 191"]
 }
 
 // One or two spoiled pages, which lie this many clear ones further from a cause than the last did.
@@ -154,7 +145,7 @@ test "a pin that sticks for a line at a time isn't feed trouble, though each lin
     losing(dot_3, cell, page % 2 == 0 and cell.line == page / 2 % 25 + 1)
   })
 
-  expect spans_in(sheets, :missing_dot(3)) == ["open [2 200] open"]
+  expect only_spans(sheets, :missing_dot(3)) == ["open [2 200] open"]
 }
 
 test "pages that are bad all over don't hide feed trouble that comes and goes" {
@@ -195,7 +186,7 @@ fn ruins_among(history: Str, strays: fn(Int) -> Int) -> List<Text> {
     if is_stray { cell.found ^ every_dot } else { cell.found }
   })
 
-  spans_in(sheets, :anywhere)
+  only_spans(sheets, :anywhere)
 }
 
 type Pause = Int where 0 <= it <= 30
@@ -253,7 +244,7 @@ fn among_strays(last_wrong: Int) -> List<Text> {
     losing(u8(1) << at, cell, true)
   })
 
-  spans_in(sheets, :missing_dot(3))
+  only_spans(sheets, :missing_dot(3))
 }
 
 test "among stray errors, two sightings of a pin are a fault, and one needs an episode" {
@@ -278,5 +269,5 @@ test "sightings add no fault to those that errors at random already raise" {
 test "checks of other runs with the same time split no fault" {
   var sheets = sheets_with(:missing_dot, spelled_out("x 2 x 2 x 50 x"))
   for edit sheet in sheets { sheet.id.embossed_at = samples.at_hour(0) }
-  expect spans_in(sheets, :missing_dot(3)) == ["open [1 58] open"]
+  expect only_spans(sheets, :missing_dot(3)) == ["open [1 58] open"]
 }

@@ -1,29 +1,20 @@
 import ./braille { Cell, Dots }
-import ./samples { find_faults, full_sheets, losing }
+import ./samples { every_dot, full_sheets, losing, spans_of, top_dots }
 import ./sheet { Sheet }
 
-const every_dot: Dots = 0b111_111
-
-// The first and last pages of each fault at this place.
-fn spans_at(place: Pattern, sheets: [Sheet]) -> List<(Int, Int)> {
-  find_faults(sheets)
-    .filter(it => it.pattern == place and it.machine == "east")
-    .map(it => (it.first_seen.page, it.last_seen.page))
-}
-
 // Line 25 is lost on pages 2 to 4, and the `blank` pages are wholly blank.
-fn with_blank_pages(blank: [Int]) -> List<(Int, Int)> {
+fn with_blank_pages(blank: [Int]) -> List<Text> {
   sheets = full_sheets("east", "tale", max(4, blank[blank.size - 1]), (page, cell) => {
     losing(every_dot, cell, blank.has(page) or (2 <= page <= 4 and cell.line == 25))
   })
 
-  spans_at(:line(25), sheets)
+  spans_of(:line(25), sheets)
 }
 
 test "a blank page is a sighting up to 200 pages after another, and not before the first" {
-  expect with_blank_pages([205]) == [(2, 4), (205, 205)]
-  expect with_blank_pages([205, 406]) == [(2, 406)]
-  expect with_blank_pages([206]) == [(2, 4)] and with_blank_pages([1]) == [(2, 4)]
+  expect with_blank_pages([205]) == ["1 [2 4] 5", "204 [205 205] open"]
+  expect with_blank_pages([205, 406]) == ["open [2 406] open"]
+  expect with_blank_pages([206]) == ["1 [2 4] 5"] and with_blank_pages([1]) == ["open [2 4] open"]
 }
 
 test "blank pages don't make a cause of a line that was lost only twice" {
@@ -31,7 +22,7 @@ test "blank pages don't make a cause of a line that was lost only twice" {
     losing(every_dot, cell, page is 40 | 60 or (page is 1 | 20 and cell.line == 25))
   })
 
-  expect spans_at(:line(25), sheets).is_empty()
+  expect spans_of(:line(25), sheets).is_empty()
 }
 
 // Line 25 has this many cells with dots, all of which are lost on pages 1 to 3. Page 4 is blank but
@@ -52,7 +43,7 @@ fn with_line_of(dotted: Int, lost: Int) -> List<Sheet> {
 
 test "a relapse takes 6 wrong cells, and half as many as should have dots" {
   (dotted, lost, last) = each((25, 13, 4), (25, 12, 3), (24, 12, 4), (8, 6, 4), (8, 5, 3))
-  expect spans_at(:line(25), with_line_of(dotted, lost)) == [(1, last)]
+  expect spans_of(:line(25), with_line_of(dotted, lost)) == ["open [1 {last}] open"]
 }
 
 test "a relapse leaves out the source's mistakes" {
@@ -66,7 +57,7 @@ test "a relapse leaves out the source's mistakes" {
     cell
   }))
 
-  expect spans_at(:line(25), with_line_of(25, 25) + [west]) == [(1, last)]
+  expect spans_of(:line(25), with_line_of(25, 25) + [west]) == ["open [1 {last}] open"]
 }
 
 test "a relapse counts the cells where a column crosses a lost line" {
@@ -79,7 +70,8 @@ test "a relapse counts the cells where a column crosses a lost line" {
     }))
   }
 
-  expect spans_at(:column(1), sheets) == [(1, 9)] and spans_at(:line(6), sheets) == [(6, 9)]
+  expect spans_of(:column(1), sheets) == ["open [1 9] open"]
+    and spans_of(:line(6), sheets) == ["5 [6 9] open"]
 }
 
 test "clipped lines that look like failing pins are still a relapse" {
@@ -91,10 +83,10 @@ test "clipped lines that look like failing pins are still a relapse" {
       page % 20 == 10 and cell.line == 25
     }
 
-    losing(0b001_001, cell, is_clipped)
+    losing(top_dots, cell, is_clipped)
   })
 
-  expect spans_at(:line(25), sheets) == [(10, 70)]
+  expect spans_of(:line(25), sheets) == ["open [10 70] open"]
 }
 
 test "a dead pin is no relapse, even on a page that's too ruined to be its first or last" {
@@ -104,5 +96,5 @@ test "a dead pin is no relapse, even on a page that's too ruined to be its first
     if is_lost { 0 } else { losing(0b000_011, cell, page >= 5) }
   })
 
-  expect spans_at(:line(25), sheets) == [(1, 3)]
+  expect spans_of(:line(25), sheets) == ["open [1 3] 4"]
 }

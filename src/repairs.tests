@@ -2,19 +2,15 @@
 
 import tasks
 import server/scenarios { kill, power_loss, start }
-import ./clients { client, february, post_correction, post_repair, post_run, to_inspect }
+import ./clients {
+  client, february, post_correction, post_repair, post_run, to_inspect, with_server,
+}
 import ./january {
   ShownCause, all_four, check_page, emboss, january, only_cause, post_feed_trouble, right,
   without_line_25,
 }
-import ./main
 
 with scenarios
-
-fn with_server(scene: fn()) {
-  settings = clients.token_settings()
-  scenarios.run(main.main, settings: settings.map(setting => setting[..]), scene)
-}
 
 fn repair_count() -> Int { client("meg").get("/repairs").int_at("repairs.size") }
 

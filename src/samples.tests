@@ -8,8 +8,32 @@ import ./repair { Repair }
 import ./sheet { Sheet, SheetId }
 import ./source
 
+pub const dot_3: Dots = 0b000_100
+pub const top_dots: Dots = 0b001_001
+pub const every_dot: Dots = 0b111_111
+
 pub fn find_faults(sheets: [Sheet], repairs: [Repair] = []) -> List<Fault> {
   fault.diagnose(sheets, source.find_mistakes(sheets), repairs).faults
+}
+
+// East's faults of this pattern.
+pub fn faults_of(pattern: Pattern, sheets: [Sheet]) -> List<Fault> {
+  find_faults(sheets).filter(it => it.pattern == pattern and it.machine == "east")
+}
+
+// A fault's pages from `clear_before` to `clear_after`, as in "9 [10 30] open".
+pub fn span_of(found: Fault) -> Text {
+  bounds = [found.window.clear_before, found.window.clear_after].map(bound => if bound is some(id) {
+    "{id.page}"
+  } else {
+    "open"
+  })
+
+  "{bounds[0]} [{found.first_seen.page} {found.last_seen.page}] {bounds[1]}"
+}
+
+pub fn spans_of(pattern: Pattern, sheets: [Sheet]) -> List<Text> {
+  faults_of(pattern, sheets).map(span_of)
 }
 
 pub fn at_hour(hour: Int) -> Moment { Moment.epoch() + 1h * hour }
@@ -74,11 +98,11 @@ pub fn Planted.pattern(self) -> Pattern {
 fn Planted.emboss(self, cell: Cell, spoiled: Int, shift: Int) -> Dots {
   is_on_diagonal = (shift + cell.line + cell.column) % 8 == 0 and cell.line <= spoiled
   match self {
-    :line => losing(0b111_111, cell, cell.line == 8 and cell.column <= spoiled)
-    :column => losing(0b111_111, cell, cell.column == 8 and cell.line <= spoiled)
-    :missing_dot => losing(0b000_100, cell, is_on_diagonal)
+    :line => losing(every_dot, cell, cell.line == 8 and cell.column <= spoiled)
+    :column => losing(every_dot, cell, cell.column == 8 and cell.line <= spoiled)
+    :missing_dot => losing(dot_3, cell, is_on_diagonal)
     :extra_dot => if is_on_diagonal { cell.found | 0b100_000 } else { cell.found }
-    :ruin => if is_on_diagonal { cell.found ^ 0b111_111 } else { cell.found }
+    :ruin => if is_on_diagonal { cell.found ^ every_dot } else { cell.found }
   }
 }
 

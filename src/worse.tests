@@ -5,19 +5,12 @@ import server/scenarios
 import ./braille { Cell, Dots }
 import ./clients {
   Page, blank_line, client, full_line, post_checks, post_correction, post_repair, to_inspect,
+  with_server,
 }
 import ./january { ShownSheet, emboss, january, only_cause, right, shown_causes }
-import ./main
-import ./samples { losing }
+import ./samples { every_dot, losing }
 
 with scenarios
-
-const every_dot: Dots = 0b111_111
-
-fn with_server(scene: fn()) {
-  settings = clients.token_settings()
-  scenarios.run(main.main, settings: settings.map(setting => setting[..]), scene)
-}
 
 // East embosses v1 on 1 January, and v2 on the 3rd.
 fn with_two_volumes(scene: fn()) {
