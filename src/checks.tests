@@ -3,9 +3,10 @@
 import tasks
 import server/scenarios { Reply }
 import ./clients {
-  Page, blank_line, client, full_line, post_checks, post_repair, run_body, to_inspect, with_server,
+  Page, blank_line, client, full_line, post_checks, post_repair, run_body, with_server,
 }
-import ./january { emboss, january, only_cause, right, without_line_25 }
+import ./january { emboss, january, right, without_line_25 }
+import ./replies { only_cause, to_inspect }
 
 with scenarios
 

@@ -66,20 +66,6 @@ pub fn post_correction(source: Str, number: Int, at: Str) -> Reply {
   )
 }
 
-// Each volume to inspect and its pages, as in "v1 1-3 5-5".
-pub fn to_inspect() -> List<Text> {
-  report = client("meg").get("/inspections")
-  List.filled_by(report.int_at("volumes.size"), i => {
-    var line = report.text_at("volumes.{i}.volume")
-    for j in 0..report.int_at("volumes.{i}.pages.size") {
-      range = "volumes.{i}.pages.{j}"
-      line.add(" {report.int_at("{range}.first")}-{report.int_at("{range}.last")}")
-    }
-
-    line
-  })
-}
-
 pub const full_line: Text = "⠞⠓⠑ ⠟⠥⠊⠉⠅ ⠃⠗⠕⠺⠝ ⠋⠕⠭ ⠚⠥⠍⠏⠎ ⠕⠧⠑⠗"
 pub const line_without_dot_3: Text = "⠚⠓⠑ ⠛⠡⠊⠉⠁ ⠃⠓⠑⠺⠙ ⠋⠑⠩ ⠚⠡⠉⠋⠊ ⠑⠣⠑⠓"
 pub const blank_line: Text = " ".repeat(30)

@@ -3,11 +3,11 @@
 import json
 import tasks
 import server/scenarios { Reply, power_loss, start }
-import ./clients { client, page, post_checks, post_repair, to_inspect, with_server }
+import ./clients { client, page, post_checks, post_repair, with_server }
 import ./january {
-  ShownCause, all_four, check_page, emboss, january, only_cause, post_feed_trouble, right,
-  shown_causes, without_line_25,
+  all_four, check_page, emboss, january, post_feed_trouble, right, without_line_25,
 }
+import ./replies { ShownCause, only_cause, shown_causes, to_inspect }
 
 with scenarios
 

@@ -1,7 +1,6 @@
 // The volumes that the scenes of repairs and dismissals start from. One is embossed each day of
 // January 2026, at 08:00.
 
-import json
 import ./clients { Page, blank_line, client, full_line, line_without_dot_3, post_checks, run_body }
 
 pub fn january(day: Int, time: Str = "08:00") -> Text { "2026-01-{day.zero_pad(2)}T{time}:00.000Z" }
@@ -31,29 +30,3 @@ pub fn post_feed_trouble(last_page_lacks_dot_3: Bool = false) {
 }
 
 pub const all_four: List<Text> = ["v2 1-100", "v3 1-100", "v4 1-100", "v5 1-100"]
-
-pub data ShownSheet { volume: Text, page: Int }
-
-pub data ShownCause {
-  id: Text,
-  kind: Text,
-  wrong_cells: Int,
-  status: Text,
-  clear_after: ShownSheet?,
-  failed_repairs: List<Text>,
-  repaired_at: Text?,
-  dismissed_by: Text?,
-  note: Text?,
-}
-
-data ShownCauses is json.Json { causes: List<ShownCause> }
-
-pub fn shown_causes() -> List<ShownCause> {
-  json.decode<ShownCauses>(client("meg").get("/causes").body).causes
-}
-
-pub fn only_cause() -> ShownCause {
-  causes = shown_causes()
-  expect causes.size == 1
-  causes[0]
-}

@@ -7,8 +7,9 @@ import server/request_search
 import server/scenarios { Reply, anonymous, kill, start }
 import ./clients {
   Page, blank_line, check_whole_volume, client, february, full_line, line_without_dot_3, page,
-  post_checks, post_correction, post_repair, post_run, run_body, to_inspect, with_server,
+  post_checks, post_correction, post_repair, post_run, run_body, with_server,
 }
+import ./replies { shown_causes, shown_volumes, to_inspect }
 
 with scenarios
 
@@ -458,27 +459,9 @@ fn among_fifteen(volume: Int, number: Int) -> Int? {
   if number % 20 == 10 { volume / 2 * 5 + number / 20 + 1 } else { none }
 }
 
-data ListedSheet { volume: Text, page: Int }
-
-data ListedCause {
-  summary: Text,
-  wrong_cells: Int,
-  clear_before: ListedSheet?,
-  first_seen: ListedSheet?,
-  last_seen: ListedSheet?,
-  clear_after: ListedSheet?,
-}
-
-data ListedCauses is Json { causes: List<ListedCause> }
-
-// Each cause's summary, its wrong cells, and its four pages from `clear_before` to `clear_after`.
+// Each cause's summary, its wrong cells and its span.
 fn listed_causes() -> List<(Text, Int, Text)> {
-  json.decode<ListedCauses>(client("meg").get("/causes").body).causes.map(it => {
-    sheets = [it.clear_before, it.first_seen, it.last_seen, it.clear_after].map(
-      sheet => if sheet is some(id) { "{id.volume}:{id.page}" } else { "open" }
-    )
-    (it.summary, it.wrong_cells, sheets.join(" "))
-  })
+  shown_causes().map(it => (it.summary, it.wrong_cells, it.span()))
 }
 
 const east_dot_3: Text = "east: failing pin, dot 3 is missing"
@@ -490,7 +473,7 @@ test "a pin that sticks on one page in twenty is one cause, which is still open"
       among_fifteen(volume, number) == line
     })
 
-    expect listed_causes() == [(east_dot_3, 240, "open v1:10 v5:90 open")]
+    expect listed_causes() == [(east_dot_3, 240, "- v1:10 v5:90 -")]
     expect to_inspect() == ["v2 1-100", "v4 1-100"]
   })
 }
@@ -524,7 +507,7 @@ fn loses_last_line(volume: Int, number: Int, line: Int) -> Bool {
 test "a line that's lost on one page in twenty is feed trouble, which is still open" {
   with_server(() => {
     post_five_volumes(blank_line, loses_last_line)
-    expect listed_causes() == [(east_line_25, 375, "open v1:10 v5:90 open")]
+    expect listed_causes() == [(east_line_25, 375, "- v1:10 v5:90 -")]
     expect to_inspect() == ["v2 1-100", "v4 1-100"]
   })
 }
@@ -532,7 +515,7 @@ test "a line that's lost on one page in twenty is feed trouble, which is still o
 test "a line that's lost on the first page of each volume is feed trouble" {
   with_server(() => {
     post_five_volumes(blank_line, (_, number, line) => number == 1 and line == 25)
-    expect listed_causes() == [(east_line_25, 75, "open v1:1 v5:1 open")]
+    expect listed_causes() == [(east_line_25, 75, "- v1:1 v5:1 -")]
     expect to_inspect() == ["v2 1-100", "v4 1-100"]
   })
 }
@@ -602,7 +585,7 @@ test "many lines, or all, that are lost on one page in twenty are a cause, which
       among_fifteen(volume, number) is not none and line >= first_lost
     })
 
-    expect listed_causes() == [(east_unexplained, wrong_cells, "open v1:10 v5:90 open")]
+    expect listed_causes() == [(east_unexplained, wrong_cells, "- v1:10 v5:90 -")]
     expect to_inspect() == ["v2 1-100", "v4 1-100"]
   })
 }
@@ -615,7 +598,7 @@ test "three pages that each lose three other lines are a cause, but not if they 
     })
 
     if lost_lines == 3 {
-      expect listed_causes() == [(east_unexplained, 225, "open v1:10 v5:10 open")]
+      expect listed_causes() == [(east_unexplained, 225, "- v1:10 v5:10 -")]
       expect to_inspect() == ["v2 1-100", "v4 1-100"]
     } else {
       expect listed_causes().is_empty()
@@ -657,11 +640,11 @@ fn post_ten_spoiled_copies() {
 }
 
 test "a line that's lost on page 1 of ten copies is feed trouble, once any copy is right" {
-  (machine, clear_after) = each(("west", "open"), ("east", "c11:1"))
+  (machine, clear_after) = each(("west", "-"), ("east", "c11:1"))
   with_server(() => {
     post_ten_spoiled_copies()
     post_copy(machine, 11, full_line)
-    expect listed_causes() == [(east_line_25, 250, "open c1:1 c10:1 {clear_after}")]
+    expect listed_causes() == [(east_line_25, 250, "- c1:1 c10:1 {clear_after}")]
     expect to_inspect().sorted() == List.filled_by(10, at => "c{at + 1} 2-100").sorted()
   })
 }
@@ -686,7 +669,7 @@ test "ten blank copies in a row are a cause, though the only good copy has a str
       _ = post_checks("pia", "c{number}", [Page { page: 1, expected: right, found }])
     }
 
-    expect listed_causes() == [(east_unexplained, 6_250, "open c1:1 c10:1 open")]
+    expect listed_causes() == [(east_unexplained, 6_250, "- c1:1 c10:1 -")]
     expect to_inspect().sorted() == List.filled_by(10, at => "c{at + 1} 2-100").sorted()
   })
 }
@@ -791,10 +774,6 @@ fn is_to_be_inspected(sheet: ModelSheet, sheets: [ModelSheet]) -> Bool? {
   if is_exposed { true } else { none }
 }
 
-data ListedRange { first: Int, last: Int }
-data ListedVolume { volume: Text, page_count: Int, pages: List<ListedRange> }
-data ListedVolumes is Json { volumes: List<ListedVolume> }
-
 test "the reports agree with a plain list of sheets" (steps: Steps) {
   with_server(() => {
     var sheets = List<ModelSheet>()
@@ -811,7 +790,7 @@ test "the reports agree with a plain list of sheets" (steps: Steps) {
       == 9
         * sheets.count(it => it.finding == :lost_dot and is_mistranscribed(it, sheets, :lost_dot))
 
-    listed = json.decode<ListedVolumes>(client("meg").get("/inspections").body).volumes
+    listed = shown_volumes()
     expect listed.all(it => it.page_count == it.pages.sum(range => range.last - range.first + 1))
     for sheet in sheets {
       if sheets.any(

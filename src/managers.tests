@@ -1,12 +1,12 @@
 // Compares the reports with a plain model of repairs and dismissals. The model is given the causes
 // and the list to inspect as they were before a manager did anything.
 
-import json { Json }
 import server/scenarios
 import ./clients {
   client, february, full_line, line_without_dot_3, page, post_checks, post_correction, post_repair,
   post_run, with_server,
 }
+import ./replies { ShownCause, shown_causes, shown_volumes }
 
 with scenarios
 
@@ -44,32 +44,7 @@ fn post_sheets(runs: [Run]) -> List<Sheet> {
   sheets
 }
 
-// These times all have one form, so they can be compared as text.
-data Seen { embossed_at: Text, volume: Text, page: Int }
-
-data Cause {
-  id: Text,
-  kind: Text,
-  machine: Text?,
-  source: Text?,
-  page: Int?,
-  wrong_cells: Int,
-  clear_before: Seen?,
-  first_seen: Seen,
-  last_seen: Seen,
-  clear_after: Seen?,
-  status: Text,
-  failed_repairs: List<Text>,
-  repaired_at: Text?,
-}
-
-data Causes is Json { causes: List<Cause> }
-
-fn causes() -> List<Cause> {
-  json.decode<Causes>(client("meg").get("/causes").body).causes
-}
-
-fn Cause.is_covered_by(self, work: Work) -> Bool {
+fn ShownCause.is_covered_by(self, work: Work) -> Bool {
   match work {
     :pin_3 | :everything => @machine == "east"
     :feed => false
@@ -77,13 +52,18 @@ fn Cause.is_covered_by(self, work: Work) -> Bool {
   }
 }
 
-fn Cause.is_cleared_by(self, sheet: Sheet) -> Bool {
+fn ShownCause.is_cleared_by(self, sheet: Sheet) -> Bool {
   if @kind == "missing_dot" { return @machine == sheet.machine and sheet.finding is :right }
   @source == sheet.source and @page == sheet.page and sheet.finding is :right | :without_dot_3
 }
 
 // The cause as it should be shown, by the words of README.md.
-fn Cause.after(self, repairs: [(Work, Day)], sheets: [Sheet], is_dismissed: Bool) -> Cause {
+fn ShownCause.after(
+  self,
+  repairs: [(Work, Day)],
+  sheets: [Sheet],
+  is_dismissed: Bool,
+) -> ShownCause {
   covering =
     Set.of(repairs.filter(it => @is_covered_by(it.0)).map(it => february(it.1))).keys().sorted()
   bearing = covering.filter(at => {
@@ -106,22 +86,18 @@ fn Cause.after(self, repairs: [(Work, Day)], sheets: [Sheet], is_dismissed: Bool
     ("open", true),
   ]
 
-  Cause {
+  ShownCause {
     ..self,
     status: statuses.filter(it => it.1)[0].0,
     failed_repairs,
     repaired_at: confirmed.first(),
+    dismissed_by: if is_dismissed { "meg" } else { none },
   }
 }
 
-data Range { first: Int, last: Int }
-data Reason { cause_id: Text, pages: List<Range> }
-data Listed { volume: Text, pages: List<Range>, cause_count: Int, reasons: List<Reason> }
-data Inspections is Json { volumes: List<Listed> }
-
 // For each sheet, the ids of the causes that list it.
 fn listings(sheets: [Sheet]) -> List<List<Text>> {
-  volumes = json.decode<Inspections>(client("meg").get("/inspections").body).volumes
+  volumes = shown_volumes()
   expect volumes.all(it => it.cause_count == it.reasons.size and it.cause_count > 0)
   sheets.map(sheet => {
     listed = volumes.first_where(it => it.volume == sheet.volume) else return []
@@ -151,7 +127,7 @@ test "repairs and dismissals change just what the model says" (
     }
 
     sheets = post_sheets([first] + runs)
-    (found, listed, totals) = (causes(), listings(sheets), totals_and_pages(runs.size + 1))
+    (found, listed, totals) = (shown_causes(), listings(sheets), totals_and_pages(runs.size + 1))
     expect found.all(it => it.kind is "missing_dot" | "transcription")
 
     for (work, day) in repairs {
@@ -164,7 +140,7 @@ test "repairs and dismissals change just what the model says" (
       expect reply.status() is 200 | 201
     }
 
-    var expected = List<Cause>()
+    var expected = List<ShownCause>()
     for at, cause in found {
       is_dismissed = dismissed.get(at) is some(pick) and pick % 4 == 1
       if is_dismissed {
@@ -174,7 +150,7 @@ test "repairs and dismissals change just what the model says" (
       expected.push(cause.after(repairs, sheets, is_dismissed))
     }
 
-    expect causes() == expected and totals_and_pages(runs.size + 1) == totals
+    expect shown_causes() == expected and totals_and_pages(runs.size + 1) == totals
     for at, ids in listings(sheets) {
       still_listing = expected.filter(cause => {
         listed[at].has(cause.id)

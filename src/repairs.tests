@@ -2,13 +2,11 @@
 
 import tasks
 import server/scenarios { kill, power_loss, start }
-import ./clients {
-  client, february, post_correction, post_repair, post_run, to_inspect, with_server,
-}
+import ./clients { client, february, post_correction, post_repair, post_run, with_server }
 import ./january {
-  ShownCause, all_four, check_page, emboss, january, only_cause, post_feed_trouble, right,
-  without_line_25,
+  all_four, check_page, emboss, january, post_feed_trouble, right, without_line_25,
 }
+import ./replies { ShownCause, only_cause, to_inspect }
 
 with scenarios
 

@@ -1,13 +1,12 @@
 // Scenes in which more is wrong than one fault explains.
 
-import json { Json }
 import server/scenarios
 import ./braille { Cell, Dots }
 import ./clients {
-  Page, blank_line, client, full_line, post_checks, post_correction, post_repair, to_inspect,
-  with_server,
+  Page, blank_line, client, full_line, post_checks, post_correction, post_repair, with_server,
 }
-import ./january { ShownSheet, emboss, january, only_cause, right, shown_causes }
+import ./january { emboss, january, right }
+import ./replies { name_of, only_cause, shown_causes, to_inspect }
 import ./samples { every_dot, losing }
 
 with scenarios
@@ -42,25 +41,9 @@ fn check_v1(spoil: fn(Int, Cell) -> Dots) {
 
 fn is_one_of_five(page: Int) -> Bool { page % 20 == 10 }
 
-data Cause {
-  summary: Text,
-  status: Text,
-  clear_before: ShownSheet?,
-  first_seen: ShownSheet?,
-  last_seen: ShownSheet?,
-  clear_after: ShownSheet?,
-}
-
-data Causes is Json { causes: List<Cause> }
-
-// Each cause's summary, its status, and its four pages from `clear_before` to `clear_after`.
+// Each cause's summary, its status and its span.
 fn causes() -> List<Text> {
-  json.decode<Causes>(client("meg").get("/causes").body).causes.map(it => {
-    sheets = [it.clear_before, it.first_seen, it.last_seen, it.clear_after].map(
-      sheet => if sheet is some(id) { "{id.volume}:{id.page}" } else { "-" }
-    )
-    "{it.summary}: {it.status} {sheets.join(" ")}"
-  })
+  shown_causes().map(it => "{it.summary}: {it.status} {it.span()}")
 }
 
 fn pin_dead_in_v1(dot: Int) -> Text {
@@ -203,7 +186,7 @@ fn expect_only_page_2_to_clear(part: Str) {
   expect only_cause().status == "awaiting_check" and to_inspect() == ["v2 2-100", unread_in_v1]
 
   check_pages("v2", [2], (_, cell) => cell.found)
-  expect only_cause().clear_after == ShownSheet { volume: "v2", page: 2 }
+  expect name_of(only_cause().clear_after) == "v2:2"
   expect only_cause().status == "repaired" and to_inspect() == [unread_in_v1]
 }
 
