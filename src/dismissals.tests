@@ -4,7 +4,7 @@ import json
 import tasks
 import server/scenarios { Reply, power_loss, start }
 import ./clients { client, page, post_checks, post_repair, with_server }
-import ./january {
+import ./sample_volumes {
   all_four, check_page, emboss, january, post_feed_trouble, right, without_line_25,
 }
 import ./replies { ShownCause, only_cause, shown_causes, to_inspect }

@@ -3,7 +3,7 @@
 import tasks
 import server/scenarios { kill, power_loss, start }
 import ./clients { client, february, post_correction, post_repair, post_run, with_server }
-import ./january {
+import ./sample_volumes {
   all_four, check_page, emboss, january, post_feed_trouble, right, without_line_25,
 }
 import ./replies { ShownCause, only_cause, to_inspect }

@@ -1,11 +1,11 @@
-// Scenes in which more is wrong than one fault explains.
+// Scenes in which a machine has several faults at once, or a page is worse than its fault explains.
 
 import server/scenarios
 import ./braille { Cell, Dots }
 import ./clients {
   Page, blank_line, client, full_line, post_checks, post_correction, post_repair, with_server,
 }
-import ./january { emboss, january, right }
+import ./sample_volumes { emboss, january, right }
 import ./replies { name_of, only_cause, shown_causes, to_inspect }
 import ./samples { every_dot, losing }
 

@@ -5,7 +5,7 @@ import server/scenarios { Reply }
 import ./clients {
   Page, blank_line, client, full_line, post_checks, post_repair, run_body, with_server,
 }
-import ./january { emboss, january, right, without_line_25 }
+import ./sample_volumes { emboss, january, right, without_line_25 }
 import ./replies { only_cause, to_inspect }
 
 with scenarios
