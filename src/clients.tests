@@ -66,6 +66,8 @@ pub fn post_correction(source: Str, number: Int, at: Str) -> Reply {
   )
 }
 
+pub const pangram: Text = "⠞⠓⠑ ⠟⠥⠊⠉⠅ ⠃⠗⠕⠺⠝ ⠋⠕⠭"
+pub const pangram_without_dot_3: Text = "⠚⠓⠑ ⠛⠡⠊⠉⠁ ⠃⠓⠑⠺⠙ ⠋⠑⠩"
 pub const full_line: Text = "⠞⠓⠑ ⠟⠥⠊⠉⠅ ⠃⠗⠕⠺⠝ ⠋⠕⠭ ⠚⠥⠍⠏⠎ ⠕⠧⠑⠗"
 pub const line_without_dot_3: Text = "⠚⠓⠑ ⠛⠡⠊⠉⠁ ⠃⠓⠑⠺⠙ ⠋⠑⠩ ⠚⠡⠉⠋⠊ ⠑⠣⠑⠓"
 pub const blank_line: Text = " ".repeat(30)

@@ -70,3 +70,9 @@ pub fn to_inspect() -> List<Text> {
     "{it.volume} {it.pages.map(range => "{range.first}-{range.last}").join(" ")}"
   })
 }
+
+// How many of a volume's pages are clean, faulty and unchecked.
+pub fn page_counts(volume: Str) -> (Int, Int, Int) {
+  shown = client("pia").get("/volumes/{volume}")
+  (shown.int_at("clean_pages"), shown.int_at("faulty_pages"), shown.int_at("unchecked_pages"))
+}
