@@ -3,10 +3,9 @@
 # VOLUMES sets how many volumes of 100 pages are checked.
 import os
 
-from support.service import call, checked, post_run, report, start
+from support.service import TEXT, Server, call, checked, post_run, report
 
 VOLUMES = int(os.environ.get("VOLUMES", 100))
-TEXT = [1 + 7 * at % 63 for at in range(1000)]
 
 
 def spoiled(page):
@@ -17,8 +16,7 @@ def spoiled(page):
     return checked(page, TEXT, [0] * 1000 if page % 20 == 15 else found)
 
 
-server = start()
-try:
+with Server():
     pages = [spoiled(page) for page in range(1, 101)]
     for number in range(VOLUMES):
         post_run("east", f"v{number}", f"s{number}", 100, number)
@@ -35,5 +33,3 @@ try:
         ("east: paper feed trouble at line 25", "open", 95),
     ], causes
     assert [(it["volume"], it["page_count"]) for it in report("/inspections")["volumes"]] == [("latest", 99)]
-finally:
-    server.kill()

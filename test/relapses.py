@@ -2,9 +2,7 @@
 # Runs the built server on trouble that keeps coming back, and on many copies of one bad page.
 import collections
 
-from support.service import call, checked, post_run, report, start
-
-TEXT = [1 + 7 * at % 63 for at in range(1000)]
+from support.service import TEXT, Server, call, checked, post_run, report
 
 
 def losing(page, cells):
@@ -43,9 +41,6 @@ def try_many_relapses():
     assert causes == {(25, 160, True): 500, (25, 80, False): 500}, causes
 
 
-server = start()
-try:
+with Server():
     try_many_copies()
     try_many_relapses()
-finally:
-    server.kill()

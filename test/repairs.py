@@ -6,10 +6,9 @@ import datetime
 import os
 import time
 
-from support.service import START, call, checked, post_run, report, start
+from support.service import START, TEXT, Server, call, checked, post_run, report
 
 VOLUMES = int(os.environ.get("VOLUMES", 100))
-TEXT = [1 + 7 * at % 63 for at in range(1000)]
 LONGEST_NOTE = "\U0001f527" * 500
 
 
@@ -50,8 +49,7 @@ def listed():
     return {it["volume"]: it["page_count"] for it in report("/inspections")["volumes"]}
 
 
-server = start()
-try:
+with Server() as server:
     post_history()
     post_corrections()
     assert len(report("/repairs")["repairs"]) == 10 * VOLUMES + 1999
@@ -73,9 +71,5 @@ try:
             call("meg", "POST", f"/causes/{cause['id']}/dismissal", {"note": LONGEST_NOTE}, 201)
             print(f"dismissal: {time.monotonic() - began:.2f} s")
 
-    server.kill()
-    server.wait()
-    server = start()
+    server.kill_and_restart()
     assert not listed().keys() & {"later", f"unread-{VOLUMES - 1}"}
-finally:
-    server.kill()

@@ -5,7 +5,7 @@
 import os
 import time
 
-from support.service import call, checked, post_run, start
+from support.service import Server, call, checked, post_run
 
 SHEETS = int(os.environ.get("SHEETS", 50))
 REPEATS = int(os.environ.get("REPEATS", 5000))
@@ -44,11 +44,7 @@ def try_the_most_sheets_of_a_page():
     assert {it["run"] for it in timed_post("worn", pages, 201)["pages"]} == {newest}
 
 
-server = start()
-try:
+with Server() as server:
     try_the_most_pages()
     try_the_most_sheets_of_a_page()
-    server.terminate()
-    assert server.wait(30) == 0
-finally:
-    server.kill()
+    server.stop_cleanly()

@@ -5,7 +5,7 @@ import os
 import random
 import subprocess
 
-from support.service import MACHINES, SETTINGS, call, checked, post_run, report, start, tokens
+from support.service import MACHINES, SETTINGS, Server, call, checked, post_run, report, tokens
 
 VOLUMES = int(os.environ.get("VOLUMES", 1000))
 
@@ -139,17 +139,11 @@ twice = subprocess.run(
 )
 assert twice.returncode == 2 and b"can't share a name or a token" in twice.stderr, twice
 
-server = start()
-try:
+with Server() as server:
     history = post_history()
-    server.kill()
-    server.wait()
-    server = start()
+    server.kill_and_restart()
     check_reports(*history)
     try_fault_that_comes_and_goes()
     try_largest_inputs()
     try_many_causes_in_many_copies()
-    server.terminate()
-    assert server.wait(30) == 0
-finally:
-    server.kill()
+    server.stop_cleanly()

@@ -11,6 +11,9 @@ PORT = int(os.environ["PORT"])
 MACHINES = ["east", "west", "north", "south", "spare", "fitful"]
 START = datetime.datetime(2020, 1, 1)
 
+# A page of 25 lines of 40 cells, which all have dots.
+TEXT = [1 + 7 * at % 63 for at in range(1000)]
+
 
 def tokens(*names):
     return ",".join(f"{name}:token-of-{name}-for-tests" for name in names)
@@ -24,16 +27,38 @@ SETTINGS = {
 }
 
 
-def start():
-    with open("server.log", "a") as log:
-        server = subprocess.Popen([os.environ["PROGRAM"]], env=SETTINGS, stdout=log, stderr=log)
-    while server.poll() is None:
-        try:
-            socket.create_connection(("127.0.0.1", PORT)).close()
-            return server
-        except ConnectionRefusedError:
-            time.sleep(0.05)
-    raise AssertionError("the server didn't start")
+class Server:
+    """Runs for as long as its `with` block does."""
+
+    def __enter__(self):
+        self.start()
+        return self
+
+    def __exit__(self, *_):
+        self.kill()
+
+    def start(self):
+        with open("server.log", "a") as log:
+            self.process = subprocess.Popen([os.environ["PROGRAM"]], env=SETTINGS, stdout=log, stderr=log)
+        while self.process.poll() is None:
+            try:
+                socket.create_connection(("127.0.0.1", PORT)).close()
+                return
+            except ConnectionRefusedError:
+                time.sleep(0.05)
+        raise AssertionError("the server didn't start")
+
+    def kill(self):
+        self.process.kill()
+        self.process.wait()
+
+    def kill_and_restart(self):
+        self.kill()
+        self.start()
+
+    def stop_cleanly(self):
+        self.process.terminate()
+        assert self.process.wait(30) == 0
 
 
 def call(name, method, path, body=None, status=200):
