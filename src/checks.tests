@@ -2,8 +2,9 @@
 
 import tasks
 import server/scenarios { Reply }
-import ./clients { client, page, post_checks, post_run, with_server }
+import ./clients { Page, client, page, post_checks, post_run, with_server }
 import ./replies { page_counts }
+import ./sample_volumes { right, with_two_volumes }
 
 with scenarios
 
@@ -92,5 +93,19 @@ test "a mistaken check is withdrawn by its author or a manager, and can then be 
       expect client(withdrawer).delete(path).status() == 404
       expect page_counts("v1") == (0, 0, 2)
     }
+  })
+}
+
+test "two proofreaders' identical findings are one check, which is the first one's" {
+  with_two_volumes(() => {
+    pages: List<Page> = [Page { page: 1, expected: right, found: right }]
+    first = post_checks("pia", "v2", pages)
+    expect first.status() == 201 and post_checks("paul", "v2", pages).status() == 200
+
+    path = "/volumes/v2/runs/{first.text_at("pages.0.run")}/checks/1"
+    expect client("paul").get(path).text_at("proofreader") == "pia"
+    expect client("paul").delete(path).status() == 403
+      and client("pia").delete(path).status() == 204
+    expect page_counts("v2") == (0, 0, 100)
   })
 }

@@ -3,9 +3,10 @@
 import json
 import tasks
 import server/scenarios { Reply, power_loss, start }
-import ./clients { client, page, post_checks, post_repair, with_server }
+import ./clients { blank_line, client, full_line, page, post_checks, post_repair, with_server }
 import ./sample_volumes {
-  all_four, check_page, emboss, january, post_feed_trouble, right, without_line_25,
+  all_four, check_page, emboss, january, post_feed_trouble, repair_between_volumes, right,
+  with_two_volumes, without_line_25,
 }
 import ./replies { ShownCause, only_cause, shown_causes, to_inspect }
 
@@ -134,5 +135,18 @@ test "whatever fails, an accepted dismissal is kept" {
     was_saved = only_cause().status == "dismissed"
     expect was_saved or reply.end is not :status(201)
     expect post_dismissal(id).status() == if was_saved { 200 } else { 201 }
+  })
+}
+
+test "a dismissed cause still shows its confirmed repair" {
+  with_two_volumes(() => {
+    clients.check_whole_volume("v1", (page, line) => {
+      if page % 20 == 10 and line == 25 { blank_line } else { full_line }
+    })
+
+    _ = check_page("v2", 1, right)
+    repair_between_volumes("feed")
+    expect post_dismissal(only_cause().id).status() == 201
+    expect only_cause().status == "dismissed" and only_cause().repaired_at == january(2, "07:00")
   })
 }

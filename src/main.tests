@@ -3,7 +3,7 @@
 
 import server/access_test { Customer }
 import server/request_search
-import server/scenarios
+import server/scenarios { anonymous }
 import ./clients {
   Page, client, february, page, pangram, pangram_without_dot_3, post_checks, post_correction,
   post_repair, post_run, with_server,
@@ -44,4 +44,8 @@ test "each route refuses the roles that it isn't for" {
 
 test "no sequence of requests breaks a rule or panics" (seed: request_search.Seed) {
   request_search.run(with_server, seed, set_up_publisher)
+}
+
+test "the health check needs no token" {
+  with_server(() => { expect anonymous().get("/healthz").status() == 200 })
 }

@@ -5,6 +5,7 @@ import ./clients {
   Page, client, february, page, pangram, pangram_without_dot_3, post_checks, post_run, with_server,
 }
 import ./replies { to_inspect }
+import ./sample_volumes { check_page, emboss, right, with_two_volumes }
 
 with scenarios
 
@@ -47,6 +48,16 @@ test "the totals can be narrowed by machine, source, volume and time of embossin
       ("machine=east&source=poem", 0),
     ] {
       expect client("meg").get("/dots?{query}").int_at("checked_cells") == cells
+    }
+  })
+}
+
+test "a misspelt or empty filter on the totals is ignored" {
+  with_two_volumes(() => {
+    emboss("west", "w1", "s3", 1)
+    for volume in ["v1", "w1"] { _ = check_page(volume, 1, right) }
+    for (query, pages) in [("machine=east", 1), ("machin=east", 2), ("volume=", 2)] {
+      expect client("meg").get("/dots?{query}").int_at("checked_pages") == pages
     }
   })
 }

@@ -1,7 +1,11 @@
-// The volumes that the scenes of repairs and dismissals start from. One is embossed each day of
-// January 2026, at 08:00.
+// The volumes that many scenes start from. Each has 100 pages of 25 full lines, and is embossed at
+// 08:00 on a day of January 2026.
 
-import ./clients { Page, blank_line, client, full_line, line_without_dot_3, post_checks, run_body }
+import ./braille { Cell, Dots }
+import ./clients {
+  Page, blank_line, client, full_line, line_without_dot_3, post_checks, post_repair, run_body,
+  with_server,
+}
 
 pub fn january(day: Int, time: Str = "08:00") -> Text { "2026-01-{day.zero_pad(2)}T{time}:00.000Z" }
 
@@ -30,3 +34,31 @@ pub fn post_feed_trouble(last_page_lacks_dot_3: Bool = false) {
 }
 
 pub const all_four: List<Text> = ["v2 1-100", "v3 1-100", "v4 1-100", "v5 1-100"]
+
+// East embosses v1 on 1 January, and v2 on the 3rd.
+pub fn with_two_volumes(scene: fn()) {
+  with_server(() => {
+    emboss("east", "v1", "s1", 1)
+    emboss("east", "v2", "s2", 3)
+    scene()
+  })
+}
+
+// `spoil` is given a page's number and a cell, and returns the dots that were found.
+pub fn check_pages(volume: Str, numbers: [Int], spoil: fn(Int, Cell) -> Dots) {
+  cells = braille.read_page(right, right)
+  pages = numbers.map(page => Page {
+    page,
+    expected: right,
+    found: cells.chunks(30)
+      .map(line => line.map(cell => braille.character(spoil(page, cell))).join("")),
+  })
+
+  expect post_checks("pia", volume, pages).status() == 201
+}
+
+pub fn repair_between_volumes(part: Str) {
+  expect post_repair(part, january(2, "07:00")).status() == 201
+}
+
+pub fn pages_up_to(last: Int) -> List<Int> { List.filled_by(last, at => at + 1) }

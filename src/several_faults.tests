@@ -2,40 +2,18 @@
 
 import server/scenarios
 import ./braille { Cell, Dots }
-import ./clients {
-  Page, blank_line, client, full_line, post_checks, post_correction, post_repair, with_server,
+import ./clients { Page, blank_line, client, full_line, post_checks, post_correction, with_server }
+import ./sample_volumes {
+  check_pages, emboss, january, pages_up_to, repair_between_volumes, right, with_two_volumes,
 }
-import ./sample_volumes { emboss, january, right }
 import ./replies { name_of, only_cause, shown_causes, to_inspect }
 import ./samples { every_dot, losing }
 
 with scenarios
 
-// East embosses v1 on 1 January, and v2 on the 3rd.
-fn with_two_volumes(scene: fn()) {
-  with_server(() => {
-    emboss("east", "v1", "s1", 1)
-    emboss("east", "v2", "s2", 3)
-    scene()
-  })
-}
-
-// `spoil` is given a page's number and a cell, and returns the dots that were found.
-fn check_pages(volume: Str, numbers: [Int], spoil: fn(Int, Cell) -> Dots) {
-  cells = braille.read_page(right, right)
-  pages = numbers.map(page => Page {
-    page,
-    expected: right,
-    found: cells.chunks(30)
-      .map(line => line.map(cell => braille.character(spoil(page, cell))).join("")),
-  })
-
-  expect post_checks("pia", volume, pages).status() == 201
-}
-
 // Checks all of v1, and page 1 of v2, which is right.
 fn check_v1(spoil: fn(Int, Cell) -> Dots) {
-  check_pages("v1", List.filled_by(100, at => at + 1), spoil)
+  check_pages("v1", pages_up_to(100), spoil)
   check_pages("v2", [1], (_, cell) => cell.found)
 }
 
@@ -126,10 +104,6 @@ test "two dead pins don't hide wholly blank pages" {
 
 fn lose_line_25_on_five_pages() {
   check_v1((page, cell) => losing(every_dot, cell, is_one_of_five(page) and cell.line == 25))
-}
-
-fn repair_between_volumes(part: Str) {
-  expect post_repair(part, january(2, "07:00")).status() == 201
 }
 
 const unread_in_v2: List<Text> = ["v2 2-19 21-39 41-100"]
