@@ -46,7 +46,7 @@ fn add_checks(proofreader: Proofreader, request: Request, new: NewChecks) -> Res
 
       // Once a page has passed, all of its sheets have checks, so a repeat of it would pass too.
       if posted.run is none and not vetted.has(page) {
-        refuse_doubt(state, runs, just_saved, (new.volume, run, page), cells)
+        refuse_doubt(state, runs, just_saved, new.volume, run, page, cells)
         vetted.add(page)
       }
 
@@ -69,6 +69,9 @@ fn add_checks(proofreader: Proofreader, request: Request, new: NewChecks) -> Res
   })
 }
 
+// A run that a posted page could be of.
+data Candidate { id: Str, embossed_at: Moment }
+
 // Returns the id of the run that the page names, or else of the one that made its newest sheet.
 fn run_of(posted: NewPage, runs: [((Text, Text), Run)]) -> Text {
   claim succeeds == any ((_, id), run) in runs {
@@ -88,26 +91,33 @@ fn run_of(posted: NewPage, runs: [((Text, Text), Run)]) -> Text {
     }
   }
 
-  var newest: Size? = none
+  var newest: Candidate? = none
   for at, ((_, id), run) in runs {
     // `newest` is the answer for the runs that have been read so far.
-    invariant if newest is some(best) { best < at and runs[best].1.has_page(posted.page) }
+    invariant if newest is some(best) {
+      (posted.run is none or posted.run == best.id) and any ((_, read_id), read_run) in runs[..at] {
+        read_id == best.id
+          and read_run.embossed_at == best.embossed_at
+          and read_run.has_page(posted.page)
+      }
+    }
+
     invariant if posted.run is none {
       every (_, other) in runs[..at] {
         if other.has_page(posted.page) {
-          newest is some(best) and other.embossed_at <= runs[best].1.embossed_at
+          newest is some(best) and other.embossed_at <= best.embossed_at
         }
       }
     }
 
     if not run.has_page(posted.page) or (posted.run is some(named) and named != id) { continue }
-    if newest is some(best) and runs[best].1.embossed_at > run.embossed_at { continue }
-    newest = at
+    if newest is some(best) and best.embossed_at > run.embossed_at { continue }
+    newest = Candidate { id, embossed_at: run.embossed_at }
   }
 
   found =
     newest else fail error.conflict("no such run has page {posted.page}", code: "not_embossed")
-  runs[found].0.1
+  found.id
 }
 
 // Fails if findings that name no run may be of an earlier sheet than the newest, since they could
@@ -117,30 +127,31 @@ fn refuse_doubt(
   state: State,
   runs: [((Text, Text), Run)],
   just_saved: Set<(Text, Int)>,
-  newest: (Text, Text, Int),
+  volume: Text,
+  newest_id: Text,
+  page: Int,
   cells: Frozen<List<Cell>>,
 ) {
   // It passes just when each earlier sheet has a check, and none may be repeated by a new one.
   claim succeeds == every ((_, id), run) in runs {
-    if run.has_page(newest.2) and id != newest.1 {
-      state.checks.row((newest.0, id, newest.2)) is some(earlier)
-        and (state.checks.row(newest) is not none
+    if run.has_page(page) and id != newest_id {
+      state.checks.row((volume, id, page)) is some(earlier)
+        and (state.checks.row((volume, newest_id, page)) is not none
           or earlier.cells != cells
-          or just_saved.has((id, newest.2)))
+          or just_saved.has((id, page)))
     }
   }
 
   // Findings that an earlier post saved for any sheet of the page are never let through as new.
   claim every ((_, id), run) in runs {
-    if run.has_page(newest.2)
-        and state.checks.row((newest.0, id, newest.2))?.cells == cells
-        and not just_saved.has((id, newest.2)) {
-      fails or state.checks.row(newest) is not none
+    if run.has_page(page)
+        and state.checks.row((volume, id, page))?.cells == cells
+        and not just_saved.has((id, page)) {
+      fails or state.checks.row((volume, newest_id, page)) is not none
     }
   }
 
-  (volume, newest_id, page) = newest
-  would_save = not state.checks.has(newest)
+  would_save = not state.checks.has((volume, newest_id, page))
   for ((_, id), run) in runs {
     if not run.has_page(page) or id == newest_id { continue }
     earlier = state.checks.get((volume, id, page))
