@@ -16,7 +16,7 @@ pub fn of_fault(machine: Str, pattern: Pattern, showings: [Showing]) -> Text {
     :spot(line, column) => "spot {line} {column}"
     :missing_dot(dot) => "missing_dot {dot}"
     :extra_dot(dot) => "extra_dot {dot}"
-    :anywhere => "anywhere"
+    :unexplained => "anywhere"  // The saved ids were made with this word.
   }
 
   hash_of("machine {machine} {fault}", showings)

@@ -69,7 +69,7 @@ fn describe(pattern: Pattern) -> Text {
     :line(line) => "paper feed trouble at line {line}"
     :column(column) => "paper feed trouble at column {column}"
     :spot(line, column) => "paper feed trouble at line {line}, column {column}"
-    :anywhere => "many errors that follow no dot or place"
+    :unexplained => "many errors that follow no dot or place"
   }
 }
 
@@ -97,7 +97,7 @@ fn fault_view(found: Fault, summary: Text, status: Status) -> CauseView {
     :line(line) => CauseView { ..view, kind: :paper_feed, line }
     :column(column) => CauseView { ..view, kind: :paper_feed, column }
     :spot(line, column) => CauseView { ..view, kind: :paper_feed, line, column }
-    :anywhere => view
+    :unexplained => view
   }
 }
 

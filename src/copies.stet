@@ -41,7 +41,7 @@ fn repeats_by_text(sightings: Sightings, pages: [Evidence]) -> Map<(Text, Int), 
       if repeated.size == 1 { continue }
 
       // A copy with stray errors is clear of ruined pages, even of those that don't come and go.
-      fault = Episode { ..repeated[0], ignores_strays: repeated[0].pattern is :anywhere }
+      fault = Episode { ..repeated[0], ignores_strays: repeated[0].pattern is :unexplained }
       damage = Damage(fault, repeated.map(it => pages[it.first]))
       repeats.get_or_insert(text_page, []).push(Repeat { sightings: repeated, damage })
     }

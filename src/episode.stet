@@ -11,7 +11,7 @@ pub table Search | least_rate: F64 | least_pages: Int {
   columns        | 0.05            | 3
   spots          | 0.05            | 3
   pins           | 0.005           | 1
-  leftovers      | 0.01            | 3
+  unexplained    | 0.01            | 3
 }
 
 pub table search_for(pattern: Pattern) -> Search {
@@ -19,7 +19,7 @@ pub table search_for(pattern: Pattern) -> Search {
   :column(_)                       => :columns
   :spot(_, _)                      => :spots
   :missing_dot(_) or :extra_dot(_) => :pins
-  :anywhere                        => :leftovers
+  :unexplained                     => :unexplained
 }
 
 const least_wrong_cells = 6
@@ -149,14 +149,14 @@ pub fn is_lost(place: Pattern, page: Evidence) -> Bool {
 }
 
 // The lines, columns or pins that stand out on this page alone or are lost on it again, or
-// `anywhere` if it's ruined.
+// `unexplained` if it's ruined.
 pub fn Search.sighted_on(self, page: Evidence) -> List<Pattern> {
-  claim if self is :leftovers {
-    result.has(:anywhere) == is_ruin(wrong_on(page), page.extent)
+  claim if self is :unexplained {
+    result.has(:unexplained) == is_ruin(wrong_on(page), page.extent)
   }
 
-  if self is :leftovers {
-    return if looks_ruined(page) { [:anywhere] } else { [] }
+  if self is :unexplained {
+    return if looks_ruined(page) { [:unexplained] } else { [] }
   }
 
   if self is :spots or page.wrong_cells() < least_wrong_cells { return [] }
@@ -221,7 +221,7 @@ fn Search.suspects(self, page: Evidence) -> List<Pattern> {
 
       pins
     }
-    :leftovers => [:anywhere]
+    :unexplained => [:unexplained]
   }
 }
 

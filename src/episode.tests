@@ -89,7 +89,7 @@ fn page_losing(lost: Int, dotted: Int) -> Evidence {
   Evidence(sheet.id, sheet.source, sheet.cells)
 }
 
-fn is_ruined(page: Evidence) -> Bool { Search.leftovers.sighted_on(page) == [:anywhere] }
+fn is_ruined(page: Evidence) -> Bool { Search.unexplained.sighted_on(page) == [:unexplained] }
 
 test "a page is ruined by 6 wrong cells that are a tenth of those that should have dots" {
   expect is_ruined(page_losing(6, 60)) and is_ruined(page_losing(7, 61))

@@ -42,8 +42,8 @@ test "failing pins don't change the cause of ruined pages" (pins: Pins, lost_lin
     20,
     (page, cell) => losing(every_dot, cell, page is 4 | 6 | 8 and cell.line <= lost_lines),
   )
-  expect spans_of(:anywhere, sheets) == ["open [4 8] 18"]
-  expect spans_of(:anywhere, with_pins(sheets, pins)) == ["open [4 8] 18"]
+  expect spans_of(:unexplained, sheets) == ["open [4 8] 18"]
+  expect spans_of(:unexplained, with_pins(sheets, pins)) == ["open [4 8] 18"]
 }
 
 // Page numbers, in a book of 30.

@@ -93,7 +93,7 @@ fn find_episodes(edit machines: List<Machine>) {
     }
   }
 
-  look_for(:leftovers, max_rounds, edit machines)
+  look_for(:unexplained, max_rounds, edit machines)
 }
 
 // Finds each machine's episodes of one kind.
@@ -108,7 +108,7 @@ fn look_for(search: Search, round: Int, edit machines: List<Machine>) {
   for at, pages in take views {
     episodes = leads[at].episodes_in(pages, search)
     machines[at].record(search, Searched { others: others[at], episodes })
-    if leads[at].sightings.get(:anywhere) is some(ruins) { machines[at].mark_ruined(ruins) }
+    if leads[at].sightings.get(:unexplained) is some(ruins) { machines[at].mark_ruined(ruins) }
   }
 }
 
@@ -199,7 +199,7 @@ fn Machine.pages_for(self, search: Search, others: [Episode]) -> Frozen<List<Evi
   pages = match search {
     :pins => @pages
     :lines | :columns | :spots => @pinless
-    :leftovers => pin_errors.without_all(@pinless, @last(:pins).episodes)
+    :unexplained => pin_errors.without_all(@pinless, @last(:pins).episodes)
   }
 
   explanation.allowing_for(pages, others, search)
@@ -215,10 +215,10 @@ fn Machine.others(self, search: Search, round: Int) -> List<Episode> {
 // A line that's hidden in the first round may be taken for several spots, which would then go on
 // hiding it.
 table allows_for(search: Search, other: Search, round: Int) -> Bool {
-  :lines or :columns | :spots     | 1..=2 => false
-  :spots             | :spots     | _     => false
-  _                  | :leftovers | _     => false
-  _                  | _          | _     => true
+  :lines or :columns | :spots       | 1..=2 => false
+  :spots             | :spots       | _     => false
+  _                  | :unexplained | _     => false
+  _                  | _            | _     => true
 }
 
 // Whether a fault is this machine's, and is judged by its pages alone.

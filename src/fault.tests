@@ -63,7 +63,7 @@ test "one blank page doesn't hide a weak pin, or split it in two" {
 
 test "pages that are bad all over are reported, though they follow no pin or place" {
   sheets = full_sheets("east", "tale", 8, (page, cell) => losing(every_dot, cell, 3 <= page <= 6))
-  expect faults(sheets) == [("east", :anywhere, 3, 6)]
+  expect faults(sheets) == [("east", :unexplained, 3, 6)]
 }
 
 // Whatever the fault's strength, and though few pages are checked, the window has to take in every
@@ -151,7 +151,7 @@ test "three or more ruined pages that count together are each in a cause, whatev
   // Lines that keep being lost are feed trouble, and then the rest may not ruin their page.
   var groups = List<List<Int>>()
   for page in ruined.keys() {
-    others = found.filter(it => it.pattern is not :anywhere and it.takes_in(page))
+    others = found.filter(it => it.pattern is not :unexplained and it.takes_in(page))
     cells = sheets[page - 1].cells.value
     wrong = cells.count(cell => cell.is_wrong() and not others.any(it => it.pattern.shows_in(cell)))
     if 10 * wrong < cells.count(cell => cell.expected != 0) { continue }
@@ -163,7 +163,7 @@ test "three or more ruined pages that count together are each in a cause, whatev
   }
 
   for page in groups.filter(group => group.size >= 3).flat_map(group => group) {
-    expect found.any(it => it.pattern is :anywhere and it.takes_in(page))
+    expect found.any(it => it.pattern is :unexplained and it.takes_in(page))
   }
 }
 
@@ -233,7 +233,8 @@ test "in a book, errors at random are blamed on no place, and on no pin while th
     100,
     (_, cell) => losing(u8(1) << luck.below(6), cell, luck.below(one_in) == 0),
   )
-  expect faults(sheets).all(it => it.1 is :anywhere or (one_in == 100 and it.1 is :missing_dot(_)))
+  expect faults(sheets)
+    .all(it => it.1 is :unexplained or (one_in == 100 and it.1 is :missing_dot(_)))
 }
 
 type Checked = List<u8> where it.size <= 12
@@ -378,7 +379,7 @@ test "a fault on every page is never bounded, whichever pages another machine sp
   is_copied: [Bool; 9],
 ) {
   pattern =
-    each(Pattern.line(8), Pattern.column(8), :missing_dot(3), :extra_dot(6), Pattern.anywhere)
+    each(Pattern.line(8), Pattern.column(8), :missing_dot(3), :extra_dot(6), Pattern.unexplained)
   var luck = random.new(1)
   east = full_sheets("east", "tale", 9, (_, cell) => {
     if luck.below(2) == 0 { struck(cell, pattern) } else { cell.found }
@@ -482,7 +483,7 @@ test "a copy isn't clear if it couldn't have shown the fault, or a source's mist
 test "a copy with another kind of fault is clear of ruin, whichever machine is judged first" {
   east = first_pages("east", 3, cell => losing(every_dot, cell, cell.line >= 15))
   west = first_pages("west", 1, cell => cell.found | dot_3)
-  expect east_faults(each(east + west, west + east)) == ["anywhere open run-0 run-2 open"]
+  expect east_faults(each(east + west, west + east)) == ["unexplained open run-0 run-2 open"]
 }
 
 test "a copy that's at most 1% wrong is clear of ruined pages, whatever their usual gap" {
@@ -494,7 +495,7 @@ test "a copy that's at most 1% wrong is clear of ruined pages, whatever their us
     cell.found
   })
 
-  expected: List<Text> = if is_clear { ["anywhere open run-0 run-4 open"] } else { [] }
+  expected: List<Text> = if is_clear { ["unexplained open run-0 run-4 open"] } else { [] }
   expect east_faults(ruined + west) == expected
 
   other_pages =
@@ -509,7 +510,7 @@ test "a copy with a stray error shows that ruined pages in a row are a cause, bu
     if (cell.line, cell.column) == (1, 1) { cell.found ^ every_dot } else { cell.found }
   })[3]
 
-  expect east_faults(sheets) == ["anywhere open run-0 run-2 open"]
+  expect east_faults(sheets) == ["unexplained open run-0 run-2 open"]
 }
 
 test "a source's mistakes keep a page from clearing ruined pages only if they're over 1% of it" {
@@ -524,7 +525,7 @@ test "a source's mistakes keep a page from clearing ruined pages only if they're
   })
 
   west = Sheet { ..east[14], machine: "west", id: SheetId { ..east[14].id, volume: "tale-west" } }
-  expect endings(east + [west]) == [(:anywhere, some(bound))]
+  expect endings(east + [west]) == [(:unexplained, some(bound))]
 }
 
 fn repair_of(machine: Text, part: repair.Part, hour: Int) -> Repair {

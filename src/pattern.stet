@@ -10,7 +10,7 @@ pub type Pattern =
   | spot(line: u8, column: u8)
   | missing_dot(Dot)
   | extra_dot(Dot)
-  | anywhere
+  | unexplained
 
 // What a fault of this pattern does to a cell. The code mustn't share this, so that a slip in
 // `covers` or `shows_in` can't change the claims that call them.
@@ -21,7 +21,7 @@ spec fn Pattern.spoils(self, cell: Cell) -> Bool {
     :spot(line, column) => (line, column) == (cell.line, cell.column)
     :missing_dot(dot) => has_dot(cell.expected, dot) and not has_dot(cell.found, dot)
     :extra_dot(dot) => has_dot(cell.found, dot) and not has_dot(cell.expected, dot)
-    :anywhere => true
+    :unexplained => true
   }
 }
 
@@ -35,7 +35,7 @@ pub fn Pattern.covers(self, cell: Cell) -> Bool {
     :spot(line, column) => cell.line == line and cell.column == column
     :missing_dot(dot) => has_dot(cell.expected, dot)
     :extra_dot(dot) => not has_dot(cell.expected, dot)
-    :anywhere => true
+    :unexplained => true
   }
 }
 
@@ -45,7 +45,7 @@ pub fn Pattern.shows_in(self, cell: Cell) -> Bool {
   match self {
     :missing_dot(dot) | :extra_dot(dot) =>
       @covers(cell) and has_dot(cell.expected, dot) != has_dot(cell.found, dot)
-    :line(_) | :column(_) | :spot(_, _) | :anywhere => @covers(cell) and cell.is_wrong()
+    :line(_) | :column(_) | :spot(_, _) | :unexplained => @covers(cell) and cell.is_wrong()
   }
 }
 
@@ -67,7 +67,7 @@ spec fn Counts.chances_for(self, pattern: Pattern) -> Int {
   match pattern {
     :missing_dot(dot) => @dots[dot - 1].should_have
     :extra_dot(dot) => @dots[dot - 1].should_lack
-    :line(_) | :column(_) | :spot(_, _) | :anywhere => @cells
+    :line(_) | :column(_) | :spot(_, _) | :unexplained => @cells
   }
 }
 
@@ -75,7 +75,7 @@ spec fn Counts.wrong_for(self, pattern: Pattern) -> Int {
   match pattern {
     :missing_dot(dot) => @dots[dot - 1].missing
     :extra_dot(dot) => @dots[dot - 1].extra
-    :line(_) | :column(_) | :spot(_, _) | :anywhere => @wrong
+    :line(_) | :column(_) | :spot(_, _) | :unexplained => @wrong
   }
 }
 
@@ -284,7 +284,7 @@ fn Evidence.counts_at(self, pattern: Pattern) -> Counts {
     :line(line) => counts_of(@between((line, 0), (line, last_column)))
     :column(_) => counts_of(@cells.value.filter(cell => pattern.covers(cell)))
     :spot(line, column) => counts_of(@between((line, column), (line, column)))
-    :missing_dot(_) | :extra_dot(_) | :anywhere => @counts
+    :missing_dot(_) | :extra_dot(_) | :unexplained => @counts
   }
 }
 
@@ -328,7 +328,7 @@ pub fn Pattern.read(self, pages: [Evidence]) -> Reading {
       dot,
       other => pages.all(page => page.has_rival(:extra_dot(other))),
     )
-    :anywhere => Reading { chances: here.cells, wrong: here.wrong, usual: 0.0 }
+    :unexplained => Reading { chances: here.cells, wrong: here.wrong, usual: 0.0 }
   }
 }
 

@@ -50,7 +50,7 @@ test "a reading counts the cells that its pattern covers and shows in" (
     :spot(line, column),
     :missing_dot(dot),
     :extra_dot(dot),
-    :anywhere,
+    :unexplained,
   ]
   for pattern in patterns {
     reading = pattern.read([evidence])

@@ -102,7 +102,7 @@ fn FailingPins.plus(self, pin: Pattern) -> FailingPins {
   match pin {
     :missing_dot(_) => FailingPins { ..self, missing: @missing | pin.dots() }
     :extra_dot(_) => FailingPins { ..self, extra: @extra | pin.dots() }
-    :line(_) | :column(_) | :spot(_, _) | :anywhere => self
+    :line(_) | :column(_) | :spot(_, _) | :unexplained => self
   }
 }
 

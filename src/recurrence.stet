@@ -24,7 +24,7 @@ pub fn with_sightings(
   // it's joined to is too weak to be one.
   claim every signs in find_signs(episodes, sightings) {
     every sighting in signs.sightings {
-      sighting.is_in_one_of(result) or signs.dismiss(sighting, pages, search)
+      sighting.is_in_one_of(result) or signs.are_too_weak_for(sighting, pages, search)
     }
   }
 
@@ -37,7 +37,7 @@ pub fn with_sightings(
 
     invariant every done in all_signs[..at] {
       every sighting in done.sightings {
-        sighting.is_in_one_of(faults) or done.dismiss(sighting, pages, search)
+        sighting.is_in_one_of(faults) or done.are_too_weak_for(sighting, pages, search)
       }
     }
 
@@ -139,7 +139,7 @@ fn with_usual_gaps(take sightings: List<Episode>, pages: [Evidence]) -> List<Epi
     usual_gap = if together.is_empty() { 0 } else { together.sorted()[together.size / 2] }
     for edit sighting in sightings[start..end] {
       sighting.usual_gap = usual_gap
-      sighting.ignores_strays = sighting.pattern is :anywhere and usual_gap > 0
+      sighting.ignores_strays = sighting.pattern is :unexplained and usual_gap > 0
     }
 
     start = end
@@ -186,7 +186,7 @@ pub fn are_in_page_order(parts: [Episode]) -> Bool {
   every at in 1..parts.size { parts[at - 1].first <= parts[at].first }
 }
 
-spec fn Signs.dismiss(self, sighting: Episode, pages: [Evidence], search: Search) -> Bool {
+spec fn Signs.are_too_weak_for(self, sighting: Episode, pages: [Evidence], search: Search) -> Bool {
   any pool in @pool_scant(@stretches(pages), pages, search) {
     pool.takes_in(sighting) and not @inside(pool).make_a_fault(pool, pages, search)
   }
@@ -196,7 +196,7 @@ fn Signs.faults(self, pages: [Evidence], search: Search) -> List<Episode> {
   claim every found in @episodes { found.is_in_one_of(result) }
 
   claim every sighting in @sightings {
-    sighting.is_in_one_of(result) or @dismiss(sighting, pages, search)
+    sighting.is_in_one_of(result) or @are_too_weak_for(sighting, pages, search)
   }
 
   // A stretch is reported whole or else is too weak.
@@ -211,7 +211,7 @@ fn Signs.faults(self, pages: [Evidence], search: Search) -> List<Episode> {
     sighting.is_in_one_of(pools) and every pool in pools {
       if pool.takes_in(sighting)
           and @is_trusted(at, @judge(pools, pages, search).faults, pages, search) {
-        result.has(pool) or (search is not :leftovers and not stands_out(pool, pages, search))
+        result.has(pool) or (search is not :unexplained and not stands_out(pool, pages, search))
       }
     }
   }
@@ -337,7 +337,7 @@ fn Signs.trusted_sightings(
 
     together = @sightings[group.start..group.end]
     is_trusted = together.any(it => reported.has(it.first))
-      or (search is :leftovers and are_on_enough_pages(together, pages, search))
+      or (search is :unexplained and are_on_enough_pages(together, pages, search))
     prove if @gives_reason(group.start, group.end, faults, pages, search) { is_trusted }
     if is_trusted { trusted.add_all(positions_of(together)) }
   }
@@ -624,9 +624,9 @@ fn shows_on_every_page(fault: Episode, pages: [Evidence]) -> Bool {
 // A pin that sticks for a line at a time makes sightings of every line sooner or later, so a place
 // has to stand out over its whole stretch too. Pages that are bad all over would only drown it.
 fn stands_out(stretch: Episode, pages: [Evidence], search: Search) -> Bool {
-  claim if search is :leftovers { result }
+  claim if search is :unexplained { result }
 
-  if search is :pins | :leftovers { return true }
+  if search is :pins | :unexplained { return true }
   (pattern, spanned) = (stretch.pattern, pages[stretch.first..stretch.last + 1])
   telling = spanned.filter(
     page => not (page.shows(pattern) and search.is_bad_all_over(pattern.read([page])))

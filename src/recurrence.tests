@@ -155,7 +155,7 @@ test "pages that are bad all over don't hide feed trouble that comes and goes" {
 
   found = find_faults(sheets)
   expect found.map(it => (it.pattern, it.first_seen.page, it.last_seen.page))
-    == [(:line(25), 1, 81), (:anywhere, 10, 70)]
+    == [(:line(25), 1, 81), (:unexplained, 10, 70)]
   expect found.all(it => it.window.clear_before is none and it.window.clear_after is none)
 }
 
@@ -166,7 +166,7 @@ test "an episode is kept, even if the longer stretch of its sightings doesn't st
   })
 
   found = find_faults(sheets)
-  expect found.map(it => it.pattern) == [:line(25), :anywhere]
+  expect found.map(it => it.pattern) == [:line(25), :unexplained]
   expect (found[0].last_seen.page, found[0].window.clear_after?.page) == (6, none)
 }
 
@@ -186,7 +186,7 @@ fn ruins_among(history: Str, strays: fn(Int) -> Int) -> List<Text> {
     if is_stray { cell.found ^ every_dot } else { cell.found }
   })
 
-  only_spans(sheets, :anywhere)
+  only_spans(sheets, :unexplained)
 }
 
 type Pause = Int where 0 <= it <= 30

@@ -53,7 +53,7 @@ spec fn Signs.gives_reason(
 ) -> Bool {
   0 <= start <= end <= @sightings.size
     and ((any at in start..end { @sightings[at].is_in_one_of(faults) })
-      or (search is :leftovers and are_on_three_pages(@sightings, start, end, pages)))
+      or (search is :unexplained and are_on_three_pages(@sightings, start, end, pages)))
 }
 
 spec fn are_on_three_pages(sightings: [Episode], start: Int, end: Int, pages: [Evidence]) -> Bool {

@@ -13,7 +13,7 @@ fn Part.covers(self, pattern: Pattern) -> Bool {
   self is :all or match pattern {
     :missing_dot(dot) | :extra_dot(dot) => self == pins[dot - 1]
     :line(_) | :column(_) | :spot(_, _) => self is :feed
-    :anywhere => false
+    :unexplained => false
   }
 }
 

@@ -89,7 +89,7 @@ pub fn Planted.pattern(self) -> Pattern {
     :column => :column(8)
     :missing_dot => :missing_dot(3)
     :extra_dot => :extra_dot(6)
-    :ruin => :anywhere
+    :ruin => :unexplained
   }
 }
 
