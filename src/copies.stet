@@ -3,12 +3,12 @@
 // others.
 
 import ./damage { Damage }
-import ./episode { Episode }
 import ./pattern { Evidence }
 import ./recurrence { Sightings }
+import ./stretch { Stretch }
 
 // One machine's sightings of one fault, on copies of one page.
-data Repeat { sightings: List<Episode>, damage: Damage, has_clear_copy: Bool = false }
+data Repeat { sightings: List<Stretch>, damage: Damage, has_clear_copy: Bool = false }
 
 // The sightings that are on several copies of a page, where any machine's copy is clear of the
 // fault. They're of `pages`, and `all_pages` has every machine's.
@@ -16,7 +16,7 @@ pub fn confirmed_sightings(
   sightings: Sightings,
   pages: [Evidence],
   all_pages: [[Evidence]],
-) -> List<Episode> {
+) -> List<Stretch> {
   var repeats = repeats_by_text(sightings, pages)
   if repeats.is_empty() { return [] }
 
@@ -41,7 +41,7 @@ fn repeats_by_text(sightings: Sightings, pages: [Evidence]) -> Map<(Text, Int), 
       if repeated.size == 1 { continue }
 
       // A copy with stray errors is clear of ruined pages, even of those that don't come and go.
-      fault = Episode { ..repeated[0], ignores_strays: repeated[0].pattern is :unexplained }
+      fault = Stretch { ..repeated[0], ignores_strays: repeated[0].pattern is :unexplained }
       damage = Damage(fault, repeated.map(it => pages[it.first]))
       repeats.get_or_insert(text_page, []).push(Repeat { sightings: repeated, damage })
     }

@@ -2,8 +2,8 @@
 // spaces looks the same when it's lost, and so does a line with no top dots when those are clipped.
 
 import ./braille { Cell, Dots, has_dot }
-import ./episode { Episode }
 import ./pattern { Evidence }
+import ./stretch { Stretch }
 import ./tally
 
 // Damage that's this many times rarer than the fault's commonest is still its own. Anything rarer
@@ -30,31 +30,31 @@ spec fn is_at_risk(expected: Dots, spoiled: [Cell]) -> Bool {
   }
 }
 
-spec fn spoiled_in(stretch: [Evidence], episode: Episode) -> [Cell] {
-  stretch.flat_map(
+spec fn spoiled_in(spanned: [Evidence], stretch: Stretch) -> [Cell] {
+  spanned.flat_map(
     page => page.cells.value.filter(
-      cell => episode.shows_on(page) and episode.pattern.shows_in(cell)
+      cell => stretch.shows_on(page) and stretch.pattern.shows_in(cell)
     )
   )
 }
 
-// How many of a page's cells were spoiled, or could have been, by the fault that `stretch` shows.
-pub spec fn chances_on(page: Evidence, episode: Episode, stretch: [Evidence]) -> Int {
+// How many of a page's cells were spoiled, or could have been, by the fault that `spanned` shows.
+pub spec fn chances_on(page: Evidence, stretch: Stretch, spanned: [Evidence]) -> Int {
   page.cells.value.count(cell => {
-    (episode.shows_on(page) and episode.pattern.shows_in(cell))
-      or (episode.pattern.covers(cell) and is_at_risk(cell.expected, spoiled_in(stretch, episode)))
+    (stretch.shows_on(page) and stretch.pattern.shows_in(cell))
+      or (stretch.pattern.covers(cell) and is_at_risk(cell.expected, spoiled_in(spanned, stretch)))
   })
 }
 
 // Rule 7: whether a page that's without the fault says anything of it. A ruined page doesn't, and
 // nor does one that should have none of the dots that feed trouble loses.
-pub spec fn is_telling(page: Evidence, episode: Episode, stretch: [Evidence]) -> Bool {
-  spoiled = spoiled_in(stretch, episode)
+pub spec fn is_telling(page: Evidence, stretch: Stretch, spanned: [Evidence]) -> Bool {
+  spoiled = spoiled_in(spanned, stretch)
   not page.is_ruined
-    and if episode.pattern is :line(_) | :column(_) | :spot(_, _)
+    and if stretch.pattern is :line(_) | :column(_) | :spot(_, _)
         and any dot in 1..7 { is_usual(tally.missing(spoiled, dot), spoiled) } {
           any cell in page.cells.value {
-            episode.pattern.covers(cell) and could_lose(cell.expected, spoiled)
+            stretch.pattern.covers(cell) and could_lose(cell.expected, spoiled)
           }
         }
 }
@@ -67,30 +67,30 @@ spec fn could_lose(expected: Dots, spoiled: [Cell]) -> Bool {
 
 // `at_risk` has an answer for each cell that may be expected. `lost` has the dots that the fault
 // loses.
-pub type Damage { episode: Episode, at_risk: [Bool; 64], lost: Dots }
+pub type Damage { stretch: Stretch, at_risk: [Bool; 64], lost: Dots }
 
-pub spec fn Damage.is_of(self, episode: Episode, stretch: [Evidence]) -> Bool {
-  spoiled = spoiled_in(stretch, episode)
-  @episode == episode
+pub spec fn Damage.is_of(self, stretch: Stretch, spanned: [Evidence]) -> Bool {
+  spoiled = spoiled_in(spanned, stretch)
+  @stretch == stretch
     and (every expected: Dots { @at_risk[expected] == is_at_risk(expected, spoiled) })
     and every dot in 1..7 {
       has_dot(@lost, dot) == is_usual(tally.missing(spoiled, dot), spoiled)
     }
 }
 
-pub fn Damage.new(episode: Episode, stretch: [Evidence]) -> Damage {
-  claim result.is_of(episode, stretch)
+pub fn Damage.new(stretch: Stretch, spanned: [Evidence]) -> Damage {
+  claim result.is_of(stretch, spanned)
 
-  spoiled = stretch.flat_map(page => {
-    is_shown = episode.shows_on(page)
-    page.cells.value.filter(cell => is_shown and episode.pattern.shows_in(cell))
+  spoiled = spanned.flat_map(page => {
+    is_shown = stretch.shows_on(page)
+    page.cells.value.filter(cell => is_shown and stretch.pattern.shows_in(cell))
   })
 
   var counts = [tally.DotCount {}; 6]
   for at in 0..6 { counts[at] = tally.count_dot(spoiled, at + 1) }
   least = least_usual(counts)
   prove every times: Int { is_usual(times, spoiled) == (times >= least) }
-  Damage { episode, at_risk: cells_at_risk(spoiled, counts), lost: dots_lost(counts, least) }
+  Damage { stretch, at_risk: cells_at_risk(spoiled, counts), lost: dots_lost(counts, least) }
 }
 
 fn dots_lost(counts: [tally.DotCount; 6], least: Int) -> Dots {
@@ -141,11 +141,11 @@ fn least_usual(counts: [tally.DotCount; 6]) -> Int {
 }
 
 pub fn Damage.count_chances(self, page: Evidence) -> Size {
-  claim every stretch: List<Evidence> {
-    if @is_of(@episode, stretch) { result == chances_on(page, @episode, stretch) }
+  claim every spanned: List<Evidence> {
+    if @is_of(@stretch, spanned) { result == chances_on(page, @stretch, spanned) }
   }
 
-  (pattern, is_shown) = (@episode.pattern, @episode.shows_on(page))
+  (pattern, is_shown) = (@stretch.pattern, @stretch.shows_on(page))
   page.cells.value.count(
     cell => pattern.covers(cell)
       and (@at_risk[cell.expected] or (is_shown and pattern.shows_in(cell)))
@@ -153,20 +153,20 @@ pub fn Damage.count_chances(self, page: Evidence) -> Size {
 }
 
 pub fn Damage.is_told_by(self, page: Evidence) -> Bool {
-  claim every stretch: List<Evidence> {
-    if @is_of(@episode, stretch) { result == is_telling(page, @episode, stretch) }
+  claim every spanned: List<Evidence> {
+    if @is_of(@stretch, spanned) { result == is_telling(page, @stretch, spanned) }
   }
 
   if page.is_ruined { return false }
-  pattern = @episode.pattern
+  pattern = @stretch.pattern
   if not pattern.is_place() or @lost == 0 { return true }
   page.cells.value.any(cell => pattern.covers(cell) and (cell.expected & @lost) != 0)
 }
 
 // Whether a page is clear of the fault, and the fault would have shown on it.
 pub fn Damage.is_cleared_by(self, page: Evidence) -> Bool {
-  not @episode.shows_on(page)
-    and not @episode.may_hide_on(page)
+  not @stretch.shows_on(page)
+    and not @stretch.may_hide_on(page)
     and @is_told_by(page)
     and @count_chances(page) > 0
 }

@@ -1,23 +1,23 @@
 // A fault is judged by the errors that its machine's other faults can't have made. From its first
 // page to its last, a line, a column or a spot explains its own cells.
 
-import ./episode { Episode, Search }
 import ./pattern { Evidence, Pattern, are_same_sheets }
 import ./relapse
+import ./search { Search, is_lost, search_for }
+import ./stretch { Stretch }
 
-// The pages as a search has to see them, given these episodes. Those of its own kind keep their
+// The pages as a search has to see them, given these stretches. Those of its own kind keep their
 // errors, so that they're found again. Pins' errors are left to pin_errors.stet.
 pub fn allowing_for(
   pages: Frozen<List<Evidence>>,
-  episodes: [Episode],
+  stretches: [Stretch],
   search: Search,
 ) -> Frozen<List<Evidence>> {
   claim are_same_sheets(result.value, pages.value)
 
-  own = episodes.filter(found => episode.search_for(found.pattern) == search)
-  others = episodes.filter(
-    found => found.pattern.is_place() and episode.search_for(found.pattern) != search
-  )
+  own = stretches.filter(found => search_for(found.pattern) == search)
+  others =
+    stretches.filter(found => found.pattern.is_place() and search_for(found.pattern) != search)
   if own.is_empty() and others.is_empty() { return pages }
 
   (rivals, places) = (shown_on(pages.value, own), shown_on(pages.value, others))
@@ -30,10 +30,10 @@ pub fn allowing_for(
   Frozen.of(left)
 }
 
-// For each page, the patterns of the episodes that take it in and show on it.
-fn shown_on(pages: [Evidence], episodes: [Episode]) -> List<List<Pattern>> {
+// For each page, the patterns of the stretches that take it in and show on it.
+fn shown_on(pages: [Evidence], stretches: [Stretch]) -> List<List<Pattern>> {
   var shown = List.filled(pages.size, List<Pattern>())
-  for found in episodes {
+  for found in stretches {
     for at in found.first..found.last + 1 {
       if pages[at].shows(found.pattern) { shown[at].push(found.pattern) }
     }
@@ -46,7 +46,7 @@ fn shown_on(pages: [Evidence], episodes: [Episode]) -> List<List<Pattern>> {
 // keeps all of its cells on a page that loses it.
 fn without_places(page: Evidence, places: [Pattern], known: [Pattern]) -> Evidence {
   if places.is_empty() { return page }
-  lost = known.filter(place => episode.is_lost(place, page))
+  lost = known.filter(place => is_lost(place, page))
   page.without(cell => {
     cell.is_wrong()
       and places.any(place => place.covers(cell))

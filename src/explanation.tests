@@ -131,21 +131,21 @@ fn Trouble.spoils(self, cell: Cell) -> Bool {
 }
 
 // Its pages, in a book of 110.
-data Stretch { first: Int, last: Int } where 1 <= first <= 45 and 75 <= last <= 100
+data Period { first: Int, last: Int } where 1 <= first <= 45 and 75 <= last <= 100
 
 test "other trouble doesn't change a place that's lost on one page in twenty" (
   place: Place,
   other: Trouble,
-  stretch: Stretch,
+  period: Period,
 ) {
   if other == :place(place) { return }
 
   // Ruin can't be told from a place that it covers, nor a cell from its line, on the same pages.
   if other is :ruin and not (place.is_line and place.number > 12) { return }
   (first, last) = match other {
-    :place(_) => (stretch.first, stretch.last)
+    :place(_) => (period.first, period.last)
     :cell(_, _) => (1, 100)
-    :ruin => (max(stretch.first, 31), min(stretch.last, 89))
+    :ruin => (max(period.first, 31), min(period.last, 89))
   }
 
   sheets = full_sheets("east", "tale", 110, (page, cell) => {

@@ -3,15 +3,17 @@
 import ./braille { Cell }
 import ./cause_id { Showing }
 import ./copies
-import ./episode { Episode, Search }
 import ./explanation
 import ./outcome { Outcome, Span }
 import ./pattern { Evidence, Pattern, Reading, are_in_order, are_same_sheets }
 import ./pin_errors
 import ./recurrence { Sightings }
 import ./repair { Repair }
+import ./search { Search }
 import ./sheet { Sheet, SheetId }
 import ./source { SourceMistakes }
+import ./streak
+import ./stretch { Stretch }
 import ./window { Window }
 
 // `reading` counts the checked pages from `first_seen` through `last_seen`.
@@ -66,7 +68,7 @@ pub fn diagnose(sheets: [Sheet], mistakes: SourceMistakes, repairs: [Repair] = [
     .group_by(sheet => sheet.machine)
     .map((name, own) => Machine(name, Frozen.of(evidence_of(own, mistakes))))
   prove every machine in machines { machine.has_only(sheets) }
-  find_episodes(edit machines)
+  run_rounds(edit machines)
   prove every machine in machines { machine.has_only(sheets) }
   Diagnosis {
     faults: machines.flat_map(machine => machine.faults(repairs)),
@@ -80,7 +82,7 @@ const max_rounds = 6
 // One fault can hide another, so a search is run again whenever the faults that it has to allow for
 // have changed. The last round leaves out the pins, so that places are always judged by the pins
 // that are reported.
-fn find_episodes(edit machines: List<Machine>) {
+fn run_rounds(edit machines: List<Machine>) {
   claim are_same_machines(machines, old machines)
 
   for round in 1..max_rounds + 1 {
@@ -96,7 +98,7 @@ fn find_episodes(edit machines: List<Machine>) {
   look_for(:unexplained, max_rounds, edit machines)
 }
 
-// Finds each machine's episodes of one kind.
+// Finds each machine's stretches of one kind.
 fn look_for(search: Search, round: Int, edit machines: List<Machine>) {
   claim are_same_machines(machines, old machines)
 
@@ -106,14 +108,14 @@ fn look_for(search: Search, round: Int, edit machines: List<Machine>) {
   all_pages = views.map(pages => pages.value[..])
   leads = all_pages.map(pages => Leads(pages, search, all_pages))
   for at, pages in take views {
-    episodes = leads[at].episodes_in(pages, search)
-    machines[at].record(search, Searched { others: others[at], episodes })
+    stretches = leads[at].stretches_in(pages, search)
+    machines[at].record(search, Searched { others: others[at], stretches })
     if leads[at].sightings.get(:unexplained) is some(ruins) { machines[at].mark_ruined(ruins) }
   }
 }
 
 // One machine's sightings of one kind of pattern, and those of them that a clear copy confirms.
-data Leads { sightings: Sightings, confirmed: List<Episode> = [] }
+data Leads { sightings: Sightings, confirmed: List<Stretch> = [] }
 
 fn Leads.new(pages: [Evidence], search: Search, all_pages: [[Evidence]]) -> Leads {
   sightings = recurrence.find_sightings(pages, search)
@@ -121,7 +123,7 @@ fn Leads.new(pages: [Evidence], search: Search, all_pages: [[Evidence]]) -> Lead
   Leads { confirmed: copies.confirmed_sightings(sightings, pages, all_pages), sightings }
 }
 
-fn Leads.episodes_in(self, take pages: Frozen<List<Evidence>>, search: Search) -> List<Episode> {
+fn Leads.stretches_in(self, take pages: Frozen<List<Evidence>>, search: Search) -> List<Stretch> {
   proved require are_in_order(pages.value)
 
   if not @confirmed.is_empty() {
@@ -130,12 +132,12 @@ fn Leads.episodes_in(self, take pages: Frozen<List<Evidence>>, search: Search) -
     })
   }
 
-  steady = join_unbroken(episode.find_episodes(pages.value, search), @sightings, pages.value)
+  steady = join_unbroken(streak.find_streaks(pages.value, search), @sightings, pages.value)
   recurrence.with_sightings(steady, @sightings, pages.value, search)
 }
 
-// What a search last found, and the other episodes that it allowed for.
-data Searched { others: List<Episode> = [], episodes: List<Episode> = [] }
+// What a search last found, and the other stretches that it allowed for.
+data Searched { others: List<Stretch> = [], stretches: List<Stretch> = [] }
 
 // `pinless` is `pages` without the pins' scattered errors, which most of the searches start from.
 type Machine {
@@ -170,22 +172,22 @@ fn Machine.new(name: Text, pages: Frozen<List<Evidence>>) -> Machine {
 fn Machine.record(edit self, search: Search, take found: Searched) {
   claim @is_same_as(old self)
 
-  if search is :pins and found.episodes != @last(:pins).episodes {
-    pins = found.episodes.map(pin => pin_errors.widened(pin, @pages.value))
+  if search is :pins and found.stretches != @last(:pins).stretches {
+    pins = found.stretches.map(pin => pin_errors.widened(pin, @pages.value))
     @pinless = pin_errors.without_scattered(@pages, pins)
   }
 
   @searches[Int(search)] = found
 }
 
-fn Machine.mark_ruined(edit self, ruins: [Episode]) {
+fn Machine.mark_ruined(edit self, ruins: [Stretch]) {
   claim @is_same_as(old self)
 
   @pages = with_ruins(@pages, ruins)
   @pinless = with_ruins(@pinless, ruins)
 }
 
-fn with_ruins(take pages: Frozen<List<Evidence>>, ruins: [Episode]) -> Frozen<List<Evidence>> {
+fn with_ruins(take pages: Frozen<List<Evidence>>, ruins: [Stretch]) -> Frozen<List<Evidence>> {
   claim are_same_sheets(result.value, (old pages).value)
 
   var marked = pages.into_owned()
@@ -193,13 +195,13 @@ fn with_ruins(take pages: Frozen<List<Evidence>>, ruins: [Episode]) -> Frozen<Li
   Frozen.of(marked)
 }
 
-fn Machine.pages_for(self, search: Search, others: [Episode]) -> Frozen<List<Evidence>> {
+fn Machine.pages_for(self, search: Search, others: [Stretch]) -> Frozen<List<Evidence>> {
   claim are_same_sheets(result.value, @pages.value)
 
   pages = match search {
     :pins => @pages
     :lines | :columns | :spots => @pinless
-    :unexplained => pin_errors.without_all(@pinless, @last(:pins).episodes)
+    :unexplained => pin_errors.without_all(@pinless, @last(:pins).stretches)
   }
 
   explanation.allowing_for(pages, others, search)
@@ -207,9 +209,9 @@ fn Machine.pages_for(self, search: Search, others: [Episode]) -> Frozen<List<Evi
 
 fn Machine.last(self, search: Search) -> read Searched { @searches[Int(search)] }
 
-// The episodes that this search has to allow for in this round.
-fn Machine.others(self, search: Search, round: Int) -> List<Episode> {
-  Search.all.filter(kind => allows_for(search, kind, round)).flat_map(kind => @last(kind).episodes)
+// The stretches that this search has to allow for in this round.
+fn Machine.others(self, search: Search, round: Int) -> List<Stretch> {
+  Search.all.filter(kind => allows_for(search, kind, round)).flat_map(kind => @last(kind).stretches)
 }
 
 // A line that's hidden in the first round may be taken for several spots, which would then go on
@@ -236,9 +238,9 @@ fn Machine.faults(self, repairs: [Repair]) -> List<Fault> {
   var faults = List<Fault>()
   for search in Search.all {
     last = @last(search)
-    if last.episodes.is_empty() { continue }
+    if last.stretches.is_empty() { continue }
     pages = @pages_for(search, last.others)
-    for found in join_across_ruins(last.episodes, pages.value) {
+    for found in join_across_ruins(last.stretches, pages.value) {
       settled = recurrence.without_false_gap(found, pages.value)
       faults.push(fault_of(@name, settled, pages.value, repairs))
     }
@@ -290,18 +292,18 @@ proof fn counts_add_up(cells: [Cell], is_explained: fn(Cell) -> Bool) {
     == cells.count(cell => cell.expected != 0)
 }
 
-type InPageOrder = List<Episode> where recurrence.are_in_page_order(it)
+type InPageOrder = List<Stretch> where recurrence.are_in_page_order(it)
 
-// Two episodes of a pattern are one fault unless the machine was shown to be clear in between.
+// Two stretches of a pattern are one fault unless the machine was shown to be clear in between.
 // Stray errors don't spoil that if a sighting in either, or between them, ignores those.
-fn join_unbroken(episodes: [Episode], sightings: Sightings, pages: [Evidence]) -> List<Episode> {
+fn join_unbroken(stretches: [Stretch], sightings: Sightings, pages: [Evidence]) -> List<Stretch> {
   proved require are_in_order(pages)
-  claim every found in episodes { found.is_in_one_of(result) }
+  claim every found in stretches { found.is_in_one_of(result) }
 
-  var joined = List<Episode>()
-  by_pattern = episodes.group_by(found => found.pattern)
+  var joined = List<Stretch>()
+  by_pattern = stretches.group_by(found => found.pattern)
   for pattern, alike in by_pattern {
-    invariant every found in episodes { _rest.has(found.pattern) or found.is_in_one_of(joined) }
+    invariant every found in stretches { _rest.has(found.pattern) or found.is_in_one_of(joined) }
 
     spec earlier = joined
 
@@ -316,7 +318,7 @@ fn join_unbroken(episodes: [Episode], sightings: Sightings, pages: [Evidence]) -
       invariant every i in 0..at + 1 { current.takes_in(alike[i]) or alike[i].is_in_one_of(joined) }
 
       ignores_strays = not recurrence.beginning_in(current.joined(next), lenient).is_empty()
-      if is_clear_between(current, Episode { ..next, ignores_strays }, pages) {
+      if is_clear_between(current, Stretch { ..next, ignores_strays }, pages) {
         joined.push(current)
         current = next
       } else {
@@ -331,12 +333,12 @@ fn join_unbroken(episodes: [Episode], sightings: Sightings, pages: [Evidence]) -
 }
 
 // Which pages are ruined isn't known until the searches are done, so those may have split a fault.
-// The episodes of any one pattern have to come together, and in order.
-fn join_across_ruins(episodes: [Episode], pages: [Evidence]) -> List<Episode> {
-  claim every found in episodes { found.is_in_one_of(result) }
+// The stretches of any one pattern have to come together, and in order.
+fn join_across_ruins(stretches: [Stretch], pages: [Evidence]) -> List<Stretch> {
+  claim every found in stretches { found.is_in_one_of(result) }
 
-  var joined = List<Episode>()
-  for next in episodes {
+  var joined = List<Stretch>()
+  for next in stretches {
     if edit joined.last() is some(earlier) and are_parted_by_ruins(earlier, next, pages) {
       earlier = earlier.joined(next)
     } else {
@@ -347,22 +349,22 @@ fn join_across_ruins(episodes: [Episode], pages: [Evidence]) -> List<Episode> {
   joined
 }
 
-fn are_parted_by_ruins(earlier: Episode, later: Episode, pages: [Evidence]) -> Bool {
+fn are_parted_by_ruins(earlier: Stretch, later: Stretch, pages: [Evidence]) -> Bool {
   if earlier.pattern != later.pattern or earlier.last >= later.first { return false }
   between = pages[earlier.last + 1..later.first]
   between.all(page => page.is_ruined or not page.could_show(later.pattern))
     and between.any(page => page.is_ruined)
 }
 
-fn is_clear_between(earlier: Episode, later: Episode, pages: [Evidence]) -> Bool {
+fn is_clear_between(earlier: Stretch, later: Stretch, pages: [Evidence]) -> Bool {
   proved require are_in_order(pages)
 
   start = earlier.last + 1
-  shifted = Episode { ..later, first: later.first - start, last: later.last - start }
+  shifted = Stretch { ..later, first: later.first - start, last: later.last - start }
   window.window_of(shifted, pages[start..later.last + 1]).clear_before is not none
 }
 
-fn fault_of(machine: Str, found: Episode, pages: [Evidence], repairs: [Repair]) -> Fault {
+fn fault_of(machine: Str, found: Stretch, pages: [Evidence], repairs: [Repair]) -> Fault {
   require found.last < pages.size
   proved require are_in_order(pages)
   proved require if found.first < found.last and found.is_on_every_page(pages) {
@@ -396,8 +398,8 @@ fn fault_of(machine: Str, found: Episode, pages: [Evidence], repairs: [Repair]) 
     },
   )
 
-  stretch = pages[found.first..found.last + 1]
-  showings = stretch.map(page => Showing {
+  spanned = pages[found.first..found.last + 1]
+  showings = spanned.map(page => Showing {
     sheet: page.id,
     wrong_cells: page.wrong.value.count(cell => found.pattern.shows_in(cell)),
   })
@@ -414,7 +416,7 @@ fn fault_of(machine: Str, found: Episode, pages: [Evidence], repairs: [Repair]) 
     id: cause_id.of_fault(machine, found.pattern, showings),
     machine,
     pattern: found.pattern,
-    reading: found.pattern.read(stretch),
+    reading: found.pattern.read(spanned),
     first_seen: pages[found.first].id,
     last_seen: pages[found.last].id,
     window: bounds,
@@ -426,7 +428,7 @@ fn fault_of(machine: Str, found: Episode, pages: [Evidence], repairs: [Repair]) 
 spec fn is_outcome_of(
   judged: Outcome,
   times: [Moment],
-  found: Episode,
+  found: Stretch,
   pages: [Evidence],
   span: Span,
 ) -> Bool {
@@ -448,7 +450,7 @@ spec fn is_outcome_of(
     }
 }
 
-fn judge_repairs(times: [Moment], found: Episode, pages: [Evidence], span: Span) -> Outcome {
+fn judge_repairs(times: [Moment], found: Stretch, pages: [Evidence], span: Span) -> Outcome {
   require found.last < pages.size
   proved require are_in_order(pages) and span.last_seen == pages[found.last].id.embossed_at
   claim is_outcome_of(result, times, found, pages, span)

@@ -2,15 +2,16 @@
 // also wrong in another dot is still evidence of something else.
 
 import ./braille { Cell, Dot, Dots, has_dot }
-import ./episode { Episode }
 import ./pattern { Evidence, Pattern, are_same_sheets }
+import ./search { are_unusual }
+import ./stretch { Stretch }
 
 spec fn is_wrong_in(cell: Cell, dot: Dot) -> Bool {
   has_dot(cell.expected, dot) != has_dot(cell.found, dot)
 }
 
 // Whether one of the pins was failing by this page, and could have made this error on it.
-spec fn is_explained(cell: Cell, dot: Dot, at: Int, pins: [Episode]) -> Bool {
+spec fn is_explained(cell: Cell, dot: Dot, at: Int, pins: [Stretch]) -> Bool {
   any found in pins {
     found.first <= at <= found.last
       and found.pattern
@@ -34,14 +35,14 @@ spec fn every_dot(
 
 // A pin can't stand out on a page that's bad in other ways too. So it's taken to be failing on the
 // pages next to its own, for as long as most of its dot is wrong.
-pub fn widened(found: Episode, pages: [Evidence]) -> Episode {
+pub fn widened(found: Stretch, pages: [Evidence]) -> Stretch {
   var first = found.first, last = found.last
   while first > 0 and is_mostly_wrong(found.pattern, pages[first - 1..first]) { first -= 1 }
   while last + 1 < pages.size and is_mostly_wrong(found.pattern, pages[last + 1..last + 2]) {
     last += 1
   }
 
-  Episode { ..found, first, last }
+  Stretch { ..found, first, last }
 }
 
 fn is_mostly_wrong(pin: Pattern, pages: [Evidence]) -> Bool {
@@ -50,7 +51,7 @@ fn is_mostly_wrong(pin: Pattern, pages: [Evidence]) -> Bool {
 }
 
 // The pages without these pins' errors.
-pub fn without_all(pages: Frozen<List<Evidence>>, pins: [Episode]) -> Frozen<List<Evidence>> {
+pub fn without_all(pages: Frozen<List<Evidence>>, pins: [Stretch]) -> Frozen<List<Evidence>> {
   claim are_same_sheets(result.value, pages.value)
   claim every_dot(pages.value, result.value, (at, was, left, dot) => {
     is_wrong_in(left, dot) == (is_wrong_in(was, dot) and not is_explained(was, dot, at, pins))
@@ -61,7 +62,7 @@ pub fn without_all(pages: Frozen<List<Evidence>>, pins: [Episode]) -> Frozen<Lis
 }
 
 // The same, but errors that may be feed trouble stay in, since places are judged by these pages.
-pub fn without_scattered(pages: Frozen<List<Evidence>>, pins: [Episode]) -> Frozen<List<Evidence>> {
+pub fn without_scattered(pages: Frozen<List<Evidence>>, pins: [Stretch]) -> Frozen<List<Evidence>> {
   claim are_same_sheets(result.value, pages.value)
   claim every_dot(pages.value, result.value, (at, was, left, dot) => {
     is_explained(was, dot, at, pins) or is_wrong_in(left, dot) == is_wrong_in(was, dot)
@@ -106,11 +107,11 @@ fn FailingPins.plus(self, pin: Pattern) -> FailingPins {
   }
 }
 
-spec fn is_failing(pin: Pattern, at: Int, page: Evidence, pins: [Episode]) -> Bool {
+spec fn is_failing(pin: Pattern, at: Int, page: Evidence, pins: [Stretch]) -> Bool {
   page.shows(pin) and any found in pins { found.pattern == pin and found.first <= at <= found.last }
 }
 
-fn failing_on(pages: [Evidence], pins: [Episode]) -> List<FailingPins> {
+fn failing_on(pages: [Evidence], pins: [Stretch]) -> List<FailingPins> {
   claim result.size == pages.size and every at, page in pages {
     result[at].crowds.is_empty() and every dot in 1..7 {
       has_dot(result[at].missing, dot) == is_failing(:missing_dot(dot), at, page, pins)
@@ -171,7 +172,7 @@ fn FailingPins.errors_like_theirs(self, cell: Cell) -> Dots {
 // Feed trouble that clips a few lines looks like failing pins until it's recognized, and those
 // mustn't then explain it away. A pin that sticks for a line at a time crowds each of its pages,
 // so the errors have to crowd its whole stretch too.
-fn mark_crowds(found: Episode, pages: [Evidence], edit failing: List<FailingPins>) {
+fn mark_crowds(found: Stretch, pages: [Evidence], edit failing: List<FailingPins>) {
   claim failing.size == (old failing).size and every at, was in old failing {
     (failing[at].missing, failing[at].extra) == (was.missing, was.extra)
   }
@@ -224,5 +225,5 @@ fn crowded_places(pin: Pattern, pages: [Evidence], failing: [FailingPins]) -> Li
 
 fn Spread.is_crowded_in(self, all: Spread) -> Bool {
   usual = pattern.at_rate_elsewhere(@wrong, @chances, all.wrong, all.chances)
-  episode.are_unusual(@wrong, usual)
+  are_unusual(@wrong, usual)
 }

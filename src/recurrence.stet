@@ -1,38 +1,41 @@
 // Faults that come and go. A sighting is a page where a line, a column or a pin stands out by
 // itself, or that's a relapse, or ruined. Sightings count together across far more clear pages than
-// would end an episode. README.md gives the rule in a user's words.
+// would end a streak. README.md gives the rule in a user's words.
 
 part recurrence_rule
 
-import ./episode { Episode, Search }
 import ./pattern { Evidence, Pattern }
+import ./search {
+  Search, are_three_pages, has_relapse, is_on_enough_pages, is_significant, looks_ruined,
+}
+import ./stretch { Stretch }
 
 // Sightings count together if at most this many pages that could have shown the fault lie between.
 pub const max_gap = 200
 
-// Extends and joins the episodes by their sightings, and adds the faults that only sightings show.
-// The episodes of any one pattern have to be in order.
+// Extends and joins the streaks by their sightings, and adds the faults that only sightings show.
+// The streaks of any one pattern have to be in order.
 pub fn with_sightings(
-  episodes: [Episode],
+  streaks: [Stretch],
   sightings: Sightings,
   pages: [Evidence],
   search: Search,
-) -> List<Episode> {
-  claim every found in episodes { found.is_in_one_of(result) }
+) -> List<Stretch> {
+  claim every found in streaks { found.is_in_one_of(result) }
 
   // Rule 4: a sighting lies between a fault's first and last pages, unless the whole stretch that
   // it's joined to is too weak to be one.
-  claim every signs in find_signs(episodes, sightings) {
+  claim every signs in find_signs(streaks, sightings) {
     every sighting in signs.sightings {
       sighting.is_in_one_of(result) or signs.are_too_weak_for(sighting, pages, search)
     }
   }
 
-  var faults = List<Episode>()
-  all_signs = find_signs(episodes, sightings)
+  var faults = List<Stretch>()
+  all_signs = find_signs(streaks, sightings)
   for at, signs in all_signs {
     invariant every done in all_signs[..at] {
-      every found in done.episodes { found.is_in_one_of(faults) }
+      every found in done.streaks { found.is_in_one_of(faults) }
     }
 
     invariant every done in all_signs[..at] {
@@ -42,7 +45,7 @@ pub fn with_sightings(
     }
 
     faults.append(
-      if signs.sightings.is_empty() { signs.episodes } else { signs.faults(pages, search) }
+      if signs.sightings.is_empty() { signs.streaks } else { signs.faults(pages, search) }
     )
   }
 
@@ -50,38 +53,38 @@ pub fn with_sightings(
 }
 
 // Takes away the usual gap of a fault that doesn't come and go.
-pub fn without_false_gap(fault: Episode, pages: [Evidence]) -> Episode {
+pub fn without_false_gap(fault: Stretch, pages: [Evidence]) -> Stretch {
   claim if result.first < result.last and result.is_on_every_page(pages) { result.usual_gap == 0 }
 
   if fault.usual_gap > 0 and shows_on_every_page(fault, pages) {
-    Episode { ..fault, usual_gap: 0 }
+    Stretch { ..fault, usual_gap: 0 }
   } else {
     fault
   }
 }
 
-// Sorts the episodes and the sightings by their patterns.
-fn find_signs(episodes: [Episode], sightings: Sightings) -> List<Signs> {
-  claim every found in episodes {
-    any signs in result { signs.episodes.has(found) }
+// Sorts the streaks and the sightings by their patterns.
+fn find_signs(streaks: [Stretch], sightings: Sightings) -> List<Signs> {
+  claim every found in streaks {
+    any signs in result { signs.streaks.has(found) }
   }
 
   claim every pattern, alike in sightings {
     any signs in result { signs.pattern == pattern and signs.sightings == alike }
   }
 
-  by_pattern = episodes.group_by(found => found.pattern)
+  by_pattern = streaks.group_by(found => found.pattern)
   var patterns = Set.of(by_pattern.keys())
   patterns.extend(sightings.keys())
   patterns.keys().map(pattern => Signs {
     pattern,
-    episodes: by_pattern.get(pattern) else [],
+    streaks: by_pattern.get(pattern) else [],
     sightings: sightings.get(pattern) else [],
   })
 }
 
-// Each pattern's sightings, in order. Each is an episode of one page.
-pub type Sightings = Map<Pattern, List<Episode>>
+// Each pattern's sightings, in order. Each is a stretch of one page.
+pub type Sightings = Map<Pattern, List<Stretch>>
 
 pub fn find_sightings(pages: [Evidence], search: Search) -> Sightings {
   claim every at, page in pages {
@@ -90,7 +93,7 @@ pub fn find_sightings(pages: [Evidence], search: Search) -> Sightings {
     }
   }
 
-  var sightings = Map<Pattern, List<Episode>>()
+  var sightings = Map<Pattern, List<Stretch>>()
   bare = bare_sightings(pages, search)
   for pattern, alike in bare {
     invariant every done, was in bare {
@@ -103,7 +106,7 @@ pub fn find_sightings(pages: [Evidence], search: Search) -> Sightings {
   sightings
 }
 
-spec fn are_on_same_pages(these: [Episode], those: [Episode]) -> Bool {
+spec fn are_on_same_pages(these: [Stretch], those: [Stretch]) -> Bool {
   these.size == those.size and every at, part in those { these[at].first == part.first }
 }
 
@@ -111,14 +114,14 @@ spec fn are_on_same_pages(these: [Episode], those: [Episode]) -> Bool {
 fn bare_sightings(pages: [Evidence], search: Search) -> Sightings {
   claim every at, page in pages {
     every pattern in search.sighted_on(page) {
-      result.get(pattern) is some(alike) and alike.has(Episode { pattern, first: at, last: at })
+      result.get(pattern) is some(alike) and alike.has(Stretch { pattern, first: at, last: at })
     }
   }
 
-  var sightings = Map<Pattern, List<Episode>>()
+  var sightings = Map<Pattern, List<Stretch>>()
   for at, page in pages {
     for pattern in search.sighted_on(page) {
-      sightings.get_or_insert(pattern, []).push(Episode { pattern, first: at, last: at })
+      sightings.get_or_insert(pattern, []).push(Stretch { pattern, first: at, last: at })
     }
   }
 
@@ -126,7 +129,7 @@ fn bare_sightings(pages: [Evidence], search: Search) -> Sightings {
 }
 
 // Gives each sighting the median gap of those that it counts together with.
-fn with_usual_gaps(take sightings: List<Episode>, pages: [Evidence]) -> List<Episode> {
+fn with_usual_gaps(take sightings: List<Stretch>, pages: [Evidence]) -> List<Stretch> {
   claim result.size == (old sightings).size and every at, sighting in result {
     sighting.takes_in((old sightings)[at]) and (old sightings)[at].takes_in(sighting)
   }
@@ -152,7 +155,7 @@ fn with_usual_gaps(take sightings: List<Episode>, pages: [Evidence]) -> List<Epi
 data Group { start: Size, end: Size }
 
 // Splits the sightings into those that count together.
-fn groups_of(sightings: [Episode], pages: [Evidence]) -> List<Group> {
+fn groups_of(sightings: [Stretch], pages: [Evidence]) -> List<Group> {
   claim are_groups_of(result, sightings, pages)
 
   var groups = List<Group>(), first: Size = 0
@@ -170,30 +173,30 @@ fn groups_of(sightings: [Episode], pages: [Evidence]) -> List<Group> {
   groups
 }
 
-fn gap_between(earlier: Episode, later: Episode, pages: [Evidence]) -> Size {
+fn gap_between(earlier: Stretch, later: Stretch, pages: [Evidence]) -> Size {
   pages[earlier.last + 1..later.first].count(page => page.could_show(later.pattern))
 }
 
 // What's known of one pattern on one machine.
-data Signs { pattern: Pattern, episodes: List<Episode>, sightings: List<Episode> }
-  where are_rising(episodes, pattern) and are_rising(sightings, pattern)
+data Signs { pattern: Pattern, streaks: List<Stretch>, sightings: List<Stretch> }
+  where are_rising(streaks, pattern) and are_rising(sightings, pattern)
 
-fn are_rising(parts: [Episode], pattern: Pattern) -> Bool {
+fn are_rising(parts: [Stretch], pattern: Pattern) -> Bool {
   parts.all(part => part.pattern == pattern) and are_in_page_order(parts)
 }
 
-pub fn are_in_page_order(parts: [Episode]) -> Bool {
+pub fn are_in_page_order(parts: [Stretch]) -> Bool {
   every at in 1..parts.size { parts[at - 1].first <= parts[at].first }
 }
 
-spec fn Signs.are_too_weak_for(self, sighting: Episode, pages: [Evidence], search: Search) -> Bool {
+spec fn Signs.are_too_weak_for(self, sighting: Stretch, pages: [Evidence], search: Search) -> Bool {
   any pool in @pool_scant(@stretches(pages), pages, search) {
     pool.takes_in(sighting) and not @inside(pool).make_a_fault(pool, pages, search)
   }
 }
 
-fn Signs.faults(self, pages: [Evidence], search: Search) -> List<Episode> {
-  claim every found in @episodes { found.is_in_one_of(result) }
+fn Signs.faults(self, pages: [Evidence], search: Search) -> List<Stretch> {
+  claim every found in @streaks { found.is_in_one_of(result) }
 
   claim every sighting in @sightings {
     sighting.is_in_one_of(result) or @are_too_weak_for(sighting, pages, search)
@@ -211,7 +214,8 @@ fn Signs.faults(self, pages: [Evidence], search: Search) -> List<Episode> {
     sighting.is_in_one_of(pools) and every pool in pools {
       if pool.takes_in(sighting)
           and @is_trusted(at, @judge(pools, pages, search).faults, pages, search) {
-        result.has(pool) or (search is not :unexplained and not stands_out(pool, pages, search))
+        result.has(pool)
+          or (search is not :unexplained and not stands_out_overall(pool, pages, search))
       }
     }
   }
@@ -224,7 +228,9 @@ fn Signs.faults(self, pages: [Evidence], search: Search) -> List<Episode> {
   prove every at, sighting in @sightings {
     every pool in pools {
       if pool.takes_in(sighting) and @is_trusted(at, verdict.faults, pages, search) {
-        verdict.faults.has(pool) or split_off.has(pool) or not stands_out(pool, pages, search)
+        verdict.faults.has(pool)
+          or split_off.has(pool)
+          or not stands_out_overall(pool, pages, search)
       }
     }
   }
@@ -232,7 +238,7 @@ fn Signs.faults(self, pages: [Evidence], search: Search) -> List<Episode> {
   in_order(verdict.faults, split_off)
 }
 
-fn in_order(these: [Episode], those: [Episode]) -> List<Episode> {
+fn in_order(these: [Stretch], those: [Stretch]) -> List<Stretch> {
   claim every part in these { result.has(part) }
   claim every part in those { result.has(part) }
 
@@ -243,27 +249,27 @@ fn in_order(these: [Episode], those: [Episode]) -> List<Episode> {
 fn Signs.split_off(
   self,
   verdict: Verdict,
-  stretches: [Episode],
+  stretches: [Stretch],
   pages: [Evidence],
   search: Search,
-) -> List<Episode> {
+) -> List<Stretch> {
   proved require are_in_page_order(stretches)
   claim every at, sighting in @sightings {
     every pool in verdict.rejected {
       if pool.takes_in(sighting) and @is_trusted(at, verdict.faults, pages, search) {
-        result.has(pool) or not stands_out(pool, pages, search)
+        result.has(pool) or not stands_out_overall(pool, pages, search)
       }
     }
   }
 
   if search is :pins or verdict.rejected.is_empty() { return [] }
   trusted = @trusted_sightings(verdict.faults, pages, search)
-  var faults = List<Episode>()
+  var faults = List<Stretch>()
   for next, pool in verdict.rejected {
     invariant every done in verdict.rejected[..next] {
       every sighting in @sightings {
         if done.takes_in(sighting) and trusted.has(sighting.first) {
-          faults.has(done) or not stands_out(done, pages, search)
+          faults.has(done) or not stands_out_overall(done, pages, search)
         }
       }
     }
@@ -277,10 +283,10 @@ fn Signs.split_off(
 }
 
 // The faults that stand on their own, and the stretches of sightings that don't.
-data Verdict { faults: List<Episode> = [], rejected: List<Episode> = [] }
+data Verdict { faults: List<Stretch> = [], rejected: List<Stretch> = [] }
 
-fn Signs.judge(self, stretches: [Episode], pages: [Evidence], search: Search) -> Verdict {
-  claim every found in @episodes {
+fn Signs.judge(self, stretches: [Stretch], pages: [Evidence], search: Search) -> Verdict {
+  claim every found in @streaks {
     if found.is_in_one_of(stretches) { found.is_in_one_of(result.faults) }
   }
 
@@ -291,7 +297,7 @@ fn Signs.judge(self, stretches: [Episode], pages: [Evidence], search: Search) ->
   claim every stretch in stretches {
     result.faults.has(stretch)
       or result.rejected.has(stretch)
-      or not stands_out(stretch, pages, search)
+      or not stands_out_overall(stretch, pages, search)
   }
 
   var verdict = Verdict {}
@@ -299,11 +305,11 @@ fn Signs.judge(self, stretches: [Episode], pages: [Evidence], search: Search) ->
     signs = @inside(stretch)
     if signs.make_a_fault(stretch, pages, search) {
       verdict.faults.push(stretch)
-    } else if signs.episodes.is_empty() {
+    } else if signs.streaks.is_empty() {
       verdict.rejected.push(stretch)
     } else {
       // These were each found on their own, so they're faults whatever becomes of the stretch.
-      verdict.faults.append(signs.episodes.map(found => signs.with_own_gap(found)))
+      verdict.faults.append(signs.streaks.map(found => signs.with_own_gap(found)))
     }
   }
 
@@ -314,7 +320,7 @@ fn Signs.judge(self, stretches: [Episode], pages: [Evidence], search: Search) ->
 // part of a fault. Three ruined pages are enough too, even if a slighter fault comes between them.
 fn Signs.trusted_sightings(
   self,
-  faults: [Episode],
+  faults: [Stretch],
   pages: [Evidence],
   search: Search,
 ) -> Set<Size> {
@@ -356,7 +362,7 @@ fn Signs.trusted_sightings(
   trusted
 }
 
-fn Signs.positions_in(self, faults: [Episode]) -> Set<Size> {
+fn Signs.positions_in(self, faults: [Stretch]) -> Set<Size> {
   claim every sighting in @sightings {
     if sighting.is_in_one_of(faults) { result.has(sighting.first) }
   }
@@ -369,7 +375,7 @@ fn Signs.positions_in(self, faults: [Episode]) -> Set<Size> {
   positions
 }
 
-fn positions_of(sightings: [Episode]) -> Set<Size> {
+fn positions_of(sightings: [Stretch]) -> Set<Size> {
   claim every sighting in sightings { result.has(sighting.first) }
 
   Set.of(sightings.map(sighting => sighting.first))
@@ -378,67 +384,60 @@ fn positions_of(sightings: [Episode]) -> Set<Size> {
 // Stray errors can drown a long pool, and then its stretches are judged apart. Otherwise a second
 // sighting would hide the first.
 fn parts_that_stand_out(
-  pool: Episode,
-  stretches: [Episode],
+  pool: Stretch,
+  stretches: [Stretch],
   pages: [Evidence],
   search: Search,
-) -> List<Episode> {
+) -> List<Stretch> {
   proved require are_in_page_order(stretches)
-  claim result.has(pool) or not stands_out(pool, pages, search)
+  claim result.has(pool) or not stands_out_overall(pool, pages, search)
 
-  if stands_out(pool, pages, search) { return [pool] }
-  beginning_in(pool, stretches).filter(stretch => stands_out(stretch, pages, search))
+  if stands_out_overall(pool, pages, search) { return [pool] }
+  beginning_in(pool, stretches).filter(stretch => stands_out_overall(stretch, pages, search))
 }
 
-// The episodes and sightings, joined into the stretches that may each be one fault.
-fn Signs.stretches(self, pages: [Evidence]) -> List<Episode> {
-  claim every found in @episodes { found.is_in_one_of(result) }
+// The streaks and sightings, joined into the stretches that may each be one fault.
+fn Signs.stretches(self, pages: [Evidence]) -> List<Stretch> {
+  claim every found in @streaks { found.is_in_one_of(result) }
   claim every sighting in @sightings { sighting.is_in_one_of(result) }
   claim are_in_page_order(result) and every stretch in result { stretch.pattern == @pattern }
 
-  join_unsplit(in_order(@episodes, @sightings), pages)
-}
-
-fn Signs.make_a_fault(self, stretch: Episode, pages: [Evidence], search: Search) -> Bool {
-  has_relapse(stretch, pages) or (@are_enough(pages, search) and stands_out(stretch, pages, search))
+  join_unsplit(in_order(@streaks, @sightings), pages)
 }
 
 // A relapse is of a cause that's known already, so it needs no other sightings, and nothing can
 // drown it.
-fn has_relapse(stretch: Episode, pages: [Evidence]) -> Bool {
-  episode.has_relapse(stretch.pattern, pages[stretch.first..stretch.last + 1])
+fn Signs.make_a_fault(self, stretch: Stretch, pages: [Evidence], search: Search) -> Bool {
+  has_relapse(stretch.pattern, pages[stretch.first..stretch.last + 1])
+    or (@are_enough(pages, search) and stands_out_overall(stretch, pages, search))
 }
 
-// Stray errors now and then make a sighting, so one alone counts only if it's in an episode.
+// Stray errors now and then make a sighting, so one alone counts only if it's in a streak.
 fn Signs.are_enough(self, pages: [Evidence], search: Search) -> Bool {
-  not @episodes.is_empty() or are_on_enough_pages(@sightings, pages, search)
+  not @streaks.is_empty() or are_on_enough_pages(@sightings, pages, search)
 }
 
-fn are_on_enough_pages(sightings: [Episode], pages: [Evidence], search: Search) -> Bool {
+fn are_on_enough_pages(sightings: [Stretch], pages: [Evidence], search: Search) -> Bool {
   claim result
     or not (are_on_three_pages(sightings, 0, sightings.size, pages)
       and every it in sightings { it.pattern == sightings[0].pattern })
 
   sightings.size > 1
-    and episode.is_on_enough_pages(
-      sightings[0].pattern,
-      sightings.map(it => pages[it.first]),
-      search,
-    )
+    and is_on_enough_pages(sightings[0].pattern, sightings.map(it => pages[it.first]), search)
 }
 
 // Joins neighboring stretches that are each too scant to be a fault. Their sightings still count
 // together, or feed trouble that spoils two pages at a time would be split up and never reported.
 fn Signs.pool_scant(
   self,
-  stretches: [Episode],
+  stretches: [Stretch],
   pages: [Evidence],
   search: Search,
-) -> List<Episode> {
+) -> List<Stretch> {
   proved require every stretch in stretches { stretch.pattern == @pattern }
   claim every stretch in stretches { stretch.is_in_one_of(result) }
 
-  var pooled = List<Episode>(), was_scant = false
+  var pooled = List<Stretch>(), was_scant = false
   for stretch in stretches {
     invariant every pool in pooled { pool.pattern == @pattern }
 
@@ -458,10 +457,10 @@ fn Signs.pool_scant(
   pooled
 }
 
-fn Signs.inside(self, stretch: Episode) -> Signs {
+fn Signs.inside(self, stretch: Stretch) -> Signs {
   claim result.pattern == @pattern
-  claim every found in @episodes {
-    if stretch.takes_in(found) { result.episodes.has(found) }
+  claim every found in @streaks {
+    if stretch.takes_in(found) { result.streaks.has(found) }
   }
 
   claim every sighting in @sightings {
@@ -470,12 +469,12 @@ fn Signs.inside(self, stretch: Episode) -> Signs {
 
   Signs {
     pattern: @pattern,
-    episodes: beginning_in(stretch, @episodes),
+    streaks: beginning_in(stretch, @streaks),
     sightings: beginning_in(stretch, @sightings),
   }
 }
 
-pub fn beginning_in(stretch: Episode, parts: [Episode]) -> [Episode] {
+pub fn beginning_in(stretch: Stretch, parts: [Stretch]) -> [Stretch] {
   proved require are_in_page_order(parts)
   claim every part in parts {
     if stretch.takes_in(part) { result.has(part) }
@@ -490,7 +489,7 @@ pub fn beginning_in(stretch: Episode, parts: [Episode]) -> [Episode] {
   parts[start..end]
 }
 
-fn Signs.with_own_gap(self, take found: Episode) -> Episode {
+fn Signs.with_own_gap(self, take found: Stretch) -> Stretch {
   claim result.takes_in(old found)
 
   for sighting in beginning_in(found, @sightings) { found = found.joined(sighting) }
@@ -498,7 +497,7 @@ fn Signs.with_own_gap(self, take found: Episode) -> Episode {
 }
 
 // Whether there's reason to take these for separate faults, by README.md's rule.
-spec fn are_apart(earlier: Episode, later: Episode, pages: [Evidence]) -> Bool {
+spec fn are_apart(earlier: Stretch, later: Stretch, pages: [Evidence]) -> Bool {
   if not (earlier.last < later.first <= pages.size) { return false }
   between = pages[earlier.last + 1..later.first]
   between.count(page => page.could_show(later.pattern)) > 200
@@ -509,7 +508,7 @@ spec fn are_apart(earlier: Episode, later: Episode, pages: [Evidence]) -> Bool {
 }
 
 // `parts` may overlap.
-fn join_unsplit(parts: [Episode], pages: [Evidence]) -> List<Episode> {
+fn join_unsplit(parts: [Stretch], pages: [Evidence]) -> List<Stretch> {
   proved require every j in 0..parts.size {
     every i in 0..j {
       parts[i].first <= parts[j].first and parts[i].pattern == parts[j].pattern
@@ -526,7 +525,7 @@ fn join_unsplit(parts: [Episode], pages: [Evidence]) -> List<Episode> {
   // So the claim above isn't met by leaving each sighting on its own.
   claim every at in 1..result.size { are_apart(result[at - 1], result[at], pages) }
 
-  var stretches = List<Episode>()
+  var stretches = List<Stretch>()
   for next, part in parts {
     invariant every done in parts[..next] {
       any stretch in stretches {
@@ -541,7 +540,7 @@ fn join_unsplit(parts: [Episode], pages: [Evidence]) -> List<Episode> {
 }
 
 // Adds a part, and joins it to the stretches before it that it isn't split from.
-fn join_last(edit stretches: List<Episode>, part: Episode, pages: [Evidence]) {
+fn join_last(edit stretches: List<Stretch>, part: Stretch, pages: [Evidence]) {
   proved require every stretch in stretches {
     stretch.pattern == part.pattern and stretch.first <= part.first
   }
@@ -584,7 +583,7 @@ fn join_last(edit stretches: List<Episode>, part: Episode, pages: [Evidence]) {
   stretches.push(current)
 }
 
-fn is_split(earlier: Episode, later: Episode, pages: [Evidence]) -> Bool {
+fn is_split(earlier: Stretch, later: Stretch, pages: [Evidence]) -> Bool {
   proved require earlier.pattern == later.pattern
   claim if result { are_apart(earlier, later, pages) }
 
@@ -614,7 +613,7 @@ fn is_split(earlier: Episode, later: Episode, pages: [Evidence]) -> Bool {
 
 // Such a fault doesn't come and go, even if only some of its pages are bad enough to be sightings.
 // One page can't tell.
-fn shows_on_every_page(fault: Episode, pages: [Evidence]) -> Bool {
+fn shows_on_every_page(fault: Stretch, pages: [Evidence]) -> Bool {
   fault.first < fault.last
     and pages[fault.first..fault.last + 1].all(
       page => fault.shows_on(page) or not page.could_show(fault.pattern)
@@ -623,7 +622,7 @@ fn shows_on_every_page(fault: Episode, pages: [Evidence]) -> Bool {
 
 // A pin that sticks for a line at a time makes sightings of every line sooner or later, so a place
 // has to stand out over its whole stretch too. Pages that are bad all over would only drown it.
-fn stands_out(stretch: Episode, pages: [Evidence], search: Search) -> Bool {
+fn stands_out_overall(stretch: Stretch, pages: [Evidence], search: Search) -> Bool {
   claim if search is :unexplained { result }
 
   if search is :pins | :unexplained { return true }
@@ -631,16 +630,16 @@ fn stands_out(stretch: Episode, pages: [Evidence], search: Search) -> Bool {
   telling = spanned.filter(
     page => not (page.shows(pattern) and search.is_bad_all_over(pattern.read([page])))
   )
-  episode.stands_out(pattern.read(telling)) or stands_out_without_ruins(pattern, spanned, search)
+  is_significant(pattern.read(telling)) or stands_out_without_ruins(pattern, spanned, search)
 }
 
 // Ruined pages can drown a place that they spared. It then takes enough sightings on the others, or
 // pages that lose a few lines at random would be blamed on each of those.
 fn stands_out_without_ruins(pattern: Pattern, pages: [Evidence], search: Search) -> Bool {
-  intact = pages.filter(page => not episode.looks_ruined(page))
+  intact = pages.filter(page => not looks_ruined(page))
   intact.size < pages.size
-    and episode.stands_out(pattern.read(intact))
-    and episode.is_on_enough_pages(
+    and is_significant(pattern.read(intact))
+    and is_on_enough_pages(
       pattern,
       intact.filter(page => search.stands_out_on(page, pattern)),
       search,

@@ -4,6 +4,7 @@ import ./samples {
   Planted, dot_3, every_dot, find_faults, full_sheets, losing, sheets_with, span_of,
 }
 import ./sheet { Sheet }
+import ./streak
 
 // A history for `sheets_with`, in which a number stands for that many clear pages.
 fn spelled_out(history: Str) -> Text {
@@ -55,7 +56,7 @@ test "a page with a few wrong cells is no sighting, but starts the count of clea
   expect pin("x 4 x 20 o 50") == ["open [1 6] 67"]
 }
 
-test "weak episodes stay apart, unless they're near a fault that comes and goes" {
+test "weak streaks stay apart, unless they're near a fault that comes and goes" {
   expect pin("oo 20 oo 1") == ["open [1 2] 3", "22 [23 24] 25"]
   expect pin("oo 20 oo 20 x 4 x 20 oo 50") == ["open [1 72] 112"]
 }
@@ -159,7 +160,7 @@ test "pages that are bad all over don't hide feed trouble that comes and goes" {
   expect found.all(it => it.window.clear_before is none and it.window.clear_after is none)
 }
 
-test "an episode is kept, even if the longer stretch of its sightings doesn't stand out" {
+test "a streak is kept, even if the longer stretch of its sightings doesn't stand out" {
   sheets = full_sheets("east", "tale", 200, (page, cell) => {
     lost_line = if page <= 6 { 25 } else { page / 2 % 25 + 1 }
     losing(every_dot, cell, page % 2 == 0 and page <= 180 and cell.line == lost_line)
@@ -247,7 +248,7 @@ fn among_strays(last_wrong: Int) -> List<Text> {
   only_spans(sheets, :missing_dot(3))
 }
 
-test "among stray errors, two sightings of a pin are a fault, and one needs an episode" {
+test "among stray errors, two sightings of a pin are a fault, and one needs a streak" {
   expect among_strays(6) == ["open [1 11] open"]
   expect among_strays(5).is_empty()
 }
@@ -262,7 +263,7 @@ test "sightings add no fault to those that errors at random already raise" {
   pages = sheets.map(sheet => Evidence(sheet.id, sheet.source, sheet.cells))
   expect with_sightings([], find_sightings(pages, :lines), pages, :lines).is_empty()
   expect with_sightings([], find_sightings(pages, :columns), pages, :columns).is_empty()
-  pins = episode.find_episodes(pages, :pins)
+  pins = streak.find_streaks(pages, :pins)
   expect with_sightings(pins, find_sightings(pages, :pins), pages, :pins).size <= pins.size
 }
 

@@ -4,17 +4,17 @@
 part of recurrence
 
 // Whether the sightings from `start` up to `end` count together, by README.md's rule.
-spec fn count_together(sightings: [Episode], start: Int, end: Int, pages: [Evidence]) -> Bool {
+spec fn count_together(sightings: [Stretch], start: Int, end: Int, pages: [Evidence]) -> Bool {
   0 <= start < end <= sightings.size
     and every at in start + 1..end { are_near(sightings[at - 1], sightings[at], pages) }
 }
 
-spec fn are_near(earlier: Episode, later: Episode, pages: [Evidence]) -> Bool {
+spec fn are_near(earlier: Stretch, later: Stretch, pages: [Evidence]) -> Bool {
   earlier.last < later.first <= pages.size
     and pages[earlier.last + 1..later.first].count(page => page.could_show(later.pattern)) <= 200
 }
 
-spec fn are_groups_of(groups: [Group], sightings: [Episode], pages: [Evidence]) -> Bool {
+spec fn are_groups_of(groups: [Group], sightings: [Stretch], pages: [Evidence]) -> Bool {
   (every group in groups { group.start <= group.end <= sightings.size })
     and every start in 0..sightings.size {
       every end in 0..sightings.size + 1 {
@@ -29,7 +29,7 @@ spec fn are_groups_of(groups: [Group], sightings: [Episode], pages: [Evidence]) 
 spec fn Signs.is_trusted(
   self,
   at: Int,
-  faults: [Episode],
+  faults: [Stretch],
   pages: [Evidence],
   search: Search,
 ) -> Bool {
@@ -47,7 +47,7 @@ spec fn Signs.gives_reason(
   self,
   start: Int,
   end: Int,
-  faults: [Episode],
+  faults: [Stretch],
   pages: [Evidence],
   search: Search,
 ) -> Bool {
@@ -56,14 +56,14 @@ spec fn Signs.gives_reason(
       or (search is :unexplained and are_on_three_pages(@sightings, start, end, pages)))
 }
 
-spec fn are_on_three_pages(sightings: [Episode], start: Int, end: Int, pages: [Evidence]) -> Bool {
+spec fn are_on_three_pages(sightings: [Stretch], start: Int, end: Int, pages: [Evidence]) -> Bool {
   0 <= start <= end <= sightings.size and any a in start..end {
     any b in start..end {
       any c in start..end {
         sightings[a].first < pages.size
           and sightings[b].first < pages.size
           and sightings[c].first < pages.size
-          and episode.are_three_pages(
+          and are_three_pages(
             sightings[a].pattern,
             pages[sightings[a].first],
             pages[sightings[b].first],
@@ -78,7 +78,7 @@ proof fn trust_is_in_a_group(
   signs: Signs,
   at: Int,
   groups: [Group],
-  faults: [Episode],
+  faults: [Stretch],
   pages: [Evidence],
   search: Search,
 ) {

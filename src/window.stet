@@ -4,9 +4,9 @@
 part window_rule, window_proofs
 
 import ./damage { Damage }
-import ./episode { Episode }
 import ./pattern { Evidence, are_in_order }
 import ./sheet { SheetId }
+import ./stretch { Stretch }
 
 // The checked sheets on either side of a fault that show that the machine didn't have it then.
 // Where there's none, the window is open at that end.
@@ -16,79 +16,79 @@ pub data Window { clear_before: SheetId?, clear_after: SheetId? }
 // leave no more than this chance of that.
 const tolerated_luck = 0.05
 
-pub fn window_of(episode: Episode, pages: [Evidence]) -> Window {
-  require episode.last < pages.size
+pub fn window_of(stretch: Stretch, pages: [Evidence]) -> Window {
+  require stretch.last < pages.size
   proved require are_in_order(pages)
 
   // Each bound is the nearest page that can be one, and is missing only if no page can.
   claim match result.clear_before {
-    some(id) => any at in 0..episode.first {
+    some(id) => any at in 0..stretch.first {
       pages[at].id == id
-        and can_bound(at, episode, pages)
-        and every nearer in at + 1..episode.first { not can_bound(nearer, episode, pages) }
+        and can_bound(at, stretch, pages)
+        and every nearer in at + 1..stretch.first { not can_bound(nearer, stretch, pages) }
     }
-    none => every at in 0..episode.first { not can_bound(at, episode, pages) }
+    none => every at in 0..stretch.first { not can_bound(at, stretch, pages) }
   }
 
   claim match result.clear_after {
-    some(id) => any at in episode.last + 1..pages.size {
+    some(id) => any at in stretch.last + 1..pages.size {
       pages[at].id == id
-        and can_bound(at, episode, pages)
-        and every nearer in episode.last + 1..at { not can_bound(nearer, episode, pages) }
+        and can_bound(at, stretch, pages)
+        and every nearer in stretch.last + 1..at { not can_bound(nearer, stretch, pages) }
     }
-    none => every at in episode.last + 1..pages.size { not can_bound(at, episode, pages) }
+    none => every at in stretch.last + 1..pages.size { not can_bound(at, stretch, pages) }
   }
 
   claim if result.clear_before is some(id) {
-    id.is_before(pages[episode.first].id) and any page in pages {
-      page.id == id and is_clear(page, episode) and not page.is_ruined
+    id.is_before(pages[stretch.first].id) and any page in pages {
+      page.id == id and is_clear(page, stretch) and not page.is_ruined
     }
   }
 
   claim if result.clear_after is some(id) {
-    pages[episode.last].id.is_before(id) and any page in pages {
-      page.id == id and is_clear(page, episode) and not page.is_ruined
+    pages[stretch.last].id.is_before(id) and any page in pages {
+      page.id == id and is_clear(page, stretch) and not page.is_ruined
     }
   }
 
   // No sheet is let off unless it surely came before the first page or after the last.
   claim every sheet: SheetId {
     result.has(sheet)
-      or sheet.is_before(pages[episode.first].id)
-      or pages[episode.last].id.is_before(sheet)
+      or sheet.is_before(pages[stretch.first].id)
+      or pages[stretch.last].id.is_before(sheet)
   }
 
   // Rule 4: a sheet is let off only if it surely came before every page that shows the fault, or
   // after every one. So none between two of those ever is.
-  claim every sheet: SheetId { result.has(sheet) or is_outside(sheet, episode, pages) }
+  claim every sheet: SheetId { result.has(sheet) or is_outside(sheet, stretch, pages) }
 
   // Rule 7.
-  claim if episode.usual_gap == 0 and episode.is_on_every_page(pages) {
-    result.is_tight(episode, pages)
+  claim if stretch.usual_gap == 0 and stretch.is_on_every_page(pages) {
+    result.is_tight(stretch, pages)
   }
 
   // Each bound is at least ten times the usual gap away, in clear pages.
   claim if result.clear_before is some(id) {
-    any at in 0..episode.first {
+    any at in 0..stretch.first {
       pages[at].id == id
-        and clear_count(pages[at..episode.first], episode) >= 10 * episode.usual_gap
+        and clear_count(pages[at..stretch.first], stretch) >= 10 * stretch.usual_gap
     }
   }
 
   claim if result.clear_after is some(id) {
-    any at in episode.last + 1..pages.size {
+    any at in stretch.last + 1..pages.size {
       pages[at].id == id
-        and clear_count(pages[episode.last + 1..at + 1], episode) >= 10 * episode.usual_gap
+        and clear_count(pages[stretch.last + 1..at + 1], stretch) >= 10 * stretch.usual_gap
     }
   }
 
-  doubt = Doubt(episode, pages[episode.first..episode.last + 1])
-  before = nearest_bound(episode, pages, :earlier, doubt)
-  after = nearest_bound(episode, pages, :later, doubt)
-  proof if before is some(at) { row_before_is_clear(at, episode, pages) }
-  proof if after is some(at) { row_after_is_clear(at, episode, pages) }
-  proof if episode.usual_gap == 0 and episode.is_on_every_page(pages) {
-    one_witness_is_enough(episode, pages)
+  doubt = Doubt(stretch, pages[stretch.first..stretch.last + 1])
+  before = nearest_bound(stretch, pages, :earlier, doubt)
+  after = nearest_bound(stretch, pages, :later, doubt)
+  proof if before is some(at) { row_before_is_clear(at, stretch, pages) }
+  proof if after is some(at) { row_after_is_clear(at, stretch, pages) }
+  proof if stretch.usual_gap == 0 and stretch.is_on_every_page(pages) {
+    one_witness_is_enough(stretch, pages)
   }
 
   Window {
@@ -99,147 +99,147 @@ pub fn window_of(episode: Episode, pages: [Evidence]) -> Window {
 
 // The time of the first page, from `start` on, that's clear of the fault as a bound has to be. It
 // needn't rule out luck.
-pub fn first_clear_time(start: Moment, episode: Episode, pages: [Evidence]) -> Moment? {
-  require episode.last < pages.size
-  proved require are_in_order(pages) and pages[episode.last].id.embossed_at < start
+pub fn first_clear_time(start: Moment, stretch: Stretch, pages: [Evidence]) -> Moment? {
+  require stretch.last < pages.size
+  proved require are_in_order(pages) and pages[stretch.last].id.embossed_at < start
   claim if result is some(time) {
     time >= start and any at in 0..pages.size {
-      pages[at].id.embossed_at == time and is_witness(at, episode, pages)
+      pages[at].id.embossed_at == time and is_witness(at, stretch, pages)
     }
   }
 
   claim every at in 0..pages.size {
-    if pages[at].id.embossed_at >= start and is_witness(at, episode, pages) {
+    if pages[at].id.embossed_at >= start and is_witness(at, stretch, pages) {
       result is some(time) and time <= pages[at].id.embossed_at
     }
   }
 
   later = pages[pages.partition_point(page => page.id.embossed_at < start)..]
   if later.is_empty() { return none }
-  seen = Damage(episode, pages[episode.first..episode.last + 1])
+  seen = Damage(stretch, pages[stretch.first..stretch.last + 1])
   clear =
-    try later.first_where(page => page.could_show(episode.pattern) and seen.is_cleared_by(page))
+    try later.first_where(page => page.could_show(stretch.pattern) and seen.is_cleared_by(page))
   clear.id.embossed_at
 }
 
 type Side = earlier | later
 
-fn Side.page_count(self, episode: Episode, pages: [Evidence]) -> Int {
-  if self is :earlier { episode.first } else { pages.size - episode.last - 1 }
+fn Side.page_count(self, stretch: Stretch, pages: [Evidence]) -> Int {
+  if self is :earlier { stretch.first } else { pages.size - stretch.last - 1 }
 }
 
-// The position of the page that's this far from an episode. Its neighbor's distance is 0.
-fn Side.position(self, episode: Episode, distance: Int) -> Int {
-  if self is :earlier { episode.first - 1 - distance } else { episode.last + 1 + distance }
+// The position of the page that's this far from a stretch. Its neighbor's distance is 0.
+fn Side.position(self, stretch: Stretch, distance: Int) -> Int {
+  if self is :earlier { stretch.first - 1 - distance } else { stretch.last + 1 + distance }
 }
 
-fn nearest_bound(episode: Episode, pages: [Evidence], side: Side, at_first: Doubt) -> Size? {
-  require episode.last < pages.size
+fn nearest_bound(stretch: Stretch, pages: [Evidence], side: Side, at_first: Doubt) -> Size? {
+  require stretch.last < pages.size
   proved require are_in_order(pages)
-  proved require at_first.is_about(episode, pages)
+  proved require at_first.is_about(stretch, pages)
     and at_first.clear_pages == 0
     and at_first.clear_cells == 0
   claim if result is some(at) {
-    at < pages.size and is_on(side, at, episode) and can_bound(at, episode, pages)
+    at < pages.size and is_on(side, at, stretch) and can_bound(at, stretch, pages)
   }
 
   claim every at in 0..pages.size {
-    if is_on(side, at, episode) and can_bound(at, episode, pages) {
+    if is_on(side, at, stretch) and can_bound(at, stretch, pages) {
       result is some(bound) and if side is :earlier { at <= bound } else { bound <= at }
     }
   }
 
   var doubt = at_first
-  edge = Edge(episode, pages, side)
-  start = hopeless_pages(episode, pages, side, at_first.shortest_row(pages.size))
-  for distance in start..side.page_count(episode, pages) {
-    invariant distance == side.page_count(episode, pages)
-      or (doubt.clear_pages == row_at(side, distance - 1, episode, pages).pages
-        and doubt.clear_cells == row_at(side, distance - 1, episode, pages).cells)
+  edge = Edge(stretch, pages, side)
+  start = hopeless_pages(stretch, pages, side, at_first.shortest_row(pages.size))
+  for distance in start..side.page_count(stretch, pages) {
+    invariant distance == side.page_count(stretch, pages)
+      or (doubt.clear_pages == row_at(side, distance - 1, stretch, pages).pages
+        and doubt.clear_cells == row_at(side, distance - 1, stretch, pages).cells)
 
     // No nearer page could be the bound.
     invariant every at in 0..pages.size {
-      if is_nearer(side, at, distance, episode) { not can_bound(at, episode, pages) }
+      if is_nearer(side, at, distance, stretch) { not can_bound(at, stretch, pages) }
     }
 
-    at = side.position(episode, distance)
-    if doubt.is_lifted_by(pages[at], episode, edge.faces(pages[at].id)) { return at }
+    at = side.position(stretch, distance)
+    if doubt.is_lifted_by(pages[at], stretch, edge.faces(pages[at].id)) { return at }
   }
 
   none
 }
 
-// An episode's first or last sheet. It's tied if the fault also showed on another run with the same
+// A stretch's first or last sheet. It's tied if the fault also showed on another run with the same
 // time. Either run may have come first, so then no check with that time is surely beyond the fault.
 data Edge { side: Side, id: SheetId, is_tied: Bool }
 
-fn Edge.new(episode: Episode, pages: [Evidence], side: Side) -> Edge {
-  require episode.last < pages.size
+fn Edge.new(stretch: Stretch, pages: [Evidence], side: Side) -> Edge {
+  require stretch.last < pages.size
   proved require are_in_order(pages)
   claim every at in 0..pages.size {
-    if is_on(side, at, episode) { result.faces(pages[at].id) == is_beyond(at, episode, pages) }
+    if is_on(side, at, stretch) { result.faces(pages[at].id) == is_beyond(at, stretch, pages) }
   }
 
-  id = pages[if side is :earlier { episode.first } else { episode.last }].id
-  is_tied = pages[episode.first..episode.last + 1].any(
-    page => page.id.is_tied_with(id) and episode.shows_on(page)
+  id = pages[if side is :earlier { stretch.first } else { stretch.last }].id
+  is_tied = pages[stretch.first..stretch.last + 1].any(
+    page => page.id.is_tied_with(id) and stretch.shows_on(page)
   )
   Edge { side, id, is_tied }
 }
 
-// Whether a sheet surely came on this side of the whole episode.
+// Whether a sheet surely came on this side of the whole stretch.
 fn Edge.faces(self, sheet: SheetId) -> Bool {
   if @is_tied and sheet.embossed_at == @id.embossed_at { return false }
   if @side is :earlier { sheet.is_before(@id) } else { @id.is_before(sheet) }
 }
 
-// How many pages lie between an episode and its nearest row of `needed` clear ones, or all on that
+// How many pages lie between a stretch and its nearest row of `needed` clear ones, or all on that
 // side if there's no such row. A row can be 2,000 long, and a stray error breaks it, so each is
 // read from its far end. Reading every page for every cause would make a report time out.
-fn hopeless_pages(episode: Episode, pages: [Evidence], side: Side, needed: Int) -> Size {
-  require episode.last < pages.size
-  proved require needed >= 1 and every_bound_needs(needed, episode, pages)
-  claim if side is :earlier { result <= episode.first } else { episode.last + result < pages.size }
+fn hopeless_pages(stretch: Stretch, pages: [Evidence], side: Side, needed: Int) -> Size {
+  require stretch.last < pages.size
+  proved require needed >= 1 and every_bound_needs(needed, stretch, pages)
+  claim if side is :earlier { result <= stretch.first } else { stretch.last + result < pages.size }
 
   // No page that's skipped could be a bound, or count toward one.
   claim every at in 0..pages.size {
-    if is_nearer(side, at, result, episode) { not can_bound(at, episode, pages) }
+    if is_nearer(side, at, result, stretch) { not can_bound(at, stretch, pages) }
   }
 
-  claim result == side.page_count(episode, pages)
-    or row_at(side, result - 1, episode, pages) == ClearRow {}
+  claim result == side.page_count(stretch, pages)
+    or row_at(side, result - 1, stretch, pages) == ClearRow {}
 
-  count = side.page_count(episode, pages)
+  count = side.page_count(stretch, pages)
   var start = 0, end = 0, clear_pages = 0
   while clear_pages < needed {
     invariant 0 <= start <= end <= count and clear_pages >= 0
 
     // The row starts afresh at `start`.
-    invariant row_at(side, start - 1, episode, pages) == ClearRow {}
+    invariant row_at(side, start - 1, stretch, pages) == ClearRow {}
 
     // It has no more than `clear_pages` by `end`.
-    invariant row_at(side, end - 1, episode, pages).pages <= clear_pages
+    invariant row_at(side, end - 1, stretch, pages).pages <= clear_pages
     invariant every at in 0..pages.size {
-      if is_nearer(side, at, end - 1, episode) { not can_bound(at, episode, pages) }
+      if is_nearer(side, at, end - 1, stretch) { not can_bound(at, stretch, pages) }
     }
 
     next_end = end + needed - clear_pages
-    proof short_row_bounds_nothing(side, end - 1, next_end - 1, needed, episode, pages)
+    proof short_row_bounds_nothing(side, end - 1, next_end - 1, needed, stretch, pages)
     if next_end > count { return count }
 
     var newly_clear = 0
     for distance in reverse end..next_end {
-      invariant row_at(side, next_end - 1, episode, pages).pages
-        <= row_at(side, distance - 1, episode, pages).pages + newly_clear
+      invariant row_at(side, next_end - 1, stretch, pages).pages
+        <= row_at(side, distance - 1, stretch, pages).pages + newly_clear
 
-      page = pages[side.position(episode, distance)]
-      if episode.shows_on(page) {
+      page = pages[side.position(stretch, distance)]
+      if stretch.shows_on(page) {
         start = distance + 1
         clear_pages = 0
         break
       }
 
-      if page.could_show(episode.pattern) { newly_clear += 1 }
+      if page.could_show(stretch.pattern) { newly_clear += 1 }
     }
 
     clear_pages += newly_clear
@@ -269,24 +269,24 @@ data Doubt {
   clear_cells: Int = 0,
 }
 
-fn Doubt.new(episode: Episode, stretch: [Evidence]) -> Doubt {
-  claim result.is_of(episode, stretch) and result.clear_pages == 0 and result.clear_cells == 0
+fn Doubt.new(stretch: Stretch, spanned: [Evidence]) -> Doubt {
+  claim result.is_of(stretch, spanned) and result.clear_pages == 0 and result.clear_cells == 0
 
-  seen = Damage(episode, stretch)
+  seen = Damage(stretch, spanned)
   var pages = Share { spoiled: 0, chances: 0 }, cells = Share { spoiled: 0, chances: 0 }
-  for at in 0..stretch.size {
-    invariant pages.spoiled == stretch[..at].count(page => spoiled_cells(page, episode) > 0)
-    invariant cells.chances == stretch[..at].sum(page => damage.chances_on(page, episode, stretch))
+  for at in 0..spanned.size {
+    invariant pages.spoiled == spanned[..at].count(page => spoiled_cells(page, stretch) > 0)
+    invariant cells.chances == spanned[..at].sum(page => damage.chances_on(page, stretch, spanned))
 
-    reading = episode.pattern.read(stretch[at..at + 1])
-    spoiled = if episode.shows_on(stretch[at]) { reading.wrong } else { 0 }
+    reading = stretch.pattern.read(spanned[at..at + 1])
+    spoiled = if stretch.shows_on(spanned[at]) { reading.wrong } else { 0 }
     if spoiled > 0 { pages.spoiled += 1 }
     if reading.chances > 0 { pages.chances += 1 }
     cells.spoiled += spoiled
-    cells.chances += seen.count_chances(stretch[at])
+    cells.chances += seen.count_chances(spanned[at])
   }
 
-  Doubt { least_clear_pages: episode.least_clear_pages(), pages, cells, damage: seen }
+  Doubt { least_clear_pages: stretch.least_clear_pages(), pages, cells, damage: seen }
 }
 
 // No shorter row of clear pages can settle it. The search stops once it's past `page_count`.
@@ -302,15 +302,15 @@ fn Doubt.shortest_row(self, page_count: Size) -> Int {
 
 // Takes in the next page away from the fault, and returns true if that settles it. A page that
 // isn't surely beyond the fault can't count as clear, but its errors count.
-fn Doubt.is_lifted_by(edit self, page: Evidence, episode: Episode, is_outside: Bool) -> Bool {
+fn Doubt.is_lifted_by(edit self, page: Evidence, stretch: Stretch, is_outside: Bool) -> Bool {
   spec chances = (old @damage).count_chances(page)
   spec counts = is_outside
-    and not episode.may_hide_on(page)
+    and not stretch.may_hide_on(page)
     and (old @damage).is_told_by(page)
-    and spoiled_cells(page, episode) == 0
+    and spoiled_cells(page, stretch) == 0
     and chances > 0
   claim identical(self, Doubt { ..old self, clear_pages: @clear_pages, clear_cells: @clear_cells })
-  claim if spoiled_cells(page, episode) > 0 {
+  claim if spoiled_cells(page, stretch) > 0 {
     @clear_pages == 0 and @clear_cells == 0
   } else if counts {
     @clear_pages == (old @clear_pages) + 1 and @clear_cells == (old @clear_cells) + chances
@@ -324,13 +324,13 @@ fn Doubt.is_lifted_by(edit self, page: Evidence, episode: Episode, is_outside: B
       and is_unlikely(@clear_pages, @pages.spoiled, @pages.chances)
       and is_unlikely(@clear_cells, @cells.spoiled, @cells.chances))
 
-  if episode.shows_on(page) {
+  if stretch.shows_on(page) {
     @clear_pages = 0
     @clear_cells = 0
     return false
   }
 
-  if not is_outside or episode.may_hide_on(page) or not @damage.is_told_by(page) { return false }
+  if not is_outside or stretch.may_hide_on(page) or not @damage.is_told_by(page) { return false }
   spared = @damage.count_chances(page)
   if spared == 0 { return false }
 

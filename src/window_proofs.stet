@@ -2,54 +2,54 @@
 
 part of window
 
-spec fn is_on(side: Side, at: Int, episode: Episode) -> Bool {
-  if side is :earlier { at < episode.first } else { at > episode.last }
+spec fn is_on(side: Side, at: Int, stretch: Stretch) -> Bool {
+  if side is :earlier { at < stretch.first } else { at > stretch.last }
 }
 
 // Whether a position is on this side, at less than this distance.
-spec fn is_nearer(side: Side, at: Int, distance: Int, episode: Episode) -> Bool {
+spec fn is_nearer(side: Side, at: Int, distance: Int, stretch: Stretch) -> Bool {
   if side is :earlier {
-    episode.first - distance <= at < episode.first
+    stretch.first - distance <= at < stretch.first
   } else {
-    episode.last < at <= episode.last + distance
+    stretch.last < at <= stretch.last + distance
   }
 }
 
-// The row that ends at this distance. It's empty at -1, which is the episode's own edge.
-spec fn row_at(side: Side, distance: Int, episode: Episode, pages: [Evidence]) -> ClearRow {
-  at = if side is :earlier { episode.first - 1 - distance } else { episode.last + 1 + distance }
-  if 0 <= at < pages.size and episode.last < pages.size {
-    row_from(at, episode, pages)
+// The row that ends at this distance. It's empty at -1, which is the stretch's own edge.
+spec fn row_at(side: Side, distance: Int, stretch: Stretch, pages: [Evidence]) -> ClearRow {
+  at = if side is :earlier { stretch.first - 1 - distance } else { stretch.last + 1 + distance }
+  if 0 <= at < pages.size and stretch.last < pages.size {
+    row_from(at, stretch, pages)
   } else {
     ClearRow {}
   }
 }
 
-spec fn Doubt.is_of(self, episode: Episode, stretch: [Evidence]) -> Bool {
-  pattern = episode.pattern
-  @least_clear_pages == max(1, 10 * episode.usual_gap)
-    and @pages.spoiled == stretch.count(page => spoiled_cells(page, episode) > 0)
-    and @pages.chances == stretch.count(page => page.covered_cells(pattern) > 0)
-    and @cells.spoiled == stretch.sum(page => spoiled_cells(page, episode))
-    and @cells.chances == stretch.sum(page => damage.chances_on(page, episode, stretch))
-    and @damage.is_of(episode, stretch)
+spec fn Doubt.is_of(self, stretch: Stretch, spanned: [Evidence]) -> Bool {
+  pattern = stretch.pattern
+  @least_clear_pages == max(1, 10 * stretch.usual_gap)
+    and @pages.spoiled == spanned.count(page => spoiled_cells(page, stretch) > 0)
+    and @pages.chances == spanned.count(page => page.covered_cells(pattern) > 0)
+    and @cells.spoiled == spanned.sum(page => spoiled_cells(page, stretch))
+    and @cells.chances == spanned.sum(page => damage.chances_on(page, stretch, spanned))
+    and @damage.is_of(stretch, spanned)
 }
 
-spec fn Doubt.is_about(self, episode: Episode, pages: [Evidence]) -> Bool {
-  episode.last < pages.size and @is_of(episode, pages[episode.first..episode.last + 1])
+spec fn Doubt.is_about(self, stretch: Stretch, pages: [Evidence]) -> Bool {
+  stretch.last < pages.size and @is_of(stretch, pages[stretch.first..stretch.last + 1])
 }
 
-proof fn row_grows_by_one(side: Side, distance: Int, episode: Episode, pages: [Evidence]) {
-  require episode.last < pages.size and distance >= -1
+proof fn row_grows_by_one(side: Side, distance: Int, stretch: Stretch, pages: [Evidence]) {
+  require stretch.last < pages.size and distance >= -1
   claim every further in distance..pages.size {
-    row_at(side, further, episode, pages).pages
-      <= row_at(side, distance, episode, pages).pages + further - distance
+    row_at(side, further, stretch, pages).pages
+      <= row_at(side, distance, stretch, pages).pages + further - distance
   }
 }
 
-spec fn every_bound_needs(needed: Int, episode: Episode, pages: [Evidence]) -> Bool {
-  episode.last < pages.size and every at in 0..pages.size {
-    if can_bound(at, episode, pages) { row_from(at, episode, pages).pages >= needed }
+spec fn every_bound_needs(needed: Int, stretch: Stretch, pages: [Evidence]) -> Bool {
+  stretch.last < pages.size and every at in 0..pages.size {
+    if can_bound(at, stretch, pages) { row_from(at, stretch, pages).pages >= needed }
   }
 }
 
@@ -59,78 +59,78 @@ proof fn short_row_bounds_nothing(
   distance: Int,
   end: Int,
   needed: Int,
-  episode: Episode,
+  stretch: Stretch,
   pages: [Evidence],
 ) {
-  require episode.last < pages.size and distance >= -1
-  require every_bound_needs(needed, episode, pages)
-  require row_at(side, distance, episode, pages).pages + end - distance <= needed
+  require stretch.last < pages.size and distance >= -1
+  require every_bound_needs(needed, stretch, pages)
+  require row_at(side, distance, stretch, pages).pages + end - distance <= needed
   claim every at in 0..pages.size {
-    if is_nearer(side, at, end, episode) and not is_nearer(side, at, distance, episode) {
-      not can_bound(at, episode, pages)
+    if is_nearer(side, at, end, stretch) and not is_nearer(side, at, distance, stretch) {
+      not can_bound(at, stretch, pages)
     }
   }
 
-  row_grows_by_one(side, distance, episode, pages)
+  row_grows_by_one(side, distance, stretch, pages)
   prove every at in 0..pages.size {
-    if is_on(side, at, episode) {
-      row_from(at, episode, pages) == row_at(
+    if is_on(side, at, stretch) {
+      row_from(at, stretch, pages) == row_at(
         side,
-        if side is :earlier { episode.first - 1 - at } else { at - episode.last - 1 },
-        episode,
+        if side is :earlier { stretch.first - 1 - at } else { at - stretch.last - 1 },
+        stretch,
         pages,
       )
     }
   }
 }
 
-proof fn row_before_is_clear(at: Int, episode: Episode, pages: [Evidence]) {
-  require 0 <= at <= episode.first and episode.last < pages.size
-  decreases episode.first - at
-  claim row_from(at, episode, pages).pages <= clear_count(pages[at..episode.first], episode)
+proof fn row_before_is_clear(at: Int, stretch: Stretch, pages: [Evidence]) {
+  require 0 <= at <= stretch.first and stretch.last < pages.size
+  decreases stretch.first - at
+  claim row_from(at, stretch, pages).pages <= clear_count(pages[at..stretch.first], stretch)
 
-  if at < episode.first { row_before_is_clear(at + 1, episode, pages) }
+  if at < stretch.first { row_before_is_clear(at + 1, stretch, pages) }
 }
 
-proof fn row_after_is_clear(at: Int, episode: Episode, pages: [Evidence]) {
-  require episode.last <= at < pages.size
+proof fn row_after_is_clear(at: Int, stretch: Stretch, pages: [Evidence]) {
+  require stretch.last <= at < pages.size
   decreases at
-  claim row_from(at, episode, pages).pages <= clear_count(pages[episode.last + 1..at + 1], episode)
+  claim row_from(at, stretch, pages).pages <= clear_count(pages[stretch.last + 1..at + 1], stretch)
 
-  if at > episode.last { row_after_is_clear(at - 1, episode, pages) }
+  if at > stretch.last { row_after_is_clear(at - 1, stretch, pages) }
 }
 
-proof fn row_needs_a_witness(at: Int, episode: Episode, pages: [Evidence]) {
-  require 0 <= at < pages.size and episode.last < pages.size
+proof fn row_needs_a_witness(at: Int, stretch: Stretch, pages: [Evidence]) {
+  require 0 <= at < pages.size and stretch.last < pages.size
   require every i in 0..pages.size {
-    if at <= i < episode.first or episode.last < i <= at { not is_witness(i, episode, pages) }
+    if at <= i < stretch.first or stretch.last < i <= at { not is_witness(i, stretch, pages) }
   }
 
-  decreases max(0, max(episode.first - at, at - episode.last))
-  claim row_from(at, episode, pages) == ClearRow {}
+  decreases max(0, max(stretch.first - at, at - stretch.last))
+  claim row_from(at, stretch, pages) == ClearRow {}
 
-  if at < episode.first { row_needs_a_witness(at + 1, episode, pages) }
-  if at > episode.last { row_needs_a_witness(at - 1, episode, pages) }
+  if at < stretch.first { row_needs_a_witness(at + 1, stretch, pages) }
+  if at > stretch.last { row_needs_a_witness(at - 1, stretch, pages) }
 }
 
-proof fn one_witness_is_enough(episode: Episode, pages: [Evidence]) {
-  require episode.last < pages.size and episode.usual_gap == 0 and episode.is_on_every_page(pages)
+proof fn one_witness_is_enough(stretch: Stretch, pages: [Evidence]) {
+  require stretch.last < pages.size and stretch.usual_gap == 0 and stretch.is_on_every_page(pages)
   claim every at in 0..pages.size {
-    if (at < episode.first or at > episode.last) and is_nearest_strong_witness(at, episode, pages) {
-      can_bound(at, episode, pages)
+    if (at < stretch.first or at > stretch.last) and is_nearest_strong_witness(at, stretch, pages) {
+      can_bound(at, stretch, pages)
     }
   }
 
-  (stretch, pattern) = (pages[episode.first..episode.last + 1], episode.pattern)
-  prove every page in stretch {
-    (spoiled_cells(page, episode) > 0) == (page.covered_cells(pattern) > 0)
+  (spanned, pattern) = (pages[stretch.first..stretch.last + 1], stretch.pattern)
+  prove every page in spanned {
+    (spoiled_cells(page, stretch) > 0) == (page.covered_cells(pattern) > 0)
   }
 
   prove every at in 0..pages.size {
-    if (at < episode.first or at > episode.last) and is_nearest_strong_witness(at, episode, pages) {
-      row_from(at, episode, pages) == ClearRow { pages: 1, cells: chances_at(at, episode, pages) }
+    if (at < stretch.first or at > stretch.last) and is_nearest_strong_witness(at, stretch, pages) {
+      row_from(at, stretch, pages) == ClearRow { pages: 1, cells: chances_at(at, stretch, pages) }
     }
   } by {
-    row_needs_a_witness(if at < episode.first { at + 1 } else { at - 1 }, episode, pages)
+    row_needs_a_witness(if at < stretch.first { at + 1 } else { at - 1 }, stretch, pages)
   }
 }

@@ -1,5 +1,5 @@
-// Finding the stretches of one machine's checked pages whose errors follow a pattern. README.md
-// gives the same thresholds in a user's words.
+// The five searches, and what it takes for pages to show a pattern. README.md gives the same
+// thresholds in a user's words.
 
 import ./braille { Cell }
 import ./pattern { Evidence, Extent, Pattern, Reading }
@@ -22,111 +22,25 @@ pub table search_for(pattern: Pattern) -> Search {
   :unexplained                     => :unexplained
 }
 
-const least_wrong_cells = 6
+pub const least_wrong_cells = 6
 const times_usual = 4.0
-
-// A pattern's episode ends after this many checked pages that could have shown it and didn't.
-const quiet_pages = 10
 
 // The log of the odds against luck. It's high because every page is searched at every place.
 const least_surprise = 20.0
 
-// A fault that comes and goes is taken to be gone after this many times its usual gap.
-const times_usual_gap = 10
-
-// The positions of the first and last pages that show the pattern. `usual_gap` is how many pages
-// tend to lie between its sightings, if it comes and goes. Ruined pages that do so set
-// `ignores_strays`, since any wrong cell at all would look like their fault's work.
-pub data Episode {
-  pattern: Pattern,
-  first: Size,
-  last: Size,
-  usual_gap: Size = 0,
-  ignores_strays: Bool = false,
-} where first <= last
-
-// Whether this episode's fault shows on a page, which may be outside it.
-pub fn Episode.shows_on(self, page: Evidence) -> Bool {
-  // The claims about bounds call this too, so it's tied to README.md's rule here.
-  claim result == (page.spoiled_cells(@pattern) > 0 and not @overlooks(wrong_on(page), page.extent))
-
-  not (@ignores_strays and are_strays(page.wrong_cells(), page.extent)) and page.shows(@pattern)
-}
-
-// Whether the fault might show on a page, if its source's mistakes were put down to the machine.
-pub fn Episode.may_hide_on(self, page: Evidence) -> Bool {
-  claim result
-    == ((any cell in page.source_cells { @pattern.shows_in(cell) })
-      and not @overlooks(wrong_on(page) + page.source_cells.size, page.extent))
-
-  page.may_hide(@pattern)
-    and not (@ignores_strays
-      and are_strays(page.wrong_cells() + page.source_cells.size, page.extent))
-}
-
-spec fn Episode.overlooks(self, wrong: Int, page: Extent) -> Bool {
-  @ignores_strays and 100 * wrong <= page.cells and not is_ruin(wrong, page)
-}
-
-// The fewest clear pages in a row that can bound this episode, or part it from another.
-pub fn Episode.least_clear_pages(self) -> Int { max(1, times_usual_gap * @usual_gap) }
-
-// Whether each of its pages that could have shown the pattern did.
-pub spec fn Episode.is_on_every_page(self, pages: [Evidence]) -> Bool {
-  @last < pages.size and every at in @first..@last + 1 {
-    if pages[at].could_show(@pattern) { @shows_on(pages[at]) }
-  }
-}
-
-pub spec fn Episode.takes_in(self, part: Episode) -> Bool {
-  @pattern == part.pattern and @first <= part.first and part.last <= @last
-}
-
-pub spec fn Episode.is_in_one_of(self, wholes: [Episode]) -> Bool {
-  any whole in wholes { whole.takes_in(self) }
-}
-
-// Spans both episodes, and all that lies between them.
-pub fn Episode.joined(self, other: Episode) -> Episode {
-  Episode {
-    pattern: @pattern,
-    first: min(@first, other.first),
-    last: max(@last, other.last),
-    usual_gap: max(@usual_gap, other.usual_gap),
-    ignores_strays: @ignores_strays or other.ignores_strays,
-  }
-}
-
-// `pages` are in the order that they were embossed. So are the episodes of any one pattern.
-pub fn find_episodes(pages: [Evidence], search: Search) -> List<Episode> {
-  var open = Map<Pattern, Streak>(), ended = List<Episode>()
-  for at, page in pages {
-    for pattern in search.suspects(page) { _ = open.get_or_insert(pattern, Streak { first: at }) }
-    for pattern in open.keys() {
-      edit streak = open.get(pattern) else panic("that's one of its keys")
-      reading = pattern.read(pages[at..at + 1])
-      if streak.goes_on(at, reading, page.relapses.has(pattern), search) { continue }
-      if streak.episode(pattern, pages, search) is some(episode) { ended.push(episode) }
-      _ = open.swap_remove(pattern)
-    }
-  }
-
-  ended + open.filter_map((pattern, streak) => streak.episode(pattern, pages, search))
-}
-
-spec fn wrong_on(page: Evidence) -> Int {
+pub spec fn wrong_on(page: Evidence) -> Int {
   page.cells.value.count(cell => cell.found != cell.expected)
 }
 
 // README.md's rule. It repeats the code's numbers, so that one slip can't change both.
-spec fn is_ruin(wrong: Int, page: Extent) -> Bool { wrong >= 6 and 10 * wrong >= page.dotted }
+pub spec fn is_ruin(wrong: Int, page: Extent) -> Bool { wrong >= 6 and 10 * wrong >= page.dotted }
 
 fn are_ruinous(wrong: Int, page: Extent) -> Bool {
   wrong >= max(least_wrong_cells, page.dotted.ceil_div(10))
 }
 
 // A page that's mostly spaces can be ruined by 1% of its cells.
-fn are_strays(wrong: Int, page: Extent) -> Bool {
+pub fn are_strays(wrong: Int, page: Extent) -> Bool {
   wrong <= page.cells / 100 and not are_ruinous(wrong, page)
 }
 
@@ -192,11 +106,11 @@ pub fn Search.stands_out_on(self, page: Evidence, pattern: Pattern) -> Bool {
 }
 
 fn Search.is_sighting(self, reading: Reading) -> Bool {
-  @is_shown_by(reading) and stands_out(reading)
+  @is_shown_by(reading) and is_significant(reading)
 }
 
-// Whether one page has enough of a pattern's errors to be part of an episode.
-fn Search.is_shown_by(self, reading: Reading) -> Bool {
+// Whether one page has enough of a pattern's errors to be part of a streak.
+pub fn Search.is_shown_by(self, reading: Reading) -> Bool {
   F64(reading.wrong) > times_usual * reading.usual + @least_wrong(reading)
 }
 
@@ -205,10 +119,10 @@ pub fn Search.is_bad_all_over(self, reading: Reading) -> Bool {
   min(F64(reading.wrong), reading.usual) > @least_wrong(reading) and not @is_shown_by(reading)
 }
 
-fn Search.least_wrong(self, reading: Reading) -> F64 { @least_rate * F64(reading.chances) }
+pub fn Search.least_wrong(self, reading: Reading) -> F64 { @least_rate * F64(reading.chances) }
 
 // The patterns of this kind that a page's errors could be part of.
-fn Search.suspects(self, page: Evidence) -> List<Pattern> {
+pub fn Search.suspects(self, page: Evidence) -> List<Pattern> {
   if not page.has_errors() { return [] }
   match self {
     :lines | :columns => @places_on(page, reading => @is_shown_by(reading))
@@ -225,35 +139,6 @@ fn Search.suspects(self, page: Evidence) -> List<Pattern> {
   }
 }
 
-// An episode in the making. `last` is none until a page has shown the pattern.
-data Streak { first: Size, last: Size? = none, quiet: Int = 0 }
-
-// Takes in the next page, and returns false if the streak is over.
-fn Streak.goes_on(edit self, at: Size, reading: Reading, is_relapse: Bool, search: Search) -> Bool {
-  if is_relapse or search.is_shown_by(reading) {
-    @last = at
-    @quiet = 0
-    return true
-  }
-
-  if reading.chances > 0 { @quiet += 1 }
-
-  // A page that's swamped by other errors would drown the evidence if the streak ran across it.
-  is_swamped = reading.usual > search.least_wrong(reading)
-  @last is not none and @quiet < quiet_pages and not is_swamped
-}
-
-// Returns none if the streak's errors are too few, or could be luck.
-fn Streak.episode(self, pattern: Pattern, pages: [Evidence], search: Search) -> Episode? {
-  last = try @last
-  stretch = pages[@first..last + 1]
-  if stretch.size < search.least_pages { return none }
-  if not has_relapse(pattern, stretch) and not stands_out(pattern.read(stretch)) { return none }
-  if not is_on_enough_pages(pattern, stretch, search) { return none }
-  if not is_in_enough_cells(pattern, stretch) { return none }
-  Episode { pattern, first: @first, last }
-}
-
 pub fn has_relapse(pattern: Pattern, pages: [Evidence]) -> Bool {
   pages.any(page => page.relapses.has(pattern))
 }
@@ -263,7 +148,7 @@ pub fn are_unusual(wrong: Int, usual: F64) -> Bool {
   wrong >= least_wrong_cells and F64(wrong) >= times_usual * usual
 }
 
-pub fn stands_out(reading: Reading) -> Bool {
+pub fn is_significant(reading: Reading) -> Bool {
   if reading.may_be_luck or not are_unusual(reading.wrong, reading.usual) { return false }
 
   // This is the log-likelihood ratio of a Poisson count.
@@ -308,18 +193,4 @@ pub spec fn are_three_pages(pattern: Pattern, a: Evidence, b: Evidence, c: Evide
 
 spec fn are_different_text(a: Evidence, b: Evidence) -> Bool {
   a.source != b.source or a.id.page != b.id.page
-}
-
-// Copies of one cell count once, as those of a page do. A sighting has enough by itself.
-fn is_in_enough_cells(pattern: Pattern, pages: [Evidence]) -> Bool {
-  var text_cells = Set<(Text, Int, u8, u8)>()
-  for page in pages {
-    for cell in page.wrong.value {
-      if not pattern.shows_in(cell) { continue }
-      text_cells.add((page.source, page.id.page, cell.line, cell.column))
-      if text_cells.size >= least_wrong_cells { return true }
-    }
-  }
-
-  false
 }

@@ -1,15 +1,16 @@
 import random
 import ./braille { Cell, Dots }
 import ./samples { dot_3, every_dot, full_sheets, losing }
+import ./streak
 
 fn evidence(pages: Int, emboss: fn(Int, Cell) -> Dots) -> List<Evidence> {
   full_sheets("east", "tale", pages, emboss)
     .map(sheet => Evidence(sheet.id, sheet.source, sheet.cells))
 }
 
-// Each episode's pattern, and its first and last page.
-fn episodes(pages: [Evidence], search: Search) -> List<(Pattern, Int, Int)> {
-  find_episodes(pages, search)
+// Each streak's pattern, and its first and last page.
+fn streaks_in(pages: [Evidence], search: Search) -> List<(Pattern, Int, Int)> {
+  streak.find_streaks(pages, search)
     .map(it => (it.pattern, pages[it.first].id.page, pages[it.last].id.page))
 }
 
@@ -18,19 +19,19 @@ test "a failing pin is found from its first page to its last, and isn't taken fo
   one_in = each(1, 3, 10, 40)
   pages =
     evidence(40, (page, cell) => losing(dot_3, cell, 11 <= page <= 30 and luck.below(one_in) == 0))
-  expect episodes(pages, :pins) == [(:missing_dot(3), 11, 30)]
+  expect streaks_in(pages, :pins) == [(:missing_dot(3), 11, 30)]
   for search in [Search.lines, Search.columns, Search.spots] {
-    expect episodes(pages, search).is_empty()
+    expect streaks_in(pages, search).is_empty()
   }
 }
 
 test "errors that follow a line, a column or one cell are found there" {
   line = evidence(8, (page, cell) => losing(every_dot, cell, page >= 4 and cell.line == 25))
-  expect episodes(line, :lines) == [(:line(25), 4, 8)]
-  expect episodes(line, :columns).is_empty()
+  expect streaks_in(line, :lines) == [(:line(25), 4, 8)]
+  expect streaks_in(line, :columns).is_empty()
 
   column = evidence(8, (page, cell) => losing(every_dot, cell, page <= 3 and cell.column == 1))
-  expect episodes(column, :columns) == [(:column(1), 1, 3)]
+  expect streaks_in(column, :columns) == [(:column(1), 1, 3)]
 
   spot = evidence(6, (_, cell) => if cell.line == 2 and cell.column == 7 {
     cell.found ^ 1
@@ -38,11 +39,11 @@ test "errors that follow a line, a column or one cell are found there" {
     cell.found
   })
 
-  expect episodes(spot, :spots) == [(:spot(2, 7), 1, 6)]
+  expect streaks_in(spot, :spots) == [(:spot(2, 7), 1, 6)]
 }
 
 test "a place needs three pages, and a pin six cells" {
-  expect episodes(evidence(2, (_, cell) => losing(every_dot, cell, cell.line == 1)), :lines)
+  expect streaks_in(evidence(2, (_, cell) => losing(every_dot, cell, cell.line == 1)), :lines)
     .is_empty()
   for cells in [5, 6] {
     var left = cells
@@ -52,20 +53,20 @@ test "a place needs three pages, and a pin six cells" {
       cell.found & ~dot_3
     })
 
-    expect episodes(pages, :pins).size == cells - 5
+    expect streaks_in(pages, :pins).size == cells - 5
   }
 }
 
-test "ten quiet pages end an episode" {
+test "ten quiet pages end a streak" {
   nine = evidence(11, (page, cell) => losing(dot_3, cell, page is 1 | 11))
-  expect episodes(nine, :pins) == [(:missing_dot(3), 1, 11)]
+  expect streaks_in(nine, :pins) == [(:missing_dot(3), 1, 11)]
   ten = evidence(12, (page, cell) => losing(dot_3, cell, page is 1 | 12))
-  expect episodes(ten, :pins) == [(:missing_dot(3), 1, 1), (:missing_dot(3), 12, 12)]
+  expect streaks_in(ten, :pins) == [(:missing_dot(3), 1, 1), (:missing_dot(3), 12, 12)]
 }
 
 test "many copies of one bad page aren't feed trouble" {
   page = evidence(1, (_, cell) => losing(every_dot, cell, cell.line == 1))[0]
-  expect episodes(List.filled(20, page), :lines).is_empty()
+  expect streaks_in(List.filled(20, page), :lines).is_empty()
 }
 
 test "errors at random follow no pin and no place" {
@@ -76,7 +77,7 @@ test "errors at random follow no pin and no place" {
   })
 
   for search in [Search.lines, Search.columns, Search.spots, Search.pins] {
-    expect episodes(pages, search).is_empty()
+    expect streaks_in(pages, search).is_empty()
   }
 }
 

@@ -1,0 +1,78 @@
+// A streak is a stretch that's found by reading page after page, for as long as a pattern keeps
+// showing. README.md gives the same thresholds in a user's words.
+
+import ./pattern { Evidence, Pattern, Reading }
+import ./search { Search, has_relapse, is_on_enough_pages, least_wrong_cells, is_significant }
+import ./stretch { Stretch }
+
+// A pattern's streak ends after this many checked pages that could have shown it and didn't.
+const quiet_pages = 10
+
+// `pages` are in the order that they were embossed. So are the streaks of any one pattern.
+pub fn find_streaks(pages: [Evidence], search: Search) -> List<Stretch> {
+  var open = Map<Pattern, OpenStreak>(), ended = List<Stretch>()
+  for at, page in pages {
+    for pattern in search.suspects(page) {
+      _ = open.get_or_insert(pattern, OpenStreak { first: at })
+    }
+
+    for pattern in open.keys() {
+      edit streak = open.get(pattern) else panic("that's one of its keys")
+      reading = pattern.read(pages[at..at + 1])
+      if streak.goes_on(at, reading, page.relapses.has(pattern), search) { continue }
+      if streak.finished(pattern, pages, search) is some(found) { ended.push(found) }
+      _ = open.swap_remove(pattern)
+    }
+  }
+
+  ended + open.filter_map((pattern, streak) => streak.finished(pattern, pages, search))
+}
+
+// A streak in the making. `last` is none until a page has shown the pattern.
+data OpenStreak { first: Size, last: Size? = none, quiet: Int = 0 }
+
+// Takes in the next page, and returns false if the streak is over.
+fn OpenStreak.goes_on(
+  edit self,
+  at: Size,
+  reading: Reading,
+  is_relapse: Bool,
+  search: Search,
+) -> Bool {
+  if is_relapse or search.is_shown_by(reading) {
+    @last = at
+    @quiet = 0
+    return true
+  }
+
+  if reading.chances > 0 { @quiet += 1 }
+
+  // A page that's swamped by other errors would drown the evidence if the streak ran across it.
+  is_swamped = reading.usual > search.least_wrong(reading)
+  @last is not none and @quiet < quiet_pages and not is_swamped
+}
+
+// Returns none if the streak's errors are too few, or could be luck.
+fn OpenStreak.finished(self, pattern: Pattern, pages: [Evidence], search: Search) -> Stretch? {
+  last = try @last
+  spanned = pages[@first..last + 1]
+  if spanned.size < search.least_pages { return none }
+  if not has_relapse(pattern, spanned) and not is_significant(pattern.read(spanned)) { return none }
+  if not is_on_enough_pages(pattern, spanned, search) { return none }
+  if not is_in_enough_cells(pattern, spanned) { return none }
+  Stretch { pattern, first: @first, last }
+}
+
+// Copies of one cell count once, as those of a page do. A sighting has enough by itself.
+fn is_in_enough_cells(pattern: Pattern, pages: [Evidence]) -> Bool {
+  var text_cells = Set<(Text, Int, u8, u8)>()
+  for page in pages {
+    for cell in page.wrong.value {
+      if not pattern.shows_in(cell) { continue }
+      text_cells.add((page.source, page.id.page, cell.line, cell.column))
+      if text_cells.size >= least_wrong_cells { return true }
+    }
+  }
+
+  false
+}
