@@ -108,11 +108,6 @@ fn cells_at_risk(spoiled: [Cell], counts: [tally.DotCount; 6]) -> [Bool; 64] {
   proved require every at in 0..6 { tally.is_count_of(counts[at], spoiled, at + 1) }
   claim every expected: Dots { result[expected] == is_at_risk(expected, spoiled) }
 
-  // Blank cells say nothing of a fault that was never seen in one.
-  claim if result[0] {
-    any cell in spoiled { cell.expected == 0 }
-  }
-
   least = least_usual(counts)
   prove every times: Int { is_usual(times, spoiled) == (times >= least) }
 

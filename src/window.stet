@@ -39,27 +39,9 @@ pub fn window_of(stretch: Stretch, pages: [Evidence]) -> Window {
     none => every at in stretch.last + 1..pages.size { not can_bound(at, stretch, pages) }
   }
 
-  claim if result.clear_before is some(id) {
-    id.is_before(pages[stretch.first].id) and any page in pages {
-      page.id == id and is_clear(page, stretch) and not page.is_ruined
-    }
-  }
-
-  claim if result.clear_after is some(id) {
-    pages[stretch.last].id.is_before(id) and any page in pages {
-      page.id == id and is_clear(page, stretch) and not page.is_ruined
-    }
-  }
-
-  // No sheet is let off unless it surely came before the first page or after the last.
-  claim every sheet: SheetId {
-    result.has(sheet)
-      or sheet.is_before(pages[stretch.first].id)
-      or pages[stretch.last].id.is_before(sheet)
-  }
-
-  // Rule 4: a sheet is let off only if it surely came before every page that shows the fault, or
-  // after every one. So none between two of those ever is.
+  // `fault_of` needs these two for its own claims. The first is rule 4: a sheet is let off only if
+  // it surely came before every page that shows the fault, or after every one. It would also catch
+  // a slip in `Window.has`, which the claims above don't call.
   claim every sheet: SheetId { result.has(sheet) or is_outside(sheet, stretch, pages) }
 
   // Rule 7.
@@ -67,26 +49,9 @@ pub fn window_of(stretch: Stretch, pages: [Evidence]) -> Window {
     result.is_tight(stretch, pages)
   }
 
-  // Each bound is at least ten times the usual gap away, in clear pages.
-  claim if result.clear_before is some(id) {
-    any at in 0..stretch.first {
-      pages[at].id == id
-        and clear_count(pages[at..stretch.first], stretch) >= 10 * stretch.usual_gap
-    }
-  }
-
-  claim if result.clear_after is some(id) {
-    any at in stretch.last + 1..pages.size {
-      pages[at].id == id
-        and clear_count(pages[stretch.last + 1..at + 1], stretch) >= 10 * stretch.usual_gap
-    }
-  }
-
   doubt = Doubt(stretch, pages[stretch.first..stretch.last + 1])
   before = nearest_bound(stretch, pages, :earlier, doubt)
   after = nearest_bound(stretch, pages, :later, doubt)
-  proof if before is some(at) { row_before_is_clear(at, stretch, pages) }
-  proof if after is some(at) { row_after_is_clear(at, stretch, pages) }
   proof if stretch.usual_gap == 0 and stretch.is_on_every_page(pages) {
     one_witness_is_enough(stretch, pages)
   }

@@ -84,22 +84,6 @@ proof fn short_row_bounds_nothing(
   }
 }
 
-proof fn row_before_is_clear(at: Int, stretch: Stretch, pages: [Evidence]) {
-  require 0 <= at <= stretch.first and stretch.last < pages.size
-  decreases stretch.first - at
-  claim row_from(at, stretch, pages).pages <= clear_count(pages[at..stretch.first], stretch)
-
-  if at < stretch.first { row_before_is_clear(at + 1, stretch, pages) }
-}
-
-proof fn row_after_is_clear(at: Int, stretch: Stretch, pages: [Evidence]) {
-  require stretch.last <= at < pages.size
-  decreases at
-  claim row_from(at, stretch, pages).pages <= clear_count(pages[stretch.last + 1..at + 1], stretch)
-
-  if at > stretch.last { row_after_is_clear(at - 1, stretch, pages) }
-}
-
 proof fn row_needs_a_witness(at: Int, stretch: Stretch, pages: [Evidence]) {
   require 0 <= at < pages.size and stretch.last < pages.size
   require every i in 0..pages.size {

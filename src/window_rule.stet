@@ -12,10 +12,6 @@ spec fn spoiled_cells(page: Evidence, stretch: Stretch) -> Int {
   if stretch.shows_on(page) { page.spoiled_cells(stretch.pattern) } else { 0 }
 }
 
-spec fn clear_count(pages: [Evidence], stretch: Stretch) -> Int {
-  pages.count(page => is_clear(page, stretch))
-}
-
 // How many of a page's cells the fault spoiled, or could have.
 spec fn chances_at(at: Int, stretch: Stretch, pages: [Evidence]) -> Int {
   require 0 <= at < pages.size and stretch.last < pages.size
