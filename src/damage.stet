@@ -46,17 +46,16 @@ pub spec fn chances_on(page: Evidence, stretch: Stretch, spanned: [Evidence]) ->
   })
 }
 
-// Rule 7: whether a page that's without the fault says anything of it. A ruined page doesn't, and
-// nor does one that should have none of the dots that feed trouble loses.
+// Rule 7: whether a page that's without the fault says anything of it. It doesn't if it should have
+// none of the dots that feed trouble loses.
 pub spec fn is_telling(page: Evidence, stretch: Stretch, spanned: [Evidence]) -> Bool {
   spoiled = spoiled_in(spanned, stretch)
-  not page.is_ruined
-    and if stretch.pattern is :line(_) | :column(_) | :spot(_, _)
-        and any dot in 1..7 { is_usual(tally.missing(spoiled, dot), spoiled) } {
-          any cell in page.cells.value {
-            stretch.pattern.covers(cell) and could_lose(cell.expected, spoiled)
-          }
-        }
+  if stretch.pattern is :line(_) | :column(_) | :spot(_, _)
+      and any dot in 1..7 { is_usual(tally.missing(spoiled, dot), spoiled) } {
+    any cell in page.cells.value {
+      stretch.pattern.covers(cell) and could_lose(cell.expected, spoiled)
+    }
+  }
 }
 
 spec fn could_lose(expected: Dots, spoiled: [Cell]) -> Bool {
@@ -152,7 +151,6 @@ pub fn Damage.is_told_by(self, page: Evidence) -> Bool {
     if @is_of(@stretch, spanned) { result == is_telling(page, @stretch, spanned) }
   }
 
-  if page.is_ruined { return false }
   pattern = @stretch.pattern
   if not pattern.is_place() or @lost == 0 { return true }
   page.cells.value.any(cell => pattern.covers(cell) and (cell.expected & @lost) != 0)

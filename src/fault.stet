@@ -9,7 +9,7 @@ import ./pattern { Evidence, Pattern, Reading, are_in_order, are_same_sheets }
 import ./pin_errors
 import ./recurrence { Sightings }
 import ./repair { Repair }
-import ./search { Search }
+import ./search { Search, has_ruinous_errors }
 import ./sheet { Sheet, SheetId }
 import ./source { SourceMistakes }
 import ./streak
@@ -68,12 +68,9 @@ pub fn diagnose(sheets: [Sheet], mistakes: SourceMistakes, repairs: [Repair] = [
     .group_by(sheet => sheet.machine)
     .map((name, own) => Machine(name, Frozen.of(evidence_of(own, mistakes))))
   prove every machine in machines { machine.has_only(sheets) }
-  run_rounds(edit machines)
+  ruined = run_rounds(edit machines)
   prove every machine in machines { machine.has_only(sheets) }
-  Diagnosis {
-    faults: machines.flat_map(machine => machine.faults(repairs)),
-    ruined: Set.of(machines.flat_map(machine => machine.ruined_sheets())),
-  }
+  Diagnosis { faults: machines.flat_map(machine => machine.faults(ruined, repairs)), ruined }
 }
 
 // The answers seldom change after the third round. This stops any that go round in a circle.
@@ -82,7 +79,7 @@ const max_rounds = 6
 // One fault can hide another, so a search is run again whenever the faults that it has to allow for
 // have changed. The last round leaves out the pins, so that places are always judged by the pins
 // that are reported.
-fn run_rounds(edit machines: List<Machine>) {
+fn run_rounds(edit machines: List<Machine>) -> Set<SheetId> {
   claim are_same_machines(machines, old machines)
 
   for round in 1..max_rounds + 1 {
@@ -90,16 +87,26 @@ fn run_rounds(edit machines: List<Machine>) {
       is_stale =
         machines.any(machine => machine.others(search, round) != machine.last(search).others)
       if round == 1 or (is_stale and not (round == max_rounds and search is :pins)) {
-        look_for(search, round, edit machines)
+        _ = look_for(search, round, edit machines)
       }
     }
   }
 
-  look_for(:unexplained, max_rounds, edit machines)
+  // A page is ruined by the errors that no other kind of fault explains.
+  views = look_for(:unexplained, max_rounds, edit machines)
+  Set.of(views.flat_map(pages => pages.value.filter_map(page => if has_ruinous_errors(page) {
+    page.id
+  } else {
+    none
+  })))
 }
 
-// Finds each machine's stretches of one kind.
-fn look_for(search: Search, round: Int, edit machines: List<Machine>) {
+// Finds each machine's stretches of one kind, and returns the pages that it saw.
+fn look_for(
+  search: Search,
+  round: Int,
+  edit machines: List<Machine>,
+) -> List<Frozen<List<Evidence>>> {
   claim are_same_machines(machines, old machines)
 
   // Machines are judged by each other's copies, so all of their pages are needed at once.
@@ -107,11 +114,12 @@ fn look_for(search: Search, round: Int, edit machines: List<Machine>) {
   views = List.filled_by(machines.size, at => machines[at].pages_for(search, others[at]))
   all_pages = views.map(pages => pages.value[..])
   leads = all_pages.map(pages => Leads(pages, search, all_pages))
-  for at, pages in take views {
+  for at, pages in views {
     stretches = leads[at].stretches_in(pages, search)
     machines[at].record(search, Searched { others: others[at], stretches })
-    if leads[at].sightings.get(:unexplained) is some(ruins) { machines[at].mark_ruined(ruins) }
   }
+
+  views
 }
 
 // One machine's sightings of one kind of pattern, and those of them that a clear copy confirms.
@@ -180,21 +188,6 @@ fn Machine.record(edit self, search: Search, take found: Searched) {
   @searches[Int(search)] = found
 }
 
-fn Machine.mark_ruined(edit self, ruins: [Stretch]) {
-  claim @is_same_as(old self)
-
-  @pages = with_ruins(@pages, ruins)
-  @pinless = with_ruins(@pinless, ruins)
-}
-
-fn with_ruins(take pages: Frozen<List<Evidence>>, ruins: [Stretch]) -> Frozen<List<Evidence>> {
-  claim are_same_sheets(result.value, (old pages).value)
-
-  var marked = pages.into_owned()
-  for ruin in ruins { marked[ruin.first].is_ruined = true }
-  Frozen.of(marked)
-}
-
 fn Machine.pages_for(self, search: Search, others: [Stretch]) -> Frozen<List<Evidence>> {
   claim are_same_sheets(result.value, @pages.value)
 
@@ -232,7 +225,7 @@ spec fn Machine.has_shown(self, found: Fault) -> Bool {
     }
 }
 
-fn Machine.faults(self, repairs: [Repair]) -> List<Fault> {
+fn Machine.faults(self, ruined: Set<SheetId>, repairs: [Repair]) -> List<Fault> {
   claim every found in result { @has_shown(found) and found.rests_on(repairs) }
 
   var faults = List<Fault>()
@@ -240,17 +233,13 @@ fn Machine.faults(self, repairs: [Repair]) -> List<Fault> {
     last = @last(search)
     if last.stretches.is_empty() { continue }
     pages = @pages_for(search, last.others)
-    for found in join_across_ruins(last.stretches, pages.value) {
+    for found in join_across_ruins(last.stretches, pages.value, ruined) {
       settled = recurrence.without_false_gap(found, pages.value)
-      faults.push(fault_of(@name, settled, pages.value, repairs))
+      faults.push(fault_of(@name, settled, pages.value, ruined, repairs))
     }
   }
 
   faults
-}
-
-fn Machine.ruined_sheets(self) -> List<SheetId> {
-  @pages.value.filter_map(page => if page.is_ruined { page.id } else { none })
 }
 
 spec fn is_evidence_of(page: Evidence, sheet: Sheet, mistakes: SourceMistakes) -> Bool {
@@ -334,12 +323,16 @@ fn join_unbroken(stretches: [Stretch], sightings: Sightings, pages: [Evidence]) 
 
 // Which pages are ruined isn't known until the searches are done, so those may have split a fault.
 // The stretches of any one pattern have to come together, and in order.
-fn join_across_ruins(stretches: [Stretch], pages: [Evidence]) -> List<Stretch> {
+fn join_across_ruins(
+  stretches: [Stretch],
+  pages: [Evidence],
+  ruined: Set<SheetId>,
+) -> List<Stretch> {
   claim every found in stretches { found.is_in_one_of(result) }
 
   var joined = List<Stretch>()
   for next in stretches {
-    if edit joined.last() is some(earlier) and are_parted_by_ruins(earlier, next, pages) {
+    if edit joined.last() is some(earlier) and are_parted_by_ruins(earlier, next, pages, ruined) {
       earlier = earlier.joined(next)
     } else {
       joined.push(next)
@@ -349,11 +342,16 @@ fn join_across_ruins(stretches: [Stretch], pages: [Evidence]) -> List<Stretch> {
   joined
 }
 
-fn are_parted_by_ruins(earlier: Stretch, later: Stretch, pages: [Evidence]) -> Bool {
+fn are_parted_by_ruins(
+  earlier: Stretch,
+  later: Stretch,
+  pages: [Evidence],
+  ruined: Set<SheetId>,
+) -> Bool {
   if earlier.pattern != later.pattern or earlier.last >= later.first { return false }
   between = pages[earlier.last + 1..later.first]
-  between.all(page => page.is_ruined or not page.could_show(later.pattern))
-    and between.any(page => page.is_ruined)
+  between.all(page => ruined.has(page.id) or not page.could_show(later.pattern))
+    and between.any(page => ruined.has(page.id))
 }
 
 fn is_clear_between(earlier: Stretch, later: Stretch, pages: [Evidence]) -> Bool {
@@ -361,10 +359,17 @@ fn is_clear_between(earlier: Stretch, later: Stretch, pages: [Evidence]) -> Bool
 
   start = earlier.last + 1
   shifted = Stretch { ..later, first: later.first - start, last: later.last - start }
-  window.window_of(shifted, pages[start..later.last + 1]).clear_before is not none
+  no_ruins = Set<SheetId>()  // Those are known only once the searches are done.
+  window.window_of(shifted, pages[start..later.last + 1], no_ruins).clear_before is not none
 }
 
-fn fault_of(machine: Str, found: Stretch, pages: [Evidence], repairs: [Repair]) -> Fault {
+fn fault_of(
+  machine: Str,
+  found: Stretch,
+  pages: [Evidence],
+  ruined: Set<SheetId>,
+  repairs: [Repair],
+) -> Fault {
   require found.last < pages.size
   proved require are_in_order(pages)
   proved require if found.first < found.last and found.is_on_every_page(pages) {
@@ -382,7 +387,7 @@ fn fault_of(machine: Str, found: Stretch, pages: [Evidence], repairs: [Repair]) 
   }
 
   claim if found.first < found.last and found.is_on_every_page(pages) {
-    result.window.is_tight(found, pages)
+    result.window.is_tight(found, pages, ruined)
   }
 
   claim result.rests_on(repairs)
@@ -391,6 +396,7 @@ fn fault_of(machine: Str, found: Stretch, pages: [Evidence], repairs: [Repair]) 
     repair.times_covering(repairs, machine, found.pattern),
     found,
     pages,
+    ruined,
     Span {
       first_seen: result.first_seen.embossed_at,
       last_seen: result.last_seen.embossed_at,
@@ -404,7 +410,7 @@ fn fault_of(machine: Str, found: Stretch, pages: [Evidence], repairs: [Repair]) 
     wrong_cells: page.wrong.value.count(cell => found.pattern.shows_in(cell)),
   })
 
-  bounds = window.window_of(found, pages)
+  bounds = window.window_of(found, pages, ruined)
   times = repair.times_covering(repairs, machine, found.pattern)
   span = Span {
     first_seen: pages[found.first].id.embossed_at,
@@ -420,7 +426,7 @@ fn fault_of(machine: Str, found: Stretch, pages: [Evidence], repairs: [Repair]) 
     first_seen: pages[found.first].id,
     last_seen: pages[found.last].id,
     window: bounds,
-    outcome: judge_repairs(times, found, pages, span),
+    outcome: judge_repairs(times, found, pages, ruined, span),
   }
 }
 
@@ -430,19 +436,20 @@ spec fn is_outcome_of(
   times: [Moment],
   found: Stretch,
   pages: [Evidence],
+  ruined: Set<SheetId>,
   span: Span,
 ) -> Bool {
   require found.last < pages.size
 
   (if judged.repaired_at is some(time) {
     times.has(time) and any at in 0..pages.size {
-      window.is_witness(at, found, pages)
+      window.is_witness(at, found, pages, ruined)
         and span.is_confirmed(time, times, pages[at].id.embossed_at)
     }
   })
     and every time in times {
       every at in 0..pages.size {
-        if window.is_witness(at, found, pages)
+        if window.is_witness(at, found, pages, ruined)
             and span.is_confirmed(time, times, pages[at].id.embossed_at) {
           judged.lets_off(time)
         }
@@ -450,15 +457,21 @@ spec fn is_outcome_of(
     }
 }
 
-fn judge_repairs(times: [Moment], found: Stretch, pages: [Evidence], span: Span) -> Outcome {
+fn judge_repairs(
+  times: [Moment],
+  found: Stretch,
+  pages: [Evidence],
+  ruined: Set<SheetId>,
+  span: Span,
+) -> Outcome {
   require found.last < pages.size
   proved require are_in_order(pages) and span.last_seen == pages[found.last].id.embossed_at
-  claim is_outcome_of(result, times, found, pages, span)
+  claim is_outcome_of(result, times, found, pages, ruined, span)
 
   // Any later clear check could only confirm the same repair, or a later one.
   var clear_checks = List<Moment>()
   if span.first_standing(times) is some(start)
-      and window.first_clear_time(start, found, pages) is some(clear) {
+      and window.first_clear_time(start, found, pages, ruined) is some(clear) {
     clear_checks.push(clear)
   }
 

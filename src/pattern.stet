@@ -116,7 +116,6 @@ pub data Extent { cells: Size, dotted: Size }
 // `wrong` repeats the wrong ones of `cells`, since the search for each fault's bounds reads them.
 // `confirmed` has the patterns that were sighted here, and that another copy of the page is clear
 // of. `relapses` has the places that were lost here again, where that doesn't stand out.
-// `is_ruined` is set last, since it depends on what all the other faults explain.
 pub type Evidence {
   pub readonly id: SheetId,
   pub readonly source: Text,
@@ -125,7 +124,6 @@ pub type Evidence {
   pub readonly extent: Extent,
   pub confirmed: List<Pattern> = [],
   pub relapses: List<Pattern> = [],
-  pub is_ruined: Bool = false,
   counts: Counts,
   pub readonly wrong: Frozen<List<Cell>>,
   rivals: List<Rival> = [],

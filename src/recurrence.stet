@@ -6,7 +6,7 @@ part recurrence_rule
 
 import ./pattern { Evidence, Pattern }
 import ./search {
-  Search, are_three_pages, has_relapse, is_on_enough_pages, is_significant, looks_ruined,
+  Search, are_three_pages, has_relapse, is_on_enough_pages, is_significant, has_ruinous_errors,
 }
 import ./stretch { Stretch }
 
@@ -636,7 +636,7 @@ fn stands_out_overall(stretch: Stretch, pages: [Evidence], search: Search) -> Bo
 // Ruined pages can drown a place that they spared. It then takes enough sightings on the others, or
 // pages that lose a few lines at random would be blamed on each of those.
 fn stands_out_without_ruins(pattern: Pattern, pages: [Evidence], search: Search) -> Bool {
-  intact = pages.filter(page => not looks_ruined(page))
+  intact = pages.filter(page => not has_ruinous_errors(page))
   intact.size < pages.size
     and is_significant(pattern.read(intact))
     and is_on_enough_pages(

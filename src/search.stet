@@ -44,8 +44,9 @@ pub fn are_strays(wrong: Int, page: Extent) -> Bool {
   wrong <= page.cells / 100 and not are_ruinous(wrong, page)
 }
 
-// Whether the page is ruined, if nothing else explains its wrong cells.
-pub fn looks_ruined(page: Evidence) -> Bool { are_ruinous(page.wrong_cells(), page.extent) }
+// Whether the wrong cells that are left on this page are enough to ruin it. The page is ruined if
+// that's still so once every other kind of fault has explained its own.
+pub fn has_ruinous_errors(page: Evidence) -> Bool { are_ruinous(page.wrong_cells(), page.extent) }
 
 // Whether a line or a column is mostly wrong on this page, whatever the rest is like.
 pub fn is_lost(place: Pattern, page: Evidence) -> Bool {
@@ -70,7 +71,7 @@ pub fn Search.sighted_on(self, page: Evidence) -> List<Pattern> {
   }
 
   if self is :unexplained {
-    return if looks_ruined(page) { [:unexplained] } else { [] }
+    return if has_ruinous_errors(page) { [:unexplained] } else { [] }
   }
 
   if self is :spots or page.wrong_cells() < least_wrong_cells { return [] }

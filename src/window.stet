@@ -16,7 +16,7 @@ pub data Window { clear_before: SheetId?, clear_after: SheetId? }
 // leave no more than this chance of that.
 const tolerated_luck = 0.05
 
-pub fn window_of(stretch: Stretch, pages: [Evidence]) -> Window {
+pub fn window_of(stretch: Stretch, pages: [Evidence], ruined: Set<SheetId>) -> Window {
   require stretch.last < pages.size
   proved require are_in_order(pages)
 
@@ -24,19 +24,19 @@ pub fn window_of(stretch: Stretch, pages: [Evidence]) -> Window {
   claim match result.clear_before {
     some(id) => any at in 0..stretch.first {
       pages[at].id == id
-        and can_bound(at, stretch, pages)
-        and every nearer in at + 1..stretch.first { not can_bound(nearer, stretch, pages) }
+        and can_bound(at, stretch, pages, ruined)
+        and every nearer in at + 1..stretch.first { not can_bound(nearer, stretch, pages, ruined) }
     }
-    none => every at in 0..stretch.first { not can_bound(at, stretch, pages) }
+    none => every at in 0..stretch.first { not can_bound(at, stretch, pages, ruined) }
   }
 
   claim match result.clear_after {
     some(id) => any at in stretch.last + 1..pages.size {
       pages[at].id == id
-        and can_bound(at, stretch, pages)
-        and every nearer in stretch.last + 1..at { not can_bound(nearer, stretch, pages) }
+        and can_bound(at, stretch, pages, ruined)
+        and every nearer in stretch.last + 1..at { not can_bound(nearer, stretch, pages, ruined) }
     }
-    none => every at in stretch.last + 1..pages.size { not can_bound(at, stretch, pages) }
+    none => every at in stretch.last + 1..pages.size { not can_bound(at, stretch, pages, ruined) }
   }
 
   // `fault_of` needs these two for its own claims. The first is rule 4: a sheet is let off only if
@@ -46,14 +46,14 @@ pub fn window_of(stretch: Stretch, pages: [Evidence]) -> Window {
 
   // Rule 7.
   claim if stretch.usual_gap == 0 and stretch.is_on_every_page(pages) {
-    result.is_tight(stretch, pages)
+    result.is_tight(stretch, pages, ruined)
   }
 
   doubt = Doubt(stretch, pages[stretch.first..stretch.last + 1])
-  before = nearest_bound(stretch, pages, :earlier, doubt)
-  after = nearest_bound(stretch, pages, :later, doubt)
+  before = nearest_bound(stretch, pages, ruined, :earlier, doubt)
+  after = nearest_bound(stretch, pages, ruined, :later, doubt)
   proof if stretch.usual_gap == 0 and stretch.is_on_every_page(pages) {
-    one_witness_is_enough(stretch, pages)
+    one_witness_is_enough(stretch, pages, ruined)
   }
 
   Window {
@@ -64,17 +64,22 @@ pub fn window_of(stretch: Stretch, pages: [Evidence]) -> Window {
 
 // The time of the first page, from `start` on, that's clear of the fault as a bound has to be. It
 // needn't rule out luck.
-pub fn first_clear_time(start: Moment, stretch: Stretch, pages: [Evidence]) -> Moment? {
+pub fn first_clear_time(
+  start: Moment,
+  stretch: Stretch,
+  pages: [Evidence],
+  ruined: Set<SheetId>,
+) -> Moment? {
   require stretch.last < pages.size
   proved require are_in_order(pages) and pages[stretch.last].id.embossed_at < start
   claim if result is some(time) {
     time >= start and any at in 0..pages.size {
-      pages[at].id.embossed_at == time and is_witness(at, stretch, pages)
+      pages[at].id.embossed_at == time and is_witness(at, stretch, pages, ruined)
     }
   }
 
   claim every at in 0..pages.size {
-    if pages[at].id.embossed_at >= start and is_witness(at, stretch, pages) {
+    if pages[at].id.embossed_at >= start and is_witness(at, stretch, pages, ruined) {
       result is some(time) and time <= pages[at].id.embossed_at
     }
   }
@@ -82,8 +87,10 @@ pub fn first_clear_time(start: Moment, stretch: Stretch, pages: [Evidence]) -> M
   later = pages[pages.partition_point(page => page.id.embossed_at < start)..]
   if later.is_empty() { return none }
   seen = Damage(stretch, pages[stretch.first..stretch.last + 1])
-  clear =
-    try later.first_where(page => page.could_show(stretch.pattern) and seen.is_cleared_by(page))
+  clear = try later.first_where(page => {
+    page.could_show(stretch.pattern) and seen.is_cleared_by(page) and not ruined.has(page.id)
+  })
+
   clear.id.embossed_at
 }
 
@@ -98,37 +105,44 @@ fn Side.position(self, stretch: Stretch, distance: Int) -> Int {
   if self is :earlier { stretch.first - 1 - distance } else { stretch.last + 1 + distance }
 }
 
-fn nearest_bound(stretch: Stretch, pages: [Evidence], side: Side, at_first: Doubt) -> Size? {
+fn nearest_bound(
+  stretch: Stretch,
+  pages: [Evidence],
+  ruined: Set<SheetId>,
+  side: Side,
+  at_first: Doubt,
+) -> Size? {
   require stretch.last < pages.size
   proved require are_in_order(pages)
   proved require at_first.is_about(stretch, pages)
     and at_first.clear_pages == 0
     and at_first.clear_cells == 0
   claim if result is some(at) {
-    at < pages.size and is_on(side, at, stretch) and can_bound(at, stretch, pages)
+    at < pages.size and is_on(side, at, stretch) and can_bound(at, stretch, pages, ruined)
   }
 
   claim every at in 0..pages.size {
-    if is_on(side, at, stretch) and can_bound(at, stretch, pages) {
+    if is_on(side, at, stretch) and can_bound(at, stretch, pages, ruined) {
       result is some(bound) and if side is :earlier { at <= bound } else { bound <= at }
     }
   }
 
   var doubt = at_first
   edge = Edge(stretch, pages, side)
-  start = hopeless_pages(stretch, pages, side, at_first.shortest_row(pages.size))
+  start = hopeless_pages(stretch, pages, ruined, side, at_first.shortest_row(pages.size))
   for distance in start..side.page_count(stretch, pages) {
     invariant distance == side.page_count(stretch, pages)
-      or (doubt.clear_pages == row_at(side, distance - 1, stretch, pages).pages
-        and doubt.clear_cells == row_at(side, distance - 1, stretch, pages).cells)
+      or (doubt.clear_pages == row_at(side, distance - 1, stretch, pages, ruined).pages
+        and doubt.clear_cells == row_at(side, distance - 1, stretch, pages, ruined).cells)
 
     // No nearer page could be the bound.
     invariant every at in 0..pages.size {
-      if is_nearer(side, at, distance, stretch) { not can_bound(at, stretch, pages) }
+      if is_nearer(side, at, distance, stretch) { not can_bound(at, stretch, pages, ruined) }
     }
 
     at = side.position(stretch, distance)
-    if doubt.is_lifted_by(pages[at], stretch, edge.faces(pages[at].id)) { return at }
+    may_count = edge.faces(pages[at].id) and not ruined.has(pages[at].id)
+    if doubt.is_lifted_by(pages[at], stretch, may_count) { return at }
   }
 
   none
@@ -161,18 +175,24 @@ fn Edge.faces(self, sheet: SheetId) -> Bool {
 // How many pages lie between a stretch and its nearest row of `needed` clear ones, or all on that
 // side if there's no such row. A row can be 2,000 long, and a stray error breaks it, so each is
 // read from its far end. Reading every page for every cause would make a report time out.
-fn hopeless_pages(stretch: Stretch, pages: [Evidence], side: Side, needed: Int) -> Size {
+fn hopeless_pages(
+  stretch: Stretch,
+  pages: [Evidence],
+  ruined: Set<SheetId>,
+  side: Side,
+  needed: Int,
+) -> Size {
   require stretch.last < pages.size
-  proved require needed >= 1 and every_bound_needs(needed, stretch, pages)
+  proved require needed >= 1 and every_bound_needs(needed, stretch, pages, ruined)
   claim if side is :earlier { result <= stretch.first } else { stretch.last + result < pages.size }
 
   // No page that's skipped could be a bound, or count toward one.
   claim every at in 0..pages.size {
-    if is_nearer(side, at, result, stretch) { not can_bound(at, stretch, pages) }
+    if is_nearer(side, at, result, stretch) { not can_bound(at, stretch, pages, ruined) }
   }
 
   claim result == side.page_count(stretch, pages)
-    or row_at(side, result - 1, stretch, pages) == ClearRow {}
+    or row_at(side, result - 1, stretch, pages, ruined) == ClearRow {}
 
   count = side.page_count(stretch, pages)
   var start = 0, end = 0, clear_pages = 0
@@ -180,22 +200,22 @@ fn hopeless_pages(stretch: Stretch, pages: [Evidence], side: Side, needed: Int) 
     invariant 0 <= start <= end <= count and clear_pages >= 0
 
     // The row starts afresh at `start`.
-    invariant row_at(side, start - 1, stretch, pages) == ClearRow {}
+    invariant row_at(side, start - 1, stretch, pages, ruined) == ClearRow {}
 
     // It has no more than `clear_pages` by `end`.
-    invariant row_at(side, end - 1, stretch, pages).pages <= clear_pages
+    invariant row_at(side, end - 1, stretch, pages, ruined).pages <= clear_pages
     invariant every at in 0..pages.size {
-      if is_nearer(side, at, end - 1, stretch) { not can_bound(at, stretch, pages) }
+      if is_nearer(side, at, end - 1, stretch) { not can_bound(at, stretch, pages, ruined) }
     }
 
     next_end = end + needed - clear_pages
-    proof short_row_bounds_nothing(side, end - 1, next_end - 1, needed, stretch, pages)
+    proof short_row_bounds_nothing(side, end - 1, next_end - 1, needed, stretch, pages, ruined)
     if next_end > count { return count }
 
     var newly_clear = 0
     for distance in reverse end..next_end {
-      invariant row_at(side, next_end - 1, stretch, pages).pages
-        <= row_at(side, distance - 1, stretch, pages).pages + newly_clear
+      invariant row_at(side, next_end - 1, stretch, pages, ruined).pages
+        <= row_at(side, distance - 1, stretch, pages, ruined).pages + newly_clear
 
       page = pages[side.position(stretch, distance)]
       if stretch.shows_on(page) {
@@ -265,11 +285,11 @@ fn Doubt.shortest_row(self, page_count: Size) -> Int {
   row
 }
 
-// Takes in the next page away from the fault, and returns true if that settles it. A page that
-// isn't surely beyond the fault can't count as clear, but its errors count.
-fn Doubt.is_lifted_by(edit self, page: Evidence, stretch: Stretch, is_outside: Bool) -> Bool {
+// Takes in the next page away from the fault, and returns true if that settles it. A page that's
+// ruined, or isn't surely beyond the fault, may not count as clear, but its errors count.
+fn Doubt.is_lifted_by(edit self, page: Evidence, stretch: Stretch, may_count: Bool) -> Bool {
   spec chances = (old @damage).count_chances(page)
-  spec counts = is_outside
+  spec counts = may_count
     and not stretch.may_hide_on(page)
     and (old @damage).is_told_by(page)
     and spoiled_cells(page, stretch) == 0
@@ -295,7 +315,7 @@ fn Doubt.is_lifted_by(edit self, page: Evidence, stretch: Stretch, is_outside: B
     return false
   }
 
-  if not is_outside or stretch.may_hide_on(page) or not @damage.is_told_by(page) { return false }
+  if not may_count or stretch.may_hide_on(page) or not @damage.is_told_by(page) { return false }
   spared = @damage.count_chances(page)
   if spared == 0 { return false }
 

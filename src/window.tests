@@ -22,7 +22,7 @@ fn pages_of(history: Str) -> List<Evidence> {
 
 // The positions of the clear pages around a stretch of dot 3.
 fn bounds(pages: [Evidence], first: Size, last: Size) -> (Int?, Int?) {
-  window = window_of(Stretch { pattern: :missing_dot(3), first, last }, pages)
+  window = window_of(Stretch { pattern: :missing_dot(3), first, last }, pages, Set())
   (window.clear_before?.page, window.clear_after?.page)
 }
 
@@ -79,7 +79,7 @@ test "a bound is the page that completes ten times the usual gap in a row" (rows
 
   middle = side.size
   stretch = Stretch { pattern: :missing_dot(3), first: middle, last: middle, usual_gap: gap }
-  window = window_of(stretch, pages_of(parts.reversed().join("") + "x" + side))
+  window = window_of(stretch, pages_of(parts.reversed().join("") + "x" + side), Set())
   expect window.clear_before?.page == distance.map(pages => middle - pages)
   expect window.clear_after?.page == distance.map(pages => middle + pages)
 }

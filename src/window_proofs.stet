@@ -16,10 +16,16 @@ spec fn is_nearer(side: Side, at: Int, distance: Int, stretch: Stretch) -> Bool 
 }
 
 // The row that ends at this distance. It's empty at -1, which is the stretch's own edge.
-spec fn row_at(side: Side, distance: Int, stretch: Stretch, pages: [Evidence]) -> ClearRow {
+spec fn row_at(
+  side: Side,
+  distance: Int,
+  stretch: Stretch,
+  pages: [Evidence],
+  ruined: Set<SheetId>,
+) -> ClearRow {
   at = if side is :earlier { stretch.first - 1 - distance } else { stretch.last + 1 + distance }
   if 0 <= at < pages.size and stretch.last < pages.size {
-    row_from(at, stretch, pages)
+    row_from(at, stretch, pages, ruined)
   } else {
     ClearRow {}
   }
@@ -39,17 +45,30 @@ spec fn Doubt.is_about(self, stretch: Stretch, pages: [Evidence]) -> Bool {
   stretch.last < pages.size and @is_of(stretch, pages[stretch.first..stretch.last + 1])
 }
 
-proof fn row_grows_by_one(side: Side, distance: Int, stretch: Stretch, pages: [Evidence]) {
+proof fn row_grows_by_one(
+  side: Side,
+  distance: Int,
+  stretch: Stretch,
+  pages: [Evidence],
+  ruined: Set<SheetId>,
+) {
   require stretch.last < pages.size and distance >= -1
   claim every further in distance..pages.size {
-    row_at(side, further, stretch, pages).pages
-      <= row_at(side, distance, stretch, pages).pages + further - distance
+    row_at(side, further, stretch, pages, ruined).pages
+      <= row_at(side, distance, stretch, pages, ruined).pages + further - distance
   }
 }
 
-spec fn every_bound_needs(needed: Int, stretch: Stretch, pages: [Evidence]) -> Bool {
+spec fn every_bound_needs(
+  needed: Int,
+  stretch: Stretch,
+  pages: [Evidence],
+  ruined: Set<SheetId>,
+) -> Bool {
   stretch.last < pages.size and every at in 0..pages.size {
-    if can_bound(at, stretch, pages) { row_from(at, stretch, pages).pages >= needed }
+    if can_bound(at, stretch, pages, ruined) {
+      row_from(at, stretch, pages, ruined).pages >= needed
+    }
   }
 }
 
@@ -61,47 +80,52 @@ proof fn short_row_bounds_nothing(
   needed: Int,
   stretch: Stretch,
   pages: [Evidence],
+  ruined: Set<SheetId>,
 ) {
   require stretch.last < pages.size and distance >= -1
-  require every_bound_needs(needed, stretch, pages)
-  require row_at(side, distance, stretch, pages).pages + end - distance <= needed
+  require every_bound_needs(needed, stretch, pages, ruined)
+  require row_at(side, distance, stretch, pages, ruined).pages + end - distance <= needed
   claim every at in 0..pages.size {
     if is_nearer(side, at, end, stretch) and not is_nearer(side, at, distance, stretch) {
-      not can_bound(at, stretch, pages)
+      not can_bound(at, stretch, pages, ruined)
     }
   }
 
-  row_grows_by_one(side, distance, stretch, pages)
+  row_grows_by_one(side, distance, stretch, pages, ruined)
   prove every at in 0..pages.size {
     if is_on(side, at, stretch) {
-      row_from(at, stretch, pages) == row_at(
+      row_from(at, stretch, pages, ruined) == row_at(
         side,
         if side is :earlier { stretch.first - 1 - at } else { at - stretch.last - 1 },
         stretch,
         pages,
+        ruined,
       )
     }
   }
 }
 
-proof fn row_needs_a_witness(at: Int, stretch: Stretch, pages: [Evidence]) {
+proof fn row_needs_a_witness(at: Int, stretch: Stretch, pages: [Evidence], ruined: Set<SheetId>) {
   require 0 <= at < pages.size and stretch.last < pages.size
   require every i in 0..pages.size {
-    if at <= i < stretch.first or stretch.last < i <= at { not is_witness(i, stretch, pages) }
+    if at <= i < stretch.first or stretch.last < i <= at {
+      not is_witness(i, stretch, pages, ruined)
+    }
   }
 
   decreases max(0, max(stretch.first - at, at - stretch.last))
-  claim row_from(at, stretch, pages) == ClearRow {}
+  claim row_from(at, stretch, pages, ruined) == ClearRow {}
 
-  if at < stretch.first { row_needs_a_witness(at + 1, stretch, pages) }
-  if at > stretch.last { row_needs_a_witness(at - 1, stretch, pages) }
+  if at < stretch.first { row_needs_a_witness(at + 1, stretch, pages, ruined) }
+  if at > stretch.last { row_needs_a_witness(at - 1, stretch, pages, ruined) }
 }
 
-proof fn one_witness_is_enough(stretch: Stretch, pages: [Evidence]) {
+proof fn one_witness_is_enough(stretch: Stretch, pages: [Evidence], ruined: Set<SheetId>) {
   require stretch.last < pages.size and stretch.usual_gap == 0 and stretch.is_on_every_page(pages)
   claim every at in 0..pages.size {
-    if (at < stretch.first or at > stretch.last) and is_nearest_strong_witness(at, stretch, pages) {
-      can_bound(at, stretch, pages)
+    if (at < stretch.first or at > stretch.last)
+        and is_nearest_strong_witness(at, stretch, pages, ruined) {
+      can_bound(at, stretch, pages, ruined)
     }
   }
 
@@ -111,10 +135,12 @@ proof fn one_witness_is_enough(stretch: Stretch, pages: [Evidence]) {
   }
 
   prove every at in 0..pages.size {
-    if (at < stretch.first or at > stretch.last) and is_nearest_strong_witness(at, stretch, pages) {
-      row_from(at, stretch, pages) == ClearRow { pages: 1, cells: chances_at(at, stretch, pages) }
+    if (at < stretch.first or at > stretch.last)
+        and is_nearest_strong_witness(at, stretch, pages, ruined) {
+      row_from(at, stretch, pages, ruined)
+        == ClearRow { pages: 1, cells: chances_at(at, stretch, pages) }
     }
   } by {
-    row_needs_a_witness(if at < stretch.first { at + 1 } else { at - 1 }, stretch, pages)
+    row_needs_a_witness(if at < stretch.first { at + 1 } else { at - 1 }, stretch, pages, ruined)
   }
 }

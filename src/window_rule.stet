@@ -43,11 +43,12 @@ pub spec fn is_outside(sheet: SheetId, stretch: Stretch, pages: [Evidence]) -> B
     }
 }
 
-// Whether a page speaks for the machine's not having the fault.
-pub spec fn is_witness(at: Int, stretch: Stretch, pages: [Evidence]) -> Bool {
+// Rule 7: whether a page speaks for the machine's not having the fault.
+pub spec fn is_witness(at: Int, stretch: Stretch, pages: [Evidence], ruined: Set<SheetId>) -> Bool {
   require 0 <= at < pages.size and stretch.last < pages.size
 
   is_beyond(at, stretch, pages)
+    and not ruined.has(pages[at].id)
     and is_clear(pages[at], stretch)
     and chances_at(at, stretch, pages) > 0
     and not stretch.may_hide_on(pages[at])
@@ -57,7 +58,7 @@ pub spec fn is_witness(at: Int, stretch: Stretch, pages: [Evidence]) -> Bool {
 spec data ClearRow { pages: Int = 0, cells: Int = 0 }
 
 // The witnesses from this page toward the stretch, up to the first page that shows the fault.
-spec fn row_from(at: Int, stretch: Stretch, pages: [Evidence]) -> ClearRow {
+spec fn row_from(at: Int, stretch: Stretch, pages: [Evidence], ruined: Set<SheetId>) -> ClearRow {
   require 0 <= at < pages.size and stretch.last < pages.size
   decreases max(0, max(stretch.first - at, at - stretch.last))
   claim result.pages >= 0 and result.cells >= 0
@@ -66,8 +67,8 @@ spec fn row_from(at: Int, stretch: Stretch, pages: [Evidence]) -> ClearRow {
     return ClearRow {}
   }
 
-  nearer = row_from(if at < stretch.first { at + 1 } else { at - 1 }, stretch, pages)
-  if not is_witness(at, stretch, pages) { return nearer }
+  nearer = row_from(if at < stretch.first { at + 1 } else { at - 1 }, stretch, pages, ruined)
+  if not is_witness(at, stretch, pages, ruined) { return nearer }
   ClearRow { pages: nearer.pages + 1, cells: nearer.cells + chances_at(at, stretch, pages) }
 }
 
@@ -79,12 +80,12 @@ spec fn is_unlikely(spared: Int, spoiled: Int, chances: Int) -> Bool {
 // A claim's counts have no limit, though every real one fits in an Int.
 spec fn as_float(count: Int) -> F64 { F64(max(Int.min_value(), min(count, Int.max_value()))) }
 
-spec fn can_bound(at: Int, stretch: Stretch, pages: [Evidence]) -> Bool {
+spec fn can_bound(at: Int, stretch: Stretch, pages: [Evidence], ruined: Set<SheetId>) -> Bool {
   require 0 <= at < pages.size and stretch.last < pages.size
 
-  (row, pattern) = (row_from(at, stretch, pages), stretch.pattern)
+  (row, pattern) = (row_from(at, stretch, pages, ruined), stretch.pattern)
   spanned = pages[stretch.first..stretch.last + 1]
-  is_witness(at, stretch, pages)
+  is_witness(at, stretch, pages, ruined)
     and row.pages >= max(1, 10 * stretch.usual_gap)
     and is_unlikely(
       row.pages,
@@ -100,14 +101,19 @@ spec fn can_bound(at: Int, stretch: Stretch, pages: [Evidence]) -> Bool {
 
 // Whether this is the nearest witness on its side, and has enough cells to rule out luck by itself.
 // One cell is enough if the fault spoiled every cell that it could.
-spec fn is_nearest_strong_witness(at: Int, stretch: Stretch, pages: [Evidence]) -> Bool {
+spec fn is_nearest_strong_witness(
+  at: Int,
+  stretch: Stretch,
+  pages: [Evidence],
+  ruined: Set<SheetId>,
+) -> Bool {
   require 0 <= at < pages.size and stretch.last < pages.size
 
   spanned = pages[stretch.first..stretch.last + 1]
-  is_witness(at, stretch, pages)
+  is_witness(at, stretch, pages, ruined)
     and (every nearer in 0..pages.size {
       if at < nearer < stretch.first or stretch.last < nearer < at {
-        not is_witness(nearer, stretch, pages)
+        not is_witness(nearer, stretch, pages, ruined)
       }
     })
     and is_unlikely(
@@ -118,13 +124,18 @@ spec fn is_nearest_strong_witness(at: Int, stretch: Stretch, pages: [Evidence]) 
 }
 
 // Whether a window ends at the nearest clear page on each side, unless that one could be luck.
-pub spec fn Window.is_tight(self, stretch: Stretch, pages: [Evidence]) -> Bool {
+pub spec fn Window.is_tight(
+  self,
+  stretch: Stretch,
+  pages: [Evidence],
+  ruined: Set<SheetId>,
+) -> Bool {
   require stretch.last < pages.size
 
   (every at in 0..stretch.first {
-    if is_nearest_strong_witness(at, stretch, pages) { @clear_before == pages[at].id }
+    if is_nearest_strong_witness(at, stretch, pages, ruined) { @clear_before == pages[at].id }
   })
     and every at in stretch.last + 1..pages.size {
-      if is_nearest_strong_witness(at, stretch, pages) { @clear_after == pages[at].id }
+      if is_nearest_strong_witness(at, stretch, pages, ruined) { @clear_after == pages[at].id }
     }
 }
