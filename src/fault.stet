@@ -234,8 +234,7 @@ fn Machine.faults(self, ruined: Set<SheetId>, repairs: [Repair]) -> List<Fault> 
     if last.stretches.is_empty() { continue }
     pages = @pages_for(search, last.others)
     for found in join_across_ruins(last.stretches, pages.value, ruined) {
-      settled = recurrence.without_false_gap(found, pages.value)
-      faults.push(fault_of(@name, settled, pages.value, ruined, repairs))
+      faults.push(fault_of(@name, found, pages.value, ruined, repairs))
     }
   }
 
@@ -372,10 +371,6 @@ fn fault_of(
 ) -> Fault {
   require found.last < pages.size
   proved require are_in_order(pages)
-  proved require if found.first < found.last and found.is_on_every_page(pages) {
-    found.usual_gap == 0
-  }
-
   claim result.machine == machine and result.pattern == found.pattern
   claim result.first_seen == pages[found.first].id and result.last_seen == pages[found.last].id
 

@@ -52,17 +52,6 @@ pub fn with_sightings(
   faults
 }
 
-// Takes away the usual gap of a fault that doesn't come and go.
-pub fn without_false_gap(fault: Stretch, pages: [Evidence]) -> Stretch {
-  claim if result.first < result.last and result.is_on_every_page(pages) { result.usual_gap == 0 }
-
-  if fault.usual_gap > 0 and shows_on_every_page(fault, pages) {
-    Stretch { ..fault, usual_gap: 0 }
-  } else {
-    fault
-  }
-}
-
 // Sorts the streaks and the sightings by their patterns.
 fn find_signs(streaks: [Stretch], sightings: Sightings) -> List<Signs> {
   claim every found in streaks {
@@ -611,37 +600,22 @@ fn is_split(earlier: Stretch, later: Stretch, pages: [Evidence]) -> Bool {
   false
 }
 
-// Such a fault doesn't come and go, even if only some of its pages are bad enough to be sightings.
-// One page can't tell.
-fn shows_on_every_page(fault: Stretch, pages: [Evidence]) -> Bool {
-  fault.first < fault.last
-    and pages[fault.first..fault.last + 1].all(
-      page => fault.shows_on(page) or not page.could_show(fault.pattern)
-    )
-}
-
 // A pin that sticks for a line at a time makes sightings of every line sooner or later, so a place
-// has to stand out over its whole stretch too. Pages that are bad all over would only drown it.
+// has to stand out over its whole stretch too. Bad pages would drown it, so it's read without them:
+// first without those that are bad there and all over, and failing that, without any that's ruined.
 fn stands_out_overall(stretch: Stretch, pages: [Evidence], search: Search) -> Bool {
   claim if search is :unexplained { result }
 
   if search is :pins | :unexplained { return true }
-  (pattern, spanned) = (stretch.pattern, pages[stretch.first..stretch.last + 1])
-  telling = spanned.filter(
-    page => not (page.shows(pattern) and search.is_bad_all_over(pattern.read([page])))
-  )
-  is_significant(pattern.read(telling)) or stands_out_without_ruins(pattern, spanned, search)
-}
+  (place, spanned) = (stretch.pattern, pages[stretch.first..stretch.last + 1])
+  legible =
+    spanned.filter(page => not (page.shows(place) and search.is_bad_all_over(place.read([page]))))
+  if is_significant(place.read(legible)) { return true }
 
-// Ruined pages can drown a place that they spared. It then takes enough sightings on the others, or
-// pages that lose a few lines at random would be blamed on each of those.
-fn stands_out_without_ruins(pattern: Pattern, pages: [Evidence], search: Search) -> Bool {
-  intact = pages.filter(page => not has_ruinous_errors(page))
-  intact.size < pages.size
-    and is_significant(pattern.read(intact))
-    and is_on_enough_pages(
-      pattern,
-      intact.filter(page => search.stands_out_on(page, pattern)),
-      search,
-    )
+  // What's left then needs enough sightings of its own, or pages that lose a few lines at random
+  // would be blamed on each of those.
+  intact = spanned.filter(page => not has_ruinous_errors(page))
+  intact.size < spanned.size
+    and is_significant(place.read(intact))
+    and is_on_enough_pages(place, intact.filter(page => search.stands_out_on(page, place)), search)
 }

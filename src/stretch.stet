@@ -41,7 +41,7 @@ spec fn Stretch.overlooks(self, wrong: Int, page: Extent) -> Bool {
   @ignores_strays and 100 * wrong <= page.cells and not is_ruin(wrong, page)
 }
 
-// The fewest clear pages in a row that can bound this stretch, or part it from another.
+// The fewest clear pages in a row that show that a fault with this usual gap has gone.
 pub fn Stretch.least_clear_pages(self) -> Int { max(1, times_usual_gap * @usual_gap) }
 
 // Whether each of its pages that could have shown the pattern did.

@@ -45,16 +45,12 @@ pub fn window_of(stretch: Stretch, pages: [Evidence], ruined: Set<SheetId>) -> W
   claim every sheet: SheetId { result.has(sheet) or is_outside(sheet, stretch, pages) }
 
   // Rule 7.
-  claim if stretch.usual_gap == 0 and stretch.is_on_every_page(pages) {
-    result.is_tight(stretch, pages, ruined)
-  }
+  claim if is_steady(stretch, pages) { result.is_tight(stretch, pages, ruined) }
 
   doubt = Doubt(stretch, pages[stretch.first..stretch.last + 1])
   before = nearest_bound(stretch, pages, ruined, :earlier, doubt)
   after = nearest_bound(stretch, pages, ruined, :later, doubt)
-  proof if stretch.usual_gap == 0 and stretch.is_on_every_page(pages) {
-    one_witness_is_enough(stretch, pages, ruined)
-  }
+  proof if is_steady(stretch, pages) { one_witness_is_enough(stretch, pages, ruined) }
 
   Window {
     clear_before: before.map(at => pages[at].id),
@@ -271,7 +267,18 @@ fn Doubt.new(stretch: Stretch, spanned: [Evidence]) -> Doubt {
     cells.chances += seen.count_chances(spanned[at])
   }
 
-  Doubt { least_clear_pages: stretch.least_clear_pages(), pages, cells, damage: seen }
+  Doubt { least_clear_pages: least_clear_pages(stretch, spanned), pages, cells, damage: seen }
+}
+
+// A fault that shows on each of several pages doesn't come and go, even if only some of them are
+// bad enough to be sightings, and so gave it a usual gap. One page can't tell.
+fn least_clear_pages(stretch: Stretch, spanned: [Evidence]) -> Int {
+  claim result == row_needed(stretch, spanned)
+
+  comes_and_goes = stretch.usual_gap > 0
+    and (spanned.size < 2
+      or spanned.any(page => not stretch.shows_on(page) and page.could_show(stretch.pattern)))
+  if comes_and_goes { stretch.least_clear_pages() } else { 1 }
 }
 
 // No shorter row of clear pages can settle it. The search stops once it's past `page_count`.

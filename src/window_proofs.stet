@@ -33,7 +33,7 @@ spec fn row_at(
 
 spec fn Doubt.is_of(self, stretch: Stretch, spanned: [Evidence]) -> Bool {
   pattern = stretch.pattern
-  @least_clear_pages == max(1, 10 * stretch.usual_gap)
+  @least_clear_pages == row_needed(stretch, spanned)
     and @pages.spoiled == spanned.count(page => spoiled_cells(page, stretch) > 0)
     and @pages.chances == spanned.count(page => page.covered_cells(pattern) > 0)
     and @cells.spoiled == spanned.sum(page => spoiled_cells(page, stretch))
@@ -121,7 +121,7 @@ proof fn row_needs_a_witness(at: Int, stretch: Stretch, pages: [Evidence], ruine
 }
 
 proof fn one_witness_is_enough(stretch: Stretch, pages: [Evidence], ruined: Set<SheetId>) {
-  require stretch.last < pages.size and stretch.usual_gap == 0 and stretch.is_on_every_page(pages)
+  require stretch.last < pages.size and is_steady(stretch, pages)
   claim every at in 0..pages.size {
     if (at < stretch.first or at > stretch.last)
         and is_nearest_strong_witness(at, stretch, pages, ruined) {

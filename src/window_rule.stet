@@ -80,13 +80,19 @@ spec fn is_unlikely(spared: Int, spoiled: Int, chances: Int) -> Bool {
 // A claim's counts have no limit, though every real one fits in an Int.
 spec fn as_float(count: Int) -> F64 { F64(max(Int.min_value(), min(count, Int.max_value()))) }
 
+// How many clear pages in a row a bound takes, apart from those that rule out luck.
+spec fn row_needed(stretch: Stretch, spanned: [Evidence]) -> Int {
+  if spanned.size > 1 and not any page in spanned { is_clear(page, stretch) } { return 1 }
+  max(1, 10 * stretch.usual_gap)
+}
+
 spec fn can_bound(at: Int, stretch: Stretch, pages: [Evidence], ruined: Set<SheetId>) -> Bool {
   require 0 <= at < pages.size and stretch.last < pages.size
 
   (row, pattern) = (row_from(at, stretch, pages, ruined), stretch.pattern)
   spanned = pages[stretch.first..stretch.last + 1]
   is_witness(at, stretch, pages, ruined)
-    and row.pages >= max(1, 10 * stretch.usual_gap)
+    and row.pages >= row_needed(stretch, spanned)
     and is_unlikely(
       row.pages,
       spanned.count(page => spoiled_cells(page, stretch) > 0),
@@ -97,6 +103,11 @@ spec fn can_bound(at: Int, stretch: Stretch, pages: [Evidence], ruined: Set<Shee
       spanned.sum(page => spoiled_cells(page, stretch)),
       spanned.sum(page => damage.chances_on(page, stretch, spanned)),
     )
+}
+
+// Whether a fault shows on every page that could show it. One page alone can still come and go.
+spec fn is_steady(stretch: Stretch, pages: [Evidence]) -> Bool {
+  stretch.is_on_every_page(pages) and (stretch.first < stretch.last or stretch.usual_gap == 0)
 }
 
 // Whether this is the nearest witness on its side, and has enough cells to rule out luck by itself.
