@@ -3,7 +3,8 @@
 // others.
 
 import ./damage { Damage }
-import ./pattern { Evidence }
+import ./evidence { Evidence }
+import ./pattern
 import ./recurrence { Sightings }
 import ./stretch { Stretch }
 

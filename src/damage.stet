@@ -2,7 +2,8 @@
 // spaces looks the same when it's lost, and so does a line with no top dots when those are clipped.
 
 import ./braille { Cell, Dots, has_dot }
-import ./pattern { Evidence }
+import ./evidence { Evidence }
+import ./pattern
 import ./stretch { Stretch }
 import ./tally
 

@@ -1,9 +1,10 @@
 // A fault is judged by the errors that its machine's other faults can't have made. From its first
 // page to its last, a line, a column or a spot explains its own cells.
 
-import ./pattern { Evidence, Pattern, are_same_sheets }
+import ./evidence { Evidence, are_same_sheets }
+import ./pattern { Pattern }
 import ./relapse
-import ./search { Search, is_lost, search_for }
+import ./search { Search, search_for }
 import ./stretch { Stretch }
 
 // The pages as a search has to see them, given these stretches. Those of its own kind keep their
@@ -46,7 +47,7 @@ fn shown_on(pages: [Evidence], stretches: [Stretch]) -> List<List<Pattern>> {
 // keeps all of its cells on a page that loses it.
 fn without_places(page: Evidence, places: [Pattern], known: [Pattern]) -> Evidence {
   if places.is_empty() { return page }
-  lost = known.filter(place => is_lost(place, page))
+  lost = known.filter(place => page.loses(place))
   page.without(cell => {
     cell.is_wrong()
       and places.any(place => place.covers(cell))

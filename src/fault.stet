@@ -3,13 +3,15 @@
 import ./braille { Cell }
 import ./cause_id { Showing }
 import ./copies
+import ./evidence { Evidence, are_in_order, are_same_sheets, evidence_of, read_pattern }
 import ./explanation
 import ./outcome { Outcome, Span }
-import ./pattern { Evidence, Pattern, Reading, are_in_order, are_same_sheets }
+import ./pattern { Pattern }
 import ./pin_errors
+import ./reading { Reading }
 import ./recurrence { Sightings }
 import ./repair { Repair }
-import ./search { Search, has_ruinous_errors }
+import ./search { Search }
 import ./sheet { Sheet, SheetId }
 import ./source { SourceMistakes }
 import ./streak
@@ -94,7 +96,7 @@ fn run_rounds(edit machines: List<Machine>) -> Set<SheetId> {
 
   // A page is ruined by the errors that no other kind of fault explains.
   views = look_for(:unexplained, max_rounds, edit machines)
-  Set.of(views.flat_map(pages => pages.value.filter_map(page => if has_ruinous_errors(page) {
+  Set.of(views.flat_map(pages => pages.value.filter_map(page => if page.has_ruinous_errors() {
     page.id
   } else {
     none
@@ -241,45 +243,6 @@ fn Machine.faults(self, ruined: Set<SheetId>, repairs: [Repair]) -> List<Fault> 
   faults
 }
 
-spec fn is_evidence_of(page: Evidence, sheet: Sheet, mistakes: SourceMistakes) -> Bool {
-  page.id == sheet.id
-    and page.cells.value == sheet.cells.value.filter(cell => not mistakes.explain(sheet, cell))
-    and page.source_cells == sheet.cells.value.filter(cell => mistakes.explain(sheet, cell))
-    and page.extent.cells == sheet.cells.value.size
-    and page.extent.dotted == sheet.cells.value.count(cell => cell.expected != 0)
-}
-
-// What a machine is judged by: its sheets in order, with the source's mistakes set apart.
-fn evidence_of(sheets: [Sheet], mistakes: SourceMistakes) -> List<Evidence> {
-  claim result.size == sheets.size and are_in_order(result)
-  claim every page in result {
-    any sheet in sheets { is_evidence_of(page, sheet, mistakes) }
-  }
-
-  claim every sheet in sheets {
-    any page in result { is_evidence_of(page, sheet, mistakes) }
-  }
-
-  var pages = sheets.map(sheet => evidence_from(sheet, mistakes))
-  pages.sort_by(page => (page.id.embossed_at, page.id.volume[..], page.id.page))
-  pages
-}
-
-fn evidence_from(sheet: Sheet, mistakes: SourceMistakes) -> Evidence {
-  claim is_evidence_of(result, sheet, mistakes)
-
-  proof counts_add_up(sheet.cells.value, cell => mistakes.explain(sheet, cell))
-  Evidence(sheet.id, sheet.source, mistakes.machine_cells(sheet), mistakes.source_cells(sheet))
-}
-
-proof fn counts_add_up(cells: [Cell], is_explained: fn(Cell) -> Bool) {
-  claim cells.filter(cell => not is_explained(cell)).size + cells.filter(is_explained).size
-    == cells.size
-  claim cells.filter(cell => not is_explained(cell)).count(cell => cell.expected != 0)
-      + cells.filter(is_explained).count(cell => cell.expected != 0)
-    == cells.count(cell => cell.expected != 0)
-}
-
 type InPageOrder = List<Stretch> where recurrence.are_in_page_order(it)
 
 // Two stretches of a pattern are one fault unless the machine was shown to be clear in between.
@@ -417,7 +380,7 @@ fn fault_of(
     id: cause_id.of_fault(machine, found.pattern, showings),
     machine,
     pattern: found.pattern,
-    reading: found.pattern.read(spanned),
+    reading: read_pattern(found.pattern, spanned),
     first_seen: pages[found.first].id,
     last_seen: pages[found.last].id,
     window: bounds,

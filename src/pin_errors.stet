@@ -2,8 +2,10 @@
 // also wrong in another dot is still evidence of something else.
 
 import ./braille { Cell, Dot, Dots, has_dot }
-import ./pattern { Evidence, Pattern, are_same_sheets }
-import ./search { are_unusual }
+import ./evidence { Evidence, are_same_sheets, read_pattern }
+import ./pattern { Pattern }
+import ./reading { are_unusual, at_rate_elsewhere }
+import ./search
 import ./stretch { Stretch }
 
 spec fn is_wrong_in(cell: Cell, dot: Dot) -> Bool {
@@ -46,7 +48,7 @@ pub fn widened(found: Stretch, pages: [Evidence]) -> Stretch {
 }
 
 fn is_mostly_wrong(pin: Pattern, pages: [Evidence]) -> Bool {
-  reading = pin.read(pages)
+  reading = read_pattern(pin, pages)
   2 * reading.wrong > reading.chances
 }
 
@@ -178,7 +180,7 @@ fn mark_crowds(found: Stretch, pages: [Evidence], edit failing: List<FailingPins
   }
 
   (pin, end) = (found.pattern, found.last + 1)
-  reading = pin.read(pages[found.first..end])
+  reading = read_pattern(pin, pages[found.first..end])
   if reading.wrong == reading.chances { return }  // A dead pin crowds no place.
   places = crowded_places(pin, pages[found.first..end], failing[found.first..end])
   if places.is_empty() { return }
@@ -224,6 +226,6 @@ fn crowded_places(pin: Pattern, pages: [Evidence], failing: [FailingPins]) -> Li
 }
 
 fn Spread.is_crowded_in(self, all: Spread) -> Bool {
-  usual = pattern.at_rate_elsewhere(@wrong, @chances, all.wrong, all.chances)
+  usual = at_rate_elsewhere(@wrong, @chances, all.wrong, all.chances)
   are_unusual(@wrong, usual)
 }

@@ -4,10 +4,9 @@
 
 part recurrence_rule
 
-import ./pattern { Evidence, Pattern }
-import ./search {
-  Search, are_three_pages, has_relapse, is_on_enough_pages, is_significant, has_ruinous_errors,
-}
+import ./evidence { Evidence, read_pattern }
+import ./pattern { Pattern }
+import ./search { Search, are_three_pages, has_relapse, is_on_enough_pages }
 import ./stretch { Stretch }
 
 // Sightings count together if at most this many pages that could have shown the fault lie between.
@@ -608,14 +607,15 @@ fn stands_out_overall(stretch: Stretch, pages: [Evidence], search: Search) -> Bo
 
   if search is :pins | :unexplained { return true }
   (place, spanned) = (stretch.pattern, pages[stretch.first..stretch.last + 1])
-  legible =
-    spanned.filter(page => not (page.shows(place) and search.is_bad_all_over(place.read([page]))))
-  if is_significant(place.read(legible)) { return true }
+  legible = spanned.filter(
+    page => not (page.shows(place) and search.is_bad_all_over(read_pattern(place, [page])))
+  )
+  if read_pattern(place, legible).is_significant() { return true }
 
   // What's left then needs enough sightings of its own, or pages that lose a few lines at random
   // would be blamed on each of those.
-  intact = spanned.filter(page => not has_ruinous_errors(page))
+  intact = spanned.filter(page => not page.has_ruinous_errors())
   intact.size < spanned.size
-    and is_significant(place.read(intact))
+    and read_pattern(place, intact).is_significant()
     and is_on_enough_pages(place, intact.filter(page => search.stands_out_on(page, place)), search)
 }

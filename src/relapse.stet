@@ -1,9 +1,10 @@
 // A bad page can't tell which fault spoiled it. So once a line or a column is a cause, a page that
 // loses it again is a sighting, however much else is wrong there.
 
-import ./pattern { Evidence, Pattern, are_same_sheets }
+import ./evidence { Evidence, are_same_sheets }
+import ./pattern { Pattern }
 import ./recurrence { max_gap }
-import ./search { Search, is_lost }
+import ./search { Search }
 import ./stretch { Stretch }
 
 // Marks the sightings that don't stand out by themselves. `causes` are those of this search that
@@ -49,20 +50,20 @@ fn relapses_at(
   claim every at in 0..pages.size {
     every earlier in 0..at {
       if leads_to(earlier, at, place, is_in_cause, result, pages, search)
-          and is_lost(place, pages[at]) {
+          and pages[at].loses(place) {
         search.stands_out_on(pages[at], place) or result.has(at)
       }
     }
   }
 
-  claim every at in result { at < pages.size and is_lost(place, pages[at]) }
+  claim every at in result { at < pages.size and pages[at].loses(place) }
 
   var relapses = List<Size>()
 
   // The pages since the last sighting that counts together with a cause's, while there's one near.
   var gap: Size? = none
   for at, page in pages {
-    invariant every done in relapses { done < at and is_lost(place, pages[done]) }
+    invariant every done in relapses { done < at and pages[done].loses(place) }
     invariant every earlier in 0..at {
       if leads_to(earlier, at, place, is_in_cause, relapses, pages, search) {
         gap is some(between) and between <= pages[earlier + 1..at].count(it => it.could_show(place))
@@ -72,7 +73,7 @@ fn relapses_at(
     if gap is none and not is_in_cause[at] { continue }
     if search.stands_out_on(page, place) {
       gap = 0
-    } else if gap is not none and is_lost(place, page) {
+    } else if gap is not none and page.loses(place) {
       relapses.push(at)
       gap = 0
     } else if gap is some(between) and page.could_show(place) {

@@ -2,7 +2,9 @@
 // thresholds in a user's words.
 
 import ./braille { Cell }
-import ./pattern { Evidence, Extent, Pattern, Reading }
+import ./evidence { Evidence, is_ruin, read_pattern, wrong_on }
+import ./pattern { Pattern }
+import ./reading { Reading, least_wrong_cells, times_usual }
 
 // The kinds of pattern, in the order that they're first searched for. Places come first, because
 // they're judged in a way that allows for failing pins, and pins aren't judged so for places.
@@ -22,47 +24,6 @@ pub table search_for(pattern: Pattern) -> Search {
   :unexplained                     => :unexplained
 }
 
-pub const least_wrong_cells = 6
-const times_usual = 4.0
-
-// The log of the odds against luck. It's high because every page is searched at every place.
-const least_surprise = 20.0
-
-pub spec fn wrong_on(page: Evidence) -> Int {
-  page.cells.value.count(cell => cell.found != cell.expected)
-}
-
-// README.md's rule. It repeats the code's numbers, so that one slip can't change both.
-pub spec fn is_ruin(wrong: Int, page: Extent) -> Bool { wrong >= 6 and 10 * wrong >= page.dotted }
-
-fn are_ruinous(wrong: Int, page: Extent) -> Bool {
-  wrong >= max(least_wrong_cells, page.dotted.ceil_div(10))
-}
-
-// A page that's mostly spaces can be ruined by 1% of its cells.
-pub fn are_strays(wrong: Int, page: Extent) -> Bool {
-  wrong <= page.cells / 100 and not are_ruinous(wrong, page)
-}
-
-// Whether the wrong cells that are left on this page are enough to ruin it. The page is ruined if
-// that's still so once every other kind of fault has explained its own.
-pub fn has_ruinous_errors(page: Evidence) -> Bool { are_ruinous(page.wrong_cells(), page.extent) }
-
-// Whether a line or a column is mostly wrong on this page, whatever the rest is like.
-pub fn is_lost(place: Pattern, page: Evidence) -> Bool {
-  // README.md's rule, with its numbers repeated so that one slip can't change both.
-  claim result
-    == (place is :line(_) | :column(_)
-      and page.spoiled_cells(place) >= 6
-      and 2 * page.spoiled_cells(place)
-        >= page.cells.value.count(cell => place.covers(cell) and cell.expected != 0))
-
-  if place is not :line(_) | :column(_) { return false }
-  wrong = page.wrong.value.count(cell => place.covers(cell))
-  wrong >= least_wrong_cells
-    and 2 * wrong >= page.cells.value.count(cell => place.covers(cell) and cell.expected != 0)
-}
-
 // The lines, columns or pins that stand out on this page alone or are lost on it again, or
 // `unexplained` if it's ruined.
 pub fn Search.sighted_on(self, page: Evidence) -> List<Pattern> {
@@ -71,14 +32,14 @@ pub fn Search.sighted_on(self, page: Evidence) -> List<Pattern> {
   }
 
   if self is :unexplained {
-    return if has_ruinous_errors(page) { [:unexplained] } else { [] }
+    return if page.has_ruinous_errors() { [:unexplained] } else { [] }
   }
 
   if self is :spots or page.wrong_cells() < least_wrong_cells { return [] }
 
   if self is :pins {
     alone = [page]
-    return @suspects(page).filter(pin => @is_sighting(pin.read(alone)))
+    return @suspects(page).filter(pin => @is_sighting(read_pattern(pin, alone)))
   }
 
   // Most pages have too few wrong cells at any one place to be worth reading.
@@ -103,11 +64,11 @@ fn Search.places_on(self, page: Evidence, passes: fn(Reading) -> Bool) -> List<P
 
 pub fn Search.stands_out_on(self, page: Evidence, pattern: Pattern) -> Bool {
   page.wrong.value.count(cell => pattern.shows_in(cell)) >= least_wrong_cells
-    and @is_sighting(pattern.read([page]))
+    and @is_sighting(read_pattern(pattern, [page]))
 }
 
 fn Search.is_sighting(self, reading: Reading) -> Bool {
-  @is_shown_by(reading) and is_significant(reading)
+  @is_shown_by(reading) and reading.is_significant()
 }
 
 // Whether one page has enough of a pattern's errors to be part of a streak.
@@ -142,19 +103,6 @@ pub fn Search.suspects(self, page: Evidence) -> List<Pattern> {
 
 pub fn has_relapse(pattern: Pattern, pages: [Evidence]) -> Bool {
   pages.any(page => page.relapses.has(pattern))
-}
-
-// Whether these are enough wrong cells, and enough more than usual, to suggest a fault.
-pub fn are_unusual(wrong: Int, usual: F64) -> Bool {
-  wrong >= least_wrong_cells and F64(wrong) >= times_usual * usual
-}
-
-pub fn is_significant(reading: Reading) -> Bool {
-  if reading.may_be_luck or not are_unusual(reading.wrong, reading.usual) { return false }
-
-  // This is the log-likelihood ratio of a Poisson count.
-  (wrong, usual) = (F64(reading.wrong), reading.usual)
-  usual == 0.0 or wrong * (wrong / usual).ln() - (wrong - usual) >= least_surprise
 }
 
 // Copies of one page count once, since they'd repeat a source mistake that no second machine has

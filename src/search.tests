@@ -1,5 +1,6 @@
 import random
 import ./braille { Cell, Dots }
+import ./evidence { are_strays, read_pattern }
 import ./samples { dot_3, every_dot, full_sheets, losing }
 import ./streak
 
@@ -134,10 +135,11 @@ test "a page's suspects take in every place that it shows" (noises: [Noise; 2], 
   suspects = [Search.lines, Search.columns, Search.spots].flat_map(search => search.suspects(page))
   for cell in page.wrong.value {
     for place in [Pattern.line(cell.line), Pattern.column(cell.column)] {
-      expect suspects.has(place) == search_for(place).is_shown_by(place.read([page]))
+      expect suspects.has(place) == search_for(place).is_shown_by(read_pattern(place, [page]))
     }
 
     spot = Pattern.spot(cell.line, cell.column)
-    expect suspects.has(spot) or not Search.spots.is_shown_by(spot.read([page.with_rivals([])]))
+    expect suspects.has(spot)
+      or not Search.spots.is_shown_by(read_pattern(spot, [page.with_rivals([])]))
   }
 }

@@ -1,8 +1,10 @@
 // A streak is a stretch that's found by reading page after page, for as long as a pattern keeps
 // showing. README.md gives the same thresholds in a user's words.
 
-import ./pattern { Evidence, Pattern, Reading }
-import ./search { Search, has_relapse, is_on_enough_pages, least_wrong_cells, is_significant }
+import ./evidence { Evidence, read_pattern }
+import ./pattern { Pattern }
+import ./reading { Reading, least_wrong_cells }
+import ./search { Search, has_relapse, is_on_enough_pages }
 import ./stretch { Stretch }
 
 // A pattern's streak ends after this many checked pages that could have shown it and didn't.
@@ -18,7 +20,7 @@ pub fn find_streaks(pages: [Evidence], search: Search) -> List<Stretch> {
 
     for pattern in open.keys() {
       edit streak = open.get(pattern) else panic("that's one of its keys")
-      reading = pattern.read(pages[at..at + 1])
+      reading = read_pattern(pattern, pages[at..at + 1])
       if streak.goes_on(at, reading, page.relapses.has(pattern), search) { continue }
       if streak.finished(pattern, pages, search) is some(found) { ended.push(found) }
       _ = open.swap_remove(pattern)
@@ -57,7 +59,10 @@ fn OpenStreak.finished(self, pattern: Pattern, pages: [Evidence], search: Search
   last = try @last
   spanned = pages[@first..last + 1]
   if spanned.size < search.least_pages { return none }
-  if not has_relapse(pattern, spanned) and not is_significant(pattern.read(spanned)) { return none }
+  if not has_relapse(pattern, spanned) and not read_pattern(pattern, spanned).is_significant() {
+    return none
+  }
+
   if not is_on_enough_pages(pattern, spanned, search) { return none }
   if not is_in_enough_cells(pattern, spanned) { return none }
   Stretch { pattern, first: @first, last }

@@ -1,8 +1,9 @@
 // A range of one machine's checked pages, over which the errors of one pattern are taken to have
 // one cause.
 
-import ./pattern { Evidence, Extent, Pattern }
-import ./search { are_strays, is_ruin, wrong_on }
+import ./evidence { Evidence, Extent, are_strays, is_ruin, wrong_on }
+import ./pattern { Pattern }
+import ./search
 
 // A fault that comes and goes is taken to be gone after this many times its usual gap.
 const times_usual_gap = 10

@@ -4,7 +4,8 @@
 part window_rule, window_proofs
 
 import ./damage { Damage }
-import ./pattern { Evidence, are_in_order }
+import ./evidence { Evidence, are_in_order, read_pattern }
+import ./pattern
 import ./sheet { SheetId }
 import ./stretch { Stretch }
 
@@ -259,7 +260,7 @@ fn Doubt.new(stretch: Stretch, spanned: [Evidence]) -> Doubt {
     invariant pages.spoiled == spanned[..at].count(page => spoiled_cells(page, stretch) > 0)
     invariant cells.chances == spanned[..at].sum(page => damage.chances_on(page, stretch, spanned))
 
-    reading = stretch.pattern.read(spanned[at..at + 1])
+    reading = read_pattern(stretch.pattern, spanned[at..at + 1])
     spoiled = if stretch.shows_on(spanned[at]) { reading.wrong } else { 0 }
     if spoiled > 0 { pages.spoiled += 1 }
     if reading.chances > 0 { pages.chances += 1 }

@@ -5,31 +5,34 @@ fn page(expected: List<Text>, found: List<Text>) -> Evidence {
 
 test "a place with the page's only errors has no usual ones" {
   smudged = page(["⠇⠇", "⠇⠇", "⠇⠇"], ["⠇⠇", "⠇⠁", "⠇⠇"])
-  expect Pattern.line(2).read([smudged])
+  expect read_pattern(Pattern.line(2), [smudged])
     == Reading { chances: 2, wrong: 1, usual: 0.0, may_be_luck: true }
-  expect Pattern.column(2).read([smudged])
+  expect read_pattern(Pattern.column(2), [smudged])
     == Reading { chances: 3, wrong: 1, usual: 0.0, may_be_luck: true }
-  expect Pattern.spot(2, 2).read([smudged, smudged]) == Reading { chances: 2, wrong: 2, usual: 0.0 }
-  expect Pattern.line(4).read([smudged]).chances == 0
+  expect read_pattern(Pattern.spot(2, 2), [smudged, smudged])
+    == Reading { chances: 2, wrong: 2, usual: 0.0 }
+  expect read_pattern(Pattern.line(4), [smudged]).chances == 0
 }
 
 test "a dead pin accounts for a line that's full of its dot" {
   dead = page(["⠄⠄⠄⠄", "⠇⠁⠁⠁"], ["    ", "⠃⠁⠁⠁"])
-  expect Pattern.line(1).read([dead])
+  expect read_pattern(Pattern.line(1), [dead])
     == Reading { chances: 4, wrong: 4, usual: 4.0, may_be_luck: true }
-  expect Pattern.missing_dot(3).read([dead]) == Reading { chances: 5, wrong: 5, usual: 0.0 }
+  expect read_pattern(Pattern.missing_dot(3), [dead])
+    == Reading { chances: 5, wrong: 5, usual: 0.0 }
 }
 
 test "errors at a place that has half of a dot's cells may be luck, until there are eleven" {
   for (cells, may_be_luck) in [(10, true), (11, false)] {
     lost = page(["⠠".repeat(cells), "⠠".repeat(cells)], [" ".repeat(cells), "⠠".repeat(cells)])
-    expect Pattern.line(1).read([lost]).may_be_luck == may_be_luck
+    expect read_pattern(Pattern.line(1), [lost]).may_be_luck == may_be_luck
   }
 }
 
 test "no pin stands out on a page that lost every dot" {
   blank = page(["⠿⠿"], ["  "])
-  expect Pattern.missing_dot(3).read([blank]) == Reading { chances: 2, wrong: 2, usual: 2.0 }
+  expect read_pattern(Pattern.missing_dot(3), [blank])
+    == Reading { chances: 2, wrong: 2, usual: 2.0 }
 }
 
 type Small = u8 where 1 <= it <= 3
@@ -38,7 +41,7 @@ test "a reading counts the cells that its pattern covers and shows in" (
   lines: [[(braille.Dots, braille.Dots); 3]; 3],
   line: Small,
   column: Small,
-  dot: Dot,
+  dot: braille.Dot,
 ) {
   evidence = page(
     lines.map(cells => cells.map(cell => braille.character(cell.0)).join("")),
@@ -53,7 +56,7 @@ test "a reading counts the cells that its pattern covers and shows in" (
     :unexplained,
   ]
   for pattern in patterns {
-    reading = pattern.read([evidence])
+    reading = read_pattern(pattern, [evidence])
     expect reading.chances == evidence.cells.value.count(cell => pattern.covers(cell))
     expect reading.wrong == evidence.cells.value.count(cell => pattern.shows_in(cell))
   }
