@@ -4,7 +4,7 @@
 
 import ./damage { Damage }
 import ./evidence { Evidence }
-import ./pattern
+import ./pattern { Pattern }
 import ./recurrence { Sightings }
 import ./stretch { Stretch }
 
@@ -16,13 +16,13 @@ data Repeat { sightings: List<Stretch>, damage: Damage, has_clear_copy: Bool = f
 pub fn confirmed_sightings(
   sightings: Sightings,
   pages: [Evidence],
-  all_pages: [[Evidence]],
-) -> List<Stretch> {
+  all_pages: [Frozen<List<Evidence>>],
+) -> Set<(Pattern, Size)> {
   var repeats = repeats_by_text(sightings, pages)
-  if repeats.is_empty() { return [] }
+  if repeats.is_empty() { return Set() }
 
   for own in all_pages {
-    for page in own {
+    for page in own.value {
       edit alike = repeats.get(page.text_page()) else continue
       for edit repeat in alike {
         if not repeat.has_clear_copy { repeat.has_clear_copy = repeat.damage.is_cleared_by(page) }
@@ -30,8 +30,9 @@ pub fn confirmed_sightings(
     }
   }
 
-  repeats.values()
+  confirmed = repeats.values()
     .flat_map(alike => alike.filter(it => it.has_clear_copy).flat_map(it => it.sightings))
+  Set.of(confirmed.map(sighting => (sighting.pattern, sighting.first)))
 }
 
 fn repeats_by_text(sightings: Sightings, pages: [Evidence]) -> Map<(Text, Int), List<Repeat>> {

@@ -17,16 +17,12 @@ pub data Extent { cells: Size, dotted: Size }
 
 // The cells of a checked sheet that nothing has explained yet, and those that the source explains.
 // `wrong` repeats the wrong ones of `cells`, since the search for each fault's bounds reads them.
-// `confirmed` has the patterns that were sighted here, and that another copy of the page is clear
-// of. `relapses` has the places that were lost here again, where that doesn't stand out.
 pub type Evidence {
   pub readonly id: SheetId,
   pub readonly source: Text,
   pub readonly cells: Frozen<List<Cell>>,
   pub readonly source_cells: List<Cell>,
   pub readonly extent: Extent,
-  pub confirmed: List<Pattern> = [],
-  pub relapses: List<Pattern> = [],
   counts: Counts,
   pub readonly wrong: Frozen<List<Cell>>,
   rivals: List<Rival> = [],

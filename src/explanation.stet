@@ -23,11 +23,10 @@ pub fn allowing_for(
 
   (rivals, places) = (shown_on(pages.value, own), shown_on(pages.value, others))
   known = Set.of(own.map(found => found.pattern)).keys()
-  var left = List.filled_by(
+  left = List.filled_by(
     pages.value.size,
     at => without_places(pages.value[at], places[at], known).with_rivals(rivals[at]),
   )
-  if search is :lines | :columns { relapse.mark_relapses(edit left, own, search) }
   Frozen.of(left)
 }
 

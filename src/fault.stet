@@ -5,6 +5,7 @@ import ./cause_id { Showing }
 import ./copies
 import ./evidence { Evidence, are_in_order, are_same_sheets, evidence_of, read_pattern }
 import ./explanation
+import ./leads { Leads }
 import ./outcome { Outcome, Span }
 import ./pattern { Pattern }
 import ./pin_errors
@@ -114,36 +115,14 @@ fn look_for(
   // Machines are judged by each other's copies, so all of their pages are needed at once.
   others = machines.map(machine => machine.others(search, round))
   views = List.filled_by(machines.size, at => machines[at].pages_for(search, others[at]))
-  all_pages = views.map(pages => pages.value[..])
-  leads = all_pages.map(pages => Leads(pages, search, all_pages))
   for at, pages in views {
-    stretches = leads[at].stretches_in(pages, search)
+    leads = Leads(pages, search, others[at], views)
+    steady = join_unbroken(streak.find_streaks(leads), leads.sightings, pages.value)
+    stretches = recurrence.with_sightings(steady, leads)
     machines[at].record(search, Searched { others: others[at], stretches })
   }
 
   views
-}
-
-// One machine's sightings of one kind of pattern, and those of them that a clear copy confirms.
-data Leads { sightings: Sightings, confirmed: List<Stretch> = [] }
-
-fn Leads.new(pages: [Evidence], search: Search, all_pages: [[Evidence]]) -> Leads {
-  sightings = recurrence.find_sightings(pages, search)
-  if search.least_pages == 1 { return Leads { sightings } }  // Then copies make no difference.
-  Leads { confirmed: copies.confirmed_sightings(sightings, pages, all_pages), sightings }
-}
-
-fn Leads.stretches_in(self, take pages: Frozen<List<Evidence>>, search: Search) -> List<Stretch> {
-  proved require are_in_order(pages.value)
-
-  if not @confirmed.is_empty() {
-    pages.edit_value(marked => {
-      for sighting in @confirmed { marked[sighting.first].confirmed.push(sighting.pattern) }
-    })
-  }
-
-  steady = join_unbroken(streak.find_streaks(pages.value, search), @sightings, pages.value)
-  recurrence.with_sightings(steady, @sightings, pages.value, search)
 }
 
 // What a search last found, and the other stretches that it allowed for.

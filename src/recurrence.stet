@@ -5,8 +5,10 @@
 part recurrence_rule
 
 import ./evidence { Evidence, read_pattern }
+import ./leads { Leads, are_three_pages }
 import ./pattern { Pattern }
-import ./search { Search, are_three_pages, has_relapse, is_on_enough_pages }
+import ./relapse { Relapses }
+import ./search { Search }
 import ./stretch { Stretch }
 
 // Sightings count together if at most this many pages that could have shown the fault lie between.
@@ -14,24 +16,19 @@ pub const max_gap = 200
 
 // Extends and joins the streaks by their sightings, and adds the faults that only sightings show.
 // The streaks of any one pattern have to be in order.
-pub fn with_sightings(
-  streaks: [Stretch],
-  sightings: Sightings,
-  pages: [Evidence],
-  search: Search,
-) -> List<Stretch> {
+pub fn with_sightings(streaks: [Stretch], leads: Leads) -> List<Stretch> {
   claim every found in streaks { found.is_in_one_of(result) }
 
   // Rule 4: a sighting lies between a fault's first and last pages, unless the whole stretch that
   // it's joined to is too weak to be one.
-  claim every signs in find_signs(streaks, sightings) {
+  claim every signs in find_signs(streaks, leads.sightings) {
     every sighting in signs.sightings {
-      sighting.is_in_one_of(result) or signs.are_too_weak_for(sighting, pages, search)
+      sighting.is_in_one_of(result) or signs.are_too_weak_for(sighting, leads)
     }
   }
 
   var faults = List<Stretch>()
-  all_signs = find_signs(streaks, sightings)
+  all_signs = find_signs(streaks, leads.sightings)
   for at, signs in all_signs {
     invariant every done in all_signs[..at] {
       every found in done.streaks { found.is_in_one_of(faults) }
@@ -39,13 +36,11 @@ pub fn with_sightings(
 
     invariant every done in all_signs[..at] {
       every sighting in done.sightings {
-        sighting.is_in_one_of(faults) or done.are_too_weak_for(sighting, pages, search)
+        sighting.is_in_one_of(faults) or done.are_too_weak_for(sighting, leads)
       }
     }
 
-    faults.append(
-      if signs.sightings.is_empty() { signs.streaks } else { signs.faults(pages, search) }
-    )
+    faults.append(if signs.sightings.is_empty() { signs.streaks } else { signs.faults(leads) })
   }
 
   faults
@@ -74,15 +69,15 @@ fn find_signs(streaks: [Stretch], sightings: Sightings) -> List<Signs> {
 // Each pattern's sightings, in order. Each is a stretch of one page.
 pub type Sightings = Map<Pattern, List<Stretch>>
 
-pub fn find_sightings(pages: [Evidence], search: Search) -> Sightings {
+pub fn find_sightings(pages: [Evidence], search: Search, relapses: Relapses) -> Sightings {
   claim every at, page in pages {
-    every pattern in search.sighted_on(page) {
+    every pattern in search.sighted_on(page) + relapses.on(at) {
       result.get(pattern) is some(alike) and any sighting in alike { sighting.first == at }
     }
   }
 
   var sightings = Map<Pattern, List<Stretch>>()
-  bare = bare_sightings(pages, search)
+  bare = bare_sightings(pages, search, relapses)
   for pattern, alike in bare {
     invariant every done, was in bare {
       _rest.has(done) or (sightings.get(done) is some(now) and are_on_same_pages(now, was))
@@ -99,16 +94,16 @@ spec fn are_on_same_pages(these: [Stretch], those: [Stretch]) -> Bool {
 }
 
 // These have no usual gaps yet.
-fn bare_sightings(pages: [Evidence], search: Search) -> Sightings {
+fn bare_sightings(pages: [Evidence], search: Search, relapses: Relapses) -> Sightings {
   claim every at, page in pages {
-    every pattern in search.sighted_on(page) {
+    every pattern in search.sighted_on(page) + relapses.on(at) {
       result.get(pattern) is some(alike) and alike.has(Stretch { pattern, first: at, last: at })
     }
   }
 
   var sightings = Map<Pattern, List<Stretch>>()
   for at, page in pages {
-    for pattern in search.sighted_on(page) {
+    for pattern in search.sighted_on(page) + relapses.on(at) {
       sightings.get_or_insert(pattern, []).push(Stretch { pattern, first: at, last: at })
     }
   }
@@ -177,48 +172,45 @@ pub fn are_in_page_order(parts: [Stretch]) -> Bool {
   every at in 1..parts.size { parts[at - 1].first <= parts[at].first }
 }
 
-spec fn Signs.are_too_weak_for(self, sighting: Stretch, pages: [Evidence], search: Search) -> Bool {
-  any pool in @pool_scant(@stretches(pages), pages, search) {
-    pool.takes_in(sighting) and not @inside(pool).make_a_fault(pool, pages, search)
+spec fn Signs.are_too_weak_for(self, sighting: Stretch, leads: Leads) -> Bool {
+  any pool in @pool_scant(@stretches(leads.pages()), leads) {
+    pool.takes_in(sighting) and not @inside(pool).make_a_fault(pool, leads)
   }
 }
 
-fn Signs.faults(self, pages: [Evidence], search: Search) -> List<Stretch> {
+fn Signs.faults(self, leads: Leads) -> List<Stretch> {
   claim every found in @streaks { found.is_in_one_of(result) }
 
   claim every sighting in @sightings {
-    sighting.is_in_one_of(result) or @are_too_weak_for(sighting, pages, search)
+    sighting.is_in_one_of(result) or @are_too_weak_for(sighting, leads)
   }
 
   // A stretch is reported whole or else is too weak.
-  claim every pool in @pool_scant(@stretches(pages), pages, search) {
-    result.has(pool) or not @inside(pool).make_a_fault(pool, pages, search)
+  claim every pool in @pool_scant(@stretches(leads.pages()), leads) {
+    result.has(pool) or not @inside(pool).make_a_fault(pool, leads)
   }
 
   // Rule 8: a trusted sighting is left out only if its stretch doesn't stand out, and a
   // ruined page never is.
   claim every at, sighting in @sightings {
-    pools = @pool_scant(@stretches(pages), pages, search)
+    pools = @pool_scant(@stretches(leads.pages()), leads)
     sighting.is_in_one_of(pools) and every pool in pools {
-      if pool.takes_in(sighting)
-          and @is_trusted(at, @judge(pools, pages, search).faults, pages, search) {
+      if pool.takes_in(sighting) and @is_trusted(at, @judge(pools, leads).faults, leads) {
         result.has(pool)
-          or (search is not :unexplained and not stands_out_overall(pool, pages, search))
+          or (leads.search is not :unexplained and not stands_out_overall(pool, leads))
       }
     }
   }
 
-  stretches = @stretches(pages)
-  pools = @pool_scant(stretches, pages, search)
+  stretches = @stretches(leads.pages())
+  pools = @pool_scant(stretches, leads)
   prove every sighting in @sightings { sighting.is_in_one_of(pools) }
-  verdict = @judge(pools, pages, search)
-  split_off = @split_off(verdict, stretches, pages, search)
+  verdict = @judge(pools, leads)
+  split_off = @split_off(verdict, stretches, leads)
   prove every at, sighting in @sightings {
     every pool in pools {
-      if pool.takes_in(sighting) and @is_trusted(at, verdict.faults, pages, search) {
-        verdict.faults.has(pool)
-          or split_off.has(pool)
-          or not stands_out_overall(pool, pages, search)
+      if pool.takes_in(sighting) and @is_trusted(at, verdict.faults, leads) {
+        verdict.faults.has(pool) or split_off.has(pool) or not stands_out_overall(pool, leads)
       }
     }
   }
@@ -234,36 +226,30 @@ fn in_order(these: [Stretch], those: [Stretch]) -> List<Stretch> {
 }
 
 // The faults that are made of rejected sightings, because those are trusted.
-fn Signs.split_off(
-  self,
-  verdict: Verdict,
-  stretches: [Stretch],
-  pages: [Evidence],
-  search: Search,
-) -> List<Stretch> {
+fn Signs.split_off(self, verdict: Verdict, stretches: [Stretch], leads: Leads) -> List<Stretch> {
   proved require are_in_page_order(stretches)
   claim every at, sighting in @sightings {
     every pool in verdict.rejected {
-      if pool.takes_in(sighting) and @is_trusted(at, verdict.faults, pages, search) {
-        result.has(pool) or not stands_out_overall(pool, pages, search)
+      if pool.takes_in(sighting) and @is_trusted(at, verdict.faults, leads) {
+        result.has(pool) or not stands_out_overall(pool, leads)
       }
     }
   }
 
-  if search is :pins or verdict.rejected.is_empty() { return [] }
-  trusted = @trusted_sightings(verdict.faults, pages, search)
+  if leads.search is :pins or verdict.rejected.is_empty() { return [] }
+  trusted = @trusted_sightings(verdict.faults, leads)
   var faults = List<Stretch>()
   for next, pool in verdict.rejected {
     invariant every done in verdict.rejected[..next] {
       every sighting in @sightings {
         if done.takes_in(sighting) and trusted.has(sighting.first) {
-          faults.has(done) or not stands_out_overall(done, pages, search)
+          faults.has(done) or not stands_out_overall(done, leads)
         }
       }
     }
 
     if @inside(pool).sightings.any(it => trusted.has(it.first)) {
-      faults.append(parts_that_stand_out(pool, stretches, pages, search))
+      faults.append(parts_that_stand_out(pool, stretches, leads))
     }
   }
 
@@ -273,25 +259,25 @@ fn Signs.split_off(
 // The faults that stand on their own, and the stretches of sightings that don't.
 data Verdict { faults: List<Stretch> = [], rejected: List<Stretch> = [] }
 
-fn Signs.judge(self, stretches: [Stretch], pages: [Evidence], search: Search) -> Verdict {
+fn Signs.judge(self, stretches: [Stretch], leads: Leads) -> Verdict {
   claim every found in @streaks {
     if found.is_in_one_of(stretches) { found.is_in_one_of(result.faults) }
   }
 
   claim every stretch in stretches {
-    result.faults.has(stretch) or not @inside(stretch).make_a_fault(stretch, pages, search)
+    result.faults.has(stretch) or not @inside(stretch).make_a_fault(stretch, leads)
   }
 
   claim every stretch in stretches {
     result.faults.has(stretch)
       or result.rejected.has(stretch)
-      or not stands_out_overall(stretch, pages, search)
+      or not stands_out_overall(stretch, leads)
   }
 
   var verdict = Verdict {}
   for stretch in stretches {
     signs = @inside(stretch)
-    if signs.make_a_fault(stretch, pages, search) {
+    if signs.make_a_fault(stretch, leads) {
       verdict.faults.push(stretch)
     } else if signs.streaks.is_empty() {
       verdict.rejected.push(stretch)
@@ -306,24 +292,19 @@ fn Signs.judge(self, stretches: [Stretch], pages: [Evidence], search: Search) ->
 
 // The positions of the sightings that are never too few, since they count together with one that's
 // part of a fault. Three ruined pages are enough too, even if a slighter fault comes between them.
-fn Signs.trusted_sightings(
-  self,
-  faults: [Stretch],
-  pages: [Evidence],
-  search: Search,
-) -> Set<Size> {
+fn Signs.trusted_sightings(self, faults: [Stretch], leads: Leads) -> Set<Size> {
   claim every at, sighting in @sightings {
-    if @is_trusted(at, faults, pages, search) { result.has(sighting.first) }
+    if @is_trusted(at, faults, leads) { result.has(sighting.first) }
   }
 
   reported = @positions_in(faults)
   var trusted = Set<Size>()
-  groups = groups_of(@sightings, pages)
+  groups = groups_of(@sightings, leads.pages())
   for next, group in groups {
     invariant every done in groups[..next] {
       every at in done.start..done.end {
         at < @sightings.size
-          and if @gives_reason(done.start, done.end, faults, pages, search) {
+          and if @gives_reason(done.start, done.end, faults, leads) {
             trusted.has(@sightings[at].first)
           }
       }
@@ -331,20 +312,19 @@ fn Signs.trusted_sightings(
 
     together = @sightings[group.start..group.end]
     is_trusted = together.any(it => reported.has(it.first))
-      or (search is :unexplained and are_on_enough_pages(together, pages, search))
-    prove if @gives_reason(group.start, group.end, faults, pages, search) { is_trusted }
+      or (leads.search is :unexplained and are_on_enough_pages(together, leads))
+    prove if @gives_reason(group.start, group.end, faults, leads) { is_trusted }
     if is_trusted { trusted.add_all(positions_of(together)) }
   }
 
   prove every at in 0..@sightings.size {
-    if @is_trusted(at, faults, pages, search) {
+    if @is_trusted(at, faults, leads) {
       any group in groups {
-        group.start <= at < group.end
-          and @gives_reason(group.start, group.end, faults, pages, search)
+        group.start <= at < group.end and @gives_reason(group.start, group.end, faults, leads)
       }
     }
   } by {
-    trust_is_in_a_group(self, at, groups, faults, pages, search)
+    trust_is_in_a_group(self, at, groups, faults, leads)
   }
 
   trusted
@@ -371,17 +351,12 @@ fn positions_of(sightings: [Stretch]) -> Set<Size> {
 
 // Stray errors can drown a long pool, and then its stretches are judged apart. Otherwise a second
 // sighting would hide the first.
-fn parts_that_stand_out(
-  pool: Stretch,
-  stretches: [Stretch],
-  pages: [Evidence],
-  search: Search,
-) -> List<Stretch> {
+fn parts_that_stand_out(pool: Stretch, stretches: [Stretch], leads: Leads) -> List<Stretch> {
   proved require are_in_page_order(stretches)
-  claim result.has(pool) or not stands_out_overall(pool, pages, search)
+  claim result.has(pool) or not stands_out_overall(pool, leads)
 
-  if stands_out_overall(pool, pages, search) { return [pool] }
-  beginning_in(pool, stretches).filter(stretch => stands_out_overall(stretch, pages, search))
+  if stands_out_overall(pool, leads) { return [pool] }
+  beginning_in(pool, stretches).filter(stretch => stands_out_overall(stretch, leads))
 }
 
 // The streaks and sightings, joined into the stretches that may each be one fault.
@@ -395,33 +370,27 @@ fn Signs.stretches(self, pages: [Evidence]) -> List<Stretch> {
 
 // A relapse is of a cause that's known already, so it needs no other sightings, and nothing can
 // drown it.
-fn Signs.make_a_fault(self, stretch: Stretch, pages: [Evidence], search: Search) -> Bool {
-  has_relapse(stretch.pattern, pages[stretch.first..stretch.last + 1])
-    or (@are_enough(pages, search) and stands_out_overall(stretch, pages, search))
+fn Signs.make_a_fault(self, stretch: Stretch, leads: Leads) -> Bool {
+  leads.relapses.has_any_in(stretch) or (@are_enough(leads) and stands_out_overall(stretch, leads))
 }
 
 // Stray errors now and then make a sighting, so one alone counts only if it's in a streak.
-fn Signs.are_enough(self, pages: [Evidence], search: Search) -> Bool {
-  not @streaks.is_empty() or are_on_enough_pages(@sightings, pages, search)
+fn Signs.are_enough(self, leads: Leads) -> Bool {
+  not @streaks.is_empty() or are_on_enough_pages(@sightings, leads)
 }
 
-fn are_on_enough_pages(sightings: [Stretch], pages: [Evidence], search: Search) -> Bool {
+fn are_on_enough_pages(sightings: [Stretch], leads: Leads) -> Bool {
   claim result
-    or not (are_on_three_pages(sightings, 0, sightings.size, pages)
+    or not (are_on_three_pages(sightings, 0, sightings.size, leads.pages())
       and every it in sightings { it.pattern == sightings[0].pattern })
 
   sightings.size > 1
-    and is_on_enough_pages(sightings[0].pattern, sightings.map(it => pages[it.first]), search)
+    and leads.is_on_enough_pages(sightings[0].pattern, sightings.map(it => it.first))
 }
 
 // Joins neighboring stretches that are each too scant to be a fault. Their sightings still count
 // together, or feed trouble that spoils two pages at a time would be split up and never reported.
-fn Signs.pool_scant(
-  self,
-  stretches: [Stretch],
-  pages: [Evidence],
-  search: Search,
-) -> List<Stretch> {
+fn Signs.pool_scant(self, stretches: [Stretch], leads: Leads) -> List<Stretch> {
   proved require every stretch in stretches { stretch.pattern == @pattern }
   claim every stretch in stretches { stretch.is_in_one_of(result) }
 
@@ -429,11 +398,11 @@ fn Signs.pool_scant(
   for stretch in stretches {
     invariant every pool in pooled { pool.pattern == @pattern }
 
-    is_scant = not @inside(stretch).are_enough(pages, search)
+    is_scant = not @inside(stretch).are_enough(leads)
     if is_scant
         and was_scant
         and edit pooled.last() is some(pool)
-        and gap_between(pool, stretch, pages) <= max_gap {
+        and gap_between(pool, stretch, leads.pages()) <= max_gap {
       pool = pool.joined(stretch)
     } else {
       pooled.push(stretch)
@@ -601,21 +570,24 @@ fn is_split(earlier: Stretch, later: Stretch, pages: [Evidence]) -> Bool {
 
 // A pin that sticks for a line at a time makes sightings of every line sooner or later, so a place
 // has to stand out over its whole stretch too. Bad pages would drown it, so it's read without them:
-// first without those that are bad there and all over, and failing that, without any that's ruined.
-fn stands_out_overall(stretch: Stretch, pages: [Evidence], search: Search) -> Bool {
-  claim if search is :unexplained { result }
+// first without those that are bad there and all over, and failing that, without all with ruinous
+// errors.
+fn stands_out_overall(stretch: Stretch, leads: Leads) -> Bool {
+  claim if leads.search is :unexplained { result }
 
+  (place, pages, search) = (stretch.pattern, leads.pages(), leads.search)
   if search is :pins | :unexplained { return true }
-  (place, spanned) = (stretch.pattern, pages[stretch.first..stretch.last + 1])
-  legible = spanned.filter(
-    page => not (page.shows(place) and search.is_bad_all_over(read_pattern(place, [page])))
-  )
-  if read_pattern(place, legible).is_significant() { return true }
+  spanned = stretch.positions()
+  legible = spanned.filter(at => {
+    not (pages[at].shows(place) and search.is_bad_all_over(read_pattern(place, [pages[at]])))
+  })
+
+  if read_pattern(place, legible.map(at => pages[at])).is_significant() { return true }
 
   // What's left then needs enough sightings of its own, or pages that lose a few lines at random
   // would be blamed on each of those.
-  intact = spanned.filter(page => not page.has_ruinous_errors())
+  intact = spanned.filter(at => not pages[at].has_ruinous_errors())
   intact.size < spanned.size
-    and read_pattern(place, intact).is_significant()
-    and is_on_enough_pages(place, intact.filter(page => search.stands_out_on(page, place)), search)
+    and read_pattern(place, intact.map(at => pages[at])).is_significant()
+    and leads.is_on_enough_pages(place, intact.filter(at => search.stands_out_on(pages[at], place)))
 }

@@ -1,7 +1,7 @@
 import random
 import ./braille { Dots }
 import ./samples {
-  Planted, dot_3, every_dot, find_faults, full_sheets, losing, sheets_with, span_of,
+  Planted, dot_3, every_dot, find_faults, full_sheets, leads_in, losing, sheets_with, span_of,
 }
 import ./sheet { Sheet }
 import ./streak
@@ -113,16 +113,16 @@ test "two sightings that are split off are each a fault, if stray errors drown t
 }
 
 // One or two spoiled pages, which lie this many clear ones further from a cause than the last did.
-data Relapse { pause: u8, is_double: Bool } where pause <= 200
-type Relapses = List<Relapse> where it.size <= 3
+data Return { pause: u8, is_double: Bool } where pause <= 200
+type Returns = List<Return> where it.size <= 3
 
-fn Relapse.words(self) -> List<Text> {
+fn Return.words(self) -> List<Text> {
   ["{@pause}", if @is_double { "xx" } else { "x" }]
 }
 
 test "every sighting that counts together with a cause's is in a cause, and no other lone one is" (
-  earlier: Relapses,
-  later: Relapses,
+  earlier: Returns,
+  later: Returns,
 ) {
   planted = each(Planted.line, Planted.column, Planted.ruin)
   words = earlier.flat_map(it => it.words()).reversed()
@@ -261,10 +261,11 @@ test "sightings add no fault to those that errors at random already raise" {
   })
 
   pages = sheets.map(sheet => Evidence(sheet.id, sheet.source, sheet.cells))
-  expect with_sightings([], find_sightings(pages, :lines), pages, :lines).is_empty()
-  expect with_sightings([], find_sightings(pages, :columns), pages, :columns).is_empty()
-  pins = streak.find_streaks(pages, :pins)
-  expect with_sightings(pins, find_sightings(pages, :pins), pages, :pins).size <= pins.size
+  expect with_sightings([], leads_in(pages, :lines)).is_empty()
+  expect with_sightings([], leads_in(pages, :columns)).is_empty()
+  leads = leads_in(pages, :pins)
+  pins = streak.find_streaks(leads)
+  expect with_sightings(pins, leads).size <= pins.size
 }
 
 test "checks of other runs with the same time split no fault" {

@@ -26,49 +26,35 @@ spec fn are_groups_of(groups: [Group], sightings: [Stretch], pages: [Evidence]) 
 }
 
 // Rule 8: whether the sighting at this index is never too few, given these faults.
-spec fn Signs.is_trusted(
-  self,
-  at: Int,
-  faults: [Stretch],
-  pages: [Evidence],
-  search: Search,
-) -> Bool {
-  search is not :pins and any start in 0..at + 1 {
+spec fn Signs.is_trusted(self, at: Int, faults: [Stretch], leads: Leads) -> Bool {
+  leads.search is not :pins and any start in 0..at + 1 {
     any end in at + 1..@sightings.size + 1 {
-      count_together(@sightings, start, end, pages)
-        and @gives_reason(start, end, faults, pages, search)
+      count_together(@sightings, start, end, leads.pages())
+        and @gives_reason(start, end, faults, leads)
     }
   }
 }
 
 // Whether one of these sightings is part of a fault, or they're ruined pages on three pages of
 // text.
-spec fn Signs.gives_reason(
-  self,
-  start: Int,
-  end: Int,
-  faults: [Stretch],
-  pages: [Evidence],
-  search: Search,
-) -> Bool {
+spec fn Signs.gives_reason(self, start: Int, end: Int, faults: [Stretch], leads: Leads) -> Bool {
   0 <= start <= end <= @sightings.size
     and ((any at in start..end { @sightings[at].is_in_one_of(faults) })
-      or (search is :unexplained and are_on_three_pages(@sightings, start, end, pages)))
+      or (leads.search is :unexplained
+        and are_on_three_pages(@sightings, start, end, leads.pages())))
 }
 
 spec fn are_on_three_pages(sightings: [Stretch], start: Int, end: Int, pages: [Evidence]) -> Bool {
   0 <= start <= end <= sightings.size and any a in start..end {
     any b in start..end {
       any c in start..end {
-        sightings[a].first < pages.size
-          and sightings[b].first < pages.size
-          and sightings[c].first < pages.size
-          and are_three_pages(
-            sightings[a].pattern,
-            pages[sightings[a].first],
-            pages[sightings[b].first],
-            pages[sightings[c].first],
-          )
+        are_three_pages(
+          sightings[a].pattern,
+          sightings[a].first,
+          sightings[b].first,
+          sightings[c].first,
+          pages,
+        )
       }
     }
   }
@@ -79,14 +65,12 @@ proof fn trust_is_in_a_group(
   at: Int,
   groups: [Group],
   faults: [Stretch],
-  pages: [Evidence],
-  search: Search,
+  leads: Leads,
 ) {
-  require 0 <= at < signs.sightings.size and are_groups_of(groups, signs.sightings, pages)
-  claim if signs.is_trusted(at, faults, pages, search) {
+  require 0 <= at < signs.sightings.size and are_groups_of(groups, signs.sightings, leads.pages())
+  claim if signs.is_trusted(at, faults, leads) {
     any group in groups {
-      group.start <= at < group.end
-        and signs.gives_reason(group.start, group.end, faults, pages, search)
+      group.start <= at < group.end and signs.gives_reason(group.start, group.end, faults, leads)
     }
   }
 
@@ -95,8 +79,8 @@ proof fn trust_is_in_a_group(
       every group in groups {
         if group.start <= start
             and end <= group.end
-            and signs.gives_reason(start, end, faults, pages, search) {
-          signs.gives_reason(group.start, group.end, faults, pages, search)
+            and signs.gives_reason(start, end, faults, leads) {
+          signs.gives_reason(group.start, group.end, faults, leads)
         }
       }
     }

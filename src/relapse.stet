@@ -1,26 +1,40 @@
 // A bad page can't tell which fault spoiled it. So once a line or a column is a cause, a page that
 // loses it again is a sighting, however much else is wrong there.
 
-import ./evidence { Evidence, are_same_sheets }
+import ./evidence { Evidence }
 import ./pattern { Pattern }
 import ./recurrence { max_gap }
-import ./search { Search }
+import ./search { Search, search_for }
 import ./stretch { Stretch }
 
-// Marks the sightings that don't stand out by themselves. `causes` are those of this search that
-// are known so far.
-pub fn mark_relapses(edit pages: List<Evidence>, causes: [Stretch], search: Search) {
-  claim are_same_sheets(pages, old pages)
+// The places that one machine's pages lose again, where that doesn't stand out by itself.
+pub type Relapses { by_page: Map<Size, List<Pattern>> = Map() }
 
-  by_place = causes.group_by(cause => cause.pattern)
-  for place, alike in by_place {
+pub fn Relapses.on(self, at: Size) -> [Pattern] { @by_page.get(at) else [] }
+
+pub fn Relapses.has_any_in(self, stretch: Stretch) -> Bool {
+  any at in stretch.first..stretch.last + 1 { @on(at).has(stretch.pattern) }
+}
+
+// `known` has what the searches have found so far.
+pub fn find_relapses(pages: [Evidence], known: [Stretch], search: Search) -> Relapses {
+  var relapses = Relapses {}
+  if search is not :lines | :columns { return relapses }
+
+  by_place =
+    known.filter(cause => search_for(cause.pattern) == search).group_by(cause => cause.pattern)
+  for place, causes in by_place {
     var is_in_cause = List.filled(pages.size, false)
-    for cause in alike {
+    for cause in causes {
       for at in cause.first..cause.last + 1 { is_in_cause[at] = true }
     }
 
-    for at in relapses_at(place, is_in_cause, pages, search) { pages[at].relapses.push(place) }
+    for at in relapses_at(place, is_in_cause, pages, search) {
+      relapses.by_page.get_or_insert(at, []).push(place)
+    }
   }
+
+  relapses
 }
 
 // Whether the earlier page is a relapse or a cause's sighting, and counts together with the later.

@@ -2,9 +2,12 @@
 
 import random
 import ./braille { Cell, Dots }
+import ./evidence { Evidence }
 import ./fault { Fault }
+import ./leads { Leads }
 import ./pattern { Pattern }
 import ./repair { Repair }
+import ./search { Search }
 import ./sheet { Sheet, SheetId }
 import ./source
 
@@ -14,6 +17,11 @@ pub const every_dot: Dots = 0b111_111
 
 pub fn find_faults(sheets: [Sheet], repairs: [Repair] = []) -> List<Fault> {
   fault.diagnose(sheets, source.find_mistakes(sheets), repairs).faults
+}
+
+// What a search starts from, when it knows of no fault and no copy.
+pub fn leads_in(pages: [Evidence], search: Search) -> Leads {
+  Leads(Frozen.of(copy pages), search, [], [])
 }
 
 // East's faults of this pattern.

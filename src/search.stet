@@ -24,7 +24,7 @@ pub table search_for(pattern: Pattern) -> Search {
   :unexplained                     => :unexplained
 }
 
-// The lines, columns or pins that stand out on this page alone or are lost on it again, or
+// The lines, columns or pins that stand out on this page alone, or
 // `unexplained` if it's ruined.
 pub fn Search.sighted_on(self, page: Evidence) -> List<Pattern> {
   claim if self is :unexplained {
@@ -53,13 +53,13 @@ fn Search.number_of(self, cell: Cell) -> u8 {
   if self is :lines { cell.line } else { cell.column }
 }
 
-// The lines, or else the columns, that pass this test on a page or are relapses there.
+// The lines, or else the columns, that pass this test on a page.
 fn Search.places_on(self, page: Evidence, passes: fn(Reading) -> Bool) -> List<Pattern> {
   readings = page.read_each(
     cell => @number_of(cell),
     number => if self is :lines { :line(number) } else { :column(number) },
   )
-  readings.filter(it => passes(it.1)).map(it => it.0) + page.relapses
+  readings.filter(it => passes(it.1)).map(it => it.0)
 }
 
 pub fn Search.stands_out_on(self, page: Evidence, pattern: Pattern) -> Bool {
@@ -99,47 +99,4 @@ pub fn Search.suspects(self, page: Evidence) -> List<Pattern> {
     }
     :unexplained => [:unexplained]
   }
-}
-
-pub fn has_relapse(pattern: Pattern, pages: [Evidence]) -> Bool {
-  pages.any(page => page.relapses.has(pattern))
-}
-
-// Copies of one page count once, since they'd repeat a source mistake that no second machine has
-// made yet. But each confirmed sighting counts.
-pub fn is_on_enough_pages(pattern: Pattern, pages: [Evidence], search: Search) -> Bool {
-  claim result or every a in pages {
-    every b in pages {
-      every c in pages { not are_three_pages(pattern, a, b, c) }
-    }
-  }
-
-  var text_pages = Set<(Text, Int)>(), confirmed_pages = Set<(Text, Int)>(), repeats: Size = 0
-  for at, page in pages {
-    invariant text_pages.size < search.least_pages
-    invariant every done in pages[..at] {
-      if done.shows(pattern) { text_pages.has((done.source, done.id.page)) }
-    }
-
-    if not page.shows(pattern) { continue }
-    _ = text_pages.add(page.text_page())
-    if page.confirmed.has(pattern) and not confirmed_pages.add(page.text_page()) { repeats += 1 }
-    if text_pages.size + repeats >= search.least_pages { return true }
-  }
-
-  false
-}
-
-// Whether a pattern shows on each of these, and no two are copies.
-pub spec fn are_three_pages(pattern: Pattern, a: Evidence, b: Evidence, c: Evidence) -> Bool {
-  a.shows(pattern)
-    and b.shows(pattern)
-    and c.shows(pattern)
-    and are_different_text(a, b)
-    and are_different_text(b, c)
-    and are_different_text(a, c)
-}
-
-spec fn are_different_text(a: Evidence, b: Evidence) -> Bool {
-  a.source != b.source or a.id.page != b.id.page
 }

@@ -1,7 +1,7 @@
 import random
 import ./braille { Cell, Dots }
 import ./evidence { are_strays, read_pattern }
-import ./samples { dot_3, every_dot, full_sheets, losing }
+import ./samples { dot_3, every_dot, full_sheets, leads_in, losing }
 import ./streak
 
 fn evidence(pages: Int, emboss: fn(Int, Cell) -> Dots) -> List<Evidence> {
@@ -11,7 +11,7 @@ fn evidence(pages: Int, emboss: fn(Int, Cell) -> Dots) -> List<Evidence> {
 
 // Each streak's pattern, and its first and last page.
 fn streaks_in(pages: [Evidence], search: Search) -> List<(Pattern, Int, Int)> {
-  streak.find_streaks(pages, search)
+  streak.find_streaks(leads_in(pages, search))
     .map(it => (it.pattern, pages[it.first].id.page, pages[it.last].id.page))
 }
 

@@ -2,32 +2,35 @@
 // showing. README.md gives the same thresholds in a user's words.
 
 import ./evidence { Evidence, read_pattern }
+import ./leads { Leads }
 import ./pattern { Pattern }
 import ./reading { Reading, least_wrong_cells }
-import ./search { Search, has_relapse, is_on_enough_pages }
+import ./search { Search }
 import ./stretch { Stretch }
 
 // A pattern's streak ends after this many checked pages that could have shown it and didn't.
 const quiet_pages = 10
 
-// `pages` are in the order that they were embossed. So are the streaks of any one pattern.
-pub fn find_streaks(pages: [Evidence], search: Search) -> List<Stretch> {
+// The streaks of any one pattern are in the order that their pages were embossed.
+pub fn find_streaks(leads: Leads) -> List<Stretch> {
+  (pages, search) = (leads.pages(), leads.search)
   var open = Map<Pattern, OpenStreak>(), ended = List<Stretch>()
   for at, page in pages {
-    for pattern in search.suspects(page) {
+    lost_again = leads.relapses.on(at)
+    for pattern in search.suspects(page) + lost_again {
       _ = open.get_or_insert(pattern, OpenStreak { first: at })
     }
 
     for pattern in open.keys() {
       edit streak = open.get(pattern) else panic("that's one of its keys")
       reading = read_pattern(pattern, pages[at..at + 1])
-      if streak.goes_on(at, reading, page.relapses.has(pattern), search) { continue }
-      if streak.finished(pattern, pages, search) is some(found) { ended.push(found) }
+      if streak.goes_on(at, reading, lost_again.has(pattern), search) { continue }
+      if streak.finished(pattern, leads) is some(found) { ended.push(found) }
       _ = open.swap_remove(pattern)
     }
   }
 
-  ended + open.filter_map((pattern, streak) => streak.finished(pattern, pages, search))
+  ended + open.filter_map((pattern, streak) => streak.finished(pattern, leads))
 }
 
 // A streak in the making. `last` is none until a page has shown the pattern.
@@ -55,17 +58,14 @@ fn OpenStreak.goes_on(
 }
 
 // Returns none if the streak's errors are too few, or could be luck.
-fn OpenStreak.finished(self, pattern: Pattern, pages: [Evidence], search: Search) -> Stretch? {
-  last = try @last
-  spanned = pages[@first..last + 1]
-  if spanned.size < search.least_pages { return none }
-  if not has_relapse(pattern, spanned) and not read_pattern(pattern, spanned).is_significant() {
-    return none
-  }
-
-  if not is_on_enough_pages(pattern, spanned, search) { return none }
-  if not is_in_enough_cells(pattern, spanned) { return none }
-  Stretch { pattern, first: @first, last }
+fn OpenStreak.finished(self, pattern: Pattern, leads: Leads) -> Stretch? {
+  found = Stretch { pattern, first: @first, last: try @last }
+  spanned = leads.pages()[found.first..found.last + 1]
+  if spanned.size < leads.search.least_pages { return none }
+  is_fault = (leads.relapses.has_any_in(found) or read_pattern(pattern, spanned).is_significant())
+    and leads.is_on_enough_pages(pattern, found.positions())
+    and is_in_enough_cells(pattern, spanned)
+  if is_fault { found } else { none }
 }
 
 // Copies of one cell count once, as those of a page do. A sighting has enough by itself.

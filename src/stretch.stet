@@ -19,6 +19,10 @@ pub data Stretch {
   ignores_strays: Bool = false,
 } where first <= last
 
+pub fn Stretch.positions(self) -> List<Size> {
+  List.filled_by(@last + 1 - @first, at => @first + at)
+}
+
 // Whether this stretch's fault shows on a page, which may be outside it.
 pub fn Stretch.shows_on(self, page: Evidence) -> Bool {
   // The claims about bounds call this too, so it's tied to README.md's rule here.
