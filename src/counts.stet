@@ -9,7 +9,7 @@ pub data Counts { cells: Int = 0, wrong: Int = 0, dots: [DotCount; 6] = [DotCoun
 
 // Of the cells that were counted, how many a pattern covers and shows in. For a place, all of those
 // cells have to be at it.
-pub spec fn Counts.chances_for(self, pattern: Pattern) -> Int {
+pub fn Counts.chances_for(self, pattern: Pattern) -> Int {
   match pattern {
     :missing_dot(dot) => @dots[dot - 1].should_have
     :extra_dot(dot) => @dots[dot - 1].should_lack
@@ -17,7 +17,7 @@ pub spec fn Counts.chances_for(self, pattern: Pattern) -> Int {
   }
 }
 
-pub spec fn Counts.wrong_for(self, pattern: Pattern) -> Int {
+pub fn Counts.wrong_for(self, pattern: Pattern) -> Int {
   match pattern {
     :missing_dot(dot) => @dots[dot - 1].missing
     :extra_dot(dot) => @dots[dot - 1].extra

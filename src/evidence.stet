@@ -1,16 +1,12 @@
 // What a machine is judged by: the cells of its checked sheets that nothing else has explained.
 
-import ./braille { Cell, Dots, has_dot }
+import ./braille { Cell, Dots }
 import ./counts { Counts, counts_of }
 import ./pattern { Pattern }
-import ./reading { Reading, least_wrong_cells, read_pin, read_place }
+import ./reading { least_wrong_cells }
 import ./sheet { Sheet, SheetId }
 import ./source { SourceMistakes }
 import ./tally
-
-// A known fault of the kind that's searched for, and for a place, the cells of a page that it
-// spoiled.
-data Rival { pattern: Pattern, spoiled: Counts = Counts {} }
 
 // How many cells a whole page has, explained or not, and how many of those should have dots.
 pub data Extent { cells: Size, dotted: Size }
@@ -23,9 +19,8 @@ pub type Evidence {
   pub readonly cells: Frozen<List<Cell>>,
   pub readonly source_cells: List<Cell>,
   pub readonly extent: Extent,
-  counts: Counts,
+  pub readonly counts: Counts,
   pub readonly wrong: Frozen<List<Cell>>,
-  rivals: List<Rival> = [],
 }
   claim braille.is_in_reading_order(@cells.value)
   claim @counts.are_of(@cells.value)
@@ -122,18 +117,6 @@ fn Evidence.with_cells(self, take cells: List<Cell>) -> Evidence {
   Evidence { ..self, counts: counts_of(cells), wrong: Frozen.of(wrong), cells: Frozen.of(cells) }
 }
 
-// Keeps these faults' errors, but doesn't let them make any other of their kind look usual.
-pub fn Evidence.with_rivals(take self, patterns: [Pattern]) -> Evidence {
-  rivals = patterns.map(pattern => {
-    if pattern.is_pin() { return Rival { pattern } }
-    Rival { pattern, spoiled: counts_of(@wrong.value.filter(cell => pattern.shows_in(cell))) }
-  })
-
-  Evidence { ..self, rivals }
-}
-
-fn Evidence.has_rival(self, pattern: Pattern) -> Bool { @rivals.any(it => it.pattern == pattern) }
-
 const last_column = u8.max_value()
 
 // The cells from one line and column through another.
@@ -173,7 +156,7 @@ pub spec fn Evidence.spoiled_cells(self, pattern: Pattern) -> Int {
 }
 
 // The counts at the pattern's place. That's the whole page for a pin.
-fn Evidence.counts_at(self, pattern: Pattern) -> Counts {
+pub fn Evidence.counts_at(self, pattern: Pattern) -> Counts {
   claim result.chances_for(pattern) == @covered_cells(pattern)
   claim result.wrong_for(pattern) == @spoiled_cells(pattern)
 
@@ -185,88 +168,21 @@ fn Evidence.counts_at(self, pattern: Pattern) -> Counts {
   }
 }
 
-// The counts that a place is compared with, which include its own.
-fn Evidence.counts_around(self, place: Pattern) -> Counts {
-  var counts = @counts
-  for rival in @rivals {
-    if rival.pattern != place { counts.subtract(rival.spoiled) }
-  }
+// Of the cells that a pattern covers (`chances`), how many show it (`wrong`).
+pub data Count { chances: Int = 0, wrong: Int = 0 }
 
-  counts
-}
-
-pub fn read_pattern(pattern: Pattern, pages: [Evidence]) -> Reading {
+pub fn count_on(pages: [Evidence], pattern: Pattern) -> Count {
   claim result.chances == pages.sum(page => page.covered_cells(pattern))
   claim result.wrong == pages.sum(page => page.spoiled_cells(pattern))
 
-  var here = Counts {}, whole = Counts {}
-  for at, page in pages {
-    invariant here.chances_for(pattern) == pages[..at].sum(it => it.covered_cells(pattern))
-    invariant here.wrong_for(pattern) == pages[..at].sum(it => it.spoiled_cells(pattern))
-
-    here.add(page.counts_at(pattern))
-    if pattern.is_place() { whole.add(page.counts_around(pattern)) }
+  var count = Count {}
+  for page in pages {
+    counts = page.counts_at(pattern)
+    count.chances += counts.chances_for(pattern)
+    count.wrong += counts.wrong_for(pattern)
   }
 
-  match pattern {
-    :line(_) | :column(_) | :spot(_, _) => read_place(here, whole)
-    :missing_dot(dot) => read_pin(
-      here.dots.map(count => (count.missing, count.should_have)),
-      dot,
-      other => pages.all(page => page.has_rival(:missing_dot(other))),
-    )
-    :extra_dot(dot) => read_pin(
-      here.dots.map(count => (count.extra, count.should_lack)),
-      dot,
-      other => pages.all(page => page.has_rival(:extra_dot(other))),
-    )
-    :unexplained => Reading { chances: here.cells, wrong: here.wrong, usual: 0.0 }
-  }
-}
-
-// Reads each line, or each column, that has a wrong cell. On a page that's wrong all over, this is
-// much faster than reading them one by one.
-pub fn Evidence.read_each(
-  self,
-  number_of: fn(Cell) -> u8,
-  place_of: fn(u8) -> Pattern,
-) -> List<(Pattern, Reading)> {
-  var positions: [u8?; 256] = [none; 256], groups = List<(u8, List<Cell>)>()
-  for cell in @wrong.value {
-    number = number_of(cell)
-    if positions[number] is not none { continue }
-    positions[number] = u8(groups.size)
-    groups.push((number, []))
-  }
-
-  for cell in @cells.value {
-    if positions[number_of(cell)] is some(at) { groups[at].1.push(cell) }
-  }
-
-  groups.map(((number, cells)) => {
-    place = place_of(number)
-    (place, read_place(counts_of(cells), @counts_around(place)))
-  })
-}
-
-// The wrong cells that may have over so many times the wrong dots that are usual on this page. It's
-// a quick test, which leaves out no spot that stands out.
-pub fn Evidence.unusual_cells(self, times_usual: F64) -> List<Cell> {
-  var if_wanted = [0.0; 6], if_not = [0.0; 6]
-  for at, count in @counts.dots {
-    // One of the errors may be the cell's own.
-    if_wanted[at] = tally.rate(count.missing - 1, count.should_have) else 0.0
-    if_not[at] = tally.rate(count.extra - 1, count.should_lack) else 0.0
-  }
-
-  @wrong.value.filter(cell => {
-    var usual = 0.0
-    for at in 0..6 {
-      usual += if has_dot(cell.expected, at + 1) { if_wanted[at] } else { if_not[at] }
-    }
-
-    F64((cell.expected ^ cell.found).count_ones()) > times_usual * usual
-  })
+  count
 }
 
 pub spec fn wrong_on(page: Evidence) -> Int {

@@ -1,63 +1,39 @@
-fn page(expected: List<Text>, found: List<Text>) -> Evidence {
-  id = SheetId { embossed_at: Moment.epoch(), volume: "v1", run: "run", page: 1 }
-  Evidence(id, "tale", Frozen.of(braille.read_page(expected, found)))
+import ./samples { every_dot, leads_in }
+
+// A line with this many cells that should have dots, of which the first few are lost, and 10
+// blanks.
+fn page_losing(lost: Int, dotted: Int) -> Evidence {
+  expected = "⠇".repeat(dotted) + " ".repeat(10)
+  found = " ".repeat(lost) + "⠇".repeat(dotted - lost) + " ".repeat(10)
+  sheet = samples.short_sheet("east", "tale", 1, expected, found)
+  Evidence(sheet.id, sheet.source, sheet.cells)
 }
 
-test "a place with the page's only errors has no usual ones" {
-  smudged = page(["⠇⠇", "⠇⠇", "⠇⠇"], ["⠇⠇", "⠇⠁", "⠇⠇"])
-  expect read_pattern(Pattern.line(2), [smudged])
-    == Reading { chances: 2, wrong: 1, usual: 0.0, may_be_luck: true }
-  expect read_pattern(Pattern.column(2), [smudged])
-    == Reading { chances: 3, wrong: 1, usual: 0.0, may_be_luck: true }
-  expect read_pattern(Pattern.spot(2, 2), [smudged, smudged])
-    == Reading { chances: 2, wrong: 2, usual: 0.0 }
-  expect read_pattern(Pattern.line(4), [smudged]).chances == 0
+fn is_ruined(page: Evidence) -> Bool {
+  leads_in([page], :unexplained).view.sighted_on(0) == [:unexplained]
 }
 
-test "a dead pin accounts for a line that's full of its dot" {
-  dead = page(["⠄⠄⠄⠄", "⠇⠁⠁⠁"], ["    ", "⠃⠁⠁⠁"])
-  expect read_pattern(Pattern.line(1), [dead])
-    == Reading { chances: 4, wrong: 4, usual: 4.0, may_be_luck: true }
-  expect read_pattern(Pattern.missing_dot(3), [dead])
-    == Reading { chances: 5, wrong: 5, usual: 0.0 }
+test "a page is ruined by 6 wrong cells that are a tenth of those that should have dots" {
+  expect is_ruined(page_losing(6, 60)) and is_ruined(page_losing(7, 61))
+  expect not is_ruined(page_losing(6, 61)) and not is_ruined(page_losing(5, 5))
 }
 
-test "errors at a place that has half of a dot's cells may be luck, until there are eleven" {
-  for (cells, may_be_luck) in [(10, true), (11, false)] {
-    lost = page(["⠠".repeat(cells), "⠠".repeat(cells)], [" ".repeat(cells), "⠠".repeat(cells)])
-    expect read_pattern(Pattern.line(1), [lost]).may_be_luck == may_be_luck
-  }
+test "explained cells don't ruin a page, but still count among those that should have dots" {
+  (dotted, is_enough) = each((60, true), (61, false))
+  whole = page_losing(8, dotted)
+  cells = whole.cells.value
+  rest = Evidence(whole.id, whole.source, Frozen.of(copy cells[1..]), [cells[0]])
+    .without(cell => cell.column == 2)
+  expect is_ruined(rest) == is_enough
 }
 
-test "no pin stands out on a page that lost every dot" {
-  blank = page(["⠿⠿"], ["  "])
-  expect read_pattern(Pattern.missing_dot(3), [blank])
-    == Reading { chances: 2, wrong: 2, usual: 2.0 }
-}
-
-type Small = u8 where 1 <= it <= 3
-
-test "a reading counts the cells that its pattern covers and shows in" (
-  lines: [[(braille.Dots, braille.Dots); 3]; 3],
-  line: Small,
-  column: Small,
-  dot: braille.Dot,
-) {
-  evidence = page(
-    lines.map(cells => cells.map(cell => braille.character(cell.0)).join("")),
-    lines.map(cells => cells.map(cell => braille.character(cell.1)).join("")),
-  )
-  patterns: List<Pattern> = [
-    :line(line),
-    :column(column),
-    :spot(line, column),
-    :missing_dot(dot),
-    :extra_dot(dot),
-    :unexplained,
-  ]
-  for pattern in patterns {
-    reading = read_pattern(pattern, [evidence])
-    expect reading.chances == evidence.cells.value.count(cell => pattern.covers(cell))
-    expect reading.wrong == evidence.cells.value.count(cell => pattern.shows_in(cell))
-  }
+test "stray errors are up to 1% of all of a page's cells, unless they ruin it" {
+  (dotted_lines, wrong, is_stray) = each((6, 7, true), (6, 8, false), (1, 6, false))
+  var expected = List.filled(dotted_lines, "⠇".repeat(60) + " ".repeat(40))
+  expected.grow_to(7, " ".repeat(100))
+  var cells = braille.read_page(expected, expected)
+  for edit cell in cells[..wrong] { cell.found = 0 }
+  for edit cell in cells[600..] { cell.found = every_dot }
+  page = Evidence(page_losing(0, 0).id, "tale", Frozen.of(cells)).without(cell => cell.line == 7)
+  expect are_strays(page.wrong_cells(), page.extent) == is_stray
 }

@@ -4,30 +4,32 @@
 import ./evidence { Evidence, are_same_sheets }
 import ./pattern { Pattern }
 import ./relapse
-import ./search { Search, search_for }
+import ./search { Search }
 import ./stretch { Stretch }
+import ./view { View }
 
-// The pages as a search has to see them, given these stretches. Those of its own kind keep their
+// The pages without the errors of the known places. Those of the search's own kind keep their
 // errors, so that they're found again. Pins' errors are left to pin_errors.stet.
-pub fn allowing_for(
+pub fn without_places(
   pages: Frozen<List<Evidence>>,
-  stretches: [Stretch],
+  known: [Stretch],
   search: Search,
 ) -> Frozen<List<Evidence>> {
   claim are_same_sheets(result.value, pages.value)
 
-  own = stretches.filter(found => search_for(found.pattern) == search)
-  others =
-    stretches.filter(found => found.pattern.is_place() and search_for(found.pattern) != search)
-  if own.is_empty() and others.is_empty() { return pages }
+  others = known.filter(found => found.pattern.is_place() and not search.looks_for(found.pattern))
+  if others.is_empty() { return pages }
 
-  (rivals, places) = (shown_on(pages.value, own), shown_on(pages.value, others))
-  known = Set.of(own.map(found => found.pattern)).keys()
-  left = List.filled_by(
-    pages.value.size,
-    at => without_places(pages.value[at], places[at], known).with_rivals(rivals[at]),
-  )
-  Frozen.of(left)
+  places = shown_on(pages.value, others)
+  own = Set.of(known.map(found => found.pattern).filter(it => search.looks_for(it))).keys()
+  Frozen.of(List.filled_by(pages.value.size, at => page_without(pages.value[at], places[at], own)))
+}
+
+pub fn view_for(pages: Frozen<List<Evidence>>, known: [Stretch], search: Search) -> View {
+  claim result.search == search and are_same_sheets(result.pages.value, pages.value)
+
+  rivals = shown_on(pages.value, known.filter(found => search.looks_for(found.pattern)))
+  View(search, without_places(pages, known, search), rivals)
 }
 
 // For each page, the patterns of the stretches that take it in and show on it.
@@ -42,11 +44,11 @@ fn shown_on(pages: [Evidence], stretches: [Stretch]) -> List<List<Pattern>> {
   shown
 }
 
-// Where a line crosses a column, the cell is no evidence of either. But one of the `known` places
-// keeps all of its cells on a page that loses it.
-fn without_places(page: Evidence, places: [Pattern], known: [Pattern]) -> Evidence {
+// Where a line crosses a column, the cell is no evidence of either. But one of the search's `own`
+// places keeps all of its cells on a page that loses it.
+fn page_without(page: Evidence, places: [Pattern], own: [Pattern]) -> Evidence {
   if places.is_empty() { return page }
-  lost = known.filter(place => page.loses(place))
+  lost = own.filter(place => page.loses(place))
   page.without(cell => {
     cell.is_wrong()
       and places.any(place => place.covers(cell))

@@ -3,13 +3,13 @@
 import ./braille { Cell }
 import ./cause_id { Showing }
 import ./copies
-import ./evidence { Evidence, are_in_order, are_same_sheets, evidence_of, read_pattern }
+import ./evidence { Count, Evidence, are_in_order, are_same_sheets, count_on, evidence_of }
 import ./explanation
 import ./leads { Leads }
 import ./outcome { Outcome, Span }
 import ./pattern { Pattern }
 import ./pin_errors
-import ./reading { Reading }
+import ./reading
 import ./recurrence { Sightings }
 import ./repair { Repair }
 import ./search { Search }
@@ -19,12 +19,12 @@ import ./streak
 import ./stretch { Stretch }
 import ./window { Window }
 
-// `reading` counts the checked pages from `first_seen` through `last_seen`.
+// `count` is of the checked pages from `first_seen` through `last_seen`.
 pub type Fault {
   pub readonly id: Text,
   pub readonly machine: Text,
   pub readonly pattern: Pattern,
-  pub readonly reading: Reading,
+  pub readonly count: Count,
   pub readonly first_seen: SheetId,
   pub readonly last_seen: SheetId,
   pub readonly window: Window,
@@ -114,15 +114,19 @@ fn look_for(
 
   // Machines are judged by each other's copies, so all of their pages are needed at once.
   others = machines.map(machine => machine.others(search, round))
-  views = List.filled_by(machines.size, at => machines[at].pages_for(search, others[at]))
-  for at, pages in views {
-    leads = Leads(pages, search, others[at], views)
-    steady = join_unbroken(streak.find_streaks(leads), leads.sightings, pages.value)
+  views = List.filled_by(
+    machines.size,
+    at => explanation.view_for(machines[at].pages_for(search), others[at], search),
+  )
+  all_pages = views.map(view => view.pages)
+  for at, view in take views {
+    leads = Leads(view, others[at], all_pages)
+    steady = join_unbroken(streak.find_streaks(leads), leads.sightings, leads.pages())
     stretches = recurrence.with_sightings(steady, leads)
     machines[at].record(search, Searched { others: others[at], stretches })
   }
 
-  views
+  all_pages
 }
 
 // What a search last found, and the other stretches that it allowed for.
@@ -169,16 +173,14 @@ fn Machine.record(edit self, search: Search, take found: Searched) {
   @searches[Int(search)] = found
 }
 
-fn Machine.pages_for(self, search: Search, others: [Stretch]) -> Frozen<List<Evidence>> {
+fn Machine.pages_for(self, search: Search) -> Frozen<List<Evidence>> {
   claim are_same_sheets(result.value, @pages.value)
 
-  pages = match search {
+  match search {
     :pins => @pages
     :lines | :columns | :spots => @pinless
     :unexplained => pin_errors.without_all(@pinless, @last(:pins).stretches)
   }
-
-  explanation.allowing_for(pages, others, search)
 }
 
 fn Machine.last(self, search: Search) -> read Searched { @searches[Int(search)] }
@@ -213,7 +215,7 @@ fn Machine.faults(self, ruined: Set<SheetId>, repairs: [Repair]) -> List<Fault> 
   for search in Search.all {
     last = @last(search)
     if last.stretches.is_empty() { continue }
-    pages = @pages_for(search, last.others)
+    pages = explanation.without_places(@pages_for(search), last.others, search)
     for found in join_across_ruins(last.stretches, pages.value, ruined) {
       faults.push(fault_of(@name, found, pages.value, ruined, repairs))
     }
@@ -359,7 +361,7 @@ fn fault_of(
     id: cause_id.of_fault(machine, found.pattern, showings),
     machine,
     pattern: found.pattern,
-    reading: read_pattern(found.pattern, spanned),
+    count: count_on(spanned, found.pattern),
     first_seen: pages[found.first].id,
     last_seen: pages[found.last].id,
     window: bounds,

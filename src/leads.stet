@@ -8,11 +8,11 @@ import ./recurrence { Sightings }
 import ./relapse { Relapses }
 import ./search { Search }
 import ./stretch { Stretch }
+import ./view { View }
 
 // `confirmed` has the pattern and the position of each sighting that a clear copy confirms.
 pub type Leads {
-  pub readonly search: Search,
-  seen: Frozen<List<Evidence>>,
+  pub readonly view: View,
   pub readonly relapses: Relapses,
   pub readonly sightings: Sightings,
   confirmed: Set<(Pattern, Size)>,
@@ -20,26 +20,23 @@ pub type Leads {
 
 // `known` has what the searches have found so far, and `all_pages` has every machine's pages as
 // this search sees them.
-pub fn Leads.new(
-  pages: Frozen<List<Evidence>>,
-  search: Search,
-  known: [Stretch],
-  all_pages: [Frozen<List<Evidence>>],
-) -> Leads {
-  relapses = relapse.find_relapses(pages.value, known, search)
-  sightings = recurrence.find_sightings(pages.value, search, relapses)
+pub fn Leads.new(take view: View, known: [Stretch], all_pages: [Frozen<List<Evidence>>]) -> Leads {
+  relapses = relapse.find_relapses(view, known)
+  sightings = recurrence.find_sightings(view, relapses)
 
   // Where one page is enough, copies make no difference.
-  confirmed = if search.least_pages == 1 {
+  confirmed = if view.search.least_pages == 1 {
     Set<(Pattern, Size)>()
   } else {
-    copies.confirmed_sightings(sightings, pages.value, all_pages)
+    copies.confirmed_sightings(sightings, view.pages.value, all_pages)
   }
 
-  Leads { search, seen: pages, relapses, sightings, confirmed }
+  Leads { view, relapses, sightings, confirmed }
 }
 
-pub fn Leads.pages(self) -> [Evidence] { @seen.value }
+pub fn Leads.pages(self) -> [Evidence] { @view.pages.value }
+
+pub fn Leads.search(self) -> Search { @view.search }
 
 // Whether the pattern shows on enough of these pages to be a fault. Copies of one page count once,
 // since they'd repeat a source mistake that no second machine has made yet. But each confirmed
@@ -54,7 +51,7 @@ pub fn Leads.is_on_enough_pages(self, pattern: Pattern, positions: [Size]) -> Bo
   pages = @pages()
   var text_pages = Set<(Text, Int)>(), confirmed_pages = Set<(Text, Int)>(), repeats: Size = 0
   for next, at in positions {
-    invariant text_pages.size < @search.least_pages
+    invariant text_pages.size < @search().least_pages
     invariant every done in positions[..next] {
       done < pages.size
         and if pages[done].shows(pattern) {
@@ -66,7 +63,7 @@ pub fn Leads.is_on_enough_pages(self, pattern: Pattern, positions: [Size]) -> Bo
     if not page.shows(pattern) { continue }
     _ = text_pages.add(page.text_page())
     if @confirmed.has((pattern, at)) and not confirmed_pages.add(page.text_page()) { repeats += 1 }
-    if text_pages.size + repeats >= @search.least_pages { return true }
+    if text_pages.size + repeats >= @search().least_pages { return true }
   }
 
   false

@@ -2,7 +2,7 @@
 // also wrong in another dot is still evidence of something else.
 
 import ./braille { Cell, Dot, Dots, has_dot }
-import ./evidence { Evidence, are_same_sheets, read_pattern }
+import ./evidence { Evidence, are_same_sheets, count_on }
 import ./pattern { Pattern }
 import ./reading { are_unusual, at_rate_elsewhere }
 import ./search
@@ -48,8 +48,8 @@ pub fn widened(found: Stretch, pages: [Evidence]) -> Stretch {
 }
 
 fn is_mostly_wrong(pin: Pattern, pages: [Evidence]) -> Bool {
-  reading = read_pattern(pin, pages)
-  2 * reading.wrong > reading.chances
+  count = count_on(pages, pin)
+  2 * count.wrong > count.chances
 }
 
 // The pages without these pins' errors.
@@ -180,8 +180,8 @@ fn mark_crowds(found: Stretch, pages: [Evidence], edit failing: List<FailingPins
   }
 
   (pin, end) = (found.pattern, found.last + 1)
-  reading = read_pattern(pin, pages[found.first..end])
-  if reading.wrong == reading.chances { return }  // A dead pin crowds no place.
+  count = count_on(pages[found.first..end], pin)
+  if count.wrong == count.chances { return }  // A dead pin crowds no place.
   places = crowded_places(pin, pages[found.first..end], failing[found.first..end])
   if places.is_empty() { return }
 

@@ -4,12 +4,13 @@
 
 part recurrence_rule
 
-import ./evidence { Evidence, read_pattern }
+import ./evidence { Evidence }
 import ./leads { Leads, are_three_pages }
 import ./pattern { Pattern }
 import ./relapse { Relapses }
-import ./search { Search }
+import ./search
 import ./stretch { Stretch }
+import ./view { View }
 
 // Sightings count together if at most this many pages that could have shown the fault lie between.
 pub const max_gap = 200
@@ -69,21 +70,21 @@ fn find_signs(streaks: [Stretch], sightings: Sightings) -> List<Signs> {
 // Each pattern's sightings, in order. Each is a stretch of one page.
 pub type Sightings = Map<Pattern, List<Stretch>>
 
-pub fn find_sightings(pages: [Evidence], search: Search, relapses: Relapses) -> Sightings {
-  claim every at, page in pages {
-    every pattern in search.sighted_on(page) + relapses.on(at) {
+pub fn find_sightings(view: View, relapses: Relapses) -> Sightings {
+  claim every at in 0..view.pages.value.size {
+    every pattern in view.sighted_on(at) + relapses.on(at) {
       result.get(pattern) is some(alike) and any sighting in alike { sighting.first == at }
     }
   }
 
   var sightings = Map<Pattern, List<Stretch>>()
-  bare = bare_sightings(pages, search, relapses)
+  bare = bare_sightings(view, relapses)
   for pattern, alike in bare {
     invariant every done, was in bare {
       _rest.has(done) or (sightings.get(done) is some(now) and are_on_same_pages(now, was))
     }
 
-    sightings[pattern] = with_usual_gaps(alike, pages)
+    sightings[pattern] = with_usual_gaps(alike, view.pages.value)
   }
 
   sightings
@@ -94,16 +95,16 @@ spec fn are_on_same_pages(these: [Stretch], those: [Stretch]) -> Bool {
 }
 
 // These have no usual gaps yet.
-fn bare_sightings(pages: [Evidence], search: Search, relapses: Relapses) -> Sightings {
-  claim every at, page in pages {
-    every pattern in search.sighted_on(page) + relapses.on(at) {
+fn bare_sightings(view: View, relapses: Relapses) -> Sightings {
+  claim every at in 0..view.pages.value.size {
+    every pattern in view.sighted_on(at) + relapses.on(at) {
       result.get(pattern) is some(alike) and alike.has(Stretch { pattern, first: at, last: at })
     }
   }
 
   var sightings = Map<Pattern, List<Stretch>>()
-  for at, page in pages {
-    for pattern in search.sighted_on(page) + relapses.on(at) {
+  for at in 0..view.pages.value.size {
+    for pattern in view.sighted_on(at) + relapses.on(at) {
       sightings.get_or_insert(pattern, []).push(Stretch { pattern, first: at, last: at })
     }
   }
@@ -197,7 +198,7 @@ fn Signs.faults(self, leads: Leads) -> List<Stretch> {
     sighting.is_in_one_of(pools) and every pool in pools {
       if pool.takes_in(sighting) and @is_trusted(at, @judge(pools, leads).faults, leads) {
         result.has(pool)
-          or (leads.search is not :unexplained and not stands_out_overall(pool, leads))
+          or (leads.search() is not :unexplained and not stands_out_overall(pool, leads))
       }
     }
   }
@@ -236,7 +237,7 @@ fn Signs.split_off(self, verdict: Verdict, stretches: [Stretch], leads: Leads) -
     }
   }
 
-  if leads.search is :pins or verdict.rejected.is_empty() { return [] }
+  if leads.search() is :pins or verdict.rejected.is_empty() { return [] }
   trusted = @trusted_sightings(verdict.faults, leads)
   var faults = List<Stretch>()
   for next, pool in verdict.rejected {
@@ -312,7 +313,7 @@ fn Signs.trusted_sightings(self, faults: [Stretch], leads: Leads) -> Set<Size> {
 
     together = @sightings[group.start..group.end]
     is_trusted = together.any(it => reported.has(it.first))
-      or (leads.search is :unexplained and are_on_enough_pages(together, leads))
+      or (leads.search() is :unexplained and are_on_enough_pages(together, leads))
     prove if @gives_reason(group.start, group.end, faults, leads) { is_trusted }
     if is_trusted { trusted.add_all(positions_of(together)) }
   }
@@ -573,21 +574,18 @@ fn is_split(earlier: Stretch, later: Stretch, pages: [Evidence]) -> Bool {
 // first without those that are bad there and all over, and failing that, without all with ruinous
 // errors.
 fn stands_out_overall(stretch: Stretch, leads: Leads) -> Bool {
-  claim if leads.search is :unexplained { result }
+  claim if leads.search() is :unexplained { result }
 
-  (place, pages, search) = (stretch.pattern, leads.pages(), leads.search)
-  if search is :pins | :unexplained { return true }
-  spanned = stretch.positions()
-  legible = spanned.filter(at => {
-    not (pages[at].shows(place) and search.is_bad_all_over(read_pattern(place, [pages[at]])))
-  })
-
-  if read_pattern(place, legible.map(at => pages[at])).is_significant() { return true }
+  if leads.search() is :pins | :unexplained { return true }
+  view = leads.view
+  (place, spanned) = (stretch.pattern, stretch.positions())
+  legible = spanned.filter(at => not view.is_bad_all_over(at, place))
+  if view.read(place, legible).is_significant() { return true }
 
   // What's left then needs enough sightings of its own, or pages that lose a few lines at random
   // would be blamed on each of those.
-  intact = spanned.filter(at => not pages[at].has_ruinous_errors())
+  intact = spanned.filter(at => not leads.pages()[at].has_ruinous_errors())
   intact.size < spanned.size
-    and read_pattern(place, intact.map(at => pages[at])).is_significant()
-    and leads.is_on_enough_pages(place, intact.filter(at => search.stands_out_on(pages[at], place)))
+    and view.read(place, intact).is_significant()
+    and leads.is_on_enough_pages(place, intact.filter(at => view.stands_out_on(at, place)))
 }

@@ -27,7 +27,7 @@ spec fn are_groups_of(groups: [Group], sightings: [Stretch], pages: [Evidence]) 
 
 // Rule 8: whether the sighting at this index is never too few, given these faults.
 spec fn Signs.is_trusted(self, at: Int, faults: [Stretch], leads: Leads) -> Bool {
-  leads.search is not :pins and any start in 0..at + 1 {
+  leads.search() is not :pins and any start in 0..at + 1 {
     any end in at + 1..@sightings.size + 1 {
       count_together(@sightings, start, end, leads.pages())
         and @gives_reason(start, end, faults, leads)
@@ -40,7 +40,7 @@ spec fn Signs.is_trusted(self, at: Int, faults: [Stretch], leads: Leads) -> Bool
 spec fn Signs.gives_reason(self, start: Int, end: Int, faults: [Stretch], leads: Leads) -> Bool {
   0 <= start <= end <= @sightings.size
     and ((any at in start..end { @sightings[at].is_in_one_of(faults) })
-      or (leads.search is :unexplained
+      or (leads.search() is :unexplained
         and are_on_three_pages(@sightings, start, end, leads.pages())))
 }
 

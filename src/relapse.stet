@@ -1,11 +1,12 @@
 // A bad page can't tell which fault spoiled it. So once a line or a column is a cause, a page that
 // loses it again is a sighting, however much else is wrong there.
 
-import ./evidence { Evidence }
+import ./evidence
 import ./pattern { Pattern }
 import ./recurrence { max_gap }
-import ./search { Search, search_for }
+import ./search
 import ./stretch { Stretch }
+import ./view { View }
 
 // The places that one machine's pages lose again, where that doesn't stand out by itself.
 pub type Relapses { by_page: Map<Size, List<Pattern>> = Map() }
@@ -17,19 +18,19 @@ pub fn Relapses.has_any_in(self, stretch: Stretch) -> Bool {
 }
 
 // `known` has what the searches have found so far.
-pub fn find_relapses(pages: [Evidence], known: [Stretch], search: Search) -> Relapses {
+pub fn find_relapses(view: View, known: [Stretch]) -> Relapses {
   var relapses = Relapses {}
-  if search is not :lines | :columns { return relapses }
+  if view.search is not :lines | :columns { return relapses }
 
   by_place =
-    known.filter(cause => search_for(cause.pattern) == search).group_by(cause => cause.pattern)
+    known.filter(cause => view.search.looks_for(cause.pattern)).group_by(cause => cause.pattern)
   for place, causes in by_place {
-    var is_in_cause = List.filled(pages.size, false)
+    var is_in_cause = List.filled(view.pages.value.size, false)
     for cause in causes {
       for at in cause.first..cause.last + 1 { is_in_cause[at] = true }
     }
 
-    for at in relapses_at(place, is_in_cause, pages, search) {
+    for at in relapses_at(place, is_in_cause, view) {
       relapses.by_page.get_or_insert(at, []).push(place)
     }
   }
@@ -44,34 +45,30 @@ spec fn leads_to(
   place: Pattern,
   is_in_cause: [Bool],
   relapses: [Size],
-  pages: [Evidence],
-  search: Search,
+  view: View,
 ) -> Bool {
+  pages = view.pages.value
   earlier < later <= pages.size
     and earlier < is_in_cause.size
-    and (relapses.has(earlier)
-      or (is_in_cause[earlier] and search.stands_out_on(pages[earlier], place)))
+    and (relapses.has(earlier) or (is_in_cause[earlier] and view.stands_out_on(earlier, place)))
     and pages[earlier + 1..later].count(page => page.could_show(place)) <= 200
 }
 
-fn relapses_at(
-  place: Pattern,
-  is_in_cause: [Bool],
-  pages: [Evidence],
-  search: Search,
-) -> List<Size> {
+fn relapses_at(place: Pattern, is_in_cause: [Bool], view: View) -> List<Size> {
   // Rule 10: it's a sighting one way or the other, if it's near one that's part of a cause.
-  claim every at in 0..pages.size {
+  claim every at, page in view.pages.value {
     every earlier in 0..at {
-      if leads_to(earlier, at, place, is_in_cause, result, pages, search)
-          and pages[at].loses(place) {
-        search.stands_out_on(pages[at], place) or result.has(at)
+      if leads_to(earlier, at, place, is_in_cause, result, view) and page.loses(place) {
+        view.stands_out_on(at, place) or result.has(at)
       }
     }
   }
 
-  claim every at in result { at < pages.size and pages[at].loses(place) }
+  claim every at in result {
+    at < view.pages.value.size and view.pages.value[at].loses(place)
+  }
 
+  pages = view.pages.value
   var relapses = List<Size>()
 
   // The pages since the last sighting that counts together with a cause's, while there's one near.
@@ -79,13 +76,13 @@ fn relapses_at(
   for at, page in pages {
     invariant every done in relapses { done < at and pages[done].loses(place) }
     invariant every earlier in 0..at {
-      if leads_to(earlier, at, place, is_in_cause, relapses, pages, search) {
+      if leads_to(earlier, at, place, is_in_cause, relapses, view) {
         gap is some(between) and between <= pages[earlier + 1..at].count(it => it.could_show(place))
       }
     }
 
     if gap is none and not is_in_cause[at] { continue }
-    if search.stands_out_on(page, place) {
+    if view.stands_out_on(at, place) {
       gap = 0
     } else if gap is not none and page.loses(place) {
       relapses.push(at)

@@ -3,6 +3,7 @@
 import random
 import ./braille { Cell, Dots }
 import ./evidence { Evidence }
+import ./explanation
 import ./fault { Fault }
 import ./leads { Leads }
 import ./pattern { Pattern }
@@ -21,7 +22,7 @@ pub fn find_faults(sheets: [Sheet], repairs: [Repair] = []) -> List<Fault> {
 
 // What a search starts from, when it knows of no fault and no copy.
 pub fn leads_in(pages: [Evidence], search: Search) -> Leads {
-  Leads(Frozen.of(copy pages), search, [], [])
+  Leads(explanation.view_for(Frozen.of(copy pages), [], search), [], [])
 }
 
 // East's faults of this pattern.

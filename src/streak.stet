@@ -1,7 +1,7 @@
 // A streak is a stretch that's found by reading page after page, for as long as a pattern keeps
 // showing. README.md gives the same thresholds in a user's words.
 
-import ./evidence { Evidence, read_pattern }
+import ./evidence { Evidence }
 import ./leads { Leads }
 import ./pattern { Pattern }
 import ./reading { Reading, least_wrong_cells }
@@ -13,18 +13,18 @@ const quiet_pages = 10
 
 // The streaks of any one pattern are in the order that their pages were embossed.
 pub fn find_streaks(leads: Leads) -> List<Stretch> {
-  (pages, search) = (leads.pages(), leads.search)
+  view = leads.view
   var open = Map<Pattern, OpenStreak>(), ended = List<Stretch>()
-  for at, page in pages {
+  for at in 0..leads.pages().size {
     lost_again = leads.relapses.on(at)
-    for pattern in search.suspects(page) + lost_again {
+    for pattern in view.suspects_on(at) + lost_again {
       _ = open.get_or_insert(pattern, OpenStreak { first: at })
     }
 
     for pattern in open.keys() {
       edit streak = open.get(pattern) else panic("that's one of its keys")
-      reading = read_pattern(pattern, pages[at..at + 1])
-      if streak.goes_on(at, reading, lost_again.has(pattern), search) { continue }
+      reading = view.read(pattern, [at])
+      if streak.goes_on(at, reading, lost_again.has(pattern), view.search) { continue }
       if streak.finished(pattern, leads) is some(found) { ended.push(found) }
       _ = open.swap_remove(pattern)
     }
@@ -61,9 +61,11 @@ fn OpenStreak.goes_on(
 fn OpenStreak.finished(self, pattern: Pattern, leads: Leads) -> Stretch? {
   found = Stretch { pattern, first: @first, last: try @last }
   spanned = leads.pages()[found.first..found.last + 1]
-  if spanned.size < leads.search.least_pages { return none }
-  is_fault = (leads.relapses.has_any_in(found) or read_pattern(pattern, spanned).is_significant())
-    and leads.is_on_enough_pages(pattern, found.positions())
+  if spanned.size < leads.search().least_pages { return none }
+  positions = found.positions()
+  is_fault = (leads.relapses.has_any_in(found)
+      or leads.view.read(pattern, positions).is_significant())
+    and leads.is_on_enough_pages(pattern, positions)
     and is_in_enough_cells(pattern, spanned)
   if is_fault { found } else { none }
 }

@@ -4,7 +4,7 @@
 part window_rule, window_proofs
 
 import ./damage { Damage }
-import ./evidence { Evidence, are_in_order, read_pattern }
+import ./evidence { Evidence, are_in_order, count_on }
 import ./pattern
 import ./sheet { SheetId }
 import ./stretch { Stretch }
@@ -260,10 +260,10 @@ fn Doubt.new(stretch: Stretch, spanned: [Evidence]) -> Doubt {
     invariant pages.spoiled == spanned[..at].count(page => spoiled_cells(page, stretch) > 0)
     invariant cells.chances == spanned[..at].sum(page => damage.chances_on(page, stretch, spanned))
 
-    reading = read_pattern(stretch.pattern, spanned[at..at + 1])
-    spoiled = if stretch.shows_on(spanned[at]) { reading.wrong } else { 0 }
+    count = count_on(spanned[at..at + 1], stretch.pattern)
+    spoiled = if stretch.shows_on(spanned[at]) { count.wrong } else { 0 }
     if spoiled > 0 { pages.spoiled += 1 }
-    if reading.chances > 0 { pages.chances += 1 }
+    if count.chances > 0 { pages.chances += 1 }
     cells.spoiled += spoiled
     cells.chances += seen.count_chances(spanned[at])
   }
