@@ -5,11 +5,12 @@
 import ./damage { Damage }
 import ./evidence { Evidence }
 import ./pattern { Pattern }
-import ./recurrence { Sightings }
+import ./recurrence
+import ./sighting { Sighting, Sightings }
 import ./stretch { Stretch }
 
 // One machine's sightings of one fault, on copies of one page.
-data Repeat { sightings: List<Stretch>, damage: Damage, has_clear_copy: Bool = false }
+data Repeat { sightings: List<Sighting>, damage: Damage, has_clear_copy: Bool = false }
 
 // The sightings that are on several copies of a page, where any machine's copy is clear of the
 // fault. They're of `pages`, and `all_pages` has every machine's.
@@ -32,19 +33,23 @@ pub fn confirmed_sightings(
 
   confirmed = repeats.values()
     .flat_map(alike => alike.filter(it => it.has_clear_copy).flat_map(it => it.sightings))
-  Set.of(confirmed.map(sighting => (sighting.pattern, sighting.first)))
+  Set.of(confirmed.map(sighting => (sighting.pattern, sighting.at)))
 }
 
 fn repeats_by_text(sightings: Sightings, pages: [Evidence]) -> Map<(Text, Int), List<Repeat>> {
   var repeats = Map<(Text, Int), List<Repeat>>()
   for _, alike in sightings {
-    groups = alike.group_by(it => pages[it.first].text_page())
+    groups = alike.group_by(it => pages[it.at].text_page())
     for text_page, repeated in groups {
       if repeated.size == 1 { continue }
 
       // A copy with stray errors is clear of ruined pages, even of those that don't come and go.
-      fault = Stretch { ..repeated[0], ignores_strays: repeated[0].pattern is :unexplained }
-      damage = Damage(fault, repeated.map(it => pages[it.first]))
+      stretch = Stretch {
+        ..repeated[0].as_stretch(),
+        ignores_strays: repeated[0].pattern is :unexplained,
+      }
+
+      damage = Damage(stretch, repeated.map(it => pages[it.at]))
       repeats.get_or_insert(text_page, []).push(Repeat { sightings: repeated, damage })
     }
   }

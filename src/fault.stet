@@ -10,13 +10,14 @@ import ./outcome { Outcome, Span }
 import ./pattern { Pattern }
 import ./pin_errors
 import ./reading
-import ./recurrence { Sightings }
+import ./recurrence
 import ./repair { Repair }
 import ./search { Search }
 import ./sheet { Sheet, SheetId }
+import ./sighting { Sighting, Sightings }
 import ./source { SourceMistakes }
 import ./streak
-import ./stretch { Stretch }
+import ./stretch { Stretch, are_rising }
 import ./window { Window }
 
 // `count` is of the checked pages from `first_seen` through `last_seen`.
@@ -224,7 +225,7 @@ fn Machine.faults(self, ruined: Set<SheetId>, repairs: [Repair]) -> List<Fault> 
   faults
 }
 
-type InPageOrder = List<Stretch> where recurrence.are_in_page_order(it)
+type InPageOrder = List<Sighting> where are_rising(it, sighting => sighting.at)
 
 // Two stretches of a pattern are one fault unless the machine was shown to be clear in between.
 // Stray errors don't spoil that if a sighting in either, or between them, ignores those.
@@ -241,7 +242,7 @@ fn join_unbroken(stretches: [Stretch], sightings: Sightings, pages: [Evidence]) 
 
     // allow(slow-guard): it runs once for each pattern, on a list that was just filtered.
     lenient: InPageOrder =
-      (sightings.get(pattern) else []).filter(sighting => sighting.ignores_strays)
+      (sightings.get(pattern) else []).filter(sighting => sighting.ignores_strays())
     var current = alike[0]
     for at, next in alike[1..] {
       invariant current.pattern == pattern
@@ -249,7 +250,7 @@ fn join_unbroken(stretches: [Stretch], sightings: Sightings, pages: [Evidence]) 
         and every i in 0..earlier.size { joined[i] == earlier[i] }
       invariant every i in 0..at + 1 { current.takes_in(alike[i]) or alike[i].is_in_one_of(joined) }
 
-      ignores_strays = not recurrence.beginning_in(current.joined(next), lenient).is_empty()
+      ignores_strays = not current.joined(next).select(lenient, it => it.at).is_empty()
       if is_clear_between(current, Stretch { ..next, ignores_strays }, pages) {
         joined.push(current)
         current = next

@@ -4,9 +4,10 @@
 import ./copies
 import ./evidence { Evidence }
 import ./pattern { Pattern }
-import ./recurrence { Sightings }
+import ./recurrence
 import ./relapse { Relapses }
 import ./search { Search }
+import ./sighting { Sightings }
 import ./stretch { Stretch }
 import ./view { View }
 
@@ -22,7 +23,7 @@ pub type Leads {
 // this search sees them.
 pub fn Leads.new(take view: View, known: [Stretch], all_pages: [Frozen<List<Evidence>>]) -> Leads {
   relapses = relapse.find_relapses(view, known)
-  sightings = recurrence.find_sightings(view, relapses)
+  sightings = sighting.find_sightings(view, relapses)
 
   // Where one page is enough, copies make no difference.
   confirmed = if view.search.least_pages == 1 {

@@ -1,6 +1,5 @@
-// Faults that come and go. A sighting is a page where a line, a column or a pin stands out by
-// itself, or that's a relapse, or ruined. Sightings count together across far more clear pages than
-// would end a streak. README.md gives the rule in a user's words.
+// Which stretches of a machine's pages are the work of a fault that comes and goes, to judge by
+// their streaks and sightings. README.md gives the rule in a user's words.
 
 part recurrence_rule
 
@@ -9,11 +8,9 @@ import ./leads { Leads, are_three_pages }
 import ./pattern { Pattern }
 import ./relapse { Relapses }
 import ./search
-import ./stretch { Stretch }
+import ./sighting { Group, Sighting, Sightings, are_groups_of, count_together, groups_of, max_gap }
+import ./stretch { Stretch, are_rising }
 import ./view { View }
-
-// Sightings count together if at most this many pages that could have shown the fault lie between.
-pub const max_gap = 200
 
 // Extends and joins the streaks by their sightings, and adds the faults that only sightings show.
 // The streaks of any one pattern have to be in order.
@@ -67,115 +64,16 @@ fn find_signs(streaks: [Stretch], sightings: Sightings) -> List<Signs> {
   })
 }
 
-// Each pattern's sightings, in order. Each is a stretch of one page.
-pub type Sightings = Map<Pattern, List<Stretch>>
-
-pub fn find_sightings(view: View, relapses: Relapses) -> Sightings {
-  claim every at in 0..view.pages.value.size {
-    every pattern in view.sighted_on(at) + relapses.on(at) {
-      result.get(pattern) is some(alike) and any sighting in alike { sighting.first == at }
-    }
-  }
-
-  var sightings = Map<Pattern, List<Stretch>>()
-  bare = bare_sightings(view, relapses)
-  for pattern, alike in bare {
-    invariant every done, was in bare {
-      _rest.has(done) or (sightings.get(done) is some(now) and are_on_same_pages(now, was))
-    }
-
-    sightings[pattern] = with_usual_gaps(alike, view.pages.value)
-  }
-
-  sightings
-}
-
-spec fn are_on_same_pages(these: [Stretch], those: [Stretch]) -> Bool {
-  these.size == those.size and every at, part in those { these[at].first == part.first }
-}
-
-// These have no usual gaps yet.
-fn bare_sightings(view: View, relapses: Relapses) -> Sightings {
-  claim every at in 0..view.pages.value.size {
-    every pattern in view.sighted_on(at) + relapses.on(at) {
-      result.get(pattern) is some(alike) and alike.has(Stretch { pattern, first: at, last: at })
-    }
-  }
-
-  var sightings = Map<Pattern, List<Stretch>>()
-  for at in 0..view.pages.value.size {
-    for pattern in view.sighted_on(at) + relapses.on(at) {
-      sightings.get_or_insert(pattern, []).push(Stretch { pattern, first: at, last: at })
-    }
-  }
-
-  sightings
-}
-
-// Gives each sighting the median gap of those that it counts together with.
-fn with_usual_gaps(take sightings: List<Stretch>, pages: [Evidence]) -> List<Stretch> {
-  claim result.size == (old sightings).size and every at, sighting in result {
-    sighting.takes_in((old sightings)[at]) and (old sightings)[at].takes_in(sighting)
-  }
-
-  gaps =
-    List.filled_by(sightings.size - 1, at => gap_between(sightings[at], sightings[at + 1], pages))
-  var start = 0
-  for together in gaps.split_where(gap => gap > max_gap) {
-    end = start + together.size + 1
-    usual_gap = if together.is_empty() { 0 } else { together.sorted()[together.size / 2] }
-    for edit sighting in sightings[start..end] {
-      sighting.usual_gap = usual_gap
-      sighting.ignores_strays = sighting.pattern is :unexplained and usual_gap > 0
-    }
-
-    start = end
-  }
-
-  sightings
-}
-
-// The sightings from `start` up to `end` in their list.
-data Group { start: Size, end: Size }
-
-// Splits the sightings into those that count together.
-fn groups_of(sightings: [Stretch], pages: [Evidence]) -> List<Group> {
-  claim are_groups_of(result, sightings, pages)
-
-  var groups = List<Group>(), first: Size = 0
-  for next in 1..sightings.size {
-    invariant first < next
-      and (first == 0 or not are_near(sightings[first - 1], sightings[first], pages))
-
-    if gap_between(sightings[next - 1], sightings[next], pages) > max_gap {
-      groups.push(Group { start: first, end: next })
-      first = next
-    }
-  }
-
-  groups.push(Group { start: first, end: sightings.size })
-  groups
-}
-
-fn gap_between(earlier: Stretch, later: Stretch, pages: [Evidence]) -> Size {
-  pages[earlier.last + 1..later.first].count(page => page.could_show(later.pattern))
-}
-
 // What's known of one pattern on one machine.
-data Signs { pattern: Pattern, streaks: List<Stretch>, sightings: List<Stretch> }
-  where are_rising(streaks, pattern) and are_rising(sightings, pattern)
+data Signs { pattern: Pattern, streaks: List<Stretch>, sightings: List<Sighting> }
+  where streaks.all(it => it.pattern == pattern)
+    and sightings.all(it => it.pattern == pattern)
+    and are_rising(streaks, it => it.first)
+    and are_rising(sightings, it => it.at)
 
-fn are_rising(parts: [Stretch], pattern: Pattern) -> Bool {
-  parts.all(part => part.pattern == pattern) and are_in_page_order(parts)
-}
-
-pub fn are_in_page_order(parts: [Stretch]) -> Bool {
-  every at in 1..parts.size { parts[at - 1].first <= parts[at].first }
-}
-
-spec fn Signs.are_too_weak_for(self, sighting: Stretch, leads: Leads) -> Bool {
+spec fn Signs.are_too_weak_for(self, sighting: Sighting, leads: Leads) -> Bool {
   any pool in @pool_scant(@stretches(leads.pages()), leads) {
-    pool.takes_in(sighting) and not @inside(pool).make_a_fault(pool, leads)
+    sighting.is_in(pool) and not @inside(pool).make_a_fault(pool, leads)
   }
 }
 
@@ -196,7 +94,7 @@ fn Signs.faults(self, leads: Leads) -> List<Stretch> {
   claim every at, sighting in @sightings {
     pools = @pool_scant(@stretches(leads.pages()), leads)
     sighting.is_in_one_of(pools) and every pool in pools {
-      if pool.takes_in(sighting) and @is_trusted(at, @judge(pools, leads).faults, leads) {
+      if sighting.is_in(pool) and @is_trusted(at, @judge(pools, leads).faults, leads) {
         result.has(pool)
           or (leads.search() is not :unexplained and not stands_out_overall(pool, leads))
       }
@@ -210,7 +108,7 @@ fn Signs.faults(self, leads: Leads) -> List<Stretch> {
   split_off = @split_off(verdict, stretches, leads)
   prove every at, sighting in @sightings {
     every pool in pools {
-      if pool.takes_in(sighting) and @is_trusted(at, verdict.faults, leads) {
+      if sighting.is_in(pool) and @is_trusted(at, verdict.faults, leads) {
         verdict.faults.has(pool) or split_off.has(pool) or not stands_out_overall(pool, leads)
       }
     }
@@ -228,10 +126,10 @@ fn in_order(these: [Stretch], those: [Stretch]) -> List<Stretch> {
 
 // The faults that are made of rejected sightings, because those are trusted.
 fn Signs.split_off(self, verdict: Verdict, stretches: [Stretch], leads: Leads) -> List<Stretch> {
-  proved require are_in_page_order(stretches)
+  proved require are_rising(stretches, it => it.first)
   claim every at, sighting in @sightings {
     every pool in verdict.rejected {
-      if pool.takes_in(sighting) and @is_trusted(at, verdict.faults, leads) {
+      if sighting.is_in(pool) and @is_trusted(at, verdict.faults, leads) {
         result.has(pool) or not stands_out_overall(pool, leads)
       }
     }
@@ -243,13 +141,13 @@ fn Signs.split_off(self, verdict: Verdict, stretches: [Stretch], leads: Leads) -
   for next, pool in verdict.rejected {
     invariant every done in verdict.rejected[..next] {
       every sighting in @sightings {
-        if done.takes_in(sighting) and trusted.has(sighting.first) {
+        if sighting.is_in(done) and trusted.has(sighting.at) {
           faults.has(done) or not stands_out_overall(done, leads)
         }
       }
     }
 
-    if @inside(pool).sightings.any(it => trusted.has(it.first)) {
+    if @inside(pool).sightings.any(it => trusted.has(it.at)) {
       faults.append(parts_that_stand_out(pool, stretches, leads))
     }
   }
@@ -295,7 +193,7 @@ fn Signs.judge(self, stretches: [Stretch], leads: Leads) -> Verdict {
 // part of a fault. Three ruined pages are enough too, even if a slighter fault comes between them.
 fn Signs.trusted_sightings(self, faults: [Stretch], leads: Leads) -> Set<Size> {
   claim every at, sighting in @sightings {
-    if @is_trusted(at, faults, leads) { result.has(sighting.first) }
+    if @is_trusted(at, faults, leads) { result.has(sighting.at) }
   }
 
   reported = @positions_in(faults)
@@ -306,13 +204,13 @@ fn Signs.trusted_sightings(self, faults: [Stretch], leads: Leads) -> Set<Size> {
       every at in done.start..done.end {
         at < @sightings.size
           and if @gives_reason(done.start, done.end, faults, leads) {
-            trusted.has(@sightings[at].first)
+            trusted.has(@sightings[at].at)
           }
       }
     }
 
     together = @sightings[group.start..group.end]
-    is_trusted = together.any(it => reported.has(it.first))
+    is_trusted = together.any(it => reported.has(it.at))
       or (leads.search() is :unexplained and are_on_enough_pages(together, leads))
     prove if @gives_reason(group.start, group.end, faults, leads) { is_trusted }
     if is_trusted { trusted.add_all(positions_of(together)) }
@@ -333,40 +231,41 @@ fn Signs.trusted_sightings(self, faults: [Stretch], leads: Leads) -> Set<Size> {
 
 fn Signs.positions_in(self, faults: [Stretch]) -> Set<Size> {
   claim every sighting in @sightings {
-    if sighting.is_in_one_of(faults) { result.has(sighting.first) }
+    if sighting.is_in_one_of(faults) { result.has(sighting.at) }
   }
 
   var positions = Set<Size>()
   for fault in faults {
-    positions.add_all(positions_of(beginning_in(fault, @sightings)))
+    positions.add_all(positions_of(fault.select(@sightings, it => it.at)))
   }
 
   positions
 }
 
-fn positions_of(sightings: [Stretch]) -> Set<Size> {
-  claim every sighting in sightings { result.has(sighting.first) }
+fn positions_of(sightings: [Sighting]) -> Set<Size> {
+  claim every sighting in sightings { result.has(sighting.at) }
 
-  Set.of(sightings.map(sighting => sighting.first))
+  Set.of(sightings.map(sighting => sighting.at))
 }
 
 // Stray errors can drown a long pool, and then its stretches are judged apart. Otherwise a second
 // sighting would hide the first.
 fn parts_that_stand_out(pool: Stretch, stretches: [Stretch], leads: Leads) -> List<Stretch> {
-  proved require are_in_page_order(stretches)
+  proved require are_rising(stretches, it => it.first)
   claim result.has(pool) or not stands_out_overall(pool, leads)
 
   if stands_out_overall(pool, leads) { return [pool] }
-  beginning_in(pool, stretches).filter(stretch => stands_out_overall(stretch, leads))
+  pool.select(stretches, it => it.first).filter(stretch => stands_out_overall(stretch, leads))
 }
 
 // The streaks and sightings, joined into the stretches that may each be one fault.
 fn Signs.stretches(self, pages: [Evidence]) -> List<Stretch> {
   claim every found in @streaks { found.is_in_one_of(result) }
   claim every sighting in @sightings { sighting.is_in_one_of(result) }
-  claim are_in_page_order(result) and every stretch in result { stretch.pattern == @pattern }
+  claim are_rising(result, it => it.first)
+    and every stretch in result { stretch.pattern == @pattern }
 
-  join_unsplit(in_order(@streaks, @sightings), pages)
+  join_unsplit(in_order(@streaks, @sightings.map(it => it.as_stretch())), pages)
 }
 
 // A relapse is of a cause that's known already, so it needs no other sightings, and nothing can
@@ -380,13 +279,12 @@ fn Signs.are_enough(self, leads: Leads) -> Bool {
   not @streaks.is_empty() or are_on_enough_pages(@sightings, leads)
 }
 
-fn are_on_enough_pages(sightings: [Stretch], leads: Leads) -> Bool {
+fn are_on_enough_pages(sightings: [Sighting], leads: Leads) -> Bool {
   claim result
     or not (are_on_three_pages(sightings, 0, sightings.size, leads.pages())
       and every it in sightings { it.pattern == sightings[0].pattern })
 
-  sightings.size > 1
-    and leads.is_on_enough_pages(sightings[0].pattern, sightings.map(it => it.first))
+  sightings.size > 1 and leads.is_on_enough_pages(sightings[0].pattern, sightings.map(it => it.at))
 }
 
 // Joins neighboring stretches that are each too scant to be a fault. Their sightings still count
@@ -403,7 +301,7 @@ fn Signs.pool_scant(self, stretches: [Stretch], leads: Leads) -> List<Stretch> {
     if is_scant
         and was_scant
         and edit pooled.last() is some(pool)
-        and gap_between(pool, stretch, leads.pages()) <= max_gap {
+        and pool.gap_to(stretch, leads.pages()) <= max_gap {
       pool = pool.joined(stretch)
     } else {
       pooled.push(stretch)
@@ -422,35 +320,23 @@ fn Signs.inside(self, stretch: Stretch) -> Signs {
   }
 
   claim every sighting in @sightings {
-    if stretch.takes_in(sighting) { result.sightings.has(sighting) }
+    if sighting.is_in(stretch) { result.sightings.has(sighting) }
   }
 
   Signs {
     pattern: @pattern,
-    streaks: beginning_in(stretch, @streaks),
-    sightings: beginning_in(stretch, @sightings),
+    streaks: stretch.select(@streaks, it => it.first),
+    sightings: stretch.select(@sightings, it => it.at),
   }
-}
-
-pub fn beginning_in(stretch: Stretch, parts: [Stretch]) -> [Stretch] {
-  proved require are_in_page_order(parts)
-  claim every part in parts {
-    if stretch.takes_in(part) { result.has(part) }
-  }
-
-  prove every j in 0..parts.size {
-    every i in 0..j { parts[i].first <= parts[j].first }
-  }
-
-  start = parts.partition_point(part => part.first < stretch.first)
-  end = parts.partition_point(part => part.first <= stretch.last)
-  parts[start..end]
 }
 
 fn Signs.with_own_gap(self, take found: Stretch) -> Stretch {
   claim result.takes_in(old found)
 
-  for sighting in beginning_in(found, @sightings) { found = found.joined(sighting) }
+  for sighting in found.select(@sightings, it => it.at) {
+    found = found.joined(sighting.as_stretch())
+  }
+
   found
 }
 
@@ -546,7 +432,7 @@ fn is_split(earlier: Stretch, later: Stretch, pages: [Evidence]) -> Bool {
   claim if result { are_apart(earlier, later, pages) }
 
   if later.first <= earlier.last { return false }
-  if gap_between(earlier, later, pages) > max_gap { return true }
+  if earlier.gap_to(later, pages) > max_gap { return true }
 
   both = earlier.joined(later)
   var clear_pages = 0

@@ -113,16 +113,16 @@ test "two sightings that are split off are each a fault, if stray errors drown t
 }
 
 // One or two spoiled pages, which lie this many clear ones further from a cause than the last did.
-data Return { pause: u8, is_double: Bool } where pause <= 200
-type Returns = List<Return> where it.size <= 3
+data Comeback { pause: u8, is_double: Bool } where pause <= 200
+type Comebacks = List<Comeback> where it.size <= 3
 
-fn Return.words(self) -> List<Text> {
+fn Comeback.words(self) -> List<Text> {
   ["{@pause}", if @is_double { "xx" } else { "x" }]
 }
 
 test "every sighting that counts together with a cause's is in a cause, and no other lone one is" (
-  earlier: Returns,
-  later: Returns,
+  earlier: Comebacks,
+  later: Comebacks,
 ) {
   planted = each(Planted.line, Planted.column, Planted.ruin)
   words = earlier.flat_map(it => it.words()).reversed()

@@ -3,28 +3,6 @@
 
 part of recurrence
 
-// Whether the sightings from `start` up to `end` count together, by README.md's rule.
-spec fn count_together(sightings: [Stretch], start: Int, end: Int, pages: [Evidence]) -> Bool {
-  0 <= start < end <= sightings.size
-    and every at in start + 1..end { are_near(sightings[at - 1], sightings[at], pages) }
-}
-
-spec fn are_near(earlier: Stretch, later: Stretch, pages: [Evidence]) -> Bool {
-  earlier.last < later.first <= pages.size
-    and pages[earlier.last + 1..later.first].count(page => page.could_show(later.pattern)) <= 200
-}
-
-spec fn are_groups_of(groups: [Group], sightings: [Stretch], pages: [Evidence]) -> Bool {
-  (every group in groups { group.start <= group.end <= sightings.size })
-    and every start in 0..sightings.size {
-      every end in 0..sightings.size + 1 {
-        if count_together(sightings, start, end, pages) {
-          any group in groups { group.start <= start and end <= group.end }
-        }
-      }
-    }
-}
-
 // Rule 8: whether the sighting at this index is never too few, given these faults.
 spec fn Signs.is_trusted(self, at: Int, faults: [Stretch], leads: Leads) -> Bool {
   leads.search() is not :pins and any start in 0..at + 1 {
@@ -44,15 +22,15 @@ spec fn Signs.gives_reason(self, start: Int, end: Int, faults: [Stretch], leads:
         and are_on_three_pages(@sightings, start, end, leads.pages())))
 }
 
-spec fn are_on_three_pages(sightings: [Stretch], start: Int, end: Int, pages: [Evidence]) -> Bool {
+spec fn are_on_three_pages(sightings: [Sighting], start: Int, end: Int, pages: [Evidence]) -> Bool {
   0 <= start <= end <= sightings.size and any a in start..end {
     any b in start..end {
       any c in start..end {
         are_three_pages(
           sightings[a].pattern,
-          sightings[a].first,
-          sightings[b].first,
-          sightings[c].first,
+          sightings[a].at,
+          sightings[b].at,
+          sightings[c].at,
           pages,
         )
       }

@@ -3,8 +3,9 @@
 
 import ./evidence
 import ./pattern { Pattern }
-import ./recurrence { max_gap }
+import ./recurrence
 import ./search
+import ./sighting { max_gap }
 import ./stretch { Stretch }
 import ./view { View }
 

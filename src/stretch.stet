@@ -9,8 +9,8 @@ import ./search
 const times_usual_gap = 10
 
 // The positions of the first and last pages that show the pattern. `usual_gap` is how many pages
-// tend to lie between its sightings, if it comes and goes. Ruined pages that do so set
-// `ignores_strays`, since any wrong cell at all would look like their fault's work.
+// tend to lie between its sightings, if it comes and goes. `ignores_strays` is set if that's so
+// of one of its sightings.
 pub data Stretch {
   pattern: Pattern,
   first: Size,
@@ -73,4 +73,32 @@ pub fn Stretch.joined(self, other: Stretch) -> Stretch {
     usual_gap: max(@usual_gap, other.usual_gap),
     ignores_strays: @ignores_strays or other.ignores_strays,
   }
+}
+
+// How many pages that could have shown the pattern lie between this stretch and a later one.
+pub fn Stretch.gap_to(self, later: Stretch, pages: [Evidence]) -> Size {
+  pages[@last + 1..later.first].count(page => page.could_show(later.pattern))
+}
+
+pub fn are_rising<T>(items: [T], start_of: fn(T) -> Size) -> Bool {
+  every at in 1..items.size { start_of(items[at - 1]) <= start_of(items[at]) }
+}
+
+// Those of these sightings, or shorter stretches, that start on one of this stretch's pages.
+pub fn Stretch.select<T>(self, items: [T], start_of: fn(T) -> Size) -> [T] {
+  from items
+  proved require are_rising(items, start_of)
+  claim every item in items {
+    if @first <= start_of(item) <= @last {
+      any kept in result { identical(kept, item) }
+    }
+  }
+
+  prove every j in 0..items.size {
+    every i in 0..j { start_of(items[i]) <= start_of(items[j]) }
+  }
+
+  start = items.partition_point(item => start_of(item) < @first)
+  end = items.partition_point(item => start_of(item) <= @last)
+  items[start..end]
 }
