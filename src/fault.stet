@@ -5,6 +5,7 @@ import ./cause_id { Showing }
 import ./copies
 import ./evidence { Count, Evidence, are_in_order, are_same_sheets, count_on, evidence_of }
 import ./explanation
+import ./joining
 import ./leads { Leads }
 import ./outcome { Outcome, Span }
 import ./pattern { Pattern }
@@ -121,9 +122,7 @@ fn look_for(
   )
   all_pages = views.map(view => view.pages)
   for at, view in take views {
-    leads = Leads(view, others[at], all_pages)
-    steady = join_unbroken(streak.find_streaks(leads), leads.sightings, leads.pages())
-    stretches = recurrence.with_sightings(steady, leads)
+    stretches = recurrence.find_stretches(Leads(view, others[at], all_pages))
     machines[at].record(search, Searched { others: others[at], stretches })
   }
 
@@ -217,94 +216,12 @@ fn Machine.faults(self, ruined: Set<SheetId>, repairs: [Repair]) -> List<Fault> 
     last = @last(search)
     if last.stretches.is_empty() { continue }
     pages = explanation.without_places(@pages_for(search), last.others, search)
-    for found in join_across_ruins(last.stretches, pages.value, ruined) {
+    for found in joining.join_across_ruins(last.stretches, pages.value, ruined) {
       faults.push(fault_of(@name, found, pages.value, ruined, repairs))
     }
   }
 
   faults
-}
-
-type InPageOrder = List<Sighting> where are_rising(it, sighting => sighting.at)
-
-// Two stretches of a pattern are one fault unless the machine was shown to be clear in between.
-// Stray errors don't spoil that if a sighting in either, or between them, ignores those.
-fn join_unbroken(stretches: [Stretch], sightings: Sightings, pages: [Evidence]) -> List<Stretch> {
-  proved require are_in_order(pages)
-  claim every found in stretches { found.is_in_one_of(result) }
-
-  var joined = List<Stretch>()
-  by_pattern = stretches.group_by(found => found.pattern)
-  for pattern, alike in by_pattern {
-    invariant every found in stretches { _rest.has(found.pattern) or found.is_in_one_of(joined) }
-
-    spec earlier = joined
-
-    // allow(slow-guard): it runs once for each pattern, on a list that was just filtered.
-    lenient: InPageOrder =
-      (sightings.get(pattern) else []).filter(sighting => sighting.ignores_strays())
-    var current = alike[0]
-    for at, next in alike[1..] {
-      invariant current.pattern == pattern
-      invariant joined.size >= earlier.size
-        and every i in 0..earlier.size { joined[i] == earlier[i] }
-      invariant every i in 0..at + 1 { current.takes_in(alike[i]) or alike[i].is_in_one_of(joined) }
-
-      ignores_strays = not current.joined(next).select(lenient, it => it.at).is_empty()
-      if is_clear_between(current, Stretch { ..next, ignores_strays }, pages) {
-        joined.push(current)
-        current = next
-      } else {
-        current = current.joined(next)
-      }
-    }
-
-    joined.push(current)
-  }
-
-  joined
-}
-
-// Which pages are ruined isn't known until the searches are done, so those may have split a fault.
-// The stretches of any one pattern have to come together, and in order.
-fn join_across_ruins(
-  stretches: [Stretch],
-  pages: [Evidence],
-  ruined: Set<SheetId>,
-) -> List<Stretch> {
-  claim every found in stretches { found.is_in_one_of(result) }
-
-  var joined = List<Stretch>()
-  for next in stretches {
-    if edit joined.last() is some(earlier) and are_parted_by_ruins(earlier, next, pages, ruined) {
-      earlier = earlier.joined(next)
-    } else {
-      joined.push(next)
-    }
-  }
-
-  joined
-}
-
-fn are_parted_by_ruins(
-  earlier: Stretch,
-  later: Stretch,
-  pages: [Evidence],
-  ruined: Set<SheetId>,
-) -> Bool {
-  if earlier.pattern != later.pattern or earlier.last >= later.first { return false }
-  between = pages[earlier.last + 1..later.first]
-  between.all(page => ruined.has(page.id) or not page.could_show(later.pattern))
-    and between.any(page => ruined.has(page.id))
-}
-
-fn is_clear_between(earlier: Stretch, later: Stretch, pages: [Evidence]) -> Bool {
-  proved require are_in_order(pages)
-
-  start = earlier.last + 1
-  shifted = Stretch { ..later, first: later.first - start, last: later.last - start }
-  no_ruins = Set<SheetId>()  // Those are known only once the searches are done.
-  window.window_of(shifted, pages[start..later.last + 1], no_ruins).clear_before is not none
 }
 
 fn fault_of(

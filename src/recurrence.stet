@@ -1,47 +1,53 @@
-// Which stretches of a machine's pages are the work of a fault that comes and goes, to judge by
-// their streaks and sightings. README.md gives the rule in a user's words.
+// Which stretches of a machine's pages a search accepts as a fault's work, to judge by their
+// streaks and sightings. README.md gives the rules in a user's words.
 
 part recurrence_rule
 
-import ./evidence { Evidence }
+import ./evidence { Evidence, are_in_order }
+import ./joining { Pool }
 import ./leads { Leads, are_three_pages }
 import ./pattern { Pattern }
-import ./relapse { Relapses }
-import ./search
-import ./sighting { Group, Sighting, Sightings, are_groups_of, count_together, groups_of, max_gap }
+import ./sighting { Group, Sighting, Sightings, are_groups_of, count_together, groups_of }
+import ./streak
 import ./stretch { Stretch, are_rising }
-import ./view { View }
 
-// Extends and joins the streaks by their sightings, and adds the faults that only sightings show.
-// The streaks of any one pattern have to be in order.
-pub fn with_sightings(streaks: [Stretch], leads: Leads) -> List<Stretch> {
+// The stretches of any one pattern come together, and in order.
+pub fn find_stretches(leads: Leads) -> List<Stretch> {
+  proved require are_in_order(leads.pages())
+
+  streaks = joining.join_streaks(streak.find_streaks(leads), leads.sightings, leads.pages())
+  with_sightings(streaks, leads)
+}
+
+// Extends and joins the streaks by their sightings, and adds the stretches that only sightings
+// show. The streaks of any one pattern have to be in order.
+fn with_sightings(streaks: [Stretch], leads: Leads) -> List<Stretch> {
   claim every found in streaks { found.is_in_one_of(result) }
 
-  // Rule 4: a sighting lies between a fault's first and last pages, unless the whole stretch that
-  // it's joined to is too weak to be one.
+  // Rule 4: a sighting lies in an accepted stretch, unless its whole pool is too weak.
   claim every signs in find_signs(streaks, leads.sightings) {
     every sighting in signs.sightings {
       sighting.is_in_one_of(result) or signs.are_too_weak_for(sighting, leads)
     }
   }
 
-  var faults = List<Stretch>()
+  var accepted = List<Stretch>()
   all_signs = find_signs(streaks, leads.sightings)
   for at, signs in all_signs {
     invariant every done in all_signs[..at] {
-      every found in done.streaks { found.is_in_one_of(faults) }
+      every found in done.streaks { found.is_in_one_of(accepted) }
     }
 
     invariant every done in all_signs[..at] {
       every sighting in done.sightings {
-        sighting.is_in_one_of(faults) or done.are_too_weak_for(sighting, leads)
+        sighting.is_in_one_of(accepted) or done.are_too_weak_for(sighting, leads)
       }
     }
 
-    faults.append(if signs.sightings.is_empty() { signs.streaks } else { signs.faults(leads) })
+    accepted.append(if signs.sightings.is_empty() { signs.streaks } else { signs.accepted(leads) })
   }
 
-  faults
+  accepted
 }
 
 // Sorts the streaks and the sightings by their patterns.
@@ -72,49 +78,64 @@ data Signs { pattern: Pattern, streaks: List<Stretch>, sightings: List<Sighting>
     and are_rising(sightings, it => it.at)
 
 spec fn Signs.are_too_weak_for(self, sighting: Sighting, leads: Leads) -> Bool {
-  any pool in @pool_scant(@stretches(leads.pages()), leads) {
-    sighting.is_in(pool) and not @inside(pool).make_a_fault(pool, leads)
+  any pool in @pools(leads) {
+    sighting.is_in(pool.whole) and not @inside(pool.whole).bear_out(pool.whole, leads)
   }
 }
 
-fn Signs.faults(self, leads: Leads) -> List<Stretch> {
+fn Signs.accepted(self, leads: Leads) -> List<Stretch> {
   claim every found in @streaks { found.is_in_one_of(result) }
 
   claim every sighting in @sightings {
     sighting.is_in_one_of(result) or @are_too_weak_for(sighting, leads)
   }
 
-  // A stretch is reported whole or else is too weak.
-  claim every pool in @pool_scant(@stretches(leads.pages()), leads) {
-    result.has(pool) or not @inside(pool).make_a_fault(pool, leads)
+  // A pool is accepted whole or else is too weak.
+  claim every pool in @pools(leads) {
+    result.has(pool.whole) or not @inside(pool.whole).bear_out(pool.whole, leads)
   }
 
-  // Rule 8: a trusted sighting is left out only if its stretch doesn't stand out, and a
-  // ruined page never is.
+  // Rule 8: a trusted sighting is left out only if its pool doesn't stand out, and a ruined page
+  // never is.
   claim every at, sighting in @sightings {
-    pools = @pool_scant(@stretches(leads.pages()), leads)
-    sighting.is_in_one_of(pools) and every pool in pools {
-      if sighting.is_in(pool) and @is_trusted(at, @judge(pools, leads).faults, leads) {
-        result.has(pool)
-          or (leads.search() is not :unexplained and not stands_out_overall(pool, leads))
+    pools = @pools(leads)
+    (any pool in pools { sighting.is_in(pool.whole) }) and every pool in pools {
+      if sighting.is_in(pool.whole) and @is_trusted(at, @judge(pools, leads).accepted, leads) {
+        result.has(pool.whole)
+          or (leads.search() is not :unexplained and not stands_out_overall(pool.whole, leads))
       }
     }
   }
 
-  stretches = @stretches(leads.pages())
-  pools = @pool_scant(stretches, leads)
-  prove every sighting in @sightings { sighting.is_in_one_of(pools) }
+  pools = @pools(leads)
   verdict = @judge(pools, leads)
-  split_off = @split_off(verdict, stretches, leads)
+  split_off = @split_off(verdict, leads)
   prove every at, sighting in @sightings {
     every pool in pools {
-      if sighting.is_in(pool) and @is_trusted(at, verdict.faults, leads) {
-        verdict.faults.has(pool) or split_off.has(pool) or not stands_out_overall(pool, leads)
+      if sighting.is_in(pool.whole) and @is_trusted(at, verdict.accepted, leads) {
+        verdict.accepted.has(pool.whole)
+          or split_off.has(pool.whole)
+          or not stands_out_overall(pool.whole, leads)
       }
     }
   }
 
-  in_order(verdict.faults, split_off)
+  in_order(verdict.accepted, split_off)
+}
+
+// The streaks and sightings, joined into what may each be one fault's work.
+fn Signs.pools(self, leads: Leads) -> List<Pool> {
+  claim every found in @streaks {
+    any pool in result { pool.whole.takes_in(found) }
+  }
+
+  claim every sighting in @sightings {
+    any pool in result { sighting.is_in(pool.whole) }
+  }
+
+  parts = in_order(@streaks, @sightings.map(it => it.as_stretch()))
+  stretches = joining.join_recurring(parts, leads.pages())
+  joining.pool_scant(stretches, leads.pages(), stretch => not @inside(stretch).are_enough(leads))
 }
 
 fn in_order(these: [Stretch], those: [Stretch]) -> List<Stretch> {
@@ -124,86 +145,86 @@ fn in_order(these: [Stretch], those: [Stretch]) -> List<Stretch> {
   (these + those).sorted_by(part => part.first)
 }
 
-// The faults that are made of rejected sightings, because those are trusted.
-fn Signs.split_off(self, verdict: Verdict, stretches: [Stretch], leads: Leads) -> List<Stretch> {
-  proved require are_rising(stretches, it => it.first)
-  claim every at, sighting in @sightings {
-    every pool in verdict.rejected {
-      if sighting.is_in(pool) and @is_trusted(at, verdict.faults, leads) {
-        result.has(pool) or not stands_out_overall(pool, leads)
-      }
-    }
-  }
+// The stretches that stand on their own, and the pools of sightings that don't.
+data Verdict { accepted: List<Stretch> = [], rejected: List<Pool> = [] }
 
-  if leads.search() is :pins or verdict.rejected.is_empty() { return [] }
-  trusted = @trusted_sightings(verdict.faults, leads)
-  var faults = List<Stretch>()
-  for next, pool in verdict.rejected {
-    invariant every done in verdict.rejected[..next] {
-      every sighting in @sightings {
-        if sighting.is_in(done) and trusted.has(sighting.at) {
-          faults.has(done) or not stands_out_overall(done, leads)
-        }
-      }
-    }
-
-    if @inside(pool).sightings.any(it => trusted.has(it.at)) {
-      faults.append(parts_that_stand_out(pool, stretches, leads))
-    }
-  }
-
-  faults
-}
-
-// The faults that stand on their own, and the stretches of sightings that don't.
-data Verdict { faults: List<Stretch> = [], rejected: List<Stretch> = [] }
-
-fn Signs.judge(self, stretches: [Stretch], leads: Leads) -> Verdict {
+fn Signs.judge(self, pools: [Pool], leads: Leads) -> Verdict {
   claim every found in @streaks {
-    if found.is_in_one_of(stretches) { found.is_in_one_of(result.faults) }
+    if any pool in pools { pool.whole.takes_in(found) } { found.is_in_one_of(result.accepted) }
   }
 
-  claim every stretch in stretches {
-    result.faults.has(stretch) or not @inside(stretch).make_a_fault(stretch, leads)
+  claim every pool in pools {
+    result.accepted.has(pool.whole) or not @inside(pool.whole).bear_out(pool.whole, leads)
   }
 
-  claim every stretch in stretches {
-    result.faults.has(stretch)
-      or result.rejected.has(stretch)
-      or not stands_out_overall(stretch, leads)
+  claim every pool in pools {
+    result.accepted.has(pool.whole)
+      or result.rejected.has(pool)
+      or not stands_out_overall(pool.whole, leads)
   }
 
   var verdict = Verdict {}
-  for stretch in stretches {
-    signs = @inside(stretch)
-    if signs.make_a_fault(stretch, leads) {
-      verdict.faults.push(stretch)
+  for pool in pools {
+    signs = @inside(pool.whole)
+    if signs.bear_out(pool.whole, leads) {
+      verdict.accepted.push(pool.whole)
     } else if signs.streaks.is_empty() {
-      verdict.rejected.push(stretch)
+      verdict.rejected.push(pool)
     } else {
-      // These were each found on their own, so they're faults whatever becomes of the stretch.
-      verdict.faults.append(signs.streaks.map(found => signs.with_own_gap(found)))
+      // These were each found on their own, so they're accepted whatever becomes of the pool.
+      verdict.accepted.append(signs.streaks.map(found => signs.with_own_gap(found)))
     }
   }
 
   verdict
 }
 
-// The positions of the sightings that are never too few, since they count together with one that's
-// part of a fault. Three ruined pages are enough too, even if a slighter fault comes between them.
-fn Signs.trusted_sightings(self, faults: [Stretch], leads: Leads) -> Set<Size> {
+// What's accepted of the rejected pools after all, because their sightings are trusted.
+fn Signs.split_off(self, verdict: Verdict, leads: Leads) -> List<Stretch> {
   claim every at, sighting in @sightings {
-    if @is_trusted(at, faults, leads) { result.has(sighting.at) }
+    every pool in verdict.rejected {
+      if sighting.is_in(pool.whole) and @is_trusted(at, verdict.accepted, leads) {
+        result.has(pool.whole) or not stands_out_overall(pool.whole, leads)
+      }
+    }
   }
 
-  reported = @positions_in(faults)
+  if leads.search() is :pins or verdict.rejected.is_empty() { return [] }
+  trusted = @trusted_sightings(verdict.accepted, leads)
+  var kept = List<Stretch>()
+  for next, pool in verdict.rejected {
+    invariant every done in verdict.rejected[..next] {
+      every sighting in @sightings {
+        if sighting.is_in(done.whole) and trusted.has(sighting.at) {
+          kept.has(done.whole) or not stands_out_overall(done.whole, leads)
+        }
+      }
+    }
+
+    if @inside(pool.whole).sightings.any(it => trusted.has(it.at)) {
+      kept.append(parts_that_stand_out(pool, leads))
+    }
+  }
+
+  kept
+}
+
+// The positions of the sightings that are never too few, since they count together with one that's
+// in an accepted stretch. Three ruined pages are enough too, even if a slighter fault comes between
+// them.
+fn Signs.trusted_sightings(self, accepted: [Stretch], leads: Leads) -> Set<Size> {
+  claim every at, sighting in @sightings {
+    if @is_trusted(at, accepted, leads) { result.has(sighting.at) }
+  }
+
+  reported = @positions_in(accepted)
   var trusted = Set<Size>()
   groups = groups_of(@sightings, leads.pages())
   for next, group in groups {
     invariant every done in groups[..next] {
       every at in done.start..done.end {
         at < @sightings.size
-          and if @gives_reason(done.start, done.end, faults, leads) {
+          and if @gives_reason(done.start, done.end, accepted, leads) {
             trusted.has(@sightings[at].at)
           }
       }
@@ -212,31 +233,31 @@ fn Signs.trusted_sightings(self, faults: [Stretch], leads: Leads) -> Set<Size> {
     together = @sightings[group.start..group.end]
     is_trusted = together.any(it => reported.has(it.at))
       or (leads.search() is :unexplained and are_on_enough_pages(together, leads))
-    prove if @gives_reason(group.start, group.end, faults, leads) { is_trusted }
+    prove if @gives_reason(group.start, group.end, accepted, leads) { is_trusted }
     if is_trusted { trusted.add_all(positions_of(together)) }
   }
 
   prove every at in 0..@sightings.size {
-    if @is_trusted(at, faults, leads) {
+    if @is_trusted(at, accepted, leads) {
       any group in groups {
-        group.start <= at < group.end and @gives_reason(group.start, group.end, faults, leads)
+        group.start <= at < group.end and @gives_reason(group.start, group.end, accepted, leads)
       }
     }
   } by {
-    trust_is_in_a_group(self, at, groups, faults, leads)
+    trust_is_in_a_group(self, at, groups, accepted, leads)
   }
 
   trusted
 }
 
-fn Signs.positions_in(self, faults: [Stretch]) -> Set<Size> {
+fn Signs.positions_in(self, accepted: [Stretch]) -> Set<Size> {
   claim every sighting in @sightings {
-    if sighting.is_in_one_of(faults) { result.has(sighting.at) }
+    if sighting.is_in_one_of(accepted) { result.has(sighting.at) }
   }
 
   var positions = Set<Size>()
-  for fault in faults {
-    positions.add_all(positions_of(fault.select(@sightings, it => it.at)))
+  for stretch in accepted {
+    positions.add_all(positions_of(stretch.select(@sightings, it => it.at)))
   }
 
   positions
@@ -250,27 +271,16 @@ fn positions_of(sightings: [Sighting]) -> Set<Size> {
 
 // Stray errors can drown a long pool, and then its stretches are judged apart. Otherwise a second
 // sighting would hide the first.
-fn parts_that_stand_out(pool: Stretch, stretches: [Stretch], leads: Leads) -> List<Stretch> {
-  proved require are_rising(stretches, it => it.first)
-  claim result.has(pool) or not stands_out_overall(pool, leads)
+fn parts_that_stand_out(pool: Pool, leads: Leads) -> List<Stretch> {
+  claim result.has(pool.whole) or not stands_out_overall(pool.whole, leads)
 
-  if stands_out_overall(pool, leads) { return [pool] }
-  pool.select(stretches, it => it.first).filter(stretch => stands_out_overall(stretch, leads))
+  if stands_out_overall(pool.whole, leads) { return [pool.whole] }
+  pool.parts.filter(part => stands_out_overall(part, leads))
 }
 
-// The streaks and sightings, joined into the stretches that may each be one fault.
-fn Signs.stretches(self, pages: [Evidence]) -> List<Stretch> {
-  claim every found in @streaks { found.is_in_one_of(result) }
-  claim every sighting in @sightings { sighting.is_in_one_of(result) }
-  claim are_rising(result, it => it.first)
-    and every stretch in result { stretch.pattern == @pattern }
-
-  join_unsplit(in_order(@streaks, @sightings.map(it => it.as_stretch())), pages)
-}
-
-// A relapse is of a cause that's known already, so it needs no other sightings, and nothing can
-// drown it.
-fn Signs.make_a_fault(self, stretch: Stretch, leads: Leads) -> Bool {
+// Whether the signs inside a stretch are enough to accept it. A relapse is of a cause that's known
+// already, so it needs no other sightings, and nothing can drown it.
+fn Signs.bear_out(self, stretch: Stretch, leads: Leads) -> Bool {
   leads.relapses.has_any_in(stretch) or (@are_enough(leads) and stands_out_overall(stretch, leads))
 }
 
@@ -285,32 +295,6 @@ fn are_on_enough_pages(sightings: [Sighting], leads: Leads) -> Bool {
       and every it in sightings { it.pattern == sightings[0].pattern })
 
   sightings.size > 1 and leads.is_on_enough_pages(sightings[0].pattern, sightings.map(it => it.at))
-}
-
-// Joins neighboring stretches that are each too scant to be a fault. Their sightings still count
-// together, or feed trouble that spoils two pages at a time would be split up and never reported.
-fn Signs.pool_scant(self, stretches: [Stretch], leads: Leads) -> List<Stretch> {
-  proved require every stretch in stretches { stretch.pattern == @pattern }
-  claim every stretch in stretches { stretch.is_in_one_of(result) }
-
-  var pooled = List<Stretch>(), was_scant = false
-  for stretch in stretches {
-    invariant every pool in pooled { pool.pattern == @pattern }
-
-    is_scant = not @inside(stretch).are_enough(leads)
-    if is_scant
-        and was_scant
-        and edit pooled.last() is some(pool)
-        and pool.gap_to(stretch, leads.pages()) <= max_gap {
-      pool = pool.joined(stretch)
-    } else {
-      pooled.push(stretch)
-    }
-
-    was_scant = is_scant
-  }
-
-  pooled
 }
 
 fn Signs.inside(self, stretch: Stretch) -> Signs {
@@ -340,125 +324,9 @@ fn Signs.with_own_gap(self, take found: Stretch) -> Stretch {
   found
 }
 
-// Whether there's reason to take these for separate faults, by README.md's rule.
-spec fn are_apart(earlier: Stretch, later: Stretch, pages: [Evidence]) -> Bool {
-  if not (earlier.last < later.first <= pages.size) { return false }
-  between = pages[earlier.last + 1..later.first]
-  between.count(page => page.could_show(later.pattern)) > 200
-    or between.count(
-      page => page.could_show(later.pattern)
-        and not (earlier.shows_on(page) and later.shows_on(page))
-    ) >= max(1, 10 * max(earlier.usual_gap, later.usual_gap))
-}
-
-// `parts` may overlap.
-fn join_unsplit(parts: [Stretch], pages: [Evidence]) -> List<Stretch> {
-  proved require every j in 0..parts.size {
-    every i in 0..j {
-      parts[i].first <= parts[j].first and parts[i].pattern == parts[j].pattern
-    }
-  }
-
-  claim every stretch in result { parts.size > 0 and stretch.pattern == parts[0].pattern }
-  claim every part in parts {
-    any stretch in result {
-      stretch.takes_in(part) and stretch.usual_gap >= part.usual_gap
-    }
-  }
-
-  // So the claim above isn't met by leaving each sighting on its own.
-  claim every at in 1..result.size { are_apart(result[at - 1], result[at], pages) }
-
-  var stretches = List<Stretch>()
-  for next, part in parts {
-    invariant every done in parts[..next] {
-      any stretch in stretches {
-        stretch.takes_in(done) and stretch.usual_gap >= done.usual_gap
-      }
-    }
-
-    join_last(edit stretches, part, pages)
-  }
-
-  stretches
-}
-
-// Adds a part, and joins it to the stretches before it that it isn't split from.
-fn join_last(edit stretches: List<Stretch>, part: Stretch, pages: [Evidence]) {
-  proved require every stretch in stretches {
-    stretch.pattern == part.pattern and stretch.first <= part.first
-  }
-
-  proved require every at in 1..stretches.size {
-    are_apart(stretches[at - 1], stretches[at], pages)
-  }
-
-  claim every stretch in stretches {
-    stretch.pattern == part.pattern and stretch.first <= part.first
-  }
-
-  claim every at in 1..stretches.size { are_apart(stretches[at - 1], stretches[at], pages) }
-  claim stretches.last() is some(joined)
-    and joined.takes_in(part)
-    and joined.usual_gap >= part.usual_gap
-  claim stretches.size > 0 and every at, was in old stretches {
-    now = stretches[min(at, stretches.size - 1)]
-    now.takes_in(was) and now.usual_gap >= was.usual_gap
-  }
-
-  var current = part
-  while stretches.last() is some(earlier) and not is_split(earlier, current, pages) {
-    invariant stretches.size <= (old stretches).size
-      and stretches == (old stretches)[..stretches.size]
-    invariant stretches.is_empty() or stretches[stretches.size - 1].first <= current.first
-
-    // Whatever has been taken off the list is part of `current`.
-    invariant every at in stretches.size..(old stretches).size {
-      current.takes_in((old stretches)[at]) and current.usual_gap >= (old stretches)[at].usual_gap
-    }
-
-    // Only a longer gap can undo the split that came before `earlier`.
-    is_settled = current.usual_gap <= earlier.usual_gap
-    current = earlier.joined(current)
-    _ = stretches.pop()
-    if is_settled { break }
-  }
-
-  stretches.push(current)
-}
-
-fn is_split(earlier: Stretch, later: Stretch, pages: [Evidence]) -> Bool {
-  proved require earlier.pattern == later.pattern
-  claim if result { are_apart(earlier, later, pages) }
-
-  if later.first <= earlier.last { return false }
-  if earlier.gap_to(later, pages) > max_gap { return true }
-
-  both = earlier.joined(later)
-  var clear_pages = 0
-  between = pages[earlier.last + 1..later.first]
-  for at, page in between {
-    invariant 0
-      <= clear_pages
-      <= between[..at].count(
-        it => it.could_show(later.pattern) and not (earlier.shows_on(it) and later.shows_on(it))
-      )
-
-    if not page.id.is_before(pages[later.first].id) or not page.could_show(later.pattern) {
-      continue
-    }
-
-    clear_pages = if both.shows_on(page) { 0 } else { clear_pages + 1 }
-    if clear_pages >= both.least_clear_pages() { return true }
-  }
-
-  false
-}
-
 // A pin that sticks for a line at a time makes sightings of every line sooner or later, so a place
 // has to stand out over its whole stretch too. Bad pages would drown it, so it's read without them:
-// first without those that are bad there and all over, and failing that, without all with ruinous
-// errors.
+// first without those that are bad there and all over, and then without any with ruinous errors.
 fn stands_out_overall(stretch: Stretch, leads: Leads) -> Bool {
   claim if leads.search() is :unexplained { result }
 
