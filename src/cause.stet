@@ -2,6 +2,7 @@
 
 import ./braille { Cell }
 import ./cause_id { Showing }
+import ./diagnosis { Diagnosis }
 import ./fault { Fault }
 import ./outcome { Outcome, Span }
 import ./repair { Note, Repair }
@@ -95,14 +96,14 @@ pub fn find_causes(sheets: [Sheet], repairs: [Repair]) -> List<Cause> {
     }
   }
 
-  claim every found in fault.diagnose(sheets, source.find_mistakes(sheets), repairs).faults {
+  claim every found in diagnosis.diagnose(sheets, source.find_mistakes(sheets), repairs).faults {
     any cause in result { cause is :machine(listed) and identical(listed, found) }
   }
 
   mistakes = source.find_mistakes(sheets)
-  diagnosis = fault.diagnose(sheets, mistakes, repairs)
-  var causes = diagnosis.faults.map(found => Cause.machine(found))
-  causes.append(source_causes(sheets, mistakes, repairs, diagnosis.ruined))
+  Diagnosis { faults, ruined } = diagnosis.diagnose(sheets, mistakes, repairs)
+  var causes = faults.map(found => Cause.machine(found))
+  causes.append(source_causes(sheets, mistakes, repairs, ruined))
   causes.sort_by(cause => (cause is :source(_), -cause.first_seen().embossed_at.micros()))
   causes
 }

@@ -1,16 +1,78 @@
-// A fault is judged by the errors that its machine's other faults can't have made. From its first
-// page to its last, a line, a column or a spot explains its own cells.
+// A fault is judged by the errors that nothing else explains. They're explained in this order, and
+// each step gets the pages that the last one left.
+//
+// 1. The source explains its mistakes, which evidence.stet has already set apart.
+// 2. A failing pin explains its own dot, as pin_errors.stet says.
+// 3. A line, a column or a spot explains its own cells, from its first page to its last.
+//
+// Steps 2 and 3 leave each search the errors of its own kind, so that its faults are found again:
+//
+//   Search                 Pins' errors taken out   Places' errors taken out
+//   lines, columns, spots  unless they crowd        those of the other two kinds
+//   pins                   none                     all
+//   unexplained            all                      all
 
-import ./evidence { Evidence, are_same_sheets }
+import ./evidence { Evidence, are_in_order, are_same_sheets }
 import ./pattern { Pattern }
+import ./pin_errors
 import ./relapse
 import ./search { Search }
 import ./stretch { Stretch }
 import ./view { View }
 
-// The pages without the errors of the known places. Those of the search's own kind keep their
-// errors, so that they're found again. Pins' errors are left to pin_errors.stet.
-pub fn without_places(
+// One machine's pages, and its failing `pins`. `without_pins` only saves time: it's step 2's result
+// for the places, which every search of theirs would otherwise work out again.
+pub type Explainer {
+  pub readonly pages: Frozen<List<Evidence>>,
+  pins: List<Stretch> = [],
+  without_pins: Frozen<List<Evidence>>,
+}
+  claim are_in_order(@pages.value) and are_same_sheets(@without_pins.value, @pages.value)
+
+pub fn Explainer.new(pages: Frozen<List<Evidence>>) -> Explainer {
+  proved require are_in_order(pages.value)
+
+  Explainer { pages, without_pins: pages }
+}
+
+pub fn Explainer.set_pins(edit self, pins: [Stretch]) {
+  claim are_same_sheets(@pages.value, (old self).pages.value)
+
+  if pins == @pins { return }
+  widened = pins.map(pin => pin_errors.widened(pin, @pages.value))
+  @without_pins = pin_errors.without_scattered(@pages, widened)
+  @pins = copy pins
+}
+
+// The pages that a search sees. `known` has the stretches that it allows for.
+pub fn Explainer.pages_for(self, search: Search, known: [Stretch]) -> Frozen<List<Evidence>> {
+  claim are_same_sheets(result.value, @pages.value)
+
+  without_places(@after_pins(search), known, search)
+}
+
+// The same pages, with the known faults of the search's own kind as rivals.
+pub fn Explainer.view_for(self, search: Search, known: [Stretch]) -> View {
+  claim are_same_sheets(result.pages.value, @pages.value)
+
+  pages = @after_pins(search)
+  rivals = shown_on(pages.value, known.filter(found => search.looks_for(found.pattern)))
+  View(search, without_places(pages, known, search), rivals)
+}
+
+// Step 2.
+fn Explainer.after_pins(self, search: Search) -> Frozen<List<Evidence>> {
+  claim are_same_sheets(result.value, @pages.value)
+
+  match search {
+    :lines | :columns | :spots => @without_pins
+    :pins => @pages
+    :unexplained => pin_errors.without_all(@without_pins, @pins)
+  }
+}
+
+// Step 3.
+fn without_places(
   pages: Frozen<List<Evidence>>,
   known: [Stretch],
   search: Search,
@@ -23,13 +85,6 @@ pub fn without_places(
   places = shown_on(pages.value, others)
   own = Set.of(known.map(found => found.pattern).filter(it => search.looks_for(it))).keys()
   Frozen.of(List.filled_by(pages.value.size, at => page_without(pages.value[at], places[at], own)))
-}
-
-pub fn view_for(pages: Frozen<List<Evidence>>, known: [Stretch], search: Search) -> View {
-  claim result.search == search and are_same_sheets(result.pages.value, pages.value)
-
-  rivals = shown_on(pages.value, known.filter(found => search.looks_for(found.pattern)))
-  View(search, without_places(pages, known, search), rivals)
 }
 
 // For each page, the patterns of the stretches that take it in and show on it.

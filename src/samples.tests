@@ -2,8 +2,8 @@
 
 import random
 import ./braille { Cell, Dots }
+import ./diagnosis
 import ./evidence { Evidence }
-import ./explanation
 import ./fault { Fault }
 import ./leads { Leads }
 import ./pattern { Pattern }
@@ -11,18 +11,20 @@ import ./repair { Repair }
 import ./search { Search }
 import ./sheet { Sheet, SheetId }
 import ./source
+import ./view { View }
 
 pub const dot_3: Dots = 0b000_100
 pub const top_dots: Dots = 0b001_001
 pub const every_dot: Dots = 0b111_111
 
 pub fn find_faults(sheets: [Sheet], repairs: [Repair] = []) -> List<Fault> {
-  fault.diagnose(sheets, source.find_mistakes(sheets), repairs).faults
+  diagnosis.diagnose(sheets, source.find_mistakes(sheets), repairs).faults
 }
 
 // What a search starts from, when it knows of no fault and no copy.
 pub fn leads_in(pages: [Evidence], search: Search) -> Leads {
-  Leads(explanation.view_for(Frozen.of(copy pages), [], search), [], [])
+  no_rivals = List.filled(pages.size, List<Pattern>())
+  Leads(View(search, Frozen.of(copy pages), no_rivals), [], [])
 }
 
 // East's faults of this pattern.

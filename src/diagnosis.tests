@@ -1,9 +1,12 @@
 import random
 import ./books { Layout, book }
 import ./braille { Cell, Dots }
+import ./pattern { Pattern }
+import ./repair
 import ./samples {
   Planted, dot_3, every_dot, find_faults, full_sheets, losing, sheets_with, top_dots,
 }
+import ./window { Window }
 
 // Each fault's machine, pattern, and first and last page.
 fn faults(sheets: [Sheet]) -> List<(Text, Pattern, Int, Int)> {
