@@ -56,7 +56,8 @@ pub fn Explainer.view_for(self, search: Search, known: [Stretch]) -> View {
   claim are_same_sheets(result.pages.value, @pages.value)
 
   pages = @after_pins(search)
-  rivals = shown_on(pages.value, known.filter(found => search.looks_for(found.pattern)))
+  own = known.filter(found => search.looks_for(found.pattern))
+  rivals = if own.is_empty() { [] } else { shown_on(pages.value, own) }
   View(search, without_places(pages, known, search), rivals)
 }
 

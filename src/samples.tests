@@ -23,8 +23,7 @@ pub fn find_faults(sheets: [Sheet], repairs: [Repair] = []) -> List<Fault> {
 
 // What a search starts from, when it knows of no fault and no copy.
 pub fn leads_in(pages: [Evidence], search: Search) -> Leads {
-  no_rivals = List.filled(pages.size, List<Pattern>())
-  Leads(View(search, Frozen.of(copy pages), no_rivals), [], [])
+  Leads(View(search, Frozen.of(copy pages)), [], [])
 }
 
 // East's faults of this pattern.

@@ -74,7 +74,9 @@ fn bare_sightings(view: View, relapses: Relapses) -> Sightings {
 
   var sightings = Map<Pattern, List<Sighting>>()
   for at in 0..view.pages.value.size {
-    for pattern in view.sighted_on(at) + relapses.on(at) {
+    var sighted = view.sighted_on(at)
+    sighted.extend(relapses.on(at))
+    for pattern in sighted {
       sightings.get_or_insert(pattern, []).push(Sighting { pattern, at })
     }
   }

@@ -15,11 +15,12 @@ const quiet_pages = 10
 pub fn find_streaks(leads: Leads) -> List<Stretch> {
   view = leads.view
   var open = Map<Pattern, OpenStreak>(), ended = List<Stretch>()
-  for at in 0..leads.pages().size {
+  for at, page in leads.pages() {
+    if open.is_empty() and not page.has_errors() { continue }
     lost_again = leads.relapses.on(at)
-    for pattern in view.suspects_on(at) + lost_again {
-      _ = open.get_or_insert(pattern, OpenStreak { first: at })
-    }
+    var suspects = view.suspects_on(at)
+    suspects.extend(lost_again)
+    for pattern in suspects { _ = open.get_or_insert(pattern, OpenStreak { first: at }) }
 
     for pattern in open.keys() {
       edit streak = open.get(pattern) else panic("that's one of its keys")

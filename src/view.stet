@@ -20,9 +20,13 @@ pub type View {
   rivals: List<List<Rival>>,
 }
 
-// `rivals` has the patterns of each page's rivals.
-pub fn View.new(search: Search, pages: Frozen<List<Evidence>>, rivals: [List<Pattern>]) -> View {
-  counted = List.filled_by(pages.value.size, at => {
+// `rivals` has the patterns of each page's rivals, or is empty if the search knows of no fault.
+pub fn View.new(
+  search: Search,
+  pages: Frozen<List<Evidence>>,
+  rivals: [List<Pattern>] = [],
+) -> View {
+  counted = List.filled_by(rivals.size, at => {
     rivals[at].map(pattern => rival_on(pages.value[at], pattern))
   })
 
@@ -34,14 +38,18 @@ fn rival_on(page: Evidence, pattern: Pattern) -> Rival {
   Rival { pattern, spoiled: counts_of(page.wrong.value.filter(cell => pattern.shows_in(cell))) }
 }
 
+fn View.rivals_on(self, at: Size) -> [Rival] {
+  if @rivals.is_empty() { [] } else { @rivals[at] }
+}
+
 fn View.has_rival(self, at: Size, pattern: Pattern) -> Bool {
-  @rivals[at].any(rival => rival.pattern == pattern)
+  @rivals_on(at).any(rival => rival.pattern == pattern)
 }
 
 // The counts that a place is compared with, which include its own.
 fn View.counts_around(self, at: Size, place: Pattern) -> Counts {
   var counts = @pages.value[at].counts
-  for rival in @rivals[at] {
+  for rival in @rivals_on(at) {
     if rival.pattern != place { counts.subtract(rival.spoiled) }
   }
 
