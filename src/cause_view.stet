@@ -80,9 +80,9 @@ fn fault_view(found: Fault, summary: Text, status: Status) -> CauseView {
     summary,
     status,
     machine: found.machine,
-    wrong_cells: found.count.wrong,
-    chances: found.count.chances,
-    rate: tally.rate(found.count.wrong, found.count.chances),
+    wrong_cells: found.incidence.wrong,
+    chances: found.incidence.chances,
+    rate: tally.rate(found.incidence.wrong, found.incidence.chances),
     clear_before: found.window.clear_before,
     first_seen: found.first_seen,
     last_seen: found.last_seen,

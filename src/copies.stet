@@ -5,7 +5,6 @@
 import ./damage { Damage }
 import ./evidence { Evidence }
 import ./pattern { Pattern }
-import ./recurrence
 import ./sighting { Sighting, Sightings }
 import ./stretch { Stretch }
 

@@ -3,7 +3,6 @@
 
 import ./braille { Cell, Dots, has_dot }
 import ./evidence { Evidence }
-import ./pattern
 import ./stretch { Stretch }
 import ./tally
 

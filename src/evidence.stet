@@ -6,7 +6,6 @@ import ./pattern { Pattern }
 import ./reading { least_wrong_cells }
 import ./sheet { Sheet, SheetId }
 import ./source { SourceMistakes }
-import ./tally
 
 // How many cells a whole page has, explained or not, and how many of those should have dots.
 pub data Extent { cells: Size, dotted: Size }
@@ -169,20 +168,20 @@ pub fn Evidence.counts_at(self, pattern: Pattern) -> Counts {
 }
 
 // Of the cells that a pattern covers (`chances`), how many show it (`wrong`).
-pub data Count { chances: Int = 0, wrong: Int = 0 }
+pub data Incidence { chances: Int = 0, wrong: Int = 0 }
 
-pub fn count_on(pages: [Evidence], pattern: Pattern) -> Count {
+pub fn incidence_on(pages: [Evidence], pattern: Pattern) -> Incidence {
   claim result.chances == pages.sum(page => page.covered_cells(pattern))
   claim result.wrong == pages.sum(page => page.spoiled_cells(pattern))
 
-  var count = Count {}
+  var total = Incidence {}
   for page in pages {
     counts = page.counts_at(pattern)
-    count.chances += counts.chances_for(pattern)
-    count.wrong += counts.wrong_for(pattern)
+    total.chances += counts.chances_for(pattern)
+    total.wrong += counts.wrong_for(pattern)
   }
 
-  count
+  total
 }
 
 pub spec fn wrong_on(page: Evidence) -> Int {

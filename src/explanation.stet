@@ -15,7 +15,6 @@
 import ./evidence { Evidence, are_in_order, are_same_sheets }
 import ./pattern { Pattern }
 import ./pin_errors
-import ./relapse
 import ./search { Search }
 import ./stretch { Stretch }
 import ./view { View }

@@ -77,7 +77,7 @@ test "failing pins don't change feed trouble's pages, or add to its wrong cells"
   [alone] = feed_trouble_in(sheets) else panic("one place was lost")
   found = feed_trouble_in(with_pins(sheets, pins))
   expect found.map(it => (it.pattern, span_of(it))) == [(place.pattern(), span_of(alone))]
-  expect found[0].count.wrong <= alone.count.wrong
+  expect found[0].incidence.wrong <= alone.incidence.wrong
 }
 
 test "in a book, no dead pin changes a line that's lost or clipped on one page in twenty" {
@@ -104,7 +104,7 @@ test "a pin that sticks for a line at a time adds nothing to a line's cause when
 
   [found] = feed_trouble_in(sheets) else panic("one line was lost")
   expect span_of(found) == "open [11 91] open"
-  expect found.count.wrong == sheets
+  expect found.incidence.wrong == sheets
     .filter(sheet => sheet.id.page % 20 == 11)
     .sum(sheet => sheet.cells.value.count(cell => cell.is_wrong()))
 }

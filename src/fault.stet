@@ -1,7 +1,7 @@
 // A machine's likely fault, as it's reported. diagnosis.stet says how they're found.
 
 import ./cause_id { Showing }
-import ./evidence { Count, Evidence, are_in_order, count_on }
+import ./evidence { Incidence, Evidence, are_in_order, incidence_on }
 import ./outcome { Outcome, Span }
 import ./pattern { Pattern }
 import ./repair { Repair }
@@ -9,12 +9,12 @@ import ./sheet { SheetId }
 import ./stretch { Stretch }
 import ./window { Window }
 
-// `count` is of the checked pages from `first_seen` through `last_seen`.
+// `incidence` is of the checked pages from `first_seen` through `last_seen`.
 pub type Fault {
   pub readonly id: Text,
   pub readonly machine: Text,
   pub readonly pattern: Pattern,
-  pub readonly count: Count,
+  pub readonly incidence: Incidence,
   pub readonly first_seen: SheetId,
   pub readonly last_seen: SheetId,
   pub readonly window: Window,
@@ -95,7 +95,7 @@ pub fn fault_of(
     id: cause_id.of_fault(machine, found.pattern, showings),
     machine,
     pattern: found.pattern,
-    count: count_on(spanned, found.pattern),
+    incidence: incidence_on(spanned, found.pattern),
     first_seen: pages[found.first].id,
     last_seen: pages[found.last].id,
     window: bounds,

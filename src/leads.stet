@@ -4,7 +4,6 @@
 import ./copies
 import ./evidence { Evidence }
 import ./pattern { Pattern }
-import ./recurrence
 import ./relapse { Relapses }
 import ./search { Search }
 import ./sighting { Sightings }

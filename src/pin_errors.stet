@@ -2,10 +2,9 @@
 // also wrong in another dot is still evidence of something else.
 
 import ./braille { Cell, Dot, Dots, has_dot }
-import ./evidence { Evidence, are_same_sheets, count_on }
+import ./evidence { Evidence, are_same_sheets, incidence_on }
 import ./pattern { Pattern }
 import ./reading { are_unusual, at_rate_elsewhere }
-import ./search
 import ./stretch { Stretch }
 
 spec fn is_wrong_in(cell: Cell, dot: Dot) -> Bool {
@@ -48,8 +47,8 @@ pub fn widened(found: Stretch, pages: [Evidence]) -> Stretch {
 }
 
 fn is_mostly_wrong(pin: Pattern, pages: [Evidence]) -> Bool {
-  count = count_on(pages, pin)
-  2 * count.wrong > count.chances
+  errors = incidence_on(pages, pin)
+  2 * errors.wrong > errors.chances
 }
 
 // The pages without these pins' errors.
@@ -180,8 +179,8 @@ fn mark_crowds(found: Stretch, pages: [Evidence], edit failing: List<FailingPins
   }
 
   (pin, end) = (found.pattern, found.last + 1)
-  count = count_on(pages[found.first..end], pin)
-  if count.wrong == count.chances { return }  // A dead pin crowds no place.
+  errors = incidence_on(pages[found.first..end], pin)
+  if errors.wrong == errors.chances { return }  // A dead pin crowds no place.
   places = crowded_places(pin, pages[found.first..end], failing[found.first..end])
   if places.is_empty() { return }
 

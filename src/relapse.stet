@@ -1,10 +1,7 @@
 // A bad page can't tell which fault spoiled it. So once a line or a column is a cause, a page that
 // loses it again is a sighting, however much else is wrong there.
 
-import ./evidence
 import ./pattern { Pattern }
-import ./recurrence
-import ./search
 import ./sighting { max_gap }
 import ./stretch { Stretch }
 import ./view { View }

@@ -3,14 +3,13 @@
 
 import ./evidence { Evidence, Extent, are_strays, is_ruin, wrong_on }
 import ./pattern { Pattern }
-import ./search
 
 // A fault that comes and goes is taken to be gone after this many times its usual gap.
 const times_usual_gap = 10
 
 // The positions of the first and last pages that show the pattern. `usual_gap` is how many pages
-// tend to lie between its sightings, if it comes and goes. `ignores_strays` is set if that's so
-// of one of its sightings.
+// tend to lie between its sightings, if it comes and goes. It `ignores_strays` if one of its
+// sightings does.
 pub data Stretch {
   pattern: Pattern,
   first: Size,

@@ -1,6 +1,6 @@
 import random
 import ./braille { Dots }
-import ./evidence { Count, count_on }
+import ./evidence { Incidence, incidence_on }
 import ./samples { full_sheets, leads_in }
 import ./sheet { SheetId }
 
@@ -71,7 +71,8 @@ test "a reading counts the cells that its pattern covers and shows in" (
     reading = read_on(pattern, [evidence])
     expect reading.chances == evidence.cells.value.count(cell => pattern.covers(cell))
     expect reading.wrong == evidence.cells.value.count(cell => pattern.shows_in(cell))
-    expect count_on([evidence], pattern) == Count { chances: reading.chances, wrong: reading.wrong }
+    expect incidence_on([evidence], pattern)
+      == Incidence { chances: reading.chances, wrong: reading.wrong }
   }
 }
 

@@ -4,8 +4,7 @@
 part window_rule, window_proofs
 
 import ./damage { Damage }
-import ./evidence { Evidence, are_in_order, count_on }
-import ./pattern
+import ./evidence { Evidence, are_in_order, incidence_on }
 import ./sheet { SheetId }
 import ./stretch { Stretch }
 
@@ -260,20 +259,20 @@ fn Doubt.new(stretch: Stretch, spanned: [Evidence]) -> Doubt {
     invariant pages.spoiled == spanned[..at].count(page => spoiled_cells(page, stretch) > 0)
     invariant cells.chances == spanned[..at].sum(page => damage.chances_on(page, stretch, spanned))
 
-    count = count_on(spanned[at..at + 1], stretch.pattern)
-    spoiled = if stretch.shows_on(spanned[at]) { count.wrong } else { 0 }
+    found = incidence_on(spanned[at..at + 1], stretch.pattern)
+    spoiled = if stretch.shows_on(spanned[at]) { found.wrong } else { 0 }
     if spoiled > 0 { pages.spoiled += 1 }
-    if count.chances > 0 { pages.chances += 1 }
+    if found.chances > 0 { pages.chances += 1 }
     cells.spoiled += spoiled
     cells.chances += seen.count_chances(spanned[at])
   }
 
-  Doubt { least_clear_pages: least_clear_pages(stretch, spanned), pages, cells, damage: seen }
+  Doubt { least_clear_pages: clear_pages_needed(stretch, spanned), pages, cells, damage: seen }
 }
 
 // A fault that shows on each of several pages doesn't come and go, even if only some of them are
 // bad enough to be sightings, and so gave it a usual gap. One page can't tell.
-fn least_clear_pages(stretch: Stretch, spanned: [Evidence]) -> Int {
+fn clear_pages_needed(stretch: Stretch, spanned: [Evidence]) -> Int {
   claim result == row_needed(stretch, spanned)
 
   comes_and_goes = stretch.usual_gap > 0
