@@ -54,14 +54,16 @@ pub fn fault_of(
 
   claim result.names_only(id => pages.any(page => page.id == id))
 
-  // Rules 4 and 7.
+  // These two say less than `window_of` does. Rule 4 would catch a slip in `Window.has`, which its
+  // claims don't call: a sheet is let off only if it surely came before every page that shows the
+  // fault, or after every one.
   claim every sheet: SheetId {
     result.window.has(sheet) or window.is_outside(sheet, found, pages)
   }
 
-  claim if found.first < found.last and found.is_on_every_page(pages) {
-    result.window.is_tight(found, pages, ruined)
-  }
+  // Rule 7 would catch a slip that's in both the code and `can_bound`, such as asking for more than
+  // one clear page after a fault that's on every page.
+  claim if window.is_steady(found, pages) { result.window.is_tight(found, pages, ruined) }
 
   claim result.rests_on(repairs)
   claim is_outcome_of(
@@ -84,6 +86,7 @@ pub fn fault_of(
   })
 
   bounds = window.window_of(found, pages, ruined)
+  proof if window.is_steady(found, pages) { window.one_witness_is_enough(found, pages, ruined) }
   times = repair.times_covering(repairs, machine, found.pattern)
   span = Span {
     first_seen: pages[found.first].id.embossed_at,

@@ -39,18 +39,9 @@ pub fn window_of(stretch: Stretch, pages: [Evidence], ruined: Set<SheetId>) -> W
     none => every at in stretch.last + 1..pages.size { not can_bound(at, stretch, pages, ruined) }
   }
 
-  // `fault_of` needs these two for its own claims. The first is rule 4: a sheet is let off only if
-  // it surely came before every page that shows the fault, or after every one. It would also catch
-  // a slip in `Window.has`, which the claims above don't call.
-  claim every sheet: SheetId { result.has(sheet) or is_outside(sheet, stretch, pages) }
-
-  // Rule 7.
-  claim if is_steady(stretch, pages) { result.is_tight(stretch, pages, ruined) }
-
   doubt = Doubt(stretch, pages[stretch.first..stretch.last + 1])
   before = nearest_bound(stretch, pages, ruined, :earlier, doubt)
   after = nearest_bound(stretch, pages, ruined, :later, doubt)
-  proof if is_steady(stretch, pages) { one_witness_is_enough(stretch, pages, ruined) }
 
   Window {
     clear_before: before.map(at => pages[at].id),

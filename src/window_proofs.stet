@@ -120,7 +120,7 @@ proof fn row_needs_a_witness(at: Int, stretch: Stretch, pages: [Evidence], ruine
   if at > stretch.last { row_needs_a_witness(at - 1, stretch, pages, ruined) }
 }
 
-proof fn one_witness_is_enough(stretch: Stretch, pages: [Evidence], ruined: Set<SheetId>) {
+pub proof fn one_witness_is_enough(stretch: Stretch, pages: [Evidence], ruined: Set<SheetId>) {
   require stretch.last < pages.size and is_steady(stretch, pages)
   claim every at in 0..pages.size {
     if (at < stretch.first or at > stretch.last)

@@ -106,7 +106,7 @@ spec fn can_bound(at: Int, stretch: Stretch, pages: [Evidence], ruined: Set<Shee
 }
 
 // Whether a fault shows on every page that could show it. One page alone can still come and go.
-spec fn is_steady(stretch: Stretch, pages: [Evidence]) -> Bool {
+pub spec fn is_steady(stretch: Stretch, pages: [Evidence]) -> Bool {
   stretch.is_on_every_page(pages) and (stretch.first < stretch.last or stretch.usual_gap == 0)
 }
 
