@@ -51,16 +51,4 @@ proof fn trust_is_in_a_group(
       group.start <= at < group.end and signs.gives_reason(group.start, group.end, accepted, leads)
     }
   }
-
-  prove every start in 0..at + 1 {
-    every end in at + 1..signs.sightings.size + 1 {
-      every group in groups {
-        if group.start <= start
-            and end <= group.end
-            and signs.gives_reason(start, end, accepted, leads) {
-          signs.gives_reason(group.start, group.end, accepted, leads)
-        }
-      }
-    }
-  }
 }
