@@ -1,11 +1,13 @@
 # Tracing faulty braille dots
 
-An HTTP service that totals proofreaders' braille findings dot by dot, and separates transcription
-mistakes from failing pins and paper feed trouble. Machines post what they embossed, and proofreaders
-post what they checked. Managers get likely causes, when each began, and which volumes to inspect.
-They also record repairs, and dismiss false causes.
+This HTTP service helps a braille publisher find out why its pages have wrong dots. Embossing machines post
+which pages they made, and proofreaders post what they expected and found on the pages that they checked.
+The service tells managers whether the errors come from a mistake in the source text, a failing pin or
+trouble with the paper feed. It also says when each cause began, and which unchecked pages it may have spoiled.
 
 ## Running it
+
+Build the server, and start it with a token for each caller:
 
     stet build
     export MACHINE_TOKENS=east:[REDACTED],west:west-demo-token-0002
@@ -16,7 +18,8 @@ They also record repairs, and dismiss false causes.
 Each setting is a list of `name:token` pairs. Use long random tokens, and restart to change them. The
 server listens on `HOST` and `PORT` (127.0.0.1:8080), and keeps its data in the folder `DATA` (data).
 
-In another shell, have a machine emboss a volume, find dot 3 missing on page 8, and ask why:
+In another shell, have the machine `east` report a volume. Then have the proofreader Pia report that page 5
+is right and page 8 lacks dot 3, and have the manager Meg ask why:
 
     curl 127.0.0.1:8080/runs -H 'Authorization: Bearer [REDACTED]' --json '{
       "volume": "tale-001", "source": "tale", "first_page": 1, "last_page": 20,
@@ -25,50 +28,123 @@ In another shell, have a machine emboss a volume, find dot 3 missing on page 8, 
       "volume": "tale-001", "pages": [
         {"page": 5, "expected": ["⠞⠓⠑ ⠟⠥⠊⠉⠅", "⠃⠗⠕⠺⠝"], "found": ["⠞⠓⠑ ⠟⠥⠊⠉⠅", "⠃⠗⠕⠺⠝"]},
         {"page": 8, "expected": ["⠋⠕⠭ ⠚⠥⠍⠏⠎", "⠕⠧⠑⠗"], "found": ["⠋⠑⠩ ⠚⠡⠉⠋⠊", "⠑⠣⠑⠓"]}]}'
-    curl 127.0.0.1:8080/dots -H 'Authorization: Bearer [REDACTED]'
     curl 127.0.0.1:8080/causes -H 'Authorization: Bearer [REDACTED]'
     curl 127.0.0.1:8080/inspections -H 'Authorization: Bearer [REDACTED]'
 
-The cause is "east: failing pin, dot 3 is missing". It began after page 5 and by page 8, so pages 6
-to 7 and 9 to 20 are to be inspected.
+`/causes` answers "east: failing pin, dot 3 is missing". That began after page 5 and by page 8, so
+`/inspections` lists pages 6 to 7 and 9 to 20.
 
-### A repair, from start to end
-
-Meg has the pin replaced the next morning, and records that. East then embosses two more volumes:
+Meg has the pin replaced, and records that. East embosses another volume, and Pia finds that a page which
+needs dot 3 is right:
 
     curl 127.0.0.1:8080/repairs -H 'Authorization: Bearer [REDACTED]' --json '{
       "machine": "east", "part": "pin_3", "at": "2027-01-05T07:00:00Z", "note": "New solenoid"}'
     curl 127.0.0.1:8080/runs -H 'Authorization: Bearer [REDACTED]' --json '{
       "volume": "tale-002", "source": "tale", "first_page": 1, "last_page": 20,
       "embossed_at": "2027-01-05T08:00:00Z"}'
-    curl 127.0.0.1:8080/runs -H 'Authorization: Bearer [REDACTED]' --json '{
-      "volume": "tale-003", "source": "tale", "first_page": 1, "last_page": 20,
-      "embossed_at": "2027-01-06T08:00:00Z"}'
-    curl 127.0.0.1:8080/causes -H 'Authorization: Bearer [REDACTED]'
-    curl 127.0.0.1:8080/inspections -H 'Authorization: Bearer [REDACTED]'
-
-The cause is `awaiting_check`, and all of both new volumes is listed too. Pia checks one page that needs
-dot 3, and it's right:
-
     curl 127.0.0.1:8080/checks -H 'Authorization: Bearer [REDACTED]' --json '{
-      "volume": "tale-003", "pages": [
+      "volume": "tale-002", "pages": [
         {"page": 8, "expected": ["⠋⠕⠭ ⠚⠥⠍⠏⠎", "⠕⠧⠑⠗"], "found": ["⠋⠕⠭ ⠚⠥⠍⠏⠎", "⠕⠧⠑⠗"]}]}'
     curl 127.0.0.1:8080/causes -H 'Authorization: Bearer [REDACTED]'
     curl 127.0.0.1:8080/inspections -H 'Authorization: Bearer [REDACTED]'
 
-Now the cause is `repaired`, with 07:00 on 5 January as its `repaired_at`. Only the pages of tale-001 are
-left to inspect.
+The cause is now `repaired`, and only the pages of tale-001 are left to inspect.
 
-**One clear check can be luck.** A fault that spoils one page in twenty leaves most pages right, whether
-or not the repair worked. So go on checking some pages after a repair. If the same cause shows again, the
-repair has failed, and the pages come back on the list.
+### The words that it uses
+
+A *source* is one edition of a text, as it's laid out in pages, and a *volume* is one physical copy of it. A
+*run* is a range of a volume's pages that one machine embossed. A *sheet* is one page of one run, and a later
+sheet of the same page is a reprint. A *check* is what a proofreader expected and found on one whole sheet.
+A *sighting* is a checked page that plainly shows a fault, and a *ruined* page has many errors that follow no
+dot or place. A fault's *bounds* are the clear pages before and after it.
+
+## What's proved, and what's only tested
+
+**It isn't proved that a machine's real fault is found, or that it has gone by its later bound.** Most proofs
+are of one step, given what it's handed, and passing its answer on to the reply is only tested. Each covers
+every input on which the code returns, and takes the store's word for what it holds. The numbers are those
+of the rules in NOTES.md, and the terms are defined exactly under "The rules in detail".
+
+Each item says what's proved, and then what's only tested.
+
+- **Stored data (5, 6).** No run, check, repair or dismissal is edited, and no repair is saved twice. Each
+  is added only by the right role, in the caller's own name. Only a manager withdraws one, or a check's
+  author that check. Every check is of an embossed page, whose run can't be withdrawn. A volume has one
+  source, and one sheet of a page at a time. Each write is checked for these too.
+  Only tested: telling who a caller is, who may read what, accepting a valid post, and that what's accepted
+  survives crashes, races and retries, and counts once.
+- **Reading a page.** An accepted page has at least one cell, and its cells are in reading order.
+  Only tested: that it has every posted cell, with the right dots.
+- **A check's sheet (3, 5).** A page is matched to the run that it names, or else to its newest. It's judged
+  to need its `run` exactly when the table below says so.
+  Only tested: asking that of every page with no `run`, telling this post's checks from earlier ones, saving
+  under the matched run, and saving a post whole or not at all.
+- **Loading.** The reports start from every stored check, once, with its own run's machine, source and time.
+  A volume is loaded with just its own runs and checks, and all of them.
+  Only tested: the replies' JSON.
+- **Clean pages (3).** A page is called clean exactly when its newest sheet was checked and has no wrong
+  cell.
+  Only tested: that a volume shows and counts all of its pages.
+- **Totals (1).** A dot's totals count exactly the cells that should have had it and those that lack it, and
+  likewise for extra dots.
+  Only tested: choosing the checks to total, and dividing for the rate.
+- **The source's mistakes (2).** A wrong cell is the source's exactly when another machine made it at the
+  same place in the text. A page of text is a cause exactly when it has such a cell. All other cells are
+  kept for judging the machine.
+  Only tested: that the machine is judged by those alone, and which cells a cause lists.
+- **What other faults explain (11).** Taking out pins' errors leaves every other dot as right or wrong as it
+  was. Ruined pages are judged without any of those errors.
+  Only tested: which faults are allowed for, taking out a place's cells, and that lines and columns are
+  judged without pins' errors unless those crowd there.
+- **A place that's lost again (10).** A page that loses a line or a column is picked out if it's within 200
+  pages after a cause's sighting there, or after another such page, unless it stands out by itself.
+  Only tested: that it then ends up in a cause.
+- **A fault's cells.** On given pages, a place's or a pin's counts have exactly the cells that could have
+  shown it, and those that did. A fault's first, last and clear pages are its own machine's.
+  Only tested: whether the counts stand out, so which faults there are, and the `wrong_cells`, `chances` and
+  `rate` that a cause shows.
+- **Joining sightings (4).** Neighboring sightings are left apart only if over 200 pages that could have
+  shown the fault lie between, or ten times the usual gap in clear ones. Those that are joined stay
+  together, unless they're judged too weak.
+  Only tested: that judgment, recognizing a sighting of a place or a pin, the usual gap, and splitting
+  wherever the rule allows.
+- **Ruined pages (8).** A page is a sighting of `unexplained` exactly when it's ruined. Ruined pages that
+  count together, on three pages of text, are never dropped.
+  Only tested: when copies count separately.
+- **Too few sightings (8).** A sighting of a line, a column or `unexplained` is kept if it counts together
+  with one in a cause that stands by itself, unless it's feed trouble that doesn't stand out over the pages
+  that it spans.
+  Only tested: what's kept of such feed trouble.
+- **Bounds (4, 7).** Each bound is the nearest check that meets the rules, and is missing only if none does,
+  so it's never ruined. A sheet is outside the bounds only if it surely came before every page that shows
+  the fault, from its first to its last, or after every one. A fault on each of several pages is bounded by
+  the nearest clear one, unless that could be luck.
+  Only tested: what this step is given, which is the first and last pages, the usual gap, whether stray
+  errors count as clear, and which pages are ruined.
+- **Repairs (4, 7).** A machine's fault has `repaired_at` exactly when a check confirms a repair, and it's
+  the earliest such. A transcription mistake has it only if its page was corrected then, and a later copy
+  isn't ruined and is right where the mistakes were. It's always later than `last_seen`. The failed repairs
+  are exactly the rule's, once each and in order.
+  Only tested: a cause's `status`, that a mistake gets its earliest confirmed correction, which pages are
+  ruined, and that repairs change nothing else (9).
+- **Dismissals (4).** A cause is left out of those that list pages exactly when its present id is dismissed.
+  Only tested: when an id changes, and when it doesn't.
+- **The list to inspect (4).** A page is listed exactly when it's unchecked, and for some cause that isn't
+  dismissed, it's within the machine's bounds or is the mistranscribed page, and isn't after `repaired_at`.
+  No repair takes off a page between `first_seen` and `last_seen`. `cause_count` is exact, and there are
+  that many reasons, up to 20, each with exactly its own pages.
+  Only tested: counting the pages, choosing the 20 reasons, and gathering the volumes into a reply.
+
+Three things are checked each time that a report uses them, so that it would fail and not mislead. A stored
+page's cells are in reading order, a volume's runs have one source, and a fault's sightings are in order.
+
+The tests also compare the reports, repairs, dismissals and posts of checks with plain models, over random
+histories. Their faults are planted in made-up pages of random cells, prose and verse. None came from a real
+publisher.
 
 ## Routes
 
-A *source* is one edition of a text, as it's laid out in pages. A *volume* is one physical copy of
-it. A *run* is a range of a volume's pages that one machine embossed, and a later run of the same
-page is a reprint. A *check* is what a proofreader expected and found on one whole page: two lists of
-lines, in Unicode's six-dot braille, where a space is a blank cell too.
+A check has two lists of lines, in Unicode's six-dot braille, where a space is a blank cell too.
 
 | Route | Who | What it does |
 |-|-|-|
@@ -86,13 +162,15 @@ lines, in Unicode's six-dot braille, where a space is a blank cell too.
 | `POST /causes/:id/dismissal` | managers | Dismisses a false cause, with an optional `note` |
 | `DELETE /causes/:id/dismissal` | managers | Undoes that |
 | `GET /inspections` | managers | The volumes with unchecked pages that a cause may have spoiled, most pages first. Each has all of those pages, a `cause_count`, and `reasons` for the first 20 causes, in the order of `/causes`. A reason names its `cause_id` |
+| `GET /healthz` | anyone, with no token | Answers 200 while the server is up |
+
+## The rules in detail
 
 ### When `run` can be left out
 
 A page that was never reprinted needs no `run`. Nor does a reprinted one, once every earlier sheet of that
-page has a check. It's then taken as a check of the newest sheet, and the reply's `run` names that. Sheets
-go by their runs' `embossed_at`, whenever those were posted. Anyone's check counts, and so does one that's
-earlier in the same post, but a withdrawn one doesn't.
+page has a check. It's then a check of the newest sheet, by `embossed_at`, and the reply's `run` names that.
+Anyone's check counts, and so does one that's earlier in the same post, but a withdrawn one doesn't.
 
 A reprinted page with no `run` gets the first of these that fits:
 
@@ -109,10 +187,9 @@ you read an old sheet again, since different findings would be taken as the newe
 
 If one page is refused, none of the post is saved.
 
-## How causes are found
+### How causes are found
 
-Causes are looked for in this order. What one explains doesn't count toward another, as "Several faults
-at once" says below.
+Causes are looked for in this order. What one explains doesn't count toward another.
 
 | `kind` | The errors follow | It takes |
 |-|-|-|
@@ -132,8 +209,7 @@ embossed. A machine's fault probably began between `clear_before` and `first_see
 `clear_after`. Those two are the nearest checks that were clear of it, or further ones if the fault
 comes and goes. With no `clear_before` it may always have been there, and with no `clear_after` it
 may be there still. Every unchecked page that the machine embossed in between is to be inspected. For a
-transcription mistake, that page is to be inspected in every unchecked copy. A confirmed repair or a
-dismissal takes pages off that list, as "Repairs and dismissals" says below.
+transcription mistake, that page is to be inspected in every unchecked copy.
 
 A check bounds a fault only if it surely came before every page that shows it, or after every one. It
 also needs cells that the fault could have spoiled, and only those count toward ruling out luck. So a
@@ -143,10 +219,8 @@ often as it lost or added any one dot. Anything rarer is put down to stray error
 dots, the page should have some of those at that place, whatever else the trouble does. So a line of spaces
 doesn't clear a line that slips sideways.
 
-A ruined page, as described below, is no cause's bound, even if it doesn't show that fault.
-
-Nor can a check bound a fault if one of its source's mistakes looks like that fault's work, as when it
-lacks the same dot. The machine isn't blamed for that cell, but two machines may have the same fault.
+A ruined page is no cause's bound, even if it doesn't show that fault. Nor is a page where one of its source's
+mistakes looks like the fault's work, since two machines may have the same fault.
 
 ### Faults that come and go
 
@@ -188,26 +262,6 @@ also has to stand out over all the checked pages from its first to its last, apa
 bad all over. Ruined pages can all be left out if it has 3 sightings on others. It needn't stand out if it
 was lost again on a page that's too bad for that.
 
-The rule has limits:
-- A bound is an estimate, and the fault may come back after it.
-- Sightings over 200 pages apart don't count together, and a page with under 6 wrong cells is no
-  sighting. A fault that's so rare or so slight can still be missed, or called over too soon.
-- If most sightings are on neighboring pages, the usual gap is 0. So a fault that comes in bursts can
-  be a cause for each burst, and the unchecked pages between those aren't listed. Blank pages in a row
-  are such a burst for any line or column that they lose again.
-- One stray error at the line, column or dot starts the count of clear pages again, and so does one
-  anywhere for ruined pages whose usual gap is 0. Where those are common, a cause may stay open long
-  after a repair, with all of the machine's later pages listed until that's recorded and confirmed.
-- One or two ruined pages are no cause by themselves, however bad they are. Nor are pages far apart that
-  each lose under a tenth of their cells, at a different place each time.
-- Trouble on the same page of every copy is no cause while no checked copy is clear of it, or if it's too
-  slight to be a sighting.
-- Unrelated errors can count together. Three garbled words that happen to be on the same line look like
-  feed trouble, and so does a pin that happens to stick for the same line three times. Near a real cause,
-  it takes only one.
-- A bad page is no sighting of a place that isn't a cause yet, or of one cell. So two pages that lose line
-  25, and then two blank ones, give no cause.
-
 ### Several faults at once
 
 A fault is judged by the errors that the machine's other reported faults can't have made. Each explains
@@ -216,38 +270,19 @@ errors only from its `first_seen` to its `last_seen`, and dismissing it doesn't 
 - A pin explains only its own dot. A cell that's also wrong in another dot is still evidence of something
   else, so a dead pin hides neither a lost line nor a blank page. A pin also explains its dot on the pages
   next to its own, for as long as most of that dot is wrong.
+- A pin doesn't explain errors that *crowd* onto a line or a column, since clipped lines look like that. They
+  do so if at least 6 cells there are wrong only in failing pins' dots, at four times the rate elsewhere,
+  both on that page and over all of the pin's pages.
 - A line, a column or one cell explains only its own cells. Where a line crosses a column, that cell counts
   for neither, except for one that the page loses, by the 6 cells and the half above. So it may count for both.
 - A line or a column is compared with the rest of the page without the other places' errors. A pin is
   compared with the median of the others, or with the worst that isn't failing, if that's lower.
 
 So if dot 1 is dead and line 25 is lost on one page in twenty, there are two causes, and the line has the
-bounds that it would have alone.
+bounds that it would have alone. Each fault that's found can uncover another, so the search is repeated, for
+up to six rounds.
 
-This has limits too:
-- Feed trouble that loses or adds only a failing pin's dot may be taken for that pin.
-- A pin doesn't explain errors that crowd onto a line or a column, since clipped lines look like that. They
-  do so if at least 6 cells there are wrong only in failing pins' dots, at four times the rate elsewhere,
-  both on that page and over all of the pin's pages. So a pin that fails on only a few lines can count against those.
-- Only reported faults explain anything. Four pins that fail together are `unexplained`, and count as losing
-  any line or column that's a cause. A cell that fails only while its line is a cause is taken for part of
-  that, and can get it called over too soon.
-- Errors that follow nothing explain nothing. If they're on most pages, they can still hide a line that's
-  seldom lost.
-- With a real fault's errors out of the way, garbled words can look like feed trouble as often as they do on
-  a sound machine.
-- Each fault that's found can uncover another, so the search is repeated, up to six times.
-
-### Other limits
-
-- The same wrong cell on two machines is the source's, even if both have the same dead pin. Only other
-  pages can then show the pins, and until they do, neither machine's other titles are listed.
-- A machine's clock is trusted, however late its run is posted. If it's behind, a reprint can be dated
-  before the sheet that it replaced, and the page then still reads as clean.
-- Two proofreaders' identical findings are one check, whose author is the first. If it's withdrawn, the
-  page is unchecked again.
-
-## Repairs and dismissals
+### Repairs and dismissals
 
 Neither changes which causes there are, their bounds, the totals, or whether a page is clean. Either takes
 a `note` of up to 500 characters.
@@ -291,122 +326,68 @@ A cause's `status` is the first of these that fits:
 | `awaiting_check` | A repair bears on it, and hasn't failed |
 | `open` | Otherwise |
 
-## What's proved, and what's tested
+## Limits
 
-The numbers are those of the rules in NOTES.md. Each proof covers every input on which the code
-returns, and takes the store's word for what it holds.
+### Faults that can be missed
+- Sightings over 200 pages apart don't count together, and a page with under 6 wrong cells is no sighting.
+  So a rare or slight fault can be missed, or called over too soon.
+- One or two ruined pages are no cause by themselves, however bad they are. Nor are pages far apart that
+  each lose under a tenth of their cells, at a different place each time.
+- Trouble on the same page of every copy is no cause while no checked copy is clear of it, or if it's too
+  slight to be a sighting.
+- A bad page is no sighting of one cell, or of a place that isn't a cause yet. So two pages that lose line
+  25, and then two blank ones, give no cause.
+- Errors that follow nothing explain nothing. If they're on most pages, they can hide a line that's seldom lost.
+- A long history of stray errors can hide or misdate a pin that's dead for only a page or two.
+- The same wrong cell on two machines is the source's, even if both have the same dead pin. Until other pages
+  show the pins, neither machine's other titles are listed.
+- A jam that blanks pages from a different line each time can give a cause for each of many lines. The six
+  rounds can then run out, and a line that's found last can miss the pages that lose it again. That was seen
+  in 12 of 25 histories with a jam on one page in five, and in none of 25 with one in twenty. The later
+  volume was listed in all of them.
 
-Most proofs are of one step, given what it's handed. Passing one step's answer to the next, and on to the
-reply, is only tested. **It isn't proved that a machine's real fault is found, or that it has gone by its
-`clear_after`.**
+### Causes that can be false or misnamed
+- Unrelated errors can count together. Three garbled words on the same line look like feed trouble, and so
+  does a pin that sticks for the same line three times. Near a real cause, it takes only one. A machine with a
+  real fault can get such causes as often as a sound one.
+- Feed trouble that loses or adds only a failing pin's dot may be taken for that pin.
+- A pin that fails on only a few lines can count against those, as its errors crowd there. That lists more pages.
+- Only reported faults explain anything. Four pins that fail together are `unexplained`, and count as losing
+  any line or column that's a cause.
+- Losing the bottom 7 of 25 lines on every page is `unexplained`, which a repair of the `feed` doesn't cover.
+- One failing cell may be reported as its line, if that has under 20 cells, or as its column, if some pages
+  are short.
+- Stray errors raise some false causes. On 10,000 pages of 1,000 random cells, one a page raised none, three
+  up to 3 and ten up to 17. Short pages raise more: with a dot lost in up to one cell in 30, 1,500 pages of verse
+  raised 10 false pins. With 0 to 12 on each of 53,000 pages of prose, there were 415 false faults, and 608
+  pages were called mistranscribed.
 
-Proved of what's saved:
-- **Stored data (5, 6).** Each write is checked for these rules too. Telling who a caller is, and accepting
-  a valid post, are only tested.
-  - No run, check, repair or dismissal is ever edited, and no repair is saved twice.
-  - Only a machine adds a run, only a proofreader a check, and only a manager a repair or a dismissal, each
-    in their own name. Only a manager withdraws any of them, except that a check's author can withdraw it.
-  - No check is saved of a page that wasn't embossed, and no run is withdrawn while it has checks.
-  - A volume's runs all have one source, and no two have the same page at the same time.
-- **Reading a page.** A page that's accepted has at least one cell, and its cells are in reading order.
-  That it has every cell that was posted, with the right dots, is only tested.
-- **Which sheet a check is of (3, 5).** A posted page is matched to the run that it names, or else to
-  the newest that has the page. A page is judged to need its `run` exactly when the table in "When `run`
-  can be left out" says so. Asking that of every page with no `run`, telling this post's checks from earlier
-  ones, saving the check under the matched run, and saving a post whole or not at all (5) are only tested.
-- **Loading.** The reports start from every stored check, once each, with its own run's machine, source and
-  time. A volume is loaded with all of its runs and their checks, and no others.
+### Bounds and repairs that can be wrong
+- A bound is an estimate, and the fault may come back after it.
+- One clear check can confirm a repair by luck, so go on checking. If the cause shows again, its pages come
+  back on the list.
+- One stray error at a pin's dot can fail that pin's good repair.
+- If most sightings are on neighboring pages, the usual gap is 0. So a fault that comes in bursts can be a
+  cause for each burst, and the pages between those aren't listed. Blank pages in a row are such a burst for
+  any line or column that they lose again.
+- One stray error at the line, column or dot starts the count of clear pages again, and so does one anywhere
+  for ruined pages whose usual gap is 0. Where those are common, a cause may stay open, and list all of the
+  machine's later pages, until a repair is confirmed.
+- A cell that fails only while its line is a cause is taken for part of that, and can get it called over too soon.
 
-Proved of pages, totals and sources:
-- **Clean pages (3).** A page is called clean exactly when its newest sheet, by `embossed_at`, was checked
-  and has no wrong cell. That a volume shows and counts all of its pages is only tested.
-- **Totals (1).** A dot's totals count exactly the cells that should have had it and those of them that
-  lack it, and likewise for extra dots. Choosing the checks to total, and dividing for the rate, are
-  only tested.
-- **The source's mistakes (2).** A wrong cell is attributed to the source exactly when another machine made
-  it at the same place in the same text. A page of text is a cause exactly when it has such a cell. All
-  other cells are kept for judging the machine. That it's judged by those alone, and which cells a cause
-  lists, are only tested.
+### Requests and stored data
+- A misspelt or empty filter on `/dots` is ignored.
+- A machine's clock is trusted, however late its run is posted. If it's behind, a reprint can be dated
+  before the sheet that it replaced, and the page then still reads as clean.
+- Two proofreaders' identical findings are one check, whose author is the first. If it's withdrawn, the
+  page is unchecked again.
+- A data file that's cut short after a kill can still load, without its later checks.
 
-Proved of a machine's faults. These rules look at the errors that neither the source nor another fault
-explains. Which faults are allowed for, and taking out a place's cells, are only tested.
-- **What a pin explains (11).** Taking out pins' errors leaves every other dot as right or wrong as it was.
-  Ruined pages are judged without any of those pins' errors. That lines and columns are too, unless the
-  errors crowd there, is only tested.
-- **A place that's lost again (10).** A page that loses a line or a column, by the 6 cells and the half, is
-  picked out if it's within 200 pages after a cause's sighting there, or after another such page, unless it
-  stands out by itself. That it then ends up in a cause is only tested.
-- **Counting a fault's cells.** On given pages, the counts for a line, a column, one cell or a pin have
-  exactly the cells that could have shown it, and those that did. A fault's first, last and clear pages are
-  all its own machine's. Whether the counts stand out, so which faults there are, is only tested. So are the
-  `wrong_cells`, `chances` and `rate` that a cause shows.
-- **Joining sightings (4).** Two neighboring sightings are left apart only if over 200 pages that could have
-  shown the fault lie between them, or ten times the usual gap in clear ones. Those that are joined are kept
-  together, unless they're judged too weak to be a cause. That judgment, recognizing a sighting of a place
-  or a pin, the usual gap, and splitting wherever the rule allows it are only tested.
-- **Ruined pages (8).** A page is a sighting of `unexplained` exactly when it's ruined. Ruined pages that
-  count together, on three pages of text, are never dropped. When copies count separately is only tested.
-- **Sightings that are too few (8).** A sighting of a line, a column or `unexplained` is kept if it counts
-  together with one in a cause that stands by itself. The exception is feed trouble that doesn't stand out
-  over the pages that it spans. What's kept of that is only tested.
-- **Bounds (4, 7).** Given a fault's first and last pages, its usual gap, whether stray errors count
-  as clear and which pages are ruined, each bound is the nearest check that meets the rules above, and is
-  missing only if none does. So it's never a ruined page. Marking those for this step is only tested.
-  A sheet is outside the bounds only if it surely came before every page that shows the fault, from the first
-  to the last, or after every one. A fault that shows on each of several pages is bounded by the nearest
-  clear page that can be a bound, unless that page has too few cells at risk to rule out luck.
-
-Proved of repairs, dismissals and inspections:
-- **Repairs (4, 7).** Each cause's `status`, that repairs change nothing else about the causes (9), and
-  that this step is told of every ruined page are only tested.
-  - A machine's fault has `repaired_at` exactly when a check confirms a repair by the rules above, and it's
-    the earliest such repair's time.
-  - A transcription mistake has it only if that page was corrected then, and a copy since has been checked,
-    isn't ruined, and is right wherever its mistakes were. That copy may be wrong elsewhere. That it gets the
-    earliest confirmed correction is only tested.
-  - `repaired_at` is always later than `last_seen`.
-  - A cause's failed repairs are exactly those of the rule, once each and in order.
-- **Dismissals (4).** A cause is left out of those that list pages exactly when its present id is
-  dismissed. When an id changes and when it stays the same are only tested.
-- **The list to inspect (4).** Counting the pages, choosing which causes give the 20 reasons, and
-  gathering the volumes into a reply are only tested.
-  - A volume's page is listed exactly when it's unchecked, and a cause that isn't dismissed may have spoiled
-    it. That means that it's within the bounds of a fault of its machine, or is a mistranscribed page of its
-    source, and isn't after that cause's `repaired_at`.
-  - No repair takes off a page between a cause's `first_seen` and `last_seen`.
-  - `cause_count` is exact, and there are that many reasons, up to 20. Each has exactly its own cause's pages.
-
-Checked each time that a report uses them, so that it would fail and not mislead: that a stored page's
-cells are in reading order, that a volume's runs have one source, and that a fault's sightings are in
-order.
-
-Also only tested: who may read what, the replies' JSON, and that accepted checks, repairs and dismissals
-survive crashes, races and retries without counting twice. The reports are compared with a plain list of
-sheets, over random runs, reprints, checks and withdrawals, and with a plain model of repairs and
-dismissals. Posts of checks, with and without `run`, are compared with a plain model too.
-
-The faults in the tests are planted in made-up pages: some of random cells, and some of prose and verse,
-with ragged lines and few cells that have dot 6. None came from a real publisher.
-- On 10,000 pages of 1,000 random cells with only random errors, one error a page raised no false cause,
-  three raised up to 3 and ten up to 17, and counting sightings together added none. With a word of 7
-  cells garbled at random on one page in fifty, it added 3.
-- Short pages raise more. With a random dot pressed flat in one cell in 100, if it was there, 1,500
-  pages of prose raised no false pin and 1,500 of verse raised 2. With one in 30, they raised 4 and 10.
-  No place was blamed.
-- With 0 to 12 stray errors on each of 53,000 pages of prose, there were 415 false faults. Another 608
-  pages were called mistranscribed, where two machines had made the same stray error by chance.
-- One cell that fails in a line of under 20 cells is over 5% of it, so it may be reported as the line.
-
-The data is kept in memory, and each report reads all of it. With a million pages embossed and 50,000
-checked, the server took 300 MB, and each report under half a second. Hundreds of open causes cost more.
-When one machine embossed all of those pages, and lost a line at random on one in ten, `/causes` took
-under 4 s, and `/inspections` under 5 s, for a reply of 24 MB. With a stray error on every page and 1,000
-causes, half of them open, `/causes` took under 7 s, with a dead pin on every page about 8 s, and with
-five faults at once about 20 s. With 7,000 repairs and 3,000 causes, each report took 5 to 8 s. A dismissal
-has to find the causes, so it takes as long as `/causes`.
-
-While it runs, a report needs about 1,500 bytes more for each checked page, or up to 20 KB for one of 1,000
-cells that several faults spoiled. It has no limit on that but the server's own, and 30 s to answer.
-
-A page with no `run` has each of its earlier sheets looked up. A post of 2,000 such pages, with 300 checked
-sheets each, took 0.8 s. One that needs over about a second gets 422 `over_cpu`, so split it or name the runs.
+### Time and memory
+- The data is kept in memory, and each report or dismissal reads all of it. With a million pages embossed and
+  50,000 checked, the server took 300 MB, and a report under half a second. With 1,000 causes, a dead pin on
+  every page or 7,000 repairs, it took up to 8 s, and with five faults at once about 20 s.
+- A report has 30 s to answer, and no limit on memory but the server's own. It needs about 1,500 bytes for each
+  checked page, or up to 20 KB for one that several faults spoiled.
+- A post of checks that needs over about a second gets 422 `over_cpu`, so split it or name its runs. One of 2,000
+  pages with no `run`, and 300 checked sheets each, took 0.8 s.
