@@ -61,7 +61,7 @@ dot or place. A fault's *bounds* are the clear pages before and after it.
 ## What's proved, and what's only tested
 
 **It isn't proved that a machine's real fault is found, or that it has gone by its later bound.** Most proofs
-are of one step, given what it's handed, and passing its answer on to the reply is only tested. Each covers
+are of one step, given what it's handed, and passing its answer on to the JSON reply is only tested. Each covers
 every input on which the code returns, and takes the store's word for what it holds. The numbers are those
 of the rules in NOTES.md, and the terms are defined exactly under "The rules in detail".
 
@@ -81,7 +81,6 @@ Each item says what's proved, and then what's only tested.
   under the matched run, and saving a post whole or not at all.
 - **Loading.** The reports start from every stored check, once, with its own run's machine, source and time.
   A volume is loaded with just its own runs and checks, and all of them.
-  Only tested: the replies' JSON.
 - **Clean pages (3).** A page is called clean exactly when its newest sheet was checked and has no wrong
   cell.
   Only tested: that a volume shows and counts all of its pages.
